@@ -7,6 +7,7 @@ import sql { Row }
 import server/auth
 import server/http { Staff }
 import server/tables
+import ./galaxies { Galaxy }
 
 // ## Callers
 
@@ -49,4 +50,17 @@ Accounts is tables.OfMember {
 
 pub fn accounts(scientist: Scientist) -> sql.Writable<Accounts, sql.Everyone> {
   Accounts.whole().for_staff(scientist)
+}
+
+pub type Galaxies {}
+
+Galaxies is tables.Unowned {
+  name = "galaxy"
+  Public = Galaxy
+}
+
+pub fn galaxies() -> sql.Rows<Galaxy> { Galaxies.readable() }
+
+pub fn galaxies_to_edit(scientist: Scientist) -> sql.Writable<Galaxies, sql.Everyone> {
+  Galaxies.whole().for_staff(scientist)
 }

@@ -22,5 +22,14 @@ pub Migrations is db.Schema {
         insert into account (name, role) values ('admin', 'scientist')
         """,
     ),
+    db.step(
+      "create_galaxy",
+      """
+        create table galaxy (
+          id bigserial primary key,
+          name text not null unique,
+          image_url text not null)
+        """,
+    ),
   ]
 }

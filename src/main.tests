@@ -2,7 +2,7 @@
 import json
 import keys { FakeKeys }
 import server/db { Schema }
-import server/scenarios { TestClient, anonymous, as_user }
+import server/scenarios { Reply, TestClient, anonymous, as_user }
 import server/test_db
 
 with scenarios
@@ -37,5 +37,25 @@ test "only scientists hand out tokens, and a new token ends the last one" {
     expect ann.post("/accounts/2/token", "").status() == 403
     expect vera.post("/accounts/2/token", "").status() == 201
     expect ann.post("/accounts/2/token", "").status() == 401
+  })
+}
+
+// ## Galaxies
+
+fn post_galaxy(name: Str, image_url: Str = "https://sky.example/a.png") -> Reply {
+  admin().post("/galaxies", json.object().text("name", name).text("image_url", image_url).finish())
+}
+
+fn add_galaxy(name: Str) -> Int { post_galaxy(name).int_at("id") }
+
+test "scientists add galaxies, and volunteers look at them" {
+  with_server(() => {
+    (ann, id) = (add_account("ann"), add_galaxy("M51"))
+    expect ann.get("/galaxies/{id}").text_at("name") == "M51"
+    expect ann.get("/galaxies/{id + 1}").status() == 404
+    expect post_galaxy("M51").text_at("code") == "name_taken"
+    expect post_galaxy("M87", "javascript:alert(1)").status() == 400
+    expect ann.post("/galaxies", `{"name":"M87","image_url":"https://a.example"}`).status() == 403
+    expect ann.get("/galaxies").int_at("items.size") == 1
   })
 }
