@@ -8,6 +8,7 @@ import server/auth
 import server/http { Staff }
 import server/tables
 import ./galaxies { Galaxy }
+import ./questionnaires { Questionnaire }
 
 // ## Callers
 
@@ -63,4 +64,17 @@ pub fn galaxies() -> sql.Rows<Galaxy> { Galaxies.readable() }
 
 pub fn galaxies_to_edit(scientist: Scientist) -> sql.Writable<Galaxies, sql.Everyone> {
   Galaxies.whole().for_staff(scientist)
+}
+
+pub type Questionnaires {}
+
+Questionnaires is tables.Unowned {
+  name = "questionnaire"
+  Public = Questionnaire
+}
+
+pub fn questionnaires() -> sql.Rows<Questionnaire> { Questionnaires.readable() }
+
+pub fn questionnaires_to_edit(scientist: Scientist) -> sql.Writable<Questionnaires, sql.Everyone> {
+  Questionnaires.whole().for_staff(scientist)
 }

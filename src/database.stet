@@ -1,5 +1,6 @@
 // The tables, and the rules that the database keeps for every route.
 import server/db
+import server/db_rules
 import server/idempotency_sql
 
 pub type Migrations {}
@@ -30,6 +31,32 @@ pub Migrations is db.Schema {
           name text not null unique,
           image_url text not null)
         """,
+    ),
+    db.step(
+      "create_questionnaire",
+      """
+        create table questionnaire (
+          id bigserial primary key,
+          applies_from timestamptz not null,
+          tree jsonb not null)
+        """,
+    ),
+    db_rules.on_insert(
+      "questionnaires_are_in_order",
+      "questionnaire",
+      """
+        not exists (
+          select 1 from questionnaire other
+          where other.id <> new.id and (other.id > new.id or other.applies_from >= new.applies_from))
+        """,
+      message: "A questionnaire has to start after the latest one does.",
+    ),
+    db_rules.on_update("questionnaire_is_final", "questionnaire", "false"),
+    db_rules.on_delete(
+      "only_the_latest_is_withdrawn",
+      "questionnaire",
+      "not exists (select 1 from questionnaire other where other.id > old.id)",
+      message: "Only the latest questionnaire can be withdrawn.",
     ),
   ]
 }

@@ -12,10 +12,12 @@ import ./access { Role }
 import ./accounts
 import ./database
 import ./galaxies
+import ./questionnaires
 
 fn add_routes(edit router: http.Router<Text>) {
   accounts.add_routes(edit router)
   galaxies.add_routes(edit router)
+  questionnaires.add_routes(edit router)
   router.health("/healthz", () => true)
 }
 

@@ -1,9 +1,11 @@
 // These tests run the real server beside an empty database, on a simulated network and clock.
 import json
 import keys { FakeKeys }
+import tasks
 import server/db { Schema }
-import server/scenarios { Reply, TestClient, anonymous, as_user }
+import server/scenarios { Reply, TestClient, anonymous, as_user, wait }
 import server/test_db
+import ./samples { tree_of }
 
 with scenarios
 
@@ -57,5 +59,71 @@ test "scientists add galaxies, and volunteers look at them" {
     expect post_galaxy("M87", "javascript:alert(1)").status() == 400
     expect ann.post("/galaxies", `{"name":"M87","image_url":"https://a.example"}`).status() == 403
     expect ann.get("/galaxies").int_at("items.size") == 1
+  })
+}
+
+// ## Questionnaires
+// A scene's clock starts just after 09:00 on 2027-03-01.
+
+// The second splits "featured" in two, and asks about a disk's bar.
+const first_questions: List<Text> = ["shape: smooth featured star"]
+const second_questions: List<Text> = ["shape: smooth disk>bar irregular", "bar: yes no"]
+
+fn post_questionnaire(lines: [Text], applies_from: Str? = none) -> Reply {
+  var body = json.object().put("questions", tree_of(lines.map(line => line[..])).questions)
+  if applies_from is some(start) { body = body.text("applies_from", start) }
+  admin().post("/questionnaires", body.finish())
+}
+
+// It applies at once.
+fn add_questionnaire(lines: [Text]) -> Int {
+  wait(1s)
+  post_questionnaire(lines).int_at("id")
+}
+
+test "a questionnaire applies from its start until the next one's" {
+  with_server(() => {
+    expect anonymous().get("/questionnaires/current").text_at("code") == "no_questionnaire"
+    first = post_questionnaire(first_questions, "2020-01-01T00:00:00Z").int_at("id")
+    second = post_questionnaire(second_questions, "2027-03-01T09:10:00Z").int_at("id")
+    expect anonymous().get("/questionnaires/current").int_at("id") == first
+    wait(10m)
+    expect anonymous().get("/questionnaires/current").int_at("id") == second
+    expect anonymous().get("/questionnaires/{second}").text_at("questions.0.answers.1.next")
+      == "bar"
+
+    periods = anonymous().get("/questionnaires?limit=1")
+    expect periods.text_at("items.0.applies_until") == "2027-03-01T09:10:00.000Z"
+    expect anonymous().get("/questionnaires").json_at("items.1.applies_until") == "null"
+  })
+}
+
+test "a questionnaire is refused if it's flawed or out of order" {
+  with_server(() => {
+    flawed = post_questionnaire(["shape: smooth disk", "bar: yes no"])
+    expect flawed.status() == 400 and flawed.text_at("field") == "questions.bar"
+    expect post_questionnaire(first_questions, "2026-01-01T00:00:00Z").status() == 201
+    expect post_questionnaire(second_questions, "2026-01-01T00:00:00Z").status() == 409
+    expect post_questionnaire(second_questions, "0000-01-01T00:00:00Z").status() == 409
+  })
+}
+
+test "of two questionnaires sent at once for the same start, one is added" {
+  with_server(() => {
+    statuses = tasks.map_index(2, _ => {
+      post_questionnaire(first_questions, "2027-04-01T00:00:00Z").status()
+    })
+
+    expect statuses.sorted() == [201, 409]
+  })
+}
+
+test "a start in the wrong year is mended by withdrawing it" {
+  with_server(() => {
+    first = add_questionnaire(first_questions)
+    mistake = post_questionnaire(second_questions, "9027-03-01T00:00:00Z").int_at("id")
+    expect admin().delete("/questionnaires/{first}").status() == 409
+    expect admin().delete("/questionnaires/{mistake}").status() == 204
+    expect add_questionnaire(second_questions) > mistake
   })
 }

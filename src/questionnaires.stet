@@ -1,0 +1,89 @@
+// The revisions of the questionnaire. Each applies from its start until the next one's, and a later
+// one has a higher id. Its questions never change, so a stored vote keeps its meaning.
+import error
+import json { Json }
+import sql { Row }
+import server/db { Page, Tx }
+import server/http { Anyone, Created }
+import server/owned
+import server/row
+import server/verbs { Verbs }
+import ./access { Scientist }
+import ./tree { Flaw, Question, Tree }
+
+pub fn add_routes(edit router: http.Router<Text>) {
+  router.change("POST /questionnaires", add_questionnaire)
+  router.read("GET /questionnaires", list_periods)
+  router.query("GET /questionnaires/current", show_current)
+  router.query("GET /questionnaires/:id", show_questionnaire)
+  router.change("DELETE /questionnaires/:id", withdraw)
+}
+
+pub data Questionnaire is Row { id: Int, applies_from: Moment, tree: json.AsText<Tree> }
+
+pub fn find(edit tx: Tx, id: Int) -> Questionnaire {
+  error.found(tx.find<Questionnaire>(access.questionnaires(), id))
+}
+
+// The one that applies at the transaction's `now()`, which also dates whatever it saves.
+pub fn current(edit tx: Tx) -> Questionnaire {
+  found = tx.one<Questionnaire>("""
+    select * from {access.questionnaires()} where applies_from <= now()
+    order by applies_from desc limit 1
+    """)
+  found else fail error.conflict("no questionnaire applies yet", code: "no_questionnaire")
+}
+
+// Without `applies_from`, it applies at once.
+data NewQuestionnaire is Json { applies_from: Moment? = none, questions: List<Question> }
+data Added is Json, Row { id: Int, applies_from: Moment }
+
+fn add_questionnaire(scientist: Scientist, edit tx: Tx, new: NewQuestionnaire) -> Created<Added> {
+  tree = Tree { questions: new.questions }
+  tree.check() catch flaw { fail flaw_error(flaw) }
+
+  Created(row.required(tx.execute_one<Added>("""
+    insert into {access.questionnaires_to_edit(scientist)} (applies_from, tree)
+    values (coalesce({new.applies_from}, now()), {json.AsText(tree)})
+    returning id, applies_from
+    """)))
+}
+
+fn flaw_error(flaw: Flaw) -> error.Error {
+  (key, refusal) = match flaw {
+    :no_questions => return error.with_field(error.bad_request("can't be empty"), "questions")
+    :repeated_question(key) => (key, error.bad_request("is listed twice"))
+    :too_few_answers(key) => (key, error.bad_request("needs two answers or more"))
+    :repeated_answer(key) => (key, error.bad_request("lists an answer twice"))
+    :next_is_not_later(key) => (key, error.bad_request("can only lead to a later question"))
+    :unreachable(key) => (key, error.bad_request("isn't reached by any earlier answer"))
+  }
+
+  error.with_field(refusal, "questions.{key}")
+}
+
+data Period is Row { id: Int, applies_from: Moment, applies_until: Moment? }
+Period is Json { writes_null = true }
+
+fn list_periods(_: Anyone, paging: owned.Wanted<500>) -> Page<Period> {
+  periods: sql.Rows<Period> = """
+    select id, applies_from, lead(applies_from) over (order by id) as applies_until
+    from {access.questionnaires()}
+    """
+  db.page<Period>(periods, "id", paging.page())
+}
+
+data View is Json { id: Int, applies_from: Moment, questions: List<Question> }
+
+fn Questionnaire.view(self) -> View {
+  View { id: @id, applies_from: @applies_from, questions: @tree.value.questions }
+}
+
+fn show_current(_: Anyone, edit tx: Tx) -> View { current(edit tx).view() }
+
+fn show_questionnaire(_: Anyone, edit tx: Tx, id: Int) -> View { find(edit tx, id).view() }
+
+// This undoes a mistake, such as a start in the wrong year. The database only lets the latest go.
+fn withdraw(scientist: Scientist, edit tx: Tx, id: Int) {
+  tx.must_change("delete from {access.questionnaires_to_edit(scientist)} where id = {id}")
+}
