@@ -5,7 +5,7 @@ import json { Json }
 import keys
 import sql { Row }
 import server/auth
-import server/http { Staff }
+import server/http { SignedIn, Staff }
 import server/tables
 import ./galaxies { Galaxy }
 import ./questionnaires { Questionnaire }
@@ -77,4 +77,15 @@ pub fn questionnaires() -> sql.Rows<Questionnaire> { Questionnaires.readable() }
 
 pub fn questionnaires_to_edit(scientist: Scientist) -> sql.Writable<Questionnaires, sql.Everyone> {
   Questionnaires.whole().for_staff(scientist)
+}
+
+pub type Classifications {}
+
+Classifications is tables.OfMember {
+  name = "classification"
+  member_column = "volunteer_id"
+}
+
+pub fn own_classifications(volunteer: SignedIn<Text>) -> sql.Writable<Classifications> {
+  Classifications.writable(volunteer.owner())
 }

@@ -58,5 +58,27 @@ pub Migrations is db.Schema {
       "not exists (select 1 from questionnaire other where other.id > old.id)",
       message: "Only the latest questionnaire can be withdrawn.",
     ),
+    db.step(
+      "create_classification",
+      """
+        create table classification (
+          id bigserial primary key,
+          volunteer_id bigint not null references account,
+          galaxy_id bigint not null references galaxy,
+          questionnaire_id bigint not null references questionnaire,
+          cast_at timestamptz not null default now(),
+          path jsonb not null,
+          constraint classified_once unique (volunteer_id, galaxy_id, questionnaire_id));
+        create index classification_by_volunteer on classification (volunteer_id, id);
+        create index classification_by_time on classification (cast_at)
+        """,
+    ),
+    db_rules.on_update("classification_is_final", "classification", "false"),
+    db_rules.on_insert(
+      "questionnaire_starts_after_votes",
+      "questionnaire",
+      "not exists (select 1 from classification where cast_at >= new.applies_from)",
+      message: "Votes have been cast since then, under another questionnaire.",
+    ),
   ]
 }

@@ -10,6 +10,7 @@ import server/db { Db, Tx }
 import server/http
 import ./access { Role }
 import ./accounts
+import ./classifications
 import ./database
 import ./galaxies
 import ./questionnaires
@@ -18,6 +19,7 @@ fn add_routes(edit router: http.Router<Text>) {
   accounts.add_routes(edit router)
   galaxies.add_routes(edit router)
   questionnaires.add_routes(edit router)
+  classifications.add_routes(edit router)
   router.health("/healthz", () => true)
 }
 

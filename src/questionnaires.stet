@@ -9,7 +9,7 @@ import server/owned
 import server/row
 import server/verbs { Verbs }
 import ./access { Scientist }
-import ./tree { Flaw, Question, Tree }
+import ./tree { Flaw, Misstep, Question, Tree }
 
 pub fn add_routes(edit router: http.Router<Text>) {
   router.change("POST /questionnaires", add_questionnaire)
@@ -62,6 +62,16 @@ fn flaw_error(flaw: Flaw) -> error.Error {
   error.with_field(refusal, "questions.{key}")
 }
 
+pub fn misstep_error(misstep: Misstep) -> error.Error {
+  (key, refusal) = match misstep {
+    :unknown_answer(key) => (key, error.bad_request("isn't one of that question's answers"))
+    :not_asked(key) => (key, error.bad_request("isn't asked after the other answers"))
+    :unanswered(key) => (key, error.bad_request("needs an answer"))
+  }
+
+  error.with_field(refusal, "answers.{key}")
+}
+
 data Period is Row { id: Int, applies_from: Moment, applies_until: Moment? }
 Period is Json { writes_null = true }
 
@@ -83,7 +93,8 @@ fn show_current(_: Anyone, edit tx: Tx) -> View { current(edit tx).view() }
 
 fn show_questionnaire(_: Anyone, edit tx: Tx, id: Int) -> View { find(edit tx, id).view() }
 
-// This undoes a mistake, such as a start in the wrong year. The database only lets the latest go.
+// This undoes a mistake, such as a start in the wrong year. The database only lets the latest go,
+// and only while nothing has been cast or published under it.
 fn withdraw(scientist: Scientist, edit tx: Tx, id: Int) {
   tx.must_change("delete from {access.questionnaires_to_edit(scientist)} where id = {id}")
 }

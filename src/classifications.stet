@@ -1,0 +1,56 @@
+// A classification is one volunteer's path through a questionnaire, for one galaxy. Each of its
+// answers is a vote.
+import error
+import json { Json }
+import sql { Row }
+import server/db { Page, Tx }
+import server/http { Created, SignedIn }
+import server/owned
+import server/verbs { Verbs }
+import ./access
+import ./galaxies
+import ./questionnaires
+import ./tree { Key, Path }
+
+pub fn add_routes(edit router: http.Router<Text>) {
+  router.change("POST /classifications", classify)
+  router.read("GET /classifications", list_own)
+}
+
+data NewClassification is Json { galaxy_id: Int, questionnaire_id: Int, answers: Map<Key, Key> }
+data Added is Json, Row { id: Int, cast_at: Moment }
+
+fn classify(volunteer: SignedIn<Text>, edit tx: Tx, new: NewClassification) -> Created<Added> {
+  galaxy = galaxies.find(edit tx, new.galaxy_id)
+
+  // The same keys may mean something else by now, so answers to an older form aren't taken.
+  questionnaire = questionnaires.current(edit tx)
+  if new.questionnaire_id != questionnaire.id {
+    fail error.conflict("that questionnaire doesn't apply now", code: "not_current")
+  }
+
+  path = Path { answers: new.answers }
+  questionnaire.tree.value.follow_to_end(path) catch misstep {
+    fail questionnaires.misstep_error(misstep)
+  }
+
+  added = tx.execute_one<Added>("""
+    insert into {access.own_classifications(volunteer)} (galaxy_id, questionnaire_id, path)
+    values ({galaxy.id}, {questionnaire.id}, {json.AsText(path)})
+    on conflict (volunteer_id, galaxy_id, questionnaire_id) do nothing returning id, cast_at
+    """)
+    else fail error.conflict("you've classified it already", code: "already_classified")
+  Created(added)
+}
+
+data Classification is Json, Row {
+  id: Int,
+  galaxy_id: Int,
+  questionnaire_id: Int,
+  cast_at: Moment,
+  path: json.AsText<Path>,
+}
+
+fn list_own(volunteer: SignedIn<Text>, paging: owned.Wanted<500>) -> Page<Classification> {
+  db.page<Classification>(access.own_classifications(volunteer), "id", paging.page())
+}
