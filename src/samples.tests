@@ -1,5 +1,5 @@
 // Short ways to write questions and paths in tests.
-import ./tree { Answer, Key, Path, Question, Tree }
+import ./tree { Answer, Choice, Key, Path, Question, Tree }
 
 pub fn key(text: Str) -> Key { Key.of(text) else panic("not a key") }
 
@@ -19,12 +19,18 @@ pub fn tree_of(lines: [Str]) -> Tree {
 }
 
 // Reads words such as "shape.disk bar.yes".
-pub fn path_of(words: Str) -> Path {
-  var answers = Map<Key, Key>()
-  for word in words.words() {
-    (question, answer) = word.cut('.')
-    answers[key(question)] = key(answer else panic("no answer"))
-  }
+pub fn choices_of(words: Str) -> List<Choice> {
+  words.words().map(word => Choice.read(word) else panic("not a choice"))
+}
 
-  Path { answers }
+pub fn path_of(words: Str) -> Path {
+  Path { answers: Map.of(choices_of(words), choice => (choice.question, choice.answer)) }
+}
+
+// Each line is an old answer and those that it could mean, as in "shape.disk: arms.yes arms.no".
+pub fn links_of(lines: [Str]) -> Map<Choice, List<Choice>> {
+  Map.of(lines, line => {
+    (from, onward) = line.cut(':')
+    (choices_of(from)[0], choices_of(onward else ""))
+  })
 }

@@ -16,6 +16,22 @@ pub data Question is Json { key: Key, text: Wording, answers: List<Answer> }
 pub data Tree { questions: List<Question> }
 pub Tree is Json { is_saved = true }
 
+// An answer and its question, written as "shape.disk".
+pub data Choice { question: Key, answer: Key }
+
+pub Choice is Shown {
+  fn text(self) -> Text { "{@question}.{@answer}" }
+}
+
+pub Choice is FromText {
+  misfit = "must be a question's key, a dot and an answer's key"
+
+  fn read(text: Str) -> Choice? {
+    (question, answer) = text.cut('.')
+    Choice { question: try Key.of(question), answer: try Key.of(try answer) }
+  }
+}
+
 // Someone's answers about one galaxy, by question.
 pub data Path { answers: Map<Key, Key> }
 pub Path is Json { is_saved = true }

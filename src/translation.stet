@@ -1,0 +1,188 @@
+// What answers under an old questionnaire mean under a later one, the target.
+import ./tree { Choice, Key, Path }
+
+// For answers of questionnaire `earlier`, all those of `later` that each could mean.
+pub data Correspondence { earlier: Int, later: Int, answers: Map<Choice, List<Choice>> }
+
+// An answer of one questionnaire.
+pub data Source { questionnaire: Int, choice: Choice }
+
+// All the target's answers that an answer could mean. It has none among them if the answer could
+// also mean something that the target doesn't ask.
+pub type Meaning = Set<Choice?>
+
+// What a volunteer said about one of the target's questions. An ambiguous vote has the answers that
+// it could mean, and supports none of them.
+pub type Vote = supports(Key) | ambiguous(Set<Key>)
+
+pub fn Vote.is_for(self, answer: Key) -> Bool { self is :supports(chosen) and chosen == answer }
+
+pub type Translator { target: Int, links: Map<Source, List<Source>> }
+  claim every from, onward in @links {
+    every next in onward { from.questionnaire < next.questionnaire }
+  }
+
+// If an answer has several correspondences, it follows the one that gets nearest to the target. So
+// a distinction that one revision dropped can be carried past it.
+pub fn Translator.new(target: Int, correspondences: [Correspondence]) -> Translator {
+  var links = Map<Source, List<Source>>()
+  for each in correspondences.sorted_by(each => each.later) {
+    if not each.earlier < each.later <= target { continue }
+    for choice, onward in each.answers {
+      links[Source { questionnaire: each.earlier, choice }] =
+        onward.map(next => Source { questionnaire: each.later, choice: next })
+    }
+  }
+
+  Translator { target, links }
+}
+
+// Whether some chain of links takes `from` to `end`.
+pub spec fn Translator.could_mean(self, from: Source, end: Choice?) -> Bool {
+  decreases @target - from.questionnaire
+
+  if from.questionnaire >= @target { return end == some(from.choice) }
+  onward = @links.get(from) else return end is none
+  if onward.is_empty() { return end is none }
+  any next in onward { @could_mean(next, end) }
+}
+
+// This follows all the chains side by side, since there can be exponentially many.
+fn Translator.meaning(self, from: Source) -> Meaning {
+  claim every end: Choice? { result.has(end) == @could_mean(from, end) }
+
+  var ends = Meaning(), pending = Set.of([from])
+  while not pending.is_empty() {
+    invariant every end: Choice? {
+      @could_mean(from, end)
+        == (ends.has(end) or any source in pending { @could_mean(source, end) })
+    }
+
+    var reached = Set<Source>()
+    for source in pending {
+      invariant every end: Choice? {
+        @could_mean(from, end)
+          == (ends.has(end)
+            or (any next in reached { @could_mean(next, end) })
+            or any left in pending { _rest.has(left) and @could_mean(left, end) })
+      }
+
+      if source.questionnaire >= @target {
+        ends.add(source.choice)
+      } else if @links.get(source) is some(onward) and not onward.is_empty() {
+        reached.extend(onward)
+      } else {
+        ends.add(none)
+      }
+    }
+
+    pending = reached
+  }
+
+  ends
+}
+
+spec fn can_only_be(meaning: Meaning, choice: Choice) -> Bool {
+  every end: Choice? { meaning.has(end) == (end == some(choice)) }
+}
+
+fn only_choice(meaning: Meaning) -> Choice? {
+  claim every choice: Choice { (result == some(choice)) == can_only_be(meaning, choice) }
+
+  ends = meaning.keys()
+  prove every end: Choice? { meaning.has(end) == ends.has(end) }
+  prove every choice: Choice {
+    if can_only_be(meaning, choice) { ends.has(some(choice)) }
+  }
+
+  first = try ends.first()
+  if ends.all(end => end == first) { first } else { none }
+}
+
+spec fn is_unrivaled(certain: [Choice], question: Key, answer: Key) -> Bool {
+  certain.has(Choice { question, answer })
+    and every other in certain { other.question != question or other.answer == answer }
+}
+
+// Several old questions may have been merged into this one. They still make one vote, which is
+// ambiguous if they disagree.
+fn vote_on(question: Key, certain: [Choice], possible: Set<Key>) -> Vote {
+  claim every answer: Key {
+    result.is_for(answer) == is_unrivaled(certain, question, answer)
+  }
+
+  first =
+    certain.first_where(choice => choice.question == question) else return :ambiguous(possible)
+  if certain.all(other => other.question != question or other == first) {
+    :supports(first.answer)
+  } else {
+    :ambiguous(possible)
+  }
+}
+
+// Whether one of the given answers can mean `choice` and nothing else.
+spec fn Translator.is_implied(self, given: [Source], choice: Choice) -> Bool {
+  any from in given {
+    every end: Choice? { @could_mean(from, end) == (end == some(choice)) }
+  }
+}
+
+// The votes that one classification's answers cast, by the target's question.
+fn Translator.votes(self, given: [Source]) -> Map<Key, Vote> {
+  // An answer is supported just when an old one can only mean it, and none can only mean a rival.
+  claim every choice: Choice {
+    (result.get(choice.question) is some(vote) and vote.is_for(choice.answer))
+      == (@is_implied(given, choice) and every rival: Choice {
+        if rival.question == choice.question and @is_implied(given, rival) { rival == choice }
+      })
+  }
+
+  var certain = List<Choice>(), possible = Map<Key, Set<Key>>()
+  for at, from in given {
+    invariant every choice: Choice { certain.has(choice) == @is_implied(given[..at], choice) }
+    invariant every choice in certain { possible.has(choice.question) }
+
+    meaning = @meaning(from)
+    for end in meaning {
+      invariant every choice in certain { possible.has(choice.question) }
+      invariant every choice: Choice {
+        if meaning.has(choice) and not _rest.has(choice) { possible.has(choice.question) }
+      }
+
+      choice = end else continue
+      possible.get_or_insert(choice.question, Set()).add(choice.answer)
+    }
+
+    if only_choice(meaning) is some(choice) { certain.push(choice) }
+  }
+
+  var votes = Map<Key, Vote>()
+  for question, answers in possible {
+    invariant every done: Key {
+      votes.has(done) == (possible.has(done) and not _rest.has(done))
+    }
+
+    invariant every done, vote in votes {
+      every answer: Key { vote.is_for(answer) == is_unrivaled(certain, done, answer) }
+    }
+
+    votes[question] = vote_on(question, certain, answers)
+  }
+
+  prove every other in certain { @is_implied(given, other) }
+  prove every choice: Choice { certain.has(choice) == @is_implied(given, choice) }
+  prove every choice: Choice {
+    (votes.get(choice.question) is some(vote) and vote.is_for(choice.answer))
+      == is_unrivaled(certain, choice.question, choice.answer)
+  }
+
+  votes
+}
+
+pub fn Translator.translate(self, questionnaire: Int, path: Path) -> Map<Key, Vote> {
+  require questionnaire <= @target
+
+  @votes(path.answers.map((question, answer) => {
+    Source { questionnaire, choice: Choice { question, answer } }
+  }))
+}

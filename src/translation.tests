@@ -1,0 +1,109 @@
+import ./samples { key, links_of, path_of }
+
+fn linking(earlier: Int, later: Int, lines: [Str]) -> Correspondence {
+  Correspondence { earlier, later, answers: links_of(lines) }
+}
+
+// Translates from questionnaire 1. An ambiguous vote is shown as "shape?disk|irregular".
+fn translated(words: Str, target: Int, correspondences: [Correspondence]) -> Text {
+  votes = Translator(target, correspondences).translate(1, path_of(words))
+  shown = votes.map((question, vote) => match vote {
+    :supports(answer) => "{question}.{answer}"
+    :ambiguous(answers) => "{question}?{answers.keys().sorted().join("|")}"
+  })
+
+  shown.sorted().join(" ")
+}
+
+test "a vote under the target is taken as it is" {
+  expect translated("a.x b.y", 1, [linking(1, 2, ["a.x: c.z"])]) == "a.x b.y"
+}
+
+test "an answer is carried by a correspondence, and never by its key" {
+  expect translated("a.x b.y", 2, [linking(1, 2, ["a.x: c.z"])]) == "c.z"
+}
+
+test "an answer that could mean several supports none" {
+  expect translated("a.x", 2, [linking(1, 2, ["a.x: a.p a.q"])]) == "a?p|q"
+  expect translated("a.x", 2, [linking(1, 2, ["a.x: a.p b.q"])]) == "a?p b?q"
+  expect translated("a.x", 2, [linking(1, 2, ["a.x: a.p a.p"])]) == "a.p"
+}
+
+test "a split that's merged again is no longer ambiguous" {
+  split = linking(1, 2, ["a.x: a.p a.q"])
+  expect translated("a.x", 3, [split, linking(2, 3, ["a.p: a.z", "a.q: a.z"])]) == "a.z"
+}
+
+test "a split stays ambiguous when one of its halves is dropped" {
+  split = linking(1, 2, ["a.x: a.p a.q"])
+  expect translated("a.x", 3, [split, linking(2, 3, ["a.p: a.z", "a.q:"])]) == "a?z"
+}
+
+test "a direct correspondence carries a distinction past a revision that lacked it" {
+  direct = linking(1, 3, ["bar.weak: bar.weak"])
+  steps = [linking(1, 2, ["bar.weak: bar.yes"]), linking(2, 3, ["bar.yes: bar.weak bar.strong"])]
+  expect translated("bar.weak", 3, steps) == "bar?strong|weak"
+  expect translated("bar.weak", 3, [direct, steps[0], steps[1]]) == "bar.weak"
+  expect translated("bar.weak", 2, [direct, steps[0], steps[1]]) == "bar.yes"
+}
+
+test "merged questions make one vote" {
+  merged = [linking(1, 2, ["a.x: c.p", "a.y: c.p c.q", "b.x: c.p", "b.y: c.q"])]
+  expect translated("a.x b.x", 2, merged) == "c.p"
+  expect translated("a.y b.y", 2, merged) == "c.q"
+  expect translated("a.x b.y", 2, merged) == "c?p|q"
+}
+
+test "a long history of splits is translated quickly" {
+  history = List.filled_by(200, i => linking(i + 1, i + 2, ["a.x: a.x a.y", "a.y: a.x a.y"]))
+  expect translated("a.x", 201, history) == "a?x|y"
+}
+
+// ## A plain model
+// Four questionnaires each have the questions a and b, with the answers x and y.
+
+type Small = Int where 0 <= it <= 3
+const names: List<Text> = ["a.x", "a.y", "b.x", "b.y"]
+data Link { one: Small, other: Small, answer: Small, onward: List<Small> }
+
+// Every chain's end, with "" for one that stops short of questionnaire 4.
+fn model_ends(recorded: Map<(Int, Int, Int), List<Small>>, at: Int, answer: Int) -> List<Text> {
+  if at == 4 { return [names[answer]] }
+  for later in reverse at + 1..5 {
+    onward = recorded.get((at, later, answer)) else continue
+    if onward.is_empty() { break }
+    return onward.flat_map(next => model_ends(recorded, later, next))
+  }
+
+  [""]
+}
+
+test "translation agrees with following every chain" (links: List<Link>, a: Bool, b: Bool) {
+  var recorded = Map<(Int, Int, Int), List<Small>>()
+  for link in links {
+    (earlier, later) = (min(link.one, link.other) + 1, max(link.one, link.other) + 1)
+    if earlier < later {
+      recorded[(earlier, later, link.answer)] = copy link.onward.first_items(2)
+    }
+  }
+
+  correspondences = recorded.map(((earlier, later, answer), onward) => {
+    linking(earlier, later, ["{names[answer]}: {onward.map(next => names[next]).join(" ")}"])
+  })
+
+  given = [if a { 0 } else { 1 }, if b { 2 } else { 3 }]
+  ends = given.map(answer => model_ends(recorded, 1, answer))
+  var expected = List<Text>()
+  for question in ["a", "b"] {
+    possible = names.filter(name => name.starts_with(question) and ends.any(all => all.has(name)))
+    certain = possible.filter(name => ends.any(all => all.all(end => end == name)))
+    if certain.size == 1 {
+      expected.push(certain[0])
+    } else if not possible.is_empty() {
+      expected.push("{question}?{possible.map(name => name[2..]).join("|")}")
+    }
+  }
+
+  words = given.map(answer => names[answer]).join(" ")
+  expect translated(words, 4, correspondences) == expected.join(" ")
+}
