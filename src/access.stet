@@ -7,6 +7,7 @@ import sql { Row }
 import server/auth
 import server/http { SignedIn, Staff }
 import server/tables
+import ./correspondences { Recorded }
 import ./galaxies { Galaxy }
 import ./questionnaires { Questionnaire }
 
@@ -88,4 +89,19 @@ Classifications is tables.OfMember {
 
 pub fn own_classifications(volunteer: SignedIn<Text>) -> sql.Writable<Classifications> {
   Classifications.writable(volunteer.owner())
+}
+
+pub type Correspondences {}
+
+Correspondences is tables.Unowned {
+  name = "correspondence"
+  Public = Recorded
+}
+
+pub fn correspondences() -> sql.Rows<Recorded> { Correspondences.readable() }
+
+pub fn correspondences_to_edit(
+  scientist: Scientist,
+) -> sql.Writable<Correspondences, sql.Everyone> {
+  Correspondences.whole().for_staff(scientist)
 }

@@ -80,5 +80,16 @@ pub Migrations is db.Schema {
       "not exists (select 1 from classification where cast_at >= new.applies_from)",
       message: "Votes have been cast since then, under another questionnaire.",
     ),
+    db.step(
+      "create_correspondence",
+      """
+        create table correspondence (
+          earlier_id bigint not null references questionnaire on delete cascade,
+          later_id bigint not null references questionnaire on delete cascade,
+          links jsonb not null,
+          primary key (earlier_id, later_id),
+          constraint leads_forward check (earlier_id < later_id))
+        """,
+    ),
   ]
 }

@@ -11,6 +11,7 @@ import server/http
 import ./access { Role }
 import ./accounts
 import ./classifications
+import ./correspondences
 import ./database
 import ./galaxies
 import ./questionnaires
@@ -20,6 +21,7 @@ fn add_routes(edit router: http.Router<Text>) {
   galaxies.add_routes(edit router)
   questionnaires.add_routes(edit router)
   classifications.add_routes(edit router)
+  correspondences.add_routes(edit router)
   router.health("/healthz", () => true)
 }
 

@@ -5,7 +5,7 @@ import tasks
 import server/db { Schema }
 import server/scenarios { Reply, TestClient, anonymous, as_user, wait }
 import server/test_db
-import ./samples { path_of, tree_of }
+import ./samples { links_of, path_of, tree_of }
 
 with scenarios
 
@@ -191,5 +191,44 @@ test "of a vote and a backdated questionnaire that are sent at once, one is refu
     })
 
     expect statuses.sorted() == [201, 409]
+  })
+}
+
+// ## Correspondences
+
+const first_to_second: List<Text> = [
+  "shape.smooth: shape.smooth",
+  "shape.featured: shape.disk shape.irregular",
+  "shape.star:",
+]
+
+fn put_links(earlier: Int, later: Int, lines: [Text]) -> Reply {
+  body = json.object().put("answers", links_of(lines.map(line => line[..])))
+  admin().put("/correspondences/{earlier}/{later}", body.finish())
+}
+
+test "a correspondence is recorded, replaced, and withdrawn with its questionnaire" {
+  with_server(() => {
+    (first, second) = (add_questionnaire(first_questions), add_questionnaire(second_questions))
+    path = "/correspondences/{first}/{second}"
+    expect anonymous().get(path).status() == 404
+    expect put_links(first, second, first_to_second).status() == 204
+    expect anonymous().get(path).contains(`"shape.featured":["shape.disk","shape.irregular"]`)
+    expect put_links(first, second, []).status() == 204
+    expect anonymous().get(path).json_at("answers") == `{}`
+    expect admin().delete("/questionnaires/{second}").status() == 204
+    expect anonymous().get(path).status() == 404
+  })
+}
+
+test "a correspondence leads forward, names real answers, and covers whole questions" {
+  with_server(() => {
+    (first, second) = (add_questionnaire(first_questions), add_questionnaire(second_questions))
+    expect put_links(second, first, []).status() == 400
+    expect put_links(first, first, []).status() == 400
+    expect put_links(first, second + 1, []).status() == 404
+    expect put_links(first, second, ["shape.disk: shape.disk"]).contains("isn't in the earlier")
+    expect put_links(first, second, ["shape.star: shape.star"]).contains("isn't in the later")
+    expect put_links(first, second, first_to_second[..2]).text_at("field") == "answers.shape.star"
   })
 }

@@ -44,6 +44,10 @@ pub fn Question.answer(self, key: Str) -> read Answer? {
   @answers.first_where(answer => answer.key == key)
 }
 
+pub fn Tree.offers(self, choice: Choice) -> Bool {
+  @question(choice.question) is some(question) and question.answer(choice.answer) is not none
+}
+
 // Each case but the first holds the key of the question at fault.
 pub type Flaw =
   | no_questions
