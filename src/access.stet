@@ -105,3 +105,10 @@ pub fn correspondences_to_edit(
 ) -> sql.Writable<Correspondences, sql.Everyone> {
   Correspondences.whole().for_staff(scientist)
 }
+
+pub type KnownAnswers {}
+KnownAnswers is tables.Unowned { name = "known_answer" }
+
+pub fn known_answers(scientist: Scientist) -> sql.Writable<KnownAnswers, sql.Everyone> {
+  KnownAnswers.whole().for_staff(scientist)
+}

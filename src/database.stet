@@ -91,5 +91,15 @@ pub Migrations is db.Schema {
           constraint leads_forward check (earlier_id < later_id))
         """,
     ),
+    db.step(
+      "create_known_answer",
+      """
+        create table known_answer (
+          galaxy_id bigint not null references galaxy,
+          questionnaire_id bigint not null references questionnaire on delete cascade,
+          path jsonb not null,
+          primary key (galaxy_id, questionnaire_id))
+        """,
+    ),
   ]
 }

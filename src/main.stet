@@ -14,6 +14,7 @@ import ./classifications
 import ./correspondences
 import ./database
 import ./galaxies
+import ./known_answers
 import ./questionnaires
 
 fn add_routes(edit router: http.Router<Text>) {
@@ -22,6 +23,7 @@ fn add_routes(edit router: http.Router<Text>) {
   questionnaires.add_routes(edit router)
   classifications.add_routes(edit router)
   correspondences.add_routes(edit router)
+  known_answers.add_routes(edit router)
   router.health("/healthz", () => true)
 }
 

@@ -232,3 +232,23 @@ test "a correspondence leads forward, names real answers, and covers whole quest
     expect put_links(first, second, first_to_second[..2]).text_at("field") == "answers.shape.star"
   })
 }
+
+// ## Known answers
+
+fn put_known(galaxy: Int, questionnaire: Int, words: Str) -> Reply {
+  admin().put("/known-answers/{galaxy}/{questionnaire}", json.encode(path_of(words)))
+}
+
+test "known answers follow the branches, may stop early, and are only for scientists" {
+  with_server(() => {
+    (galaxy, second) = (add_galaxy("M51"), add_questionnaire(second_questions))
+    expect put_known(galaxy, second, "").status() == 400
+    expect put_known(galaxy, second, "bar.yes").status() == 400
+    expect put_known(galaxy, second, "shape.smooth").status() == 204
+    expect put_known(galaxy, second, "shape.disk").status() == 204
+    expect admin().get("/known-answers").text_at("items.0.path.answers.shape") == "disk"
+    expect add_account("ann").get("/known-answers").status() == 403
+    expect admin().delete("/known-answers/{galaxy}/{second}").status() == 204
+    expect admin().get("/known-answers").int_at("items.size") == 0
+  })
+}
