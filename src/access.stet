@@ -112,3 +112,23 @@ KnownAnswers is tables.Unowned { name = "known_answer" }
 pub fn known_answers(scientist: Scientist) -> sql.Writable<KnownAnswers, sql.Everyone> {
   KnownAnswers.whole().for_staff(scientist)
 }
+
+// These are read during a volunteer's request, so package.stet says which modules may call this.
+pub fn known_answers_for_testing() -> sql.Rows<KnownAnswers> {
+  KnownAnswers.whole().shared().read_only()
+}
+
+pub type Tests {}
+
+Tests is tables.OfMember {
+  name = "accuracy_test"
+  member_column = "volunteer_id"
+}
+
+pub fn own_tests(volunteer: SignedIn<Text>) -> sql.Writable<Tests> {
+  Tests.writable(volunteer.owner())
+}
+
+pub fn all_tests(scientist: Scientist) -> sql.Rows<Tests> {
+  Tests.whole().for_staff(scientist).read_only()
+}

@@ -8,9 +8,11 @@ import server/http { Created, SignedIn }
 import server/owned
 import server/verbs { Verbs }
 import ./access
+import ./accuracy
 import ./galaxies
 import ./questionnaires
 import ./tree { Key, Path }
+import ./weights
 
 pub fn add_routes(edit router: http.Router<Text>) {
   router.change("POST /classifications", classify)
@@ -34,12 +36,16 @@ fn classify(volunteer: SignedIn<Text>, edit tx: Tx, new: NewClassification) -> C
     fail questionnaires.misstep_error(misstep)
   }
 
+  // It's weighed before it's graded, so a test never changes the weight of its own votes.
+  weight = weights.weight_after(accuracy.recent_results(volunteer, edit tx))
   added = tx.execute_one<Added>("""
-    insert into {access.own_classifications(volunteer)} (galaxy_id, questionnaire_id, path)
-    values ({galaxy.id}, {questionnaire.id}, {json.AsText(path)})
+    insert into {access.own_classifications(volunteer)} (galaxy_id, questionnaire_id, path, weight)
+    values ({galaxy.id}, {questionnaire.id}, {json.AsText(path)}, {weight})
     on conflict (volunteer_id, galaxy_id, questionnaire_id) do nothing returning id, cast_at
     """)
     else fail error.conflict("you've classified it already", code: "already_classified")
+
+  accuracy.test_if_known(volunteer, edit tx, galaxy.id, questionnaire.id, path)
   Created(added)
 }
 

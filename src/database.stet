@@ -68,6 +68,7 @@ pub Migrations is db.Schema {
           questionnaire_id bigint not null references questionnaire,
           cast_at timestamptz not null default now(),
           path jsonb not null,
+          weight integer not null check (weight between 1 and 999),
           constraint classified_once unique (volunteer_id, galaxy_id, questionnaire_id));
         create index classification_by_volunteer on classification (volunteer_id, id);
         create index classification_by_time on classification (cast_at)
@@ -99,6 +100,20 @@ pub Migrations is db.Schema {
           questionnaire_id bigint not null references questionnaire on delete cascade,
           path jsonb not null,
           primary key (galaxy_id, questionnaire_id))
+        """,
+    ),
+    db.step(
+      "create_accuracy_test",
+      """
+        create table accuracy_test (
+          id bigserial primary key,
+          volunteer_id bigint not null references account,
+          galaxy_id bigint not null references galaxy,
+          taken_at timestamptz not null default now(),
+          passed boolean not null,
+          weight_after integer not null check (weight_after between 1 and 999),
+          constraint tested_once unique (volunteer_id, galaxy_id));
+        create index accuracy_test_by_volunteer on accuracy_test (volunteer_id, id)
         """,
     ),
   ]

@@ -10,6 +10,7 @@ import server/db { Db, Tx }
 import server/http
 import ./access { Role }
 import ./accounts
+import ./accuracy
 import ./classifications
 import ./correspondences
 import ./database
@@ -24,6 +25,7 @@ fn add_routes(edit router: http.Router<Text>) {
   classifications.add_routes(edit router)
   correspondences.add_routes(edit router)
   known_answers.add_routes(edit router)
+  accuracy.add_routes(edit router)
   router.health("/healthz", () => true)
 }
 

@@ -252,3 +252,72 @@ test "known answers follow the branches, may stop early, and are only for scient
     expect admin().get("/known-answers").int_at("items.size") == 0
   })
 }
+
+// ## Weights
+
+fn add_known(name: Str, questionnaire: Int, words: Str) -> Int {
+  galaxy = add_galaxy(name)
+  expect put_known(galaxy, questionnaire, words).status() == 204
+  galaxy
+}
+
+fn stored_weights() -> Text {
+  rows = test_db.rows("select weight from classification order by id")
+  rows.map(row => row[0] else "null").join(" ")
+}
+
+test "each vote keeps the weight that earlier tests had earned" {
+  with_server(() => {
+    (ann, first) = (add_account("ann"), add_questionnaire(first_questions))
+    _ = classify(ann, add_galaxy("a"), first, "shape.smooth")
+    _ = classify(ann, add_known("b", first, "shape.smooth"), first, "shape.smooth")
+    _ = classify(ann, add_known("c", first, "shape.star"), first, "shape.star")
+    _ = classify(ann, add_known("d", first, "shape.star"), first, "shape.smooth")
+    _ = classify(ann, add_galaxy("e"), first, "shape.smooth")
+    _ = classify(add_account("bo"), add_galaxy("f"), first, "shape.smooth")
+    expect stored_weights() == "500 500 666 750 600 500"
+
+    tests = admin().get("/accounts/2/tests")
+    expect tests.int_at("items.size") == 3 and tests.int_at("items.0.weight_after") == 600
+    expect ann.get("/accounts/2/tests").status() == 403
+    expect admin().get("/accounts/9/tests").status() == 404
+  })
+}
+
+test "a weight rests on the latest twenty tests" {
+  with_server(() => {
+    (ann, first) = (add_account("ann"), add_questionnaire(first_questions))
+    for i in 0..22 {
+      words = if i == 0 { "shape.smooth" } else { "shape.star" }
+      _ = classify(ann, add_known("known {i}", first, "shape.star"), first, words)
+    }
+
+    expect stored_weights().ends_with(" 909 954")
+  })
+}
+
+test "known answers are translated, and a galaxy tests each volunteer once" {
+  with_server(() => {
+    (ann, first) = (add_account("ann"), add_questionnaire(first_questions))
+    (seen, fresh) = (add_known("a", first, "shape.smooth"), add_known("b", first, "shape.smooth"))
+    ambiguous = add_known("c", first, "shape.featured")
+    _ = classify(ann, seen, first, "shape.smooth")
+
+    second = add_questionnaire(second_questions)
+    _ = put_links(first, second, first_to_second)
+    for galaxy in [seen, ambiguous, fresh, add_galaxy("d")] {
+      _ = classify(ann, galaxy, second, "shape.smooth")
+    }
+
+    expect stored_weights() == "500 666 666 666 750"
+  })
+}
+
+test "tests that are taken at once each build on the one before" {
+  with_server(() => {
+    (ann, first) = (add_account("ann"), add_questionnaire(first_questions))
+    known = ["a", "b", "c"].map(name => add_known(name, first, "shape.star"))
+    statuses = tasks.map_index(3, i => classify(ann, known[i], first, "shape.star").status())
+    expect statuses == [201, 201, 201] and stored_weights() == "500 666 750"
+  })
+}

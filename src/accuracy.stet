@@ -1,0 +1,68 @@
+// Tests volunteers on galaxies with known answers, and keeps the results that their weights rest
+// on.
+import error
+import json { Json }
+import sql { Row }
+import server/db { Page, Tx }
+import server/http { SignedIn }
+import server/owned
+import server/verbs { Verbs }
+import ./access { Scientist }
+import ./correspondences
+import ./tree { Path }
+import ./weights { Weight }
+
+// A volunteer isn't shown their weight, since its changes would give the tests away.
+pub fn add_routes(edit router: http.Router<Text>) {
+  router.query("GET /accounts/:id/tests", list_tests)
+}
+
+// The results of the volunteer's latest tests, from the oldest on.
+pub fn recent_results(volunteer: SignedIn<Text>, edit tx: Tx) -> List<Bool> {
+  newest_first = tx.all<Bool>("""
+    select passed from {access.own_tests(volunteer)} order by id desc limit {weights.tests_remembered}
+    """)
+  newest_first.reversed()
+}
+
+data Known is Row { questionnaire_id: Int, path: json.AsText<Path> }
+
+// Records a test if the galaxy has known answers, and hasn't tested this volunteer before.
+pub fn test_if_known(
+  volunteer: SignedIn<Text>,
+  edit tx: Tx,
+  galaxy_id: Int,
+  questionnaire_id: Int,
+  path: Path,
+) {
+  known = tx.one<Known>("""
+    select questionnaire_id, path from {access.known_answers_for_testing()}
+    where galaxy_id = {galaxy_id} and questionnaire_id <= {questionnaire_id}
+    order by questionnaire_id desc limit 1
+    """)
+    else return
+
+  translator = correspondences.translator(edit tx, questionnaire_id, oldest: known.questionnaire_id)
+  right = translator.translate(known.questionnaire_id, known.path.value)
+  passed = weights.grade(right, path) else return
+  weight = weights.weight_after(recent_results(volunteer, edit tx) + [passed])
+  tx.execute("""
+    insert into {access.own_tests(volunteer)} (galaxy_id, passed, weight_after)
+    values ({galaxy_id}, {passed}, {weight})
+    on conflict (volunteer_id, galaxy_id) do nothing
+    """)
+}
+
+data Test is Json, Row {
+  id: Int,
+  galaxy_id: Int,
+  taken_at: Moment,
+  passed: Bool,
+  weight_after: Weight,
+}
+
+// The newest comes first, and has the weight of the volunteer's next vote.
+fn list_tests(scientist: Scientist, edit tx: Tx, id: Int, paging: owned.Wanted<500>) -> Page<Test> {
+  _ = error.found(tx.one<Int>("select id from {access.accounts(scientist)} where id = {id}"))
+  tx.page<Test>(access.all_tests(scientist).where("volunteer_id = {id}"), "id desc", paging.page())
+}
