@@ -1,4 +1,7 @@
 // Short ways to write questions and paths in tests.
+import ./tally { Ballot }
+import ./translation { Vote }
+import ./weights { Weight }
 import ./tree { Answer, Choice, Key, Path, Question, Tree }
 
 pub fn key(text: Str) -> Key { Key.of(text) else panic("not a key") }
@@ -33,4 +36,24 @@ pub fn links_of(lines: [Str]) -> Map<Choice, List<Choice>> {
     (from, onward) = line.cut(':')
     (choices_of(from)[0], choices_of(onward else ""))
   })
+}
+
+// Reads words such as "shape.disk bar?weak|strong", where the second vote is ambiguous.
+pub fn ballot_of(
+  volunteer: Int,
+  words: Str,
+  weight: Weight = 500,
+  questionnaire: Int = 1,
+) -> Ballot {
+  var votes = Map<Key, Vote>()
+  for word in words.words() {
+    if word.cut('?') is (question, some(answers)) {
+      votes[key(question)] = :ambiguous(Set.of(answers.split('|').map(answer => key(answer))))
+    } else {
+      choice = choices_of(word)[0]
+      votes[choice.question] = :supports(choice.answer)
+    }
+  }
+
+  Ballot { volunteer, questionnaire, weight, votes: Frozen.of(votes) }
 }

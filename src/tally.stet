@@ -1,0 +1,112 @@
+// Counts the translated votes about one galaxy.
+import json { Json }
+import ./translation { Vote }
+import ./tree { Key, Question }
+import ./weights { Weight }
+
+// One classification, which was made under `questionnaire`, with its votes by the target's
+// question. Many ballots have the same votes, and share them.
+pub data Ballot {
+  volunteer: Int,
+  questionnaire: Int,
+  weight: Weight,
+  votes: Frozen<Map<Key, Vote>>,
+}
+
+pub fn Ballot.supports(self, question: Key, answer: Key) -> Bool {
+  @votes.get(question) is some(:supports(chosen)) and chosen == answer
+}
+
+// A volunteer's latest classification replaces their earlier ones.
+pub fn latest_of_each(ballots: [Ballot]) -> List<Ballot> {
+  // Nobody is there twice, and nobody is left out.
+  claim every i in 0..result.size {
+    every j in 0..i { result[i].volunteer != result[j].volunteer }
+  }
+
+  claim every ballot in ballots {
+    any kept in result {
+      kept.volunteer == ballot.volunteer and kept.questionnaire >= ballot.questionnaire
+    }
+  }
+
+  claim every kept in result {
+    any ballot in ballots { identical(ballot, kept) }
+  }
+
+  var latest = Map<Int, Ballot>()
+  for at, ballot in ballots {
+    invariant every volunteer, kept in latest {
+      kept.volunteer == volunteer and any cast in ballots { identical(cast, kept) }
+    }
+
+    invariant every cast in ballots[..at] {
+      latest.get(cast.volunteer) is some(kept) and kept.questionnaire >= cast.questionnaire
+    }
+
+    if latest.get(ballot.volunteer) is some(kept) and kept.questionnaire > ballot.questionnaire {
+      continue
+    }
+
+    latest[ballot.volunteer] = ballot
+  }
+
+  latest.values()
+}
+
+// A number of votes, and their weights' sum.
+pub data Count is Json { votes: Int = 0, weight: Int = 0 }
+
+// One question's votes.
+pub data Tally is Json { answers: Map<Key, Count>, ambiguous: Count }
+
+pub spec fn votes_for(ballots: [Ballot], question: Key, answer: Key) -> Int {
+  ballots.count(ballot => ballot.supports(question, answer))
+}
+
+pub spec fn weight_for(ballots: [Ballot], question: Key, answer: Key) -> Int {
+  ballots.sum(ballot => if ballot.supports(question, answer) { ballot.weight } else { 0 })
+}
+
+pub fn Tally.usable_votes(self) -> Int { @answers.values().sum(count => count.votes) }
+
+pub fn count(question: Question, ballots: [Ballot]) -> Tally {
+  // Each answer has just the votes that support it, at the weights that they were cast with.
+  claim every answer in question.answers { result.answers.has(answer.key) }
+  claim every answer, count in result.answers {
+    count.votes == votes_for(ballots, question.key, answer)
+      and count.weight == weight_for(ballots, question.key, answer)
+  }
+
+  // No ballot is counted twice.
+  claim result.answers.values().sum(count => count.votes) + result.ambiguous.votes <= ballots.size
+
+  var answers = Map<Key, Count>(), ambiguous = Count {}
+  for answer in question.answers { answers[answer.key] = Count {} }
+
+  for at, ballot in ballots {
+    invariant every answer in question.answers { answers.has(answer.key) }
+    invariant every answer, count in answers {
+      count.votes == votes_for(ballots[..at], question.key, answer)
+        and count.weight == weight_for(ballots[..at], question.key, answer)
+    }
+
+    invariant answers.values().sum(count => count.votes) + ambiguous.votes <= at
+
+    vote = ballot.votes.get(question.key) else continue
+    match vote {
+      :supports(answer) => {
+        edit count = answers.get(answer) else panic("a vote is for one of the target's answers")
+        count.add(ballot.weight)
+      }
+      :ambiguous(_) => ambiguous.add(ballot.weight)
+    }
+  }
+
+  Tally { answers, ambiguous }
+}
+
+fn Count.add(edit self, weight: Weight) {
+  @votes += 1
+  @weight += weight
+}
