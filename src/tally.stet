@@ -70,16 +70,22 @@ pub spec fn weight_for(ballots: [Ballot], question: Key, answer: Key) -> Int {
 
 pub fn Tally.usable_votes(self) -> Int { @answers.values().sum(count => count.votes) }
 
-pub fn count(question: Question, ballots: [Ballot]) -> Tally {
-  // Each answer has just the votes that support it, at the weights that they were cast with.
-  claim every answer in question.answers { result.answers.has(answer.key) }
-  claim every answer, count in result.answers {
-    count.votes == votes_for(ballots, question.key, answer)
-      and count.weight == weight_for(ballots, question.key, answer)
-  }
+pub spec fn Tally.total_votes(self) -> Int {
+  @answers.values().sum(count => count.votes) + @ambiguous.votes
+}
 
-  // No ballot is counted twice.
-  claim result.answers.values().sum(count => count.votes) + result.ambiguous.votes <= ballots.size
+// Each answer has just the votes that support it, at the weights that they were cast with.
+pub spec fn Tally.is_count_of(self, question: Question, ballots: [Ballot]) -> Bool {
+  (every answer in question.answers { @answers.has(answer.key) })
+    and every answer, count in @answers {
+      count.votes == votes_for(ballots, question.key, answer)
+        and count.weight == weight_for(ballots, question.key, answer)
+    }
+}
+
+pub fn count(question: Question, ballots: [Ballot]) -> Tally {
+  claim result.is_count_of(question, ballots)
+  claim result.total_votes() <= ballots.size  // No ballot is counted twice.
 
   var answers = Map<Key, Count>(), ambiguous = Count {}
   for answer in question.answers { answers[answer.key] = Count {} }

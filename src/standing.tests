@@ -1,0 +1,80 @@
+import ./samples { ballot_of, key, tree_of }
+import ./tree { Path }
+import ./weights { Weight }
+
+fn galaxy_tree() -> Tree { tree_of(["shape: smooth disk>bar irregular", "bar: yes no"]) }
+
+// Shows the labels and the need, given groups of volunteers who each have a number, votes and a
+// weight.
+fn outcome(groups: [(Int, Str, Weight)], quorum: Quorum = 3) -> Text {
+  var ballots = List<Ballot>()
+  for (volunteers, words, weight) in groups {
+    for _ in 0..volunteers { ballots.push(ballot_of(ballots.size, words, weight)) }
+  }
+
+  standing = of(galaxy_tree(), ballots, quorum)
+  var shown = standing.labels.map((question, answer) => "{question}.{answer}")
+  if standing.needs_votes is some(need) { shown.push("{need.question}:{need.reason.name}") }
+  shown.join(" ")
+}
+
+test "a question needs its quorum of usable votes" {
+  expect outcome([]) == "shape:too_few_votes"
+  expect outcome([(2, "shape.smooth", 900), (1, "shape?smooth|disk", 500)]) == "shape:too_few_votes"
+  expect outcome([(3, "shape.smooth", 100)]) == "shape.smooth"
+}
+
+test "weight decides, and a tie decides nothing" {
+  expect outcome([(2, "shape.smooth", 300), (1, "shape.irregular", 601)]) == "shape.irregular"
+  expect outcome([(2, "shape.smooth", 300), (1, "shape.irregular", 600)]) == "shape:no_clear_leader"
+}
+
+test "only the branch that the labels take is labeled, or needs votes" {
+  expect outcome([(3, "shape.disk", 500)]) == "shape.disk bar:too_few_votes"
+  expect outcome([(3, "shape.disk bar.no", 500)]) == "shape.disk bar.no"
+  expect outcome([(3, "shape.disk bar.no", 500), (4, "shape.smooth", 500)]) == "shape.smooth"
+  expect outcome([(3, "bar.no", 500)]) == "shape:too_few_votes"
+}
+
+test "a minority doesn't win because the majority's answer was split" {
+  minority = (3, "shape.smooth", Weight(500))
+  split = (30, "shape?disk|irregular", Weight(500))
+  expect outcome([minority, split]) == "shape:no_clear_leader"
+  expect outcome([minority, split, (4, "shape.irregular", 500)]) == "shape.irregular"
+}
+
+// ## Generated votes
+
+type Small = Int where 0 <= it <= 5
+data Cast { volunteer: Small, shape: Small, has_bar: Bool?, weight: Weight }
+
+const shapes: List<Text> = [
+  "shape.smooth",
+  "shape.disk",
+  "shape.disk",
+  "shape.irregular",
+  "shape?disk|irregular",
+  "",
+]
+
+test "labels follow the branches as far as the need, and nobody counts twice" (casts: List<Cast>) {
+  var ballots = List<Ballot>()
+  for at, cast in casts {
+    bar = match cast.has_bar {
+      some(true) => "bar.yes"
+      some(false) => "bar.no"
+      none => ""
+    }
+
+    ballots.push(ballot_of(cast.volunteer, "{shapes[cast.shape]} {bar}", cast.weight, at))
+  }
+
+  standing = of(galaxy_tree(), ballots, 2)
+  expect galaxy_tree().follow(Path { answers: standing.labels }) == standing.needs_votes?.question
+  expect standing.volunteers == Set.of(casts.map(cast => cast.volunteer)).size
+  for _, counted in standing.counts {
+    expect 0 < counted.usable_votes() + counted.ambiguous.votes <= standing.volunteers
+  }
+
+  expect of(galaxy_tree(), ballots.reversed(), 2) == standing
+}
