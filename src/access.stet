@@ -91,6 +91,10 @@ pub fn own_classifications(volunteer: SignedIn<Text>) -> sql.Writable<Classifica
   Classifications.writable(volunteer.owner())
 }
 
+pub fn all_classifications(scientist: Scientist) -> sql.Rows<Classifications> {
+  Classifications.whole().for_staff(scientist).read_only()
+}
+
 pub type Correspondences {}
 
 Correspondences is tables.Unowned {

@@ -71,6 +71,7 @@ pub Migrations is db.Schema {
           weight integer not null check (weight between 1 and 999),
           constraint classified_once unique (volunteer_id, galaxy_id, questionnaire_id));
         create index classification_by_volunteer on classification (volunteer_id, id);
+        create index classification_by_galaxy on classification (galaxy_id, id);
         create index classification_by_time on classification (cast_at)
         """,
     ),

@@ -13,6 +13,7 @@ import ./accounts
 import ./accuracy
 import ./classifications
 import ./correspondences
+import ./counting
 import ./database
 import ./galaxies
 import ./known_answers
@@ -26,6 +27,7 @@ fn add_routes(edit router: http.Router<Text>) {
   correspondences.add_routes(edit router)
   known_answers.add_routes(edit router)
   accuracy.add_routes(edit router)
+  counting.add_routes(edit router)
   router.health("/healthz", () => true)
 }
 

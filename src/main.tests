@@ -321,3 +321,57 @@ test "tests that are taken at once each build on the one before" {
     expect statuses == [201, 201, 201] and stored_weights() == "500 666 750"
   })
 }
+
+// ## Standings
+
+// An answer's votes and weight, as in "2 1166". `standing` is where the reply has the standing.
+fn support(reply: Reply, question: Str, answer: Str, standing: Str = "standing") -> Text {
+  at = "{standing}.counts.{question}.answers.{answer}"
+  "{reply.int_at("{at}.votes")} {reply.int_at("{at}.weight")}"
+}
+
+test "old votes are translated, and a fresh vote replaces its volunteer's old one" {
+  with_server(() => {
+    (ann, bo, cy) = (add_account("ann"), add_account("bo"), add_account("cy"))
+    (galaxy, first) = (add_galaxy("M51"), add_questionnaire(first_questions))
+    path = "/galaxies/{galaxy}/standing?quorum=2"
+    _ = classify(ann, galaxy, first, "shape.smooth")
+    _ = classify(ann, add_known("M87", first, "shape.smooth"), first, "shape.smooth")
+    for volunteer in [bo, cy] { _ = classify(volunteer, galaxy, first, "shape.featured") }
+    expect support(admin().get(path), "shape", "smooth") == "1 500"
+    expect admin().get(path).text_at("standing.labels.shape") == "featured"
+
+    second = add_questionnaire(second_questions)
+    expect admin().get(path).json_at("standing.counts") == `{}`
+    _ = put_links(first, second, first_to_second)
+    translated = admin().get(path)
+    expect support(translated, "shape", "smooth") == "1 500"
+    expect support(translated, "shape", "disk") == "0 0"
+    expect translated.int_at("standing.counts.shape.ambiguous.votes") == 2
+    expect translated.text_at("standing.needs_votes.reason") == "too_few_votes"
+
+    for volunteer in [ann, bo] {
+      _ = classify(volunteer, galaxy, second, "shape.disk bar.yes")
+    }
+
+    fresh = admin().get(path)
+    expect fresh.int_at("standing.volunteers") == 3
+    expect support(fresh, "shape", "smooth") == "0 0"
+      and support(fresh, "shape", "disk") == "2 1166"
+    expect fresh.json_at("standing.labels") == `{"shape":"disk","bar":"yes"}`
+    expect fresh.json_at("standing.needs_votes") == "null"
+    expect ann.get(path).status() == 403
+  })
+}
+
+test "the same keys are translated apart under each questionnaire" {
+  with_server(() => {
+    (galaxy, first) = (add_galaxy("M51"), add_questionnaire(["a: x y"]))
+    _ = classify(add_account("ann"), galaxy, first, "a.x")
+    second = add_questionnaire(["a: x y"])
+    _ = put_links(first, second, ["a.x: a.y", "a.y: a.x"])
+    _ = classify(add_account("bo"), galaxy, second, "a.x")
+    reply = admin().get("/galaxies/{galaxy}/standing")
+    expect support(reply, "a", "x") == "1 500" and support(reply, "a", "y") == "1 500"
+  })
+}

@@ -1,0 +1,121 @@
+// Reads the stored votes, and combines them under the current questionnaire.
+import json { Json }
+import sql { Row }
+import server/db { Tx }
+import server/http
+import server/verbs { Verbs }
+import ./access { Scientist }
+import ./correspondences
+import ./galaxies
+import ./questionnaires { Questionnaire }
+import ./standing { Quorum, Standing }
+import ./tally { Ballot }
+import ./translation { Translator, Vote }
+import ./tree { Key, Path }
+import ./weights { Weight }
+
+// Only scientists see the votes so far, so that volunteers don't follow the crowd.
+pub fn add_routes(edit router: http.Router<Text>) {
+  router.query("GET /galaxies/:id/standing", show_standing)
+}
+
+data Asked is http.Query { quorum: Quorum = standing.usual_quorum }
+data Live is Json { questionnaire_id: Int, standing: Standing }
+
+fn show_standing(scientist: Scientist, edit tx: Tx, id: Int, asked: Asked) -> Live {
+  galaxy = galaxies.find(edit tx, id)
+  var counter = Counter(edit tx, asked.quorum, galaxy.id, galaxy.id)
+  Live {
+    questionnaire_id: counter.target.id,
+    standing: counter.standing_of(scientist, edit tx, galaxy.id),
+  }
+}
+
+// `path` is left as JSON, since most paths have been translated before.
+data Stored is Row {
+  id: Int,
+  galaxy_id: Int,
+  volunteer_id: Int,
+  questionnaire_id: Int,
+  weight: Weight,
+  path: Text,
+}
+
+const rows_per_read = 5000
+const max_translations_kept = 10_000
+
+// Walks through the classifications of a range of galaxies, in order of the galaxies' ids. It holds
+// one galaxy's ballots at a time, so a whole project's needn't fit in memory.
+pub type Counter {
+  pub readonly target: Questionnaire,
+  translator: Translator,
+  quorum: Quorum,
+  last_galaxy_id: Int,
+  read_up_to: (Int, Int),  // A galaxy's id and a classification's.
+  has_read_all: Bool = false,
+  unread: Deque<Stored> = Deque(),
+  translations: Map<(Int, Text), Frozen<Map<Key, Vote>>> = Map(),
+}
+
+pub fn Counter.new(
+  edit tx: Tx,
+  quorum: Quorum,
+  first_galaxy_id: Int,
+  last_galaxy_id: Int,
+) -> Counter {
+  target = questionnaires.current(edit tx)
+  translator = correspondences.translator(edit tx, target.id)
+  Counter { target, translator, quorum, last_galaxy_id, read_up_to: (first_galaxy_id, 0) }
+}
+
+// Call this with rising ids. The votes of any galaxy in between are passed over.
+pub fn Counter.standing_of(
+  edit self,
+  scientist: Scientist,
+  edit tx: Tx,
+  galaxy_id: Int,
+) -> Standing {
+  var ballots = List<Ballot>()
+  loop {
+    if @unread.is_empty() and not @has_read_all { @read_more(scientist, edit tx) }
+    if (@unread.first() else break).galaxy_id > galaxy_id { break }
+    stored = @unread.pop_front() else break
+    if stored.galaxy_id == galaxy_id { ballots.push(@ballot(stored)) }
+  }
+
+  standing.of(@target.tree.value, ballots, @quorum)
+}
+
+// Votes that were cast after the transaction began are left for the next count.
+fn Counter.read_more(edit self, scientist: Scientist, edit tx: Tx) {
+  (galaxy_id, id) = @read_up_to
+  rows = tx.all<Stored>("""
+    select id, galaxy_id, volunteer_id, questionnaire_id, weight, path
+    from {access.all_classifications(scientist)}
+    where (galaxy_id, id) > ({galaxy_id}, {id}) and galaxy_id <= {@last_galaxy_id}
+      and cast_at <= now() and questionnaire_id <= {@target.id}
+    order by galaxy_id, id limit {rows_per_read}
+    """)
+
+  @has_read_all = rows.size < rows_per_read
+  if rows.last() is some(last) { @read_up_to = (last.galaxy_id, last.id) }
+  for row in take rows { @unread.push_back(row) }
+}
+
+fn Counter.ballot(edit self, take stored: Stored) -> Ballot {
+  Stored { volunteer_id, questionnaire_id, weight, path, .. } = take stored
+  if @translations.size == max_translations_kept { @translations.clear() }
+
+  key = (questionnaire_id, path)
+  if not @translations.has(key) {
+    answers = json.try_decode<Path>(key.1) else panic("a stored path was checked when it was cast")
+    @translations[key] = Frozen.of(@translator.translate(questionnaire_id, answers))
+  }
+
+  Ballot {
+    volunteer: volunteer_id,
+    questionnaire: questionnaire_id,
+    weight,
+    votes: @translations[key],
+  }
+}
