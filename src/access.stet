@@ -7,6 +7,7 @@ import sql { Row }
 import server/auth
 import server/http { SignedIn, Staff }
 import server/tables
+import ./catalogs { Catalog, Entry }
 import ./correspondences { Recorded }
 import ./galaxies { Galaxy }
 import ./questionnaires { Questionnaire }
@@ -135,4 +136,30 @@ pub fn own_tests(volunteer: SignedIn<Text>) -> sql.Writable<Tests> {
 
 pub fn all_tests(scientist: Scientist) -> sql.Rows<Tests> {
   Tests.whole().for_staff(scientist).read_only()
+}
+
+pub type Catalogs {}
+
+Catalogs is tables.Unowned {
+  name = "catalog"
+  Public = Catalog
+}
+
+pub fn catalogs() -> sql.Rows<Catalog> { Catalogs.readable() }
+
+pub fn catalogs_to_edit(scientist: Scientist) -> sql.Writable<Catalogs, sql.Everyone> {
+  Catalogs.whole().for_staff(scientist)
+}
+
+pub type Entries {}
+
+Entries is tables.Unowned {
+  name = "catalog_entry"
+  Public = Entry
+}
+
+pub fn entries() -> sql.Rows<Entry> { Entries.readable() }
+
+pub fn entries_to_edit(scientist: Scientist) -> sql.Writable<Entries, sql.Everyone> {
+  Entries.whole().for_staff(scientist)
 }

@@ -117,5 +117,37 @@ pub Migrations is db.Schema {
         create index accuracy_test_by_volunteer on accuracy_test (volunteer_id, id)
         """,
     ),
+    // A standing is text, since jsonb would reorder its questions and answers.
+    db.step(
+      "create_catalog",
+      """
+        create table catalog (
+          id bigserial primary key,
+          name text not null unique,
+          published_at timestamptz not null default now(),
+          questionnaire_id bigint not null references questionnaire,
+          quorum bigint not null,
+          galaxies bigint not null default 0,
+          needing_votes bigint not null default 0);
+        create table catalog_entry (
+          catalog_id bigint not null references catalog,
+          galaxy_id bigint not null references galaxy,
+          galaxy_name text not null,
+          is_settled boolean not null,
+          standing text not null,
+          primary key (catalog_id, galaxy_id));
+        create index unsettled_entry on catalog_entry (catalog_id, galaxy_id) where not is_settled
+        """,
+    ),
+    // `now()` is when a transaction began, so only the one that publishes a catalog can write it.
+    db_rules.on_update("catalog_is_final", "catalog", "old.published_at = now()"),
+    db_rules.on_delete("catalog_is_kept", "catalog", "false"),
+    db_rules.on_insert(
+      "entry_comes_with_its_catalog",
+      "catalog_entry",
+      "(select published_at from catalog where id = new.catalog_id) = now()",
+    ),
+    db_rules.on_update("entry_is_final", "catalog_entry", "false"),
+    db_rules.on_delete("entry_is_kept", "catalog_entry", "false"),
   ]
 }

@@ -11,6 +11,7 @@ import server/http
 import ./access { Role }
 import ./accounts
 import ./accuracy
+import ./catalogs
 import ./classifications
 import ./correspondences
 import ./counting
@@ -28,6 +29,7 @@ fn add_routes(edit router: http.Router<Text>) {
   known_answers.add_routes(edit router)
   accuracy.add_routes(edit router)
   counting.add_routes(edit router)
+  catalogs.add_routes(edit router)
   router.health("/healthz", () => true)
 }
 

@@ -1,9 +1,10 @@
 // These tests run the real server beside an empty database, on a simulated network and clock.
 import json
 import keys { FakeKeys }
+import sql
 import tasks
 import server/db { Schema }
-import server/scenarios { Reply, TestClient, anonymous, as_user, wait }
+import server/scenarios { Reply, TestClient, anonymous, as_user, becomes_true, kill, start, wait }
 import server/test_db
 import ./samples { links_of, path_of, tree_of }
 
@@ -373,5 +374,120 @@ test "the same keys are translated apart under each questionnaire" {
     _ = classify(add_account("bo"), galaxy, second, "a.x")
     reply = admin().get("/galaxies/{galaxy}/standing")
     expect support(reply, "a", "x") == "1 500" and support(reply, "a", "y") == "1 500"
+  })
+}
+
+// ## Catalogs
+
+fn publish(name: Str, quorum: Int = 1) -> Reply {
+  admin().post("/catalogs", json.object().text("name", name).int("quorum", quorum).finish())
+}
+
+// All that anyone can read of a catalog.
+fn contents(catalog: Int) -> List<Text> {
+  ["", "/galaxies", "/needs-votes"].map(part => anonymous().get("/catalogs/{catalog}{part}").body)
+}
+
+test "a catalog labels the galaxies that it can, and lists the rest as needing votes" {
+  with_server(() => {
+    expect publish("too soon").text_at("code") == "no_questionnaire"
+    (ann, first) = (add_account("ann"), add_questionnaire(first_questions))
+    (unseen, smooth, featured) = (add_galaxy("M31"), add_galaxy("M87"), add_galaxy("M51"))
+    _ = classify(ann, featured, first, "shape.featured")
+    _ = classify(ann, smooth, first, "shape.smooth")
+    _ = put_links(first, add_questionnaire(second_questions), first_to_second)
+
+    published = publish("DR1")
+    expect published.int_at("galaxies") == 3 and published.int_at("needing_votes") == 2
+    expect published.text_at("published_at").starts_with("2027-03-01T09:00")
+    path = "/catalogs/{published.int_at("id")}"
+    expect anonymous().get("{path}/galaxies/{smooth}").text_at("standing.labels.shape") == "smooth"
+    needing = anonymous().get("{path}/needs-votes")
+    expect [0, 1].map(i => needing.int_at("items.{i}.galaxy_id")) == [unseen, featured]
+
+    expect publish("DR1").text_at("code") == "name_taken"
+    expect publish("DR2", quorum: 0).status() == 400
+    expect ann.post("/catalogs", `{"name":"mine"}`).status() == 403
+    expect anonymous().get("/catalogs/99/galaxies").status() == 404
+  })
+}
+
+test "a catalog stays the same through later votes, weights, revisions and corrections" {
+  with_server(() => {
+    (ann, bo, galaxy) = (add_account("ann"), add_account("bo"), add_galaxy("M51"))
+    first = add_questionnaire(first_questions)
+    for volunteer in [ann, bo] { _ = classify(volunteer, galaxy, first, "shape.smooth") }
+    second = add_questionnaire(second_questions)
+    _ = put_links(first, second, first_to_second)
+    catalog = publish("DR1").int_at("id")
+    before = contents(catalog)
+    expect admin().delete("/questionnaires/{second}").status() == 409
+
+    wait(1s)
+    _ = classify(ann, add_known("M87", second, "shape.smooth"), second, "shape.smooth")
+    _ = classify(ann, galaxy, second, "shape.irregular")
+    _ = put_links(first, second, [])
+    later = anonymous().get("/catalogs/{publish("DR2").int_at("id")}/galaxies/{galaxy}")
+    expect support(later, "shape", "irregular") == "1 666"
+      and support(later, "shape", "smooth") == "0 0"
+
+    _ = add_questionnaire(["a: x y"])
+    kill()
+    start([])
+    expect contents(catalog) == before
+    expect support(anonymous().get("/catalogs/{catalog}/galaxies/{galaxy}"), "shape", "smooth")
+      == "2 1000"
+  })
+}
+
+fn is_refused(statement: sql.Statement) -> Bool {
+  _ = db.execute(statement) catch e { return e.status == 500 }
+  false
+}
+
+test "the database itself refuses to change a catalog, a vote or a questionnaire" {
+  with_server(() => {
+    _ = classify(add_account("ann"), add_galaxy("M51"), add_questionnaire(["a: x y"]), "a.x")
+    (_, _) = (publish("DR1"), add_galaxy("M87"))
+    wait(1s)
+    with db.Pool = db.new_pool(), db.Db = test_db.of_scene() {
+      expect not is_refused("update galaxy set name = name")
+      expect is_refused("update catalog set published_at = now()")
+      expect is_refused("update catalog_entry set is_settled = false")
+      expect is_refused("delete from catalog_entry")
+      expect is_refused("insert into catalog_entry values (1, 2, 'M87', false, '')")
+      expect is_refused("update classification set weight = 999")
+      expect is_refused("update questionnaire set applies_from = now()")
+    }
+  })
+}
+
+test "a catalog is published whole or not at all, whatever fails" {
+  set_time_limit(120s)
+  with_server(() => {
+    _ = classify(add_account("ann"), add_galaxy("M51"), add_questionnaire(["a: x y"]), "a.x")
+    _ = simulate(() => publish("DR1"))
+    expect becomes_true(1m, () => publish("DR1").end is :status(409))
+    catalogs = anonymous().get("/catalogs")
+    expect catalogs.int_at("items.size") == 1 and catalogs.int_at("items.0.galaxies") == 1
+    entries = anonymous().get("/catalogs/{catalogs.int_at("items.0.id")}/galaxies")
+    expect support(entries, "a", "x", "items.0.standing") == "1 500"
+  })
+}
+
+test "a volunteer who votes again during publication is counted once" {
+  with_server(() => {
+    (ann, galaxy, first) = (add_account("ann"), add_galaxy("M51"), add_questionnaire(["a: x y"]))
+    _ = classify(ann, galaxy, first, "a.x")
+    second = add_questionnaire(["a: x y"])
+    _ = put_links(first, second, ["a.x: a.x", "a.y: a.y"])
+    replies = tasks.map_index(3, i => {
+      if i == 0 { classify(ann, galaxy, second, "a.x") } else { publish("DR{i}") }
+    })
+
+    expect replies.all(reply => reply.status() == 201)
+    for catalog in 1..=2 {
+      expect support(anonymous().get("/catalogs/{catalog}/galaxies/{galaxy}"), "a", "x") == "1 500"
+    }
   })
 }
