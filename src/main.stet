@@ -11,6 +11,7 @@ import server/http
 import ./access { Role }
 import ./accounts
 import ./accuracy
+import ./assignments
 import ./catalogs
 import ./classifications
 import ./correspondences
@@ -30,6 +31,7 @@ fn add_routes(edit router: http.Router<Text>) {
   accuracy.add_routes(edit router)
   counting.add_routes(edit router)
   catalogs.add_routes(edit router)
+  assignments.add_routes(edit router)
   router.health("/healthz", () => true)
 }
 

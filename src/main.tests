@@ -491,3 +491,43 @@ test "a volunteer who votes again during publication is counted once" {
     }
   })
 }
+
+// ## Assignments
+
+// The galaxy that's offered in each of 150 tries.
+fn offers(volunteer: TestClient) -> List<Int> {
+  List.filled_by(150, _ => volunteer.get("/next-galaxy").int_at("galaxy.id"))
+}
+
+test "a volunteer is offered the galaxies that need votes, and now and then a test" {
+  with_server(() => {
+    (ann, bo, first) = (add_account("ann"), add_account("bo"), add_questionnaire(["a: x y"]))
+    expect ann.get("/next-galaxy").json_at("galaxy") == "null"
+    (settled, needing, known) = (add_galaxy("a"), add_galaxy("b"), add_known("c", first, "a.x"))
+    for galaxy in [settled, known] { _ = classify(bo, galaxy, first, "a.x") }
+    _ = publish("DR1")
+    added = add_galaxy("d")
+
+    offered = offers(ann)
+    expect Set.of(offered) == Set.of([needing, known, added])
+    expect offered.count(id => id == known) < 35
+
+    for galaxy in [needing, added] { _ = classify(ann, galaxy, first, "a.x") }
+    for _ in 0..50 { expect ann.get("/next-galaxy").json_at("galaxy") == "null" }
+
+    second = add_questionnaire(["a: x y z"])
+    expect ann.get("/next-galaxy").int_at("questionnaire_id") == second
+    expect Set.of(offers(ann)) == Set.of([settled, needing, known, added])
+  })
+}
+
+test "a test that was taken isn't offered again under a later questionnaire" {
+  with_server(() => {
+    (ann, first) = (add_account("ann"), add_questionnaire(["a: x y"]))
+    (needing, known) = (add_galaxy("a"), add_known("b", first, "a.x"))
+    _ = classify(ann, known, first, "a.x")
+    _ = put_links(first, add_questionnaire(["a: x y"]), ["a.x: a.x", "a.y: a.y"])
+    _ = publish("DR1")
+    expect Set.of(offers(ann)) == Set.of([needing])
+  })
+}
