@@ -3,7 +3,9 @@ import json
 import keys { FakeKeys }
 import sql
 import tasks
+import server/access_test { Customer }
 import server/db { Schema }
+import server/request_search
 import server/scenarios { Reply, TestClient, anonymous, as_user, becomes_true, kill, start, wait }
 import server/test_db
 import ./samples { links_of, path_of, tree_of }
@@ -530,4 +532,53 @@ test "a test that was taken isn't offered again under a later questionnaire" {
     _ = publish("DR1")
     expect Set.of(offers(ann)) == Set.of([needing])
   })
+}
+
+// ## Every route
+
+// The project has two questionnaires, and galaxy 1 has known answers.
+fn with_project(scene: fn()) {
+  with_server(() => {
+    (first, second) = (add_questionnaire(first_questions), add_questionnaire(second_questions))
+    _ = put_links(first, second, first_to_second)
+    _ = add_known("M87", second, "shape.smooth")
+    _ = (add_galaxy("M51"), add_galaxy("M31"), publish("DR1"))
+    scene()
+  })
+}
+
+fn set_up_volunteer(name: Str) -> Customer {
+  volunteer = add_account(name)
+  _ = put_known(1, 2, "shape.disk bar.no")
+  planned = post_questionnaire(second_questions, "2028-01-01T00:00:00Z").int_at("id")
+  _ = admin().delete("/questionnaires/{planned}")
+  for galaxy in 1..=2 { _ = classify(volunteer, galaxy, 2, "shape.smooth") }
+  next = volunteer.get("/classifications?limit=1").text_at("next")
+  _ = volunteer.get("/classifications?after={next}")
+  Customer {
+    people: [volunteer],
+    staff: [admin()],
+    staff_only: ["/accounts/*", "/known-answers/*", "GET /galaxies/:id/standing"],
+    refused: [(volunteer, "POST PUT DELETE /* except /classifications")],
+  }
+}
+
+// This finds each route by itself, including any that's added later.
+test "volunteers are kept apart, and out of the scientists' routes" {
+  set_time_limit(5m)
+  access_test.run(with_project, set_up_volunteer, [
+    :shared("/questionnaires/*"),
+    :shared("/correspondences/*"),
+    :shared("/catalogs/*"),
+    :shared("/galaxies"),
+    :shared("/galaxies/:id"),
+    :shared("/next-galaxy"),
+    :shared_input("POST /classifications", "galaxy_id"),
+    :shared_input("POST /classifications", "questionnaire_id"),
+  ])
+}
+
+test "no sequence of requests panics or gets a 500" (seed: request_search.Seed) {
+  set_time_limit(5m)
+  request_search.run(with_project, seed, set_up_volunteer)
 }
