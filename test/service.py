@@ -1,0 +1,70 @@
+"""Starts the built program for the scripts, and calls it."""
+import contextlib
+import http.client
+import json
+import os
+import subprocess
+import time
+
+ADMIN = "the-admin-token-for-scripts"
+PORT = int(os.environ["PORT"])
+
+
+def call(token, method, path, body=None, port=PORT):
+    """Returns the reply's JSON, and fails unless it's a success."""
+    headers = {"authorization": f"Bearer {token}", "content-type": "application/json"}
+    data = None if body is None else json.dumps(body, separators=(",", ":"))
+    with contextlib.closing(http.client.HTTPConnection("127.0.0.1", port, timeout=900)) as server:
+        server.request(method, path, data, headers if token else {})
+        reply = server.getresponse()
+        text = reply.read()
+    assert reply.status < 300, (method, path, reply.status, text)
+    return json.loads(text) if text else None
+
+
+def items(token, path):
+    page = call(token, "GET", path)
+    yield from page["items"]
+    while page.get("next"):
+        page = call(token, "GET", f"{path}?after={page['next']}")
+        yield from page["items"]
+
+
+def add_volunteer(name):
+    account = call(ADMIN, "POST", "/accounts", {"name": name, "role": "volunteer"})["id"]
+    return call(ADMIN, "POST", f"/accounts/{account}/token")["token"]
+
+
+def add_galaxy(name):
+    galaxy = {"name": name, "image_url": "https://sky.example/a.png"}
+    return call(ADMIN, "POST", "/galaxies", galaxy)["id"]
+
+
+def add_questionnaire(tree):
+    """`tree` has each question's answers, each with the question that it leads to or None."""
+    questions = [
+        {"key": key, "text": "?", "answers": [
+            {"key": answer, "text": "!"} | ({"next": to} if to else {})
+            for answer, to in answers.items()]}
+        for key, answers in tree.items()]
+    return call(ADMIN, "POST", "/questionnaires", {"questions": questions})["id"]
+
+
+@contextlib.contextmanager
+def running(port=PORT):
+    settings = os.environ | {"ADMIN_TOKEN": ADMIN, "PORT": str(port)}
+    with open(f"server-{port}.log", "w") as log:
+        server = subprocess.Popen([os.environ["PROGRAM"]], env=settings, stderr=log)
+    try:
+        deadline = time.monotonic() + 60
+        while True:
+            try:
+                call(None, "GET", "/catalogs", port=port)
+                break
+            except ConnectionError:
+                assert server.poll() is None and time.monotonic() < deadline, "it didn't start"
+                time.sleep(0.1)
+        yield server
+    finally:
+        server.terminate()
+        server.wait()
