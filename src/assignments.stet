@@ -29,11 +29,12 @@ fn next_galaxy(volunteer: SignedIn<Text>, edit tx: Tx) -> Assignment {
   Assignment { questionnaire_id, galaxy }
 }
 
+// Conditions here look rows up in scalar subqueries, which always go by the key. Postgres turns
+// `not exists` into a join, and right after a large catalog is published it plans a quadratic one.
 fn unclassified(volunteer: SignedIn<Text>, questionnaire_id: Int) -> sql.Rows<Galaxy> {
   access.galaxies().where("""
-    not exists (
-      select 1 from {access.own_classifications(volunteer)} own
-      where own.galaxy_id = galaxy.id and own.questionnaire_id = {questionnaire_id})
+    (select own.galaxy_id from {access.own_classifications(volunteer)} own
+      where own.galaxy_id = galaxy.id and own.questionnaire_id = {questionnaire_id}) is null
     """)
 }
 
@@ -50,9 +51,8 @@ fn pick_wanted(volunteer: SignedIn<Text>, edit tx: Tx, questionnaire_id: Int) ->
   )
 
   wanted = unclassified(volunteer, questionnaire_id).where("""
-    not exists (
-      select 1 from {access.entries()} entry
-      where entry.catalog_id = {catalog_id} and entry.galaxy_id = galaxy.id and entry.is_settled)
+    (select entry.is_settled from {access.entries()} entry
+      where entry.catalog_id = {catalog_id} and entry.galaxy_id = galaxy.id) is not true
     """)
 
   start = Random.below(last_id)
@@ -70,8 +70,8 @@ fn pick_test(volunteer: SignedIn<Text>, edit tx: Tx, questionnaire_id: Int) -> G
     where id in (
         select known.galaxy_id from {access.known_answers_for_testing()} known
         where known.questionnaire_id <= {questionnaire_id})
-      and not exists (
-        select 1 from {access.own_tests(volunteer)} taken where taken.galaxy_id = galaxy.id)
+      and (select taken.galaxy_id from {access.own_tests(volunteer)} taken
+        where taken.galaxy_id = galaxy.id) is null
     order by random() limit 1
     """)
 }

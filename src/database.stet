@@ -76,12 +76,6 @@ pub Migrations is db.Schema {
         """,
     ),
     db_rules.on_update("classification_is_final", "classification", "false"),
-    db_rules.on_insert(
-      "questionnaire_starts_after_votes",
-      "questionnaire",
-      "not exists (select 1 from classification where cast_at >= new.applies_from)",
-      message: "Votes have been cast since then, under another questionnaire.",
-    ),
     db.step(
       "create_correspondence",
       """

@@ -42,11 +42,21 @@ fn add_questionnaire(scientist: Scientist, edit tx: Tx, new: NewQuestionnaire) -
   tree = Tree { questions: new.questions }
   tree.check() catch flaw { fail flaw_error(flaw) }
 
-  Created(row.required(tx.execute_one<Added>("""
+  added = row.required(tx.execute_one<Added>("""
     insert into {access.questionnaires_to_edit(scientist)} (applies_from, tree)
     values (coalesce({new.applies_from}, now()), {json.AsText(tree)})
     returning id, applies_from
-    """)))
+    """))
+
+  // As a rule of the database's, this would make all the volunteers take turns to vote.
+  last_cast_at = row.required(
+    tx.one<Moment?>("select max(cast_at) from {access.all_classifications(scientist)}")
+  )
+  if last_cast_at is some(cast_at) and cast_at >= added.applies_from {
+    fail error.conflict("votes have been cast since then", code: "votes_since")
+  }
+
+  Created(added)
 }
 
 fn flaw_error(flaw: Flaw) -> error.Error {

@@ -1,0 +1,99 @@
+#!/usr/bin/env python3
+"""Sends the largest questionnaires that fit in a request, and publishes a large project while
+volunteers vote. GALAXIES sets its size, and each has 40 classifications."""
+import os
+import shutil
+import subprocess
+import sys
+import time
+from concurrent.futures import ThreadPoolExecutor
+
+from service import ADMIN, add_galaxy, add_questionnaire, add_volunteer, call, running
+
+GALAXIES = int(os.environ.get("GALAXIES", 3000))
+VOLUNTEERS = 50_000
+
+if not shutil.which("psql"):
+    with open(os.environ["SKIP_FILE"], "w") as reason:
+        reason.write("psql isn't installed")
+    sys.exit()
+
+
+def timed(token, method, path, body=None):
+    began = time.monotonic()
+    reply = call(token, method, path, body)
+    print(f"{method} {path}: {time.monotonic() - began:.3f} s")
+    return reply
+
+
+def chain(questions):
+    last = questions - 1
+    return {f"q{n}": dict.fromkeys("ab", f"q{n + 1}" if n < last else None) for n in range(questions)}
+
+
+def carry_over(earlier, later, questions):
+    same = {f"q{n}.{key}": [f"q{n}.{key}"] for n in range(questions) for key in "ab"}
+    timed(ADMIN, "PUT", f"/correspondences/{earlier}/{later}", {"answers": same})
+
+
+def all_a(galaxy, questionnaire, questions):
+    answers = {f"q{n}": "a" for n in range(questions)}
+    return {"galaxy_id": galaxy, "questionnaire_id": questionnaire, "answers": answers}
+
+
+with running() as server:
+    # 560 questions in a row, and then one with 2,300 answers, are each just under 64 KiB.
+    ann, galaxy, deep = add_volunteer("ann"), add_galaxy("M51"), add_questionnaire(chain(560))
+    path = all_a(galaxy, deep, 560)
+    timed(ADMIN, "PUT", f"/known-answers/{galaxy}/{deep}", {"answers": path["answers"]})
+    timed(ann, "POST", "/classifications", path)
+    live = timed(ADMIN, "GET", f"/galaxies/{galaxy}/standing?quorum=1")
+    assert live["standing"]["labels"] == path["answers"]
+
+    wide = add_questionnaire({"q": {f"a{n}": None for n in range(2300)}})
+    split = {"q0.a": [f"q.a{n}" for n in range(2300)], "q0.b": []}
+    timed(ADMIN, "PUT", f"/correspondences/{deep}/{wide}", {"answers": split})
+    catalog = timed(ADMIN, "POST", "/catalogs", {"name": "wide"})["id"]
+    entry = timed(None, "GET", f"/catalogs/{catalog}/galaxies/{galaxy}")
+    assert entry["standing"]["counts"]["q"]["ambiguous"] == {"votes": 1, "weight": 500}
+
+    # Every volunteer has classified galaxy 2, as they might one with known answers.
+    old = add_questionnaire(chain(8))
+    random_path = ", ".join(f"'q{n}', case when random() < 0.7 then 'a' else 'b' end" for n in range(8))
+    subprocess.run(["psql", os.environ["DATABASE_URL"], "-q", "-v", "ON_ERROR_STOP=1", "-c", f"""
+        insert into account (name, role) select n, 'volunteer' from generate_series(1, {VOLUNTEERS}) n;
+        insert into galaxy (name, image_url)
+          select n, 'https://sky.example' from generate_series(2, {GALAXIES}) n;
+        insert into classification (volunteer_id, galaxy_id, questionnaire_id, weight, path)
+          select 3 + (g * 40 + n) % {VOLUNTEERS}, g, {old}, 500,
+            jsonb_build_object('answers', jsonb_build_object({random_path}))
+          from generate_series(2, {GALAXIES}) g,
+            generate_series(1, case g when 2 then {VOLUNTEERS} else 40 end) n
+          order by random();
+        analyze account, galaxy, classification"""], check=True)
+
+    new = add_questionnaire(chain(8))
+    carry_over(old, new, 8)
+    assert timed(ADMIN, "GET", "/galaxies/2/standing")["standing"]["volunteers"] == VOLUNTEERS
+
+    def vote_meanwhile(token):
+        votes = 0
+        while not publishing.done():
+            offered = call(token, "GET", "/next-galaxy")["galaxy"]
+            if offered is None:
+                break
+            call(token, "POST", "/classifications", all_a(offered["id"], new, 8))
+            votes += 1
+        return votes
+
+    voters = [add_volunteer(f"voter {number}") for number in range(4)]
+    with ThreadPoolExecutor(5) as pool:
+        publishing = pool.submit(timed, ADMIN, "POST", "/catalogs", {"name": "large"})
+        print(sum(pool.map(vote_meanwhile, voters)), "votes were cast meanwhile")
+
+    large = publishing.result()
+    assert large["galaxies"] == GALAXIES
+    for part in ["galaxies", "needs-votes"]:
+        timed(None, "GET", f"/catalogs/{large['id']}/{part}")
+    timed(ann, "GET", "/next-galaxy")
+    timed(ann, "GET", "/galaxies")
