@@ -42,7 +42,7 @@ data Stored is Row {
 }
 
 const rows_per_read = 5000
-const max_translations_kept = 10_000
+const max_votes_kept = 200_000
 
 // Walks through the classifications of a range of galaxies, in order of the galaxies' ids. It holds
 // one galaxy's ballots at a time, so a whole project's needn't fit in memory.
@@ -55,6 +55,7 @@ pub type Counter {
   has_read_all: Bool = false,
   unread: Deque<Stored> = Deque(),
   translations: Map<(Int, Text), Frozen<Map<Key, Vote>>> = Map(),
+  votes_kept: Int = 0,  // About how many `translations` holds.
 }
 
 pub fn Counter.new(
@@ -104,12 +105,17 @@ fn Counter.read_more(edit self, scientist: Scientist, edit tx: Tx) {
 
 fn Counter.ballot(edit self, take stored: Stored) -> Ballot {
   Stored { volunteer_id, questionnaire_id, weight, path, .. } = take stored
-  if @translations.size == max_translations_kept { @translations.clear() }
+  if @votes_kept > max_votes_kept {
+    @translations.clear()
+    @votes_kept = 0
+  }
 
   key = (questionnaire_id, path)
   if not @translations.has(key) {
     answers = json.try_decode<Path>(key.1) else panic("a stored path was checked when it was cast")
-    @translations[key] = Frozen.of(@translator.translate(questionnaire_id, answers))
+    votes = @translator.translate(questionnaire_id, answers)
+    @votes_kept += max(votes.size, answers.answers.size)
+    @translations[key] = Frozen.of(votes)
   }
 
   Ballot {
