@@ -24,3 +24,24 @@ The spec leaves these open. Each says what the program does today.
    were ambiguous. It's listed as needing fresh votes instead.
 6. A vote is read under the questionnaire that I answered, which applied when I cast it.
 7. Only scientists change the project, and volunteers are never shown the known answers.
+
+## Other rules
+- A volunteer classifies a galaxy once under each questionnaire, and can't take it back.
+- Answers to a questionnaire that has just been replaced are refused with 409, and not translated.
+- A questionnaire may start in the past, but only after the previous one's start and the latest vote.
+- An answer's `next` has to be further down the list. Every question has to be reachable, and have
+  two answers or more.
+- Withdrawing a questionnaire also removes its correspondences and known answers.
+- A correspondence that lists one of a question's answers has to list them all. `[]` says that an
+  answer has no counterpart, and its votes are then left out, without holding up a label.
+- An answer that was split stays ambiguous if one of its parts is later dropped.
+- If two of a volunteer's old answers disagree about one new question, their vote on it is ambiguous.
+- Correcting a correspondence changes later counts, but no catalog and no test that has been graded.
+- Known answers begin at the first question, and may stop early. A galaxy's latest ones are translated
+  as votes are, and one that has become ambiguous tests nobody.
+- A test's own votes have the weight from before it. Volunteers aren't shown their weights.
+- A catalog has the counts of every question that got votes, but labels only along its own branch.
+- Galaxies' names are unique, and so are catalogs'. Publishing again under a name gets 409.
+- `/next-galaxy` leaves out what the latest catalog under the current questionnaire settled, so after
+  a revision it offers every galaxy until one is published. It offers no test once nothing else is left.
+- Scientists may classify too, and are weighed in the same way.

@@ -1,4 +1,97 @@
 # Galaxy Votes Across Revisions
 
-An HTTP service on Postgres, where volunteers classify galaxies under changing questionnaires, and
-scientists publish catalogs of their weighted votes.
+An HTTP service on Postgres, where volunteers classify galaxies under changing questionnaires. It
+translates old votes where it can, weighs each by its volunteer's tested accuracy when it was cast,
+and publishes dated catalogs, each with a list of the galaxies that need fresh votes.
+
+## Running it
+Build it with `stet build`, and start it on an empty database in Postgres 14 or later. It creates
+its tables, and listens on `HOST` and `PORT` (127.0.0.1:8080). Several copies can share a database.
+
+```sh
+export ADMIN_TOKEN=$(openssl rand -hex 16)   # signs in as the first scientist
+DATABASE_URL=postgres://user:password@localhost/galaxies tmp/main &
+```
+
+Here Ann calls two galaxies "smooth" and "featured", and then "featured" is split in two. The
+catalog labels the first galaxy, and lists the second as needing votes.
+
+```sh
+api() { curl -sS -w '\n' -H "Authorization: Bearer $1" -X "$2" "127.0.0.1:${PORT:-8080}$3" ${4:+--json "$4"}; }
+
+api $ADMIN_TOKEN POST /accounts '{"name": "Ann", "role": "volunteer"}'
+ANN=$(api $ADMIN_TOKEN POST /accounts/2/token | cut -d'"' -f4)
+api $ADMIN_TOKEN POST /galaxies '{"name": "M87", "image_url": "https://sky.example/m87.png"}'
+api $ADMIN_TOKEN POST /galaxies '{"name": "M51", "image_url": "https://sky.example/m51.png"}'
+api $ADMIN_TOKEN POST /questionnaires '{"questions": [
+  {"key": "shape", "text": "What shape is it?", "answers": [
+    {"key": "smooth", "text": "Smooth"}, {"key": "featured", "text": "It has features"}]}]}'
+
+api $ANN GET /next-galaxy
+api $ANN POST /classifications '{"galaxy_id": 1, "questionnaire_id": 1, "answers": {"shape": "smooth"}}'
+api $ANN POST /classifications '{"galaxy_id": 2, "questionnaire_id": 1, "answers": {"shape": "featured"}}'
+
+api $ADMIN_TOKEN POST /questionnaires '{"questions": [
+  {"key": "shape", "text": "What shape is it?", "answers": [
+    {"key": "smooth", "text": "Smooth"}, {"key": "disk", "text": "A disk", "next": "bar"},
+    {"key": "irregular", "text": "Irregular"}]},
+  {"key": "bar", "text": "Is there a bar?", "answers": [
+    {"key": "yes", "text": "Yes"}, {"key": "no", "text": "No"}]}]}'
+api $ADMIN_TOKEN PUT /correspondences/1/2 '{"answers": {
+  "shape.smooth": ["shape.smooth"], "shape.featured": ["shape.disk", "shape.irregular"]}}'
+
+api $ADMIN_TOKEN POST /catalogs '{"name": "DR1", "quorum": 1}'
+api $ANN GET /catalogs/1/galaxies/1
+api $ANN GET /catalogs/1/needs-votes
+```
+
+## Routes
+| Route | Who | What it does |
+|-|-|-|
+| `POST /accounts`, `POST /accounts/:id/token` | scientist | Adds a `volunteer` or a `scientist`; replaces their token |
+| `POST /galaxies` | scientist | Adds a galaxy |
+| `GET /galaxies`, `/galaxies/:id` | signed in | Shows galaxies |
+| `POST /questionnaires` | scientist | Adds a revision, which applies from `applies_from` (or now) until the next one's |
+| `DELETE /questionnaires/:id` | scientist | Withdraws the latest, if it has no votes or catalogs |
+| `GET /questionnaires`, `/questionnaires/:id`, `/questionnaires/current` | anyone | Shows when each applied, or its questions |
+| `PUT /correspondences/:earlier_id/:later_id` | scientist | Says what each old answer could mean. Anyone may `GET` it |
+| `PUT`, `DELETE /known-answers/:galaxy_id/:questionnaire_id`, `GET /known-answers` | scientist | Keeps test galaxies' answers, as in `{"answers": {"shape": "disk"}}` |
+| `GET /next-galaxy` | signed in | Offers a galaxy that needs votes, or about one time in ten a test |
+| `POST`, `GET /classifications` | signed in | Casts the votes of one whole path; lists the caller's own |
+| `GET /accounts/:id/tests` | scientist | Shows a volunteer's tests, with their weight after each |
+| `GET /galaxies/:id/standing?quorum=5` | scientist | Combines a galaxy's votes so far |
+| `POST /catalogs` | scientist | Publishes every galaxy's standing under the current questionnaire |
+| `GET /catalogs`, `/catalogs/:id`, and its `/galaxies`, `/galaxies/:galaxy_id` and `/needs-votes` | anyone | Shows what was published |
+
+A list takes `limit`, and `after` from the last page's `next`. A body may have up to 64 KiB.
+
+## How votes are combined
+- **Translation.** An answer carries over only by a recorded correspondence, even if its key is
+  unchanged. Correspondences chain, and an answer follows the one that reaches furthest, so one can
+  skip a revision. A vote that could mean several answers is counted as `ambiguous`, and for none of them.
+- **Weight.** It's (passes + 1) / (tests + 2) over the volunteer's last 20 tests, in thousandths,
+  so a newcomer's is 500. To pass is to agree with every known answer that the path meets.
+- **Labels.** Starting at the first question, one is labeled if it has `quorum` unambiguous votes
+  (5 by default), and an answer leads by more than the weight of the ambiguous votes that rule it
+  out. The label leads to the next question. The first that can't be labeled needs fresh votes.
+
+## What's proved, and what's only tested
+Proved, for every input:
+- A new answer is supported exactly when one of the old answers can mean only it, by every chain of
+  correspondences, and none can mean only a rival. Which correspondence an answer follows, and which
+  answers an ambiguous vote lists, are only tested.
+- Of the classifications that were read for a galaxy, just each volunteer's latest is counted, and
+  at most once for each question. An answer's count and weight are those of the votes that support it.
+- A label has its quorum and a clear lead. That a clear leader does get its label, that labels follow
+  the branches, and the list of galaxies that need votes are only tested.
+- By the formula for weights, a pass never lowers one and a failure never raises it. Grading a test,
+  and giving each vote the weight of its time, are only tested.
+
+Checked by the database on every write: a published catalog can't be changed, added to or deleted; a
+stored vote or questionnaire can't be edited; a galaxy tests a volunteer once; and questionnaires
+start in order.
+
+Only tested: all the SQL and the routes, including who may call each, simultaneous callers, and
+publishing through crashes and lost replies. test/survey.py compares a catalog from two running copies
+with a plain model's. With `GALAXIES=100000`, test/largest.py published 4 million classifications in
+37 s and under 30 MB on four cores, while volunteers went on voting.
