@@ -1,6 +1,6 @@
 // Decides a galaxy's labels from its votes, and whether it needs more.
 import json { Json }
-import ./tally { Ballot, Tally, weight_for }
+import ./tally { Ballot, Tally, unambiguous_votes, weight_for }
 import ./tree { Key, Question, Tree }
 
 // The usable votes that a question needs before it can be labeled.
@@ -92,7 +92,7 @@ pub fn of(tree: Tree, all_ballots: [Ballot], quorum: Quorum) -> Standing {
     any question in tree.questions {
       question.key == key
         and is_clear_leader(kept, question, answer)
-        and tally.count(question, kept).usable_votes() >= quorum
+        and unambiguous_votes(kept, question.key) >= quorum
     }
   }
 
@@ -115,7 +115,7 @@ pub fn of(tree: Tree, all_ballots: [Ballot], quorum: Quorum) -> Standing {
       any asked in tree.questions {
         asked.key == key
           and is_clear_leader(ballots, asked, answer)
-          and tally.count(asked, ballots).usable_votes() >= quorum
+          and unambiguous_votes(ballots, asked.key) >= quorum
       }
     }
 

@@ -13,7 +13,7 @@ pub data Ballot {
   votes: Frozen<Map<Key, Vote>>,
 }
 
-pub fn Ballot.supports(self, question: Key, answer: Key) -> Bool {
+spec fn Ballot.supports(self, question: Key, answer: Key) -> Bool {
   @votes.get(question) is some(:supports(chosen)) and chosen == answer
 }
 
@@ -68,6 +68,10 @@ pub spec fn weight_for(ballots: [Ballot], question: Key, answer: Key) -> Int {
   ballots.sum(ballot => if ballot.supports(question, answer) { ballot.weight } else { 0 })
 }
 
+pub spec fn unambiguous_votes(ballots: [Ballot], question: Key) -> Int {
+  ballots.count(ballot => ballot.votes.get(question) is some(:supports(_)))
+}
+
 pub fn Tally.usable_votes(self) -> Int { @answers.values().sum(count => count.votes) }
 
 pub spec fn Tally.total_votes(self) -> Int {
@@ -85,6 +89,8 @@ pub spec fn Tally.is_count_of(self, question: Question, ballots: [Ballot]) -> Bo
 
 pub fn count(question: Question, ballots: [Ballot]) -> Tally {
   claim result.is_count_of(question, ballots)
+  claim result.answers.values().sum(count => count.votes)
+    == unambiguous_votes(ballots, question.key)
   claim result.total_votes() <= ballots.size  // No ballot is counted twice.
 
   var answers = Map<Key, Count>(), ambiguous = Count {}
@@ -97,6 +103,8 @@ pub fn count(question: Question, ballots: [Ballot]) -> Tally {
         and count.weight == weight_for(ballots[..at], question.key, answer)
     }
 
+    invariant answers.values().sum(count => count.votes)
+      == unambiguous_votes(ballots[..at], question.key)
     invariant answers.values().sum(count => count.votes) + ambiguous.votes <= at
 
     vote = ballot.votes.get(question.key) else continue

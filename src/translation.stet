@@ -15,7 +15,7 @@ pub type Meaning = Set<Choice?>
 // it could mean, and supports none of them.
 pub type Vote = supports(Key) | ambiguous(Set<Key>)
 
-pub fn Vote.is_for(self, answer: Key) -> Bool { self is :supports(chosen) and chosen == answer }
+spec fn Vote.is_for(self, answer: Key) -> Bool { self is :supports(chosen) and chosen == answer }
 
 pub type Translator { target: Int, links: Map<Source, List<Source>> }
   claim every from, onward in @links {
