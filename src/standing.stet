@@ -49,9 +49,7 @@ fn doubt(ballots: [Ballot], question: Key, answer: Key) -> Int {
   claim result == doubt_about(ballots, question, answer)
 
   var total = 0
-  for at, ballot in ballots {
-    invariant total == doubt_about(ballots[..at], question, answer)
-
+  for ballot in ballots {
     some(:ambiguous(possible)) = ballot.votes.get(question) else continue
     if not possible.has(answer) { total += ballot.weight }
   }
@@ -106,19 +104,6 @@ pub fn of(tree: Tree, all_ballots: [Ballot], quorum: Quorum) -> Standing {
 
   var due: Key? = tree.questions.first()?.key
   for question in tree.questions {
-    invariant every key, counted in standing.counts {
-      counted.total_votes() <= ballots.size
-        and any asked in tree.questions { asked.key == key and counted.is_count_of(asked, ballots) }
-    }
-
-    invariant every key, answer in standing.labels {
-      any asked in tree.questions {
-        asked.key == key
-          and is_clear_leader(ballots, asked, answer)
-          and unambiguous_votes(ballots, asked.key) >= quorum
-      }
-    }
-
     counted = tally.count(question, ballots)
     if due == some(question.key) {
       match decide(question, ballots, counted, quorum) {

@@ -97,7 +97,6 @@ pub fn count(question: Question, ballots: [Ballot]) -> Tally {
   for answer in question.answers { answers[answer.key] = Count {} }
 
   for at, ballot in ballots {
-    invariant every answer in question.answers { answers.has(answer.key) }
     invariant every answer, count in answers {
       count.votes == votes_for(ballots[..at], question.key, answer)
         and count.weight == weight_for(ballots[..at], question.key, answer)

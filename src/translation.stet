@@ -90,7 +90,6 @@ fn only_choice(meaning: Meaning) -> Choice? {
   claim every choice: Choice { (result == some(choice)) == can_only_be(meaning, choice) }
 
   ends = meaning.keys()
-  prove every end: Choice? { meaning.has(end) == ends.has(end) }
   prove every choice: Choice {
     if can_only_be(meaning, choice) { ends.has(some(choice)) }
   }
@@ -138,10 +137,7 @@ fn Translator.votes(self, given: [Source]) -> Map<Key, Vote> {
   }
 
   var certain = List<Choice>(), possible = Map<Key, Set<Key>>()
-  for at, from in given {
-    invariant every choice: Choice { certain.has(choice) == @is_implied(given[..at], choice) }
-    invariant every choice in certain { possible.has(choice.question) }
-
+  for from in given {
     meaning = @meaning(from)
     for end in meaning {
       invariant every choice in certain { possible.has(choice.question) }
@@ -169,7 +165,6 @@ fn Translator.votes(self, given: [Source]) -> Map<Key, Vote> {
     votes[question] = vote_on(question, certain, answers)
   }
 
-  prove every other in certain { @is_implied(given, other) }
   prove every choice: Choice { certain.has(choice) == @is_implied(given, choice) }
   prove every choice: Choice {
     (votes.get(choice.question) is some(vote) and vote.is_for(choice.answer))
