@@ -56,7 +56,7 @@ const galaxies_per_write = 200
 
 fn write_catalog(scientist: Scientist, edit tx: Tx, new: NewCatalog) -> Catalog {
   last_id = row.required(tx.one<Int>("select coalesce(max(id), 0) from {access.galaxies()}"))
-  var counter = Counter(edit tx, new.quorum, 0, last_id)
+  var counter = Counter(scientist, edit tx, new.quorum, 0, last_id)
   catalogs = access.catalogs_to_edit(scientist)
   catalog_id = tx.execute_one<Int>("""
     insert into {catalogs} (name, questionnaire_id, quorum)

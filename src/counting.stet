@@ -3,6 +3,7 @@ import json { Json }
 import sql { Row }
 import server/db { Tx }
 import server/http
+import server/row
 import server/verbs { Verbs }
 import ./access { Scientist }
 import ./correspondences
@@ -24,7 +25,7 @@ data Live is Json { questionnaire_id: Int, standing: Standing }
 
 fn show_standing(scientist: Scientist, edit tx: Tx, id: Int, asked: Asked) -> Live {
   galaxy = galaxies.find(edit tx, id)
-  var counter = Counter(edit tx, asked.quorum, galaxy.id, galaxy.id)
+  var counter = Counter(scientist, edit tx, asked.quorum, galaxy.id, galaxy.id)
   Live {
     questionnaire_id: counter.target.id,
     standing: counter.standing_of(scientist, edit tx, galaxy.id),
@@ -50,6 +51,7 @@ pub type Counter {
   pub readonly target: Questionnaire,
   translator: Translator,
   quorum: Quorum,
+  as_of: Moment,
   last_galaxy_id: Int,
   read_up_to: (Int, Int),  // A galaxy's id and a classification's.
   has_read_all: Bool = false,
@@ -59,14 +61,22 @@ pub type Counter {
 }
 
 pub fn Counter.new(
+  scientist: Scientist,
   edit tx: Tx,
   quorum: Quorum,
   first_galaxy_id: Int,
   last_galaxy_id: Int,
 ) -> Counter {
-  target = questionnaires.current(edit tx)
+  // If the clock has been set back, `now()` alone would leave out votes that were accepted.
+  as_of = row.required(
+    tx.one<Moment>(
+      "select greatest(now(), max(cast_at)) from {access.all_classifications(scientist)}"
+    )
+  )
+
+  target = questionnaires.applying_at(edit tx, as_of)
   translator = correspondences.translator(edit tx, target.id)
-  Counter { target, translator, quorum, last_galaxy_id, read_up_to: (first_galaxy_id, 0) }
+  Counter { target, translator, quorum, as_of, last_galaxy_id, read_up_to: (first_galaxy_id, 0) }
 }
 
 // Call this with rising ids. The votes of any galaxy in between are passed over.
@@ -87,20 +97,20 @@ pub fn Counter.standing_of(
   standing.of(@target.tree.value, ballots, @quorum)
 }
 
-// Votes that were cast after the transaction began are left for the next count.
+// Votes that were cast after the count began are left for the next count.
 fn Counter.read_more(edit self, scientist: Scientist, edit tx: Tx) {
   (galaxy_id, id) = @read_up_to
   rows = tx.all<Stored>("""
     select id, galaxy_id, volunteer_id, questionnaire_id, weight, path
     from {access.all_classifications(scientist)}
     where (galaxy_id, id) > ({galaxy_id}, {id}) and galaxy_id <= {@last_galaxy_id}
-      and cast_at <= now() and questionnaire_id <= {@target.id}
+      and cast_at <= {@as_of} and questionnaire_id <= {@target.id}
     order by galaxy_id, id limit {rows_per_read}
     """)
 
   @has_read_all = rows.size < rows_per_read
   if rows.last() is some(last) { @read_up_to = (last.galaxy_id, last.id) }
-  for row in take rows { @unread.push_back(row) }
+  for stored in take rows { @unread.push_back(stored) }
 }
 
 fn Counter.ballot(edit self, take stored: Stored) -> Ballot {

@@ -6,7 +6,9 @@ import tasks
 import server/access_test { Customer }
 import server/db { Schema }
 import server/request_search
-import server/scenarios { Reply, TestClient, anonymous, as_user, becomes_true, kill, start, wait }
+import server/scenarios {
+  Reply, TestClient, anonymous, as_user, becomes_true, kill, move_clock, start, wait,
+}
 import server/test_db
 import ./samples { links_of, path_of, tree_of }
 
@@ -474,6 +476,16 @@ test "a catalog is published whole or not at all, whatever fails" {
     expect catalogs.int_at("items.size") == 1 and catalogs.int_at("items.0.galaxies") == 1
     entries = anonymous().get("/catalogs/{catalogs.int_at("items.0.id")}/galaxies")
     expect support(entries, "a", "x", "items.0.standing") == "1 500"
+  })
+}
+
+test "a catalog has every vote so far, even if the clock has been set back" {
+  with_server(() => {
+    _ = post_questionnaire(first_questions, "2020-01-01T00:00:00Z")
+    _ = classify(add_account("ann"), add_galaxy("M51"), add_questionnaire(["a: x y"]), "a.x")
+    move_clock(-1h)
+    entry = anonymous().get("/catalogs/{publish("DR1").int_at("id")}/galaxies/1")
+    expect support(entry, "a", "x") == "1 500"
   })
 }
 

@@ -26,9 +26,12 @@ pub fn find(edit tx: Tx, id: Int) -> Questionnaire {
 }
 
 // The one that applies at the transaction's `now()`, which also dates whatever it saves.
-pub fn current(edit tx: Tx) -> Questionnaire {
+pub fn current(edit tx: Tx) -> Questionnaire { applying_at(edit tx, none) }
+
+// With no moment, it's the current one.
+pub fn applying_at(edit tx: Tx, moment: Moment?) -> Questionnaire {
   found = tx.one<Questionnaire>("""
-    select * from {access.questionnaires()} where applies_from <= now()
+    select * from {access.questionnaires()} where applies_from <= coalesce({moment}, now())
     order by applies_from desc limit 1
     """)
   found else fail error.conflict("no questionnaire applies yet", code: "no_questionnaire")
