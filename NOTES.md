@@ -39,6 +39,7 @@ The spec leaves these open. Each says what the program does today.
 - Correcting a correspondence changes later counts, but no catalog and no test that has been graded.
 - Known answers begin at the first question, and may stop early. A galaxy's latest ones are translated
   as votes are, and one that has become ambiguous tests nobody.
+- A graded test can't be changed or removed.
 - A test's own votes have the weight from before it. Volunteers aren't shown their weights.
 - A catalog has the counts of every question that got votes, but labels only along its own branch.
 - Galaxies' names are unique, and so are catalogs'. Publishing again under a name gets 409.

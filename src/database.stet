@@ -143,5 +143,9 @@ pub Migrations is db.Schema {
     ),
     db_rules.on_update("entry_is_final", "catalog_entry", "false"),
     db_rules.on_delete("entry_is_kept", "catalog_entry", "false"),
+    // A vote can't be taken back. Weights rest on tests, and deleting one would let it be retaken.
+    db_rules.on_delete("classification_is_kept", "classification", "false"),
+    db_rules.on_update("test_is_final", "accuracy_test", "false"),
+    db_rules.on_delete("test_is_kept", "accuracy_test", "false"),
   ]
 }

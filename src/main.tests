@@ -444,24 +444,67 @@ test "a catalog stays the same through later votes, weights, revisions and corre
   })
 }
 
-fn is_refused(statement: sql.Statement) -> Bool {
-  _ = db.execute(statement) catch e { return e.status == 500 }
-  false
+// Names the rule that refuses a statement, or else gives Postgres's code for the error, so that a
+// misspelled statement doesn't pass for one that was refused.
+fn refusal_of(statement: sql.Statement) -> Text {
+  _ = db.execute(statement) catch e {
+    return "{e.detail()}".strip_prefix("it broke the rule ") else e.code
+  }
+
+  "accepted"
 }
 
-test "the database itself refuses to change a catalog, a vote or a questionnaire" {
+const truncation_refused: Str = "55000"
+const repeated_key: Str = "23505"
+
+// Catalog 1 is empty, and catalog 2 has galaxy 1, which has tested account 2.
+fn with_history(scene: fn()) {
   with_server(() => {
-    _ = classify(add_account("ann"), add_galaxy("M51"), add_questionnaire(["a: x y"]), "a.x")
+    first = add_questionnaire(["a: x y"])
+    _ = publish("empty")
+    _ = classify(add_account("ann"), add_known("M51", first, "a.x"), first, "a.y")
     (_, _) = (publish("DR1"), add_galaxy("M87"))
     wait(1s)
+    scene()
+  })
+}
+
+test "the database itself refuses to change a catalog or a questionnaire" {
+  with_history(() => {
     with db.Pool = db.new_pool(), db.Db = test_db.of_scene() {
-      expect not is_refused("update galaxy set name = name")
-      expect is_refused("update catalog set published_at = now()")
-      expect is_refused("update catalog_entry set is_settled = false")
-      expect is_refused("delete from catalog_entry")
-      expect is_refused("insert into catalog_entry values (1, 2, 'M87', false, '')")
-      expect is_refused("update classification set weight = 999")
-      expect is_refused("update questionnaire set applies_from = now()")
+      expect refusal_of("update galaxy set name = name") == "accepted"
+      expect refusal_of("update catalog set published_at = now()") == "catalog_is_final"
+      expect refusal_of("delete from catalog where id = 1") == "catalog_is_kept"
+      expect refusal_of("update catalog_entry set is_settled = false") == "entry_is_final"
+      expect refusal_of("delete from catalog_entry") == "entry_is_kept"
+      expect refusal_of("truncate catalog_entry") == truncation_refused
+      expect refusal_of("insert into catalog_entry values (2, 2, 'M87', false, '')")
+        == "entry_comes_with_its_catalog"
+      expect refusal_of("update questionnaire set applies_from = now()") == "questionnaire_is_final"
+    }
+  })
+}
+
+test "the database itself refuses to edit, delete or repeat a vote or a graded test" {
+  with_history(() => {
+    with db.Pool = db.new_pool(), db.Db = test_db.of_scene() {
+      expect refusal_of("update classification set weight = 999") == "classification_is_final"
+      expect refusal_of("delete from classification") == "classification_is_kept"
+      expect refusal_of("truncate classification") == truncation_refused
+      expect refusal_of("""
+        insert into classification (volunteer_id, galaxy_id, questionnaire_id, path, weight)
+        select volunteer_id, galaxy_id, questionnaire_id, path, 999 from classification
+        """)
+        == repeated_key
+
+      expect refusal_of("update accuracy_test set passed = true") == "test_is_final"
+      expect refusal_of("delete from accuracy_test") == "test_is_kept"
+      expect refusal_of("truncate accuracy_test") == truncation_refused
+      expect refusal_of("""
+        insert into accuracy_test (volunteer_id, galaxy_id, passed, weight_after)
+        values (2, 1, true, 999)
+        """)
+        == repeated_key
     }
   })
 }
