@@ -57,18 +57,83 @@ pub type Flaw =
   | next_is_not_later(Key)
   | unreachable(Key)
 
-// An answer may only lead to a question further down the list, so no path can loop.
+pub spec fn Question.has_answer(self, key: Key) -> Bool {
+  any answer in @answers { answer.key == key }
+}
+
+spec fn Question.has_distinct_answers(self) -> Bool {
+  every i in 0..@answers.size {
+    every j in 0..i { @answers[i].key != @answers[j].key }
+  }
+}
+
+spec fn Question.can_lead_to(self, key: Key) -> Bool {
+  any answer in @answers { answer.next == some(key) }
+}
+
+spec fn Tree.has_question_after(self, at: Int, key: Key) -> Bool {
+  any later in 0..@questions.size { at < later and @questions[later].key == key }
+}
+
+spec fn Tree.is_sound_at(self, at: Int) -> Bool {
+  question = @questions.get(at) else return false
+  not @has_question_after(at, question.key)
+    and (at == 0 or any earlier in 0..at { @questions[earlier].can_lead_to(question.key) })
+    and question.answers.size >= 2
+    and question.has_distinct_answers()
+    and every answer in question.answers {
+      if answer.next is some(next) { @has_question_after(at, next) }
+    }
+}
+
+// Keys aren't repeated, and every question can be reached and offers a choice. An answer may only
+// lead to a question further down the list, so no path can loop.
+pub spec fn Tree.is_sound(self) -> Bool {
+  @questions.size > 0 and every at in 0..@questions.size { @is_sound_at(at) }
+}
+
 pub fn Tree.check(self) {
+  claim succeeds == @is_sound()
+
   first = @questions.first() else fail Flaw.no_questions
   var reachable = Set.of([first.key])
   for at, question in @questions {
+    invariant every done in 0..at { @is_sound_at(done) }
+    invariant every key: Key {
+      reachable.has(key)
+        == (key == first.key or any done in 0..at { @questions[done].can_lead_to(key) })
+    }
+
     later = @questions[at + 1..]
+    prove every key: Key {
+      later.any(other => other.key == key) == @has_question_after(at, key)
+    }
+
     if later.any(other => other.key == question.key) { fail Flaw.repeated_question(question.key) }
     if not reachable.has(question.key) { fail Flaw.unreachable(question.key) }
     if question.answers.size < 2 { fail Flaw.too_few_answers(question.key) }
 
     var seen = Set<Key>()
-    for answer in question.answers {
+    for i, answer in question.answers {
+      invariant every key: Key {
+        seen.has(key) == any j in 0..i { question.answers[j].key == key }
+      }
+
+      invariant every j in 0..i {
+        every k in 0..j { question.answers[j].key != question.answers[k].key }
+      }
+
+      invariant every j in 0..i {
+        if question.answers[j].next is some(next) { @has_question_after(at, next) }
+      }
+
+      invariant every key: Key {
+        reachable.has(key)
+          == (key == first.key
+            or (any done in 0..at { @questions[done].can_lead_to(key) })
+            or any j in 0..i { question.answers[j].next == some(key) })
+      }
+
       if seen.has(answer.key) { fail Flaw.repeated_answer(question.key) }
       seen.add(answer.key)
       next = answer.next else continue
@@ -81,11 +146,52 @@ pub fn Tree.check(self) {
 // Each case holds the key of the question at fault.
 pub type Misstep = unknown_answer(Key) | not_asked(Key) | unanswered(Key)
 
+// Whether the path begins at the first question, and each answer leads to the next one given, up to
+// the question `end`. That's none if the last answer leads nowhere.
+pub spec fn Tree.is_path_to(self, answers: Map<Key, Key>, end: Key?) -> Bool {
+  (every key: Key {
+    @asks(answers, key) == (answers.has(key) or end == some(key))
+  })
+    and (if end is some(key) { not answers.has(key) } else { true })
+    and every key, chosen in answers {
+      any question in @questions { question.key == key and question.has_answer(chosen) }
+    }
+}
+
+// Whether `key` is the first question, or one of the answers leads to it.
+pub spec fn Tree.asks(self, answers: Map<Key, Key>, key: Key) -> Bool {
+  @questions.first()?.key == some(key) or any question in @questions {
+    any answer in question.answers {
+      answers.get(question.key) == some(answer.key) and answer.next == some(key)
+    }
+  }
+}
+
 // Checks that the answers follow the branches from the first question, though they may stop early.
 // Returns the question that would come next.
 pub fn Tree.follow(self, path: Path) -> Key? {
+  claim if @is_sound() and succeeds { @is_path_to(path.answers, result) }
+
   var due: Key? = @questions.first()?.key, asked = Set<Key>()
-  for question in @questions {
+  for at, question in @questions {
+    invariant if @is_sound() and due is some(key) { @has_question_after(at - 1, key) }
+    invariant every key in asked {
+      path.answers.get(key) is some(chosen) and any done in 0..at {
+        @questions[done].key == key and @questions[done].has_answer(chosen)
+      }
+    }
+
+    invariant if @is_sound() {
+      every key: Key {
+        (asked.has(key) or due == some(key))
+          == (@questions.first()?.key == some(key) or any q in @questions {
+            asked.has(q.key) and any answer in q.answers {
+              path.answers.get(q.key) == some(answer.key) and answer.next == some(key)
+            }
+          })
+      }
+    }
+
     if due != some(question.key) { continue }
     chosen = path.answers.get(question.key) else break
     answer = question.answer(chosen) else fail Misstep.unknown_answer(question.key)
@@ -101,5 +207,7 @@ pub fn Tree.follow(self, path: Path) -> Key? {
 }
 
 pub fn Tree.follow_to_end(self, path: Path) {
+  claim if @is_sound() and succeeds { @is_path_to(path.answers, none) }
+
   if @follow(path) is some(due) { fail Misstep.unanswered(due) }
 }
