@@ -17,6 +17,10 @@ spec fn Ballot.supports(self, question: Key, answer: Key) -> Bool {
   @votes.get(question) is some(:supports(chosen)) and chosen == answer
 }
 
+spec fn Ballot.is_ambiguous_on(self, question: Key) -> Bool {
+  @votes.get(question) is some(:ambiguous(_))
+}
+
 // A volunteer's latest classification replaces their earlier ones.
 pub fn latest_of_each(ballots: [Ballot]) -> List<Ballot> {
   // Nobody is there twice, and nobody is left out.
@@ -72,15 +76,26 @@ pub spec fn unambiguous_votes(ballots: [Ballot], question: Key) -> Int {
   ballots.count(ballot => ballot.votes.get(question) is some(:supports(_)))
 }
 
+pub spec fn ambiguous_votes(ballots: [Ballot], question: Key) -> Int {
+  ballots.count(ballot => ballot.is_ambiguous_on(question))
+}
+
+pub spec fn ambiguous_weight(ballots: [Ballot], question: Key) -> Int {
+  ballots.sum(ballot => if ballot.is_ambiguous_on(question) { ballot.weight } else { 0 })
+}
+
 pub fn Tally.usable_votes(self) -> Int { @answers.values().sum(count => count.votes) }
 
 pub spec fn Tally.total_votes(self) -> Int {
   @answers.values().sum(count => count.votes) + @ambiguous.votes
 }
 
-// Each answer has just the votes that support it, at the weights that they were cast with.
+// Each answer has just the votes that support it, at the weights that they were cast with, and
+// the ambiguous ones are counted apart.
 pub spec fn Tally.is_count_of(self, question: Question, ballots: [Ballot]) -> Bool {
-  (every answer in question.answers { @answers.has(answer.key) })
+  (every key: Key { @answers.has(key) == question.has_answer(key) })
+    and @ambiguous.votes == ambiguous_votes(ballots, question.key)
+    and @ambiguous.weight == ambiguous_weight(ballots, question.key)
     and every answer, count in @answers {
       count.votes == votes_for(ballots, question.key, answer)
         and count.weight == weight_for(ballots, question.key, answer)
@@ -94,9 +109,16 @@ pub fn count(question: Question, ballots: [Ballot]) -> Tally {
   claim result.total_votes() <= ballots.size  // No ballot is counted twice.
 
   var answers = Map<Key, Count>(), ambiguous = Count {}
-  for answer in question.answers { answers[answer.key] = Count {} }
+  for at, answer in question.answers {
+    invariant every key: Key {
+      answers.has(key) == any done in question.answers[..at] { done.key == key }
+    }
+
+    answers[answer.key] = Count {}
+  }
 
   for at, ballot in ballots {
+    invariant every key: Key { answers.has(key) == question.has_answer(key) }
     invariant every answer, count in answers {
       count.votes == votes_for(ballots[..at], question.key, answer)
         and count.weight == weight_for(ballots[..at], question.key, answer)
@@ -105,6 +127,8 @@ pub fn count(question: Question, ballots: [Ballot]) -> Tally {
     invariant answers.values().sum(count => count.votes)
       == unambiguous_votes(ballots[..at], question.key)
     invariant answers.values().sum(count => count.votes) + ambiguous.votes <= at
+    invariant ambiguous.votes == ambiguous_votes(ballots[..at], question.key)
+    invariant ambiguous.weight == ambiguous_weight(ballots[..at], question.key)
 
     vote = ballot.votes.get(question.key) else continue
     match vote {
