@@ -45,6 +45,15 @@ spec fn is_clear_leader(ballots: [Ballot], question: Question, answer: Key) -> B
   }
 }
 
+// Whether `reason` is why the question can't be labeled.
+spec fn is_open(ballots: [Ballot], question: Question, quorum: Int, reason: Reason) -> Bool {
+  match reason {
+    :too_few_votes => unambiguous_votes(ballots, question.key) < quorum
+    :no_clear_leader => unambiguous_votes(ballots, question.key) >= quorum
+      and every answer in question.answers { not is_clear_leader(ballots, question, answer.key) }
+  }
+}
+
 fn doubt(ballots: [Ballot], question: Key, answer: Key) -> Int {
   claim result == doubt_about(ballots, question, answer)
 
@@ -61,8 +70,13 @@ type Verdict = label(Key) | open(Reason)
 
 fn decide(question: Question, ballots: [Ballot], counted: Tally, quorum: Quorum) -> Verdict {
   proved require counted.is_count_of(question, ballots)
-  claim (result is :open(:too_few_votes)) == (counted.usable_votes() < quorum)
-  claim if result is :label(answer) { is_clear_leader(ballots, question, answer) }
+  proved require counted.answers.values().sum(count => count.votes)
+    == unambiguous_votes(ballots, question.key)
+  claim match result {
+    :label(answer) => unambiguous_votes(ballots, question.key) >= quorum
+      and is_clear_leader(ballots, question, answer)
+    :open(reason) => is_open(ballots, question, quorum, reason)
+  }
 
   if counted.usable_votes() < quorum { return :open(:too_few_votes) }
 
@@ -80,6 +94,13 @@ fn decide(question: Question, ballots: [Ballot], counted: Tally, quorum: Quorum)
 // describe the bar of a galaxy that has no disk.
 pub fn of(tree: Tree, all_ballots: [Ballot], quorum: Quorum) -> Standing {
   spec kept = tally.latest_of_each(all_ballots)
+  claim result.volunteers == kept.size
+
+  // Every question that got a vote is counted, and no other.
+  claim every question in tree.questions {
+    result.counts.has(question.key) == any ballot in kept { ballot.votes.has(question.key) }
+  }
+
   claim every key, counted in result.counts {
     counted.total_votes() <= kept.size and any question in tree.questions {
       question.key == key and counted.is_count_of(question, kept)
@@ -94,6 +115,20 @@ pub fn of(tree: Tree, all_ballots: [Ballot], quorum: Quorum) -> Standing {
     }
   }
 
+  // The labels go along the branches to their end, or else to the question that needs votes.
+  claim if tree.is_sound() { tree.is_path_to(result.labels, result.needs_votes?.question) }
+
+  claim if result.needs_votes is some(need) {
+    any question in tree.questions {
+      question.key == need.question and is_open(kept, question, quorum, need.reason)
+    }
+  }
+
+  // A galaxy that too few people have seen is never left off the list of those that need votes.
+  claim if tree.is_sound() and result.volunteers < quorum {
+    result.labels.is_empty() and result.needs_votes is not none
+  }
+
   ballots = tally.latest_of_each(all_ballots)
   var standing = Standing {
     volunteers: ballots.size,
@@ -103,7 +138,34 @@ pub fn of(tree: Tree, all_ballots: [Ballot], quorum: Quorum) -> Standing {
   }
 
   var due: Key? = tree.questions.first()?.key
-  for question in tree.questions {
+  for at, question in tree.questions {
+    invariant every done in tree.questions[..at] {
+      if any ballot in ballots { ballot.votes.has(done.key) } { standing.counts.has(done.key) }
+    }
+
+    invariant every key, _ in standing.counts {
+      any ballot in ballots { ballot.votes.has(key) }
+    }
+
+    invariant if standing.needs_votes is some(need) {
+      any done in tree.questions {
+        done.key == need.question and is_open(ballots, done, quorum, need.reason)
+      }
+    }
+
+    invariant if tree.is_sound() { tree.is_path_to(standing.labels, due) }
+    invariant if tree.is_sound() {
+      every key, _ in standing.labels { not tree.has_question_after(at - 1, key) }
+    }
+
+    invariant if tree.is_sound() {
+      match standing.needs_votes {
+        some(need) =>
+          due == some(need.question) and not tree.has_question_after(at - 1, need.question)
+        none => if due is some(key) { tree.has_question_after(at - 1, key) } else { true }
+      }
+    }
+
     counted = tally.count(question, ballots)
     if due == some(question.key) {
       match decide(question, ballots, counted, quorum) {

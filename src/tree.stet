@@ -71,7 +71,7 @@ spec fn Question.can_lead_to(self, key: Key) -> Bool {
   any answer in @answers { answer.next == some(key) }
 }
 
-spec fn Tree.has_question_after(self, at: Int, key: Key) -> Bool {
+pub spec fn Tree.has_question_after(self, at: Int, key: Key) -> Bool {
   any later in 0..@questions.size { at < later and @questions[later].key == key }
 }
 
