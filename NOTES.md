@@ -36,6 +36,7 @@ The spec leaves these open. Each says what the program does today.
   answer has no counterpart, and its votes are then left out, without holding up a label.
 - An answer that was split stays ambiguous if one of its parts is later dropped.
 - If two of a volunteer's old answers disagree about one new question, their vote on it is ambiguous.
+  That includes one that means "spiral" beside one that could mean "ring" or "lens", but nothing else.
 - Correcting a correspondence changes later counts, but no catalog and no test that has been graded.
 - Known answers begin at the first question, and may stop early. A galaxy's latest ones are translated
   as votes are, and one that has become ambiguous tests nobody.

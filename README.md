@@ -78,8 +78,8 @@ A list takes `limit`, and `after` from the last page's `next`. A body may have u
 ## What's proved, and what's only tested
 Proved, for every input:
 - A new answer is supported exactly when one of the old answers can mean only it, by every chain of
-  correspondences, and none can mean only a rival. Which correspondence an answer follows, and which
-  answers an ambiguous vote lists, are only tested.
+  correspondences, and none can mean only its rivals. Which correspondence an answer follows, and
+  which answers an ambiguous vote lists, are only tested.
 - Of the classifications that were read for a galaxy, just each volunteer's latest is counted, and
   at most once for each question. An answer's count and weight are those of the votes that support it.
 - A label has its quorum and a clear lead. That a clear leader does get its label, that labels follow

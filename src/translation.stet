@@ -98,24 +98,40 @@ fn only_choice(meaning: Meaning) -> Choice? {
   if ends.all(end => end == first) { first } else { none }
 }
 
-spec fn is_unrivaled(certain: [Choice], question: Key, answer: Key) -> Bool {
-  certain.has(Choice { question, answer })
-    and every other in certain { other.question != question or other.answer == answer }
+spec fn is_rival(end: Choice?, choice: Choice) -> Bool {
+  end is some(other) and other.question == choice.question and other.answer != choice.answer
+}
+
+// Whether all that an answer could mean are other answers to the question of `choice`.
+fn contradicts(meaning: Meaning, choice: Choice) -> Bool {
+  claim result == every end in meaning { is_rival(end, choice) }
+
+  meaning.all(end => end is some(other) and other.question == choice.question and other != choice)
+}
+
+spec fn is_unrivaled(certain: [Choice], meanings: [Meaning], choice: Choice) -> Bool {
+  certain.has(choice) and every meaning in meanings {
+    any end in meaning { not is_rival(end, choice) }
+  }
 }
 
 // Several old questions may have been merged into this one. They still make one vote, which is
 // ambiguous if they disagree.
-fn vote_on(question: Key, certain: [Choice], possible: Set<Key>) -> Vote {
+fn vote_on(question: Key, certain: [Choice], meanings: [Meaning], possible: Set<Key>) -> Vote {
+  proved require every choice in certain {
+    any meaning in meanings { can_only_be(meaning, choice) }
+  }
+
   claim every answer: Key {
-    result.is_for(answer) == is_unrivaled(certain, question, answer)
+    result.is_for(answer) == is_unrivaled(certain, meanings, Choice { question, answer })
   }
 
   first =
     certain.first_where(choice => choice.question == question) else return :ambiguous(possible)
-  if certain.all(other => other.question != question or other == first) {
-    :supports(first.answer)
-  } else {
+  if meanings.any(meaning => contradicts(meaning, first)) {
     :ambiguous(possible)
+  } else {
+    :supports(first.answer)
   }
 }
 
@@ -126,19 +142,35 @@ spec fn Translator.is_implied(self, given: [Source], choice: Choice) -> Bool {
   }
 }
 
+// Whether one of the given answers can mean nothing but rivals of `choice`.
+spec fn Translator.is_contradicted(self, given: [Source], choice: Choice) -> Bool {
+  any from in given {
+    every end: Choice? {
+      if @could_mean(from, end) { is_rival(end, choice) }
+    }
+  }
+}
+
 // The votes that one classification's answers cast, by the target's question.
 fn Translator.votes(self, given: [Source]) -> Map<Key, Vote> {
-  // An answer is supported just when an old one can only mean it, and none can only mean a rival.
+  // An answer is supported just when an old one can only mean it, and none can only mean its
+  // rivals.
   claim every choice: Choice {
     (result.get(choice.question) is some(vote) and vote.is_for(choice.answer))
-      == (@is_implied(given, choice) and every rival: Choice {
-        if rival.question == choice.question and @is_implied(given, rival) { rival == choice }
-      })
+      == (@is_implied(given, choice) and not @is_contradicted(given, choice))
+  }
+
+  meanings = given.map(from => @meaning(from))
+  prove every i in 0..given.size {
+    every end: Choice? { meanings[i].has(end) == @could_mean(given[i], end) }
   }
 
   var certain = List<Choice>(), possible = Map<Key, Set<Key>>()
-  for from in given {
-    meaning = @meaning(from)
+  for at, meaning in meanings {
+    invariant every choice: Choice {
+      certain.has(choice) == any i in 0..at { can_only_be(meanings[i], choice) }
+    }
+
     for end in meaning {
       invariant every choice in certain { possible.has(choice.question) }
       invariant every choice: Choice {
@@ -159,16 +191,23 @@ fn Translator.votes(self, given: [Source]) -> Map<Key, Vote> {
     }
 
     invariant every done, vote in votes {
-      every answer: Key { vote.is_for(answer) == is_unrivaled(certain, done, answer) }
+      every answer: Key {
+        vote.is_for(answer) == is_unrivaled(certain, meanings, Choice { question: done, answer })
+      }
     }
 
-    votes[question] = vote_on(question, certain, answers)
+    votes[question] = vote_on(question, certain, meanings, answers)
   }
 
   prove every choice: Choice { certain.has(choice) == @is_implied(given, choice) }
   prove every choice: Choice {
+    is_unrivaled(certain, meanings, choice)
+      == (certain.has(choice) and not @is_contradicted(given, choice))
+  }
+
+  prove every choice: Choice {
     (votes.get(choice.question) is some(vote) and vote.is_for(choice.answer))
-      == is_unrivaled(certain, choice.question, choice.answer)
+      == is_unrivaled(certain, meanings, choice)
   }
 
   votes

@@ -54,6 +54,13 @@ test "merged questions make one vote" {
   expect translated("a.x b.y", 2, merged) == "c?p|q"
 }
 
+test "an old answer isn't a vote if another could only mean its rivals" {
+  merged = [linking(1, 2, ["a.x: c.p", "b.x: c.q c.r", "b.y: c.p c.q", "b.z: c.q d.q"])]
+  expect translated("a.x b.x", 2, merged) == "c?p|q|r"
+  expect translated("a.x b.y", 2, merged) == "c.p"
+  expect translated("a.x b.z", 2, merged) == "c.p d?q"
+}
+
 test "a long history of splits is translated quickly" {
   history = List.filled_by(200, i => linking(i + 1, i + 2, ["a.x: a.x a.y", "a.y: a.x a.y"]))
   expect translated("a.x", 201, history) == "a?x|y"
