@@ -17,34 +17,96 @@ pub type Vote = supports(Key) | ambiguous(Set<Key>)
 
 spec fn Vote.is_for(self, answer: Key) -> Bool { self is :supports(chosen) and chosen == answer }
 
-pub type Translator { target: Int, links: Map<Source, List<Source>> }
-  claim every from, onward in @links {
-    every next in onward { from.questionnaire < next.questionnaire }
-  }
+// Whether this says what `from` means, and doesn't overshoot the target.
+spec fn Correspondence.carries(self, from: Source, target: Int) -> Bool {
+  @earlier == from.questionnaire and @earlier < @later <= target and @answers.has(from.choice)
+}
 
 // If an answer has several correspondences, it follows the one that gets nearest to the target. So
 // a distinction that one revision dropped can be carried past it.
+spec fn followed(recorded: [Correspondence], target: Int, from: Source) -> Correspondence? {
+  claim match result {
+    some(chosen) => chosen.carries(from, target)
+      and (any each in recorded { identical(each, chosen) })
+      and every other in recorded {
+        not other.carries(from, target) or other.later <= chosen.later
+      }
+    none => every other in recorded { not other.carries(from, target) }
+  }
+
+  last = recorded.last() else return none
+  best = followed(recorded[..recorded.size - 1], target, from)
+  if last.carries(from, target) and (best?.later else last.later) <= last.later {
+    last
+  } else {
+    best
+  }
+}
+
+// The answers of questionnaire `later` that an old one could mean.
+data Step { later: Int, onward: List<Choice> }
+
+pub type Translator {
+  target: Int,
+  links: Map<Source, Step>,
+  recorded: ProofOnly<List<Correspondence>>,
+}
+  claim are_links_of(@links, @recorded, @target)
+
+spec fn are_links_of(links: Map<Source, Step>, recorded: [Correspondence], target: Int) -> Bool {
+  every from: Source {
+    is_link_of(links.get(from), followed(recorded, target, from), from.choice)
+  }
+}
+
+spec fn is_link_of(link: Step?, source: Correspondence?, choice: Choice) -> Bool {
+  each = source else return link is none
+  link is some(found)
+    and found.later == each.later
+    and each.answers.get(choice) == some(found.onward)
+}
+
 pub fn Translator.new(target: Int, correspondences: [Correspondence]) -> Translator {
-  var links = Map<Source, List<Source>>()
-  for each in correspondences.sorted_by(each => each.later) {
+  claim result.target == target and identical(result.recorded, correspondences)
+
+  var links = Map<Source, Step>()
+  for at, each in correspondences {
+    invariant are_links_of(links, correspondences[..at], target)
+
     if not each.earlier < each.later <= target { continue }
     for choice, onward in each.answers {
-      links[Source { questionnaire: each.earlier, choice }] =
-        onward.map(next => Source { questionnaire: each.later, choice: next })
+      invariant every from: Source {
+        is_link_of(
+          links.get(from),
+          followed(
+            correspondences[..if _rest.has(from.choice) { at } else { at + 1 }],
+            target,
+            from,
+          ),
+          from.choice,
+        )
+      }
+
+      from = Source { questionnaire: each.earlier, choice }
+      if links.get(from) is some(link) and link.later > each.later { continue }
+      links[from] = Step { later: each.later, onward }
     }
   }
 
-  Translator { target, links }
+  Translator { target, links, recorded: proof_only(correspondences) }
 }
 
-// Whether some chain of links takes `from` to `end`.
+// Whether some chain of the recorded correspondences takes `from` to `end`.
 pub spec fn Translator.could_mean(self, from: Source, end: Choice?) -> Bool {
   decreases @target - from.questionnaire
 
   if from.questionnaire >= @target { return end == some(from.choice) }
-  onward = @links.get(from) else return end is none
+  chosen = followed(@recorded, @target, from) else return end is none
+  onward = chosen.answers[from.choice]
   if onward.is_empty() { return end is none }
-  any next in onward { @could_mean(next, end) }
+  any choice in onward {
+    @could_mean(Source { questionnaire: chosen.later, choice }, end)
+  }
 }
 
 // This follows all the chains side by side, since there can be exponentially many.
@@ -69,8 +131,8 @@ fn Translator.meaning(self, from: Source) -> Meaning {
 
       if source.questionnaire >= @target {
         ends.add(source.choice)
-      } else if @links.get(source) is some(onward) and not onward.is_empty() {
-        reached.extend(onward)
+      } else if @links.get(source) is some(link) and not link.onward.is_empty() {
+        reached.extend(link.onward.map(choice => Source { questionnaire: link.later, choice }))
       } else {
         ends.add(none)
       }
