@@ -188,6 +188,8 @@ fn vote_on(question: Key, certain: [Choice], meanings: [Meaning], possible: Set<
     result.is_for(answer) == is_unrivaled(certain, meanings, Choice { question, answer })
   }
 
+  claim if result is :ambiguous(answers) { answers == possible }
+
   first =
     certain.first_where(choice => choice.question == question) else return :ambiguous(possible)
   if meanings.any(meaning => contradicts(meaning, first)) {
@@ -197,34 +199,29 @@ fn vote_on(question: Key, certain: [Choice], meanings: [Meaning], possible: Set<
   }
 }
 
-// Whether one of the given answers can mean `choice` and nothing else.
-spec fn Translator.is_implied(self, given: [Source], choice: Choice) -> Bool {
-  any from in given {
-    every end: Choice? { @could_mean(from, end) == (end == some(choice)) }
+// The votes that answers with these meanings cast, by the target's question.
+fn votes_from(meanings: [Meaning]) -> Map<Key, Vote> {
+  claim every choice: Choice {
+    is_supported(result, choice)
+      == ((any meaning in meanings { can_only_be(meaning, choice) }) and every meaning in meanings {
+        any end in meaning { not is_rival(end, choice) }
+      })
   }
-}
 
-// Whether one of the given answers can mean nothing but rivals of `choice`.
-spec fn Translator.is_contradicted(self, given: [Source], choice: Choice) -> Bool {
-  any from in given {
-    every end: Choice? {
-      if @could_mean(from, end) { is_rival(end, choice) }
+  claim every choice: Choice {
+    if any meaning in meanings { meaning.has(choice) } { result.has(choice.question) }
+  }
+
+  claim every question, _ in result {
+    any answer: Key {
+      any meaning in meanings { meaning.has(Choice { question, answer }) }
     }
   }
-}
 
-// The votes that one classification's answers cast, by the target's question.
-fn Translator.votes(self, given: [Source]) -> Map<Key, Vote> {
-  // An answer is supported just when an old one can only mean it, and none can only mean its
-  // rivals.
   claim every choice: Choice {
-    (result.get(choice.question) is some(vote) and vote.is_for(choice.answer))
-      == (@is_implied(given, choice) and not @is_contradicted(given, choice))
-  }
-
-  meanings = given.map(from => @meaning(from))
-  prove every i in 0..given.size {
-    every end: Choice? { meanings[i].has(end) == @could_mean(given[i], end) }
+    if result.get(choice.question) is some(:ambiguous(answers)) {
+      answers.has(choice.answer) == any meaning in meanings { meaning.has(choice) }
+    }
   }
 
   var certain = List<Choice>(), possible = Map<Key, Set<Key>>()
@@ -233,10 +230,23 @@ fn Translator.votes(self, given: [Source]) -> Map<Key, Vote> {
       certain.has(choice) == any i in 0..at { can_only_be(meanings[i], choice) }
     }
 
+    invariant every choice: Choice {
+      lists(possible, choice) == any i in 0..at { meanings[i].has(choice) }
+    }
+
+    invariant every question, _ in possible {
+      any answer: Key { lists(possible, Choice { question, answer }) }
+    }
+
     for end in meaning {
-      invariant every choice in certain { possible.has(choice.question) }
       invariant every choice: Choice {
-        if meaning.has(choice) and not _rest.has(choice) { possible.has(choice.question) }
+        lists(possible, choice)
+          == ((any i in 0..at { meanings[i].has(choice) })
+            or (meaning.has(choice) and not _rest.has(choice)))
+      }
+
+      invariant every question, _ in possible {
+        any answer: Key { lists(possible, Choice { question, answer }) }
       }
 
       choice = end else continue
@@ -258,27 +268,94 @@ fn Translator.votes(self, given: [Source]) -> Map<Key, Vote> {
       }
     }
 
+    invariant every choice: Choice {
+      if votes.get(choice.question) is some(:ambiguous(listed)) {
+        listed.has(choice.answer) == lists(possible, choice)
+      }
+    }
+
     votes[question] = vote_on(question, certain, meanings, answers)
   }
 
-  prove every choice: Choice { certain.has(choice) == @is_implied(given, choice) }
   prove every choice: Choice {
-    is_unrivaled(certain, meanings, choice)
-      == (certain.has(choice) and not @is_contradicted(given, choice))
-  }
-
-  prove every choice: Choice {
-    (votes.get(choice.question) is some(vote) and vote.is_for(choice.answer))
-      == is_unrivaled(certain, meanings, choice)
+    is_supported(votes, choice) == is_unrivaled(certain, meanings, choice)
   }
 
   votes
 }
 
+spec fn lists(possible: Map<Key, Set<Key>>, choice: Choice) -> Bool {
+  possible.get(choice.question) is some(answers) and answers.has(choice.answer)
+}
+
+spec fn is_supported(votes: Map<Key, Vote>, choice: Choice) -> Bool {
+  votes.get(choice.question) is some(vote) and vote.is_for(choice.answer)
+}
+
+spec fn sources(questionnaire: Int, path: Path) -> [Source] {
+  path.answers.entry_list().map(entry => Source {
+    questionnaire,
+    choice: Choice { question: entry.key, answer: entry.value },
+  })
+}
+
+// Whether one of the given answers could mean `choice`.
+spec fn Translator.is_possible(self, given: [Source], choice: Choice) -> Bool {
+  any from in given { @could_mean(from, choice) }
+}
+
+// Whether one of the given answers can mean `choice` and nothing else.
+spec fn Translator.is_implied(self, given: [Source], choice: Choice) -> Bool {
+  any from in given {
+    every end: Choice? { @could_mean(from, end) == (end == some(choice)) }
+  }
+}
+
+// Whether one of the given answers can mean nothing but rivals of `choice`.
+spec fn Translator.is_contradicted(self, given: [Source], choice: Choice) -> Bool {
+  any from in given {
+    every end: Choice? {
+      if @could_mean(from, end) { is_rival(end, choice) }
+    }
+  }
+}
+
+// The votes that one classification's answers cast, by the target's question.
 pub fn Translator.translate(self, questionnaire: Int, path: Path) -> Map<Key, Vote> {
   require questionnaire <= @target
+  spec given = sources(questionnaire, path)
 
-  @votes(path.answers.map((question, answer) => {
-    Source { questionnaire, choice: Choice { question, answer } }
-  }))
+  // An answer is supported just when an old one can only mean it, and none can only mean its
+  // rivals.
+  claim every choice: Choice {
+    is_supported(result, choice)
+      == (@is_implied(given, choice) and not @is_contradicted(given, choice))
+  }
+
+  // A question gets a vote just when an old answer could mean one of its own.
+  claim every choice: Choice {
+    if @is_possible(given, choice) { result.has(choice.question) }
+  }
+
+  claim every question, _ in result {
+    any answer: Key { @is_possible(given, Choice { question, answer }) }
+  }
+
+  // An ambiguous vote lists all that it could mean, and nothing else.
+  claim every choice: Choice {
+    if result.get(choice.question) is some(:ambiguous(answers)) {
+      answers.has(choice.answer) == @is_possible(given, choice)
+    }
+  }
+
+  meanings = path.answers.map((question, answer) => {
+    @meaning(Source { questionnaire, choice: Choice { question, answer } })
+  })
+
+  prove meanings.size == given.size
+  prove every i in 0..given.size {
+    every end: Choice? { meanings[i].has(end) == @could_mean(given[i], end) }
+  }
+
+  votes_from(meanings)
 }
