@@ -359,3 +359,50 @@ pub fn Translator.translate(self, questionnaire: Int, path: Path) -> Map<Key, Vo
 
   votes_from(meanings)
 }
+
+// The spec's rule in its own words, and not through `could_mean`: if a scientist has recorded that
+// an old answer could mean two of the target's, it supports nothing, whatever else is recorded.
+pub proof fn a_split_answer_supports_nothing(
+  translator: Translator,
+  old_answer: Source,
+  path: Path,
+  one: Choice,
+  other: Choice,
+) {
+  require every question, answer in path.answers {
+    Choice { question, answer } == old_answer.choice
+  }
+
+  require one != other
+  require any each in translator.recorded {
+    each.later == translator.target and each.carries(old_answer, translator.target)
+  }
+
+  require every each in translator.recorded {
+    if each.later == translator.target
+        and each.answers.get(old_answer.choice) is some(onward)
+        and each.earlier == old_answer.questionnaire {
+      onward.has(one) and onward.has(other)
+    }
+  }
+
+  claim every choice: Choice {
+    not is_supported(translator.translate(old_answer.questionnaire, path), choice)
+  }
+
+  spec given = sources(old_answer.questionnaire, path)
+  prove every from in given { from == old_answer }
+  prove translator.could_mean(Source { questionnaire: translator.target, choice: one }, one)
+  prove translator.could_mean(Source { questionnaire: translator.target, choice: other }, other)
+  prove translator.could_mean(old_answer, one)
+  prove translator.could_mean(old_answer, other)
+  prove every choice: Choice { not translator.is_implied(given, choice) }
+}
+
+// No correspondence can change or drop a vote that was cast under the target itself.
+pub proof fn a_current_vote_is_taken_as_it_is(translator: Translator, path: Path) {
+  claim every choice: Choice {
+    is_supported(translator.translate(translator.target, path), choice)
+      == (path.answers.get(choice.question) == some(choice.answer))
+  }
+}
