@@ -49,15 +49,13 @@ const max_votes_kept = 200_000
 // one galaxy's ballots at a time, so a whole project's needn't fit in memory.
 pub type Counter {
   pub readonly target: Questionnaire,
-  translator: Translator,
+  translations: Translations,
   quorum: Quorum,
   as_of: Moment,
   last_galaxy_id: Int,
   read_up_to: (Int, Int),  // A galaxy's id and a classification's.
   has_read_all: Bool = false,
   unread: Deque<Stored> = Deque(),
-  translations: Map<(Int, Text), Frozen<Map<Key, Vote>>> = Map(),
-  votes_kept: Int = 0,  // About how many `translations` holds.
 }
 
 pub fn Counter.new(
@@ -75,8 +73,8 @@ pub fn Counter.new(
   )
 
   target = questionnaires.applying_at(edit tx, as_of)
-  translator = correspondences.translator(edit tx, target.id)
-  Counter { target, translator, quorum, as_of, last_galaxy_id, read_up_to: (first_galaxy_id, 0) }
+  translations = Translations { translator: correspondences.translator(edit tx, target.id) }
+  Counter { target, translations, quorum, as_of, last_galaxy_id, read_up_to: (first_galaxy_id, 0) }
 }
 
 // Call this with rising ids. The votes of any galaxy in between are passed over.
@@ -91,7 +89,7 @@ pub fn Counter.standing_of(
     if @unread.is_empty() and not @has_read_all { @read_more(scientist, edit tx) }
     if (@unread.first() else break).galaxy_id > galaxy_id { break }
     stored = @unread.pop_front() else break
-    if stored.galaxy_id == galaxy_id { ballots.push(@ballot(stored)) }
+    if stored.galaxy_id == galaxy_id { ballots.push(@translations.ballot(stored)) }
   }
 
   standing.of(@target.tree.value, ballots, @quorum)
@@ -113,25 +111,45 @@ fn Counter.read_more(edit self, scientist: Scientist, edit tx: Tx) {
   for stored in take rows { @unread.push_back(stored) }
 }
 
-fn Counter.ballot(edit self, take stored: Stored) -> Ballot {
+// Remembers each path's votes, by its questionnaire and its JSON.
+type Translations {
+  translator: Translator,
+  known: Map<(Int, Text), Frozen<Map<Key, Vote>>> = Map(),
+  votes_kept: Int = 0,  // About how many `known` holds.
+}
+  claim every key, votes in @known { are_votes_of(votes, @translator, key.0, key.1) }
+
+spec fn are_votes_of(
+  votes: Map<Key, Vote>,
+  translator: Translator,
+  questionnaire: Int,
+  path: Text,
+) -> Bool {
+  json.try_decode<Path>(path) is some(answers)
+    and questionnaire <= translator.target
+    and votes == translator.translate(questionnaire, answers)
+}
+
+fn Translations.ballot(edit self, take stored: Stored) -> Ballot {
+  // A vote keeps its weight, and is read under the questionnaire that was answered.
+  claim result.volunteer == stored.volunteer_id and result.weight == stored.weight
+  claim result.questionnaire == stored.questionnaire_id
+  claim are_votes_of(result.votes, old @translator, stored.questionnaire_id, stored.path)
+  claim identical(@translator, old @translator)
+
   Stored { volunteer_id, questionnaire_id, weight, path, .. } = take stored
   if @votes_kept > max_votes_kept {
-    @translations.clear()
+    @known.clear()
     @votes_kept = 0
   }
 
   key = (questionnaire_id, path)
-  if not @translations.has(key) {
+  if not @known.has(key) {
     answers = json.try_decode<Path>(key.1) else panic("a stored path was checked when it was cast")
     votes = @translator.translate(questionnaire_id, answers)
     @votes_kept += max(votes.size, answers.answers.size)
-    @translations[key] = Frozen.of(votes)
+    @known[key] = Frozen.of(votes)
   }
 
-  Ballot {
-    volunteer: volunteer_id,
-    questionnaire: questionnaire_id,
-    weight,
-    votes: @translations[key],
-  }
+  Ballot { volunteer: volunteer_id, questionnaire: questionnaire_id, weight, votes: @known[key] }
 }

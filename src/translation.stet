@@ -47,7 +47,7 @@ spec fn followed(recorded: [Correspondence], target: Int, from: Source) -> Corre
 data Step { later: Int, onward: List<Choice> }
 
 pub type Translator {
-  target: Int,
+  pub readonly target: Int,
   links: Map<Source, Step>,
   recorded: ProofOnly<List<Correspondence>>,
 }
