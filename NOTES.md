@@ -3,6 +3,9 @@
 ## Open questions
 The spec leaves these open. Each says what the program does today.
 
+- **Should public catalogs show weights?** They show each answer's total. So a volunteer who alone gave
+  an answer can read their own weight there, and from it whether they passed a test and so what its
+  known answer was. Hiding the totals would narrow that, but labels depend on weights too.
 - **Can one old answer support answers to two new questions,** as "barred spiral" might mean both
   "spiral" and "has a bar"? No. Several answers are always read as alternatives, so it supports none.
 - **Which votes count when a volunteer classifies a galaxy again?** Only those of their latest
@@ -12,7 +15,8 @@ The spec leaves these open. Each says what the program does today.
   weight that it was cast with, even if a known answer is corrected later.
 - **Are votes from before this service to be imported?** They aren't. A vote is dated when it arrives.
 - **Should galaxies with known answers be in catalogs?** They are, labeled by their votes like any
-  other. So a volunteer could pass a test by copying a published label.
+  other. So a volunteer could pass a test by copying a published label. They can also guess that
+  a galaxy is a test when they're offered one that a catalog has settled.
 
 ## What must always hold
 1. An old answer that could mean several new answers supports none of them.
@@ -41,9 +45,12 @@ The spec leaves these open. Each says what the program does today.
 - Known answers begin at the first question, and may stop early. A galaxy's latest ones are translated
   as votes are, and one that has become ambiguous tests nobody.
 - A graded test can't be changed or removed.
-- A test's own votes have the weight from before it. Volunteers aren't shown their weights.
+- A test's own votes have the weight from before it. Volunteers aren't shown their weights, other
+  than in a catalog's totals.
 - A catalog has the counts of every question that got votes, but labels only along its own branch.
 - Galaxies' names are unique, and so are catalogs'. Publishing again under a name gets 409.
 - `/next-galaxy` leaves out what the latest catalog under the current questionnaire settled, so after
   a revision it offers every galaxy until one is published. It offers no test once nothing else is left.
+- A galaxy that a volunteer has classified, under any questionnaire, is never picked to test them. If
+  it comes up as ordinary work and hasn't tested them yet, it's still graded.
 - Scientists may classify too, and are weighed in the same way.

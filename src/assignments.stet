@@ -64,14 +64,16 @@ fn pick_wanted(volunteer: SignedIn<Text>, edit tx: Tx, questionnaire_id: Int) ->
   if run.is_empty() { none } else { run[Random.below(run.size)] }
 }
 
+// This goes by what the volunteer has classified, and not by their tests. Whether a classification
+// could be graded depends on the known answers, so offering it again would give them away.
 fn pick_test(volunteer: SignedIn<Text>, edit tx: Tx, questionnaire_id: Int) -> Galaxy? {
   tx.one<Galaxy>("""
-    select * from {unclassified(volunteer, questionnaire_id)}
+    select * from {access.galaxies()}
     where id in (
         select known.galaxy_id from {access.known_answers_for_testing()} known
         where known.questionnaire_id <= {questionnaire_id})
-      and (select taken.galaxy_id from {access.own_tests(volunteer)} taken
-        where taken.galaxy_id = galaxy.id) is null
+      and (select own.galaxy_id from {access.own_classifications(volunteer)} own
+        where own.galaxy_id = galaxy.id limit 1) is null
     order by random() limit 1
     """)
 }

@@ -10,6 +10,7 @@ import server/scenarios {
   Reply, TestClient, anonymous, as_user, becomes_true, kill, move_clock, start, wait,
 }
 import server/test_db
+import server/two_worlds
 import ./samples { links_of, path_of, tree_of }
 
 with scenarios
@@ -551,9 +552,9 @@ test "a volunteer who votes again during publication is counted once" {
 
 // ## Assignments
 
-// The galaxy that's offered in each of 150 tries.
-fn offers(volunteer: TestClient) -> List<Int> {
-  List.filled_by(150, _ => volunteer.get("/next-galaxy").int_at("galaxy.id"))
+// The galaxy that's offered in each try.
+fn offers(volunteer: TestClient, tries: Size = 150) -> List<Int> {
+  List.filled_by(tries, _ => volunteer.get("/next-galaxy").int_at("galaxy.id"))
 }
 
 test "a volunteer is offered the galaxies that need votes, and now and then a test" {
@@ -586,6 +587,92 @@ test "a test that was taken isn't offered again under a later questionnaire" {
     _ = put_links(first, add_questionnaire(["a: x y"]), ["a.x: a.x", "a.y: a.y"])
     _ = publish("DR1")
     expect Set.of(offers(ann)) == Set.of([needing])
+  })
+}
+
+test "a galaxy that couldn't be graded isn't offered as a test again either" {
+  with_server(() => {
+    (ann, first) = (add_account("ann"), add_questionnaire(["a: x y"]))
+    (needing, known) = (add_galaxy("a"), add_known("b", first, "a.x"))
+    second = add_questionnaire(["a: x y"])
+    _ = classify(ann, known, second, "a.x")
+    expect admin().get("/accounts/2/tests").int_at("items.size") == 0
+
+    _ = put_links(second, add_questionnaire(["a: x y"]), ["a.x: a.x", "a.y: a.y"])
+    _ = publish("DR1")
+    expect Set.of(offers(ann)) == Set.of([needing])
+  })
+}
+
+// ## Secrets
+// Each scene is played twice with different known answers, and Ann has to be sent the same bytes.
+// None publishes a catalog after she has been tested, since that shows weights (see NOTES.md).
+
+fn put_both_known(one: Int, other: Int, questionnaire: Int, words: Str) -> Reply {
+  expect put_known(one, questionnaire, words).status() == 204
+  put_known(other, questionnaire, words)
+}
+
+test "a volunteer can't tell what the known answers are, or whether they passed" {
+  set_time_limit(5m)
+  two_worlds.run(with_server, worlds => {
+    (ann, first) = (add_account("ann"), add_questionnaire(first_questions))
+    second = add_questionnaire(second_questions)
+    _ = put_links(first, second, first_to_second)
+    (known, untried) = (add_galaxy("a"), add_galaxy("b"))
+    (after_the_test, _) = (add_galaxy("c"), add_galaxy("d"))
+    _ = worlds.secretly_either(
+      owner: admin(),
+      outsiders: [ann, anonymous()],
+      () => put_both_known(known, untried, second, "shape.disk bar.yes"),
+      () => put_both_known(known, untried, second, "shape.smooth"),
+    )
+
+    _ = publish("DR1")
+    for galaxy in [known, after_the_test] {
+      expect classify(ann, galaxy, second, "shape.smooth").status() == 201
+    }
+
+    expect classify(ann, known, second, "shape.disk bar.yes").status() == 409
+    expect ann.delete("/questionnaires/{second}").status() == 403
+    _ = offers(ann, 60)
+  })
+}
+
+test "a volunteer can't tell whether a galaxy that they classified was a test" {
+  set_time_limit(5m)
+  two_worlds.run(with_server, worlds => {
+    (ann, first) = (add_account("ann"), add_questionnaire(first_questions))
+    (galaxy, _) = (add_galaxy("a"), add_galaxy("b"))
+    _ = worlds.secretly(
+      owner: admin(),
+      outsiders: [ann],
+      () => put_known(galaxy, first, "shape.star"),
+    )
+    expect classify(ann, galaxy, first, "shape.smooth").status() == 201
+    _ = put_links(first, add_questionnaire(second_questions), first_to_second)
+    _ = offers(ann, 60)
+  })
+}
+
+// "featured" is split by the second questionnaire, so it tests nobody there, while "smooth" does.
+test "a volunteer can't tell a known answer by whether it could be graded" {
+  set_time_limit(5m)
+  two_worlds.run(with_server, worlds => {
+    (ann, first) = (add_account("ann"), add_questionnaire(first_questions))
+    (known, _) = (add_galaxy("a"), add_galaxy("b"))
+    _ = worlds.secretly_either(
+      owner: admin(),
+      outsiders: [ann],
+      () => put_known(known, first, "shape.smooth"),
+      () => put_known(known, first, "shape.featured"),
+    )
+
+    second = add_questionnaire(second_questions)
+    _ = put_links(first, second, first_to_second)
+    expect classify(ann, known, second, "shape.smooth").status() == 201
+    expect ann.delete("/questionnaires/{add_questionnaire(second_questions)}").status() == 403
+    _ = offers(ann, 60)
   })
 }
 
