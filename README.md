@@ -76,22 +76,41 @@ A list takes `limit`, and `after` from the last page's `next`. A body may have u
   out. The label leads to the next question. The first that can't be labeled needs fresh votes.
 
 ## What's proved, and what's only tested
-Proved, for every input:
-- A new answer is supported exactly when one of the old answers can mean only it, by every chain of
-  correspondences, and none can mean only its rivals. Which correspondence an answer follows, and
-  which answers an ambiguous vote lists, are only tested.
-- Of the classifications that were read for a galaxy, just each volunteer's latest is counted, and
-  at most once for each question. An answer's count and weight are those of the votes that support it.
-- A label has its quorum and a clear lead. That a clear leader does get its label, that labels follow
-  the branches, and the list of galaxies that need votes are only tested.
-- By the formula for weights, a pass never lowers one and a failure never raises it. Grading a test,
-  and giving each vote the weight of its time, are only tested.
+Proved, for every input, of the calls that return. The proofs begin at the rows that were read, and
+end at the standing or the weight that's worked out from them.
+- **Translation.** A new answer is supported exactly when one of the old answers can mean only it, by
+  every chain of the correspondences that were read, and none can mean only its rivals. Each step
+  follows the correspondence that reaches furthest. An ambiguous vote lists just the answers that it
+  could mean. A vote under the current questionnaire is taken as it is.
+- **Ballots.** A stored classification becomes a ballot with its own volunteer and weight, and its
+  path translated from the questionnaire that was answered, whether or not that came from the cache.
+- **Counts.** Each volunteer's ballot under the latest questionnaire that they answered is counted,
+  at most once for each question. Every question that got a vote has counts. Each answer has the
+  number and weight of the votes that support it, and the ambiguous ones are totaled apart.
+- **Labels.** A label has its quorum and a clear lead. In a questionnaire that was accepted, labels
+  follow the branches to their end, or else to the question that needs votes. That question has too
+  few votes or no clear leader, as its reason says. A galaxy with fewer volunteers than the quorum
+  has no labels, and needs votes.
+- **Weights.** A path is graded as above, and a weight is the formula above. A pass never lowers one,
+  and a failure never raises it. Of two volunteers with as many recent tests, the one with more passes
+  weighs more. Only someone who passed most of theirs outweighs a newcomer.
+- **Questionnaires.** The check of a questionnaire's questions passes just those that meet the rules
+  in NOTES.md. A path that passes its check follows the branches. That every such path does pass is
+  only tested.
 
 Checked by the database on every write: a published catalog can't be changed, added to or deleted; a
-stored vote or questionnaire can't be edited; a galaxy tests a volunteer once; and questionnaires
-start in order.
+vote or a graded test can't be edited or deleted; a questionnaire can't be edited; a volunteer
+classifies a galaxy once under each questionnaire, and is tested on it once; and questionnaires start
+in order.
 
-Only tested: all the SQL and the routes, including who may call each, simultaneous callers, and
-publishing through crashes and lost replies. test/survey.py compares a catalog from two running copies
-with a plain model's. With `GALAXIES=100000`, test/largest.py published 4 million classifications in
-37 s and under 30 MB on four cores, while volunteers went on voting.
+Only tested:
+- All the SQL and the routes. That includes which rows are read, checking a correspondence, giving each
+  vote the weight of its time, copying standings into a catalog and its list of galaxies that need
+  votes, who may call each route, simultaneous callers, and publishing through crashes and lost replies.
+- That a volunteer is sent the same bytes whatever a galaxy's known answers are, and whether or not they
+  passed. Those tests leave out how long a reply takes, and catalogs that are published after the
+  volunteer was tested, whose totals can give a weight away (see NOTES.md).
+
+test/survey.py compares a catalog from two running copies with a plain model's. With `GALAXIES=100000`,
+test/largest.py published 4 million classifications in 37 s and under 30 MB on four cores, while
+volunteers went on voting.
