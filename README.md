@@ -98,6 +98,9 @@ end at the standing or the weight that's worked out from them.
   in NOTES.md. A path that passes its check follows the branches. That every such path does pass is
   only tested.
 
+It's also proved that every route which writes is for scientists, apart from `POST /classifications`.
+That signing in gives a caller the right role is only tested.
+
 Checked by the database on every write: a published catalog can't be changed, added to or deleted; a
 vote or a graded test can't be edited or deleted; a questionnaire can't be edited; a volunteer
 classifies a galaxy once under each questionnaire, and is tested on it once; and questionnaires start
@@ -106,7 +109,7 @@ in order.
 Only tested:
 - All the SQL and the routes. That includes which rows are read, checking a correspondence, giving each
   vote the weight of its time, copying standings into a catalog and its list of galaxies that need
-  votes, who may call each route, simultaneous callers, and publishing through crashes and lost replies.
+  votes, who may read each route, simultaneous callers, and publishing through crashes and lost replies.
 - That a volunteer is sent the same bytes whatever a galaxy's known answers are, and whether or not they
   passed. Those tests leave out how long a reply takes, and catalogs that are published after the
   volunteer was tested, whose totals can give a weight away (see NOTES.md).

@@ -22,6 +22,11 @@ import ./known_answers
 import ./questionnaires
 
 fn add_routes(edit router: http.Router<Text>) {
+  // Only scientists change the project. All that a volunteer may write is a classification.
+  claim before http.Router.adds(_, route, _) {
+    route.entry is :staff or not route.writes or route.text == "POST /classifications"
+  }
+
   accounts.add_routes(edit router)
   galaxies.add_routes(edit router)
   questionnaires.add_routes(edit router)

@@ -191,10 +191,10 @@ test "of a vote and a backdated questionnaire that are sent at once, one is refu
   with_server(() => {
     (ann, galaxy) = (add_account("ann"), add_galaxy("M51"))
     first = post_questionnaire(first_questions, "2020-01-01T00:00:00Z").int_at("id")
-    statuses = tasks.map_index(2, i => {
+    statuses = simulate(only: [], () => tasks.map_index(2, i => {
       if i == 0 { return classify(ann, galaxy, first, "shape.star").status() }
       post_questionnaire(second_questions, "2021-01-01T00:00:00Z").status()
-    })
+    }))
 
     expect statuses.sorted() == [201, 409]
   })
@@ -323,7 +323,10 @@ test "tests that are taken at once each build on the one before" {
   with_server(() => {
     (ann, first) = (add_account("ann"), add_questionnaire(first_questions))
     known = ["a", "b", "c"].map(name => add_known(name, first, "shape.star"))
-    statuses = tasks.map_index(3, i => classify(ann, known[i], first, "shape.star").status())
+    statuses = simulate(only: [], () => {
+      tasks.map_index(3, i => classify(ann, known[i], first, "shape.star").status())
+    })
+
     expect statuses == [201, 201, 201] and stored_weights() == "500 666 750"
   })
 }
