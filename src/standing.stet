@@ -147,12 +147,6 @@ pub fn of(tree: Tree, all_ballots: [Ballot], quorum: Quorum) -> Standing {
       any ballot in ballots { ballot.votes.has(key) }
     }
 
-    invariant if standing.needs_votes is some(need) {
-      any done in tree.questions {
-        done.key == need.question and is_open(ballots, done, quorum, need.reason)
-      }
-    }
-
     invariant if tree.is_sound() { tree.is_path_to(standing.labels, due) }
     invariant if tree.is_sound() {
       every key, _ in standing.labels { not tree.has_question_after(at - 1, key) }

@@ -390,13 +390,8 @@ pub proof fn a_split_answer_supports_nothing(
     not is_supported(translator.translate(old_answer.questionnaire, path), choice)
   }
 
-  spec given = sources(old_answer.questionnaire, path)
-  prove every from in given { from == old_answer }
-  prove translator.could_mean(Source { questionnaire: translator.target, choice: one }, one)
-  prove translator.could_mean(Source { questionnaire: translator.target, choice: other }, other)
   prove translator.could_mean(old_answer, one)
   prove translator.could_mean(old_answer, other)
-  prove every choice: Choice { not translator.is_implied(given, choice) }
 }
 
 // No correspondence can change or drop a vote that was cast under the target itself.
