@@ -115,5 +115,5 @@ Only tested:
   volunteer was tested, whose totals can give a weight away (see NOTES.md).
 
 test/survey.py compares a catalog from two running copies with a plain model's. With `GALAXIES=100000`,
-test/largest.py published 4 million classifications in 37 s and under 30 MB on four cores, while
-volunteers went on voting.
+test/largest.py published 4 million classifications in 59 s on four cores, with a development build,
+while volunteers went on voting. An earlier measurement was 37 s and under 30 MB.
