@@ -420,6 +420,27 @@ test "a catalog labels the galaxies that it can, and lists the rest as needing v
   })
 }
 
+test "a galaxy isn't labeled a spiral when most said that it has features, but isn't one" {
+  with_server(() => {
+    galaxy = add_galaxy("M51")
+    first = add_questionnaire(["shape: smooth featured>kind", "kind: spiral other"])
+    for i, kind in ["spiral", "other", "other"] {
+      _ = classify(add_account("v{i}"), galaxy, first, "shape.featured kind.{kind}")
+    }
+
+    _ = put_links(first, add_questionnaire(["form: smooth spiral ring lens"]), [
+      "shape.smooth: form.smooth",
+      "shape.featured: form.spiral form.ring form.lens",
+      "kind.spiral: form.spiral",
+      "kind.other: form.ring form.lens",
+    ])
+
+    entry = anonymous().get("/catalogs/{publish("DR1").int_at("id")}/galaxies/{galaxy}")
+    expect entry.json_at("standing.labels") == `{}`
+    expect entry.text_at("standing.needs_votes.reason") == "no_clear_leader"
+  })
+}
+
 test "a catalog stays the same through later votes, weights, revisions and corrections" {
   with_server(() => {
     (ann, bo, galaxy) = (add_account("ann"), add_account("bo"), add_galaxy("M51"))
