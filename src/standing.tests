@@ -1,4 +1,5 @@
-import ./samples { ballot_of, key, tree_of }
+import ./samples { ballot_of, key, links_of, path_of, tree_of }
+import ./translation { Correspondence, Translator }
 import ./tree { Path }
 import ./weights { Weight }
 
@@ -77,4 +78,45 @@ test "labels follow the branches as far as the need, and nobody counts twice" (c
   }
 
   expect of(galaxy_tree(), ballots.reversed(), 2) == standing
+}
+
+// ## Old votes
+// The questions a and b are merged into c, and their answers could each mean any of these.
+
+const new_answers: List<Text> = ["c.p", "c.q", "c.r", "d.p"]
+
+type NewAnswer = Int where 0 <= it <= 3
+data OldAnswer { means: NewAnswer, or_else: List<NewAnswer> }
+
+test "no label is given over a larger group who ruled it out" (
+  old_answers: [OldAnswer; 4],
+  sizes: [Small; 4],
+) {
+  var could_mean = Map<Text, List<Text>>()
+  for at, name in ["a.x", "a.y", "b.x", "b.y"] {
+    others = old_answers[at].or_else.first_items(2).map(other => new_answers[other])
+    could_mean[name] = others + [new_answers[old_answers[at].means]]
+  }
+
+  lines = could_mean.map((name, onward) => "{name}: {onward.join(" ")}")
+  links = links_of(lines.map(line => line[..]))
+  translator = Translator(2, [Correspondence { earlier: 1, later: 2, answers: links }])
+  groups = ["a.x b.x", "a.x b.y", "a.y b.x", "a.y b.y"]
+  var ballots = List<Ballot>()
+  for at, words in groups {
+    votes = Frozen.of(translator.translate(1, path_of(words)))
+    for _ in 0..sizes[at] {
+      ballots.push(Ballot { volunteer: ballots.size, questionnaire: 1, weight: 500, votes })
+    }
+  }
+
+  standing = of(tree_of(["c: p>d q r", "d: p q"]), ballots, 1)
+  label = standing.labels.get("c") else return
+  for at, words in groups {
+    said = words.words().map(word => could_mean[word])
+    is_for = said.any(onward => onward.all(new => new == "c.{label}"))
+    is_against =
+      said.any(onward => onward.any(new => new.starts_with("c.")) and not onward.has("c.{label}"))
+    if is_against and not is_for { expect sizes[at] < standing.counts["c"].answers[label].votes }
+  }
 }

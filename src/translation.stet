@@ -320,6 +320,14 @@ spec fn Translator.is_contradicted(self, given: [Source], choice: Choice) -> Boo
   }
 }
 
+// Whether one of the given answers could mean a rival of `choice`, and can't mean `choice` itself.
+spec fn Translator.is_ruled_out(self, given: [Source], choice: Choice) -> Bool {
+  any from in given {
+    not @could_mean(from, choice)
+      and any end: Choice? { @could_mean(from, end) and is_rival(end, choice) }
+  }
+}
+
 // The votes that one classification's answers cast, by the target's question.
 pub fn Translator.translate(self, questionnaire: Int, path: Path) -> Map<Key, Vote> {
   require questionnaire <= @target
@@ -341,10 +349,11 @@ pub fn Translator.translate(self, questionnaire: Int, path: Path) -> Map<Key, Vo
     any answer: Key { @is_possible(given, Choice { question, answer }) }
   }
 
-  // An ambiguous vote lists all that it could mean, and nothing else.
+  // An ambiguous vote lists what it could mean, but nothing that the volunteer also ruled out.
   claim every choice: Choice {
     if result.get(choice.question) is some(:ambiguous(answers)) {
-      answers.has(choice.answer) == @is_possible(given, choice)
+      answers.has(choice.answer)
+        == (@is_possible(given, choice) and not @is_ruled_out(given, choice))
     }
   }
 
