@@ -41,6 +41,8 @@ The spec leaves these open. Each says what the program does today.
 - An answer that was split stays ambiguous if one of its parts is later dropped.
 - If two of a volunteer's old answers disagree about one new question, their vote on it is ambiguous.
   That includes one that means "spiral" beside one that could mean "ring" or "lens", but nothing else.
+- An ambiguous vote counts against every answer that one of its old answers rules out, by being able
+  to mean a rival and not that answer. So one whose answers disagree counts against them all.
 - Correcting a correspondence changes later counts, but no catalog and no test that has been graded.
 - Known answers begin at the first question, and may stop early. A galaxy's latest ones are translated
   as votes are, and one that has become ambiguous tests nobody.

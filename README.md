@@ -81,7 +81,7 @@ end at the standing or the weight that's worked out from them.
 - **Translation.** A new answer is supported exactly when one of the old answers can mean only it, by
   every chain of the correspondences that were read, and none can mean only its rivals. Each step
   follows the correspondence that reaches furthest. An ambiguous vote lists just the answers that it
-  could mean. A vote under the current questionnaire is taken as it is.
+  could mean and that none of its old answers rules out. A vote under the current questionnaire is taken as it is.
 - **Ballots.** A stored classification becomes a ballot with its own volunteer and weight, and its
   path translated from the questionnaire that was answered, whether or not that came from the cache.
 - **Counts.** Each volunteer's ballot under the latest questionnaire that they answered is counted,

@@ -12,7 +12,7 @@ pub data Source { questionnaire: Int, choice: Choice }
 pub type Meaning = Set<Choice?>
 
 // What a volunteer said about one of the target's questions. An ambiguous vote has the answers that
-// it could mean, and supports none of them.
+// it leaves open, and supports none of them. It leaves none if the volunteer's answers disagree.
 pub type Vote = supports(Key) | ambiguous(Set<Key>)
 
 spec fn Vote.is_for(self, answer: Key) -> Bool { self is :supports(chosen) and chosen == answer }
@@ -177,6 +177,20 @@ spec fn is_unrivaled(certain: [Choice], meanings: [Meaning], choice: Choice) -> 
   }
 }
 
+// Whether an answer could mean a rival of `choice`, and can't mean `choice` itself.
+fn rules_out(meaning: Meaning, choice: Choice) -> Bool {
+  claim result == (not meaning.has(choice) and any end in meaning { is_rival(end, choice) })
+
+  not meaning.has(choice)
+    and meaning.any(end => end is some(other) and other.question == choice.question)
+}
+
+spec fn is_left_open(meanings: [Meaning], choice: Choice) -> Bool {
+  every meaning in meanings {
+    meaning.has(choice) or every end in meaning { not is_rival(end, choice) }
+  }
+}
+
 // Several old questions may have been merged into this one. They still make one vote, which is
 // ambiguous if they disagree.
 fn vote_on(question: Key, certain: [Choice], meanings: [Meaning], possible: Set<Key>) -> Vote {
@@ -188,15 +202,22 @@ fn vote_on(question: Key, certain: [Choice], meanings: [Meaning], possible: Set<
     result.is_for(answer) == is_unrivaled(certain, meanings, Choice { question, answer })
   }
 
-  claim if result is :ambiguous(answers) { answers == possible }
-
-  first =
-    certain.first_where(choice => choice.question == question) else return :ambiguous(possible)
-  if meanings.any(meaning => contradicts(meaning, first)) {
-    :ambiguous(possible)
-  } else {
-    :supports(first.answer)
+  claim if result is :ambiguous(answers) {
+    every answer: Key {
+      answers.has(answer)
+        == (possible.has(answer) and is_left_open(meanings, Choice { question, answer }))
+    }
   }
+
+  if certain.first_where(choice => choice.question == question) is some(first)
+      and not meanings.any(meaning => contradicts(meaning, first)) {
+    return :supports(first.answer)
+  }
+
+  :ambiguous(possible.filter(answer => {
+    choice = Choice { question, answer }
+    not meanings.any(meaning => rules_out(meaning, choice))
+  }))
 }
 
 // The votes that answers with these meanings cast, by the target's question.
@@ -220,7 +241,8 @@ fn votes_from(meanings: [Meaning]) -> Map<Key, Vote> {
 
   claim every choice: Choice {
     if result.get(choice.question) is some(:ambiguous(answers)) {
-      answers.has(choice.answer) == any meaning in meanings { meaning.has(choice) }
+      answers.has(choice.answer)
+        == (is_left_open(meanings, choice) and any meaning in meanings { meaning.has(choice) })
     }
   }
 
@@ -270,7 +292,7 @@ fn votes_from(meanings: [Meaning]) -> Map<Key, Vote> {
 
     invariant every choice: Choice {
       if votes.get(choice.question) is some(:ambiguous(listed)) {
-        listed.has(choice.answer) == lists(possible, choice)
+        listed.has(choice.answer) == (lists(possible, choice) and is_left_open(meanings, choice))
       }
     }
 
@@ -364,6 +386,10 @@ pub fn Translator.translate(self, questionnaire: Int, path: Path) -> Map<Key, Vo
   prove meanings.size == given.size
   prove every i in 0..given.size {
     every end: Choice? { meanings[i].has(end) == @could_mean(given[i], end) }
+  }
+
+  prove every choice: Choice {
+    is_left_open(meanings, choice) == not @is_ruled_out(given, choice)
   }
 
   votes_from(meanings)

@@ -4,7 +4,8 @@ fn linking(earlier: Int, later: Int, lines: [Str]) -> Correspondence {
   Correspondence { earlier, later, answers: links_of(lines) }
 }
 
-// Translates from questionnaire 1. An ambiguous vote is shown as "shape?disk|irregular".
+// Translates from questionnaire 1. An ambiguous vote is shown as "shape?disk|irregular", or as
+// "shape?" if it leaves no answer open.
 fn translated(words: Str, target: Int, correspondences: [Correspondence]) -> Text {
   votes = Translator(target, correspondences).translate(1, path_of(words))
   shown = votes.map((question, vote) => match vote {
@@ -51,14 +52,21 @@ test "merged questions make one vote" {
   merged = [linking(1, 2, ["a.x: c.p", "a.y: c.p c.q", "b.x: c.p", "b.y: c.q"])]
   expect translated("a.x b.x", 2, merged) == "c.p"
   expect translated("a.y b.y", 2, merged) == "c.q"
-  expect translated("a.x b.y", 2, merged) == "c?p|q"
+  expect translated("a.x b.y", 2, merged) == "c?"
 }
 
 test "an old answer isn't a vote if another could only mean its rivals" {
   merged = [linking(1, 2, ["a.x: c.p", "b.x: c.q c.r", "b.y: c.p c.q", "b.z: c.q d.q"])]
-  expect translated("a.x b.x", 2, merged) == "c?p|q|r"
+  expect translated("a.x b.x", 2, merged) == "c?"
   expect translated("a.x b.y", 2, merged) == "c.p"
   expect translated("a.x b.z", 2, merged) == "c.p d?q"
+}
+
+test "a vague answer doesn't reopen what another ruled out" {
+  merged = [linking(1, 2, ["a.x: c.p c.q c.r", "b.x: c.q c.r", "b.y: c.r c.s", "b.z: c.q d.q"])]
+  expect translated("a.x b.x", 2, merged) == "c?q|r"
+  expect translated("a.x b.y", 2, merged) == "c?r"
+  expect translated("a.x b.z", 2, merged) == "c?q d?q"
 }
 
 test "a long history of splits is translated quickly" {
@@ -107,7 +115,9 @@ test "translation agrees with following every chain" (links: List<Link>, a: Bool
     if certain.size == 1 {
       expected.push(certain[0])
     } else if not possible.is_empty() {
-      expected.push("{question}?{possible.map(name => name[2..]).join("|")}")
+      about_it = ends.filter(all => all.any(end => end.starts_with(question)))
+      open = possible.filter(name => about_it.all(all => all.has(name)))
+      expected.push("{question}?{open.map(name => name[2..]).join("|")}")
     }
   }
 
