@@ -385,6 +385,20 @@ test "the same keys are translated apart under each questionnaire" {
   })
 }
 
+test "an old vote isn't lost by linking it to a revision that led nowhere" {
+  with_server(() => {
+    (galaxy, first) = (add_galaxy("M51"), add_questionnaire(["a: x y"]))
+    _ = classify(add_account("ann"), galaxy, first, "a.x")
+    (second, abandoned) = (add_questionnaire(["a: x y"]), add_questionnaire(["a: x y"]))
+    current = add_questionnaire(["a: x y"])
+    for (earlier, later) in [(first, second), (second, current), (first, abandoned)] {
+      expect put_links(earlier, later, ["a.x: a.x", "a.y: a.y"]).status() == 204
+    }
+
+    expect support(admin().get("/galaxies/{galaxy}/standing"), "a", "x") == "1 500"
+  })
+}
+
 // ## Catalogs
 
 fn publish(name: Str, quorum: Int = 1) -> Reply {
