@@ -124,3 +124,20 @@ test "translation agrees with following every chain" (links: List<Link>, a: Bool
   words = given.map(answer => names[answer]).join(" ")
   expect translated(words, 4, correspondences) == expected.join(" ")
 }
+
+// ## Every history of four questionnaires
+
+// This doesn't say which chain is followed, so it can't share that rule's mistakes. No link says
+// that an answer has no counterpart.
+test "an answer gets a vote just when some chain takes it to the target" {
+  var correspondences = List<Correspondence>(), reached = Set.of([(1, Text("a.x"))])
+  for (earlier, later) in [(1, 2), (1, 3), (1, 4), (2, 3), (2, 4), (3, 4)] {
+    (from, onward) = each(("b.x", "b.x"), ("a.x", "a.x"), ("a.x", "a.x a.y"), ("a.y", "a.x"))
+    correspondences.push(linking(earlier, later, ["{from}: {onward}"]))
+    if reached.has((earlier, from)) {
+      for next in onward.words() { reached.add((later, next)) }
+    }
+  }
+
+  expect (translated("a.x", 4, correspondences) != "") == reached.any(((at, _)) => at == 4)
+}
