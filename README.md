@@ -68,7 +68,9 @@ A list takes `limit`, and `after` from the last page's `next`. A body may have u
 ## How votes are combined
 - **Translation.** An answer carries over only by a recorded correspondence, even if its key is
   unchanged. Correspondences chain, and an answer follows the one that reaches furthest, so one can
-  skip a revision. A vote that could mean several answers is counted as `ambiguous`, and for none of them.
+  skip a revision. It passes over a dead end, where the chain stops short of the current questionnaire
+  with nothing more recorded. A vote that could mean several answers is counted as `ambiguous`, and
+  for none of them.
 - **Weight.** It's (passes + 1) / (tests + 2) over the volunteer's last 20 tests, in thousandths,
   so a newcomer's is 500. To pass is to agree with every known answer that the path meets.
 - **Labels.** Starting at the first question, one is labeled if it has `quorum` unambiguous votes
@@ -80,7 +82,7 @@ Proved, for every input, of the calls that return. The proofs begin at the rows 
 end at the standing or the weight that's worked out from them.
 - **Translation.** A new answer is supported exactly when one of the old answers can mean only it, by
   every chain of the correspondences that were read, and none can mean only its rivals. Each step
-  follows the correspondence that reaches furthest. An ambiguous vote lists just the answers that it
+  follows the correspondence that reaches furthest and isn't a dead end. An ambiguous vote lists just the answers that it
   could mean and that none of its old answers rules out. A vote under the current questionnaire is taken as it is.
 - **Ballots.** A stored classification becomes a ballot with its own volunteer and weight, and its
   path translated from the questionnaire that was answered, whether or not that came from the cache.

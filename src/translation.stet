@@ -22,21 +22,46 @@ spec fn Correspondence.carries(self, from: Source, target: Int) -> Bool {
   @earlier == from.questionnaire and @earlier < @later <= target and @answers.has(from.choice)
 }
 
-// If an answer has several correspondences, it follows the one that gets nearest to the target. So
-// a distinction that one revision dropped can be carried past it.
-spec fn followed(recorded: [Correspondence], target: Int, from: Source) -> Correspondence? {
+// Whether it carries `from`, and isn't a dead end: some chain through it gets to the target, or to
+// a link which says that there's no counterpart.
+spec fn Correspondence.leads_on(
+  self,
+  recorded: [Correspondence],
+  target: Int,
+  from: Source,
+) -> Bool {
+  decreases target - from.questionnaire
+
+  if not @carries(from, target) { return false }
+  onward = @answers[from.choice]
+  @later == target or onward.is_empty() or any choice in onward {
+    any next in recorded {
+      next.leads_on(recorded, target, Source { questionnaire: @later, choice })
+    }
+  }
+}
+
+// If several correspondences lead on from an answer, it follows the one that gets nearest to the
+// target. So a distinction that one revision dropped can be carried past it.
+spec fn followed(
+  candidates: [Correspondence],
+  recorded: [Correspondence],
+  target: Int,
+  from: Source,
+) -> Correspondence? {
   claim match result {
     some(chosen) => chosen.carries(from, target)
-      and (any each in recorded { identical(each, chosen) })
-      and every other in recorded {
-        not other.carries(from, target) or other.later <= chosen.later
+      and chosen.leads_on(recorded, target, from)
+      and (any each in candidates { identical(each, chosen) })
+      and every other in candidates {
+        not other.leads_on(recorded, target, from) or other.later <= chosen.later
       }
-    none => every other in recorded { not other.carries(from, target) }
+    none => every other in candidates { not other.leads_on(recorded, target, from) }
   }
 
-  last = recorded.last() else return none
-  best = followed(recorded[..recorded.size - 1], target, from)
-  if last.carries(from, target) and (best?.later else last.later) <= last.later {
+  last = candidates.last() else return none
+  best = followed(candidates[..candidates.size - 1], recorded, target, from)
+  if last.leads_on(recorded, target, from) and (best?.later else last.later) <= last.later {
     last
   } else {
     best
@@ -51,11 +76,16 @@ pub type Translator {
   links: Map<Source, Step>,
   recorded: ProofOnly<List<Correspondence>>,
 }
-  claim are_links_of(@links, @recorded, @target)
+  claim are_links_of(@links, @recorded, @recorded, @target)
 
-spec fn are_links_of(links: Map<Source, Step>, recorded: [Correspondence], target: Int) -> Bool {
+spec fn are_links_of(
+  links: Map<Source, Step>,
+  candidates: [Correspondence],
+  recorded: [Correspondence],
+  target: Int,
+) -> Bool {
   every from: Source {
-    is_link_of(links.get(from), followed(recorded, target, from), from.choice)
+    is_link_of(links.get(from), followed(candidates, recorded, target, from), from.choice)
   }
 }
 
@@ -67,11 +97,13 @@ spec fn is_link_of(link: Step?, source: Correspondence?, choice: Choice) -> Bool
 }
 
 pub fn Translator.new(target: Int, correspondences: [Correspondence]) -> Translator {
-  claim result.target == target and identical(result.recorded, correspondences)
+  claim result.target == target and is_permutation(result.recorded, correspondences)
 
+  // This works back from the target, so an answer that has no link yet will never get one.
+  recorded = correspondences.sorted_by(each => -each.earlier)
   var links = Map<Source, Step>()
-  for at, each in correspondences {
-    invariant are_links_of(links, correspondences[..at], target)
+  for at, each in recorded {
+    invariant are_links_of(links, recorded[..at], recorded, target)
 
     if not each.earlier < each.later <= target { continue }
     for choice, onward in each.answers {
@@ -79,7 +111,8 @@ pub fn Translator.new(target: Int, correspondences: [Correspondence]) -> Transla
         is_link_of(
           links.get(from),
           followed(
-            correspondences[..if _rest.has(from.choice) { at } else { at + 1 }],
+            recorded[..if _rest.has(from.choice) { at } else { at + 1 }],
+            recorded,
             target,
             from,
           ),
@@ -88,12 +121,24 @@ pub fn Translator.new(target: Int, correspondences: [Correspondence]) -> Transla
       }
 
       from = Source { questionnaire: each.earlier, choice }
+      prove every i in at..recorded.size { recorded[i].earlier < each.later }
+      prove every next: Choice {
+        links.has(Source { questionnaire: each.later, choice: next }) == any other in recorded {
+          other.leads_on(recorded, target, Source { questionnaire: each.later, choice: next })
+        }
+      }
+
+      is_dead_end = each.later < target
+        and not onward.is_empty()
+        and not onward.any(next => links.has(Source { questionnaire: each.later, choice: next }))
+      prove is_dead_end == not each.leads_on(recorded, target, from)
+      if is_dead_end { continue }
       if links.get(from) is some(link) and link.later > each.later { continue }
       links[from] = Step { later: each.later, onward }
     }
   }
 
-  Translator { target, links, recorded: proof_only(correspondences) }
+  Translator { target, links, recorded: proof_only(recorded) }
 }
 
 // Whether some chain of the recorded correspondences takes `from` to `end`.
@@ -101,7 +146,7 @@ pub spec fn Translator.could_mean(self, from: Source, end: Choice?) -> Bool {
   decreases @target - from.questionnaire
 
   if from.questionnaire >= @target { return end == some(from.choice) }
-  chosen = followed(@recorded, @target, from) else return end is none
+  chosen = followed(@recorded, @recorded, @target, from) else return end is none
   onward = chosen.answers[from.choice]
   if onward.is_empty() { return end is none }
   any choice in onward {

@@ -48,6 +48,12 @@ test "a direct correspondence carries a distinction past a revision that lacked 
   expect translated("bar.weak", 2, [direct, steps[0], steps[1]]) == "bar.yes"
 }
 
+test "a dead end is passed over, but an answer that has no counterpart stays left out" {
+  steps = [linking(1, 2, ["a.x: a.x"]), linking(2, 4, ["a.x: a.x"])]
+  expect translated("a.x", 4, [steps[0], steps[1], linking(1, 3, ["a.x: a.y"])]) == "a.x"
+  expect translated("a.x", 4, [steps[0], steps[1], linking(1, 3, ["a.x:"])]) == ""
+}
+
 test "merged questions make one vote" {
   merged = [linking(1, 2, ["a.x: c.p", "a.y: c.p c.q", "b.x: c.p", "b.y: c.q"])]
   expect translated("a.x b.x", 2, merged) == "c.p"
@@ -81,16 +87,17 @@ type Small = Int where 0 <= it <= 3
 const names: List<Text> = ["a.x", "a.y", "b.x", "b.y"]
 data Link { one: Small, other: Small, answer: Small, onward: List<Small> }
 
-// Every chain's end, with "" for one that stops short of questionnaire 4.
-fn model_ends(recorded: Map<(Int, Int, Int), List<Small>>, at: Int, answer: Int) -> List<Text> {
+// Every chain's end, with "" for one that stops short of questionnaire 4. It's none for a dead end.
+fn model_ends(recorded: Map<(Int, Int, Int), List<Small>>, at: Int, answer: Int) -> List<Text>? {
   if at == 4 { return [names[answer]] }
   for later in reverse at + 1..5 {
     onward = recorded.get((at, later, answer)) else continue
-    if onward.is_empty() { break }
-    return onward.flat_map(next => model_ends(recorded, later, next))
+    if onward.is_empty() { return [""] }
+    chains = onward.map(next => model_ends(recorded, later, next))
+    if chains.any(ends => ends is not none) { return chains.flat_map(ends => ends else [""]) }
   }
 
-  [""]
+  none
 }
 
 test "translation agrees with following every chain" (links: List<Link>, a: Bool, b: Bool) {
@@ -107,7 +114,7 @@ test "translation agrees with following every chain" (links: List<Link>, a: Bool
   })
 
   given = [if a { 0 } else { 1 }, if b { 2 } else { 3 }]
-  ends = given.map(answer => model_ends(recorded, 1, answer))
+  ends = given.map(answer => model_ends(recorded, 1, answer) else [""])
   var expected = List<Text>()
   for question in ["a", "b"] {
     possible = names.filter(name => name.starts_with(question) and ends.any(all => all.has(name)))
