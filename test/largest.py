@@ -2,21 +2,16 @@
 """Sends the largest questionnaires that fit in a request, and publishes a large project while
 volunteers vote. GALAXIES sets its size, and each has 40 classifications."""
 import os
-import shutil
-import subprocess
-import sys
 import time
 from concurrent.futures import ThreadPoolExecutor
 
-from service import ADMIN, add_galaxy, add_questionnaire, add_volunteer, call, running
+from service import (
+    ADMIN, add_galaxy, add_questionnaire, add_volunteer, call, psql, running, skip_without_psql)
 
 GALAXIES = int(os.environ.get("GALAXIES", 3000))
 VOLUNTEERS = 50_000
 
-if not shutil.which("psql"):
-    with open(os.environ["SKIP_FILE"], "w") as reason:
-        reason.write("psql isn't installed")
-    sys.exit()
+skip_without_psql()
 
 
 def timed(token, method, path, body=None):
@@ -60,7 +55,7 @@ with running() as server:
     # Every volunteer has classified galaxy 2, as they might one with known answers.
     old = add_questionnaire(chain(8))
     random_path = ", ".join(f"'q{n}', case when random() < 0.7 then 'a' else 'b' end" for n in range(8))
-    subprocess.run(["psql", os.environ["DATABASE_URL"], "-q", "-v", "ON_ERROR_STOP=1", "-c", f"""
+    psql(f"""
         insert into account (name, role) select n, 'volunteer' from generate_series(1, {VOLUNTEERS}) n;
         insert into galaxy (name, image_url)
           select n, 'https://sky.example' from generate_series(2, {GALAXIES}) n;
@@ -70,7 +65,7 @@ with running() as server:
           from generate_series(2, {GALAXIES}) g,
             generate_series(1, case g when 2 then {VOLUNTEERS} else 40 end) n
           order by random();
-        analyze account, galaxy, classification"""], check=True)
+        analyze account, galaxy, classification""")
 
     new = add_questionnaire(chain(8))
     carry_over(old, new, 8)

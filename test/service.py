@@ -3,7 +3,9 @@ import contextlib
 import http.client
 import json
 import os
+import shutil
 import subprocess
+import sys
 import time
 
 ADMIN = "the-admin-token-for-scripts"
@@ -48,6 +50,18 @@ def add_questionnaire(tree):
             for answer, to in answers.items()]}
         for key, answers in tree.items()]
     return call(ADMIN, "POST", "/questionnaires", {"questions": questions})["id"]
+
+
+def skip_without_psql():
+    if not shutil.which("psql"):
+        with open(os.environ["SKIP_FILE"], "w") as reason:
+            reason.write("psql isn't installed")
+        sys.exit()
+
+
+def psql(statements):
+    command = ["psql", os.environ["DATABASE_URL"], "-qAt", "-v", "ON_ERROR_STOP=1", "-c", statements]
+    return subprocess.run(command, check=True, stdout=subprocess.PIPE, text=True).stdout.strip()
 
 
 @contextlib.contextmanager
