@@ -1,12 +1,14 @@
 #!/usr/bin/env python3
-"""Counts the rows that Postgres reads for a request, which mustn't grow with the project. Otherwise
-a few callers could keep every connection busy, and nobody could vote."""
+"""Counts the rows that Postgres reads for volunteers and the public, which mustn't grow with the
+project. Otherwise a few callers could keep every connection busy, and nobody could vote."""
 import time
 
 from service import ADMIN, add_questionnaire, add_volunteer, call, psql, running, skip_without_psql
 
-GALAXIES = 30_000
-MAX_ROWS = 1000
+GALAXIES = 20_000
+VISITS = 40
+MAX_ROWS_PER_VISIT = 1000
+LARGE_TABLES = ["galaxy", "classification", "known_answer", "catalog_entry"]
 
 skip_without_psql()
 
@@ -22,18 +24,64 @@ def rows_read():
         + (select sum(idx_tup_read) from pg_stat_user_indexes)"""))
 
 
-with running():
-    ann = add_volunteer("ann")
-    add_questionnaire({"a": {"x": None, "y": None}})
-    psql(f"""
-        insert into galaxy (name, image_url)
-          select n, 'https://sky.example' from generate_series(1, {GALAXIES}) n;
-        insert into classification (volunteer_id, galaxy_id, questionnaire_id, weight, path)
-          select 1, id, 1, 500, '{{"answers": {{"a": "x"}}}}' from galaxy where id % 10000 <> 0""")
-    assert call(ADMIN, "POST", "/catalogs", {"name": "DR1", "quorum": 1})["needing_votes"] == 3
+def visit(token, catalog):
+    """Calls each route that isn't only for scientists, and that reads a table which can be large."""
+    offer = call(token, "GET", "/next-galaxy")
+    if offer["galaxy"]:
+        call(token, "POST", "/classifications", {
+            "galaxy_id": offer["galaxy"]["id"], "questionnaire_id": 1, "answers": {"a": "x"}})
+    paths = ["/galaxies?limit=10", f"/galaxies/{GALAXIES}", "/classifications?limit=10"]
+    if catalog:
+        parts = ["/galaxies?limit=10", f"/galaxies/{GALAXIES}", "/needs-votes?limit=10"]
+        paths += [f"/catalogs/{catalog}{part}" for part in parts]
+    for path in paths:
+        call(token, "GET", path)
 
-before = rows_read()
+
+def check(stage, catalog=None):
+    """Postgres plans by its statistics, so this runs before they're brought up to date, and after."""
+    for statistics in ["old", "fresh"]:
+        before = rows_read()
+        with running():
+            token = add_volunteer("ann")
+            for _ in range(VISITS):
+                visit(token, catalog)
+        rows = (rows_read() - before) // VISITS
+        print(f"{stage}, {statistics} statistics: {rows} rows for each visit")
+        assert rows <= MAX_ROWS_PER_VISIT
+        psql(f"analyze {', '.join(LARGE_TABLES)}")
+
+
+def publish(name):
+    with running():
+        return call(ADMIN, "POST", "/catalogs", {"name": name, "quorum": 1})["id"]
+
+
+def add_galaxies(prefix):
+    psql(f"""insert into galaxy (name, image_url)
+        select '{prefix}' || n, 'https://sky.example' from generate_series(1, {GALAXIES}) n""")
+
+
+def settle(condition):
+    psql(f"""insert into classification (volunteer_id, galaxy_id, questionnaire_id, weight, path)
+        select 1, id, 1, 500, '{{"answers": {{"a": "x"}}}}' from galaxy where {condition}
+        on conflict do nothing""")
+
+
 with running():
-    call(ann, "GET", "/next-galaxy")
-rows = rows_read() - before
-assert rows <= MAX_ROWS, f"GET /next-galaxy read {rows} rows"
+    add_questionnaire({"a": {"x": None, "y": None}})
+    for table in LARGE_TABLES:
+        psql(f"alter table {table} set (autovacuum_enabled = false)")
+    add_galaxies("NGC ")
+    settle("id % 4 = 1")
+    for galaxy in range(1, GALAXIES, GALAXIES // 20):
+        call(ADMIN, "PUT", f"/known-answers/{galaxy}/1", {"answers": {"a": "x"}})
+
+check("no catalog")
+check("a quarter settled", publish("DR1"))
+settle("id % 200 <> 0")
+check("nearly all settled", publish("DR2"))
+settle("true")
+check("all settled", latest := publish("DR3"))
+add_galaxies("IC ")
+check("more added", latest)
