@@ -1,6 +1,5 @@
 // Chooses the galaxy that a volunteer should classify next.
 import json { Json }
-import sql
 import server/db { Tx }
 import server/http { SignedIn }
 import server/row
@@ -29,39 +28,68 @@ fn next_galaxy(volunteer: SignedIn<Text>, edit tx: Tx) -> Assignment {
   Assignment { questionnaire_id, galaxy }
 }
 
-// Conditions here look rows up in scalar subqueries, which always go by the key. Postgres turns
-// `not exists` into a join, and right after a large catalog is published it plans a quadratic one.
-fn unclassified(volunteer: SignedIn<Text>, questionnaire_id: Int) -> sql.Rows<Galaxy> {
-  access.galaxies().where("""
-    (select own.galaxy_id from {access.own_classifications(volunteer)} own
-      where own.galaxy_id = galaxy.id and own.questionnaire_id = {questionnaire_id}) is null
-    """)
-}
-
 const candidates_drawn = 50
 
-// Any galaxy is wanted unless the latest catalog under this questionnaire settled it. To spread the
-// votes without sorting them all, this draws from a run of them that begins at a random id.
+// To spread the votes without sorting them all, this draws from a run of the wanted galaxies that
+// begins at a random id, and goes round to the first ones if it's short.
 fn pick_wanted(volunteer: SignedIn<Text>, edit tx: Tx, questionnaire_id: Int) -> Galaxy? {
   last_id = try row.required(tx.one<Int?>("select max(id) from {access.galaxies()}"))
+
+  // A bitmap scan would read every wanted galaxy, and then sort them.
+  _ = tx.one<Text>("select set_config('enable_bitmapscan', 'off', true)")
+
+  start = Random.below(last_id)
+  var run = wanted_after(volunteer, edit tx, questionnaire_id, start)
+  if run.size < candidates_drawn {
+    from_the_first = wanted_after(volunteer, edit tx, questionnaire_id, 0).filter(id => id <= start)
+    run.extend(from_the_first.first_items(candidates_drawn - run.size))
+  }
+
+  if run.is_empty() { none } else { galaxies.find(edit tx, run[Random.below(run.size)]) }
+}
+
+// The next few galaxies that the volunteer hasn't classified, and that the latest catalog under
+// this questionnaire didn't settle. They're either on its list of those that need votes, or were
+// added since, so the settled ones are never read.
+//
+// This has to be quick even when Postgres's statistics are out of date, as they are just after a
+// catalog is published. test/work.py checks that. With `not exists` it plans a quadratic join, with
+// `is null` it doesn't expect the limit to end a scan early, and without the inner `order by` it
+// may go through all of the volunteer's classifications for each galaxy.
+fn wanted_after(
+  volunteer: SignedIn<Text>,
+  edit tx: Tx,
+  questionnaire_id: Int,
+  after: Int,
+) -> List<Int> {
   catalog_id = row.required(
     tx.one<Int?>(
       "select max(id) from {access.catalogs()} where questionnaire_id = {questionnaire_id}"
     )
   )
 
-  wanted = unclassified(volunteer, questionnaire_id).where("""
-    (select entry.is_settled from {access.entries()} entry
-      where entry.catalog_id = {catalog_id} and entry.galaxy_id = galaxy.id) is not true
+  last_listed = tx.one<Int>("""
+    select galaxy_id from {access.entries()} where catalog_id = {catalog_id}
+    order by galaxy_id desc limit 1
     """)
+    else 0
 
-  start = Random.below(last_id)
-  run = tx.all<Galaxy>("""
-    (select * from {wanted} where id > {start} order by id limit {candidates_drawn})
-    union all (select * from {wanted} where id <= {start} order by id limit {candidates_drawn})
-    limit {candidates_drawn}
+  own = access.own_classifications(volunteer)
+  tx.all<Int>("""
+    (select entry.galaxy_id from {access.entries()} entry
+      where entry.catalog_id = {catalog_id} and not entry.is_settled and entry.galaxy_id > {after}
+        and coalesce((select own.questionnaire_id > {questionnaire_id} from {own} own
+          where own.galaxy_id = entry.galaxy_id and own.questionnaire_id >= {questionnaire_id}
+          order by own.questionnaire_id limit 1), true)
+      order by entry.galaxy_id limit {candidates_drawn})
+    union all (select added.id from {access.galaxies()} added
+      where added.id > {max(after, last_listed)}
+        and coalesce((select own.questionnaire_id > {questionnaire_id} from {own} own
+          where own.galaxy_id = added.id and own.questionnaire_id >= {questionnaire_id}
+          order by own.questionnaire_id limit 1), true)
+      order by added.id limit {candidates_drawn})
+    order by 1 limit {candidates_drawn}
     """)
-  if run.is_empty() { none } else { run[Random.below(run.size)] }
 }
 
 // This goes by what the volunteer has classified, and not by their tests. Whether a classification
@@ -73,7 +101,7 @@ fn pick_test(volunteer: SignedIn<Text>, edit tx: Tx, questionnaire_id: Int) -> G
         select known.galaxy_id from {access.known_answers_for_testing()} known
         where known.questionnaire_id <= {questionnaire_id})
       and (select own.galaxy_id from {access.own_classifications(volunteer)} own
-        where own.galaxy_id = galaxy.id limit 1) is null
+        where own.galaxy_id = galaxy.id order by own.questionnaire_id limit 1) is null
     order by random() limit 1
     """)
 }

@@ -29,6 +29,10 @@ data NewGalaxy is Json { name: Name, image_url: ImageUrl }
 data Added is Json, Row { id: Int }
 
 fn add_galaxy(scientist: Scientist, edit tx: Tx, new: NewGalaxy) -> Created<Added> {
+  // Taking turns commits the ids in order, so a catalog has every galaxy up to its last. Volunteers
+  // wouldn't be offered one that it had missed.
+  tx.execute("select pg_advisory_xact_lock(hashtext(current_schema() || '.galaxy'))")
+
   added = tx.execute_one<Added>("""
     insert into {access.galaxies_to_edit(scientist)} (name, image_url)
     values ({new.name}, {new.image_url})

@@ -617,6 +617,34 @@ test "a volunteer is offered the galaxies that need votes, and now and then a te
   })
 }
 
+test "a galaxy that's slow to be added is still offered, though a catalog overtook it" {
+  with_server(() => {
+    (ann, _) = (add_account("ann"), add_questionnaire(["a: x y"]))
+    _ = tasks.map_index(4, i => {
+      wait(200ms * i)
+      match i {
+        0 => hold_name_for_a_second()
+        1 => _ = add_galaxy("slow")
+        2 => _ = add_galaxy("quick")
+        else => _ = publish("DR1")
+      }
+    })
+
+    expect Set.of(offers(ann, 40)).size == 2
+  })
+}
+
+// Until this rolls back, a request to add the galaxy "slow" waits.
+fn hold_name_for_a_second() {
+  with db.Pool = db.new_pool(), db.Db = test_db.of_scene() {
+    db.transaction_no_retry(tx => {
+      _ = tx.execute_and_count("insert into galaxy (name, image_url) values ('slow', '')")
+      wait(1s)
+      tx.rollback()
+    })
+  }
+}
+
 test "a test that was taken isn't offered again under a later questionnaire" {
   with_server(() => {
     (ann, first) = (add_account("ann"), add_questionnaire(["a: x y"]))
