@@ -48,6 +48,10 @@ test "only scientists hand out tokens, and a new token ends the last one" {
   })
 }
 
+test "the admin's token can't be replaced by a request, since it's a setting" {
+  with_server(() => { expect admin().post("/accounts/1/token", "").status() == 409 })
+}
+
 // ## Galaxies
 
 fn post_galaxy(name: Str, image_url: Str = "https://sky.example/a.png") -> Reply {
