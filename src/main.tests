@@ -52,6 +52,20 @@ test "the admin's token can't be replaced by a request, since it's a setting" {
   with_server(() => { expect admin().post("/accounts/1/token", "").status() == 409 })
 }
 
+test "no account ever has two tokens that work" {
+  with_server(() => {
+    holders = [admin(), add_account("ann"), add_account("vera", "scientist")]
+    for at, holder in holders {
+      reply = admin().post("/accounts/{at + 1}/token", "")
+      is_replaced = reply.status() == 201
+      expect holder.get("/galaxies").status() == if is_replaced { 401 } else { 200 }
+      if is_replaced {
+        expect with_token("new", reply.text_at("token")).get("/galaxies").status() == 200
+      }
+    }
+  })
+}
+
 // ## Galaxies
 
 fn post_galaxy(name: Str, image_url: Str = "https://sky.example/a.png") -> Reply {
