@@ -56,3 +56,4 @@ The spec leaves these open. Each says what the program does today.
 - A galaxy that a volunteer has classified, under any questionnaire, is never picked to test them. If
   it comes up as ordinary work and hasn't tested them yet, it's still graded.
 - Scientists may classify too, and are weighed in the same way.
+- The admin's token, account 1's, is replaced only by changing `ADMIN_TOKEN`. Asking for one gets 409.

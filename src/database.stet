@@ -147,5 +147,13 @@ pub Migrations is db.Schema {
     db_rules.on_delete("classification_is_kept", "classification", "false"),
     db_rules.on_update("test_is_final", "accuracy_test", "false"),
     db_rules.on_delete("test_is_kept", "accuracy_test", "false"),
+    // The admin signs in by a setting. A stored token would neither end that one nor end with it.
+    db.step("end_stored_admin_token", "update account set token_hash = null where id = 1"),
+    db_rules.always(
+      "admin_has_no_stored_token",
+      "account",
+      "id <> 1 or token_hash is null",
+      message: "The admin's token is replaced by changing ADMIN_TOKEN.",
+    ),
   ]
 }
