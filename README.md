@@ -99,6 +99,8 @@ end at the standing or the weight that's worked out from them.
 - **Questionnaires.** The check of a questionnaire's questions passes just those that meet the rules
   in NOTES.md. A path that passes its check follows the branches. That every such path does pass is
   only tested.
+- **Correspondences.** Their check passes just those that name real answers of both questionnaires, and
+  list all of a question's answers or none.
 
 It's also proved that every route which writes is for scientists, apart from `POST /classifications`.
 That signing in gives a caller the right role is only tested.
@@ -109,7 +111,7 @@ classifies a galaxy once under each questionnaire, and is tested on it once; and
 in order.
 
 Only tested:
-- All the SQL and the routes. That includes which rows are read, checking a correspondence, giving each
+- All the SQL and the routes. That includes which rows are read, giving each
   vote the weight of its time, copying standings into a catalog and its list of galaxies that need
   votes, who may read each route, simultaneous callers, and publishing through crashes and lost replies.
 - That a volunteer is sent the same bytes whatever a galaxy's known answers are, and whether or not they

@@ -8,7 +8,7 @@ import server/verbs { Verbs }
 import ./access { Scientist }
 import ./questionnaires
 import ./translation { Correspondence, Translator }
-import ./tree { Choice, Tree }
+import ./tree { Choice, Question, Tree }
 
 pub fn add_routes(edit router: http.Router<Text>) {
   router.change("PUT /correspondences/:earlier_id/:later_id", record)
@@ -52,7 +52,24 @@ fn record(scientist: Scientist, edit tx: Tx, earlier_id: Int, later_id: Int, lin
     """)
 }
 
+// Whether it lists all of the question's answers, or none of them.
+spec fn Links.is_whole(self, question: Question) -> Bool {
+  (every answer in question.answers {
+    @answers.has(Choice { question: question.key, answer: answer.key })
+  })
+    or every answer in question.answers {
+      not @answers.has(Choice { question: question.key, answer: answer.key })
+    }
+}
+
 fn Links.check(self, earlier: Tree, later: Tree) {
+  // A link to an answer that doesn't exist would stop every count.
+  claim succeeds
+    == ((every question in earlier.questions { @is_whole(question) })
+      and every choice, onward in @answers {
+        earlier.offers(choice) and every next in onward { later.offers(next) }
+      })
+
   for choice, onward in @answers {
     if not earlier.offers(choice) {
       fail about(choice, error.bad_request("isn't in the earlier questionnaire"))

@@ -45,6 +45,12 @@ pub fn Question.answer(self, key: Str) -> read Answer? {
 }
 
 pub fn Tree.offers(self, choice: Choice) -> Bool {
+  claim if @is_sound() {
+    result == any question in @questions {
+      question.key == choice.question and question.has_answer(choice.answer)
+    }
+  }
+
   @question(choice.question) is some(question) and question.answer(choice.answer) is not none
 }
 
