@@ -6,11 +6,27 @@ The spec leaves these open. Each says what the program does today.
 - **Should public catalogs show weights?** They show each answer's total. So a volunteer who alone gave
   an answer can read their own weight there, and from it whether they passed a test and so what its
   known answer was. Hiding the totals would narrow that, but labels depend on weights too.
+- **Should it be hard to tell which galaxies are tests?** It's easy. A volunteer may ask for the next
+  galaxy without classifying it, and the tests keep coming up: 2,000 requests found all 20 among 20,000
+  galaxies. A test's reply is also about 0.2 ms slower. They may classify any galaxy, so they can take
+  care on tests alone, or stop taking them at a good weight. The alternative is to hold each volunteer
+  to the galaxy that they were offered, with no skipping.
+- **Should an answer with no counterpart hold up a label?** It doesn't. If 30 said "star" and 5 said
+  "smooth", and "star" is then linked to `[]`, the galaxy is labeled smooth and needs no votes. The
+  alternative is to count them against every label, as ambiguous votes are.
+- **Should a known answer that was split still fail someone who contradicts it?** It tests nobody. So
+  once "featured" is split, a volunteer who calls everything "smooth" passes every test that's graded,
+  and reaches the top weight, until scientists record new known answers. Failing them would make it a
+  test that nobody can pass, unless any of its parts counted as right.
+- **Which chain counts when correspondences disagree?** The one whose first step is longest, unless
+  it's a dead end, even if it ends in `[]` or is vaguer than another. The alternative is the most
+  exact one. Linking straight to the current questionnaire always settles it.
 - **Can one old answer support answers to two new questions,** as "barred spiral" might mean both
   "spiral" and "has a bar"? No. Several answers are always read as alternatives, so it supports none.
 - **Which votes count when a volunteer classifies a galaxy again?** Only those of their latest
   classification, even on questions that it didn't reach. Someone who now says "smooth" no longer
-  says that the galaxy's disk has a bar.
+  says that the galaxy's disk has a bar. That also drops their old answer to a question which one
+  revision left out and a later one restored. The alternative is their latest vote on each question.
 - **Is "accuracy at the time" the time of the vote, or of the catalog?** Of the vote. It keeps the
   weight that it was cast with, even if a known answer is corrected later.
 - **Are votes from before this service to be imported?** They aren't. A vote is dated when it arrives.
@@ -38,6 +54,7 @@ The spec leaves these open. Each says what the program does today.
 - Withdrawing a questionnaire also removes its correspondences and known answers.
 - A correspondence that lists one of a question's answers has to list them all. `[]` says that an
   answer has no counterpart, and its votes are then left out, without holding up a label.
+- A catalog that's being published when the server stops is rolled back, and has to be asked for again.
 - An answer that was split stays ambiguous if one of its parts is later dropped.
 - If two of a volunteer's old answers disagree about one new question, their vote on it is ambiguous.
   That includes one that means "spiral" beside one that could mean "ring" or "lens", but nothing else.

@@ -78,8 +78,8 @@ A list takes `limit`, and `after` from the last page's `next`. A body may have u
   out. The label leads to the next question. The first that can't be labeled needs fresh votes.
 
 ## What's proved, and what's only tested
-Proved, for every input, of the calls that return. The proofs begin at the rows that were read, and
-end at the standing or the weight that's worked out from them.
+Proved, for every input, of the calls that return. Each proof is about one step, and the code that
+passes one step's result to the next is only tested.
 - **Translation.** A new answer is supported exactly when one of the old answers can mean only it, by
   every chain of the correspondences that were read, and none can mean only its rivals. Each step
   follows the correspondence that reaches furthest and isn't a dead end. An ambiguous vote lists just the answers that it
@@ -102,22 +102,30 @@ end at the standing or the weight that's worked out from them.
 - **Correspondences.** Their check passes just those that name real answers of both questionnaires, and
   list all of a question's answers or none.
 
-It's also proved that every route which writes is for scientists, apart from `POST /classifications`.
-That signing in gives a caller the right role is only tested.
+It's also proved that every route which writes is for staff, apart from `POST /classifications`. That
+staff means scientists, and that signing in gives a caller the right role, are only tested.
 
 Checked by the database on every write: a published catalog can't be changed, added to or deleted; a
 vote or a graded test can't be edited or deleted; a questionnaire can't be edited; a volunteer
-classifies a galaxy once under each questionnaire, and is tested on it once; and questionnaires start
-in order.
+classifies a galaxy once under each questionnaire, and is tested on it once; questionnaires start in
+order; and the admin has no stored token.
 
 Only tested:
-- All the SQL and the routes. That includes which rows are read, giving each
-  vote the weight of its time, copying standings into a catalog and its list of galaxies that need
-  votes, who may read each route, simultaneous callers, and publishing through crashes and lost replies.
+- All the SQL and the routes. That includes which rows are read, handing each galaxy its own ballots,
+  giving each vote the weight of its time, copying standings into a catalog and its list of galaxies
+  that need votes, who may read each route, simultaneous callers, and publishing through crashes and
+  lost replies.
+- That no label is given over a larger group of equal weights, who gave the same old answers and ruled
+  it out. And that a vote isn't lost while a chain of correspondences could carry it,
+  unless one says that it has no counterpart.
 - That a volunteer is sent the same bytes whatever a galaxy's known answers are, and whether or not they
   passed. Those tests leave out how long a reply takes, and catalogs that are published after the
-  volunteer was tested, whose totals can give a weight away (see NOTES.md).
+  volunteer was tested, whose totals can give a weight away. Nor do they hide which galaxies are tests
+  from someone who keeps asking for the next one. NOTES.md has all three.
+- That volunteers' and public requests don't read more rows as the project grows (test/work.py). But
+  `/next-galaxy` does step over the wanted galaxies that its caller has classified.
 
 test/survey.py compares a catalog from two running copies with a plain model's. With `GALAXIES=100000`,
 test/largest.py published 4 million classifications in 59 s on four cores, with a development build,
-while volunteers went on voting. An earlier measurement was 37 s and under 30 MB.
+while volunteers went on voting. An earlier measurement was 37 s and under 30 MB. A million galaxies
+with a vote each were published in 35 s and 17 MB, and `/next-galaxy` then took 10 ms or less.
