@@ -606,6 +606,102 @@ test "a volunteer who votes again during publication is counted once" {
   })
 }
 
+// ## Dropped answers
+// Each project has one galaxy.
+
+fn add_votes(newcomers: Int, questionnaire: Int, words: Str) {
+  for i in 0..newcomers {
+    expect classify(add_account("v{i}"), 1, questionnaire, words).status() == 201
+  }
+}
+
+// Adds a questionnaire, and links the one before to it.
+fn revise(questions: [Text], links: [Text]) -> Int {
+  later = add_questionnaire(questions)
+  expect put_links(later - 1, later, links).status() == 204
+  later
+}
+
+// Links each of these answers to itself.
+fn kept(words: Str) -> List<Text> { words.words().map(word => "{word}: {word}") }
+
+test "a galaxy isn't labeled smooth when most said star, and star was dropped" {
+  with_server(() => {
+    (galaxy, first) = (add_galaxy("M51"), add_questionnaire(first_questions))
+    add_votes(30, first, "shape.star")
+    add_votes(5, first, "shape.smooth")
+    _ = revise(["shape: smooth featured"], kept("shape.smooth shape.featured") + ["shape.star:"])
+
+    live = admin().get("/galaxies/{galaxy}/standing")
+    expect live.json_at("standing.labels") == `{}`
+    expect live.json_at("standing.needs_votes") == `{"question":"shape","reason":"no_clear_leader"}`
+    expect live.int_at("standing.volunteers") == 35
+    expect support(live, "shape", "smooth") == "5 2500"
+    expect support(live, "shape", "featured") == "0 0"
+    expect live.json_at("standing.counts.shape.ambiguous") == `{"votes":30,"weight":15000}`
+
+    needing = anonymous().get("/catalogs/{publish("DR1", quorum: 5).int_at("id")}/needs-votes")
+    expect needing.json_at("items.0.standing") == live.json_at("standing")
+  })
+}
+
+test "fresh votes outweigh an answer that was dropped two revisions after it was given" {
+  with_server(() => {
+    (galaxy, first) = (add_galaxy("M51"), add_questionnaire(first_questions))
+    add_votes(5, first, "shape.star")
+    add_votes(5, first, "shape.smooth")
+    _ = revise(first_questions, kept("shape.smooth shape.featured shape.star"))
+    third =
+      revise(["shape: smooth featured"], kept("shape.smooth shape.featured") + ["shape.star:"])
+    tied = admin().get("/galaxies/{galaxy}/standing")
+    expect tied.json_at("standing.labels") == `{}`
+    expect tied.text_at("standing.needs_votes.reason") == "no_clear_leader"
+
+    add_votes(1, third, "shape.smooth")
+    ahead = admin().get("/galaxies/{galaxy}/standing")
+    expect ahead.json_at("standing.labels") == `{"shape":"smooth"}`
+    expect support(ahead, "shape", "smooth") == "6 3000"
+    expect ahead.json_at("standing.counts.shape.ambiguous") == `{"votes":5,"weight":2500}`
+  })
+}
+
+const questions_with_arms: List<Text> = ["shape: smooth featured>arms", "arms: yes no"]
+
+test "a question that was dropped whole holds up nothing" {
+  with_server(() => {
+    (galaxy, first) = (add_galaxy("M51"), add_questionnaire(questions_with_arms))
+    add_votes(5, first, "shape.featured arms.yes")
+    links = kept("shape.smooth shape.featured") + ["arms.yes:", "arms.no:"]
+    _ = revise(["shape: smooth featured"], links)
+
+    live = admin().get("/galaxies/{galaxy}/standing")
+    expect live.json_at("standing.labels") == `{"shape":"featured"}`
+    expect support(live, "shape", "featured") == "5 2500"
+    expect live.int_at("standing.counts.shape.ambiguous.votes") == 0
+  })
+}
+
+test "a dropped answer leaves alone the vote that its volunteer's other answers cast" {
+  with_server(() => {
+    (galaxy, first) = (add_galaxy("M51"), add_questionnaire(questions_with_arms))
+    add_votes(5, first, "shape.featured arms.yes")
+    _ = revise(
+      ["shape: smooth spiral ring lens"],
+      [
+        "shape.smooth: shape.smooth",
+        "shape.featured:",
+        "arms.yes: shape.spiral",
+        "arms.no: shape.ring shape.lens",
+      ],
+    )
+
+    live = admin().get("/galaxies/{galaxy}/standing")
+    expect live.json_at("standing.labels") == `{"shape":"spiral"}`
+    expect support(live, "shape", "spiral") == "5 2500"
+    expect live.int_at("standing.counts.shape.ambiguous.votes") == 0
+  })
+}
+
 // ## Assignments
 
 // The galaxy that's offered in each try.
