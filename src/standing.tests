@@ -1,4 +1,4 @@
-import ./samples { ballot_of, key, links_of, path_of, tree_of }
+import ./samples { ballot_of, choices_of, key, links_of, path_of, tree_of }
 import ./translation { Correspondence, Translator }
 import ./tree { Path }
 import ./weights { Weight }
@@ -119,4 +119,44 @@ test "no label is given over a larger group who ruled it out" (
       said.any(onward => onward.any(new => new.starts_with("c.")) and not onward.has("c.{label}"))
     if is_against and not is_for { expect sizes[at] < standing.counts["c"].answers[label].votes }
   }
+}
+
+// ## Dropped answers
+// The question c is revised twice. Each time, an answer could mean any of these, or isn't listed.
+
+const revisable: List<Text> = ["c.p", "c.q", "c.r"]
+const revised_to: List<Text> = ["", "c.p", "c.q", "c.r", "c.p c.q"]
+
+fn revision(earlier: Int, drawn: [Small; 3]) -> Correspondence {
+  var lines = List<Text>()
+  for at, name in revisable {
+    if revised_to.get(drawn[at]) is some(onward) { lines.push("{name}: {onward}") }
+  }
+
+  Correspondence { earlier, later: earlier + 1, answers: links_of(lines.map(line => line[..])) }
+}
+
+test "a label outnumbers all whose answers were lost, and none of them vanishes" (
+  drawn: [[Small; 3]; 2],
+  sizes: [Small; 3],
+) {
+  (first, second) = (revision(1, drawn[0]), revision(2, drawn[1]))
+  translator = Translator(3, [first, second])
+  var ballots = List<Ballot>(), lost = 0
+  for at, name in revisable {
+    votes = Frozen.of(translator.translate(1, path_of(name)))
+    for _ in 0..sizes[at] {
+      ballots.push(Ballot { volunteer: ballots.size, questionnaire: 1, weight: 500, votes })
+    }
+
+    onward = first.answers.get(choices_of(name)[0]) else []
+    if onward.all(next => (second.answers.get(next) else []).is_empty()) { lost += sizes[at] }
+  }
+
+  standing = of(tree_of(["c: p q r"]), ballots, 1)
+  label = standing.labels.get("c") else return
+  counted = standing.counts["c"]
+  expect counted.answers[label].votes > lost
+  expect counted.usable_votes() + counted.ambiguous.votes == ballots.size
+  expect counted.ambiguous.votes >= lost
 }

@@ -395,6 +395,18 @@ spec fn Translator.is_ruled_out(self, given: [Source], choice: Choice) -> Bool {
   }
 }
 
+// Whether one of the given answers was dropped, and so can mean none of the target's, while another
+// answer to its old question could mean `choice`.
+spec fn Translator.is_turned_down(self, given: [Source], choice: Choice) -> Bool {
+  any from in given {
+    (every end: Choice { not @could_mean(from, end) }) and any other: Source {
+      other.questionnaire == from.questionnaire
+        and other.choice.question == from.choice.question
+        and @could_mean(other, choice)
+    }
+  }
+}
+
 // The votes that one classification's answers cast, by the target's question.
 pub fn Translator.translate(self, questionnaire: Int, path: Path) -> Map<Key, Vote> {
   require questionnaire <= @target
@@ -407,13 +419,17 @@ pub fn Translator.translate(self, questionnaire: Int, path: Path) -> Map<Key, Vo
       == (@is_implied(given, choice) and not @is_contradicted(given, choice))
   }
 
-  // A question gets a vote just when an old answer could mean one of its own.
+  // A question gets a vote just when an old answer could mean one of its own, or when one that
+  // could was turned down for a dropped answer.
   claim every choice: Choice {
-    if @is_possible(given, choice) { result.has(choice.question) }
+    if @is_possible(given, choice) or @is_turned_down(given, choice) { result.has(choice.question) }
   }
 
   claim every question, _ in result {
-    any answer: Key { @is_possible(given, Choice { question, answer }) }
+    any answer: Key {
+      @is_possible(given, Choice { question, answer })
+        or @is_turned_down(given, Choice { question, answer })
+    }
   }
 
   // An ambiguous vote lists what it could mean, but nothing that the volunteer also ruled out.
