@@ -11,9 +11,6 @@ The spec leaves these open. Each says what the program does today.
   galaxies. A test's reply is also about 0.2 ms slower. They may classify any galaxy, so they can take
   care on tests alone, or stop taking them at a good weight. The alternative is to hold each volunteer
   to the galaxy that they were offered, with no skipping.
-- **Should an answer with no counterpart hold up a label?** It doesn't. If 30 said "star" and 5 said
-  "smooth", and "star" is then linked to `[]`, the galaxy is labeled smooth and needs no votes. The
-  alternative is to count them against every label, as ambiguous votes are.
 - **Should a known answer that was split still fail someone who contradicts it?** It tests nobody. So
   once "featured" is split, a volunteer who calls everything "smooth" passes every test that's graded,
   and reaches the top weight, until scientists record new known answers. Failing them would make it a
@@ -35,7 +32,8 @@ The spec leaves these open. Each says what the program does today.
   a galaxy is a test when they're offered one that a catalog has settled.
 
 ## What must always hold
-1. An old answer that could mean several new answers supports none of them.
+1. An old answer that could mean several new answers supports none of them. A dropped answer, which
+   can mean no answer of the current questionnaire, adds to no answer's count either.
 2. I count at most once for a galaxy and a question, however many questionnaires I answered.
 3. My vote weighs what my tests had earned when I cast it. A right answer never lowers my weight,
    and I can't raise it by repeating a galaxy.
@@ -44,6 +42,8 @@ The spec leaves these open. Each says what the program does today.
    were ambiguous. It's listed as needing fresh votes instead.
 6. A vote is read under the questionnaire that I answered, which applied when I cast it.
 7. Only scientists change the project, and volunteers are never shown the known answers.
+8. A galaxy is never labeled only because the answer that most of its volunteers chose instead was
+   dropped.
 
 ## Other rules
 - A volunteer classifies a galaxy once under each questionnaire, and can't take it back.
@@ -53,7 +53,12 @@ The spec leaves these open. Each says what the program does today.
   two answers or more.
 - Withdrawing a questionnaire also removes its correspondences and known answers.
 - A correspondence that lists one of a question's answers has to list them all. `[]` says that an
-  answer has no counterpart, and its votes are then left out, without holding up a label.
+  answer has no counterpart.
+- A dropped answer, whether its chains end in `[]` or just stop short, casts an ambiguous vote on each
+  current question that another answer to its old question could mean an answer of. That vote counts
+  against every answer, and not toward the quorum. A question that was dropped whole holds up nothing.
+- A dropped answer never changes a vote that its classification's other answers cast, even an ambiguous
+  one. So it doesn't count against an answer that they leave open.
 - A catalog that's being published when the server stops is rolled back, and has to be asked for again.
 - An answer that was split stays ambiguous if one of its parts is later dropped.
 - If two of a volunteer's old answers disagree about one new question, their vote on it is ambiguous.

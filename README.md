@@ -70,7 +70,8 @@ A list takes `limit`, and `after` from the last page's `next`. A body may have u
   unchanged. Correspondences chain, and an answer follows the one that reaches furthest, so one can
   skip a revision. It passes over a dead end, where the chain stops short of the current questionnaire
   with nothing more recorded. A vote that could mean several answers is counted as `ambiguous`, and
-  for none of them.
+  for none of them. So is a dropped answer, which can mean no current one. It rules out every answer
+  of each question that its old rivals could reach, unless its volunteer's other answers vote there.
 - **Weight.** It's (passes + 1) / (tests + 2) over the volunteer's last 20 tests, in thousandths,
   so a newcomer's is 500. To pass is to agree with every known answer that the path meets.
 - **Labels.** Starting at the first question, one is labeled if it has `quorum` unambiguous votes
@@ -83,7 +84,9 @@ passes one step's result to the next is only tested.
 - **Translation.** A new answer is supported exactly when one of the old answers can mean only it, by
   every chain of the correspondences that were read, and none can mean only its rivals. Each step
   follows the correspondence that reaches furthest and isn't a dead end. An ambiguous vote lists just the answers that it
-  could mean and that none of its old answers rules out. A vote under the current questionnaire is taken as it is.
+  could mean and that none of its old answers rules out. A question gets a vote just when an old answer
+  could mean one of its own, or a dropped answer's old rival could. A vote under the current
+  questionnaire is taken as it is.
 - **Ballots.** A stored classification becomes a ballot with its own volunteer and weight, and its
   path translated from the questionnaire that was answered, whether or not that came from the cache.
 - **Counts.** Each volunteer's ballot under the latest questionnaire that they answered is counted,
@@ -116,8 +119,8 @@ Only tested:
   that need votes, who may read each route, simultaneous callers, and publishing through crashes and
   lost replies.
 - That no label is given over a larger group of equal weights, who gave the same old answers and ruled
-  it out. And that a vote isn't lost while a chain of correspondences could carry it,
-  unless one says that it has no counterpart.
+  it out, or whose only answer was dropped. And that a vote isn't lost while a chain of correspondences
+  could carry it, unless one says that it has no counterpart.
 - That a volunteer is sent the same bytes whatever a galaxy's known answers are, and whether or not they
   passed. Those tests leave out how long a reply takes, and catalogs that are published after the
   volunteer was tested, whose totals can give a weight away. Nor do they hide which galaxies are tests

@@ -9,6 +9,7 @@ import server/owned
 import server/verbs { Verbs }
 import ./access { Scientist }
 import ./correspondences
+import ./translation { Reach }
 import ./tree { Path }
 import ./weights { Weight }
 
@@ -43,7 +44,8 @@ pub fn test_if_known(
     else return
 
   translator = correspondences.translator(edit tx, questionnaire_id, oldest: known.questionnaire_id)
-  right = translator.translate(known.questionnaire_id, known.path.value)
+  var reach = Reach()
+  right = translator.translate(known.questionnaire_id, known.path.value, edit reach)
   passed = weights.grade(right, path) else return
   weight = weights.weight_after(recent_results(volunteer, edit tx) + [passed])
   tx.execute("""

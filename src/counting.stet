@@ -11,7 +11,7 @@ import ./galaxies
 import ./questionnaires { Questionnaire }
 import ./standing { Quorum, Standing }
 import ./tally { Ballot }
-import ./translation { Translator, Vote }
+import ./translation { Reach, Translator, Vote }
 import ./tree { Key, Path }
 import ./weights { Weight }
 
@@ -116,7 +116,9 @@ type Translations {
   translator: Translator,
   known: Map<(Int, Text), Frozen<Map<Key, Vote>>> = Map(),
   votes_kept: Int = 0,  // About how many `known` holds.
+  reach: Reach = Map(),
 }
+  claim @translator.agrees_with(@reach)
   claim every key, votes in @known { are_votes_of(votes, @translator, key.0, key.1) }
 
 spec fn are_votes_of(
@@ -127,7 +129,7 @@ spec fn are_votes_of(
 ) -> Bool {
   json.try_decode<Path>(path) is some(answers)
     and questionnaire <= translator.target
-    and votes == translator.translate(questionnaire, answers)
+    and translator.casts(questionnaire, answers, votes)
 }
 
 fn Translations.ballot(edit self, take stored: Stored) -> Ballot {
@@ -146,7 +148,7 @@ fn Translations.ballot(edit self, take stored: Stored) -> Ballot {
   key = (questionnaire_id, path)
   if not @known.has(key) {
     answers = json.try_decode<Path>(key.1) else panic("a stored path was checked when it was cast")
-    votes = @translator.translate(questionnaire_id, answers)
+    votes = @translator.translate(questionnaire_id, answers, edit @reach)
     @votes_kept += max(votes.size, answers.answers.size)
     @known[key] = Frozen.of(votes)
   }

@@ -1,5 +1,5 @@
 import ./samples { ballot_of, choices_of, key, links_of, path_of, tree_of }
-import ./translation { Correspondence, Translator }
+import ./translation { Correspondence, Reach, Translator }
 import ./tree { Path }
 import ./weights { Weight }
 
@@ -102,9 +102,9 @@ test "no label is given over a larger group who ruled it out" (
   links = links_of(lines.map(line => line[..]))
   translator = Translator(2, [Correspondence { earlier: 1, later: 2, answers: links }])
   groups = ["a.x b.x", "a.x b.y", "a.y b.x", "a.y b.y"]
-  var ballots = List<Ballot>()
+  var ballots = List<Ballot>(), reach = Reach()
   for at, words in groups {
-    votes = Frozen.of(translator.translate(1, path_of(words)))
+    votes = Frozen.of(translator.translate(1, path_of(words), edit reach))
     for _ in 0..sizes[at] {
       ballots.push(Ballot { volunteer: ballots.size, questionnaire: 1, weight: 500, votes })
     }
@@ -142,9 +142,9 @@ test "a label outnumbers all whose answers were lost, and none of them vanishes"
 ) {
   (first, second) = (revision(1, drawn[0]), revision(2, drawn[1]))
   translator = Translator(3, [first, second])
-  var ballots = List<Ballot>(), lost = 0
+  var ballots = List<Ballot>(), reach = Reach(), lost = 0
   for at, name in revisable {
-    votes = Frozen.of(translator.translate(1, path_of(name)))
+    votes = Frozen.of(translator.translate(1, path_of(name), edit reach))
     for _ in 0..sizes[at] {
       ballots.push(Ballot { volunteer: ballots.size, questionnaire: 1, weight: 500, votes })
     }

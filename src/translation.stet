@@ -12,7 +12,8 @@ pub data Source { questionnaire: Int, choice: Choice }
 pub type Meaning = Set<Choice?>
 
 // What a volunteer said about one of the target's questions. An ambiguous vote has the answers that
-// it leaves open, and supports none of them. It leaves none if the volunteer's answers disagree.
+// it leaves open, and supports none of them. It leaves none if the volunteer's answers disagree, or
+// if it comes from an answer that was dropped.
 pub type Vote = supports(Key) | ambiguous(Set<Key>)
 
 spec fn Vote.is_for(self, answer: Key) -> Bool { self is :supports(chosen) and chosen == answer }
@@ -154,21 +155,24 @@ pub spec fn Translator.could_mean(self, from: Source, end: Choice?) -> Bool {
   }
 }
 
-// This follows all the chains side by side, since there can be exponentially many.
-fn Translator.meaning(self, from: Source) -> Meaning {
-  claim every end: Choice? { result.has(end) == @could_mean(from, end) }
+// All that any of these answers could mean. This follows the chains side by side, since there can
+// be exponentially many.
+fn Translator.meaning(self, answers: [Source]) -> Meaning {
+  claim every end: Choice? {
+    result.has(end) == any from in answers { @could_mean(from, end) }
+  }
 
-  var ends = Meaning(), pending = Set.of([from])
+  var ends = Meaning(), pending = Set.of(answers)
   while not pending.is_empty() {
     invariant every end: Choice? {
-      @could_mean(from, end)
+      (any from in answers { @could_mean(from, end) })
         == (ends.has(end) or any source in pending { @could_mean(source, end) })
     }
 
     var reached = Set<Source>()
     for source in pending {
       invariant every end: Choice? {
-        @could_mean(from, end)
+        (any from in answers { @could_mean(from, end) })
           == (ends.has(end)
             or (any next in reached { @could_mean(next, end) })
             or any left in pending { _rest.has(left) and @could_mean(left, end) })
@@ -187,6 +191,65 @@ fn Translator.meaning(self, from: Source) -> Meaning {
   }
 
   ends
+}
+
+// A question of one questionnaire.
+pub data OldQuestion { questionnaire: Int, key: Key }
+
+spec fn Source.is_answer_to(self, asked: OldQuestion) -> Bool {
+  @questionnaire == asked.questionnaire and @choice.question == asked.key
+}
+
+// Whether some answer to an old question could mean an answer to the target's `question`.
+spec fn Translator.reaches(self, asked: OldQuestion, question: Key) -> Bool {
+  any from: Source {
+    from.is_answer_to(asked) and any answer: Key { @could_mean(from, Choice { question, answer }) }
+  }
+}
+
+fn Translator.questions_reached(self, asked: OldQuestion) -> Set<Key> {
+  proved require asked.questionnaire < @target
+  claim every question: Key { result.has(question) == @reaches(asked, question) }
+
+  var answers = List<Source>(), questions = Set<Key>()
+  for from, _ in @links {
+    invariant every each: Source {
+      answers.has(each) == (@links.has(each) and not _rest.has(each) and each.is_answer_to(asked))
+    }
+
+    if from.questionnaire == asked.questionnaire and from.choice.question == asked.key {
+      answers.push(from)
+    }
+  }
+
+  prove every from: Source {
+    every choice: Choice {
+      if from.is_answer_to(asked) and @could_mean(from, choice) { answers.has(from) }
+    }
+  }
+
+  ends = @meaning(answers)
+  for end in ends {
+    invariant every question: Key {
+      questions.has(question) == any answer: Key {
+        ends.has(Choice { question, answer }) and not _rest.has(Choice { question, answer })
+      }
+    }
+
+    if end is some(choice) { questions.add(choice.question) }
+  }
+
+  questions
+}
+
+// Remembers `questions_reached` from one path to the next. Without it, each dropped answer would
+// follow all of its rivals' chains again.
+pub type Reach = Map<OldQuestion, Set<Key>>
+
+pub spec fn Translator.agrees_with(self, reach: Reach) -> Bool {
+  every asked, questions in reach {
+    every question: Key { questions.has(question) == @reaches(asked, question) }
+  }
 }
 
 spec fn can_only_be(meaning: Meaning, choice: Choice) -> Bool {
@@ -366,6 +429,21 @@ spec fn sources(questionnaire: Int, path: Path) -> [Source] {
   })
 }
 
+spec fn Translator.are_meanings_of(self, meanings: [Meaning], given: [Source]) -> Bool {
+  meanings.size == given.size and every i in 0..given.size {
+    every end: Choice? { meanings[i].has(end) == @could_mean(given[i], end) }
+  }
+}
+
+// What each of the path's answers could mean, in the path's order.
+fn Translator.meanings(self, questionnaire: Int, path: Path) -> List<Meaning> {
+  claim @are_meanings_of(result, sources(questionnaire, path))
+
+  path.answers.map((question, answer) => {
+    @meaning([Source { questionnaire, choice: Choice { question, answer } }])
+  })
+}
+
 // Whether one of the given answers could mean `choice`.
 spec fn Translator.is_possible(self, given: [Source], choice: Choice) -> Bool {
   any from in given { @could_mean(from, choice) }
@@ -396,64 +474,127 @@ spec fn Translator.is_ruled_out(self, given: [Source], choice: Choice) -> Bool {
 }
 
 // Whether one of the given answers was dropped, and so can mean none of the target's, while another
-// answer to its old question could mean `choice`.
-spec fn Translator.is_turned_down(self, given: [Source], choice: Choice) -> Bool {
+// answer to its old question could mean an answer to `question`.
+spec fn Translator.is_turned_down(self, given: [Source], question: Key) -> Bool {
   any from in given {
-    (every end: Choice { not @could_mean(from, end) }) and any other: Source {
-      other.questionnaire == from.questionnaire
-        and other.choice.question == from.choice.question
-        and @could_mean(other, choice)
-    }
+    (every end: Choice { not @could_mean(from, end) })
+      and @reaches(
+        OldQuestion { questionnaire: from.questionnaire, key: from.choice.question },
+        question,
+      )
   }
 }
 
-// The votes that one classification's answers cast, by the target's question.
-pub fn Translator.translate(self, questionnaire: Int, path: Path) -> Map<Key, Vote> {
-  require questionnaire <= @target
+fn Translator.questions_turned_down(
+  self,
+  questionnaire: Int,
+  path: Path,
+  meanings: [Meaning],
+  edit reach: Reach,
+) -> Set<Key> {
   spec given = sources(questionnaire, path)
+  proved require @are_meanings_of(meanings, given) and @agrees_with(reach)
+  claim every question: Key { result.has(question) == @is_turned_down(given, question) }
+  claim @agrees_with(reach)
+
+  var questions = Set<Key>()
+  for at, key in path.answers.keys() {
+    invariant @agrees_with(reach)
+    invariant every question: Key {
+      questions.has(question) == @is_turned_down(given[..at], question)
+    }
+
+    is_dropped = meanings[at].all(end => end is none)
+    prove given[at].questionnaire == questionnaire and given[at].choice.question == key
+    prove is_dropped == every end: Choice { not @could_mean(given[at], end) }
+    if not is_dropped { continue }
+    prove not @could_mean(given[at], given[at].choice)
+    asked = OldQuestion { questionnaire, key }
+    if not reach.has(asked) { reach[asked] = @questions_reached(asked) }
+    questions.add_all(reach[asked])
+  }
+
+  questions
+}
+
+// Whether `votes` are those that the path casts.
+pub spec fn Translator.casts(self, questionnaire: Int, path: Path, votes: Map<Key, Vote>) -> Bool {
+  given = sources(questionnaire, path)
 
   // An answer is supported just when an old one can only mean it, and none can only mean its
   // rivals.
-  claim every choice: Choice {
-    is_supported(result, choice)
+  has_right_support = every choice: Choice {
+    is_supported(votes, choice)
       == (@is_implied(given, choice) and not @is_contradicted(given, choice))
   }
 
   // A question gets a vote just when an old answer could mean one of its own, or when one that
   // could was turned down for a dropped answer.
-  claim every choice: Choice {
-    if @is_possible(given, choice) or @is_turned_down(given, choice) { result.has(choice.question) }
-  }
-
-  claim every question, _ in result {
-    any answer: Key {
-      @is_possible(given, Choice { question, answer })
-        or @is_turned_down(given, Choice { question, answer })
-    }
+  has_right_questions = every question: Key {
+    votes.has(question)
+      == (@is_turned_down(given, question)
+        or any answer: Key { @is_possible(given, Choice { question, answer }) })
   }
 
   // An ambiguous vote lists what it could mean, but nothing that the volunteer also ruled out.
-  claim every choice: Choice {
-    if result.get(choice.question) is some(:ambiguous(answers)) {
+  has_right_doubts = every choice: Choice {
+    if votes.get(choice.question) is some(:ambiguous(answers)) {
       answers.has(choice.answer)
         == (@is_possible(given, choice) and not @is_ruled_out(given, choice))
     }
   }
 
-  meanings = path.answers.map((question, answer) => {
-    @meaning(Source { questionnaire, choice: Choice { question, answer } })
-  })
+  has_right_support and has_right_questions and has_right_doubts
+}
 
-  prove meanings.size == given.size
-  prove every i in 0..given.size {
-    every end: Choice? { meanings[i].has(end) == @could_mean(given[i], end) }
-  }
+// The votes that one classification's answers cast, by the target's question.
+pub fn Translator.translate(
+  self,
+  questionnaire: Int,
+  path: Path,
+  edit reach: Reach,
+) -> Map<Key, Vote> {
+  require questionnaire <= @target
+  proved require @agrees_with(reach)
+  claim @casts(questionnaire, path, result)
+  claim @agrees_with(reach)
 
+  spec given = sources(questionnaire, path)
+  meanings = @meanings(questionnaire, path)
   prove every choice: Choice {
     is_left_open(meanings, choice) == not @is_ruled_out(given, choice)
   }
 
-  votes_from(meanings)
+  var votes = votes_from(meanings)
+  spec direct = votes
+  prove every choice: Choice {
+    is_supported(direct, choice)
+      == (@is_implied(given, choice) and not @is_contradicted(given, choice))
+  }
+
+  prove every question: Key {
+    direct.has(question) == any answer: Key { @is_possible(given, Choice { question, answer }) }
+  }
+
+  turned_down = @questions_turned_down(questionnaire, path, meanings, edit reach)
+  for question in turned_down {
+    invariant every key: Key {
+      votes.has(key) == (direct.has(key) or (turned_down.has(key) and not _rest.has(key)))
+    }
+
+    invariant every key, vote in votes {
+      if direct.has(key) {
+        identical(vote, direct[key])
+      } else {
+        vote is :ambiguous(open) and open.is_empty()
+      }
+    }
+
+    if not votes.has(question) { votes[question] = :ambiguous(Set()) }
+  }
+
+  prove every choice: Choice { is_supported(votes, choice) == is_supported(direct, choice) }
+  votes
 }
 
 // The spec's rule in its own words, and not through `could_mean`: if a scientist has recorded that
@@ -462,9 +603,11 @@ pub proof fn a_split_answer_supports_nothing(
   translator: Translator,
   old_answer: Source,
   path: Path,
+  votes: Map<Key, Vote>,
   one: Choice,
   other: Choice,
 ) {
+  require translator.casts(old_answer.questionnaire, path, votes)
   require every question, answer in path.answers {
     Choice { question, answer } == old_answer.choice
   }
@@ -482,18 +625,31 @@ pub proof fn a_split_answer_supports_nothing(
     }
   }
 
-  claim every choice: Choice {
-    not is_supported(translator.translate(old_answer.questionnaire, path), choice)
-  }
+  claim every choice: Choice { not is_supported(votes, choice) }
 
   prove translator.could_mean(old_answer, one)
   prove translator.could_mean(old_answer, other)
 }
 
 // No correspondence can change or drop a vote that was cast under the target itself.
-pub proof fn a_current_vote_is_taken_as_it_is(translator: Translator, path: Path) {
+pub proof fn a_current_vote_is_taken_as_it_is(
+  translator: Translator,
+  path: Path,
+  votes: Map<Key, Vote>,
+) {
+  require translator.casts(translator.target, path, votes)
   claim every choice: Choice {
-    is_supported(translator.translate(translator.target, path), choice)
-      == (path.answers.get(choice.question) == some(choice.answer))
+    is_supported(votes, choice) == (path.answers.get(choice.question) == some(choice.answer))
+  }
+
+  spec given = sources(translator.target, path)
+  prove every from in given {
+    every end: Choice? {
+      translator.could_mean(from, end) == (end == some(from.choice))
+    }
+  }
+
+  prove every question, answer in path.answers {
+    given.has(Source { questionnaire: translator.target, choice: Choice { question, answer } })
   }
 }

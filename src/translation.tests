@@ -7,7 +7,8 @@ fn linking(earlier: Int, later: Int, lines: [Str]) -> Correspondence {
 // Translates from questionnaire 1. An ambiguous vote is shown as "shape?disk|irregular", or as
 // "shape?" if it leaves no answer open.
 fn translated(words: Str, target: Int, correspondences: [Correspondence]) -> Text {
-  votes = Translator(target, correspondences).translate(1, path_of(words))
+  var reach = Reach()
+  votes = Translator(target, correspondences).translate(1, path_of(words), edit reach)
   shown = votes.map((question, vote) => match vote {
     :supports(answer) => "{question}.{answer}"
     :ambiguous(answers) => "{question}?{answers.keys().sorted().join("|")}"
@@ -52,6 +53,24 @@ test "a dead end is passed over, but an answer that has no counterpart stays lef
   steps = [linking(1, 2, ["a.x: a.x"]), linking(2, 4, ["a.x: a.x"])]
   expect translated("a.x", 4, [steps[0], steps[1], linking(1, 3, ["a.x: a.y"])]) == "a.x"
   expect translated("a.x", 4, [steps[0], steps[1], linking(1, 3, ["a.x:"])]) == ""
+}
+
+test "a dropped answer votes against all the answers of each question that its rivals could reach" {
+  expect translated("a.x", 2, [linking(1, 2, ["a.x:", "a.y: c.p", "b.x: e.p"])]) == "c?"
+  expect translated("a.x", 2, [linking(1, 2, ["a.x:", "a.y: c.p d.p", "a.z: e.p"])]) == "c? d? e?"
+  expect translated("a.x", 2, [linking(1, 2, ["a.x:", "a.y:", "b.x: e.p"])]) == ""
+}
+
+test "an answer is dropped by a dead end too, and its rivals are those that it was offered with" {
+  steps = [linking(1, 2, ["a.x: b.x", "a.y: e.y"]), linking(2, 3, ["e.y: c.p", "a.y: d.p"])]
+  expect translated("a.x", 3, steps) == "c?"
+}
+
+test "a dropped answer changes no vote that other answers cast, and two cast just one" {
+  merged = [linking(1, 2, ["a.x:", "a.y: c.p d.p", "b.x: c.p", "b.y: c.p c.q", "b.z:"])]
+  expect translated("a.x b.x", 2, merged) == "c.p d?"
+  expect translated("a.x b.y", 2, merged) == "c?p|q d?"
+  expect translated("a.x b.z", 2, merged) == "c? d?"
 }
 
 test "merged questions make one vote" {
@@ -115,6 +134,10 @@ test "translation agrees with following every chain" (links: List<Link>, a: Bool
 
   given = [if a { 0 } else { 1 }, if b { 2 } else { 3 }]
   ends = given.map(answer => model_ends(recorded, 1, answer) else [""])
+
+  // Each question has two answers, so an answer's rival is its neighbor in `names`.
+  dropped = [0, 1].filter(at => ends[at].all(end => end == ""))
+  turned_down = dropped.flat_map(at => model_ends(recorded, 1, given[at] ^ 1) else [])
   var expected = List<Text>()
   for question in ["a", "b"] {
     possible = names.filter(name => name.starts_with(question) and ends.any(all => all.has(name)))
@@ -125,6 +148,8 @@ test "translation agrees with following every chain" (links: List<Link>, a: Bool
       about_it = ends.filter(all => all.any(end => end.starts_with(question)))
       open = possible.filter(name => about_it.all(all => all.has(name)))
       expected.push("{question}?{open.map(name => name[2..]).join("|")}")
+    } else if turned_down.any(end => end.starts_with(question)) {
+      expected.push("{question}?")
     }
   }
 
@@ -136,15 +161,20 @@ test "translation agrees with following every chain" (links: List<Link>, a: Bool
 
 // This doesn't say which chain is followed, so it can't share that rule's mistakes. No link says
 // that an answer has no counterpart.
-test "an answer gets a vote just when some chain takes it to the target" {
-  var correspondences = List<Correspondence>(), reached = Set.of([(1, Text("a.x"))])
+test "an answer gets a vote just when some chain takes it or its rival to the target" {
+  var correspondences = List<Correspondence>()
+  var chains = ["a.x", "a.y"].map(start => Set.of([(1, Text(start))]))
   for (earlier, later) in [(1, 2), (1, 3), (1, 4), (2, 3), (2, 4), (3, 4)] {
     (from, onward) = each(("b.x", "b.x"), ("a.x", "a.x"), ("a.x", "a.x a.y"), ("a.y", "a.x"))
     correspondences.push(linking(earlier, later, ["{from}: {onward}"]))
-    if reached.has((earlier, from)) {
+    for edit reached in chains {
+      if not reached.has((earlier, from)) { continue }
       for next in onward.words() { reached.add((later, next)) }
     }
   }
 
-  expect (translated("a.x", 4, correspondences) != "") == reached.any(((at, _)) => at == 4)
+  arrives = chains.map(reached => reached.any(((at, _)) => at == 4))
+  vote = translated("a.x", 4, correspondences)
+  expect (vote != "") == (arrives[0] or arrives[1])
+  expect (vote == "a?") == (arrives[1] and not arrives[0])
 }
