@@ -702,6 +702,74 @@ test "a dropped answer leaves alone the vote that its volunteer's other answers 
   })
 }
 
+// ## Known answers after a revision
+// Each project has one galaxy.
+
+// The result of an account's latest test, and its weight after that.
+fn latest_test(account: Int) -> Text {
+  tests = admin().get("/accounts/{account}/tests")
+  if tests.int_at("items.size") == 0 { return "not graded" }
+  verdict = if tests.json_at("items.0.passed") == "true" { "passed" } else { "failed" }
+  "{verdict} {tests.int_at("items.0.weight_after")}"
+}
+
+// Each answer is given by a newcomer, and they're the project's first volunteers.
+fn grades(questionnaire: Int, shapes: Str) -> List<Text> {
+  for shape in shapes.words() { add_votes(1, questionnaire, "shape.{shape}") }
+  List.filled_by(shapes.words().count(), i => latest_test(2 + i))
+}
+
+fn split_known_answer() -> Int {
+  _ = add_known("M51", add_questionnaire(["shape: smooth featured"]), "shape.featured")
+  revise(
+    ["shape: smooth disk irregular"],
+    ["shape.smooth: shape.smooth", "shape.featured: shape.disk shape.irregular"],
+  )
+}
+
+test "a split known answer fails whoever contradicts it, and passes each of its parts" {
+  with_server(() => {
+    expect grades(split_known_answer(), "smooth disk irregular")
+      == ["failed 333", "passed 666", "passed 666"]
+  })
+}
+
+test "a split known answer tests nobody once one of its parts is dropped" {
+  with_server(() => {
+    _ = split_known_answer()
+    third = revise(["shape: smooth disk"], kept("shape.smooth shape.disk") + ["shape.irregular:"])
+    expect grades(third, "smooth disk") == ["not graded", "not graded"]
+  })
+}
+
+fn merge_known_answers(featured_means: Str) -> Int {
+  _ = add_known("M51", add_questionnaire(questions_with_arms), "shape.featured arms.no")
+  revise(
+    ["shape: smooth spiral ring lens"],
+    [
+      "shape.smooth: shape.smooth",
+      "shape.featured: {featured_means}",
+      "arms.yes: shape.spiral",
+      "arms.no: shape.ring shape.lens",
+    ],
+  )
+}
+
+test "a path has to be right by each split known answer" {
+  with_server(() => {
+    second = merge_known_answers("shape.spiral shape.ring shape.lens")
+    expect grades(second, "smooth spiral ring lens")
+      == ["failed 333", "failed 333", "passed 666", "passed 666"]
+  })
+}
+
+test "nobody is tested where a split known answer and another leave no answer right" {
+  with_server(() => {
+    second = merge_known_answers("shape.spiral")
+    for grade in grades(second, "smooth spiral ring lens") { expect grade == "not graded" }
+  })
+}
+
 // ## Assignments
 
 // The galaxy that's offered in each try.
