@@ -9,7 +9,6 @@ import server/owned
 import server/verbs { Verbs }
 import ./access { Scientist }
 import ./correspondences
-import ./translation { Reach }
 import ./tree { Path }
 import ./weights { Weight }
 
@@ -44,9 +43,7 @@ pub fn test_if_known(
     else return
 
   translator = correspondences.translator(edit tx, questionnaire_id, oldest: known.questionnaire_id)
-  var reach = Reach()
-  right = translator.translate(known.questionnaire_id, known.path.value, edit reach)
-  passed = weights.grade(right, path) else return
+  passed = weights.grade(translator, known.questionnaire_id, known.path.value, path) else return
   weight = weights.weight_after(recent_results(volunteer, edit tx) + [passed])
   tx.execute("""
     insert into {access.own_tests(volunteer)} (galaxy_id, passed, weight_after)

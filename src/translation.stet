@@ -422,7 +422,7 @@ spec fn is_supported(votes: Map<Key, Vote>, choice: Choice) -> Bool {
   votes.get(choice.question) is some(vote) and vote.is_for(choice.answer)
 }
 
-spec fn sources(questionnaire: Int, path: Path) -> [Source] {
+pub spec fn sources(questionnaire: Int, path: Path) -> [Source] {
   path.answers.entry_list().map(entry => Source {
     questionnaire,
     choice: Choice { question: entry.key, answer: entry.value },

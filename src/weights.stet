@@ -1,6 +1,6 @@
 // How tests on galaxies with known answers become a volunteer's weight.
-import ./translation { Vote }
-import ./tree { Key, Path }
+import ./translation { Reach, Source, Translator }
+import ./tree { Choice, Key, Path }
 
 // In thousandths.
 pub type Weight = Int where 0 < it < 1000
@@ -8,24 +8,41 @@ pub type Weight = Int where 0 < it < 1000
 // Older tests are forgotten, so that a weight follows a volunteer who gets better or worse.
 pub const tests_remembered = 20
 
-// The one answer to `question` that's known to be right.
-spec fn right_answer(known: Map<Key, Vote>, question: Key) -> Key? {
-  if known.get(question) is some(:supports(right)) { right } else { none }
+// Whether all that a known answer could mean are answers to `question`.
+spec fn is_about(translator: Translator, known: Source, question: Key) -> Bool {
+  (any end: Choice? { translator.could_mean(known, end) }) and every end: Choice? {
+    if translator.could_mean(known, end) { end?.question == some(question) }
+  }
 }
 
-// Whether the path agrees with every known answer to a question that it answers. It's none, and no
-// test, if there is no such question. A known answer that has become ambiguous tests nobody.
-pub fn grade(known: Map<Key, Vote>, path: Path) -> Bool? {
+// Whether some known answer is about this question, and each one that is could mean `choice`.
+spec fn is_right(translator: Translator, known: [Source], choice: Choice) -> Bool {
+  (any each in known { is_about(translator, each, choice.question) }) and every each in known {
+    if is_about(translator, each, choice.question) { translator.could_mean(each, choice) }
+  }
+}
+
+spec fn has_right_answer(translator: Translator, known: [Source], question: Key) -> Bool {
+  any answer: Key { is_right(translator, known, Choice { question, answer }) }
+}
+
+// Whether a path under the translator's target passes, by the answers that are known under the
+// questionnaire `known_under`. It's none, and no test, if none of its questions has a right answer.
+pub fn grade(translator: Translator, known_under: Int, known: Path, path: Path) -> Bool? {
+  require known_under <= translator.target
+  spec given = translation.sources(known_under, known)
   claim (result is none)
-    == every question, _ in path.answers { right_answer(known, question) is none }
+    == every question, _ in path.answers { not has_right_answer(translator, given, question) }
 
   claim (result == some(false)) == any question, answer in path.answers {
-    right_answer(known, question) is some(right) and answer != right
+    has_right_answer(translator, given, question)
+      and not is_right(translator, given, Choice { question, answer })
   }
 
-  var is_tested = false
+  var reach = Reach(), is_tested = false
+  votes = translator.translate(known_under, known, edit reach)
   for question, answer in path.answers {
-    if known.get(question) is some(:supports(right)) {
+    if votes.get(question) is some(:supports(right)) {
       if answer != right { return false }
       is_tested = true
     }

@@ -1,4 +1,5 @@
-import ./samples { key, path_of }
+import ./samples { links_of, path_of }
+import ./translation { Correspondence }
 
 expect weight_after([true]) == 666
 expect weight_after([false]) == 333
@@ -11,15 +12,36 @@ test "a failure is forgotten after twenty more tests" {
   expect weight_after([false] + List.filled(20, true)) == 954
 }
 
+// The known answers are under questionnaire 1, and the path is under 2.
+fn graded(known: Str, links: [Str], words: Str) -> Bool? {
+  translator = Translator(2, [Correspondence { earlier: 1, later: 2, answers: links_of(links) }])
+  grade(translator, 1, path_of(known), path_of(words))
+}
+
 test "a path is graded on the known answers that it meets" {
-  known = Map<Key, Vote>.of_pairs([
-    (key("shape"), :supports(key("disk"))),
-    (key("bar"), :supports(key("yes"))),
-    (key("arms"), :ambiguous(Set.of([key("two"), key("three")]))),
+  known = "shape.disk bar.yes arms.some"
+  links = ["shape.disk: shape.disk", "bar.yes: bar.yes", "arms.some: arms.two arms.three"]
+  expect graded(known, links, "shape.disk bar.yes arms.four") == true
+  expect graded(known, links, "shape.disk bar.no") == false
+  expect graded(known, links, "shape.smooth") == false
+  expect graded(known, links, "arms.two color.red") is none
+}
+
+const some_answers: List<Text> = [
+  "c.p", "c.q", "c.r", "c.p c.q", "c.p c.r", "c.q c.r", "c.p c.q c.r",
+]
+
+test "however a known answer is split, and split again, its parts pass and all else fails" {
+  parts = each(some_answers)
+  onward = Map.of(parts.words().list(), part => (Text(part), each(some_answers)))
+  lines = onward.map((part, next) => "{part}: {next}")
+  translator = Translator(3, [
+    Correspondence { earlier: 1, later: 2, answers: links_of(["a.x: {parts}"]) },
+    Correspondence { earlier: 2, later: 3, answers: links_of(lines.map(line => line[..])) },
   ])
 
-  expect grade(known, path_of("shape.disk bar.yes arms.four")) == true
-  expect grade(known, path_of("shape.disk bar.no")) == false
-  expect grade(known, path_of("shape.smooth")) == false
-  expect grade(known, path_of("arms.two color.red")) is none
+  for said in ["c.p", "c.q", "c.r", "c.s"] {
+    is_part = onward.any((_, next) => next.words().has(said))
+    expect grade(translator, 1, path_of("a.x"), path_of(said)) == is_part
+  }
 }
