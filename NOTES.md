@@ -11,10 +11,6 @@ The spec leaves these open. Each says what the program does today.
   galaxies. A test's reply is also about 0.2 ms slower. They may classify any galaxy, so they can take
   care on tests alone, or stop taking them at a good weight. The alternative is to hold each volunteer
   to the galaxy that they were offered, with no skipping.
-- **Should a known answer that was split still fail someone who contradicts it?** It tests nobody. So
-  once "featured" is split, a volunteer who calls everything "smooth" passes every test that's graded,
-  and reaches the top weight, until scientists record new known answers. Failing them would make it a
-  test that nobody can pass, unless any of its parts counted as right.
 - **Which chain counts when correspondences disagree?** The one whose first step is longest, unless
   it's a dead end, even if it ends in `[]` or is vaguer than another. The alternative is the most
   exact one. Linking straight to the current questionnaire always settles it.
@@ -44,6 +40,8 @@ The spec leaves these open. Each says what the program does today.
 7. Only scientists change the project, and volunteers are never shown the known answers.
 8. A galaxy is never labeled only because the answer that most of its volunteers chose instead was
    dropped.
+9. Splitting a known answer into several answers to one question never lets me off for contradicting
+   it, and never fails me for choosing one of its parts.
 
 ## Other rules
 - A volunteer classifies a galaxy once under each questionnaire, and can't take it back.
@@ -66,8 +64,11 @@ The spec leaves these open. Each says what the program does today.
 - An ambiguous vote counts against every answer that one of its old answers rules out, by being able
   to mean a rival and not that answer. So one whose answers disagree counts against them all.
 - Correcting a correspondence changes later counts, but no catalog and no test that has been graded.
-- Known answers begin at the first question, and may stop early. A galaxy's latest ones are translated
-  as votes are, and one that has become ambiguous tests nobody.
+- Known answers begin at the first question, and may stop early. A galaxy's latest ones are those
+  that grade, and they follow the same chains as votes do.
+- A known answer tests nobody if it could also mean something with no counterpart, or answers to two
+  questions. Nor is anyone tested on a question where the known answers leave no answer right, though
+  the path's other questions may still test them.
 - A graded test can't be changed or removed.
 - A test's own votes have the weight from before it. Volunteers aren't shown their weights, other
   than in a catalog's totals.

@@ -73,7 +73,9 @@ A list takes `limit`, and `after` from the last page's `next`. A body may have u
   for none of them. So is a dropped answer, which can mean no current one. It rules out every answer
   of each question that its old rivals could reach, unless its volunteer's other answers vote there.
 - **Weight.** It's (passes + 1) / (tests + 2) over the volunteer's last 20 tests, in thousandths,
-  so a newcomer's is 500. To pass is to agree with every known answer that the path meets.
+  so a newcomer's is 500. A known answer tests a path when all that it could mean are answers to one
+  current question, and the path answers that question. Any of those answers is right. To pass is to
+  be right by every known answer that tests the path, leaving out a question where nobody could be.
 - **Labels.** Starting at the first question, one is labeled if it has `quorum` unambiguous votes
   (5 by default), and an answer leads by more than the weight of the ambiguous votes that rule it
   out. The label leads to the next question. The first that can't be labeled needs fresh votes.
@@ -96,7 +98,8 @@ passes one step's result to the next is only tested.
   follow the branches to their end, or else to the question that needs votes. That question has too
   few votes or no clear leader, as its reason says. A galaxy with fewer volunteers than the quorum
   has no labels, and needs votes.
-- **Weights.** A path is graded as above, and a weight is the formula above. A pass never lowers one,
+- **Weights.** A path is graded as above, by the known answers and correspondences that were read.
+  A weight is the formula above. A pass never lowers one,
   and a failure never raises it. Of two volunteers with as many recent tests, the one with more passes
   weighs more. Only someone who passed most of theirs outweighs a newcomer.
 - **Questionnaires.** The check of a questionnaire's questions passes just those that meet the rules

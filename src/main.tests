@@ -324,16 +324,17 @@ test "known answers are translated, and a galaxy tests each volunteer once" {
   with_server(() => {
     (ann, first) = (add_account("ann"), add_questionnaire(first_questions))
     (seen, fresh) = (add_known("a", first, "shape.smooth"), add_known("b", first, "shape.smooth"))
-    ambiguous = add_known("c", first, "shape.featured")
+    (dropped, split) =
+      (add_known("c", first, "shape.star"), add_known("d", first, "shape.featured"))
     _ = classify(ann, seen, first, "shape.smooth")
 
     second = add_questionnaire(second_questions)
     _ = put_links(first, second, first_to_second)
-    for galaxy in [seen, ambiguous, fresh, add_galaxy("d")] {
+    for galaxy in [seen, dropped, fresh, split, add_galaxy("e")] {
       _ = classify(ann, galaxy, second, "shape.smooth")
     }
 
-    expect stored_weights() == "500 666 666 666 750"
+    expect stored_weights() == "500 666 666 666 750 600"
   })
 }
 
@@ -903,7 +904,7 @@ test "a volunteer can't tell whether a galaxy that they classified was a test" {
   })
 }
 
-// "featured" is split by the second questionnaire, so it tests nobody there, while "smooth" does.
+// "star" is dropped by the second questionnaire, so it tests nobody there, while "smooth" does.
 test "a volunteer can't tell a known answer by whether it could be graded" {
   set_time_limit(5m)
   two_worlds.run(with_server, worlds => {
@@ -913,7 +914,7 @@ test "a volunteer can't tell a known answer by whether it could be graded" {
       owner: admin(),
       outsiders: [ann],
       () => put_known(known, first, "shape.smooth"),
-      () => put_known(known, first, "shape.featured"),
+      () => put_known(known, first, "shape.star"),
     )
 
     second = add_questionnaire(second_questions)

@@ -436,7 +436,7 @@ spec fn Translator.are_meanings_of(self, meanings: [Meaning], given: [Source]) -
 }
 
 // What each of the path's answers could mean, in the path's order.
-fn Translator.meanings(self, questionnaire: Int, path: Path) -> List<Meaning> {
+pub fn Translator.meanings(self, questionnaire: Int, path: Path) -> List<Meaning> {
   claim @are_meanings_of(result, sources(questionnaire, path))
 
   path.answers.map((question, answer) => {

@@ -1,5 +1,5 @@
 // How tests on galaxies with known answers become a volunteer's weight.
-import ./translation { Reach, Source, Translator }
+import ./translation { Meaning, Source, Translator }
 import ./tree { Choice, Key, Path }
 
 // In thousandths.
@@ -26,6 +26,61 @@ spec fn has_right_answer(translator: Translator, known: [Source], question: Key)
   any answer: Key { is_right(translator, known, Choice { question, answer }) }
 }
 
+spec fn is_within(meaning: Meaning, question: Key) -> Bool {
+  (any end: Choice? { meaning.has(end) }) and every end: Choice? {
+    if meaning.has(end) { end?.question == some(question) }
+  }
+}
+
+fn only_question(meaning: Meaning) -> Key? {
+  claim every question: Key { (result == some(question)) == is_within(meaning, question) }
+
+  ends = meaning.keys()
+  prove every end: Choice? { meaning.has(end) == ends.has(end) }
+  first = try ends.first()
+  if ends.all(end => end?.question == first?.question) { first?.question } else { none }
+}
+
+// For each question that a known answer is about, what all of those that are about it could mean.
+fn right_answers(translator: Translator, known_under: Int, known: Path) -> Map<Key, Meaning> {
+  spec given = translation.sources(known_under, known)
+  claim every choice: Choice {
+    is_right(translator, given, choice)
+      == (result.get(choice.question) is some(ends) and ends.has(choice))
+  }
+
+  claim every question, ends in result {
+    every end in ends { end?.question == some(question) }
+  }
+
+  meanings = translator.meanings(known_under, known)
+  prove every i in 0..given.size {
+    every question: Key {
+      is_within(meanings[i], question) == is_about(translator, given[i], question)
+    }
+  }
+
+  var right = Map<Key, Meaning>()
+  for at, meaning in meanings {
+    invariant every question: Key {
+      right.has(question) == any done in meanings[..at] { is_within(done, question) }
+    }
+
+    invariant every question, ends in right {
+      every end: Choice? {
+        ends.has(end) == every done in meanings[..at] {
+          if is_within(done, question) { done.has(end) }
+        }
+      }
+    }
+
+    question = only_question(meaning) else continue
+    right[question] = meaning.intersection(right.get(question) else meaning)
+  }
+
+  right
+}
+
 // Whether a path under the translator's target passes, by the answers that are known under the
 // questionnaire `known_under`. It's none, and no test, if none of its questions has a right answer.
 pub fn grade(translator: Translator, known_under: Int, known: Path, path: Path) -> Bool? {
@@ -39,13 +94,26 @@ pub fn grade(translator: Translator, known_under: Int, known: Path, path: Path) 
       and not is_right(translator, given, Choice { question, answer })
   }
 
-  var reach = Reach(), is_tested = false
-  votes = translator.translate(known_under, known, edit reach)
+  right = right_answers(translator, known_under, known)
+  var is_tested = false
   for question, answer in path.answers {
-    if votes.get(question) is some(:supports(right)) {
-      if answer != right { return false }
-      is_tested = true
+    invariant is_tested == any done, _ in path.answers {
+      not _rest.has(done) and has_right_answer(translator, given, done)
     }
+
+    invariant every done, said in path.answers {
+      _rest.has(done)
+        or not has_right_answer(translator, given, done)
+        or is_right(translator, given, Choice { question: done, answer: said })
+    }
+
+    choices = right.get(question) else continue
+    if choices.is_empty() { continue }
+    prove choices.keys()[0] is some(one)
+      and is_right(translator, given, Choice { question, answer: one.answer })
+    prove has_right_answer(translator, given, question)
+    if not choices.has(Choice { question, answer }) { return false }
+    is_tested = true
   }
 
   if is_tested { true } else { none }

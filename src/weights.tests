@@ -21,10 +21,32 @@ fn graded(known: Str, links: [Str], words: Str) -> Bool? {
 test "a path is graded on the known answers that it meets" {
   known = "shape.disk bar.yes arms.some"
   links = ["shape.disk: shape.disk", "bar.yes: bar.yes", "arms.some: arms.two arms.three"]
-  expect graded(known, links, "shape.disk bar.yes arms.four") == true
+  expect graded(known, links, "shape.disk bar.yes arms.three") == true
+  expect graded(known, links, "shape.disk bar.yes arms.four") == false
   expect graded(known, links, "shape.disk bar.no") == false
   expect graded(known, links, "shape.smooth") == false
-  expect graded(known, links, "arms.two color.red") is none
+  expect graded(known, links, "arms.two color.red") == true
+  expect graded(known, links, "color.red") is none
+}
+
+test "a known answer that could mean answers to two questions tests nobody, but the others do" {
+  links = ["a.x: c.p d.p", "b.x: c.q c.r"]
+  expect graded("a.x", links, each("c.p", "c.q", "c.q d.q")) is none
+  expect graded("a.x b.x", links, "c.q d.q") == true
+  expect graded("a.x b.x", links, "c.p d.p") == false
+}
+
+test "a dropped known answer tests nobody, though it would cast a vote" {
+  links = ["a.x:", "a.y: c.p", "b.x: c.q c.r"]
+  expect graded("a.x", links, each("c.p", "c.q")) is none
+  expect graded("a.x b.x", links, "c.q") == true
+}
+
+test "known answers that disagree about one question still test the others" {
+  (known, links) = ("a.x b.x e.x", ["a.x: c.p", "b.x: c.q c.r", "e.x: d.p d.q"])
+  expect graded(known, links, each("c.p", "c.q", "c.s")) is none
+  expect graded(known, links, "c.s d.p") == true
+  expect graded(known, links, "c.p d.r") == false
 }
 
 const some_answers: List<Text> = [
