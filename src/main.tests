@@ -771,6 +771,22 @@ test "nobody is tested where a split known answer and another leave no answer ri
   })
 }
 
+test "a galaxy's latest known answers grade, and an earlier pass stands" {
+  with_server(() => {
+    questions: List<Text> = ["shape: smooth featured"]
+    galaxy = add_known("M51", add_questionnaire(questions), "shape.smooth")
+    _ = revise(questions, kept("shape.smooth shape.featured"))
+    third = revise(questions, kept("shape.smooth shape.featured"))
+    add_votes(1, third, "shape.smooth")
+    expect latest_test(2) == "passed 666"
+
+    expect put_known(galaxy, third, "shape.featured").status() == 204
+    add_votes(1, third, "shape.smooth")
+    expect latest_test(3) == "failed 333"
+    expect latest_test(2) == "passed 666"
+  })
+}
+
 // ## Assignments
 
 // The galaxy that's offered in each try.
