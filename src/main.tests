@@ -816,6 +816,20 @@ test "a volunteer is offered the galaxies that need votes, and now and then a te
   })
 }
 
+test "the latest catalog decides whether a galaxy is offered" {
+  with_server(() => {
+    (galaxy, first) = (add_galaxy("M51"), add_questionnaire(["shape: smooth featured"]))
+    expect publish("DR1", quorum: 5).int_at("needing_votes") == 1
+    add_votes(5, first, "shape.smooth")
+    expect publish("DR2", quorum: 5).int_at("needing_votes") == 0
+    sixth = add_account("sixth")
+    expect sixth.get("/next-galaxy").json_at("galaxy") == "null"
+
+    expect publish("DR3", quorum: 6).int_at("needing_votes") == 1
+    expect sixth.get("/next-galaxy").int_at("galaxy.id") == galaxy
+  })
+}
+
 test "a galaxy that's slow to be added is still offered, though a catalog overtook it" {
   with_server(() => {
     (ann, _) = (add_account("ann"), add_questionnaire(["a: x y"]))
