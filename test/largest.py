@@ -92,3 +92,23 @@ with running() as server:
         timed(None, "GET", f"/catalogs/{large['id']}/{part}")
     timed(ann, "GET", "/next-galaxy")
     timed(ann, "GET", "/galaxies")
+
+    # Each of 2,300 answers gets a vote, and then half are dropped. The known one is split in 1,000.
+    many = {"q": {f"a{n}": None for n in range(2300)}}
+    before = add_questionnaire(many)
+    call(ADMIN, "PUT", f"/known-answers/{galaxy}/{before}", {"answers": {"q": "a0"}})
+    psql(f"""
+        insert into classification (volunteer_id, galaxy_id, questionnaire_id, weight, path)
+          select 3 + n, {galaxy}, {before}, 500,
+            jsonb_build_object('answers', jsonb_build_object('q', 'a' || n))
+          from generate_series(0, 2299) n""")
+
+    after = add_questionnaire(many)
+    halved = {f"q.a{n}": [] if n % 2 else [f"q.a{n}"] for n in range(2300)}
+    halved["q.a0"] = [f"q.a{n}" for n in range(1000)]
+    timed(ADMIN, "PUT", f"/correspondences/{before}/{after}", {"answers": halved})
+    timed(add_volunteer("bo"), "POST", "/classifications",
+          {"galaxy_id": galaxy, "questionnaire_id": after, "answers": {"q": "a999"}})
+    live = timed(ADMIN, "GET", f"/galaxies/{galaxy}/standing")
+    assert live["standing"]["counts"]["q"]["ambiguous"]["votes"] == 1151
+    timed(ADMIN, "POST", "/catalogs", {"name": "halved"})

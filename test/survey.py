@@ -3,17 +3,20 @@
 server, and compares its catalog with one that's worked out here from the README's rules."""
 import random
 from concurrent.futures import ThreadPoolExecutor
+from itertools import cycle
 
 from service import ADMIN, PORT, add_galaxy, add_questionnaire, add_volunteer, call, items, running
 
 TREES = [
-    {"shape": {"smooth": None, "featured": "bar"}, "bar": {"weak": None, "strong": None}},
-    {"shape": {"smooth": None, "featured": None}},
+    {"shape": {"smooth": None, "featured": "bar", "star": None},
+     "bar": {"weak": None, "strong": None}},
+    {"shape": {"smooth": None, "featured": None, "star": None}},
     {"shape": {"smooth": None, "disk": "bar", "odd": None}, "bar": {"weak": None, "strong": None}},
 ]
-SAME_SHAPE = {"shape.smooth": ["shape.smooth"], "shape.featured": ["shape.featured"]}
-SPLIT_SHAPE = {"shape.smooth": ["shape.smooth"], "shape.featured": ["shape.disk", "shape.odd"]}
+SAME_SHAPE = {f"shape.{answer}": [f"shape.{answer}"] for answer in TREES[0]["shape"]}
+SPLIT_SHAPE = SAME_SHAPE | {"shape.featured": ["shape.disk", "shape.odd"], "shape.star": []}
 SAME_BAR = {"bar.weak": ["bar.weak"], "bar.strong": ["bar.strong"]}
+RIGHT_SHAPES = {"smooth": ["smooth"], "featured": ["featured", "disk", "odd"], "star": ["star"]}
 QUORUM = 5
 
 
@@ -23,7 +26,7 @@ class Volunteer:
         self.dice = random.Random(number)
         self.tests, self.latest = {}, {}
 
-    def classify(self, galaxy, questionnaire, is_known):
+    def classify(self, galaxy, questionnaire, known_shape):
         answers, due = {}, "shape"
         while due:
             offered = TREES[questionnaire - 1][due]
@@ -34,19 +37,20 @@ class Volunteer:
 
         recent = list(self.tests.values())[-20:]
         self.latest[galaxy] = (answers, 1000 * (sum(recent) + 1) // (len(recent) + 2))
-        if is_known:
-            self.tests.setdefault(galaxy, answers["shape"] == "smooth")
+        right = TREES[questionnaire - 1]["shape"].keys() & RIGHT_SHAPES.get(known_shape, [])
+        if right:
+            self.tests.setdefault(galaxy, answers["shape"] in right)
 
 
 def expected_standing(ballots):
     standing = {"volunteers": len(ballots), "labels": {}, "needs_votes": None, "counts": {}}
     due = "shape"
     for question, offered in TREES[-1].items():
-        def count(answer):
-            weights = [weight for answers, weight in ballots if answers.get(question) == answer]
+        def count(*wanted):
+            weights = [weight for answers, weight in ballots if answers.get(question) in wanted]
             return {"votes": len(weights), "weight": sum(weights)}
 
-        counts, ambiguous = {answer: count(answer) for answer in offered}, count("featured")
+        counts, ambiguous = {answer: count(answer) for answer in offered}, count("featured", "star")
         usable = sum(each["votes"] for each in counts.values())
         if usable + ambiguous["votes"]:
             standing["counts"][question] = {"answers": counts, "ambiguous": ambiguous}
@@ -54,7 +58,7 @@ def expected_standing(ballots):
             continue
 
         leader, second = sorted(offered, key=lambda answer: -counts[answer]["weight"])[:2]
-        doubt = ambiguous["weight"] if leader == "smooth" else 0
+        doubt = (ambiguous if leader == "smooth" else count("star"))["weight"]
         if usable < QUORUM:
             standing["needs_votes"] = {"question": question, "reason": "too_few_votes"}
         elif counts[leader]["weight"] <= counts[second]["weight"] + doubt:
@@ -68,14 +72,14 @@ with running(PORT), running(PORT + 1), ThreadPoolExecutor(8) as pool:
     # That's more galaxies than one write holds, and more classifications than one read does.
     galaxies = [add_galaxy(f"NGC {number}") for number in range(230)]
     volunteers = [Volunteer(number) for number in range(20)]
-    known = galaxies[::8]
+    known = dict(zip(galaxies[::6], cycle(RIGHT_SHAPES)))
     published = {}
 
     for tree in TREES:
         questionnaire = add_questionnaire(tree)
         if questionnaire == 1:
-            for galaxy in known:
-                call(ADMIN, "PUT", f"/known-answers/{galaxy}/1", {"answers": {"shape": "smooth"}})
+            for galaxy, shape in known.items():
+                call(ADMIN, "PUT", f"/known-answers/{galaxy}/1", {"answers": {"shape": shape}})
         elif questionnaire == 2:
             call(ADMIN, "PUT", "/correspondences/1/2", {"answers": SAME_SHAPE})
         else:
@@ -84,7 +88,7 @@ with running(PORT), running(PORT + 1), ThreadPoolExecutor(8) as pool:
 
         def work(volunteer):
             for galaxy in volunteer.dice.sample(galaxies, 90):
-                volunteer.classify(galaxy, questionnaire, galaxy in known)
+                volunteer.classify(galaxy, questionnaire, known.get(galaxy))
 
         working = pool.map(work, volunteers)
         catalog = call(ADMIN, "POST", "/catalogs", {"name": f"during {questionnaire}"})["id"]
