@@ -7,6 +7,12 @@ pub data Correspondence { earlier: Int, later: Int, answers: Map<Choice, List<Ch
 // An answer of one questionnaire.
 pub data Source { questionnaire: Int, choice: Choice }
 
+pub data OldQuestion { questionnaire: Int, key: Key }
+
+fn Source.question(self) -> OldQuestion {
+  OldQuestion { questionnaire: @questionnaire, key: @choice.question }
+}
+
 // All the target's answers that an answer could mean. It has none among them if the answer could
 // also mean something that the target doesn't ask.
 pub type Meaning = Set<Choice?>
@@ -75,9 +81,11 @@ data Step { later: Int, onward: List<Choice> }
 pub type Translator {
   pub readonly target: Int,
   links: Map<Source, Step>,
+  linked_answers: Map<OldQuestion, List<Source>>,
   recorded: ProofOnly<List<Correspondence>>,
 }
   claim are_links_of(@links, @recorded, @recorded, @target)
+  claim is_index_of(@linked_answers, @links)
 
 spec fn are_links_of(
   links: Map<Source, Step>,
@@ -95,6 +103,21 @@ spec fn is_link_of(link: Step?, source: Correspondence?, choice: Choice) -> Bool
   link is some(found)
     and found.later == each.later
     and each.answers.get(choice) == some(found.onward)
+}
+
+spec fn is_index_of(index: Map<OldQuestion, List<Source>>, links: Map<Source, Step>) -> Bool {
+  every asked: OldQuestion {
+    every from: Source {
+      (index.get(asked) is some(answers) and answers.has(from))
+        == (links.has(from) and from.question() == asked)
+    }
+  }
+}
+
+fn by_question(links: Map<Source, Step>) -> Map<OldQuestion, List<Source>> {
+  claim is_index_of(result, links)
+
+  links.keys().group_by(from => from.question())
 }
 
 pub fn Translator.new(target: Int, correspondences: [Correspondence]) -> Translator {
@@ -139,7 +162,7 @@ pub fn Translator.new(target: Int, correspondences: [Correspondence]) -> Transla
     }
   }
 
-  Translator { target, links, recorded: proof_only(recorded) }
+  Translator { target, links, linked_answers: by_question(links), recorded: proof_only(recorded) }
 }
 
 // Whether some chain of the recorded correspondences takes `from` to `end`.
@@ -193,17 +216,10 @@ fn Translator.meaning(self, answers: [Source]) -> Meaning {
   ends
 }
 
-// A question of one questionnaire.
-pub data OldQuestion { questionnaire: Int, key: Key }
-
-spec fn Source.is_answer_to(self, asked: OldQuestion) -> Bool {
-  @questionnaire == asked.questionnaire and @choice.question == asked.key
-}
-
 // Whether some answer to an old question could mean an answer to the target's `question`.
 spec fn Translator.reaches(self, asked: OldQuestion, question: Key) -> Bool {
   any from: Source {
-    from.is_answer_to(asked) and any answer: Key { @could_mean(from, Choice { question, answer }) }
+    from.question() == asked and any answer: Key { @could_mean(from, Choice { question, answer }) }
   }
 }
 
@@ -211,24 +227,15 @@ fn Translator.questions_reached(self, asked: OldQuestion) -> Set<Key> {
   proved require asked.questionnaire < @target
   claim every question: Key { result.has(question) == @reaches(asked, question) }
 
-  var answers = List<Source>(), questions = Set<Key>()
-  for from, _ in @links {
-    invariant every each: Source {
-      answers.has(each) == (@links.has(each) and not _rest.has(each) and each.is_answer_to(asked))
-    }
-
-    if from.questionnaire == asked.questionnaire and from.choice.question == asked.key {
-      answers.push(from)
-    }
-  }
-
+  answers = @linked_answers.get(asked) else []
   prove every from: Source {
     every choice: Choice {
-      if from.is_answer_to(asked) and @could_mean(from, choice) { answers.has(from) }
+      if from.question() == asked and @could_mean(from, choice) { answers.has(from) }
     }
   }
 
   ends = @meaning(answers)
+  var questions = Set<Key>()
   for end in ends {
     invariant every question: Key {
       questions.has(question) == any answer: Key {
@@ -477,11 +484,7 @@ spec fn Translator.is_ruled_out(self, given: [Source], choice: Choice) -> Bool {
 // answer to its old question could mean an answer to `question`.
 spec fn Translator.is_turned_down(self, given: [Source], question: Key) -> Bool {
   any from in given {
-    (every end: Choice { not @could_mean(from, end) })
-      and @reaches(
-        OldQuestion { questionnaire: from.questionnaire, key: from.choice.question },
-        question,
-      )
+    (every end: Choice { not @could_mean(from, end) }) and @reaches(from.question(), question)
   }
 }
 
