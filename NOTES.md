@@ -1,32 +1,5 @@
 # Notes
 
-## Open questions
-The spec leaves these open. Each says what the program does today.
-
-- **Should public catalogs show weights?** They show each answer's total. So a volunteer who alone gave
-  an answer can read their own weight there, and from it whether they passed a test and so what its
-  known answer was. Hiding the totals would narrow that, but labels depend on weights too.
-- **Should it be hard to tell which galaxies are tests?** It's easy. A volunteer may ask for the next
-  galaxy without classifying it, and the tests keep coming up: 2,000 requests found all 20 among 20,000
-  galaxies. A test's reply is also about 0.2 ms slower. They may classify any galaxy, so they can take
-  care on tests alone, or stop taking them at a good weight. The alternative is to hold each volunteer
-  to the galaxy that they were offered, with no skipping.
-- **Which chain counts when correspondences disagree?** The one whose first step is longest, unless
-  it's a dead end, even if it ends in `[]` or is vaguer than another. The alternative is the most
-  exact one. Linking straight to the current questionnaire always settles it.
-- **Can one old answer support answers to two new questions,** as "barred spiral" might mean both
-  "spiral" and "has a bar"? No. Several answers are always read as alternatives, so it supports none.
-- **Which votes count when a volunteer classifies a galaxy again?** Only those of their latest
-  classification, even on questions that it didn't reach. Someone who now says "smooth" no longer
-  says that the galaxy's disk has a bar. That also drops their old answer to a question which one
-  revision left out and a later one restored. The alternative is their latest vote on each question.
-- **Is "accuracy at the time" the time of the vote, or of the catalog?** Of the vote. It keeps the
-  weight that it was cast with, even if a known answer is corrected later.
-- **Are votes from before this service to be imported?** They aren't. A vote is dated when it arrives.
-- **Should galaxies with known answers be in catalogs?** They are, labeled by their votes like any
-  other. So a volunteer could pass a test by copying a published label. They can also guess that
-  a galaxy is a test when they're offered one that a catalog has settled.
-
 ## What must always hold
 1. An old answer that could mean several new answers supports none of them. A dropped answer, which
    can mean no answer of the current questionnaire, adds to no answer's count either.
@@ -39,12 +12,17 @@ The spec leaves these open. Each says what the program does today.
 6. A vote is read under the questionnaire that I answered, which applied when I cast it.
 7. Only scientists change the project, and volunteers are never shown the known answers.
 8. A galaxy is never labeled only because the answer that most of its volunteers chose instead was
-   dropped.
+   dropped. The one exception is where their other answers vote on that question, as below.
 9. Splitting a known answer into several answers to one question never lets me off for contradicting
    it, and never fails me for choosing one of its parts.
 
 ## Other rules
 - A volunteer classifies a galaxy once under each questionnaire, and can't take it back.
+- A later classification replaces the whole earlier one, even on questions that it didn't reach.
+- A vote is dated when it arrives, so none from before this service is imported.
+- A vote keeps the weight that it was cast with, even if a known answer is corrected later.
+- Volunteers may skip galaxies and choose their own. Tests measure care, and needn't withstand a
+  determined cheat.
 - Answers to a questionnaire that has just been replaced are refused with 409, and not translated.
 - A questionnaire may start in the past, but only after the previous one's start and the latest vote.
 - An answer's `next` has to be further down the list. Every question has to be reachable, and have
@@ -52,11 +30,16 @@ The spec leaves these open. Each says what the program does today.
 - Withdrawing a questionnaire also removes its correspondences and known answers.
 - A correspondence that lists one of a question's answers has to list them all. `[]` says that an
   answer has no counterpart.
+- Several new answers in a link are always alternatives, even if they answer different questions.
+- When chains disagree, the longest first step that isn't a dead end counts, even if it ends in `[]` or
+  is vaguer than another.
 - A dropped answer, whether its chains end in `[]` or just stop short, casts an ambiguous vote on each
   current question that another answer to its old question could mean an answer of. That vote counts
   against every answer, and not toward the quorum. A question that was dropped whole holds up nothing.
 - A dropped answer never changes a vote that its classification's other answers cast, even an ambiguous
-  one. So it doesn't count against an answer that they leave open.
+  one. So it doesn't count against an answer that they leave open. If 30 said "featured, no arms" and 5
+  said "featured, arms", and now "featured" could mean spiral or ring, "arms" means spiral and "no arms"
+  is dropped, the galaxy is labeled spiral.
 - A catalog that's being published when the server stops is rolled back, and has to be asked for again.
 - An answer that was split stays ambiguous if one of its parts is later dropped.
 - If two of a volunteer's old answers disagree about one new question, their vote on it is ambiguous.
@@ -73,6 +56,8 @@ The spec leaves these open. Each says what the program does today.
 - A test's own votes have the weight from before it. Volunteers aren't shown their weights, other
   than in a catalog's totals.
 - A catalog has the counts of every question that got votes, but labels only along its own branch.
+- Catalogs show each answer's total weight, since readers need it to check a label.
+- Galaxies with known answers stay in catalogs, labeled by their votes like any other.
 - Galaxies' names are unique, and so are catalogs'. Publishing again under a name gets 409.
 - `/next-galaxy` leaves out what the latest catalog under the current questionnaire settled, so after
   a revision it offers every galaxy until one is published. It offers no test once nothing else is left.

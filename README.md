@@ -80,15 +80,20 @@ A list takes `limit`, and `after` from the last page's `next`. A body may have u
   (5 by default), and an answer leads by more than the weight of the ambiguous votes that rule it
   out. The label leads to the next question. The first that can't be labeled needs fresh votes.
 
+**Tests measure care, and won't stop a determined cheat.** Volunteers may skip galaxies and choose their
+own. Someone who keeps asking for the next galaxy can tell which ones are tests, and can take care on
+those alone, or avoid them once they have a good weight. Catalogs show test galaxies' labels, which can
+be copied, and each answer's total weight, which can give away a volunteer's own.
+
 ## What's proved, and what's only tested
 Proved, for every input, of the calls that return. Each proof is about one step, and the code that
 passes one step's result to the next is only tested.
 - **Translation.** A new answer is supported exactly when one of the old answers can mean only it, by
   every chain of the correspondences that were read, and none can mean only its rivals. Each step
-  follows the correspondence that reaches furthest and isn't a dead end. An ambiguous vote lists just the answers that it
-  could mean and that none of its old answers rules out. A question gets a vote just when an old answer
-  could mean one of its own, or a dropped answer's old rival could. A vote under the current
-  questionnaire is taken as it is.
+  follows the correspondence that reaches furthest and isn't a dead end. A question gets a vote just when
+  an old answer could mean one of its own, or a dropped answer's old rival could. An ambiguous vote lists
+  just the answers that it could mean and that none of its old answers rules out, so a dropped answer's
+  lists none. A vote under the current questionnaire is taken as it is.
 - **Ballots.** A stored classification becomes a ballot with its own volunteer and weight, and its
   path translated from the questionnaire that was answered, whether or not that came from the cache.
 - **Counts.** Each volunteer's ballot under the latest questionnaire that they answered is counted,
@@ -98,10 +103,10 @@ passes one step's result to the next is only tested.
   follow the branches to their end, or else to the question that needs votes. That question has too
   few votes or no clear leader, as its reason says. A galaxy with fewer volunteers than the quorum
   has no labels, and needs votes.
-- **Weights.** A path is graded as above, by the known answers and correspondences that were read.
-  A weight is the formula above. A pass never lowers one,
-  and a failure never raises it. Of two volunteers with as many recent tests, the one with more passes
-  weighs more. Only someone who passed most of theirs outweighs a newcomer.
+- **Weights.** A path is graded as above, by the known answers and correspondences that were read. A
+  weight is the formula above. A pass never lowers one, and a failure never raises it. Of two volunteers
+  with as many recent tests, the one with more passes weighs more. Only someone who passed most of
+  theirs outweighs a newcomer.
 - **Questionnaires.** The check of a questionnaire's questions passes just those that meet the rules
   in NOTES.md. A path that passes its check follows the branches. That every such path does pass is
   only tested.
@@ -120,14 +125,15 @@ Only tested:
 - All the SQL and the routes. That includes which rows are read, handing each galaxy its own ballots,
   giving each vote the weight of its time, copying standings into a catalog and its list of galaxies
   that need votes, who may read each route, simultaneous callers, and publishing through crashes and
-  lost replies.
+  lost replies. It also includes picking a galaxy's latest known answers, and the latest catalog for
+  `/next-galaxy`.
 - That no label is given over a larger group of equal weights, who gave the same old answers and ruled
   it out, or whose only answer was dropped. And that a vote isn't lost while a chain of correspondences
   could carry it, unless one says that it has no counterpart.
 - That a volunteer is sent the same bytes whatever a galaxy's known answers are, and whether or not they
   passed. Those tests leave out how long a reply takes, and catalogs that are published after the
   volunteer was tested, whose totals can give a weight away. Nor do they hide which galaxies are tests
-  from someone who keeps asking for the next one. NOTES.md has all three.
+  from someone who keeps asking for the next one.
 - That volunteers' and public requests don't read more rows as the project grows (test/work.py). But
   `/next-galaxy` does step over the wanted galaxies that its caller has classified.
 

@@ -703,6 +703,27 @@ test "a dropped answer leaves alone the vote that its volunteer's other answers 
   })
 }
 
+test "a dropped answer doesn't count against what its volunteer's other answers leave open" {
+  with_server(() => {
+    (galaxy, first) = (add_galaxy("M51"), add_questionnaire(questions_with_arms))
+    add_votes(30, first, "shape.featured arms.no")
+    add_votes(5, first, "shape.featured arms.yes")
+    _ = revise(
+      ["shape: smooth spiral ring"],
+      [
+        "shape.smooth: shape.smooth",
+        "shape.featured: shape.spiral shape.ring",
+        "arms.yes: shape.spiral",
+        "arms.no:",
+      ],
+    )
+
+    live = admin().get("/galaxies/{galaxy}/standing")
+    expect live.json_at("standing.labels") == `{"shape":"spiral"}`
+    expect live.int_at("standing.counts.shape.ambiguous.votes") == 30
+  })
+}
+
 // ## Known answers after a revision
 // Each project has one galaxy.
 
