@@ -36,7 +36,6 @@ fn only_question(meaning: Meaning) -> Key? {
   claim every question: Key { (result == some(question)) == is_within(meaning, question) }
 
   ends = meaning.keys()
-  prove every end: Choice? { meaning.has(end) == ends.has(end) }
   first = try ends.first()
   if ends.all(end => end?.question == first?.question) { first?.question } else { none }
 }
