@@ -4,23 +4,28 @@
 1. An old answer that could mean several new answers supports none of them. A dropped answer, which
    can mean no answer of the current questionnaire, adds to no answer's count either.
 2. I count at most once for a galaxy and a question, however many questionnaires I answered.
-3. My vote weighs what my tests had earned when I cast it. A right answer never lowers my weight,
-   and I can't raise it by repeating a galaxy.
+3. My vote weighs what my tests had earned when I cast it, leaving out any that are imported after
+   it's stored. A right answer never lowers my weight, and I can't raise it by repeating a galaxy.
 4. A published catalog never changes.
 5. A galaxy isn't labeled on too few votes, on a tie, or only because the votes against the label
    were ambiguous. It's listed as needing fresh votes instead.
 6. A vote is read under the questionnaire that I answered, which applied when I cast it.
 7. Only scientists change the project, and volunteers are never shown the known answers.
 8. A galaxy is never labeled only because the answer that most of its volunteers chose instead was
-   dropped. The one exception is where their other answers vote on that question, as below.
+   dropped. The one exception is where their other answers cast an unambiguous vote on that question.
 9. Splitting a known answer into several answers to one question never lets me off for contradicting
    it, and never fails me for choosing one of its parts.
+10. An import gives the same counts, weights and tests however I order, batch or resend its rows.
+11. No standing or catalog ever has only part of an import, even after a crash. An open import
+    affects nothing else.
+12. An imported vote never owes its weight to a later test.
 
 ## Other rules
 - A volunteer classifies a galaxy once under each questionnaire, and can't take it back.
 - A later classification replaces the whole earlier one, even on questions that it didn't reach.
-- A vote is dated when it arrives, so none from before this service is imported.
-- A vote keeps the weight that it was cast with, even if a known answer is corrected later.
+- A live vote is dated when it arrives. Only a scientist's import can give a vote another date.
+- A vote keeps the weight that it was cast with, even if a known answer is corrected later, or
+  earlier tests are imported.
 - Volunteers may skip galaxies and choose their own. Tests measure care, and needn't withstand a
   determined cheat.
 - Answers to a questionnaire that has just been replaced are refused with 409, and not translated.
@@ -36,10 +41,10 @@
 - A dropped answer, whether its chains end in `[]` or just stop short, casts an ambiguous vote on each
   current question that another answer to its old question could mean an answer of. That vote counts
   against every answer, and not toward the quorum. A question that was dropped whole holds up nothing.
-- A dropped answer never changes a vote that its classification's other answers cast, even an ambiguous
-  one. So it doesn't count against an answer that they leave open. If 30 said "featured, no arms" and 5
-  said "featured, arms", and now "featured" could mean spiral or ring, "arms" means spiral and "no arms"
-  is dropped, the galaxy is labeled spiral.
+- Where its classification's other answers cast an ambiguous vote, a dropped answer only rules out each
+  answer that its old rivals could mean. An unambiguous vote stays as it is. If 30 said "featured, no
+  arms", and now "featured" could mean spiral or ring, "arms" means spiral and "no arms" is dropped,
+  they count against spiral. They don't support ring, though it's all that they leave open.
 - A catalog that's being published when the server stops is rolled back, and has to be asked for again.
 - An answer that was split stays ambiguous if one of its parts is later dropped.
 - If two of a volunteer's old answers disagree about one new question, their vote on it is ambiguous.
@@ -58,10 +63,22 @@
 - A catalog has the counts of every question that got votes, but labels only along its own branch.
 - Catalogs show each answer's total weight, since readers need it to check a label.
 - Galaxies with known answers stay in catalogs, labeled by their votes like any other.
-- Galaxies' names are unique, and so are catalogs'. Publishing again under a name gets 409.
+- Galaxies' names are unique, and so are catalogs' and imports'. Using a name again gets 409, unless
+  its import was discarded.
 - `/next-galaxy` leaves out what the latest catalog under the current questionnaire settled, so after
   a revision it offers every galaxy until one is published. It offers no test once nothing else is left.
 - A galaxy that a volunteer has classified, under any questionnaire, is never picked to test them. If
   it comes up as ordinary work and hasn't tested them yet, it's still graded.
 - Scientists may classify too, and are weighed in the same way.
 - The admin's token, account 1's, is replaced only by changing `ADMIN_TOKEN`. Asking for one gets 409.
+- Tests and imported rows go in order of time, and then of galaxy id. A test's `weight_after` takes in
+  any earlier ones that were imported since.
+- A row that its import already has is ignored, even if it no longer fits the questionnaires. The same
+  keys under another questionnaire are other answers, so such a row can't replace it.
+- Of two rows in one batch that have the same volunteer, galaxy and moment but other answers, the second
+  is the bad one.
+- Imports finish one at a time, and never while a catalog is being published. Whichever is asked for
+  second waits. `finished_at` is when finishing was asked for.
+- An import that's finishing when the server stops stays open, and has to be asked for again.
+- A live vote or a questionnaire that's accepted while an import is finishing counts as coming before it.
+- A volunteer's own classifications are listed in the order that they were stored, whatever their dates.
