@@ -72,6 +72,7 @@ A list takes `limit`, and `after` from the last page's `next`. A body may have u
   with nothing more recorded. A vote that could mean several answers is counted as `ambiguous`, and
   for none of them. So is a dropped answer, which can mean no current one. It rules out every answer
   of each question that its old rivals could reach, unless its volunteer's other answers vote there.
+  If their vote is ambiguous, it rules out each answer that its old rivals could mean.
 - **Weight.** It's (passes + 1) / (tests + 2) over the volunteer's last 20 tests, in thousandths,
   so a newcomer's is 500. A known answer tests a path when all that it could mean are answers to one
   current question, and the path answers that question. Any of those answers is right. To pass is to
@@ -92,8 +93,8 @@ passes one step's result to the next is only tested.
   every chain of the correspondences that were read, and none can mean only its rivals. Each step
   follows the correspondence that reaches furthest and isn't a dead end. A question gets a vote just when
   an old answer could mean one of its own, or a dropped answer's old rival could. An ambiguous vote lists
-  just the answers that it could mean and that none of its old answers rules out, so a dropped answer's
-  lists none. A vote under the current questionnaire is taken as it is.
+  just the answers that it could mean and that none of its old answers rules out, leaving out any that
+  a dropped answer's old rivals could mean. A vote under the current questionnaire is taken as it is.
 - **Ballots.** A stored classification becomes a ballot with its own volunteer and weight, and its
   path translated from the questionnaire that was answered, whether or not that came from the cache.
 - **Counts.** Each volunteer's ballot under the latest questionnaire that they answered is counted,

@@ -703,12 +703,12 @@ test "a dropped answer leaves alone the vote that its volunteer's other answers 
   })
 }
 
-test "a dropped answer doesn't count against what its volunteer's other answers leave open" {
+test "a galaxy isn't labeled a spiral when most said no arms, and that answer was dropped" {
   with_server(() => {
     (galaxy, first) = (add_galaxy("M51"), add_questionnaire(questions_with_arms))
     add_votes(30, first, "shape.featured arms.no")
     add_votes(5, first, "shape.featured arms.yes")
-    _ = revise(
+    second = revise(
       ["shape: smooth spiral ring"],
       [
         "shape.smooth: shape.smooth",
@@ -718,9 +718,15 @@ test "a dropped answer doesn't count against what its volunteer's other answers 
       ],
     )
 
-    live = admin().get("/galaxies/{galaxy}/standing")
-    expect live.json_at("standing.labels") == `{"shape":"spiral"}`
-    expect live.int_at("standing.counts.shape.ambiguous.votes") == 30
+    path = "/galaxies/{galaxy}/standing?quorum=5"
+    live = admin().get(path)
+    expect support(live, "shape", "spiral") == "5 2500"
+    expect live.json_at("standing.counts.shape.ambiguous") == `{"votes":30,"weight":15000}`
+    expect live.json_at("standing.labels") == `{}`
+    expect live.text_at("standing.needs_votes.reason") == "no_clear_leader"
+
+    add_votes(6, second, "shape.ring")
+    expect admin().get(path).json_at("standing.labels") == `{"shape":"ring"}`
   })
 }
 

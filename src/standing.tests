@@ -121,6 +121,19 @@ test "no label is given over a larger group who ruled it out" (
   }
 }
 
+test "no label is given over a larger group who turned it down for a dropped answer" {
+  vague = each("c.p c.q", "c.p c.q c.r", "c.q c.r", "c.p d.p", "d.p", "")
+  rival = each("c.p", "c.q", "c.p c.q", "c.p d.p")
+  links = links_of(["a.x: {vague}", "b.x:", "b.y: {rival}"])
+  translator = Translator(2, [Correspondence { earlier: 1, later: 2, answers: links }])
+  var reach = Reach()
+  votes = Frozen.of(translator.translate(1, path_of("a.x b.x"), edit reach))
+  most = List.filled_by(2, volunteer => Ballot { volunteer, questionnaire: 1, weight: 500, votes })
+  for fresh in rival.words() {
+    expect of(tree_of(["c: p>d q r", "d: p q"]), most + [ballot_of(2, fresh)], 1).labels.is_empty()
+  }
+}
+
 // ## Dropped answers
 // The question c is revised twice. Each time, an answer could mean any of these, or isn't listed.
 

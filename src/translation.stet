@@ -19,7 +19,7 @@ pub type Meaning = Set<Choice?>
 
 // What a volunteer said about one of the target's questions. An ambiguous vote has the answers that
 // it leaves open, and supports none of them. It leaves none if the volunteer's answers disagree, or
-// if it comes from an answer that was dropped.
+// if it comes only from answers that were dropped.
 pub type Vote = supports(Key) | ambiguous(Set<Key>)
 
 spec fn Vote.is_for(self, answer: Key) -> Bool { self is :supports(chosen) and chosen == answer }
@@ -216,16 +216,24 @@ fn Translator.meaning(self, answers: [Source]) -> Meaning {
   ends
 }
 
-// Whether some answer to an old question could mean an answer to the target's `question`.
-spec fn Translator.reaches(self, asked: OldQuestion, question: Key) -> Bool {
-  any from: Source {
-    from.question() == asked and any answer: Key { @could_mean(from, Choice { question, answer }) }
-  }
+// Whether some answer to an old question could mean `choice`.
+spec fn Translator.reaches(self, asked: OldQuestion, choice: Choice) -> Bool {
+  any from: Source { from.question() == asked and @could_mean(from, choice) }
 }
 
-fn Translator.questions_reached(self, asked: OldQuestion) -> Set<Key> {
+// Some of the target's answers, by their question.
+pub type AnswerSets = Map<Key, Set<Key>>
+
+spec fn Translator.is_reach_of(self, reached: AnswerSets, asked: OldQuestion) -> Bool {
+  (every choice: Choice { lists(reached, choice) == @reaches(asked, choice) })
+    and every question, _ in reached {
+      any answer: Key { lists(reached, Choice { question, answer }) }
+    }
+}
+
+fn Translator.answers_reached(self, asked: OldQuestion) -> AnswerSets {
   proved require asked.questionnaire < @target
-  claim every question: Key { result.has(question) == @reaches(asked, question) }
+  claim @is_reach_of(result, asked)
 
   answers = @linked_answers.get(asked) else []
   prove every from: Source {
@@ -235,28 +243,29 @@ fn Translator.questions_reached(self, asked: OldQuestion) -> Set<Key> {
   }
 
   ends = @meaning(answers)
-  var questions = Set<Key>()
+  var reached = AnswerSets()
   for end in ends {
-    invariant every question: Key {
-      questions.has(question) == any answer: Key {
-        ends.has(Choice { question, answer }) and not _rest.has(Choice { question, answer })
-      }
+    invariant every choice: Choice {
+      lists(reached, choice) == (ends.has(choice) and not _rest.has(choice))
     }
 
-    if end is some(choice) { questions.add(choice.question) }
+    invariant every question, _ in reached {
+      any answer: Key { lists(reached, Choice { question, answer }) }
+    }
+
+    choice = end else continue
+    reached.get_or_insert(choice.question, Set()).add(choice.answer)
   }
 
-  questions
+  reached
 }
 
-// Remembers `questions_reached` from one path to the next. Without it, each dropped answer would
+// Remembers `answers_reached` from one path to the next. Without it, each dropped answer would
 // follow all of its rivals' chains again.
-pub type Reach = Map<OldQuestion, Set<Key>>
+pub type Reach = Map<OldQuestion, AnswerSets>
 
 pub spec fn Translator.agrees_with(self, reach: Reach) -> Bool {
-  every asked, questions in reach {
-    every question: Key { questions.has(question) == @reaches(asked, question) }
-  }
+  every asked, reached in reach { @is_reach_of(reached, asked) }
 }
 
 spec fn can_only_be(meaning: Meaning, choice: Choice) -> Bool {
@@ -481,43 +490,113 @@ spec fn Translator.is_ruled_out(self, given: [Source], choice: Choice) -> Bool {
 }
 
 // Whether one of the given answers was dropped, and so can mean none of the target's, while another
-// answer to its old question could mean an answer to `question`.
-spec fn Translator.is_turned_down(self, given: [Source], question: Key) -> Bool {
+// answer to its old question could mean `choice`.
+spec fn Translator.is_turned_down(self, given: [Source], choice: Choice) -> Bool {
   any from in given {
-    (every end: Choice { not @could_mean(from, end) }) and @reaches(from.question(), question)
+    (every end: Choice { not @could_mean(from, end) }) and @reaches(from.question(), choice)
   }
 }
 
-fn Translator.questions_turned_down(
+spec fn leaves_open(votes: Map<Key, Vote>, choice: Choice) -> Bool {
+  votes.get(choice.question) is some(:ambiguous(answers)) and answers.has(choice.answer)
+}
+
+// Rules these answers out of the ambiguous votes. Any of their questions that has no vote gets one
+// that leaves nothing open.
+fn turn_down(edit votes: Map<Key, Vote>, rivals: AnswerSets) {
+  claim every question: Key {
+    votes.has(question) == ((old votes).has(question) or rivals.has(question))
+  }
+
+  claim every choice: Choice {
+    is_supported(votes, choice) == is_supported(old votes, choice)
+  }
+
+  claim every choice: Choice {
+    leaves_open(votes, choice) == (leaves_open(old votes, choice) and not lists(rivals, choice))
+  }
+
+  for question, answers in rivals {
+    invariant every key: Key {
+      votes.has(key) == ((old votes).has(key) or (rivals.has(key) and not _rest.has(key)))
+    }
+
+    invariant every choice: Choice {
+      is_supported(votes, choice) == is_supported(old votes, choice)
+    }
+
+    invariant every choice: Choice {
+      leaves_open(votes, choice)
+        == (leaves_open(old votes, choice)
+          and (_rest.has(choice.question) or not lists(rivals, choice)))
+    }
+
+    votes[question] = match votes.get(question) {
+      none => :ambiguous(Set())
+      some(:ambiguous(open)) => :ambiguous(open.difference(answers))
+      some(:supports(_)) => continue
+    }
+  }
+}
+
+fn Translator.add_dropped_answers(
   self,
   questionnaire: Int,
   path: Path,
   meanings: [Meaning],
+  edit votes: Map<Key, Vote>,
   edit reach: Reach,
-) -> Set<Key> {
+) {
   spec given = sources(questionnaire, path)
   proved require @are_meanings_of(meanings, given) and @agrees_with(reach)
-  claim every question: Key { result.has(question) == @is_turned_down(given, question) }
+  claim every question: Key {
+    votes.has(question)
+      == ((old votes).has(question)
+        or any answer: Key { @is_turned_down(given, Choice { question, answer }) })
+  }
+
+  claim every choice: Choice {
+    is_supported(votes, choice) == is_supported(old votes, choice)
+  }
+
+  claim every choice: Choice {
+    leaves_open(votes, choice)
+      == (leaves_open(old votes, choice) and not @is_turned_down(given, choice))
+  }
+
   claim @agrees_with(reach)
 
-  var questions = Set<Key>()
   for at, key in path.answers.keys() {
     invariant @agrees_with(reach)
     invariant every question: Key {
-      questions.has(question) == @is_turned_down(given[..at], question)
+      votes.has(question)
+        == ((old votes).has(question)
+          or any answer: Key { @is_turned_down(given[..at], Choice { question, answer }) })
+    }
+
+    invariant every choice: Choice {
+      is_supported(votes, choice) == is_supported(old votes, choice)
+    }
+
+    invariant every choice: Choice {
+      leaves_open(votes, choice)
+        == (leaves_open(old votes, choice) and not @is_turned_down(given[..at], choice))
     }
 
     is_dropped = meanings[at].all(end => end is none)
     prove given[at].questionnaire == questionnaire and given[at].choice.question == key
     prove is_dropped == every end: Choice { not @could_mean(given[at], end) }
+    asked = OldQuestion { questionnaire, key }
+    prove every choice: Choice {
+      @is_turned_down(given[..at + 1], choice)
+        == (@is_turned_down(given[..at], choice) or (is_dropped and @reaches(asked, choice)))
+    }
+
     if not is_dropped { continue }
     prove not @could_mean(given[at], given[at].choice)
-    asked = OldQuestion { questionnaire, key }
-    if not reach.has(asked) { reach[asked] = @questions_reached(asked) }
-    questions.add_all(reach[asked])
+    if not reach.has(asked) { reach[asked] = @answers_reached(asked) }
+    turn_down(edit votes, reach[asked])
   }
-
-  questions
 }
 
 // Whether `votes` are those that the path casts.
@@ -535,15 +614,18 @@ pub spec fn Translator.casts(self, questionnaire: Int, path: Path, votes: Map<Ke
   // could was turned down for a dropped answer.
   has_right_questions = every question: Key {
     votes.has(question)
-      == (@is_turned_down(given, question)
+      == ((any answer: Key { @is_turned_down(given, Choice { question, answer }) })
         or any answer: Key { @is_possible(given, Choice { question, answer }) })
   }
 
-  // An ambiguous vote lists what it could mean, but nothing that the volunteer also ruled out.
+  // An ambiguous vote lists what it could mean, but nothing that the volunteer also ruled out, or
+  // turned down for a dropped answer.
   has_right_doubts = every choice: Choice {
     if votes.get(choice.question) is some(:ambiguous(answers)) {
       answers.has(choice.answer)
-        == (@is_possible(given, choice) and not @is_ruled_out(given, choice))
+        == (@is_possible(given, choice)
+          and not @is_ruled_out(given, choice)
+          and not @is_turned_down(given, choice))
     }
   }
 
@@ -569,34 +651,28 @@ pub fn Translator.translate(
   }
 
   var votes = votes_from(meanings)
-  spec direct = votes
   prove every choice: Choice {
-    is_supported(direct, choice)
+    is_supported(votes, choice)
       == (@is_implied(given, choice) and not @is_contradicted(given, choice))
   }
 
   prove every question: Key {
-    direct.has(question) == any answer: Key { @is_possible(given, Choice { question, answer }) }
+    votes.has(question) == any answer: Key { @is_possible(given, Choice { question, answer }) }
   }
 
-  turned_down = @questions_turned_down(questionnaire, path, meanings, edit reach)
-  for question in turned_down {
-    invariant every key: Key {
-      votes.has(key) == (direct.has(key) or (turned_down.has(key) and not _rest.has(key)))
-    }
-
-    invariant every key, vote in votes {
-      if direct.has(key) {
-        identical(vote, direct[key])
-      } else {
-        vote is :ambiguous(open) and open.is_empty()
-      }
-    }
-
-    if not votes.has(question) { votes[question] = :ambiguous(Set()) }
+  prove every choice: Choice {
+    leaves_open(votes, choice) == (@is_possible(given, choice) and not @is_ruled_out(given, choice))
+      or votes.get(choice.question) is some(:supports(_))
   }
 
-  prove every choice: Choice { is_supported(votes, choice) == is_supported(direct, choice) }
+  spec direct = votes
+  @add_dropped_answers(questionnaire, path, meanings, edit votes, edit reach)
+  prove every question: Key {
+    if direct.get(question) is some(:supports(answer)) {
+      is_supported(votes, Choice { question, answer })
+    }
+  }
+
   votes
 }
 

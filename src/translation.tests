@@ -66,11 +66,17 @@ test "an answer is dropped by a dead end too, and its rivals are those that it w
   expect translated("a.x", 3, steps) == "c?"
 }
 
-test "a dropped answer changes no vote that other answers cast, and two cast just one" {
+test "a dropped answer narrows an ambiguous vote but no other, and two cast just one" {
   merged = [linking(1, 2, ["a.x:", "a.y: c.p d.p", "b.x: c.p", "b.y: c.p c.q", "b.z:"])]
   expect translated("a.x b.x", 2, merged) == "c.p d?"
-  expect translated("a.x b.y", 2, merged) == "c?p|q d?"
+  expect translated("a.x b.y", 2, merged) == "c?q d?"
   expect translated("a.x b.z", 2, merged) == "c? d?"
+}
+
+test "each dropped answer rules out all that its rivals could mean, however vaguely" {
+  merged = [linking(1, 2, ["a.x: c.p c.q c.r c.s", "b.x:", "b.y: c.p c.q", "e.x:", "e.y: c.r"])]
+  expect translated("a.x b.x", 2, merged) == "c?r|s"
+  expect translated(each("a.x b.x e.x", "e.x b.x a.x"), 2, merged) == "c?s"
 }
 
 test "merged questions make one vote" {
@@ -146,7 +152,8 @@ test "translation agrees with following every chain" (links: List<Link>, a: Bool
       expected.push(certain[0])
     } else if not possible.is_empty() {
       about_it = ends.filter(all => all.any(end => end.starts_with(question)))
-      open = possible.filter(name => about_it.all(all => all.has(name)))
+      open =
+        possible.filter(name => about_it.all(all => all.has(name)) and not turned_down.has(name))
       expected.push("{question}?{open.map(name => name[2..]).join("|")}")
     } else if turned_down.any(end => end.starts_with(question)) {
       expected.push("{question}?")
