@@ -1,5 +1,5 @@
 // Tests volunteers on galaxies with known answers, and keeps the results that their weights rest
-// on.
+// on. Tests go in order of time, and then of galaxy id.
 import error
 import json { Json }
 import sql { Row }
@@ -20,7 +20,8 @@ pub fn add_routes(edit router: http.Router<Text>) {
 // The results of the volunteer's latest tests, from the oldest on.
 pub fn recent_results(volunteer: SignedIn<Text>, edit tx: Tx) -> List<Bool> {
   newest_first = tx.all<Bool>("""
-    select passed from {access.own_tests(volunteer)} order by id desc limit {weights.tests_remembered}
+    select passed from {access.own_tests(volunteer)}
+    order by taken_at desc, galaxy_id desc limit {weights.tests_remembered}
     """)
   newest_first.reversed()
 }
@@ -44,24 +45,38 @@ pub fn test_if_known(
 
   translator = correspondences.translator(edit tx, questionnaire_id, oldest: known.questionnaire_id)
   passed = weights.grade(translator, known.questionnaire_id, known.path.value, path) else return
-  weight = weights.weight_after(recent_results(volunteer, edit tx) + [passed])
   tx.execute("""
-    insert into {access.own_tests(volunteer)} (galaxy_id, passed, weight_after)
-    values ({galaxy_id}, {passed}, {weight})
+    insert into {access.own_tests(volunteer)} (galaxy_id, passed) values ({galaxy_id}, {passed})
     on conflict (volunteer_id, galaxy_id) do nothing
     """)
 }
 
-data Test is Json, Row {
-  id: Int,
-  galaxy_id: Int,
-  taken_at: Moment,
-  passed: Bool,
-  weight_after: Weight,
-}
+data Test is Row { id: Int, galaxy_id: Int, taken_at: Moment, passed: Bool }
+data View is Json { id: Int, galaxy_id: Int, taken_at: Moment, passed: Bool, weight_after: Weight }
 
-// The newest comes first, and has the weight of the volunteer's next vote.
-fn list_tests(scientist: Scientist, edit tx: Tx, id: Int, paging: owned.Wanted<500>) -> Page<Test> {
+// The newest comes first, and has the weight of the volunteer's next vote. The weights aren't
+// stored, since an earlier test may be added at any time.
+fn list_tests(scientist: Scientist, edit tx: Tx, id: Int, paging: owned.Wanted<500>) -> Page<View> {
   _ = error.found(tx.one<Int>("select id from {access.accounts(scientist)} where id = {id}"))
-  tx.page<Test>(access.all_tests(scientist).where("volunteer_id = {id}"), "id desc", paging.page())
+  tests = access.all_tests(scientist).where("volunteer_id = {id}")
+  page = tx.page<Test>(tests, "taken_at desc, galaxy_id desc", paging.page())
+  oldest = page.items.last() else return Page { items: [], next: page.next }
+  earlier = tx.all<Bool>("""
+    select passed from {tests} where (taken_at, galaxy_id) < ({oldest.taken_at}, {oldest.galaxy_id})
+    order by taken_at desc, galaxy_id desc limit {weights.tests_remembered}
+    """)
+
+  var results = earlier.reversed(), views = List<View>()
+  for test in reverse page.items {
+    results.push(test.passed)
+    views.push(View {
+      id: test.id,
+      galaxy_id: test.galaxy_id,
+      taken_at: test.taken_at,
+      passed: test.passed,
+      weight_after: weights.weight_after(results),
+    })
+  }
+
+  Page { items: views.reversed(), next: page.next }
 }

@@ -155,5 +155,15 @@ pub Migrations is db.Schema {
       "id <> 1 or token_hash is null",
       message: "The admin's token is replaced by changing ADMIN_TOKEN.",
     ),
+    db.step(
+      "index_tests_by_date",
+      """
+        create index concurrently if not exists accuracy_test_by_date
+        on accuracy_test (volunteer_id, taken_at, galaxy_id)
+        """,
+    ),
+    db.step("unindex_tests_by_id", "drop index concurrently if exists accuracy_test_by_volunteer"),
+    // Nothing reads or writes this column now, so a later release can drop it.
+    db.step("retire_weight_after", "alter table accuracy_test alter weight_after drop not null"),
   ]
 }

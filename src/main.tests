@@ -320,6 +320,35 @@ test "a weight rests on the latest twenty tests" {
   })
 }
 
+test "a test's weight takes in the earlier ones, whichever page they're on" {
+  with_server(() => {
+    (ann, first) = (add_account("ann"), add_questionnaire(first_questions))
+    for i in 0..23 {
+      words = if i < 2 { "shape.smooth" } else { "shape.star" }
+      _ = classify(ann, add_known("known {i}", first, "shape.star"), first, words)
+    }
+
+    newest = admin().get("/accounts/2/tests?limit=2")
+    expect [0, 1].map(i => newest.int_at("items.{i}.weight_after")) == [954, 954]
+    older = admin().get("/accounts/2/tests?limit=2&after={newest.text_at("next")}")
+    expect [0, 1].map(i => older.int_at("items.{i}.weight_after")) == [909, 863]
+  })
+}
+
+test "tests that an older build stored are listed by date, and then by galaxy" {
+  steps = database.Migrations.steps[..24]
+  old_rows: Sql = """
+    insert into galaxy (name, image_url) values ('a', ''), ('b', ''), ('c', '');
+    insert into accuracy_test (volunteer_id, galaxy_id, taken_at, passed, weight_after) values
+      (1, 2, '2021-01-01Z', true, 666), (1, 1, '2021-01-01Z', true, 750), (1, 3, '2020-01-01Z', false, 600)
+    """
+  test_db.run(main, steps, inserts: [old_rows], () => {
+    tests = admin().get("/accounts/1/tests")
+    expect [0, 1, 2].map(i => tests.int_at("items.{i}.galaxy_id")) == [2, 1, 3]
+    expect [0, 1, 2].map(i => tests.int_at("items.{i}.weight_after")) == [600, 500, 333]
+  })
+}
+
 test "known answers are translated, and a galaxy tests each volunteer once" {
   with_server(() => {
     (ann, first) = (add_account("ann"), add_questionnaire(first_questions))
