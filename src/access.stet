@@ -6,6 +6,7 @@ import keys
 import sql { Row }
 import server/auth
 import server/http { SignedIn, Staff }
+import server/row_ids
 import server/tables
 import ./catalogs { Catalog, Entry }
 import ./correspondences { Recorded }
@@ -162,4 +163,16 @@ pub fn entries() -> sql.Rows<Entry> { Entries.readable() }
 
 pub fn entries_to_edit(scientist: Scientist) -> sql.Writable<Entries, sql.Everyone> {
   Entries.whole().for_staff(scientist)
+}
+
+pub type Imports {}
+Imports is tables.Unowned { name = "vote_import" }
+
+pub Imports is row_ids.Table {
+  Key = Int
+  fn column() -> row_ids.Column { Imports.whole().ids_in("id") }
+}
+
+pub fn imports(scientist: Scientist) -> sql.Writable<Imports, sql.Everyone> {
+  Imports.whole().for_staff(scientist)
 }

@@ -42,7 +42,7 @@ pub data Entry is Json, Row {
   standing: json.AsText<Standing>,
 }
 
-type Name = Text where 1 <= it.char_count() <= 100
+pub type Name = Text where 1 <= it.char_count() <= 100
 data NewCatalog is Json { name: Name, quorum: Quorum = standing.usual_quorum }
 
 // This isn't serializable, because a long reader of every vote would keep losing to the volunteers.

@@ -165,5 +165,19 @@ pub Migrations is db.Schema {
     db.step("unindex_tests_by_id", "drop index concurrently if exists accuracy_test_by_volunteer"),
     // Nothing reads or writes this column now, so a later release can drop it.
     db.step("retire_weight_after", "alter table accuracy_test alter weight_after drop not null"),
+    db.step(
+      "create_vote_import",
+      """
+        create table vote_import (
+          id bigserial primary key,
+          name text not null unique,
+          rows bigint not null default 0,
+          imported bigint,
+          repeats bigint,
+          finished_at timestamptz,
+          constraint open_or_finished check (num_nulls(imported, repeats, finished_at) in (0, 3)),
+          constraint rows_add_up check (imported + repeats = rows))
+        """,
+    ),
   ]
 }

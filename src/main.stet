@@ -18,6 +18,7 @@ import ./correspondences
 import ./counting
 import ./database
 import ./galaxies
+import ./imports
 import ./known_answers
 import ./questionnaires
 
@@ -37,6 +38,7 @@ fn add_routes(edit router: http.Router<Text>) {
   counting.add_routes(edit router)
   catalogs.add_routes(edit router)
   assignments.add_routes(edit router)
+  imports.add_routes(edit router)
   router.health("/healthz", () => true)
 }
 

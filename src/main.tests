@@ -939,6 +939,32 @@ test "a galaxy that couldn't be graded isn't offered as a test again either" {
   })
 }
 
+// ## Imports
+
+fn post_import(name: Str) -> Reply {
+  admin().post("/imports", json.object().text("name", name).finish())
+}
+
+fn open_import(name: Str = "GZ1") -> Int { post_import(name).int_at("id") }
+
+test "an import is opened under a name of its own, shown and discarded" {
+  with_server(() => {
+    opened = post_import("GZ1")
+    expect opened.status() == 201
+    expect opened.body
+      == `{"id":1,"name":"GZ1","rows":0,"imported":null,"repeats":null,"finished_at":null}`
+    expect admin().get("/imports/1").body == opened.body
+    expect admin().get("/imports").json_at("items") == "[{opened.body}]"
+    expect post_import("GZ1").text_at("code") == "name_taken"
+    expect [0, 100, 101].map(size => post_import("é".repeat(size)).status()) == [400, 201, 400]
+
+    expect admin().delete("/imports/1").status() == 204
+    expect admin().get("/imports/1").status() == 404
+    expect admin().delete("/imports/1").status() == 404
+    expect post_import("GZ1").status() == 201
+  })
+}
+
 // ## Secrets
 // Each scene is played twice with different known answers, and Ann has to be sent the same bytes.
 // None publishes a catalog after she has been tested, since that shows weights (see NOTES.md).
@@ -1035,7 +1061,7 @@ fn set_up_volunteer(name: Str) -> Customer {
   Customer {
     people: [volunteer],
     staff: [admin()],
-    staff_only: ["/accounts/*", "/known-answers/*", "GET /galaxies/:id/standing"],
+    staff_only: ["/accounts/*", "/known-answers/*", "/imports/*", "GET /galaxies/:id/standing"],
     refused: [(volunteer, "POST PUT DELETE /* except /classifications")],
   }
 }
