@@ -176,3 +176,10 @@ pub Imports is row_ids.Table {
 pub fn imports(scientist: Scientist) -> sql.Writable<Imports, sql.Everyone> {
   Imports.whole().for_staff(scientist)
 }
+
+pub type ImportRows {}
+ImportRows is tables.Unowned { name = "import_row" }
+
+pub fn import_rows(scientist: Scientist) -> sql.Writable<ImportRows, sql.Everyone> {
+  ImportRows.whole().for_staff(scientist)
+}

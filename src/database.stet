@@ -179,5 +179,19 @@ pub Migrations is db.Schema {
           constraint rows_add_up check (imported + repeats = rows))
         """,
     ),
+    // A row has no key to its questionnaire, since it mustn't keep that from being withdrawn.
+    db.step(
+      "create_import_row",
+      """
+        create table import_row (
+          import_id bigint not null references vote_import on delete cascade,
+          volunteer_id bigint not null references account,
+          cast_at timestamptz not null,
+          galaxy_id bigint not null references galaxy,
+          questionnaire_id bigint not null,
+          path jsonb not null,
+          primary key (import_id, volunteer_id, cast_at, galaxy_id))
+        """,
+    ),
   ]
 }

@@ -6,16 +6,21 @@ import sql { Row }
 import server/db { Page, Tx }
 import server/http { Created }
 import server/owned
+import server/row
 import server/row_ids { Id }
 import server/verbs { Verbs }
 import ./access { Imports, Scientist }
 import ./catalogs
+import ./import_rows { NewRow }
 
 pub fn add_routes(edit router: http.Router<Text>) {
   router.change("POST /imports", open_import)
   router.read("GET /imports", list_imports)
   router.query("GET /imports/:id", show_import)
-  router.change("DELETE /imports/:id", discard)
+  router.with(http.Options { time_limit: 1h, cpu: 2s }, group => {
+    group.write("POST /imports/:id/rows", add_rows)
+    group.change("DELETE /imports/:id", discard)
+  })
 }
 
 // The last three are none while it's open.
@@ -57,6 +62,20 @@ fn Import.check_open(self) {
   if @finished_at is not none {
     fail error.conflict("that import is finished", code: "finished")
   }
+}
+
+data Batch is Json { rows: List<NewRow> }
+
+// This isn't serializable, or batches that are sent at once would keep conflicting. A retry's rows
+// are ignored, so it needs no idempotency key.
+fn add_rows(scientist: Scientist, id: Int, batch: Batch) -> Import {
+  db.bulk_transaction(tx => {
+    lock(scientist, edit tx, id).check_open()
+    added = import_rows.add(scientist, edit tx, id, batch.rows)
+    row.required(tx.execute_one<Import>("""
+      update {access.imports(scientist)} set rows = rows + {added} where id = {id} returning *
+      """))
+  })
 }
 
 fn discard(scientist: Scientist, edit tx: Tx, id: Int) {

@@ -12,6 +12,7 @@ import server/scenarios {
 import server/test_db
 import server/two_worlds
 import ./samples { links_of, path_of, tree_of }
+import ./tree { Key }
 
 with scenarios
 
@@ -962,6 +963,137 @@ test "an import is opened under a name of its own, shown and discarded" {
     expect admin().get("/imports/1").status() == 404
     expect admin().delete("/imports/1").status() == 404
     expect post_import("GZ1").status() == 201
+  })
+}
+
+fn year(number: Int) -> Text { "{number}-01-01T00:00:00Z" }
+
+// The ids in `with_archive`'s project.
+const galaxy_a = 1
+const galaxy_t = 2
+const galaxy_b = 3
+const galaxy_u = 4
+const vic_id = 2
+const wen_id = 3
+
+// Questionnaire 1 applies from 2010, and 2 from 2015. T and U are known to be smooth. The scene is
+// given Vic.
+fn with_archive(scene: fn(TestClient)) {
+  with_server(() => {
+    _ = post_questionnaire(["shape: smooth featured"], year(2010))
+    _ = post_questionnaire(["shape: smooth disk irregular"], year(2015))
+    expect put_links(1, 2, first_to_second[..2]).status() == 204
+    _ = (add_galaxy("A"), add_known("T", 1, "shape.smooth"))
+    _ = (add_galaxy("B"), add_known("U", 1, "shape.smooth"))
+    (vic, _) = (add_account("vic"), add_account("wen"))
+    scene(vic)
+  })
+}
+
+data OldVote is json.Json {
+  volunteer_id: Int,
+  galaxy_id: Int,
+  questionnaire_id: Int,
+  cast_at: Text,
+  answers: Map<Key, Key>,
+}
+
+// It names the questionnaire of its date.
+fn old_vote(shape: Str, galaxy_id: Int, cast_in: Int, volunteer_id: Int = vic_id) -> OldVote {
+  OldVote {
+    volunteer_id,
+    galaxy_id,
+    questionnaire_id: if cast_in < 2015 { 1 } else { 2 },
+    cast_at: year(cast_in),
+    answers: path_of("shape.{shape}").answers,
+  }
+}
+
+fn send_rows(id: Int, rows: List<OldVote>) -> Reply {
+  admin().post("/imports/{id}/rows", json.object().put("rows", rows).finish())
+}
+
+fn standing_of(galaxy: Int) -> Reply { admin().get("/galaxies/{galaxy}/standing?quorum=1") }
+
+// How many volunteers A, T, B and U have.
+fn turnout() -> List<Int> {
+  List.filled_by(4, i => standing_of(i + 1).int_at("standing.volunteers"))
+}
+
+test "a bad row refuses its whole batch, and a discarded import leaves no vote" {
+  with_archive(_ => {
+    (id, good, other) =
+      (open_import(), old_vote("smooth", galaxy_a, 2011), old_vote("smooth", galaxy_b, 2011))
+    faults: List<(OldVote, Text)> = [
+      (OldVote { ..other, cast_at: year(2015) }, "questionnaire_id"),
+      (
+        OldVote { ..other, questionnaire_id: 2, cast_at: "2014-12-31T23:59:59Z" },
+        "questionnaire_id",
+      ),
+      (OldVote { ..other, cast_at: year(2009) }, "questionnaire_id"),
+      (OldVote { ..other, cast_at: "0000-01-01T00:00:00Z" }, "questionnaire_id"),
+      (OldVote { ..other, questionnaire_id: 9 }, "questionnaire_id"),
+      (OldVote { ..other, questionnaire_id: 2, cast_at: "2027-03-02T00:00:00Z" }, "cast_at"),
+      (OldVote { ..other, cast_at: "long ago" }, "cast_at"),
+      (OldVote { ..other, volunteer_id: 9 }, "volunteer_id"),
+      (OldVote { ..other, galaxy_id: 9 }, "galaxy_id"),
+      (OldVote { ..other, answers: Map() }, "answers.shape"),
+      (old_vote("disk", galaxy_b, 2011), "answers.shape"),
+      (old_vote("featured", galaxy_a, 2011), "answers"),
+    ]
+
+    for (bad, field) in faults {
+      refused = send_rows(id, [good, bad])
+      expect refused.status() == 400 and refused.text_at("field") == "rows[1].{field}"
+      expect admin().get("/imports/{id}").int_at("rows") == 0
+    }
+
+    accepted = send_rows(id, [good, old_vote("disk", galaxy_b, 2015)])
+    expect accepted.status() == 200 and accepted.int_at("rows") == 2
+    expect admin().delete("/imports/{id}").status() == 204
+    expect admin().get("/imports/{id}").status() == 404 and send_rows(id, [good]).status() == 404
+    expect turnout() == [0, 0, 0, 0]
+  })
+}
+
+test "a row that the import has is ignored, however it's spelled, and even after a restart" {
+  with_archive(_ => {
+    third = post_questionnaire(second_questions, year(2018)).int_at("id")
+    (id, sent) = (
+      open_import(),
+      OldVote { ..old_vote("disk bar.no", galaxy_a, 2020), questionnaire_id: third },
+    )
+    expect send_rows(id, [sent, sent]).int_at("rows") == 1
+    kill()
+    start([])
+    respelled = OldVote {
+      ..sent,
+      cast_at: "2020-01-01T01:00:00+01:00",
+      answers: path_of("bar.no shape.disk").answers,
+    }
+
+    expect send_rows(id, [respelled]).int_at("rows") == 1
+    expect send_rows(id, []).int_at("rows") == 1
+
+    changed = OldVote { ..sent, answers: path_of("shape.disk bar.yes").answers }
+    expect send_rows(id, [changed]).text_at("field") == "rows[0].answers"
+    expect send_rows(id, [OldVote { ..changed, cast_at: "2020-01-01T00:00:00.000001Z" }])
+        .int_at("rows")
+      == 2
+    expect send_rows(open_import("GZ2"), [changed]).int_at("rows") == 1
+  })
+}
+
+test "batches that are sent at once add each row once, and can't disagree" {
+  with_archive(_ => {
+    (id, shapes) = (open_import(), ["smooth", "featured"])
+    statuses = simulate(only: [], () => tasks.map_index(4, i => {
+      send_rows(id, [old_vote("smooth", galaxy_b, 2011), old_vote(shapes[i % 2], galaxy_a, 2011)])
+        .status()
+    }))
+
+    expect statuses.sorted() == [200, 200, 400, 400]
+    expect admin().get("/imports/{id}").int_at("rows") == 2
   })
 }
 

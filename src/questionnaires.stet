@@ -88,12 +88,37 @@ pub fn misstep_error(misstep: Misstep) -> error.Error {
 data Period is Row { id: Int, applies_from: Moment, applies_until: Moment? }
 Period is Json { writes_null = true }
 
-fn list_periods(_: Anyone, paging: owned.Wanted<500>) -> Page<Period> {
-  periods: sql.Rows<Period> = """
+fn periods() -> sql.Rows<Period> {
+  """
     select id, applies_from, lead(applies_from) over (order by id) as applies_until
     from {access.questionnaires()}
     """
-  db.page<Period>(periods, "id", paging.page())
+}
+
+fn list_periods(_: Anyone, paging: owned.Wanted<500>) -> Page<Period> {
+  db.page<Period>(periods(), "id", paging.page())
+}
+
+// A questionnaire, with the time in which it applies.
+pub data Term is Row {
+  id: Int,
+  applies_from: Moment,
+  applies_until: Moment?,
+  tree: json.AsText<Tree>,
+}
+
+pub fn Term.covers(self, moment: Moment) -> Bool {
+  @applies_from <= moment and not (@applies_until is some(until) and until <= moment)
+}
+
+// This leaves out any id that isn't a questionnaire's.
+pub fn terms(edit tx: Tx, ids: [Int]) -> Map<Int, Term> {
+  found = tx.all<Term>("""
+    select period.*, questionnaire.tree
+    from {periods()} period join {access.questionnaires()} on questionnaire.id = period.id
+    where period.id = any({ids})
+    """)
+  Map.of(found, term => (term.id, term))
 }
 
 data View is Json { id: Int, applies_from: Moment, questions: List<Question> }

@@ -1,0 +1,140 @@
+// Checks a batch of an import's rows, and keeps those that it doesn't have yet.
+import error
+import json { Json }
+import sql { Row }
+import server/db { Tx }
+import server/row
+import ./access { Scientist }
+import ./questionnaires { Term }
+import ./tree { Key, Path }
+
+pub data NewRow is Json {
+  volunteer_id: Int,
+  galaxy_id: Int,
+  questionnaire_id: Int,
+  cast_at: Moment,
+  answers: Map<Key, Key>,
+}
+
+data Kept is Row {
+  import_id: Int,
+  volunteer_id: Int,
+  cast_at: Moment,
+  galaxy_id: Int,
+  questionnaire_id: Int,
+  path: json.AsText<Path>,
+}
+
+fn Kept.key(self) -> (Int, Moment, Int) { (@volunteer_id, @cast_at, @galaxy_id) }
+
+// Returns how many of the rows were new. If any is bad, it names the first and adds none. The
+// caller has locked the import.
+pub fn add(scientist: Scientist, edit tx: Tx, import_id: Int, rows: [NewRow]) -> Int {
+  project = Project(scientist, edit tx, rows)
+  var seen = Map.of(kept_already(scientist, edit tx, import_id, rows), kept => (kept.key(), kept))
+  var added = List<Kept>()
+  for at, new in rows {
+    kept = Kept {
+      import_id,
+      volunteer_id: new.volunteer_id,
+      cast_at: new.cast_at,
+      galaxy_id: new.galaxy_id,
+      questionnaire_id: new.questionnaire_id,
+      path: json.AsText(Path { answers: new.answers }),
+    }
+
+    if seen.get(kept.key()) is some(first) {
+      if first.questionnaire_id == new.questionnaire_id
+          and first.path.value.answers == new.answers {
+        continue
+      }
+
+      fail in_row(
+        at,
+        about(
+          "answers",
+          error.bad_request("differ from another row's for that volunteer, galaxy and moment"),
+        ),
+      )
+    }
+
+    project.check(kept) catch refusal { fail in_row(at, refusal) }
+    seen[kept.key()] = kept
+    added.push(kept)
+  }
+
+  tx.insert_all(access.import_rows(scientist), added)
+}
+
+// The `limit` has Postgres look each one up, whatever size it takes the table for.
+fn kept_already(scientist: Scientist, edit tx: Tx, import_id: Int, rows: [NewRow]) -> List<Kept> {
+  volunteer_ids = rows.map(new => new.volunteer_id)
+  moments = rows.map(new => new.cast_at)
+  galaxy_ids = rows.map(new => new.galaxy_id)
+  tx.all<Kept>("""
+    select found.*
+    from unnest({volunteer_ids}::bigint[], {moments}::timestamptz[], {galaxy_ids}::bigint[])
+        as sent (volunteer_id, cast_at, galaxy_id),
+      lateral (select kept.* from {access.import_rows(scientist)} kept
+        where kept.import_id = {import_id} and kept.volunteer_id = sent.volunteer_id
+          and kept.cast_at = sent.cast_at and kept.galaxy_id = sent.galaxy_id
+        limit 1) found
+    """)
+}
+
+// As much of the project as a batch names.
+type Project { now: Moment, accounts: Set<Int>, galaxies: Set<Int>, terms: Map<Int, Term> }
+
+fn Project.new(scientist: Scientist, edit tx: Tx, rows: [NewRow]) -> Project {
+  volunteer_ids = rows.map(new => new.volunteer_id)
+  galaxy_ids = rows.map(new => new.galaxy_id)
+  accounts =
+    tx.all<Int>("select id from {access.accounts(scientist)} where id = any({volunteer_ids})")
+  galaxies = tx.all<Int>("select id from {access.galaxies()} where id = any({galaxy_ids})")
+  Project {
+    now: row.required(tx.one<Moment>("select now()")),
+    accounts: Set.of(accounts),
+    galaxies: Set.of(galaxies),
+    terms: questionnaires.terms(edit tx, rows.map(new => new.questionnaire_id)),
+  }
+}
+
+fn Project.check(self, kept: Kept) {
+  claim if succeeds {
+    @accounts.has(kept.volunteer_id) and @galaxies.has(kept.galaxy_id) and kept.cast_at <= @now
+  }
+
+  claim if succeeds {
+    @terms.get(kept.questionnaire_id) is some(term)
+      and term.applies_from <= kept.cast_at
+      and (if term.applies_until is some(until) { kept.cast_at < until } else { true })
+      and (not term.tree.value.is_sound()
+        or term.tree.value.is_path_to(kept.path.value.answers, none))
+  }
+
+  if not @accounts.has(kept.volunteer_id) {
+    fail about("volunteer_id", error.bad_request("isn't an account"))
+  }
+
+  if not @galaxies.has(kept.galaxy_id) {
+    fail about("galaxy_id", error.bad_request("isn't a galaxy"))
+  }
+
+  if kept.cast_at > @now { fail about("cast_at", error.bad_request("is in the future")) }
+
+  term = @terms.get(kept.questionnaire_id)
+    else fail about("questionnaire_id", error.bad_request("isn't a questionnaire"))
+  if not term.covers(kept.cast_at) {
+    fail about("questionnaire_id", error.bad_request("didn't apply at that moment"))
+  }
+
+  term.tree.value.follow_to_end(kept.path.value) catch misstep {
+    fail questionnaires.misstep_error(misstep)
+  }
+}
+
+fn about(field: Str, take refusal: error.Error) -> error.Error { error.with_field(refusal, field) }
+
+fn in_row(at: Int, take refusal: error.Error) -> error.Error {
+  about("rows[{at}].{error.field_of(refusal)}", refusal)
+}
