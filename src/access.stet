@@ -97,6 +97,12 @@ pub fn all_classifications(scientist: Scientist) -> sql.Rows<Classifications> {
   Classifications.whole().for_staff(scientist).read_only()
 }
 
+pub fn classifications_to_import(
+  scientist: Scientist,
+) -> sql.Writable<Classifications, sql.Everyone> {
+  Classifications.whole().for_staff(scientist)
+}
+
 pub type Correspondences {}
 
 Correspondences is tables.Unowned {
@@ -137,6 +143,10 @@ pub fn own_tests(volunteer: SignedIn<Text>) -> sql.Writable<Tests> {
 
 pub fn all_tests(scientist: Scientist) -> sql.Rows<Tests> {
   Tests.whole().for_staff(scientist).read_only()
+}
+
+pub fn tests_to_import(scientist: Scientist) -> sql.Writable<Tests, sql.Everyone> {
+  Tests.whole().for_staff(scientist)
 }
 
 pub type Catalogs {}

@@ -8,6 +8,7 @@ import server/owned
 import server/row
 import server/verbs { Verbs }
 import ./access { Scientist }
+import ./casting
 import ./counting { Counter }
 import ./galaxies { Galaxy }
 import ./standing { Quorum, Standing }
@@ -55,6 +56,9 @@ fn publish(scientist: Scientist, new: NewCatalog) -> Created<Catalog> {
 const galaxies_per_write = 200
 
 fn write_catalog(scientist: Scientist, edit tx: Tx, new: NewCatalog) -> Catalog {
+  // An import that was committed between two of the reads would be counted in part.
+  casting.hold_off(edit tx)
+
   last_id = row.required(tx.one<Int>("select coalesce(max(id), 0) from {access.galaxies()}"))
   var counter = Counter(scientist, edit tx, new.quorum, 0, last_id)
   catalogs = access.catalogs_to_edit(scientist)

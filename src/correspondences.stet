@@ -23,16 +23,20 @@ pub data Recorded is Row { earlier_id: Int, later_id: Int, links: json.AsText<Li
 
 // Returns a translator for answers that were given under the questionnaire `oldest` or a later one.
 pub fn translator(edit tx: Tx, target: Int, oldest: Int = 0) -> Translator {
+  Translator(target, up_to(edit tx, target, oldest))
+}
+
+pub fn up_to(edit tx: Tx, target: Int, oldest: Int = 0) -> List<Correspondence> {
   rows = tx.all<Recorded>("""
     select * from {access.correspondences()} where earlier_id >= {oldest} and later_id <= {target}
     """)
-  Translator(target, rows.map(row => {
+  rows.map(row => {
     Correspondence {
       earlier: row.earlier_id,
       later: row.later_id,
       answers: row.links.value.answers,
     }
-  }))
+  })
 }
 
 // This replaces what was recorded for the pair.

@@ -10,6 +10,7 @@ import server/row
 import server/row_ids { Id }
 import server/verbs { Verbs }
 import ./access { Imports, Scientist }
+import ./casting
 import ./catalogs
 import ./import_rows { NewRow }
 
@@ -19,6 +20,7 @@ pub fn add_routes(edit router: http.Router<Text>) {
   router.query("GET /imports/:id", show_import)
   router.with(http.Options { time_limit: 1h, cpu: 2s }, group => {
     group.write("POST /imports/:id/rows", add_rows)
+    group.write("POST /imports/:id/finish", finish)
     group.change("DELETE /imports/:id", discard)
   })
 }
@@ -74,6 +76,22 @@ fn add_rows(scientist: Scientist, id: Int, batch: Batch) -> Import {
     added = import_rows.add(scientist, edit tx, id, batch.rows)
     row.required(tx.execute_one<Import>("""
       update {access.imports(scientist)} set rows = rows + {added} where id = {id} returning *
+      """))
+  })
+}
+
+// Like publishing, this isn't serializable, because it would keep losing to the volunteers.
+fn finish(scientist: Scientist, id: Int) -> Import {
+  db.bulk_transaction(tx => {
+    found = lock(scientist, edit tx, id)
+    if found.finished_at is not none { return found }
+
+    imported = casting.cast_all(scientist, edit tx, id)
+    tx.execute("delete from {access.import_rows(scientist)} where import_id = {id}")
+    row.required(tx.execute_one<Import>("""
+      update {access.imports(scientist)}
+      set imported = {imported}, repeats = {found.rows - imported}, finished_at = now()
+      where id = {id} returning *
       """))
   })
 }

@@ -1097,6 +1097,184 @@ test "batches that are sent at once add each row once, and can't disagree" {
   })
 }
 
+// ## Finishing an import
+
+fn finish(id: Int) -> Reply { admin().post("/imports/{id}/finish", "") }
+
+fn import_of(rows: List<OldVote>, name: Str = "GZ1") -> Int {
+  send_rows(open_import(name), rows).int_at("id")
+}
+
+// How many rows were imported, and how many were repeats.
+fn outcome(finished: Reply) -> (Int, Int) {
+  (finished.int_at("imported"), finished.int_at("repeats"))
+}
+
+// Vic's tests, newest first, as in "T passed 2011 666".
+fn vics_tests() -> List<Text> {
+  tests = admin().get("/accounts/{vic_id}/tests")
+  List.filled_by(Size(tests.int_at("items.size")), i => {
+    galaxy = ["A", "T", "B", "U"][tests.int_at("items.{i}.galaxy_id") - 1]
+    verdict = if tests.json_at("items.{i}.passed") == "true" { "passed" } else { "failed" }
+    taken_at = tests.text_at("items.{i}.taken_at")
+    "{galaxy} {verdict} {taken_at[..4]} {tests.int_at("items.{i}.weight_after")}"
+  })
+}
+
+// The weights of the votes on A, T, B and U.
+fn weights_by_galaxy() -> Text {
+  rows = test_db.rows("select weight from classification order by galaxy_id, cast_at")
+  rows.map(row => row[0] else "null").join(" ")
+}
+
+test "an import counts once it's finished, and is then final" {
+  with_archive(vic => {
+    catalog = publish("DR1").int_at("id")
+    before = contents(catalog)
+    id = import_of([
+      old_vote("smooth", galaxy_a, 2011),
+      old_vote("featured", galaxy_b, 2011, wen_id),
+    ])
+    expect admin().get("/imports/{id}").int_at("rows") == 2 and turnout() == [0, 0, 0, 0]
+
+    finished = finish(id)
+    expect finished.status() == 200 and outcome(finished) == (2, 0)
+    expect finished.text_at("finished_at").starts_with("2027-03-01")
+    (a, b) = (standing_of(galaxy_a), standing_of(galaxy_b))
+    expect a.text_at("standing.labels.shape") == "smooth"
+      and support(a, "shape", "smooth") == "1 500"
+    expect b.json_at("standing.counts.shape.ambiguous") == `{"votes":1,"weight":500}`
+    expect b.text_at("standing.needs_votes.question") == "shape"
+    expect vic.get("/classifications").text_at("items.0.cast_at") == "2011-01-01T00:00:00.000Z"
+    expect contents(catalog) == before
+
+    wait(1s)
+    expect finish(id).body == finished.body
+    expect send_rows(id, [old_vote("smooth", galaxy_a, 2011)]).status() == 409
+    expect admin().delete("/imports/{id}").status() == 409 and post_import("GZ1").status() == 409
+    refused = [
+      vic.post("/imports", `{"name":"mine"}`),
+      vic.post("/imports/{id}/rows", `{"rows":[]}`),
+      vic.post("/imports/{id}/finish", ""),
+      vic.delete("/imports/{id}"),
+      vic.get("/imports"),
+      vic.get("/imports/{id}"),
+    ]
+
+    expect refused.all(reply => reply.status() == 403)
+    dated = `{"galaxy_id":1,"questionnaire_id":2,"answers":{"shape":"disk"},"cast_at":"2016-01-01T00:00:00Z"}`
+    expect vic.post("/classifications", dated).status() == 400
+  })
+}
+
+test "rows are weighed in order of time, however they arrive" {
+  with_archive(_ => {
+    (id, first) = (open_import(), old_vote("smooth", galaxy_a, 2014))
+    for row in [
+      first,
+      old_vote("featured", galaxy_u, 2013),
+      old_vote("smooth", galaxy_b, 2012),
+      old_vote("smooth", galaxy_t, 2011),
+    ] {
+      expect send_rows(id, [row]).status() == 200
+    }
+
+    expect send_rows(id, [first]).int_at("rows") == 4
+    expect outcome(finish(id)) == (4, 0)
+    expect weights_by_galaxy() == "500 500 666 666"
+    expect vics_tests() == ["U failed 2013 500", "T passed 2011 666"]
+  })
+}
+
+fn import_at_one_moment() {
+  rows = [galaxy_b, galaxy_t, galaxy_a].map(galaxy => old_vote("smooth", galaxy, 2011))
+  expect outcome(finish(import_of(rows))) == (3, 0)
+}
+
+test "rows of one moment go in order of galaxy" {
+  with_archive(_ => {
+    import_at_one_moment()
+    expect weights_by_galaxy() == "500 500 666"
+  })
+}
+
+test "a row isn't graded by answers that are only known under a later questionnaire" {
+  with_archive(_ => {
+    _ = (admin().delete("/known-answers/{galaxy_t}/1"), put_known(galaxy_t, 2, "shape.smooth"))
+    import_at_one_moment()
+    expect weights_by_galaxy() == "500 500 500" and vics_tests().is_empty()
+  })
+}
+
+test "a row is graded by the latest answers that are known up to its own questionnaire" {
+  with_archive(_ => {
+    _ = put_both_known(galaxy_t, galaxy_u, 2, "shape.disk")
+    _ = finish(import_of([old_vote("smooth", galaxy_t, 2011), old_vote("smooth", galaxy_u, 2016)]))
+    expect vics_tests() == ["U failed 2016 500", "T passed 2011 666"]
+  })
+}
+
+test "a repeat is neither cast nor graded" {
+  with_archive(_ => {
+    rows: List<OldVote> = [
+      old_vote("smooth", galaxy_t, 2012),
+      old_vote("featured", galaxy_t, 2011),
+      old_vote("smooth", galaxy_t, 2016),
+    ]
+    for (name, expected) in [("GZ1", (2, 1)), ("again", (0, 3))] {
+      expect outcome(finish(import_of(rows, name))) == expected
+      expect vics_tests() == ["T failed 2011 333"]
+      t = standing_of(galaxy_t)
+      expect t.int_at("standing.volunteers") == 1 and support(t, "shape", "smooth") == "1 333"
+      expect t.text_at("standing.labels.shape") == "smooth"
+    }
+
+    expect outcome(finish(open_import("empty"))) == (0, 0)
+  })
+}
+
+test "stored votes and tests stand, and imported tests take their place among them by date" {
+  with_archive(vic => {
+    _ = (classify(vic, galaxy_t, 2, "shape.smooth"), classify(vic, galaxy_a, 2, "shape.disk"))
+    id = import_of([
+      old_vote("featured", galaxy_u, 2011),
+      old_vote("featured", galaxy_t, 2012),
+      old_vote("smooth", galaxy_a, 2013),
+      old_vote("smooth", galaxy_a, 2016),
+    ])
+
+    expect outcome(finish(id)) == (3, 1)
+    expect turnout() == [1, 1, 0, 1] and support(standing_of(galaxy_a), "shape", "disk") == "1 666"
+    expect standing_of(galaxy_u).json_at("standing.counts.shape.ambiguous")
+      == `{"votes":1,"weight":500}`
+    expect vics_tests() == ["T passed 2027 500", "U failed 2011 333"]
+    _ = classify(vic, galaxy_b, 2, "shape.disk")
+    expect support(standing_of(galaxy_b), "shape", "disk") == "1 500"
+  })
+}
+
+test "an import stays open while a row no longer fits the questionnaires" {
+  with_archive(vic => {
+    late = old_vote("smooth", galaxy_b, 2020)
+    id = import_of([old_vote("smooth", galaxy_a, 2011), late])
+    third = post_questionnaire(first_questions, year(2018)).int_at("id")
+    expect finish(id).status() == 409 and turnout() == [0, 0, 0, 0]
+    expect send_rows(id, [late]).int_at("rows") == 2
+
+    moved = OldVote { ..late, questionnaire_id: third }
+    expect send_rows(id, [moved]).status() == 400
+    orphaned = import_of([moved], "GZ2")
+    expect admin().delete("/questionnaires/{third}").status() == 204
+    expect finish(orphaned).text_at("code") == "questionnaires_changed"
+
+    expect outcome(finish(id)) == (2, 0)
+    expect post_questionnaire(first_questions, year(2018)).status() == 409
+    expect not offers(vic, 40).has(galaxy_b)
+    expect [galaxy_b, galaxy_a].map(galaxy => classify(vic, galaxy, 2, "shape.disk").status())
+      == [409, 201]
+  })
+}
+
 // ## Secrets
 // Each scene is played twice with different known answers, and Ann has to be sent the same bytes.
 // None publishes a catalog after she has been tested, since that shows weights (see NOTES.md).

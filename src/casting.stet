@@ -1,0 +1,157 @@
+// Turns an import's rows into votes and tests. It takes a run of them at a time, so an archive
+// needn't fit in memory. Each run finds the earlier ones' votes and tests among those that are
+// stored.
+import error
+import json
+import sql { Row }
+import server/db { Tx }
+import ./access { Scientist }
+import ./correspondences
+import ./questionnaires
+import ./replay { History, Pending, Test }
+import ./translation { Translator }
+import ./tree { Path }
+import ./weights { Weight }
+
+// Waits for any import that's being cast, and keeps others from starting until the commit.
+pub fn hold_off(edit tx: Tx) {
+  tx.execute("select pg_advisory_xact_lock_shared(hashtext(current_schema() || '.vote_import'))")
+}
+
+const rows_per_run = 2000
+
+// Returns how many rows were cast, and the rest are repeats. The caller has locked the import.
+pub fn cast_all(scientist: Scientist, edit tx: Tx, import_id: Int) -> Int {
+  // This waits for `hold_off`'s callers, and for other imports, whose tests it has to see.
+  tx.execute("select pg_advisory_xact_lock(hashtext(current_schema() || '.vote_import'))")
+
+  spans = tx.all<Span>("""
+    select questionnaire_id, min(cast_at) as earliest, max(cast_at) as latest
+    from {access.import_rows(scientist)} where import_id = {import_id} group by questionnaire_id
+    """)
+  check_fit(edit tx, spans)
+
+  grader = Grader(scientist, edit tx, spans.map(span => span.questionnaire_id))
+  var imported = 0, after = (0, Moment.epoch(), 0)
+  loop {
+    run = read_run(scientist, edit tx, import_id, after)
+    last = run.last() else break
+    imported += cast_run(scientist, edit tx, grader, run)
+    after = (last.volunteer_id, last.cast_at, last.galaxy_id)
+  }
+
+  imported
+}
+
+// When an import's rows under one questionnaire were cast.
+data Span is Row { questionnaire_id: Int, earliest: Moment, latest: Moment }
+
+fn check_fit(edit tx: Tx, spans: [Span]) {
+  terms = questionnaires.terms(edit tx, spans.map(span => span.questionnaire_id))
+  for span in spans {
+    fits = terms.get(span.questionnaire_id) is some(term)
+      and term.covers(span.earliest)
+      and term.covers(span.latest)
+    if not fits {
+      fail error.conflict("a row no longer fits the questionnaires", code: "questionnaires_changed")
+    }
+  }
+}
+
+// `after` is a volunteer's id, a moment and a galaxy's id.
+fn read_run(
+  scientist: Scientist,
+  edit tx: Tx,
+  import_id: Int,
+  after: (Int, Moment, Int),
+) -> List<Pending> {
+  tx.all<Pending>("""
+    select kept.*,
+      coalesce((select vote.questionnaire_id = kept.questionnaire_id
+        from {access.all_classifications(scientist)} vote
+        where vote.volunteer_id = kept.volunteer_id and vote.galaxy_id = kept.galaxy_id
+          and vote.questionnaire_id >= kept.questionnaire_id
+        order by vote.questionnaire_id limit 1), false) as is_classified,
+      coalesce((select test.galaxy_id = kept.galaxy_id from {access.all_tests(scientist)} test
+        where test.volunteer_id = kept.volunteer_id and test.galaxy_id >= kept.galaxy_id
+        order by test.galaxy_id limit 1), false) as is_tested
+    from {access.import_rows(scientist)} kept
+    where kept.import_id = {import_id}
+      and (kept.volunteer_id, kept.cast_at, kept.galaxy_id) > ({after.0}, {after.1}, {after.2})
+    order by kept.volunteer_id, kept.cast_at, kept.galaxy_id limit {rows_per_run}
+    """)
+}
+
+data Vote is Row {
+  volunteer_id: Int,
+  galaxy_id: Int,
+  questionnaire_id: Int,
+  cast_at: Moment,
+  path: json.AsText<json.RawJson>,
+  weight: Weight,
+}
+
+fn cast_run(scientist: Scientist, edit tx: Tx, grader: Grader, run: [Pending]) -> Int {
+  rows = replay.without_repeats(run)
+  tests = replay.tests_among(rows, row => grader.grade(row))
+  history = History(stored_tests_before(scientist, edit tx, rows) + tests)
+  votes = rows.map(row => Vote {
+    volunteer_id: row.volunteer_id,
+    galaxy_id: row.galaxy_id,
+    questionnaire_id: row.questionnaire_id,
+    cast_at: row.cast_at,
+    path: json.AsText(json.RawJson.read_json(row.path) else panic("it was read from jsonb")),
+    weight: history.weight_of(row),
+  })
+
+  _ = tx.insert_all(access.tests_to_import(scientist), tests)
+  tx.insert_all(access.classifications_to_import(scientist), votes)
+}
+
+// The stored tests that any of these rows' weights could rest on.
+fn stored_tests_before(scientist: Scientist, edit tx: Tx, rows: [Pending]) -> List<Test> {
+  volunteer_ids = rows.map(row => row.volunteer_id)
+  moments = rows.map(row => row.cast_at)
+  galaxy_ids = rows.map(row => row.galaxy_id)
+  tx.all<Test>("""
+    select distinct recent.*
+    from unnest({volunteer_ids}::bigint[], {moments}::timestamptz[], {galaxy_ids}::bigint[])
+        as vote (volunteer_id, cast_at, galaxy_id),
+      lateral (select test.volunteer_id, test.galaxy_id, test.taken_at, test.passed
+        from {access.all_tests(scientist)} test
+        where test.volunteer_id = vote.volunteer_id
+          and (test.taken_at, test.galaxy_id) < (vote.cast_at, vote.galaxy_id)
+        order by test.taken_at desc, test.galaxy_id desc limit {weights.tests_remembered}) recent
+    """)
+}
+
+data Known is Row { galaxy_id: Int, questionnaire_id: Int, path: Text }
+
+// This reads the known answers and correspondences once, so all the rows are graded by the same
+// ones.
+type Grader {
+  known: Map<Int, List<Known>>,       // By galaxy, with the latest first.
+  translators: Map<Int, Translator>,  // By target.
+}
+
+fn Grader.new(scientist: Scientist, edit tx: Tx, questionnaire_ids: [Int]) -> Grader {
+  known =
+    tx.all<Known>("select * from {access.known_answers(scientist)} order by questionnaire_id desc")
+  recorded = correspondences.up_to(edit tx, Int.max_value())
+  Grader {
+    known: known.group_by(each => each.galaxy_id),
+    translators: Map.of(questionnaire_ids, id => (id, Translator(id, recorded))),
+  }
+}
+
+// Grades a row as if its own questionnaire were current.
+fn Grader.grade(self, row: Pending) -> Bool? {
+  all_known = try @known.get(row.galaxy_id)
+  known = try all_known.first_where(each => each.questionnaire_id <= row.questionnaire_id)
+  translator = @translators[row.questionnaire_id]
+  weights.grade(translator, known.questionnaire_id, read_path(known.path), read_path(row.path))
+}
+
+fn read_path(stored: Str) -> Path {
+  json.try_decode<Path>(stored) else panic("a path was checked before it was stored")
+}
