@@ -193,3 +193,10 @@ ImportRows is tables.Unowned { name = "import_row" }
 pub fn import_rows(scientist: Scientist) -> sql.Writable<ImportRows, sql.Everyone> {
   ImportRows.whole().for_staff(scientist)
 }
+
+pub type LastImport {}
+LastImport is tables.Unowned { name = "last_import" }
+
+pub fn last_import(scientist: Scientist) -> sql.Writable<LastImport, sql.Everyone> {
+  LastImport.whole().for_staff(scientist)
+}

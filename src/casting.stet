@@ -40,6 +40,10 @@ pub fn cast_all(scientist: Scientist, edit tx: Tx, import_id: Int) -> Int {
     after = (last.volunteer_id, last.cast_at, last.galaxy_id)
   }
 
+  // A questionnaire may have been added meanwhile. Any from here on waits, and then sees these
+  // votes.
+  tx.must_change("update {access.last_import(scientist)} set finished_at = now()")
+  check_fit(edit tx, spans)
   imported
 }
 

@@ -193,5 +193,13 @@ pub Migrations is db.Schema {
           primary key (import_id, volunteer_id, cast_at, galaxy_id))
         """,
     ),
+    // An import isn't serializable, so this one row is how a new questionnaire notices it.
+    db.step(
+      "create_last_import",
+      """
+        create table last_import (id bigint primary key check (id = 1), finished_at timestamptz);
+        insert into last_import (id) values (1)
+        """,
+    ),
   ]
 }

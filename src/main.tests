@@ -906,13 +906,7 @@ test "a galaxy that's slow to be added is still offered, though a catalog overto
 
 // Until this rolls back, a request to add the galaxy "slow" waits.
 fn hold_name_for_a_second() {
-  with db.Pool = db.new_pool(), db.Db = test_db.of_scene() {
-    db.transaction_no_retry(tx => {
-      _ = tx.execute_and_count("insert into galaxy (name, image_url) values ('slow', '')")
-      wait(1s)
-      tx.rollback()
-    })
-  }
+  hold("insert into galaxy (name, image_url) values ('slow', '')", 1s)
 }
 
 test "a test that was taken isn't offered again under a later questionnaire" {
@@ -1275,6 +1269,152 @@ test "an import stays open while a row no longer fits the questionnaires" {
   })
 }
 
+// ## Imports, races and failures
+
+// Runs `first`, and a little later `second`. Meanwhile, whatever needs the rows that `lock` takes
+// has to wait, for `time` in all.
+fn while_locked(
+  lock: sql.Statement,
+  first: concurrent fn(),
+  second: concurrent fn(),
+  time: Duration = 1s,
+) {
+  _ = tasks.map_index(3, i => {
+    wait(200ms * i)
+    match i {
+      0 => hold(lock, time)
+      1 => first()
+      else => second()
+    }
+  })
+}
+
+fn hold(lock: sql.Statement, time: Duration) {
+  with db.Pool = db.new_pool(), db.Db = test_db.of_scene() {
+    db.transaction_no_retry(tx => {
+      _ = tx.execute_and_count(lock)
+      wait(time)
+      tx.rollback()
+    })
+  }
+}
+
+// This holds up any write that refers to B.
+fn lock_on_b() -> sql.Statement { "select id from galaxy where id = {galaxy_b} for update" }
+
+fn import_of_t_and_b() -> Int {
+  import_of([old_vote("smooth", galaxy_t, 2011), old_vote("smooth", galaxy_b, 2020)])
+}
+
+test "an import is cast whole or not at all, whatever fails" {
+  set_time_limit(120s)
+  with_archive(_ => {
+    id = import_of_t_and_b()
+    _ = simulate(() => finish(id))
+    expect becomes_true(1m, () => admin().get("/imports/{id}").end is :status(200))
+    stored = test_db.rows("""
+      select concat_ws(' ', (select count(finished_at) from vote_import), (select count(*) from import_row),
+        (select count(*) from classification), (select count(*) from accuracy_test))
+      """)
+    expect stored[0][0] is some("0 2 0 0" | "1 0 2 1")
+
+    expect becomes_true(1m, () => finish(id).end is :status(200))
+    expect outcome(finish(id)) == (2, 0) and weights_by_galaxy() == "500 666"
+  })
+}
+
+test "a catalog doesn't have the part of an import that it hadn't yet got to" {
+  with_archive(_ => {
+    // That's more votes than a catalog reads at once, and it writes B's entry between the reads.
+    with db.Pool = db.new_pool(), db.Db = test_db.of_scene() {
+      _ = db.execute(
+        "insert into account (name, role) select n, 'volunteer' from generate_series(4, 23) n"
+      )
+      _ = db.execute(
+        "insert into galaxy (name, image_url) select n, '' from generate_series(5, 300) n"
+      )
+      _ = db.execute("""
+        insert into classification (volunteer_id, galaxy_id, questionnaire_id, weight, path)
+        select v, g, 2, 500, (select path from known_answer limit 1)
+        from generate_series(4, 23) v, generate_series(1, 300) g
+        """)
+    }
+
+    id = import_of([old_vote("smooth", galaxy_a, 2011), old_vote("smooth", 300, 2011)])
+    while_locked(
+      lock_on_b(),
+      () => { expect publish("DR1").status() == 201 },
+      () => { expect outcome(finish(id)) == (2, 0) },
+    )
+    for galaxy in [galaxy_a, 300] {
+      expect anonymous().get("/catalogs/1/galaxies/{galaxy}").int_at("standing.volunteers") == 20
+      expect standing_of(galaxy).int_at("standing.volunteers") == 21
+    }
+  })
+}
+
+test "an import that's finished during another is weighed by its tests" {
+  with_archive(_ => {
+    (first, second) = (import_of_t_and_b(), import_of([old_vote("smooth", galaxy_a, 2012)], "GZ2"))
+    while_locked(
+      lock_on_b(),
+      () => { expect outcome(finish(first)) == (2, 0) },
+      () => {
+        expect turnout() == [0, 0, 0, 0]
+        expect outcome(finish(second)) == (1, 0)
+      },
+    )
+
+    expect weights_by_galaxy() == "666 500 666"
+  })
+}
+
+test "an import that's finishing can't be added to, discarded or cast again" {
+  with_archive(_ => {
+    (id, request) = (import_of_t_and_b(), each("add", "discard", "finish"))
+    while_locked(
+      lock_on_b(),
+      () => { expect outcome(finish(id)) == (2, 0) },
+      () => match request {
+        "add" => {
+          expect send_rows(id, [old_vote("smooth", galaxy_a, 2012)]).status() == 409
+        }
+        "discard" => { expect admin().delete("/imports/{id}").status() == 409 }
+        else => { expect outcome(finish(id)) == (2, 0) }
+      },
+    )
+
+    expect turnout() == [0, 1, 1, 0]
+  })
+}
+
+test "a backdated questionnaire that overtakes an import keeps it open" {
+  with_archive(_ => {
+    id = import_of_t_and_b()
+    while_locked(
+      lock_on_b(),
+      () => { expect finish(id).status() == 409 },
+      () => {
+        expect post_questionnaire(first_questions, year(2018)).status() == 201
+      },
+    )
+    expect turnout() == [0, 0, 0, 0] and vics_tests().is_empty()
+  })
+}
+
+test "a backdated questionnaire that comes just before an import's commit is refused" {
+  with_archive(_ => {
+    id = import_of_t_and_b()
+    while_locked(
+      "select import_id from import_row for update",
+      () => { expect finish(id).status() == 200 },
+      () => {
+        expect post_questionnaire(first_questions, year(2018)).status() == 409
+      },
+    )
+  })
+}
+
 // ## Secrets
 // Each scene is played twice with different known answers, and Ann has to be sent the same bytes.
 // None publishes a catalog after she has been tested, since that shows weights (see NOTES.md).
@@ -1306,6 +1446,7 @@ test "a volunteer can't tell what the known answers are, or whether they passed"
 
     expect classify(ann, known, second, "shape.disk bar.yes").status() == 409
     expect ann.delete("/questionnaires/{second}").status() == 403
+    expect ann.post("/imports/1/rows", `{"rows":[]}`).status() == 403
     _ = offers(ann, 60)
   })
 }
@@ -1322,6 +1463,7 @@ test "a volunteer can't tell whether a galaxy that they classified was a test" {
     )
     expect classify(ann, galaxy, first, "shape.smooth").status() == 201
     _ = put_links(first, add_questionnaire(second_questions), first_to_second)
+    expect ann.post("/imports/1/rows", `{"rows":[]}`).status() == 403
     _ = offers(ann, 60)
   })
 }
@@ -1343,6 +1485,7 @@ test "a volunteer can't tell a known answer by whether it could be graded" {
     _ = put_links(first, second, first_to_second)
     expect classify(ann, known, second, "shape.smooth").status() == 201
     expect ann.delete("/questionnaires/{add_questionnaire(second_questions)}").status() == 403
+    expect ann.post("/imports/1/rows", `{"rows":[]}`).status() == 403
     _ = offers(ann, 60)
   })
 }
@@ -1366,6 +1509,13 @@ fn set_up_volunteer(name: Str) -> Customer {
   planned = post_questionnaire(second_questions, "2028-01-01T00:00:00Z").int_at("id")
   _ = admin().delete("/questionnaires/{planned}")
   for galaxy in 1..=2 { _ = classify(volunteer, galaxy, 2, "shape.smooth") }
+  rows: List<OldVote> = [
+    OldVote {
+      ..old_vote("smooth", 3, 2020, 1),
+      cast_at: admin().get("/questionnaires/2").text_at("applies_from"),
+    },
+  ]
+  _ = (finish(import_of(rows, "finished for {name}")), import_of(rows, "open for {name}"))
   next = volunteer.get("/classifications?limit=1").text_at("next")
   _ = volunteer.get("/classifications?after={next}")
   Customer {

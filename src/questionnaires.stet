@@ -51,6 +51,9 @@ fn add_questionnaire(scientist: Scientist, edit tx: Tx, new: NewQuestionnaire) -
     returning id, applies_from
     """))
 
+  // If an import has cast votes that this transaction can't see, locking this makes it run again.
+  _ = tx.one<Int>("select id from {access.last_import(scientist)} for update")
+
   // As a rule of the database's, this would make all the volunteers take turns to vote.
   last_cast_at = row.required(
     tx.one<Moment?>("select max(cast_at) from {access.all_classifications(scientist)}")
