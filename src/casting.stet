@@ -5,7 +5,7 @@ import error
 import json
 import sql { Row }
 import server/db { Tx }
-import ./access { Scientist }
+import ./access { ImportRows, Scientist }
 import ./correspondences
 import ./questionnaires
 import ./replay { History, Pending, Test }
@@ -32,12 +32,30 @@ pub fn cast_all(scientist: Scientist, edit tx: Tx, import_id: Int) -> Int {
   check_fit(edit tx, spans)
 
   grader = Grader(scientist, edit tx, spans.map(span => span.questionnaire_id))
-  var imported = 0, after = (0, Moment.epoch(), 0)
-  loop {
-    run = read_run(scientist, edit tx, import_id, after)
-    last = run.last() else break
-    imported += cast_run(scientist, edit tx, grader, run)
-    after = (last.volunteer_id, last.cast_at, last.galaxy_id)
+
+  // A live vote has to wait if this has written the same vote or test, so those who are voting go
+  // last.
+  voting = tx.all<Int>("""
+    select distinct volunteer_id from {access.all_classifications(scientist)} where cast_at > now() - {1h}
+    """)
+
+  var imported = 0
+  for is_voting in [false, true] {
+    rows = access.import_rows(scientist)
+      .read_only()
+      .where("import_id = {import_id} and (volunteer_id = any({voting})) = {is_voting}")
+    var after = (0, Moment.epoch(), 0)
+    loop {
+      run = read_run(scientist, edit tx, rows, after)
+      last = run.last() else break
+      imported += tx.savepoint(
+        same => cast_run(scientist, edit same, grader, run)
+      ) catch Overtaken(_) {
+        continue
+      }
+
+      after = (last.volunteer_id, last.cast_at, last.galaxy_id)
+    }
   }
 
   // A questionnaire may have been added meanwhile. Any from here on waits, and then sees these
@@ -66,7 +84,7 @@ fn check_fit(edit tx: Tx, spans: [Span]) {
 fn read_run(
   scientist: Scientist,
   edit tx: Tx,
-  import_id: Int,
+  rows: sql.Rows<ImportRows>,
   after: (Int, Moment, Int),
 ) -> List<Pending> {
   tx.all<Pending>("""
@@ -79,9 +97,8 @@ fn read_run(
       coalesce((select test.galaxy_id = kept.galaxy_id from {access.all_tests(scientist)} test
         where test.volunteer_id = kept.volunteer_id and test.galaxy_id >= kept.galaxy_id
         order by test.galaxy_id limit 1), false) as is_tested
-    from {access.import_rows(scientist)} kept
-    where kept.import_id = {import_id}
-      and (kept.volunteer_id, kept.cast_at, kept.galaxy_id) > ({after.0}, {after.1}, {after.2})
+    from {rows} kept
+    where (kept.volunteer_id, kept.cast_at, kept.galaxy_id) > ({after.0}, {after.1}, {after.2})
     order by kept.volunteer_id, kept.cast_at, kept.galaxy_id limit {rows_per_run}
     """)
 }
@@ -94,6 +111,9 @@ data Vote is Row {
   path: json.AsText<json.RawJson>,
   weight: Weight,
 }
+
+// A live vote has made one of a run's rows a repeat, or taken its test, since the run was read.
+data Overtaken {}
 
 fn cast_run(scientist: Scientist, edit tx: Tx, grader: Grader, run: [Pending]) -> Int {
   rows = replay.without_repeats(run)
@@ -108,8 +128,15 @@ fn cast_run(scientist: Scientist, edit tx: Tx, grader: Grader, run: [Pending]) -
     weight: history.weight_of(row),
   })
 
-  _ = tx.insert_all(access.tests_to_import(scientist), tests)
-  tx.insert_all(access.classifications_to_import(scientist), votes)
+  cast = tx.insert_all_new_and_count(
+    access.classifications_to_import(scientist),
+    "volunteer_id, galaxy_id, questionnaire_id",
+    votes,
+  )
+  graded =
+    tx.insert_all_new_and_count(access.tests_to_import(scientist), "volunteer_id, galaxy_id", tests)
+  if cast < votes.size or graded < tests.size { fail Overtaken {} }
+  cast
 }
 
 // The stored tests that any of these rows' weights could rest on.

@@ -1415,6 +1415,50 @@ test "a backdated questionnaire that comes just before an import's commit is ref
   })
 }
 
+test "a live vote that overtakes an import comes before it" {
+  with_archive(vic => {
+    cast_in = each(2012, 2016)
+    id = import_of([
+      old_vote("smooth", galaxy_b, 2011),
+      old_vote("smooth", galaxy_t, cast_in),
+      old_vote("smooth", galaxy_a, 2020),
+    ])
+
+    // This holds the import at its first row, when it has read T's but not yet written it.
+    while_locked(
+      """
+        insert into classification (volunteer_id, galaxy_id, questionnaire_id, weight, path)
+        values ({vic_id}, {galaxy_b}, 1, 500, 'null')
+        """,
+      () => {
+        expect outcome(finish(id)) == if cast_in == 2012 { (3, 0) } else { (2, 1) }
+      },
+      () => {
+        expect classify(vic, galaxy_t, 2, "shape.disk").status() == 201
+      },
+    )
+    expect vics_tests() == ["T failed 2027 333"]
+    expect support(standing_of(galaxy_a), "shape", "smooth") == "1 500"
+  })
+}
+
+test "a live vote waits for an import that has written the same vote or test, and comes after it" {
+  with_archive(vic => {
+    cast_in = each(2012, 2016)
+    id = import_of([old_vote("smooth", galaxy_t, cast_in)])
+    while_locked(
+      "select import_id from import_row for update",
+      () => { expect outcome(finish(id)) == (1, 0) },
+      () => {
+        reply = classify(vic.with_header("idempotency-key", "k"), galaxy_t, 2, "shape.smooth")
+        expect reply.status() == if cast_in == 2012 { 201 } else { 409 }
+      },
+    )
+    expect vics_tests() == ["T passed {cast_in} 666"]
+    expect weights_by_galaxy() == if cast_in == 2012 { "500 666" } else { "500" }
+  })
+}
+
 // ## Secrets
 // Each scene is played twice with different known answers, and Ann has to be sent the same bytes.
 // None publishes a catalog after she has been tested, since that shows weights (see NOTES.md).
@@ -1508,7 +1552,7 @@ fn set_up_volunteer(name: Str) -> Customer {
   _ = put_known(1, 2, "shape.disk bar.no")
   planned = post_questionnaire(second_questions, "2028-01-01T00:00:00Z").int_at("id")
   _ = admin().delete("/questionnaires/{planned}")
-  for galaxy in 1..=2 { _ = classify(volunteer, galaxy, 2, "shape.smooth") }
+  _ = (classify(volunteer, 1, 2, "shape.smooth"), classify(volunteer, 2, 2, "shape.disk bar.no"))
   rows: List<OldVote> = [
     OldVote {
       ..old_vote("smooth", 3, 2020, 1),

@@ -42,14 +42,15 @@ def add_galaxy(name):
     return call(ADMIN, "POST", "/galaxies", galaxy)["id"]
 
 
-def add_questionnaire(tree):
+def add_questionnaire(tree, applies_from=None):
     """`tree` has each question's answers, each with the question that it leads to or None."""
     questions = [
         {"key": key, "text": "?", "answers": [
             {"key": answer, "text": "!"} | ({"next": to} if to else {})
             for answer, to in answers.items()]}
         for key, answers in tree.items()]
-    return call(ADMIN, "POST", "/questionnaires", {"questions": questions})["id"]
+    body = {"questions": questions, "applies_from": applies_from}
+    return call(ADMIN, "POST", "/questionnaires", body)["id"]
 
 
 def skip_without_psql():
