@@ -12,15 +12,16 @@ ADMIN = "the-admin-token-for-scripts"
 PORT = int(os.environ["PORT"])
 
 
-def call(token, method, path, body=None, port=PORT):
-    """Returns the reply's JSON, and fails unless it's a success."""
+def call(token, method, path, body=None, port=PORT, or_refused=None):
+    """Returns the reply's JSON, and fails unless it's a success or has the code `or_refused`."""
     headers = {"authorization": f"Bearer {token}", "content-type": "application/json"}
     data = None if body is None else json.dumps(body, separators=(",", ":"))
     with contextlib.closing(http.client.HTTPConnection("127.0.0.1", port, timeout=900)) as server:
         server.request(method, path, data, headers if token else {})
         reply = server.getresponse()
         text = reply.read()
-    assert reply.status < 300, (method, path, reply.status, text)
+    is_expected = reply.status < 300 or (or_refused and json.loads(text).get("code") == or_refused)
+    assert is_expected, (method, path, reply.status, text)
     return json.loads(text) if text else None
 
 
