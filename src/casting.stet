@@ -4,6 +4,7 @@
 import error
 import json
 import sql { Row }
+import tasks
 import server/db { Tx }
 import ./access { ImportRows, Scientist }
 import ./correspondences
@@ -48,12 +49,7 @@ pub fn cast_all(scientist: Scientist, edit tx: Tx, import_id: Int) -> Int {
     loop {
       run = read_run(scientist, edit tx, rows, after)
       last = run.last() else break
-      imported += tx.savepoint(
-        same => cast_run(scientist, edit same, grader, run)
-      ) catch Overtaken(_) {
-        continue
-      }
-
+      imported += cast_run(scientist, edit tx, grader, run) catch Overtaken(_) { continue }
       after = (last.volunteer_id, last.cast_at, last.galaxy_id)
     }
   }
@@ -117,7 +113,12 @@ data Overtaken {}
 
 fn cast_run(scientist: Scientist, edit tx: Tx, grader: Grader, run: [Pending]) -> Int {
   rows = replay.without_repeats(run)
-  tests = replay.tests_among(rows, row => grader.grade(row))
+  tests = replay.tests_among(rows, row => {
+    // Under large questionnaires, a run's grades take seconds, and this core has votes to serve.
+    if not tasks.yield_now() { fail error.unavailable("finishing was interrupted") }
+    grader.grade(row)
+  })
+
   history = History(stored_tests_before(scientist, edit tx, rows) + tests)
   votes = rows.map(row => Vote {
     volunteer_id: row.volunteer_id,
@@ -128,6 +129,11 @@ fn cast_run(scientist: Scientist, edit tx: Tx, grader: Grader, run: [Pending]) -
     weight: history.weight_of(row),
   })
 
+  tx.savepoint(same => store(scientist, edit same, votes, tests))
+  votes.size
+}
+
+fn store(scientist: Scientist, edit tx: Tx, votes: [Vote], tests: [Test]) {
   cast = tx.insert_all_new_and_count(
     access.classifications_to_import(scientist),
     "volunteer_id, galaxy_id, questionnaire_id",
@@ -136,7 +142,6 @@ fn cast_run(scientist: Scientist, edit tx: Tx, grader: Grader, run: [Pending]) -
   graded =
     tx.insert_all_new_and_count(access.tests_to_import(scientist), "volunteer_id, galaxy_id", tests)
   if cast < votes.size or graded < tests.size { fail Overtaken {} }
-  cast
 }
 
 // The stored tests that any of these rows' weights could rest on.

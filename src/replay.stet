@@ -67,7 +67,7 @@ pub fn without_repeats(rows: [Pending]) -> List<Pending> {
 
 // A galaxy that hasn't tested a volunteer yet does so with the first of their rows that has a
 // grade.
-pub fn tests_among(rows: [Pending], grade: fn(Pending) -> Bool?) -> List<Test> {
+pub fn tests_among<E>(rows: [Pending], grade: fn(Pending) -> Bool? fails E) -> List<Test> {
   var tests = Map<(Int, Int), Test>()
   for row in rows {
     Pending { volunteer_id, galaxy_id, .. } = row

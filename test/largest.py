@@ -1,6 +1,6 @@
 #!/usr/bin/env python3
-"""Sends the largest questionnaires that fit in a request, and publishes a large project while
-volunteers vote. GALAXIES sets its size, and each has 40 classifications."""
+"""Sends the largest questionnaires that fit in a request, imports votes under them, and publishes a large
+project while volunteers vote. GALAXIES sets its size, and each has 40 classifications."""
 import os
 import time
 from concurrent.futures import ThreadPoolExecutor
@@ -112,3 +112,19 @@ with running() as server:
     live = timed(ADMIN, "GET", f"/galaxies/{galaxy}/standing")
     assert live["standing"]["counts"]["q"]["ambiguous"]["votes"] == 1151
     timed(ADMIN, "POST", "/catalogs", {"name": "halved"})
+
+    # Each of these rows is a test, by a known answer that has 1,000 meanings in seven questionnaires.
+    latest, kept = after, {f"q.a{n}": [f"q.a{n}"] for n in range(2300)}
+    for _ in range(6):
+        earlier, latest = latest, add_questionnaire(many)
+        call(ADMIN, "PUT", f"/correspondences/{earlier}/{latest}", {"answers": kept})
+    moment = call(None, "GET", f"/questionnaires/{latest}")["applies_from"]
+    call(ADMIN, "POST", "/imports", {"name": "split"})
+    for start in range(3, 2003, 500):
+        timed(ADMIN, "POST", "/imports/1/rows", {"rows": [
+            {"volunteer_id": volunteer, "galaxy_id": galaxy, "questionnaire_id": latest,
+             "cast_at": moment, "answers": {"q": f"a{volunteer}"}}
+            for volunteer in range(start, start + 500)]})
+    assert timed(ADMIN, "POST", "/imports/1/finish")["imported"] == 2000
+    results = [call(ADMIN, "GET", f"/accounts/{id}/tests")["items"][0]["passed"] for id in [998, 1000]]
+    assert results == [True, False]
