@@ -201,5 +201,15 @@ pub Migrations is db.Schema {
         insert into last_import (id) values (1)
         """,
     ),
+    // Changing a column with a plain unique key waits for every transaction that has referred to
+    // its row, as an import does for minutes. A partial index keeps tokens unique without that.
+    db.step(
+      "index_tokens_partially",
+      """
+        create unique index concurrently if not exists account_by_token
+        on account (token_hash) where token_hash is not null
+        """,
+    ),
+    db.step("drop_token_key", "alter table account drop constraint account_token_hash_key"),
   ]
 }

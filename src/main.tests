@@ -1302,6 +1302,14 @@ fn hold(lock: sql.Statement, time: Duration) {
 // This holds up any write that refers to B.
 fn lock_on_b() -> sql.Statement { "select id from galaxy where id = {galaxy_b} for update" }
 
+// This holds an import at Vic's row for B under 1, when it has read the next but not written them.
+fn lock_on_vics_first_vote() -> sql.Statement {
+  """
+    insert into classification (volunteer_id, galaxy_id, questionnaire_id, weight, path)
+    values ({vic_id}, {galaxy_b}, 1, 500, 'null')
+    """
+}
+
 fn import_of_t_and_b() -> Int {
   import_of([old_vote("smooth", galaxy_t, 2011), old_vote("smooth", galaxy_b, 2020)])
 }
@@ -1415,6 +1423,32 @@ test "a backdated questionnaire that comes just before an import's commit is ref
   })
 }
 
+test "withdrawing a questionnaire that an import hasn't got to yet keeps it open" {
+  with_archive(_ => {
+    id = import_of([old_vote("smooth", galaxy_b, 2011), old_vote("smooth", galaxy_a, 2020)])
+    while_locked(
+      lock_on_vics_first_vote(),
+      () => { expect finish(id).status() == 409 },
+      () => { expect admin().delete("/questionnaires/2").status() == 204 },
+    )
+    expect turnout() == [0, 0, 0, 0] and admin().get("/imports/{id}").json_at("imported") == "null"
+  })
+}
+
+test "a volunteer's token can be replaced while their votes are being imported" {
+  with_archive(vic => {
+    id = import_of_t_and_b()
+    while_locked(
+      "select import_id from import_row for update",
+      () => { expect outcome(finish(id)) == (2, 0) },
+      () => {
+        expect admin().post("/accounts/{vic_id}/token", "").status() == 201
+        expect vic.get("/galaxies").status() == 401 and turnout() == [0, 0, 0, 0]
+      },
+    )
+  })
+}
+
 test "a live vote that overtakes an import comes before it" {
   with_archive(vic => {
     cast_in = each(2012, 2016)
@@ -1424,12 +1458,8 @@ test "a live vote that overtakes an import comes before it" {
       old_vote("smooth", galaxy_a, 2020),
     ])
 
-    // This holds the import at its first row, when it has read T's but not yet written it.
     while_locked(
-      """
-        insert into classification (volunteer_id, galaxy_id, questionnaire_id, weight, path)
-        values ({vic_id}, {galaxy_b}, 1, 500, 'null')
-        """,
+      lock_on_vics_first_vote(),
       () => {
         expect outcome(finish(id)) == if cast_in == 2012 { (3, 0) } else { (2, 1) }
       },
