@@ -79,6 +79,10 @@
   is the bad one.
 - Imports finish one at a time, and never while a catalog is being published. Whichever is asked for
   second waits. `finished_at` is when finishing was asked for.
-- An import that's finishing when the server stops stays open, and has to be asked for again.
+- An import that's still finishing when the server stops, or after an hour, stays open, and has to be
+  asked for again.
 - A live vote or a questionnaire that's accepted while an import is finishing counts as coming before it.
+  But if the import has already written the same vote or test, the live vote waits for it, for up to five
+  minutes, and comes after it. Withdrawing a questionnaire that it has cast votes under waits too, and is
+  refused.
 - A volunteer's own classifications are listed in the order that they were stored, whatever their dates.

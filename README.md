@@ -45,6 +45,42 @@ api $ANN GET /catalogs/1/galaxies/1
 api $ANN GET /catalogs/1/needs-votes
 ```
 
+## Importing an archive
+Votes that were cast elsewhere are sent in batches, in any order, and count once the import is finished.
+Their questionnaires, accounts and galaxies have to be recorded first. So do any known answers and
+correspondences that should grade them, since a vote keeps the weight that it's cast with. On an empty
+database, this imports two of Bo's votes, and finds that a third is a repeat.
+
+```sh
+api $ADMIN_TOKEN POST /accounts '{"name": "Bo", "role": "volunteer"}'
+api $ADMIN_TOKEN POST /galaxies '{"name": "M87", "image_url": "https://sky.example/m87.png"}'
+api $ADMIN_TOKEN POST /galaxies '{"name": "M51", "image_url": "https://sky.example/m51.png"}'
+api $ADMIN_TOKEN POST /questionnaires '{"applies_from": "2010-01-01T00:00:00Z", "questions": [
+  {"key": "shape", "text": "What shape is it?", "answers": [
+    {"key": "smooth", "text": "Smooth"}, {"key": "featured", "text": "It has features"}]}]}'
+
+api $ADMIN_TOKEN POST /imports '{"name": "GZ1"}'
+api $ADMIN_TOKEN POST /imports/1/rows '{"rows": [
+  {"volunteer_id": 2, "galaxy_id": 2, "questionnaire_id": 1, "cast_at": "2012-05-01T20:00:00Z", "answers": {"shape": "smooth"}},
+  {"volunteer_id": 2, "galaxy_id": 1, "questionnaire_id": 1, "cast_at": "2011-03-01T21:30:00Z", "answers": {"shape": "smooth"}}]}'
+api $ADMIN_TOKEN POST /imports/1/rows '{"rows": [
+  {"volunteer_id": 2, "galaxy_id": 2, "questionnaire_id": 1, "cast_at": "2011-03-01T21:31:00Z", "answers": {"shape": "featured"}}]}'
+api $ADMIN_TOKEN POST /imports/1/finish   # "rows": 3, "imported": 2, "repeats": 1
+```
+
+- **Rows.** About 500 short ones fit in a body. A bad row refuses its batch, with a `field` such as
+  `rows[2].cast_at`. A row that the import already has is ignored, so a batch can be sent again.
+- **Finishing.** Rows go in order of time, and then of galaxy id. One is a repeat if its volunteer has
+  classified that galaxy under that questionnaire, in an earlier row or in any stored vote. Each other
+  row is weighed by the last 20 tests before it, and then graded as if its questionnaire were current.
+  If the reply is lost, ask again. If a row no longer fits the questionnaires, it gets 409.
+- **Time.** A million rows with one answer each **finish in about 65 s** on four cores, with a development
+  build. Meanwhile four volunteers cast 78,000 votes, and the slowest took 0.3 s. Sending the rows took
+  another minute. `ROWS=1000000` has test/archive.py repeat that. If every row is a test, it's 86 s.
+
+Stop any copy of the server from before imports when you upgrade. It can't list the tests that this one
+stores, and could publish part of an import.
+
 ## Routes
 | Route | Who | What it does |
 |-|-|-|
@@ -58,7 +94,9 @@ api $ANN GET /catalogs/1/needs-votes
 | `PUT`, `DELETE /known-answers/:galaxy_id/:questionnaire_id`, `GET /known-answers` | scientist | Keeps test galaxies' answers, as in `{"answers": {"shape": "disk"}}` |
 | `GET /next-galaxy` | signed in | Offers a galaxy that needs votes, or about one time in ten a test |
 | `POST`, `GET /classifications` | signed in | Casts the votes of one whole path; lists the caller's own |
-| `GET /accounts/:id/tests` | scientist | Shows a volunteer's tests, with their weight after each |
+| `GET /accounts/:id/tests` | scientist | Shows a volunteer's tests by date, newest first, with their weight after each |
+| `POST /imports`, `POST /imports/:id/rows`, `POST /imports/:id/finish` | scientist | Opens an import; adds a batch of rows; casts them all at once |
+| `GET /imports`, `/imports/:id`, `DELETE /imports/:id` | scientist | Shows imports; discards an open one |
 | `GET /galaxies/:id/standing?quorum=5` | scientist | Combines a galaxy's votes so far |
 | `POST /catalogs` | scientist | Publishes every galaxy's standing under the current questionnaire |
 | `GET /catalogs`, `/catalogs/:id`, and its `/galaxies`, `/galaxies/:galaxy_id` and `/needs-votes` | anyone | Shows what was published |
@@ -73,10 +111,10 @@ A list takes `limit`, and `after` from the last page's `next`. A body may have u
   for none of them. So is a dropped answer, which can mean no current one. It rules out every answer
   of each question that its old rivals could reach, unless its volunteer's other answers vote there.
   If their vote is ambiguous, it rules out each answer that its old rivals could mean.
-- **Weight.** It's (passes + 1) / (tests + 2) over the volunteer's last 20 tests, in thousandths,
-  so a newcomer's is 500. A known answer tests a path when all that it could mean are answers to one
-  current question, and the path answers that question. Any of those answers is right. To pass is to
-  be right by every known answer that tests the path, leaving out a question where nobody could be.
+- **Weight.** It's (passes + 1) / (tests + 2) over the volunteer's last 20 tests by date, in
+  thousandths, so a newcomer's is 500. A known answer tests a path when all that it could mean are answers
+  to one current question, and the path answers that question. Any of those answers is right. To pass is
+  to be right by every known answer that tests the path, leaving out a question where nobody could be.
 - **Labels.** Starting at the first question, one is labeled if it has `quorum` unambiguous votes
   (5 by default), and an answer leads by more than the weight of the ambiguous votes that rule it
   out. The label leads to the next question. The first that can't be labeled needs fresh votes.
@@ -113,6 +151,12 @@ passes one step's result to the next is only tested.
   only tested.
 - **Correspondences.** Their check passes just those that name real answers of both questionnaires, and
   list all of a question's answers or none.
+- **Imports.** A row that passes its check has an account, a galaxy and a questionnaire that were read,
+  a moment in that questionnaire's time and not in the future, and a whole path. That every such row does
+  pass is only tested. Of a run of rows, just those are kept that repeat neither an earlier one nor a
+  stored vote that was found. A row is weighed by just those of the tests that were read which are its
+  volunteer's and come before it, in order. Reading the rows in order, finding the stored votes and tests,
+  and choosing which rows are tests are only tested.
 
 It's also proved that every route which writes is for staff, apart from `POST /classifications`. That
 staff means scientists, and that signing in gives a caller the right role, are only tested.
@@ -120,7 +164,7 @@ staff means scientists, and that signing in gives a caller the right role, are o
 Checked by the database on every write: a published catalog can't be changed, added to or deleted; a
 vote or a graded test can't be edited or deleted; a questionnaire can't be edited; a volunteer
 classifies a galaxy once under each questionnaire, and is tested on it once; questionnaires start in
-order; and the admin has no stored token.
+order; a finished import's `imported` and `repeats` add up to its `rows`; and the admin has no stored token.
 
 Only tested:
 - All the SQL and the routes. That includes which rows are read, handing each galaxy its own ballots,
@@ -128,9 +172,13 @@ Only tested:
   that need votes, who may read each route, simultaneous callers, and publishing through crashes and
   lost replies. It also includes picking a galaxy's latest known answers, and the latest catalog for
   `/next-galaxy`.
+- That an import gives the same result however its rows are ordered, batched or resent. test/archive.py
+  compares every vote and test of a shuffled archive with a plain model's. That it's cast whole or not at
+  all, through crashes and lost replies, and when it races a catalog, a questionnaire, a live vote or
+  another import. And that votes which wait for it hold up nobody else's (test/waiting.py).
 - That no label is given over a larger group of equal weights, who gave the same old answers and ruled
-  it out, or whose only answer was dropped. And that a vote isn't lost while a chain of correspondences
-  could carry it, unless one says that it has no counterpart.
+  it out, turned it down for a dropped answer, or whose only answer was dropped. And that a vote isn't
+  lost while a chain of correspondences could carry it, unless one says that it has no counterpart.
 - That a volunteer is sent the same bytes whatever a galaxy's known answers are, and whether or not they
   passed. Those tests leave out how long a reply takes, and catalogs that are published after the
   volunteer was tested, whose totals can give a weight away. Nor do they hide which galaxies are tests
