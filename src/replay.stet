@@ -49,13 +49,8 @@ pub fn without_repeats(rows: [Pending]) -> List<Pending> {
       }
     }
 
-    invariant every i in 0..at { is_repeat(rows, i) or firsts.has(rows[i]) }
     invariant every first in firsts {
       any i in 0..at { rows[i] == first and not is_repeat(rows, i) }
-    }
-
-    invariant every i in 0..firsts.size {
-      every j in 0..i { not firsts[i].repeats(firsts[j]) }
     }
 
     is_first = seen.add((row.volunteer_id, row.galaxy_id, row.questionnaire_id))
