@@ -1,11 +1,20 @@
 # Notes
 
+## Open questions
+- Which vote should count when two merged accounts classified a galaxy under the same questionnaire?
+  Rule 2 allows only one. For now it's the first by date, since one account would have been refused
+  the second.
+- Should a merged volunteer's tests list a galaxy that tested both accounts twice? The ticket has them
+  take in the old account's, but by rule 3 a repeat can't raise a weight. For now only the first by date
+  is listed and weighed, whether or not it passed. The other stays stored.
+
 ## What must always hold
 1. An old answer that could mean several new answers supports none of them. A dropped answer, which
    can mean no answer of the current questionnaire, adds to no answer's count either.
-2. I count at most once for a galaxy and a question, however many questionnaires I answered.
-3. My vote weighs what my tests had earned when I cast it, leaving out any that are imported after
-   it's stored. A right answer never lowers my weight, and I can't raise it by repeating a galaxy.
+2. I count at most once for a galaxy and a question, however many questionnaires I answered, and however
+   many of my accounts have been merged.
+3. My vote weighs what my tests had earned when I cast it, leaving out any that are imported or merged in
+   after it's stored. A right answer never lowers my weight, and I can't raise it by repeating a galaxy.
 4. A published catalog never changes.
 5. A galaxy isn't labeled on too few votes, on a tie, or only because the votes against the label
    were ambiguous. It's listed as needing fresh votes instead.
@@ -19,10 +28,14 @@
 11. No standing or catalog ever has only part of an import, even after a crash. An open import
     affects nothing else.
 12. An imported vote never owes its weight to a later test.
+13. After a merge, every classification that I made under either account is still in my list, with its
+    date, and no stored vote's weight changes.
+14. A merge happens whole or not at all, and changes nobody else's votes, tests or weight.
 
 ## Other rules
 - A volunteer classifies a galaxy once under each questionnaire, and can't take it back.
-- A later classification replaces the whole earlier one, even on questions that it didn't reach.
+- A classification under a later questionnaire replaces the whole earlier one, even on questions that it
+  didn't reach.
 - A live vote is dated when it arrives. Only a scientist's import can give a vote another date.
 - A vote keeps the weight that it was cast with, even if a known answer is corrected later, or
   earlier tests are imported.
@@ -86,3 +99,12 @@
   minutes, and comes after it. Withdrawing a questionnaire that it has cast votes under waits too, and is
   refused.
 - A volunteer's own classifications are listed in the order that they were stored, whatever their dates.
+- What any of a volunteer's merged accounts has classified, or been tested on, is theirs: it isn't offered
+  or accepted again, doesn't test them again, and makes an import's row a repeat.
+- If merged accounts' votes or tests on one galaxy have the same moment, the first that was stored counts.
+- If a merge leaves an open import with several rows for one volunteer, galaxy and moment, the one whose
+  answers sort first is cast, and the rest are repeats. Any of them may be sent again.
+- A merge takes turns with imports that are finishing and catalogs that are being published, and waits
+  for up to an hour.
+- A merge's 404 comes before its 400s, and those before its 409s.
+- A vote that's still waiting for an import when its account is merged away gets 401.
