@@ -85,6 +85,7 @@ stores, and could publish part of an import.
 | Route | Who | What it does |
 |-|-|-|
 | `POST /accounts`, `POST /accounts/:id/token` | scientist | Adds a `volunteer` or a `scientist`; replaces their token |
+| `POST /accounts/:id/merge` | scientist | Merges a volunteer's old account into another for good, as in `{"into": 3}` |
 | `POST /galaxies` | scientist | Adds a galaxy |
 | `GET /galaxies`, `/galaxies/:id` | signed in | Shows galaxies |
 | `POST /questionnaires` | scientist | Adds a revision, which applies from `applies_from` (or now) until the next one's |

@@ -56,6 +56,13 @@ pub fn accounts(scientist: Scientist) -> sql.Writable<Accounts, sql.Everyone> {
   Accounts.whole().for_staff(scientist)
 }
 
+pub type Merges {}
+Merges is tables.Unowned { name = "account_merge" }
+
+pub fn merges_to_edit(scientist: Scientist) -> sql.Writable<Merges, sql.Everyone> {
+  Merges.whole().for_staff(scientist)
+}
+
 pub type Galaxies {}
 
 Galaxies is tables.Unowned {

@@ -211,5 +211,34 @@ pub Migrations is db.Schema {
         """,
     ),
     db.step("drop_token_key", "alter table account drop constraint account_token_hash_key"),
+    // `into_id` is what was asked for, and `kept_id` is where later merges have taken the account.
+    // An older build would count a merged volunteer twice.
+    db.step(
+      "create_account_merge",
+      """
+        create table account_merge (
+          old_id bigint primary key references account,
+          into_id bigint not null references account,
+          kept_id bigint not null references account);
+        create index account_merge_by_kept on account_merge (kept_id)
+        """,
+    ).block_rollback(),
+    db_rules.on_update(
+      "merge_is_final",
+      "account_merge",
+      "new.old_id = old.old_id and new.into_id = old.into_id",
+    ),
+    db_rules.on_delete("merge_is_kept", "account_merge", "false"),
+    db_rules.always(
+      "kept_account_is_not_merged_away",
+      "account_merge",
+      "not exists (select 1 from account_merge later where later.old_id = account_merge.kept_id)",
+    ),
+    db_rules.always(
+      "merged_account_has_no_token",
+      "account_merge",
+      "(select token_hash is null from account where account.id = account_merge.old_id)",
+      message: "That account has been merged into another.",
+    ),
   ]
 }

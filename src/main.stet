@@ -20,6 +20,7 @@ import ./database
 import ./galaxies
 import ./imports
 import ./known_answers
+import ./merges
 import ./questionnaires
 
 fn add_routes(edit router: http.Router<Text>) {
@@ -29,6 +30,7 @@ fn add_routes(edit router: http.Router<Text>) {
   }
 
   accounts.add_routes(edit router)
+  merges.add_routes(edit router)
   galaxies.add_routes(edit router)
   questionnaires.add_routes(edit router)
   classifications.add_routes(edit router)

@@ -1489,6 +1489,142 @@ test "a live vote waits for an import that has written the same vote or test, an
   })
 }
 
+// ## Merges
+
+// The ids in `with_returner`'s project, which has A, T, B and U as `with_archive`'s does.
+const galaxy_c = 5
+const old_id = 2
+const new_id = 3
+const third_id = 4
+
+data People { old_self: TestClient, new: TestClient, third: TestClient }
+
+// Questionnaire 1 applies from 2010. T and U are known to be smooth. An import has given Old smooth
+// on T in 2011, and on A in 2012.
+fn with_returner(scene: fn(People)) {
+  with_server(() => {
+    _ = post_questionnaire(["shape: smooth featured"], year(2010))
+    _ = (add_galaxy("A"), add_known("T", 1, "shape.smooth"))
+    _ = (add_galaxy("B"), add_known("U", 1, "shape.smooth"), add_galaxy("C"))
+    people = People {
+      old_self: add_account("Old"),
+      new: add_account("New"),
+      third: add_account("Third"),
+    }
+
+    rows = [old_vote("smooth", galaxy_t, 2011, old_id), old_vote("smooth", galaxy_a, 2012, old_id)]
+    expect outcome(finish(import_of(rows, "archive"))) == (2, 0)
+    scene(people)
+  })
+}
+
+fn post_merge(id: Int, into: Int) -> Reply {
+  admin().post("/accounts/{id}/merge", json.object().int("into", into).finish())
+}
+
+fn merge(id: Int, into: Int) {
+  reply = post_merge(id, into)
+  expect reply.status() == 200 and reply.body == "\{\"id\":{id},\"merged_into\":{into}}"
+}
+
+test "a merge ends the old account's token for good, and leaves the kept one's" {
+  with_returner(people => {
+    merge(old_id, new_id)
+    for _ in 0..2 {
+      expect people.old_self.get("/classifications").status() == 401
+      expect admin().post("/accounts/{old_id}/token", "").status() == 409
+      expect people.new.get("/classifications").status() == 200
+      merge(old_id, new_id)
+      kill()
+      start([])
+    }
+  })
+}
+
+test "a merge that's refused changes nothing" {
+  with_returner(people => {
+    expect post_merge(999, new_id).status() == 404 and post_merge(999, 999).status() == 404
+    for into in [999, old_id] {
+      refused = post_merge(old_id, into)
+      expect refused.status() == 400 and refused.text_at("field") == "into"
+    }
+
+    _ = add_account("vera", "scientist")
+    for scientist in [1, third_id + 1] {
+      expect post_merge(old_id, scientist).status() == 409
+      expect post_merge(scientist, new_id).status() == 409
+    }
+
+    expect people.new.post("/accounts/{old_id}/merge", `{"into":3}`).status() == 403
+    expect people.old_self.get("/classifications").int_at("items.size") == 2
+    expect people.new.get("/classifications").int_at("items.size") == 0
+  })
+}
+
+test "an account that was merged away takes part in no other merge" {
+  with_returner(_ => {
+    merge(old_id, new_id)
+    merge(new_id, third_id)
+    merge(old_id, new_id)
+    expect post_merge(old_id, third_id).status() == 409
+    expect post_merge(third_id, old_id).status() == 409
+    expect post_merge(third_id, new_id).status() == 409
+  })
+}
+
+test "of two merges that clash and are sent at once, one is made" {
+  with_returner(_ => {
+    pairs = [(old_id, new_id), each((new_id, old_id), (old_id, third_id))]
+    statuses = simulate(only: [], () => {
+      tasks.map_index(2, i => post_merge(pairs[i].0, pairs[i].1).status())
+    })
+
+    expect statuses.sorted() == [200, 409]
+  })
+}
+
+test "a token that's handed out during a merge doesn't outlast it" {
+  with_returner(_ => {
+    replies = simulate(only: [], () => tasks.map_index(2, i => {
+      if i == 0 { post_merge(old_id, new_id) } else { admin().post("/accounts/{old_id}/token", "") }
+    }))
+
+    expect replies[0].status() == 200
+    if replies[1].status() != 409 {
+      expect with_token("late", replies[1].text_at("token")).get("/galaxies").status() == 401
+    }
+  })
+}
+
+test "a merge is made whole or not at all, whatever fails" {
+  set_time_limit(120s)
+  with_server(() => {
+    _ = ["Old", "New", "Third"].map(name => add_account(name))
+    merge(old_id, new_id)
+    _ = simulate(() => post_merge(new_id, third_id))
+    expect becomes_true(1m, () => admin().get("/galaxies").end is :status(200))
+    stored = test_db.rows("""
+      select concat_ws(' ', (select count(token_hash) from account),
+        (select string_agg(old_id || '>' || kept_id, ' ' order by old_id) from account_merge))
+      """)
+    expect stored[0][0] is some("2 2>3" | "1 2>4 3>4")
+    expect becomes_true(1m, () => post_merge(new_id, third_id).end is :status(200))
+  })
+}
+
+test "the database itself refuses to undo a merge, or to leave an account behind in one" {
+  with_returner(_ => {
+    merge(old_id, new_id)
+    with db.Pool = db.new_pool(), db.Db = test_db.of_scene() {
+      expect refusal_of("delete from account_merge") == "merge_is_kept"
+      expect refusal_of("update account_merge set into_id = 4") == "merge_is_final"
+      expect refusal_of("update account set token_hash = null where id = 3") == "accepted"
+      expect refusal_of("insert into account_merge values (3, 4, 4)")
+        == "kept_account_is_not_merged_away"
+    }
+  })
+}
+
 // ## Secrets
 // Each scene is played twice with different known answers, and Ann has to be sent the same bytes.
 // None publishes a catalog after she has been tested, since that shows weights (see NOTES.md).
