@@ -12,6 +12,7 @@ import ./catalogs { Catalog, Entry }
 import ./correspondences { Recorded }
 import ./galaxies { Galaxy }
 import ./questionnaires { Questionnaire }
+import ./volunteers { Volunteer }
 
 // ## Callers
 
@@ -59,6 +60,9 @@ pub fn accounts(scientist: Scientist) -> sql.Writable<Accounts, sql.Everyone> {
 pub type Merges {}
 Merges is tables.Unowned { name = "account_merge" }
 
+// These are read during a volunteer's request, so package.stet says which modules may call this.
+pub fn merges() -> sql.Rows<Merges> { Merges.whole().shared().read_only() }
+
 pub fn merges_to_edit(scientist: Scientist) -> sql.Writable<Merges, sql.Everyone> {
   Merges.whole().for_staff(scientist)
 }
@@ -98,6 +102,25 @@ Classifications is tables.OfMember {
 
 pub fn own_classifications(volunteer: SignedIn<Text>) -> sql.Writable<Classifications> {
   Classifications.writable(volunteer.owner())
+}
+
+const max_accounts_searched_apart = 16
+
+// Those of all the volunteer's accounts. A page searches each account apart, so that it needn't
+// sort all their rows, unless there are so many that the statement would take longer to plan.
+pub fn classifications_to_list(volunteer: Volunteer) -> sql.Rows<Classifications> {
+  (rows, ids) = (Classifications.whole().shared().read_only(), volunteer.account_ids)
+  if ids.size > max_accounts_searched_apart { return rows.where("volunteer_id = any({ids})") }
+  rows.where_any(ids.map(id => "volunteer_id = {id}"))
+}
+
+// The same rows, for a statement that looks one up in each account. This condition can't use an
+// index, or each of those lookups would go through all the accounts again.
+pub fn classifications_to_look_up(volunteer: Volunteer) -> sql.Rows<Classifications> {
+  Classifications.whole()
+    .shared()
+    .read_only()
+    .where("array_position({volunteer.account_ids}::bigint[], volunteer_id) is not null")
 }
 
 pub fn all_classifications(scientist: Scientist) -> sql.Rows<Classifications> {

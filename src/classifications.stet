@@ -14,6 +14,7 @@ import ./accuracy
 import ./galaxies
 import ./questionnaires
 import ./tree { Key, Path }
+import ./volunteers { Volunteer }
 import ./weights
 
 pub fn add_routes(edit router: http.Router<Text>) {
@@ -21,7 +22,7 @@ pub fn add_routes(edit router: http.Router<Text>) {
     http.Options { time_limit: 5m },
     group => group.writes(classify_route, classify_patiently),
   )
-  router.read("GET /classifications", list_own)
+  router.query("GET /classifications", list_own)
 }
 
 data NewClassification is Json { galaxy_id: Int, questionnaire_id: Int, answers: Map<Key, Key> }
@@ -45,9 +46,9 @@ fn classify_patiently(call: http.Call<SignedIn<Text>>) -> http.Response {
       call,
       key,
       :optional,
-      (volunteer, tx) => {
+      (caller, tx) => {
         tx.execute("select set_config('lock_timeout', '100ms', true)")
-        classify(volunteer, edit tx, call.inputs<Inputs>().new)
+        classify(caller, edit tx, call.inputs<Inputs>().new)
       },
     ),
     should_retry: e => e.code == lock_not_available,
@@ -56,7 +57,8 @@ fn classify_patiently(call: http.Call<SignedIn<Text>>) -> http.Response {
   )
 }
 
-fn classify(volunteer: SignedIn<Text>, edit tx: Tx, new: NewClassification) -> Created<Added> {
+fn classify(caller: SignedIn<Text>, edit tx: Tx, new: NewClassification) -> Created<Added> {
+  volunteer = volunteers.signed_in(caller, edit tx)
   galaxy = galaxies.find(edit tx, new.galaxy_id)
 
   // The same keys may mean something else by now, so answers to an older form aren't taken.
@@ -70,17 +72,43 @@ fn classify(volunteer: SignedIn<Text>, edit tx: Tx, new: NewClassification) -> C
     fail questionnaires.misstep_error(misstep)
   }
 
+  // The unique key only covers one account.
+  if volunteer.is_merged() and has_classified(volunteer, edit tx, galaxy.id, questionnaire.id) {
+    fail already_classified()
+  }
+
   // It's weighed before it's graded, so a test never changes the weight of its own votes.
-  weight = weights.weight_after(accuracy.recent_results(volunteer, edit tx))
+  weight = weights.weight_after(accuracy.recent_results(caller, edit tx))
   added = tx.execute_one<Added>("""
-    insert into {access.own_classifications(volunteer)} (galaxy_id, questionnaire_id, path, weight)
+    insert into {access.own_classifications(caller)} (galaxy_id, questionnaire_id, path, weight)
     values ({galaxy.id}, {questionnaire.id}, {json.AsText(path)}, {weight})
     on conflict (volunteer_id, galaxy_id, questionnaire_id) do nothing returning id, cast_at
     """)
-    else fail error.conflict("you've classified it already", code: "already_classified")
+    else fail already_classified()
 
-  accuracy.test_if_known(volunteer, edit tx, galaxy.id, questionnaire.id, path)
+  accuracy.test_if_known(caller, edit tx, galaxy.id, questionnaire.id, path)
   Created(added)
+}
+
+fn already_classified() -> error.Error {
+  error.conflict("you've classified it already", code: "already_classified")
+}
+
+// The `order by` has Postgres use the unique key, whatever its statistics say.
+fn has_classified(
+  volunteer: Volunteer,
+  edit tx: Tx,
+  galaxy_id: Int,
+  questionnaire_id: Int,
+) -> Bool {
+  tx.all<Int>("""
+    select found.questionnaire_id from unnest({volunteer.account_ids}::bigint[]) as account (id),
+      lateral (select own.questionnaire_id from {access.classifications_to_look_up(volunteer)} own
+        where own.volunteer_id = account.id and own.galaxy_id = {galaxy_id}
+          and own.questionnaire_id >= {questionnaire_id}
+        order by own.questionnaire_id limit 1) found
+    """)
+    .has(questionnaire_id)
 }
 
 data Classification is Json, Row {
@@ -91,6 +119,14 @@ data Classification is Json, Row {
   path: json.AsText<Path>,
 }
 
-fn list_own(volunteer: SignedIn<Text>, paging: owned.Wanted<500>) -> Page<Classification> {
-  db.page<Classification>(access.own_classifications(volunteer), "id", paging.page())
+fn list_own(
+  caller: SignedIn<Text>,
+  edit tx: Tx,
+  paging: owned.Wanted<500>,
+) -> Page<Classification> {
+  volunteer = volunteers.signed_in(caller, edit tx)
+
+  // A plan that's made for any account may go through everyone's rows in order of id.
+  _ = tx.one<Text>("select set_config('plan_cache_mode', 'force_custom_plan', true)")
+  tx.page<Classification>(access.classifications_to_list(volunteer), "id", paging.page())
 }

@@ -1541,6 +1541,76 @@ test "a merge ends the old account's token for good, and leaves the kept one's" 
   })
 }
 
+// The volunteer's classifications, as in "T 2011", read two to a page.
+fn listed(volunteer: TestClient) -> List<Text> {
+  var found = List<Text>(), after = ""
+  loop {
+    page = volunteer.get("/classifications?limit=2&after={after}")
+    for i in 0..page.int_at("items.size") {
+      galaxy = ["A", "T", "B", "U", "C"][page.int_at("items.{i}.galaxy_id") - 1]
+      found.push("{galaxy} {page.text_at("items.{i}.cast_at")[..4]}")
+    }
+
+    if not page.contains(`"next":"`) { return found }
+    after = page.text_at("next")
+  }
+}
+
+test "the kept account lists both accounts' classifications, which keep their weights" {
+  with_returner(people => {
+    _ = classify(people.new, galaxy_b, 1, "shape.featured")
+    merge(old_id, new_id)
+    expect listed(people.new) == ["T 2011", "A 2012", "B 2027"] and listed(people.third).is_empty()
+    (a, b) = (standing_of(galaxy_a), standing_of(galaxy_b))
+    expect a.text_at("standing.labels.shape") == "smooth"
+      and support(a, "shape", "smooth") == "1 666"
+    expect b.text_at("standing.labels.shape") == "featured"
+      and support(b, "shape", "featured") == "1 500"
+    merge(old_id, new_id)
+  })
+}
+
+test "merged classifications are listed as they were stored, even two of one galaxy" {
+  with_returner(people => {
+    _ = classify(people.new, galaxy_a, 1, "shape.featured")
+    _ = classify(people.third, galaxy_u, 1, "shape.smooth")
+    _ = finish(import_of([old_vote("smooth", galaxy_c, 2010, old_id)]))
+    _ = classify(people.new, galaxy_b, 1, "shape.smooth")
+    merge(old_id, new_id)
+    expect listed(people.new) == ["T 2011", "A 2012", "A 2027", "C 2010", "B 2027"]
+    merge(new_id, third_id)
+    all = listed(people.third)
+    expect all == ["T 2011", "A 2012", "A 2027", "U 2027", "C 2010", "B 2027"]
+
+    // That's more accounts than a page searches apart.
+    _ = classify(add_account("other"), galaxy_b, 1, "shape.smooth")
+    for i in 0..20 {
+      _ = add_account("spare")
+      merge(third_id + 2 + i, third_id)
+    }
+
+    expect listed(people.third) == all
+  })
+}
+
+test "what a merged account classified isn't offered or accepted again under that questionnaire" {
+  with_returner(people => {
+    if each(false, true) { _ = publish("DR1", quorum: 5) }
+    _ = classify(people.new, galaxy_b, 1, "shape.smooth")
+    merge(old_id, new_id)
+    merge(new_id, third_id)
+    expect Set.of(offers(people.third, 80)) == Set.of([galaxy_u, galaxy_c])
+    for galaxy in [galaxy_a, galaxy_b] {
+      expect classify(people.third, galaxy, 1, "shape.featured").text_at("code")
+        == "already_classified"
+    }
+
+    second = add_questionnaire(first_questions)
+    expect offers(people.third, 40).has(galaxy_a)
+    expect classify(people.third, galaxy_a, second, "shape.star").status() == 201
+  })
+}
+
 test "a merge that's refused changes nothing" {
   with_returner(people => {
     expect post_merge(999, new_id).status() == 404 and post_merge(999, 999).status() == 404

@@ -38,17 +38,28 @@ def visit(token, catalog):
         call(token, "GET", path)
 
 
+def add_returner(name):
+    """Returns the token of an account that has taken in another, which had classified a few galaxies."""
+    old_token, token = add_volunteer(name), add_volunteer(name)
+    for _ in range(3):
+        visit(old_token, None)
+    kept = int(psql("select max(id) from account"))
+    call(ADMIN, "POST", f"/accounts/{kept - 1}/merge", {"into": kept})
+    return token
+
+
 def check(stage, catalog=None):
     """Postgres plans by its statistics, so this runs before they're brought up to date, and after."""
     for statistics in ["old", "fresh"]:
-        before = rows_read()
-        with running():
-            token = add_volunteer("ann")
-            for _ in range(VISITS):
-                visit(token, catalog)
-        rows = (rows_read() - before) // VISITS
-        print(f"{stage}, {statistics} statistics: {rows} rows for each visit")
-        assert rows <= MAX_ROWS_PER_VISIT
+        for who, add in [("newcomer", add_volunteer), ("returner", add_returner)]:
+            before = rows_read()
+            with running():
+                token = add("ann")
+                for _ in range(VISITS):
+                    visit(token, catalog)
+            rows = (rows_read() - before) // VISITS
+            print(f"{stage}, {statistics} statistics: {rows} rows for each visit by a {who}")
+            assert rows <= MAX_ROWS_PER_VISIT
         psql(f"analyze {', '.join(LARGE_TABLES)}")
 
 
