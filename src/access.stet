@@ -63,6 +63,10 @@ Merges is tables.Unowned { name = "account_merge" }
 // These are read during a volunteer's request, so package.stet says which modules may call this.
 pub fn merges() -> sql.Rows<Merges> { Merges.whole().shared().read_only() }
 
+pub fn all_merges(scientist: Scientist) -> sql.Rows<Merges> {
+  Merges.whole().for_staff(scientist).read_only()
+}
+
 pub fn merges_to_edit(scientist: Scientist) -> sql.Writable<Merges, sql.Everyone> {
   Merges.whole().for_staff(scientist)
 }

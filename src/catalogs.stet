@@ -56,7 +56,7 @@ fn publish(scientist: Scientist, new: NewCatalog) -> Created<Catalog> {
 const galaxies_per_write = 200
 
 fn write_catalog(scientist: Scientist, edit tx: Tx, new: NewCatalog) -> Catalog {
-  // An import that was committed between two of the reads would be counted in part.
+  // An import or a merge that was committed between two of the reads would be counted in part.
   casting.hold_off(edit tx)
 
   last_id = row.required(tx.one<Int>("select coalesce(max(id), 0) from {access.galaxies()}"))

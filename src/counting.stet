@@ -32,12 +32,14 @@ fn show_standing(scientist: Scientist, edit tx: Tx, id: Int, asked: Asked) -> Li
   }
 }
 
-// `path` is left as JSON, since most paths have been translated before.
+// `volunteer_id` is the kept account's, if the vote's own was merged away. `path` is left as JSON,
+// since most paths have been translated before.
 data Stored is Row {
   id: Int,
   galaxy_id: Int,
   volunteer_id: Int,
   questionnaire_id: Int,
+  cast_at: Moment,
   weight: Weight,
   path: Text,
 }
@@ -99,11 +101,14 @@ pub fn Counter.standing_of(
 fn Counter.read_more(edit self, scientist: Scientist, edit tx: Tx) {
   (galaxy_id, id) = @read_up_to
   rows = tx.all<Stored>("""
-    select id, galaxy_id, volunteer_id, questionnaire_id, weight, path
-    from {access.all_classifications(scientist)}
-    where (galaxy_id, id) > ({galaxy_id}, {id}) and galaxy_id <= {@last_galaxy_id}
-      and cast_at <= {@as_of} and questionnaire_id <= {@target.id}
-    order by galaxy_id, id limit {rows_per_read}
+    select vote.id, galaxy_id, coalesce(merged.kept_id, volunteer_id) as volunteer_id,
+      questionnaire_id, cast_at, weight, path
+    from (select * from {access.all_classifications(scientist)}
+        where (galaxy_id, id) > ({galaxy_id}, {id}) and galaxy_id <= {@last_galaxy_id}
+          and cast_at <= {@as_of} and questionnaire_id <= {@target.id}
+        order by galaxy_id, id limit {rows_per_read}) vote
+      left join {access.all_merges(scientist)} merged on merged.old_id = vote.volunteer_id
+    order by galaxy_id, vote.id
     """)
 
   @has_read_all = rows.size < rows_per_read
@@ -135,11 +140,11 @@ spec fn are_votes_of(
 fn Translations.ballot(edit self, take stored: Stored) -> Ballot {
   // A vote keeps its weight, and is read under the questionnaire that was answered.
   claim result.volunteer == stored.volunteer_id and result.weight == stored.weight
-  claim result.questionnaire == stored.questionnaire_id
+  claim result.questionnaire == stored.questionnaire_id and result.cast_at == stored.cast_at
   claim are_votes_of(result.votes, old @translator, stored.questionnaire_id, stored.path)
   claim identical(@translator, old @translator)
 
-  Stored { volunteer_id, questionnaire_id, weight, path, .. } = take stored
+  Stored { volunteer_id, questionnaire_id, cast_at, weight, path, .. } = take stored
   if @votes_kept > max_votes_kept {
     @known.clear()
     @votes_kept = 0
@@ -153,5 +158,11 @@ fn Translations.ballot(edit self, take stored: Stored) -> Ballot {
     @known[key] = Frozen.of(votes)
   }
 
-  Ballot { volunteer: volunteer_id, questionnaire: questionnaire_id, weight, votes: @known[key] }
+  Ballot {
+    volunteer: volunteer_id,
+    questionnaire: questionnaire_id,
+    cast_at,
+    weight,
+    votes: @known[key],
+  }
 }

@@ -1611,6 +1611,69 @@ test "what a merged account classified isn't offered or accepted again under tha
   })
 }
 
+test "a merged volunteer counts once, by their first vote, though an earlier catalog has both" {
+  with_returner(people => {
+    _ = classify(people.new, galaxy_a, 1, "shape.featured")
+    _ = classify(people.new, galaxy_b, 1, "shape.featured")
+    _ = finish(import_of([old_vote("smooth", galaxy_b, 2013, old_id)]))
+    _ = classify(people.third, galaxy_a, 1, "shape.featured")
+    before = contents(publish("DR1").int_at("id"))
+
+    (id, into) = each((old_id, new_id), (new_id, old_id))
+    merge(id, into)
+    _ = publish("DR2")
+    for a in [standing_of(galaxy_a), anonymous().get("/catalogs/2/galaxies/{galaxy_a}")] {
+      expect a.int_at("standing.volunteers") == 2
+      expect support(a, "shape", "smooth") == "1 666" and support(a, "shape", "featured") == "1 500"
+    }
+
+    expect support(standing_of(galaxy_b), "shape", "smooth") == "1 666"
+    expect contents(1) == before
+
+    merge(into, third_id)
+    expect turnout() == [1, 1, 1, 0]
+  })
+}
+
+test "a merged volunteer's vote under a later questionnaire replaces the other account's" {
+  with_returner(people => {
+    second = revise(["shape: smooth featured"], kept("shape.smooth shape.featured"))
+    _ = classify(people.new, galaxy_a, second, "shape.featured")
+    merge(old_id, new_id)
+    a = standing_of(galaxy_a)
+    expect support(a, "shape", "smooth") == "0 0" and support(a, "shape", "featured") == "1 500"
+  })
+}
+
+test "a catalog doesn't have the part of a merge that it hadn't yet got to" {
+  with_returner(_ => {
+    // That's more votes than a catalog reads at once, and it writes B's entry between the reads.
+    with db.Pool = db.new_pool(), db.Db = test_db.of_scene() {
+      _ = db.execute(
+        "insert into account (name, role) select n, 'volunteer' from generate_series(5, 21) n"
+      )
+      _ = db.execute(
+        "insert into galaxy (name, image_url) select n, '' from generate_series(6, 300) n"
+      )
+      _ = db.execute("""
+        insert into classification (volunteer_id, galaxy_id, questionnaire_id, weight, path)
+        select v, g, 1, 500, (select path from known_answer limit 1)
+        from generate_series(2, 21) v, generate_series(3, 300) g
+        """)
+    }
+
+    while_locked(
+      lock_on_b(),
+      () => { expect publish("DR1").status() == 201 },
+      () => merge(old_id, new_id),
+    )
+    for galaxy in [galaxy_b, 300] {
+      expect anonymous().get("/catalogs/1/galaxies/{galaxy}").int_at("standing.volunteers") == 20
+      expect standing_of(galaxy).int_at("standing.volunteers") == 19
+    }
+  })
+}
+
 test "a merge that's refused changes nothing" {
   with_returner(people => {
     expect post_merge(999, new_id).status() == 404 and post_merge(999, 999).status() == 404

@@ -39,7 +39,7 @@ fn find_account(scientist: Scientist, edit tx: Tx, id: Int) -> Account? {
   tx.one<Account>("""
     select account.id, account.role, merged.into_id as merged_into
     from {access.accounts(scientist)}
-      left join {access.merges_to_edit(scientist)} merged on merged.old_id = account.id
+      left join {access.all_merges(scientist)} merged on merged.old_id = account.id
     where account.id = {id}
     """)
 }

@@ -55,5 +55,5 @@ pub fn ballot_of(
     }
   }
 
-  Ballot { volunteer, questionnaire, weight, votes: Frozen.of(votes) }
+  Ballot { volunteer, questionnaire, cast_at: Moment.epoch(), weight, votes: Frozen.of(votes) }
 }

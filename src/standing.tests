@@ -106,7 +106,13 @@ test "no label is given over a larger group who ruled it out" (
   for at, words in groups {
     votes = Frozen.of(translator.translate(1, path_of(words), edit reach))
     for _ in 0..sizes[at] {
-      ballots.push(Ballot { volunteer: ballots.size, questionnaire: 1, weight: 500, votes })
+      ballots.push(Ballot {
+        volunteer: ballots.size,
+        questionnaire: 1,
+        cast_at: Moment.epoch(),
+        weight: 500,
+        votes,
+      })
     }
   }
 
@@ -128,7 +134,14 @@ test "no label is given over a larger group who turned it down for a dropped ans
   translator = Translator(2, [Correspondence { earlier: 1, later: 2, answers: links }])
   var reach = Reach()
   votes = Frozen.of(translator.translate(1, path_of("a.x b.x"), edit reach))
-  most = List.filled_by(2, volunteer => Ballot { volunteer, questionnaire: 1, weight: 500, votes })
+  most = List.filled_by(2, volunteer => Ballot {
+    volunteer,
+    questionnaire: 1,
+    cast_at: Moment.epoch(),
+    weight: 500,
+    votes,
+  })
+
   for fresh in rival.words() {
     expect of(tree_of(["c: p>d q r", "d: p q"]), most + [ballot_of(2, fresh)], 1).labels.is_empty()
   }
@@ -159,7 +172,13 @@ test "a label outnumbers all whose answers were lost, and none of them vanishes"
   for at, name in revisable {
     votes = Frozen.of(translator.translate(1, path_of(name), edit reach))
     for _ in 0..sizes[at] {
-      ballots.push(Ballot { volunteer: ballots.size, questionnaire: 1, weight: 500, votes })
+      ballots.push(Ballot {
+        volunteer: ballots.size,
+        questionnaire: 1,
+        cast_at: Moment.epoch(),
+        weight: 500,
+        votes,
+      })
     }
 
     onward = first.answers.get(choices_of(name)[0]) else []

@@ -9,6 +9,7 @@ import ./weights { Weight }
 pub data Ballot {
   volunteer: Int,
   questionnaire: Int,
+  cast_at: Moment,
   weight: Weight,
   votes: Frozen<Map<Key, Vote>>,
 }
@@ -21,7 +22,8 @@ spec fn Ballot.is_ambiguous_on(self, question: Key) -> Bool {
   @votes.get(question) is some(:ambiguous(_))
 }
 
-// A volunteer's latest classification replaces their earlier ones.
+// A volunteer's classification under their latest questionnaire replaces the rest. Merged accounts
+// may have several under that one, and then the first stands, as it would have in one account.
 pub fn latest_of_each(ballots: [Ballot]) -> List<Ballot> {
   // Nobody is there twice, and nobody is left out.
   claim every i in 0..result.size {
@@ -30,7 +32,9 @@ pub fn latest_of_each(ballots: [Ballot]) -> List<Ballot> {
 
   claim every ballot in ballots {
     any kept in result {
-      kept.volunteer == ballot.volunteer and kept.questionnaire >= ballot.questionnaire
+      kept.volunteer == ballot.volunteer
+        and kept.questionnaire >= ballot.questionnaire
+        and (kept.questionnaire > ballot.questionnaire or kept.cast_at <= ballot.cast_at)
     }
   }
 
@@ -45,17 +49,20 @@ pub fn latest_of_each(ballots: [Ballot]) -> List<Ballot> {
     }
 
     invariant every cast in ballots[..at] {
-      latest.get(cast.volunteer) is some(kept) and kept.questionnaire >= cast.questionnaire
+      latest.get(cast.volunteer) is some(kept) and not cast.replaces(kept)
     }
 
-    if latest.get(ballot.volunteer) is some(kept) and kept.questionnaire > ballot.questionnaire {
-      continue
-    }
+    if latest.get(ballot.volunteer) is some(kept) and not ballot.replaces(kept) { continue }
 
     latest[ballot.volunteer] = ballot
   }
 
   latest.values()
+}
+
+fn Ballot.replaces(self, other: Ballot) -> Bool {
+  @questionnaire > other.questionnaire
+    or (@questionnaire == other.questionnaire and @cast_at < other.cast_at)
 }
 
 // A number of votes, and their weights' sum.

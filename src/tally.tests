@@ -7,6 +7,13 @@ test "a volunteer's latest ballot is kept, whatever order they come in" {
   expect latest_of_each([after, other, before]) == [after, other]
 }
 
+test "of a volunteer's ballots under one questionnaire, the first by date and then by order is kept" {
+  (first, tied) = (ballot_of(7, "a.x", 400), ballot_of(7, "a.y", 500))
+  later = Ballot { ..ballot_of(7, "a.y", 600), cast_at: Moment.epoch() + 1s }
+  expect latest_of_each([first, later, tied]) == [first]
+  expect latest_of_each([later, first, tied]) == [first]
+}
+
 test "ambiguous votes are counted apart from every answer" {
   ballots = [
     ballot_of(1, "a.x", 900),
