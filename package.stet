@@ -9,5 +9,6 @@ limits src/main.stet
   only src/access may use server/tables
   only src/accuracy, src/assignments may use src/access.known_answers_for_testing
   only src/volunteers may use src/access.merges
+  only src/accuracy may use src/access.tests_of
   only src/casting may use src/access.classifications_to_import, src/access.tests_to_import
   nobody may use db.unchecked

@@ -78,7 +78,7 @@ fn classify(caller: SignedIn<Text>, edit tx: Tx, new: NewClassification) -> Crea
   }
 
   // It's weighed before it's graded, so a test never changes the weight of its own votes.
-  weight = weights.weight_after(accuracy.recent_results(caller, edit tx))
+  weight = weights.weight_after(accuracy.recent_results(volunteer, edit tx))
   added = tx.execute_one<Added>("""
     insert into {access.own_classifications(caller)} (galaxy_id, questionnaire_id, path, weight)
     values ({galaxy.id}, {questionnaire.id}, {json.AsText(path)}, {weight})
@@ -86,7 +86,7 @@ fn classify(caller: SignedIn<Text>, edit tx: Tx, new: NewClassification) -> Crea
     """)
     else fail already_classified()
 
-  accuracy.test_if_known(caller, edit tx, galaxy.id, questionnaire.id, path)
+  accuracy.test_if_known(caller, volunteer, edit tx, galaxy.id, questionnaire.id, path)
   Created(added)
 }
 

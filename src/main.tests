@@ -1104,9 +1104,11 @@ fn outcome(finished: Reply) -> (Int, Int) {
   (finished.int_at("imported"), finished.int_at("repeats"))
 }
 
-// Vic's tests, newest first, as in "T passed 2011 666".
-fn vics_tests() -> List<Text> {
-  tests = admin().get("/accounts/{vic_id}/tests")
+fn vics_tests() -> List<Text> { tests_of(vic_id) }
+
+// An account's tests, newest first, as in "T passed 2011 666".
+fn tests_of(account: Int) -> List<Text> {
+  tests = admin().get("/accounts/{account}/tests")
   List.filled_by(Size(tests.int_at("items.size")), i => {
     galaxy = ["A", "T", "B", "U"][tests.int_at("items.{i}.galaxy_id") - 1]
     verdict = if tests.json_at("items.{i}.passed") == "true" { "passed" } else { "failed" }
@@ -1671,6 +1673,80 @@ test "a catalog doesn't have the part of a merge that it hadn't yet got to" {
       expect anonymous().get("/catalogs/1/galaxies/{galaxy}").int_at("standing.volunteers") == 20
       expect standing_of(galaxy).int_at("standing.volunteers") == 19
     }
+  })
+}
+
+// Casts a vote under questionnaire 1, and returns its weight.
+fn next_weight(volunteer: TestClient, galaxy: Int) -> Text {
+  id = classify(volunteer, galaxy, 1, "shape.smooth").int_at("id")
+  rows = test_db.rows("select id, weight from classification")
+  (rows.first_where(row => row[0] == some("{id}")) else panic("it was stored"))[1] else "null"
+}
+
+test "a merged volunteer's tests take in the old account's by date, and weigh their next vote" {
+  with_returner(people => {
+    _ = classify(people.new, galaxy_u, 1, "shape.smooth")
+    merge(old_id, new_id)
+    expect tests_of(new_id) == ["U passed 2027 750", "T passed 2011 666"]
+    expect admin().get("/accounts/{old_id}/tests").body
+      == admin().get("/accounts/{new_id}/tests").body
+    expect support(standing_of(galaxy_u), "shape", "smooth") == "1 500"
+    expect next_weight(people.new, galaxy_c) == "750"
+    expect next_weight(people.third, galaxy_b) == "500" and tests_of(third_id).is_empty()
+
+    newest = admin().get("/accounts/{old_id}/tests?limit=1")
+    older = admin().get("/accounts/{old_id}/tests?after={newest.text_at("next")}")
+    expect [newest, older].map(page => page.int_at("items.0.weight_after")) == [750, 666]
+  })
+}
+
+test "a kept account that's merged into a third brings along all that it took in" {
+  with_returner(people => {
+    merge(old_id, new_id)
+    merge(new_id, third_id)
+    expect listed(people.third) == ["T 2011", "A 2012"]
+    expect next_weight(people.third, galaxy_b) == "666"
+    for id in [old_id, new_id, third_id] { expect tests_of(id) == ["T passed 2011 666"] }
+  })
+}
+
+test "a galaxy that tested both merged accounts counts once, by the first test" {
+  with_returner(people => {
+    _ = classify(people.new, galaxy_t, 1, each("shape.smooth", "shape.featured"))
+    _ = classify(people.new, galaxy_u, 1, "shape.smooth")
+    _ = finish(import_of([old_vote("featured", galaxy_u, 2013, old_id)]))
+    (id, into, volunteer) = each((old_id, new_id, people.new), (new_id, old_id, people.old_self))
+    merge(id, into)
+    expect tests_of(into) == ["U failed 2013 500", "T passed 2011 666"]
+    expect next_weight(volunteer, galaxy_c) == "500"
+  })
+}
+
+test "a galaxy that tested a merged account doesn't test the kept one, even if the clock goes back" {
+  with_returner(people => {
+    second = post_questionnaire(first_questions, "2027-03-01T09:10:00Z").int_at("id")
+    _ = put_known(galaxy_u, second, "shape.smooth")
+    wait(1h)
+    _ = classify(people.old_self, galaxy_u, second, "shape.star")
+    merge(old_id, new_id)
+    move_clock(-1h)
+    expect classify(people.new, galaxy_u, 1, "shape.smooth").status() == 201
+    expect tests_of(new_id) == ["U failed 2027 500", "T passed 2011 666"]
+  })
+}
+
+test "votes on one galaxy from both accounts, sent during their merge, count and test once" {
+  with_returner(people => {
+    statuses = simulate(only: [], () => tasks.map_index(3, i => match i {
+      0 => post_merge(old_id, new_id).status()
+      1 => classify(people.old_self, galaxy_u, 1, "shape.smooth").status()
+      else => classify(people.new, galaxy_u, 1, "shape.smooth").status()
+    }))
+
+    expect statuses[..] is [200, 201 | 401, 201] | [200, 201, 409]
+    expect listed(people.new).size == 2 + statuses.count(status => status == 201)
+    expect turnout() == [1, 1, 0, 1]
+    expect tests_of(new_id) == ["U passed 2027 750", "T passed 2011 666"]
   })
 }
 
