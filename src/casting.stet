@@ -7,11 +7,13 @@ import sql { Row }
 import tasks
 import server/db { Tx }
 import ./access { ImportRows, Scientist }
+import ./accuracy
 import ./correspondences
 import ./questionnaires
 import ./replay { History, Pending, Test }
 import ./translation { Translator }
 import ./tree { Path }
+import ./volunteers { Volunteer, Volunteers }
 import ./weights { Weight }
 
 // Waits for any import that's being cast, or any merge, and keeps others from starting until the
@@ -37,6 +39,10 @@ pub fn cast_all(scientist: Scientist, edit tx: Tx, import_id: Int) -> Int {
     from {access.import_rows(scientist)} where import_id = {import_id} group by questionnaire_id
     """)
   check_fit(edit tx, spans)
+  move_to_kept_accounts(scientist, edit tx, import_id)
+
+  // Postgres expects each volunteer to have ten accounts, and would compile each run's statement.
+  tx.execute("select set_config('jit', 'off', true)")
 
   grader = Grader(scientist, edit tx, spans.map(span => span.questionnaire_id))
 
@@ -82,6 +88,27 @@ fn check_fit(edit tx: Tx, spans: [Span]) {
   }
 }
 
+// Puts each volunteer's rows under one account, so that they're read in order. Of any that then
+// have the same galaxy and moment, all but one are repeats. Their answers decide which, since the
+// order in which they were sent mustn't.
+fn move_to_kept_accounts(scientist: Scientist, edit tx: Tx, import_id: Int) {
+  (rows, merges) = (access.import_rows(scientist), access.all_merges(scientist))
+  tx.execute("""
+    insert into {rows} (import_id, volunteer_id, cast_at, galaxy_id, questionnaire_id, path)
+    select distinct on (merged.kept_id, sent.cast_at, sent.galaxy_id)
+      sent.import_id, merged.kept_id, sent.cast_at, sent.galaxy_id, sent.questionnaire_id, sent.path
+    from {rows} sent join {merges} merged on merged.old_id = sent.volunteer_id
+    where sent.import_id = {import_id}
+    order by merged.kept_id, sent.cast_at, sent.galaxy_id, sent.path
+    on conflict (import_id, volunteer_id, cast_at, galaxy_id)
+      do update set path = least(import_row.path, excluded.path)
+    """)
+  tx.execute("""
+    delete from {rows}
+    where import_id = {import_id} and volunteer_id in (select merged.old_id from {merges} merged)
+    """)
+}
+
 // `after` is a volunteer's id, a moment and a galaxy's id.
 fn read_run(
   scientist: Scientist,
@@ -90,18 +117,23 @@ fn read_run(
   after: (Int, Moment, Int),
 ) -> List<Pending> {
   tx.all<Pending>("""
-    select kept.*,
-      coalesce((select vote.questionnaire_id = kept.questionnaire_id
-        from {access.all_classifications(scientist)} vote
-        where vote.volunteer_id = kept.volunteer_id and vote.galaxy_id = kept.galaxy_id
-          and vote.questionnaire_id >= kept.questionnaire_id
-        order by vote.questionnaire_id limit 1), false) as is_classified,
-      coalesce((select test.galaxy_id = kept.galaxy_id from {access.all_tests(scientist)} test
-        where test.volunteer_id = kept.volunteer_id and test.galaxy_id >= kept.galaxy_id
-        order by test.galaxy_id limit 1), false) as is_tested
-    from {rows} kept
-    where (kept.volunteer_id, kept.cast_at, kept.galaxy_id) > ({after.0}, {after.1}, {after.2})
-    order by kept.volunteer_id, kept.cast_at, kept.galaxy_id limit {rows_per_run}
+    select kept.*, stored.*
+    from (select * from {rows}
+        where (volunteer_id, cast_at, galaxy_id) > ({after.0}, {after.1}, {after.2})
+        order by volunteer_id, cast_at, galaxy_id limit {rows_per_run}) kept
+      left join (select kept_id, array_agg(old_id) as old_ids from {access.all_merges(scientist)}
+        group by kept_id) merged on merged.kept_id = kept.volunteer_id,
+      lateral (select
+          coalesce(bool_or((select vote.questionnaire_id = kept.questionnaire_id
+            from {access.all_classifications(scientist)} vote
+            where vote.volunteer_id = account.id and vote.galaxy_id = kept.galaxy_id
+              and vote.questionnaire_id >= kept.questionnaire_id
+            order by vote.questionnaire_id limit 1)), false) as is_classified,
+          coalesce(bool_or((select test.galaxy_id = kept.galaxy_id from {access.all_tests(scientist)} test
+            where test.volunteer_id = account.id and test.galaxy_id >= kept.galaxy_id
+            order by test.galaxy_id limit 1)), false) as is_tested
+        from unnest(kept.volunteer_id || merged.old_ids) as account (id)) stored
+    order by kept.volunteer_id, kept.cast_at, kept.galaxy_id
     """)
 }
 
@@ -125,8 +157,22 @@ fn cast_run(scientist: Scientist, edit tx: Tx, grader: Grader, run: [Pending]) -
     grader.grade(row)
   })
 
-  history = History(stored_tests_before(scientist, edit tx, rows) + tests)
-  votes = rows.map(row => Vote {
+  named = Volunteers(edit tx, rows.map(row => row.volunteer_id))
+  unmerged = rows.filter(row => not named.is_merged(row.volunteer_id))
+  var votes = weigh(unmerged, History(stored_tests_before(scientist, edit tx, unmerged) + tests))
+  for own in rows.chunks_by(row => row.volunteer_id) {
+    volunteer = named.of(own[0].volunteer_id)
+    if not volunteer.is_merged() { continue }
+    own_tests = tests.filter(test => test.volunteer_id == volunteer.id)
+    votes.append(weigh(own, History(merged_tests_before(volunteer, edit tx, own) + own_tests)))
+  }
+
+  tx.savepoint(same => store(scientist, edit same, votes, tests))
+  votes.size
+}
+
+fn weigh(rows: [Pending], history: History) -> List<Vote> {
+  rows.map(row => Vote {
     volunteer_id: row.volunteer_id,
     galaxy_id: row.galaxy_id,
     questionnaire_id: row.questionnaire_id,
@@ -134,9 +180,6 @@ fn cast_run(scientist: Scientist, edit tx: Tx, grader: Grader, run: [Pending]) -
     path: json.AsText(json.RawJson.read_json(row.path) else panic("it was read from jsonb")),
     weight: history.weight_of(row),
   })
-
-  tx.savepoint(same => store(scientist, edit same, votes, tests))
-  votes.size
 }
 
 fn store(scientist: Scientist, edit tx: Tx, votes: [Vote], tests: [Test]) {
@@ -164,6 +207,21 @@ fn stored_tests_before(scientist: Scientist, edit tx: Tx, rows: [Pending]) -> Li
         where test.volunteer_id = vote.volunteer_id
           and (test.taken_at, test.galaxy_id) < (vote.cast_at, vote.galaxy_id)
         order by test.taken_at desc, test.galaxy_id desc limit {weights.tests_remembered}) recent
+    """)
+}
+
+// The same for one merged volunteer's rows, which are in order. Their tests that count have no
+// index, so this reads them for all the rows at once.
+fn merged_tests_before(volunteer: Volunteer, edit tx: Tx, rows: [Pending]) -> List<Test> {
+  (first, last) = (rows[0], rows[rows.size - 1])
+  tx.all<Test>("""
+    with counted as (select {volunteer.id}::bigint as volunteer_id, galaxy_id, taken_at, passed
+      from {accuracy.counted_tests(volunteer)} test)
+    (select * from counted where (taken_at, galaxy_id) < ({first.cast_at}, {first.galaxy_id})
+      order by taken_at desc, galaxy_id desc limit {weights.tests_remembered})
+    union all select * from counted
+      where (taken_at, galaxy_id) >= ({first.cast_at}, {first.galaxy_id})
+        and (taken_at, galaxy_id) < ({last.cast_at}, {last.galaxy_id})
     """)
 }
 

@@ -7,6 +7,7 @@ import server/row
 import ./access { Scientist }
 import ./questionnaires { Term }
 import ./tree { Key, Path }
+import ./volunteers { Volunteers }
 
 pub data NewRow is Json {
   volunteer_id: Int,
@@ -29,9 +30,13 @@ fn Kept.key(self) -> (Int, Moment, Int) { (@volunteer_id, @cast_at, @galaxy_id) 
 
 // Returns how many of the rows were new. If any is bad, it names the first and adds none. The
 // caller has locked the import.
-pub fn add(scientist: Scientist, edit tx: Tx, import_id: Int, rows: [NewRow]) -> Int {
+pub fn add(scientist: Scientist, edit tx: Tx, import_id: Int, sent: [NewRow]) -> Int {
+  named = Volunteers(edit tx, sent.map(new => new.volunteer_id))
+  rows = sent.map(new => NewRow { ..new, volunteer_id: named.kept_id(new.volunteer_id) })
   project = Project(scientist, edit tx, rows)
-  var seen = Map.of(kept_already(scientist, edit tx, import_id, rows), kept => (kept.key(), kept))
+
+  // A key has several rows if they were sent for accounts that have been merged since.
+  var seen = kept_already(scientist, edit tx, import_id, rows, named).group_by(kept => kept.key())
   var added = List<Kept>()
   for at, new in rows {
     kept = Kept {
@@ -43,11 +48,12 @@ pub fn add(scientist: Scientist, edit tx: Tx, import_id: Int, rows: [NewRow]) ->
       path: json.AsText(Path { answers: new.answers }),
     }
 
-    if seen.get(kept.key()) is some(first) {
-      if first.questionnaire_id == new.questionnaire_id
-          and first.path.value.answers == new.answers {
-        continue
-      }
+    if seen.get(kept.key()) is some(earlier) {
+      is_resent = earlier.any(other => {
+        other.questionnaire_id == new.questionnaire_id and other.path.value.answers == new.answers
+      })
+
+      if is_resent { continue }
 
       fail in_row(
         at,
@@ -59,24 +65,35 @@ pub fn add(scientist: Scientist, edit tx: Tx, import_id: Int, rows: [NewRow]) ->
     }
 
     project.check(kept) catch refusal { fail in_row(at, refusal) }
-    seen[kept.key()] = kept
+    seen[kept.key()] = [kept]
     added.push(kept)
   }
 
   tx.insert_all(access.import_rows(scientist), added)
 }
 
+// This looks under each of a row's volunteer's accounts, and gives what it finds the kept one's id.
 // The `limit` has Postgres look each one up, whatever size it takes the table for.
-fn kept_already(scientist: Scientist, edit tx: Tx, import_id: Int, rows: [NewRow]) -> List<Kept> {
+fn kept_already(
+  scientist: Scientist,
+  edit tx: Tx,
+  import_id: Int,
+  rows: [NewRow],
+  named: Volunteers,
+) -> List<Kept> {
   volunteer_ids = rows.map(new => new.volunteer_id)
   moments = rows.map(new => new.cast_at)
   galaxy_ids = rows.map(new => new.galaxy_id)
+  account_ids = Set.of(volunteer_ids).keys().flat_map(id => named.of(id).account_ids)
+  kept_ids = account_ids.map(id => named.kept_id(id))
   tx.all<Kept>("""
-    select found.*
+    select found.import_id, sent.volunteer_id, found.cast_at, found.galaxy_id, found.questionnaire_id, found.path
     from unnest({volunteer_ids}::bigint[], {moments}::timestamptz[], {galaxy_ids}::bigint[])
-        as sent (volunteer_id, cast_at, galaxy_id),
+        as sent (volunteer_id, cast_at, galaxy_id)
+      join unnest({account_ids}::bigint[], {kept_ids}::bigint[]) as account (id, kept_id)
+        on account.kept_id = sent.volunteer_id,
       lateral (select kept.* from {access.import_rows(scientist)} kept
-        where kept.import_id = {import_id} and kept.volunteer_id = sent.volunteer_id
+        where kept.import_id = {import_id} and kept.volunteer_id = account.id
           and kept.cast_at = sent.cast_at and kept.galaxy_id = sent.galaxy_id
         limit 1) found
     """)

@@ -1750,6 +1750,95 @@ test "votes on one galaxy from both accounts, sent during their merge, count and
   })
 }
 
+test "an import's rows for a merged account are the kept one's, even if it was already open" {
+  with_returner(people => {
+    id = import_of([old_vote("featured", galaxy_b, 2013, old_id)])
+    merge(old_id, new_id)
+    expect send_rows(id, [old_vote("smooth", galaxy_c, 2014, old_id)]).status() == 200
+    expect outcome(finish(id)) == (2, 0)
+    expect listed(people.new) == ["T 2011", "A 2012", "B 2013", "C 2014"]
+    expect support(standing_of(galaxy_b), "shape", "featured") == "1 666"
+    expect support(standing_of(galaxy_c), "shape", "smooth") == "1 666"
+  })
+}
+
+test "merged accounts' rows are repeated, graded and weighed as one volunteer's" {
+  with_returner(people => {
+    second = post_questionnaire(["shape: smooth featured"], year(2015)).int_at("id")
+    _ = put_links(1, second, kept("shape.smooth shape.featured"))
+    _ = classify(people.new, galaxy_t, second, "shape.smooth")
+    rows: List<OldVote> = [
+      old_vote("featured", galaxy_a, 2010, new_id),  // Old has a stored vote on it.
+      old_vote("featured", galaxy_u, 2013, third_id),
+      old_vote("smooth", galaxy_u, 2014, old_id),
+      old_vote("smooth", galaxy_b, 2014, new_id),
+      old_vote("smooth", galaxy_u, 2016, old_id),
+      OldVote { ..old_vote("smooth", galaxy_c, 2016, old_id), cast_at: "{Clock.now()}" },
+    ]
+
+    sent_first = each(0, 3, 6)
+    id = import_of(rows[..sent_first])
+    merge(old_id, new_id)
+    _ = send_rows(id, rows[..max(sent_first, 4)])
+    merge(new_id, third_id)
+    expect send_rows(id, rows).int_at("rows") == 6
+    expect outcome(finish(id)) == (4, 2)
+    expect tests_of(third_id) == ["U failed 2013 500", "T passed 2011 666"]
+    expect stored_weights() == "500 666 500 666 500 500 500"
+  })
+}
+
+test "a row on a galaxy that tested a merged account later is no test" {
+  with_returner(people => {
+    _ = post_questionnaire(first_questions, year(2015))
+    _ = put_known(galaxy_u, 2, "shape.smooth")
+    _ = classify(people.old_self, galaxy_u, 2, "shape.star")
+    merge(old_id, new_id)
+    expect outcome(finish(import_of([old_vote("smooth", galaxy_u, 2013, new_id)]))) == (1, 0)
+    expect tests_of(new_id) == ["U failed 2027 500", "T passed 2011 666"]
+  })
+}
+
+test "merged accounts' rows of one galaxy and moment are cast once, whichever was sent first" {
+  with_returner(_ => {
+    (one, other) = each((old_id, new_id), (new_id, old_id), (old_id, third_id), (third_id, old_id))
+    rows: List<OldVote> = [
+      old_vote("smooth", galaxy_b, 2013, one),
+      old_vote("featured", galaxy_b, 2013, other),
+    ]
+    id = import_of(rows)
+    merge(old_id, new_id)
+    merge(third_id, new_id)
+    expect send_rows(id, rows).int_at("rows") == 2
+    expect outcome(finish(id)) == (1, 1)
+    expect support(standing_of(galaxy_b), "shape", "featured") == "1 666"
+
+    later = open_import("GZ2")
+    expect send_rows(later, rows).text_at("field") == "rows[1].answers"
+    expect send_rows(later, [rows[0], OldVote { ..rows[0], volunteer_id: other }]).int_at("rows")
+      == 1
+  })
+}
+
+test "a merge waits for an import that's finishing, and comes after it" {
+  with_returner(people => {
+    id = import_of([
+      old_vote("smooth", galaxy_b, 2013, new_id),
+      old_vote("smooth", galaxy_b, 2014, old_id),
+    ])
+    while_locked(
+      lock_on_b(),
+      () => { expect outcome(finish(id)) == (2, 0) },
+      () => {
+        merge(old_id, new_id)
+        expect listed(people.new).size == 4
+      },
+      time: 2m,
+    )
+    expect support(standing_of(galaxy_b), "shape", "smooth") == "1 500"
+  })
+}
+
 test "a merge that's refused changes nothing" {
   with_returner(people => {
     expect post_merge(999, new_id).status() == 404 and post_merge(999, 999).status() == 404

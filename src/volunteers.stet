@@ -35,9 +35,15 @@ pub fn Volunteers.new(edit tx: Tx, account_ids: [Int]) -> Volunteers {
   found
 }
 
-// The account has to be one of those that this was made for.
+// These take any account of the volunteers that were read.
+pub fn Volunteers.kept_id(self, account_id: Int) -> Int {
+  @kept_ids.get(account_id) else account_id
+}
+
+pub fn Volunteers.is_merged(self, account_id: Int) -> Bool { @old_ids.has(@kept_id(account_id)) }
+
 pub fn Volunteers.of(self, account_id: Int) -> Volunteer {
-  id = @kept_ids.get(account_id) else account_id
+  id = @kept_id(account_id)
   var account_ids: List<Int> = [id]
   if @old_ids.get(id) is some(old_ids) { account_ids.extend(old_ids) }
   Volunteer { id, account_ids }
