@@ -1,7 +1,7 @@
 #!/usr/bin/env python3
 """Imports a shuffled archive in two parts through two copies of the server, and compares every vote and
-test with what's worked out here from the README's rules. ROWS sets the larger part's size, and volunteers
-vote while that finishes."""
+test with what's worked out here from the README's rules. ROWS sets the larger part's size. MERGES
+accounts are merged away while that's open, and volunteers vote while it finishes."""
 import os
 import random
 import time
@@ -14,6 +14,7 @@ from service import ADMIN, PORT, add_questionnaire, call, items, psql, running, 
 
 ROWS = int(os.environ.get("ROWS", 20_000))
 VOLUNTEERS = range(2, 2 + int(os.environ.get("VOLUNTEERS", ROWS // 100)))
+MERGES = int(os.environ.get("MERGES", 40))
 GALAXIES = range(1, 1 + ROWS // 10)
 TEST_GALAXIES = GALAXIES[:200]
 ROWS_PER_BATCH = 500  # That's nearly 64 KiB.
@@ -23,6 +24,7 @@ SHAPES = {1: ["smooth", "featured"], 2: ["smooth", "disk", "irregular"]}
 
 skip_without_psql()
 dice = random.Random(1)
+accounts = {volunteer: [volunteer] for volunteer in VOLUNTEERS}  # By the one that was kept.
 
 
 def date(seconds):
@@ -64,6 +66,15 @@ def upload(name, archive):
     return path
 
 
+def merge_some():
+    """The first five accounts are kept, and two of them take others in."""
+    for number in range(MERGES):
+        old, into = dice.sample(list(accounts)[5:], 2)
+        into = VOLUNTEERS[number // 10 % 2] if number % 10 == 9 and number < 40 else into
+        call(ADMIN, "POST", f"/accounts/{old}/merge", {"into": into}, PORT + number % 2)
+        accounts[into] += accounts.pop(old)
+
+
 def finish(path):
     began = time.monotonic()
     finished = call(ADMIN, "POST", f"{path}/finish")
@@ -91,18 +102,31 @@ def weight_after(tests):
     return 1000 * (sum(recent) + 1) // (len(recent) + 2)
 
 
+def counted(tests, volunteer):
+    """The first test on each galaxy, among those of all the volunteer's accounts."""
+    firsts = {}
+    for test in sorted((test for account in accounts[volunteer] for test in tests[account]), key=lambda test: test[:2]):
+        firsts.setdefault(test[1], test)
+    return list(firsts.values())
+
+
 def replay(archive, votes, tests):
     """Adds the archive to `votes` and `tests`, and returns how many of its rows are repeats."""
     repeats = 0
-    for (moment, galaxy, volunteer), (questionnaire, shape) in sorted(archive.items()):
-        if (volunteer, galaxy, questionnaire) in votes:
+    kept = {account: volunteer for volunteer in accounts for account in accounts[volunteer]}
+    histories = {volunteer: counted(tests, volunteer) for volunteer in accounts}
+    rows = [(moment, galaxy, kept[account], *row) for (moment, galaxy, account), row in archive.items()]
+    for moment, galaxy, volunteer, questionnaire, shape in sorted(rows):
+        if any((account, galaxy, questionnaire) in votes for account in accounts[volunteer]):
             repeats += 1
             continue
-        own = tests[volunteer]
+        own = histories[volunteer]
         weight = weight_after(own[:bisect_left(own, (moment, galaxy))])
         votes[volunteer, galaxy, questionnaire] = moment, shape, weight
         if galaxy in TEST_GALAXIES and all(tested != galaxy for _, tested, _ in own):
-            insort(own, (moment, galaxy, (shape == "smooth") == (known_shape(galaxy) == "smooth")))
+            test = moment, galaxy, (shape == "smooth") == (known_shape(galaxy) == "smooth")
+            insort(own, test)
+            insort(tests[volunteer], test)
     return repeats
 
 
@@ -136,8 +160,11 @@ with running(PORT), running(PORT + 1), ThreadPoolExecutor(5) as pool:
 
     small, large = make_archive(5000), make_archive(ROWS)
     small_reply = finish(upload("small", small))
-    after_small = stored(since=0)
+    votes, tests = {}, defaultdict(list)
+    assert small_reply["repeats"] == replay(small, votes, tests) and votes == stored(since=0)[0]
+
     path = upload("large", large)
+    merge_some()
     voters = [call(ADMIN, "POST", f"/accounts/{id}/token")["token"] for id in VOLUNTEERS[1:5]]
     for token in voters:
         for galaxy in TEST_GALAXIES[:10]:
@@ -145,9 +172,6 @@ with running(PORT), running(PORT + 1), ThreadPoolExecutor(5) as pool:
     finishing = pool.submit(finish, path)
     waits = sum(pool.map(vote_meanwhile, voters), [])
     print(f"{len(waits)} votes meanwhile, and the slowest took {max(waits, default=0):.2f} s")
-
-    votes, tests = {}, defaultdict(list)
-    assert small_reply["repeats"] == replay(small, votes, tests) and votes == after_small[0]
 
     # A live vote that came after the large import can't have changed it, so all may go before it.
     live_votes, live_tests = stored(since=today)
@@ -160,6 +184,20 @@ with running(PORT), running(PORT + 1), ThreadPoolExecutor(5) as pool:
     assert stored(since=0) == (votes, {volunteer: own for volunteer, own in tests.items() if own})
 
     for volunteer in VOLUNTEERS[:5]:
-        own = tests[volunteer]
-        listed = [(test["galaxy_id"], test["weight_after"]) for test in items(ADMIN, f"/accounts/{volunteer}/tests")]
+        own, asked = counted(tests, volunteer), accounts[volunteer][-1]
+        listed = [(test["galaxy_id"], test["weight_after"]) for test in items(ADMIN, f"/accounts/{asked}/tests")]
         assert listed[::-1] == [(own[at][1], weight_after(own[:at + 1])) for at in range(len(own))]
+
+    in_list = [(vote["galaxy_id"], vote["questionnaire_id"]) for vote in items(voters[0], "/classifications")]
+    assert sorted(in_list) == sorted(key[1:] for key in votes if key[0] in accounts[VOLUNTEERS[1]])
+
+    # Each volunteer counts by their first vote under the latest questionnaire that they answered.
+    for galaxy in TEST_GALAXIES[::5]:
+        weights = []
+        for own in accounts.values():
+            cast = [(-questionnaire, *votes[account, galaxy, questionnaire])
+                    for account in own for questionnaire in SHAPES if (account, galaxy, questionnaire) in votes]
+            _, _, shape, weight = min(cast, default=(0, 0, None, 0))
+            weights += [weight] if shape == "smooth" else []
+        counts = call(ADMIN, "GET", f"/galaxies/{galaxy}/standing")["standing"]["counts"]
+        assert counts["shape"]["answers"]["smooth"] == {"votes": len(weights), "weight": sum(weights)}

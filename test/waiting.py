@@ -1,7 +1,8 @@
 #!/usr/bin/env python3
 """Holds an import just before its commit, while more volunteers than there are connections send votes
 that have to wait for it. Others must still be able to vote. A scene can't show this, since Postgres's
-lock timeout doesn't follow its clock."""
+lock timeout doesn't follow its clock. For the same reason, it then holds up a vote while its account is
+merged away."""
 import os
 import subprocess
 import time
@@ -52,3 +53,14 @@ with running(), ThreadPoolExecutor(WAITERS + 2) as pool:
     assert all(each.result() for each in waiting)
     counts = call(ADMIN, "GET", f"/galaxies/{known}/standing")["standing"]["counts"]
     assert counts["a"]["answers"]["x"] == {"votes": WAITERS, "weight": 666 * WAITERS}
+
+    with subprocess.Popen(command, stdin=subprocess.PIPE, stdout=subprocess.PIPE, text=True) as holder:
+        print(f"begin; select id from galaxy where id = {other} for update;", file=holder.stdin, flush=True)
+        assert holder.stdout.readline() == f"{other}\n"
+        late = pool.submit(vote, tokens[1], other)
+        deadline = time.monotonic() + 60
+        while psql("""select count(*) from pg_stat_activity
+                where datname = current_database() and wait_event_type = 'Lock'""") == "0":
+            assert time.monotonic() < deadline, "the vote didn't wait"
+        call(ADMIN, "POST", "/accounts/3/merge", {"into": 4})
+        assert late.exception(timeout=20).args[0][2] == 401
