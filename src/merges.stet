@@ -46,6 +46,17 @@ fn find_account(scientist: Scientist, edit tx: Tx, id: Int) -> Account? {
 
 // It's false for a merge that has been made already, and fails for one that can't be.
 fn is_new_merge(old_account: Account, kept: Account) -> Bool {
+  claim (succeeds and result)
+    == (old_account.id != kept.id
+      and old_account.role == :volunteer
+      and kept.role == :volunteer
+      and old_account.merged_into is none
+      and kept.merged_into is none)
+
+  // Asking again is never refused, whatever has become of the kept account.
+  claim (succeeds and not result)
+    == (old_account.id != kept.id and old_account.merged_into == some(kept.id))
+
   if kept.id == old_account.id {
     fail error.with_field(error.bad_request("has to be another account"), "into")
   }
