@@ -81,6 +81,30 @@ api $ADMIN_TOKEN POST /imports/1/finish   # "rows": 3, "imported": 2, "repeats":
 Stop any copy of the server from before imports when you upgrade. It can't list the tests that this one
 stores, and could publish part of an import.
 
+## Merging a volunteer's accounts
+Someone who comes back after years may have a fresh account, and their old work under another.
+
+```sh
+api $ADMIN_TOKEN POST /accounts/2/merge '{"into": 3}'   # {"id":2,"merged_into":3}
+```
+
+From then on they're one volunteer, under account 3, which may later be merged into another. There's no
+undoing it, and asking again gives the same reply. A scientist's account gets 409, as does one that has
+been merged away.
+
+- **Tokens.** The old account's stops working, and asking for another gets 409.
+- **Votes.** The kept account lists all of both accounts' classifications, and each keeps its weight. If
+  both classified a galaxy, one counts: that under the later questionnaire, or else the first by date.
+- **Tests.** Either id lists both accounts' tests, by date, and those weigh the next vote. If a galaxy
+  tested both, only the first is listed and weighed.
+- **Imports.** A row that names the old account is the kept one's, even in an import that was already open.
+- **Time.** A merge rewrites no votes, but it waits for any import that's finishing or catalog that's being
+  published. A volunteer with 1,000 accounts and 30,000 tests voted in 0.03 s. With 3,000 of its 4,000
+  accounts merged away, an import of 400,000 rows finished in 50 s, against 38 s with none.
+
+Stop any copy of the server from before merges when you upgrade. It would count a merged volunteer twice,
+and so it won't start again on that database.
+
 ## Routes
 | Route | Who | What it does |
 |-|-|-|
@@ -134,11 +158,13 @@ passes one step's result to the next is only tested.
   an old answer could mean one of its own, or a dropped answer's old rival could. An ambiguous vote lists
   just the answers that it could mean and that none of its old answers rules out, leaving out any that
   a dropped answer's old rivals could mean. A vote under the current questionnaire is taken as it is.
-- **Ballots.** A stored classification becomes a ballot with its own volunteer and weight, and its
-  path translated from the questionnaire that was answered, whether or not that came from the cache.
+- **Ballots.** A stored classification becomes a ballot with the volunteer, date and weight that were read,
+  and its path translated from the questionnaire that was answered, whether or not that came from the cache.
+  Finding the volunteer that a merged account belongs to is only tested.
 - **Counts.** Each volunteer's ballot under the latest questionnaire that they answered is counted,
-  at most once for each question. Every question that got a vote has counts. Each answer has the
-  number and weight of the votes that support it, and the ambiguous ones are totaled apart.
+  at most once for each question. If they have several under it, none is earlier than the one that counts.
+  Every question that got a vote has counts. Each answer has the number and weight of the votes that
+  support it, and the ambiguous ones are totaled apart.
 - **Labels.** A label has its quorum and a clear lead. In a questionnaire that was accepted, labels
   follow the branches to their end, or else to the question that needs votes. That question has too
   few votes or no clear leader, as its reason says. A galaxy with fewer volunteers than the quorum
@@ -158,14 +184,17 @@ passes one step's result to the next is only tested.
   stored vote that was found. A row is weighed by just those of the tests that were read which are its
   volunteer's and come before it, in order. Reading the rows in order, finding the stored votes and tests,
   and choosing which rows are tests are only tested.
+- **Merges.** Going by the two accounts that were read, a new merge is allowed just when they're different
+  volunteers' and neither has been merged away. Asking again for one that was made is never refused.
 
 It's also proved that every route which writes is for staff, apart from `POST /classifications`. That
 staff means scientists, and that signing in gives a caller the right role, are only tested.
 
 Checked by the database on every write: a published catalog can't be changed, added to or deleted; a
-vote or a graded test can't be edited or deleted; a questionnaire can't be edited; a volunteer
+vote or a graded test can't be edited or deleted; a questionnaire can't be edited; an account
 classifies a galaxy once under each questionnaire, and is tested on it once; questionnaires start in
-order; a finished import's `imported` and `repeats` add up to its `rows`; and the admin has no stored token.
+order; a finished import's `imported` and `repeats` add up to its `rows`; a merge can't be deleted, and its
+kept account is never one that was merged away; and neither the admin nor a merged account has a stored token.
 
 Only tested:
 - All the SQL and the routes. That includes which rows are read, handing each galaxy its own ballots,
@@ -177,6 +206,10 @@ Only tested:
   compares every vote and test of a shuffled archive with a plain model's. That it's cast whole or not at
   all, through crashes and lost replies, and when it races a catalog, a questionnaire, a live vote or
   another import. And that votes which wait for it hold up nobody else's (test/waiting.py).
+- All that a merge does to lists, tests, weights and imports, including that a volunteer doesn't classify
+  or get tested again on what another of their accounts did. test/archive.py compares those with a plain
+  model's. That it's made whole or not at all, through crashes and lost replies, and when it races a
+  catalog, an import, a vote, a new token or another merge.
 - That no label is given over a larger group of equal weights, who gave the same old answers and ruled
   it out, turned it down for a dropped answer, or whose only answer was dropped. And that a vote isn't
   lost while a chain of correspondences could carry it, unless one says that it has no counterpart.
@@ -185,7 +218,9 @@ Only tested:
   volunteer was tested, whose totals can give a weight away. Nor do they hide which galaxies are tests
   from someone who keeps asking for the next one.
 - That volunteers' and public requests don't read more rows as the project grows (test/work.py). But
-  `/next-galaxy` does step over the wanted galaxies that its caller has classified.
+  `/next-galaxy` does step over the wanted galaxies that its caller has classified, looking in each of
+  their accounts. A merged volunteer's vote reads all their tests. And the list of someone with over 16
+  accounts may read all their classifications for each page.
 
 test/survey.py compares a catalog from two running copies with a plain model's. With `GALAXIES=100000`,
 test/largest.py published 4 million classifications in 59 s on four cores, with a development build,
