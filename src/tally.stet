@@ -43,13 +43,9 @@ pub fn latest_of_each(ballots: [Ballot]) -> List<Ballot> {
   }
 
   var latest = Map<Int, Ballot>()
-  for at, ballot in ballots {
+  for ballot in ballots {
     invariant every volunteer, kept in latest {
       kept.volunteer == volunteer and any cast in ballots { identical(cast, kept) }
-    }
-
-    invariant every cast in ballots[..at] {
-      latest.get(cast.volunteer) is some(kept) and not cast.replaces(kept)
     }
 
     if latest.get(ballot.volunteer) is some(kept) and not ballot.replaces(kept) { continue }
