@@ -100,7 +100,8 @@ been merged away.
 - **Imports.** A row that names the old account is the kept one's, even in an import that was already open.
 - **Time.** A merge rewrites no votes, but it waits for any import that's finishing or catalog that's being
   published. A volunteer with 1,000 accounts and 30,000 tests voted in 0.03 s. With 3,000 of its 4,000
-  accounts merged away, an import of 400,000 rows finished in 50 s, against 38 s with none.
+  accounts merged away, an import of 400,000 rows finished in 50 s, against 38 s with none. A million rows
+  with 40 merges took 89 s.
 
 Stop any copy of the server from before merges when you upgrade. It would count a merged volunteer twice,
 and so it won't start again on that database.
