@@ -151,42 +151,43 @@ those alone, or avoid them once they have a good weight. Catalogs show test gala
 be copied, and each answer's total weight, which can give away a volunteer's own.
 
 ## What's proved, and what's only tested
-Proved, for every input, of the calls that return. Each proof is about one step, and the code that
-passes one step's result to the next is only tested.
-- **Translation.** A new answer is supported exactly when one of the old answers can mean only it, by
-  every chain of the correspondences that were read, and none can mean only its rivals. Each step
-  follows the correspondence that reaches furthest and isn't a dead end. A question gets a vote just when
-  an old answer could mean one of its own, or a dropped answer's old rival could. An ambiguous vote lists
-  just the answers that it could mean and that none of its old answers rules out, leaving out any that
-  a dropped answer's old rivals could mean. A vote under the current questionnaire is taken as it is.
-- **Ballots.** A stored classification becomes a ballot with the volunteer, date and weight that were read,
-  and its path translated from the questionnaire that was answered, whether or not that came from the cache.
-  Finding the volunteer that a merged account belongs to is only tested.
-- **Counts.** Each volunteer's ballot under the latest questionnaire that they answered is counted,
-  at most once for each question. If they have several under it, none is earlier than the one that counts.
-  Every question that got a vote has counts. Each answer has the number and weight of the votes that
-  support it, and the ambiguous ones are totaled apart.
-- **Labels.** A label has its quorum and a clear lead. In a questionnaire that was accepted, labels
-  follow the branches to their end, or else to the question that needs votes. That question has too
-  few votes or no clear leader, as its reason says. A galaxy with fewer volunteers than the quorum
-  has no labels, and needs votes.
-- **Weights.** A path is graded as above, by the known answers and correspondences that were read. A
-  weight is the formula above. A pass never lowers one, and a failure never raises it. Of two volunteers
-  with as many recent tests, the one with more passes weighs more. Only someone who passed most of
-  theirs outweighs a newcomer.
-- **Questionnaires.** The check of a questionnaire's questions passes just those that meet the rules
-  in NOTES.md. A path that passes its check follows the branches. That every such path does pass is
-  only tested.
-- **Correspondences.** Their check passes just those that name real answers of both questionnaires, and
-  list all of a question's answers or none.
-- **Imports.** A row that passes its check has an account, a galaxy and a questionnaire that were read,
-  a moment in that questionnaire's time and not in the future, and a whole path. That every such row does
-  pass is only tested. Of a run of rows, just those are kept that repeat neither an earlier one nor a
-  stored vote that was found. A row is weighed by just those of the tests that were read which are its
-  volunteer's and come before it, in order. Reading the rows in order, finding the stored votes and tests,
-  and choosing which rows are tests are only tested.
-- **Merges.** Going by the two accounts that were read, a new merge is allowed just when they're different
-  volunteers' and neither has been merged away. Asking again for one that was made is never refused.
+Each rule below is proved for every input, of the one step that carries it out, if that step returns.
+Reading the right rows from the database, passing one step's result to the next and storing it are only
+tested.
+- **Translation.** An old answer follows the correspondence that reaches furthest and isn't a dead end, and
+  so on to the current questionnaire. A new answer is supported exactly when one of a volunteer's old answers
+  can mean only it, and none can mean only its rivals. A question gets a vote just when one of their old
+  answers could mean one of its own, or a dropped answer's old rival could. An ambiguous vote leaves open just
+  the answers that it could mean, less any that its old answers rule out or a dropped answer's old rivals
+  could mean. A vote under the current questionnaire is taken as it is.
+- **Stored votes.** A classification keeps its volunteer, date and weight when it's translated, and is read under
+  the questionnaire that was answered. Finding the volunteer that a merged account belongs to is only tested.
+- **Counts.** A volunteer counts at most once for each question, by their classification under the latest
+  questionnaire that they answered. If they have several under it, the earliest counts. Every question that
+  got a vote has counts. Each answer has the number and weight of the votes that support it, and the ambiguous
+  ones are totaled apart.
+- **Labels.** A labeled question has its quorum of unambiguous votes, and the label has a clear lead among the
+  votes on that question. Labels follow the branches to their end, or else to the question that needs votes.
+  That question has too few votes or no clear leader, as its reason says. A galaxy with fewer volunteers than
+  the quorum has no labels, and needs votes. It isn't proved that a label agrees with most of a galaxy's
+  volunteers. If a revision moves their answer to another question, or drops their whole question, they may
+  have no vote on the one that's labeled, and a few others can decide it (see REVIEWS.md).
+- **Weights.** A path is graded as above, and a weight is the formula above. Passing a new test never lowers a
+  weight, and failing one never raises it. Of two volunteers with as many recent tests, the one with more
+  passes weighs more. Only someone who passed most of their last 20 outweighs a newcomer. Which tests count
+  after a merge is only tested, and a merge can lower a weight even if the old account never failed a test.
+- **Questionnaires.** A list of questions is accepted just when it isn't empty, and each question has a key of its
+  own, can be reached, has two or more answers with different keys, and leads only further down the list.
+  An accepted path follows the branches. That every such path is accepted is only tested.
+- **Correspondences.** Their links are accepted just when they name real answers of both questionnaires, and
+  list all of an old question's answers or none.
+- **Imports.** An accepted row has a real account, galaxy and questionnaire, a moment in that questionnaire's
+  time and not in the future, and a whole path. That every such row is accepted is only tested. A row is cast
+  just when it repeats neither an earlier row nor a stored vote, and is weighed by just its own volunteer's
+  earlier tests. Keeping the rows in order, finding the stored votes and tests, and choosing which rows are
+  tests are only tested.
+- **Merges.** A new merge is allowed just when the accounts are two different volunteers', and neither has been
+  merged away. Asking again for one that was made is never refused.
 
 It's also proved that every route which writes is for staff, apart from `POST /classifications`. That
 staff means scientists, and that signing in gives a caller the right role, are only tested.
