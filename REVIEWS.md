@@ -57,3 +57,70 @@ README.md or NOTES.md allows each of these. I saw them all, and they could hurt 
 - Size: 100,000 rows finished in 6 to 8 s, also with stale statistics and 500 merges. One galaxy's standing took
   1.4 s with 400,000 votes. With a million it got 500 for its CPU limit, which I don't count as a real case, and the
   catalog was still published.
+
+## 2027-01-07, a second look at the same code (4909163)
+I ran the built program on Postgres 15, with its default limits on locks, and looked where the review above
+didn't. I found three more bugs.
+
+### Bugs
+**3. `/next-galaxy` sends nearly every volunteer to the same 50 galaxies, and most that need votes get none.** It
+happens when new galaxies are added to a project whose older ones are settled.
+- *Input.* Add 20,000 galaxies, and import five agreeing votes for each. Add 1,000 more, and publish a catalog, which
+  lists those 1,000 as needing votes. Then 1,000 new volunteers each ask for `/next-galaxy` ten times, and say smooth
+  to whatever they're offered. Publish again.
+- *Right answer.* The 1,000 galaxies need the same five votes each, so 10,000 votes should settle nearly all of
+  them. Without the 20,000 settled galaxies, the same steps settle 961, and each galaxy gets 1 to 20 votes.
+- *What it did.* It settled 59. The first 50 new galaxies got 8,785 of the votes, and one got 201, while 602 got none.
+  Nothing warns the scientists that the volunteers' work is being wasted.
+- It also happens with no catalog. Add 5,000 galaxies, send them all again (409 each), and add 1,000 more. The first
+  50 of those, out of 6,000, were 1,325 of 3,000 offers.
+
+**4. Trying to discard an import that's finishing stops everyone from voting until it ends.**
+- *Input.* Questionnaires 1 and 2 apply from 2010 and 2020. An import has 450,000 rows from 2011, for 30 volunteers and
+  15,000 galaxies. Eight other volunteers keep asking for the next galaxy and voting. Ask to finish the import, and 2 s
+  later send one `DELETE /imports/1`, as a scientist would who saw that it was the wrong archive.
+- *Right answer.* The discard is refused, and voting goes on. README.md says that volunteers vote while an import
+  finishes, and these votes have nothing to do with its rows. Without the `DELETE`, all of 23,347 votes were accepted.
+- *What it did.* The discard got its 409 after 32 s. Meanwhile 13,073 votes got 503 "it can't be done now", and 7,699
+  were accepted. Once about 5,000 to 7,000 votes have been cast during the wait, nearly all the rest are refused. With
+  1.5 million rows, 72,232 of 77,722 were refused in 133 s. At 20 votes a second, none was refused in 154 s, but an
+  import may take an hour. The log has Postgres's code 53200.
+- `DELETE /questionnaires/1` does the same, while an import is casting votes under it. It got 503 after 30 s, and
+  12,570 of 17,457 votes were refused in that time.
+
+**5. A much-classified galaxy's standing gets 500.** This one is small, since catalogs still have the galaxy.
+- *Input.* A questionnaire has 11 questions in a row, of four answers each. Three revisions follow it, with each answer
+  linked to itself. Import 60,000 volunteers' votes on one test galaxy under the first, choosing each question's first
+  answer two times in three, and otherwise another at random. Ask for `/galaxies/1/standing`.
+- *Right answer.* Its standing, which a catalog works out in 1.5 s. Any volunteer may be offered a test galaxy, so a
+  large project can have that many votes on one.
+- *What it did.* 500, "this needs more CPU time than a request's limit of 250 ms: ask for less at a time", though there's
+  no way to ask for less. It answered at 30,000 votes. With 20 questions and ten questionnaires, it failed in one of two
+  runs at just 5,000. That's with `stet build`, as README.md says to run it.
+
+### For the owner to decide
+README.md or NOTES.md allows each of these. I saw them all, and they could hurt someone.
+- **The order in which two archives are finished changes their weights for good.** A volunteer failed ten test galaxies
+  in a 2011 archive, and passed the same ten in a 2016 one, under the next questionnaire. Finished oldest first, their
+  other votes in 2012 and 2017 both weigh 83. Finished newest first, they weigh 500 and 916. So tests from 2016 raised a
+  vote from 2012, which a reader of rule 12 wouldn't expect. README.md doesn't say to finish the oldest first.
+- **A running project can't take in an archive from before its first questionnaire.** With one live vote cast today, a
+  questionnaire from 2007 gets 409, and so a row from 2008 gets 400. Neither the vote nor today's questionnaire can be removed.
+- **Old votes are left out without warning if a correspondence is forgotten.** 30 said featured, and then 5 said smooth
+  under a revision with the same keys and no links. The catalog has it settled as smooth, with `"volunteers": 35`.
+- **The quorum ignores weights.** Five volunteers who had each failed 20 tests of 20 settled a galaxy, with a total
+  weight of 225, which is less than one newcomer's. Once that was published, nobody was offered it again.
+- **A mistyped known answer fails careful volunteers for good.** After it was corrected, the volunteer who had been right
+  still had a failed test, and weighed 333.
+
+### Tried, and found right
+- 100 volunteers voting on two copies through 12 revisions, one of them scheduled, and five catalogs. Each of 19,860
+  votes was under the questionnaire of its moment, and had the weight of its earlier tests. One more revision, with no
+  `applies_from`, got 409 `votes_since`. That didn't recur in 300 tries with 20 volunteers, so I don't count it.
+- `pg_dump` and a restore: the catalogs were the same, a merged account still got no token, and publishing worked.
+- Hanging up on a finish and on a catalog, which were both completed. Cutting the database's connections during a
+  finish, and asking again. Discarding an open import of 3 million rows, in 7 s, while volunteers voted.
+- Idempotency keys that were reused, shared between volunteers, or sent again after a revision.
+- Misspelled, extra and repeated fields, NUL and half a surrogate pair in a question, a link that lists one answer twice,
+  an empty import, and extreme ids, quorums, limits and `after`s.
+- Importing and publishing under 200 questions, and under 40 questions through 30 questionnaires.
