@@ -760,6 +760,78 @@ test "a galaxy isn't labeled a spiral when most said no arms, and that answer wa
   })
 }
 
+// ## Moved answers
+// Each project has one galaxy.
+
+const questions_with_kind: List<Text> = ["kind: galaxy>shape star", "shape: smooth featured"]
+
+fn live_standing() -> Reply { admin().get("/galaxies/1/standing") }
+
+fn ambiguous_votes(reply: Reply, question: Str) -> Int {
+  reply.int_at("standing.counts.{question}.ambiguous.votes")
+}
+
+fn move_star_up(smooth: Int, stars: Int) -> Int {
+  (_, first) = (add_galaxy("M51"), add_questionnaire(first_questions))
+  add_votes(smooth, first, "shape.smooth")
+  add_votes(stars, first, "shape.star")
+  revise(questions_with_kind, kept("shape.smooth shape.featured") + ["shape.star: kind.star"])
+}
+
+test "a galaxy isn't published as a star when most said smooth, and star was moved up" {
+  with_server(() => {
+    second = move_star_up(smooth: 30, stars: 5)
+    catalog = publish("DR1", quorum: 5).int_at("id")
+    entry = anonymous().get("/catalogs/{catalog}/galaxies/1")
+    expect entry.json_at("standing.labels") == `{}`
+    expect entry.json_at("standing.needs_votes") == `{"question":"kind","reason":"no_clear_leader"}`
+    expect support(entry, "kind", "star") == "5 2500" and ambiguous_votes(entry, "kind") == 30
+    expect support(entry, "shape", "smooth") == "30 15000" and ambiguous_votes(entry, "shape") == 5
+    expect anonymous().get("/catalogs/{catalog}/needs-votes").int_at("items.0.galaxy_id") == 1
+    expect add_account("ann").get("/next-galaxy").int_at("galaxy.id") == 1
+
+    add_votes(5, second, "kind.galaxy shape.smooth")
+    expect live_standing().text_at("standing.needs_votes.question") == "kind"
+    add_votes(1, second, "kind.galaxy shape.smooth")
+    expect live_standing().json_at("standing.labels") == `{"kind":"galaxy","shape":"smooth"}`
+  })
+}
+
+test "an answer that was moved up is still the label if most chose it" {
+  with_server(() => {
+    _ = move_star_up(smooth: 4, stars: 30)
+    expect live_standing().json_at("standing.labels") == `{"kind":"star"}`
+  })
+}
+
+fn move_merger_down(mergers: Int) {
+  (_, first) = (add_galaxy("M51"), add_questionnaire(["shape: smooth featured merger"]))
+  add_votes(mergers, first, "shape.merger")
+  add_votes(5, first, "shape.smooth")
+  _ = revise(
+    ["shape: smooth featured>odd", "odd: merger none"],
+    kept("shape.smooth shape.featured") + ["shape.merger: odd.merger"],
+  )
+}
+
+test "a galaxy isn't labeled smooth when most said merger, and merger was moved down" {
+  with_server(() => {
+    move_merger_down(30)
+    live = live_standing()
+    expect live.json_at("standing.labels") == `{}`
+    expect live.json_at("standing.needs_votes") == `{"question":"shape","reason":"no_clear_leader"}`
+    expect support(live, "shape", "smooth") == "5 2500" and ambiguous_votes(live, "shape") == 30
+    expect support(live, "odd", "merger") == "30 15000" and ambiguous_votes(live, "odd") == 5
+  })
+}
+
+test "an answer that was moved down holds up nothing if few chose it" {
+  with_server(() => {
+    move_merger_down(4)
+    expect live_standing().json_at("standing.labels") == `{"shape":"smooth"}`
+  })
+}
+
 // ## Known answers after a revision
 // Each project has one galaxy.
 
