@@ -192,3 +192,50 @@ test "a label outnumbers all whose answers were lost, and none of them vanishes"
   expect counted.usable_votes() + counted.ambiguous.votes == ballots.size
   expect counted.ambiguous.votes >= lost
 }
+
+// ## Moved answers
+// Each old answer is dropped, or could mean up to two of `new_answers`.
+
+fn drawn_links(names: Str, drawn: [List<NewAnswer>]) -> Map<Text, List<Text>> {
+  var could_mean = Map<Text, List<Text>>()
+  for at, name in names.words().list() {
+    could_mean[name] = drawn[at].first_items(2).map(new => new_answers[new])
+  }
+
+  could_mean
+}
+
+// The labels that a galaxy gets over the heads of three volunteers who gave the old answers `most`,
+// when two gave `few`. That leaves out any which the three support unambiguously.
+fn labels_of_the_few(could_mean: Map<Text, List<Text>>, most: Str, few: Str) -> List<Text> {
+  lines = could_mean.map((name, onward) => "{name}: {onward.join(" ")}")
+  links = links_of(lines.map(line => line[..]))
+  translator = Translator(2, [Correspondence { earlier: 1, later: 2, answers: links }])
+  var ballots = List<Ballot>(), reach = Reach()
+  for words in [most, most, most, few, few] {
+    votes = Frozen.of(translator.translate(1, path_of(words), edit reach))
+    ballots.push(Ballot { ..ballot_of(ballots.size, ""), votes })
+  }
+
+  standing = of(tree_of(["c: p>d q r", "d: p q"]), ballots, 1)
+  standing.labels
+    .filter((question, answer) => standing.counts[question].answers[answer].votes < 3)
+    .map((question, answer) => "{question}.{answer}")
+}
+
+test "no label is given over a larger group who passed it over, wherever it went" (
+  drawn: [List<NewAnswer>; 5],
+) {
+  could_mean = drawn_links("a.x a.y a.z b.x b.y", drawn)
+  paths = ["a.x b.x", "a.x b.y", "a.y b.x", "a.y b.y", "a.z"]
+  for most in paths {
+    for few in paths {
+      for label in labels_of_the_few(could_mean, most, few) {
+        for chosen in most.words() {
+          was_offered = could_mean.any((name, onward) => name[0] == chosen[0] and onward.has(label))
+          if was_offered { expect could_mean[chosen].has(label) }
+        }
+      }
+    }
+  }
+}

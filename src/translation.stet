@@ -710,6 +710,22 @@ pub proof fn a_split_answer_supports_nothing(
   prove translator.could_mean(old_answer, other)
 }
 
+// Whoever passed over an answer has a vote wherever a revision puts it, and that vote doesn't leave
+// it open, unless what they chose could mean the same.
+pub proof fn an_answer_that_was_passed_over_is_opposed(
+  translator: Translator,
+  path: Path,
+  votes: Map<Key, Vote>,
+  chosen: Source,
+  rival: Source,
+  choice: Choice,
+) {
+  require translator.casts(chosen.questionnaire, path, votes)
+  require sources(chosen.questionnaire, path).has(chosen) and rival.question() == chosen.question()
+  require translator.could_mean(rival, choice) and not translator.could_mean(chosen, choice)
+  claim votes.has(choice.question) and not leaves_open(votes, choice)
+}
+
 // No correspondence can change or drop a vote that was cast under the target itself.
 pub proof fn a_current_vote_is_taken_as_it_is(
   translator: Translator,
