@@ -21,7 +21,7 @@
 6. A vote is read under the questionnaire that I answered, which applied when I cast it.
 7. Only scientists change the project, and volunteers are never shown the known answers.
 8. A galaxy is never labeled only because the answer that most of its volunteers chose instead was
-   dropped. The one exception is where their other answers cast an unambiguous vote on that question.
+   moved or dropped. The one exception is where their other answers cast an unambiguous vote there.
 9. Splitting a known answer into several answers to one question never lets me off for contradicting
    it, and never fails me for choosing one of its parts.
 10. An import gives the same counts, weights and tests however I order, batch or resend its rows.
@@ -51,13 +51,11 @@
 - Several new answers in a link are always alternatives, even if they answer different questions.
 - When chains disagree, the longest first step that isn't a dead end counts, even if it ends in `[]` or
   is vaguer than another.
-- A dropped answer, whether its chains end in `[]` or just stop short, casts an ambiguous vote on each
-  current question that another answer to its old question could mean an answer of. That vote counts
-  against every answer, and not toward the quorum. A question that was dropped whole holds up nothing.
-- Where its classification's other answers cast an ambiguous vote, a dropped answer only rules out each
-  answer that its old rivals could mean. An unambiguous vote stays as it is. If 30 said "featured, no
-  arms", and now "featured" could mean spiral or ring, "arms" means spiral and "no arms" is dropped,
-  they count against spiral. They don't support ring, though it's all that they leave open.
+- An answer is dropped whether its chains end in `[]` or just stop short. A question that was dropped whole
+  holds up nothing.
+- Ruling answers out never supports the rest. If 30 said "featured, no arms", and now "featured" could mean
+  spiral or ring, "arms" means spiral and "no arms" is dropped, they count against spiral. They don't support
+  ring, though it's all that they leave open.
 - A catalog that's being published when the server stops is rolled back, and has to be asked for again.
 - An answer that was split stays ambiguous if one of its parts is later dropped.
 - If two of a volunteer's old answers disagree about one new question, their vote on it is ambiguous.

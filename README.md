@@ -134,9 +134,12 @@ A list takes `limit`, and `after` from the last page's `next`. A body may have u
   unchanged. Correspondences chain, and an answer follows the one that reaches furthest, so one can
   skip a revision. It passes over a dead end, where the chain stops short of the current questionnaire
   with nothing more recorded. A vote that could mean several answers is counted as `ambiguous`, and
-  for none of them. So is a dropped answer, which can mean no current one. It rules out every answer
-  of each question that its old rivals could reach, unless its volunteer's other answers vote there.
-  If their vote is ambiguous, it rules out each answer that its old rivals could mean.
+  for none of them.
+- **Moved and dropped answers.** An old answer's rivals are the other answers to its question. Where it can
+  mean none of a current question's answers, but a rival could, it rules out all that its rivals could mean
+  there. That casts an ambiguous vote, or narrows its volunteer's ambiguous one. An unambiguous vote stays as
+  it is. A dropped answer, which can mean no current one at all, counts against all of that question's
+  answers, unless its volunteer's other answers could mean one of them.
 - **Weight.** It's (passes + 1) / (tests + 2) over the volunteer's last 20 tests by date, in
   thousandths, so a newcomer's is 500. A known answer tests a path when all that it could mean are answers
   to one current question, and the path answers that question. Any of those answers is right. To pass is

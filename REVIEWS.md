@@ -4,24 +4,6 @@
 I ran the built program on Postgres, and found two bugs.
 
 ### Bugs
-**1. A galaxy is published as a star, though 30 of its 35 volunteers said it's a smooth galaxy.** It happens
-when a revision moves one of a question's answers to another question.
-- *Input.* Questionnaire 1 has `shape`: smooth, featured or star. Of 35 new volunteers, 30 say smooth and 5 say
-  star. Questionnaire 2 first asks `kind`: galaxy (which leads to `shape`: smooth or featured) or star. Link each
-  answer to itself, as below, and publish a catalog with the usual quorum.
-  ```
-  PUT /correspondences/1/2 {"answers": {"shape.smooth": ["shape.smooth"],
-    "shape.featured": ["shape.featured"], "shape.star": ["kind.star"]}}
-  ```
-- *Right answer.* Not "star". It should need fresh votes, or be labeled a smooth galaxy. All 35 were offered star,
-  and 30 turned it down. Rules 5 and 8 keep a label from those whose answer happened to translate, and even
-  linking smooth to `[]` leaves this galaxy unlabeled.
-- *What it did.* The entry has `"labels": {"kind": "star"}` and `"is_settled": true`. `kind` has 5 votes for star,
-  none for galaxy and none ambiguous, beside 30 for smooth under `shape`. The galaxy isn't in `/needs-votes`, and
-  `/next-galaxy` stops offering it. Before the revision it was labeled smooth.
-- It also happens when the answer moves down. 30 say `shape.merger` and 5 say smooth. Then merger is linked to
-  `odd.merger`, a new question that only featured leads to. The standing is labeled smooth, and needs no votes.
-
 **2. A catalog that waits for an import is dated before its own questionnaire and votes.** This one is small.
 - *Input.* Ask to finish an import of 200,000 rows under questionnaire 1, which takes 10 s. After 1 s, ask for a
   catalog with a quorum of 1. After 3 s more, add questionnaire 2 without `applies_from`, and cast one vote under it.
@@ -39,7 +21,8 @@ README.md or NOTES.md allows each of these. I saw them all, and they could hurt 
 - **A question that's dropped whole takes its majority with it.** 30 say `kind.star`, which ends the path, and 5 say
   `kind.galaxy` and then smooth. The next questionnaire has only `shape`. The star is now labeled smooth, and needs
   no votes. NOTES.md says that such a question holds up nothing, but rule 8 doesn't list that as an exception.
-- **A new first question lets a wrong answer escape its test.** After the revision in bug 1, a volunteer called five
+- **A new first question lets a wrong answer escape its test.** After a revision moved `shape.star` to a new first
+  question, `kind`, a volunteer called five
   galaxies stars whose known answer was `shape.smooth` under questionnaire 1. None was graded.
 - **Test galaxies are easy to spot.** In 2,000 calls of `/next-galaxy` over 200 galaxies, the five tests came up 43
   to 56 times each, and no other over 17. A catalog also shows anyone their labels, and a lone voter's weight.

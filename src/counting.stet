@@ -75,7 +75,8 @@ pub fn Counter.new(
   )
 
   target = questionnaires.applying_at(edit tx, as_of)
-  translations = Translations { translator: correspondences.translator(edit tx, target.id) }
+  recorded = correspondences.up_to(edit tx, target.id)
+  translations = Translations { translator: Translator(target.id, recorded, target.tree.value.questions) }
   Counter { target, translations, quorum, as_of, last_galaxy_id, read_up_to: (first_galaxy_id, 0) }
 }
 

@@ -1,6 +1,6 @@
 import ./samples { ballot_of, choices_of, key, links_of, path_of, tree_of }
 import ./translation { Correspondence, Reach, Translator }
-import ./tree { Path }
+import ./tree { Choice, Path }
 import ./weights { Weight }
 
 fn galaxy_tree() -> Tree { tree_of(["shape: smooth disk>bar irregular", "bar: yes no"]) }
@@ -85,6 +85,12 @@ test "labels follow the branches as far as the need, and nobody counts twice" (c
 
 const new_answers: List<Text> = ["c.p", "c.q", "c.r", "d.p"]
 
+fn new_tree() -> Tree { tree_of(["c: p>d q r", "d: p q"]) }
+
+fn translator_of(links: Map<Choice, List<Choice>>) -> Translator {
+  Translator(2, [Correspondence { earlier: 1, later: 2, answers: links }], new_tree().questions)
+}
+
 type NewAnswer = Int where 0 <= it <= 3
 data OldAnswer { means: NewAnswer, or_else: List<NewAnswer> }
 
@@ -100,7 +106,7 @@ test "no label is given over a larger group who ruled it out" (
 
   lines = could_mean.map((name, onward) => "{name}: {onward.join(" ")}")
   links = links_of(lines.map(line => line[..]))
-  translator = Translator(2, [Correspondence { earlier: 1, later: 2, answers: links }])
+  translator = translator_of(links)
   groups = ["a.x b.x", "a.x b.y", "a.y b.x", "a.y b.y"]
   var ballots = List<Ballot>(), reach = Reach()
   for at, words in groups {
@@ -116,7 +122,7 @@ test "no label is given over a larger group who ruled it out" (
     }
   }
 
-  standing = of(tree_of(["c: p>d q r", "d: p q"]), ballots, 1)
+  standing = of(new_tree(), ballots, 1)
   label = standing.labels.get("c") else return
   for at, words in groups {
     said = words.words().map(word => could_mean[word])
@@ -131,7 +137,7 @@ test "no label is given over a larger group who turned it down for a dropped ans
   vague = each("c.p c.q", "c.p c.q c.r", "c.q c.r", "c.p d.p", "d.p", "")
   rival = each("c.p", "c.q", "c.p c.q", "c.p d.p")
   links = links_of(["a.x: {vague}", "b.x:", "b.y: {rival}"])
-  translator = Translator(2, [Correspondence { earlier: 1, later: 2, answers: links }])
+  translator = translator_of(links)
   var reach = Reach()
   votes = Frozen.of(translator.translate(1, path_of("a.x b.x"), edit reach))
   most = List.filled_by(2, volunteer => Ballot {
@@ -143,7 +149,7 @@ test "no label is given over a larger group who turned it down for a dropped ans
   })
 
   for fresh in rival.words() {
-    expect of(tree_of(["c: p>d q r", "d: p q"]), most + [ballot_of(2, fresh)], 1).labels.is_empty()
+    expect of(new_tree(), most + [ballot_of(2, fresh)], 1).labels.is_empty()
   }
 }
 
@@ -210,14 +216,14 @@ fn drawn_links(names: Str, drawn: [List<NewAnswer>]) -> Map<Text, List<Text>> {
 fn labels_of_the_few(could_mean: Map<Text, List<Text>>, most: Str, few: Str) -> List<Text> {
   lines = could_mean.map((name, onward) => "{name}: {onward.join(" ")}")
   links = links_of(lines.map(line => line[..]))
-  translator = Translator(2, [Correspondence { earlier: 1, later: 2, answers: links }])
+  translator = translator_of(links)
   var ballots = List<Ballot>(), reach = Reach()
   for words in [most, most, most, few, few] {
     votes = Frozen.of(translator.translate(1, path_of(words), edit reach))
     ballots.push(Ballot { ..ballot_of(ballots.size, ""), votes })
   }
 
-  standing = of(tree_of(["c: p>d q r", "d: p q"]), ballots, 1)
+  standing = of(new_tree(), ballots, 1)
   standing.labels
     .filter((question, answer) => standing.counts[question].answers[answer].votes < 3)
     .map((question, answer) => "{question}.{answer}")

@@ -1,5 +1,5 @@
 // What answers under an old questionnaire mean under a later one, the target.
-import ./tree { Choice, Key, Path }
+import ./tree { Choice, Key, Path, Question }
 
 // For answers of questionnaire `earlier`, all those of `later` that each could mean.
 pub data Correspondence { earlier: Int, later: Int, answers: Map<Choice, List<Choice>> }
@@ -19,7 +19,7 @@ pub type Meaning = Set<Choice?>
 
 // What a volunteer said about one of the target's questions. An ambiguous vote has the answers that
 // it leaves open, and supports none of them. It leaves none if the volunteer's answers disagree, or
-// if it comes only from answers that were dropped.
+// if one was dropped and none could mean any of this question's.
 pub type Vote = supports(Key) | ambiguous(Set<Key>)
 
 spec fn Vote.is_for(self, answer: Key) -> Bool { self is :supports(chosen) and chosen == answer }
@@ -82,6 +82,7 @@ pub type Translator {
   pub readonly target: Int,
   links: Map<Source, Step>,
   linked_answers: Map<OldQuestion, List<Source>>,
+  offered: AnswerSets,  // All of the target's answers.
   recorded: ProofOnly<List<Correspondence>>,
 }
   claim are_links_of(@links, @recorded, @recorded, @target)
@@ -120,7 +121,12 @@ fn by_question(links: Map<Source, Step>) -> Map<OldQuestion, List<Source>> {
   links.keys().group_by(from => from.question())
 }
 
-pub fn Translator.new(target: Int, correspondences: [Correspondence]) -> Translator {
+// `questions` are the target's. Only `translate` needs them.
+pub fn Translator.new(
+  target: Int,
+  correspondences: [Correspondence],
+  questions: [Question] = [],
+) -> Translator {
   claim result.target == target and is_permutation(result.recorded, correspondences)
 
   // This works back from the target, so an answer that has no link yet will never get one.
@@ -162,7 +168,13 @@ pub fn Translator.new(target: Int, correspondences: [Correspondence]) -> Transla
     }
   }
 
-  Translator { target, links, linked_answers: by_question(links), recorded: proof_only(recorded) }
+  Translator {
+    target,
+    links,
+    linked_answers: by_question(links),
+    offered: Map.of(questions, each => (each.key, Set.of(each.answers.map(answer => answer.key)))),
+    recorded: proof_only(recorded),
+  }
 }
 
 // Whether some chain of the recorded correspondences takes `from` to `end`.
@@ -260,7 +272,7 @@ fn Translator.answers_reached(self, asked: OldQuestion) -> AnswerSets {
   reached
 }
 
-// Remembers `answers_reached` from one path to the next. Without it, each dropped answer would
+// Remembers `answers_reached` from one path to the next. Without it, each answer would
 // follow all of its rivals' chains again.
 pub type Reach = Map<OldQuestion, AnswerSets>
 
@@ -489,23 +501,57 @@ spec fn Translator.is_ruled_out(self, given: [Source], choice: Choice) -> Bool {
   }
 }
 
-// Whether one of the given answers was dropped, and so can mean none of the target's, while another
-// answer to its old question could mean `choice`.
-spec fn Translator.is_turned_down(self, given: [Source], choice: Choice) -> Bool {
-  any from in given {
-    (every end: Choice { not @could_mean(from, end) }) and @reaches(from.question(), choice)
+spec fn Translator.is_dropped(self, from: Source) -> Bool {
+  every end: Choice { not @could_mean(from, end) }
+}
+
+// Whether `from` can mean no answer to the question of `choice`, while a rival could mean `choice`.
+spec fn Translator.turns_down(self, from: Source, choice: Choice) -> Bool {
+  @reaches(from.question(), choice) and every answer: Key {
+    not @could_mean(from, Choice { question: choice.question, answer })
   }
 }
+
+// Whether `choice` was turned down by one of the given answers that are of this kind.
+spec fn Translator.is_turned_down_by(self, kind: Fate, given: [Source], choice: Choice) -> Bool {
+  any from in given {
+    @is_dropped(from) == (kind is :dropped) and @turns_down(from, choice)
+  }
+}
+
+spec fn Translator.is_turned_down(self, given: [Source], choice: Choice) -> Bool {
+  any from in given { @turns_down(from, choice) }
+}
+
+// An old answer is dropped if it can mean none of the target's.
+type Fate = dropped | carried_over
 
 spec fn leaves_open(votes: Map<Key, Vote>, choice: Choice) -> Bool {
   votes.get(choice.question) is some(:ambiguous(answers)) and answers.has(choice.answer)
 }
 
-// Rules these answers out of the ambiguous votes. Any of their questions that has no vote gets one
-// that leaves nothing open.
-fn turn_down(edit votes: Map<Key, Vote>, rivals: AnswerSets) {
+// The same, but for a question that has no vote it goes by `at_first`.
+spec fn is_still_open(votes: Map<Key, Vote>, at_first: AnswerSets, choice: Choice) -> Bool {
+  if votes.has(choice.question) { leaves_open(votes, choice) } else { lists(at_first, choice) }
+}
+
+fn is_about(meaning: Meaning, question: Key) -> Bool {
+  claim result == any answer: Key { meaning.has(Choice { question, answer }) }
+
+  meaning.any(end => end is some(choice) and choice.question == question)
+}
+
+// Rules the rivals out of the ambiguous votes, on each question that `meaning` isn't about. Any of
+// those that has no vote gets one, which leaves open the rest of its answers in `at_first`.
+fn turn_down(
+  edit votes: Map<Key, Vote>,
+  rivals: AnswerSets,
+  meaning: Meaning,
+  at_first: AnswerSets,
+) {
   claim every question: Key {
-    votes.has(question) == ((old votes).has(question) or rivals.has(question))
+    votes.has(question)
+      == ((old votes).has(question) or (rivals.has(question) and not is_about(meaning, question)))
   }
 
   claim every choice: Choice {
@@ -513,12 +559,16 @@ fn turn_down(edit votes: Map<Key, Vote>, rivals: AnswerSets) {
   }
 
   claim every choice: Choice {
-    leaves_open(votes, choice) == (leaves_open(old votes, choice) and not lists(rivals, choice))
+    is_still_open(votes, at_first, choice)
+      == (is_still_open(old votes, at_first, choice)
+        and (is_about(meaning, choice.question) or not lists(rivals, choice)))
   }
 
   for question, answers in rivals {
     invariant every key: Key {
-      votes.has(key) == ((old votes).has(key) or (rivals.has(key) and not _rest.has(key)))
+      votes.has(key)
+        == ((old votes).has(key)
+          or (rivals.has(key) and not _rest.has(key) and not is_about(meaning, key)))
     }
 
     invariant every choice: Choice {
@@ -526,21 +576,27 @@ fn turn_down(edit votes: Map<Key, Vote>, rivals: AnswerSets) {
     }
 
     invariant every choice: Choice {
-      leaves_open(votes, choice)
-        == (leaves_open(old votes, choice)
-          and (_rest.has(choice.question) or not lists(rivals, choice)))
+      is_still_open(votes, at_first, choice)
+        == (is_still_open(old votes, at_first, choice)
+          and (_rest.has(choice.question)
+            or is_about(meaning, choice.question)
+            or not lists(rivals, choice)))
     }
 
+    if is_about(meaning, question) { continue }
     votes[question] = match votes.get(question) {
-      none => :ambiguous(Set())
+      none => :ambiguous(at_first.get(question).map(all => all.difference(answers)) else Set())
       some(:ambiguous(open)) => :ambiguous(open.difference(answers))
       some(:supports(_)) => continue
     }
   }
 }
 
-fn Translator.add_dropped_answers(
+// Has each of the path's answers that's of this kind turn down its rivals.
+fn Translator.turn_down_rivals(
   self,
+  kind: Fate,
+  at_first: AnswerSets,
   questionnaire: Int,
   path: Path,
   meanings: [Meaning],
@@ -548,11 +604,12 @@ fn Translator.add_dropped_answers(
   edit reach: Reach,
 ) {
   spec given = sources(questionnaire, path)
+  proved require questionnaire < @target
   proved require @are_meanings_of(meanings, given) and @agrees_with(reach)
   claim every question: Key {
     votes.has(question)
       == ((old votes).has(question)
-        or any answer: Key { @is_turned_down(given, Choice { question, answer }) })
+        or any answer: Key { @is_turned_down_by(kind, given, Choice { question, answer }) })
   }
 
   claim every choice: Choice {
@@ -560,8 +617,9 @@ fn Translator.add_dropped_answers(
   }
 
   claim every choice: Choice {
-    leaves_open(votes, choice)
-      == (leaves_open(old votes, choice) and not @is_turned_down(given, choice))
+    is_still_open(votes, at_first, choice)
+      == (is_still_open(old votes, at_first, choice)
+        and not @is_turned_down_by(kind, given, choice))
   }
 
   claim @agrees_with(reach)
@@ -570,8 +628,9 @@ fn Translator.add_dropped_answers(
     invariant @agrees_with(reach)
     invariant every question: Key {
       votes.has(question)
-        == ((old votes).has(question)
-          or any answer: Key { @is_turned_down(given[..at], Choice { question, answer }) })
+        == ((old votes).has(question) or any answer: Key {
+          @is_turned_down_by(kind, given[..at], Choice { question, answer })
+        })
     }
 
     invariant every choice: Choice {
@@ -579,23 +638,24 @@ fn Translator.add_dropped_answers(
     }
 
     invariant every choice: Choice {
-      leaves_open(votes, choice)
-        == (leaves_open(old votes, choice) and not @is_turned_down(given[..at], choice))
+      is_still_open(votes, at_first, choice)
+        == (is_still_open(old votes, at_first, choice)
+          and not @is_turned_down_by(kind, given[..at], choice))
     }
 
     is_dropped = meanings[at].all(end => end is none)
     prove given[at].questionnaire == questionnaire and given[at].choice.question == key
-    prove is_dropped == every end: Choice { not @could_mean(given[at], end) }
-    asked = OldQuestion { questionnaire, key }
+    prove is_dropped == @is_dropped(given[at])
     prove every choice: Choice {
-      @is_turned_down(given[..at + 1], choice)
-        == (@is_turned_down(given[..at], choice) or (is_dropped and @reaches(asked, choice)))
+      @is_turned_down_by(kind, given[..at + 1], choice)
+        == (@is_turned_down_by(kind, given[..at], choice)
+          or (is_dropped == (kind is :dropped) and @turns_down(given[at], choice)))
     }
 
-    if not is_dropped { continue }
-    prove not @could_mean(given[at], given[at].choice)
+    if is_dropped != (kind is :dropped) { continue }
+    asked = OldQuestion { questionnaire, key }
     if not reach.has(asked) { reach[asked] = @answers_reached(asked) }
-    turn_down(edit votes, reach[asked])
+    turn_down(edit votes, reach[asked], meanings[at], at_first)
   }
 }
 
@@ -610,22 +670,29 @@ pub spec fn Translator.casts(self, questionnaire: Int, path: Path, votes: Map<Ke
       == (@is_implied(given, choice) and not @is_contradicted(given, choice))
   }
 
-  // A question gets a vote just when an old answer could mean one of its own, or when one that
-  // could was turned down for a dropped answer.
+  // A question gets a vote just when an old answer could mean one of its own, or a rival of an
+  // old answer could.
   has_right_questions = every question: Key {
     votes.has(question)
       == ((any answer: Key { @is_turned_down(given, Choice { question, answer }) })
         or any answer: Key { @is_possible(given, Choice { question, answer }) })
   }
 
-  // An ambiguous vote lists what it could mean, but nothing that the volunteer also ruled out, or
-  // turned down for a dropped answer.
+  // An ambiguous vote lists what it could mean, but nothing that the volunteer also ruled out or
+  // turned down. If it could mean none of the question's answers, it lists all that weren't turned
+  // down, unless a dropped answer turned down any.
   has_right_doubts = every choice: Choice {
-    if votes.get(choice.question) is some(:ambiguous(answers)) {
+    question = choice.question
+    if votes.get(question) is some(:ambiguous(answers)) {
       answers.has(choice.answer)
-        == (@is_possible(given, choice)
-          and not @is_ruled_out(given, choice)
-          and not @is_turned_down(given, choice))
+        == (not @is_turned_down(given, choice)
+          and if any answer: Key { @is_possible(given, Choice { question, answer }) } {
+            @is_possible(given, choice) and not @is_ruled_out(given, choice)
+          } else {
+            lists(@offered, choice) and every answer: Key {
+              not @is_turned_down_by(:dropped, given, Choice { question, answer })
+            }
+          })
     }
   }
 
@@ -665,8 +732,12 @@ pub fn Translator.translate(
       or votes.get(choice.question) is some(:supports(_))
   }
 
+  if questionnaire == @target { return votes }
+
+  // Dropped answers go first, since a vote that one of them casts leaves nothing open.
   spec direct = votes
-  @add_dropped_answers(questionnaire, path, meanings, edit votes, edit reach)
+  @turn_down_rivals(:dropped, Map(), questionnaire, path, meanings, edit votes, edit reach)
+  @turn_down_rivals(:carried_over, @offered, questionnaire, path, meanings, edit votes, edit reach)
   prove every question: Key {
     if direct.get(question) is some(:supports(answer)) {
       is_supported(votes, Choice { question, answer })

@@ -1,4 +1,4 @@
-import ./samples { key, links_of, path_of }
+import ./samples { key, links_of, path_of, tree_of }
 
 fn linking(earlier: Int, later: Int, lines: [Str]) -> Correspondence {
   Correspondence { earlier, later, answers: links_of(lines) }
@@ -7,8 +7,10 @@ fn linking(earlier: Int, later: Int, lines: [Str]) -> Correspondence {
 // Translates from questionnaire 1. An ambiguous vote is shown as "shape?disk|irregular", or as
 // "shape?" if it leaves no answer open.
 fn translated(words: Str, target: Int, correspondences: [Correspondence]) -> Text {
+  offered = tree_of(["a: x y", "b: x y", "c: p q r s", "d: p q"])
   var reach = Reach()
-  votes = Translator(target, correspondences).translate(1, path_of(words), edit reach)
+  votes =
+    Translator(target, correspondences, offered.questions).translate(1, path_of(words), edit reach)
   shown = votes.map((question, vote) => match vote {
     :supports(answer) => "{question}.{answer}"
     :ambiguous(answers) => "{question}?{answers.keys().sorted().join("|")}"
@@ -79,6 +81,25 @@ test "each dropped answer rules out all that its rivals could mean, however vagu
   expect translated(each("a.x b.x e.x", "e.x b.x a.x"), 2, merged) == "c?s"
 }
 
+test "an answer rules out what its rivals could mean on a question that it says nothing of" {
+  moved = [linking(1, 2, ["a.x: d.p", "a.y: c.p", "a.z: c.q d.q", "b.x:", "b.y:"])]
+  expect translated(each("a.x", "a.x b.x"), 2, moved) == "c?r|s d.p"
+  expect translated("a.y", 2, moved) == "c.p d?"
+  expect translated("a.z", 2, moved) == "c?q d?q"
+}
+
+test "a moved answer narrows an ambiguous vote but no other" {
+  moved = ["a.x: d.p", "a.y: c.p", "b.x: c.p", "b.y: c.p c.q", "e.x: d.p", "e.y: c.r"]
+  expect translated("a.x b.x", 2, [linking(1, 2, moved)]) == "c.p d.p"
+  expect translated("a.x b.y", 2, [linking(1, 2, moved)]) == "c?q d.p"
+  expect translated("a.x e.x", 2, [linking(1, 2, moved)]) == "c?q|s d.p"
+}
+
+test "a dropped answer still counts against all of a question's answers, beside a moved one" {
+  links = [linking(1, 2, ["a.x: d.p", "a.y: c.p", "b.x:", "b.y: c.q"])]
+  expect translated(each("a.x b.x", "b.x a.x"), 2, links) == "c? d.p"
+}
+
 test "merged questions make one vote" {
   merged = [linking(1, 2, ["a.x: c.p", "a.y: c.p c.q", "b.x: c.p", "b.y: c.q"])]
   expect translated("a.x b.x", 2, merged) == "c.p"
@@ -88,15 +109,15 @@ test "merged questions make one vote" {
 
 test "an old answer isn't a vote if another could only mean its rivals" {
   merged = [linking(1, 2, ["a.x: c.p", "b.x: c.q c.r", "b.y: c.p c.q", "b.z: c.q d.q"])]
-  expect translated("a.x b.x", 2, merged) == "c?"
-  expect translated("a.x b.y", 2, merged) == "c.p"
+  expect translated("a.x b.x", 2, merged) == "c? d?p"
+  expect translated("a.x b.y", 2, merged) == "c.p d?p"
   expect translated("a.x b.z", 2, merged) == "c.p d?q"
 }
 
 test "a vague answer doesn't reopen what another ruled out" {
   merged = [linking(1, 2, ["a.x: c.p c.q c.r", "b.x: c.q c.r", "b.y: c.r c.s", "b.z: c.q d.q"])]
-  expect translated("a.x b.x", 2, merged) == "c?q|r"
-  expect translated("a.x b.y", 2, merged) == "c?r"
+  expect translated("a.x b.x", 2, merged) == "c?q|r d?p"
+  expect translated("a.x b.y", 2, merged) == "c?r d?p"
   expect translated("a.x b.z", 2, merged) == "c?q d?q"
 }
 
@@ -142,10 +163,15 @@ test "translation agrees with following every chain" (links: List<Link>, a: Bool
   ends = given.map(answer => model_ends(recorded, 1, answer) else [""])
 
   // Each question has two answers, so an answer's rival is its neighbor in `names`.
-  dropped = [0, 1].filter(at => ends[at].all(end => end == ""))
-  turned_down = dropped.flat_map(at => model_ends(recorded, 1, given[at] ^ 1) else [])
+  rivals = given.map(answer => model_ends(recorded, 1, answer ^ 1) else [])
   var expected = List<Text>()
   for question in ["a", "b"] {
+    against = [0, 1].filter(at => {
+      not ends[at].any(end => end.starts_with(question))
+        and rivals[at].any(end => end.starts_with(question))
+    })
+
+    turned_down = against.flat_map(at => rivals[at])
     possible = names.filter(name => name.starts_with(question) and ends.any(all => all.has(name)))
     certain = possible.filter(name => ends.any(all => all.all(end => end == name)))
     if certain.size == 1 {
@@ -155,8 +181,11 @@ test "translation agrees with following every chain" (links: List<Link>, a: Bool
       open =
         possible.filter(name => about_it.all(all => all.has(name)) and not turned_down.has(name))
       expected.push("{question}?{open.map(name => name[2..]).join("|")}")
-    } else if turned_down.any(end => end.starts_with(question)) {
+    } else if against.any(at => ends[at].all(end => end == "")) {
       expected.push("{question}?")
+    } else if not against.is_empty() {
+      open = names.filter(name => name.starts_with(question) and not turned_down.has(name))
+      expected.push("{question}?{open.map(name => name[2..]).join("|")}")
     }
   }
 
