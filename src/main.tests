@@ -832,6 +832,46 @@ test "an answer that was moved down holds up nothing if few chose it" {
   })
 }
 
+// ## Dropped questions
+// Each project has one galaxy.
+
+fn drop_kind(stars: Int, kind_links: List<Text> = []) {
+  (_, first) = (add_galaxy("M51"), add_questionnaire(questions_with_kind))
+  add_votes(stars, first, "kind.star")
+  add_votes(5, first, "kind.galaxy shape.smooth")
+  _ = revise(["shape: smooth featured"], kept("shape.smooth shape.featured") + kind_links)
+}
+
+test "a star isn't labeled smooth when its question was dropped whole" {
+  with_server(() => {
+    drop_kind(30, if each(false, true) { ["kind.galaxy:", "kind.star:"] } else { [] })
+    live = live_standing()
+    expect live.json_at("standing.labels") == `{}`
+    expect live.json_at("standing.needs_votes") == `{"question":"shape","reason":"no_clear_leader"}`
+    expect support(live, "shape", "smooth") == "5 2500" and ambiguous_votes(live, "shape") == 30
+  })
+}
+
+test "an answer whose question was dropped whole holds up nothing if few chose it" {
+  with_server(() => {
+    drop_kind(4)
+    expect live_standing().json_at("standing.labels") == `{"shape":"smooth"}`
+  })
+}
+
+test "a question that was dropped whole holds up nothing if all its answers led the same way" {
+  with_server(() => {
+    _ = add_galaxy("M51")
+    first = add_questionnaire(["size: big>shape small>shape", "shape: smooth featured"])
+    add_votes(30, first, "size.big shape.featured")
+    add_votes(5, first, "size.small shape.featured")
+    _ = revise(["shape: smooth featured"], kept("shape.smooth shape.featured"))
+    live = live_standing()
+    expect live.json_at("standing.labels") == `{"shape":"featured"}`
+    expect support(live, "shape", "featured") == "35 17500" and ambiguous_votes(live, "shape") == 0
+  })
+}
+
 // ## Known answers after a revision
 // Each project has one galaxy.
 
