@@ -245,3 +245,55 @@ test "no label is given over a larger group who passed it over, wherever it went
     }
   }
 }
+
+// ## Dropped questions
+// The old questions are a, b, e and f. Each answer ends the path, or leads to any later one.
+
+const old_questions: List<Text> = ["a", "b", "e", "f"]
+
+fn drawn_tree(skips: [Small; 8]) -> Tree {
+  lines = List.filled_by(4, at => {
+    next = [0, 1].map(i => match old_questions.get(at + 1 + skips[2 * at + i] % 4) {
+      some(question) => ">{question}"
+      none => ""
+    })
+
+    "{old_questions[at]}: x{next[0]} y{next[1]}"
+  })
+
+  tree_of(lines.map(line => line[..]))
+}
+
+// Every way to go on from a question to the end, as a list of answers such as "a.x".
+fn paths_from(tree: Tree, due: Key?) -> List<List<Text>> {
+  question = tree.question(due else return [[]]) else panic("it's in the tree")
+  question.answers.flat_map(answer => {
+    paths_from(tree, answer.next).map(rest => ["{question.key}.{answer.key}"] + rest)
+  })
+}
+
+test "no label is given over a larger group who turned away from it at a dropped answer" (
+  skips: [Small; 8],
+  drawn: [List<NewAnswer>; 8],
+  is_dropped: [Bool; 8],
+) {
+  old_tree = drawn_tree(skips)
+  onward = List.filled_by(8, at => if is_dropped[at] { [] } else { copy drawn[at] })
+  could_mean = drawn_links("a.x a.y b.x b.y e.x e.y f.x f.y", onward)
+  paths = paths_from(old_tree, key("a"))
+  for most in paths {
+    for few in paths {
+      parting = few.find_where(said => not most.has(said)) else continue
+
+      // The first answer that carries over on the way that only the few took.
+      apart = few[parting..].find_where(said => not could_mean[said].is_empty()) else continue
+      way = few[parting + 1..parting + apart + 1]
+      if way.any(said => most.any(other => other[0] == said[0])) { continue }
+      for label in labels_of_the_few(could_mean, most.join(" "), few.join(" ")) {
+        if could_mean[few[parting + apart]].has(label) {
+          expect could_mean[most[parting]].has(label)
+        }
+      }
+    }
+  }
+}
