@@ -1,6 +1,12 @@
 # Notes
 
 ## Open questions
+- Should a rival that carries over also stand for the answers that it led to? Rule 8 suggests so, but the
+  owner's rule for rivals covers only dropped ones, and that's what the program does. It matters if a
+  revision asks a later question first. Say that 30 said "star", and five said "galaxy" and then "smooth".
+  The revision keeps every answer, but asks `shape` first, and `kind` only after "featured". The 30 have no
+  vote on `shape`, so the five label it smooth. The wider rule would mend that, but in every revision it
+  would also give each volunteer an ambiguous vote on the branches that they didn't take.
 - Which vote should count when two merged accounts classified a galaxy under the same questionnaire?
   Rule 2 allows only one. For now it's the first by date, since one account would have been refused
   the second.
@@ -21,7 +27,9 @@
 6. A vote is read under the questionnaire that I answered, which applied when I cast it.
 7. Only scientists change the project, and volunteers are never shown the known answers.
 8. A galaxy is never labeled only because the answer that most of its volunteers chose instead was
-   moved or dropped. The one exception is where their other answers cast an unambiguous vote there.
+   moved or dropped, alone or with its question. The exceptions are where their other answers cast an
+   unambiguous vote there, or no other answer to their questionnaire carries over. (But see the first
+   open question.)
 9. Splitting a known answer into several answers to one question never lets me off for contradicting
    it, and never fails me for choosing one of its parts.
 10. An import gives the same counts, weights and tests however I order, batch or resend its rows.
@@ -51,8 +59,8 @@
 - Several new answers in a link are always alternatives, even if they answer different questions.
 - When chains disagree, the longest first step that isn't a dead end counts, even if it ends in `[]` or
   is vaguer than another.
-- An answer is dropped whether its chains end in `[]` or just stop short. A question that was dropped whole
-  holds up nothing.
+- An answer is dropped whether its chains end in `[]` or just stop short. So is each answer of a question
+  that no correspondence lists.
 - Ruling answers out never supports the rest. If 30 said "featured, no arms", and now "featured" could mean
   spiral or ring, "arms" means spiral and "no arms" is dropped, they count against spiral. They don't support
   ring, though it's all that they leave open.

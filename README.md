@@ -139,7 +139,9 @@ A list takes `limit`, and `after` from the last page's `next`. A body may have u
   mean none of a current question's answers, but a rival could, it rules out all that its rivals could mean
   there. That casts an ambiguous vote, or narrows its volunteer's ambiguous one. An unambiguous vote stays as
   it is. A dropped answer, which can mean no current one at all, counts against all of that question's
-  answers, unless its volunteer's other answers could mean one of them.
+  answers, unless its volunteer's other answers could mean one of them. A rival that was dropped stands for
+  the answers of the question that it led to, unless the volunteer answered that question. Those count as
+  rivals too, and any that was dropped goes on in the same way.
 - **Weight.** It's (passes + 1) / (tests + 2) over the volunteer's last 20 tests by date, in
   thousandths, so a newcomer's is 500. A known answer tests a path when all that it could mean are answers
   to one current question, and the path answers that question. Any of those answers is right. To pass is
@@ -147,6 +149,11 @@ A list takes `limit`, and `after` from the last page's `next`. A body may have u
 - **Labels.** Starting at the first question, one is labeled if it has `quorum` unambiguous votes
   (5 by default), and an answer leads by more than the weight of the ambiguous votes that rule it
   out. The label leads to the next question. The first that can't be labeled needs fresh votes.
+
+**Record the correspondences before you publish.** If none of a questionnaire's answers carries over, its
+votes count for nothing. So a forgotten correspondence leaves them out of a catalog, with no warning, and a
+few newer votes can settle a galaxy against many old ones. The catalog still counts their `volunteers`, and
+can't be corrected.
 
 **Tests measure care, and won't stop a determined cheat.** Volunteers may skip galaxies and choose their
 own. Someone who keeps asking for the next galaxy can tell which ones are tests, and can take care on

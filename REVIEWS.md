@@ -18,9 +18,6 @@ README.md or NOTES.md allows each of these. I saw them all, and they could hurt 
   galaxies in 2011, and New failed the same ten today, weighing 83. After the merge the failures aren't listed,
   and New weighs 916. It goes the other way too. New failed ten, and then passed twenty that Old had passed in
   2011, weighing 954. After the merge New weighs 500, though Old never failed a test.
-- **A question that's dropped whole takes its majority with it.** 30 say `kind.star`, which ends the path, and 5 say
-  `kind.galaxy` and then smooth. The next questionnaire has only `shape`. The star is now labeled smooth, and needs
-  no votes. NOTES.md says that such a question holds up nothing, but rule 8 doesn't list that as an exception.
 - **A new first question lets a wrong answer escape its test.** After a revision moved `shape.star` to a new first
   question, `kind`, a volunteer called five
   galaxies stars whose known answer was `shape.smooth` under questionnaire 1. None was graded.

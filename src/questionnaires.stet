@@ -37,6 +37,11 @@ pub fn applying_at(edit tx: Tx, moment: Moment?) -> Questionnaire {
   found else fail error.conflict("no questionnaire applies yet", code: "no_questionnaire")
 }
 
+pub fn trees_up_to(edit tx: Tx, last_id: Int) -> Map<Int, Tree> {
+  found = tx.all<Questionnaire>("select * from {access.questionnaires()} where id <= {last_id}")
+  Map.of(found, each => (each.id, each.tree.value))
+}
+
 // Without `applies_from`, it applies at once.
 data NewQuestionnaire is Json { applies_from: Moment? = none, questions: List<Question> }
 data Added is Json, Row { id: Int, applies_from: Moment }

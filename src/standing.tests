@@ -87,8 +87,11 @@ const new_answers: List<Text> = ["c.p", "c.q", "c.r", "d.p"]
 
 fn new_tree() -> Tree { tree_of(["c: p>d q r", "d: p q"]) }
 
-fn translator_of(links: Map<Choice, List<Choice>>) -> Translator {
-  Translator(2, [Correspondence { earlier: 1, later: 2, answers: links }], new_tree().questions)
+fn two_questions() -> Tree { tree_of(["a: x>b y>b z", "b: x y"]) }
+
+fn translator_of(links: Map<Choice, List<Choice>>, old_tree: Tree = two_questions()) -> Translator {
+  trees = Map.of_pairs([(1, old_tree), (2, new_tree())])
+  Translator(2, [Correspondence { earlier: 1, later: 2, answers: links }], trees)
 }
 
 type NewAnswer = Int where 0 <= it <= 3
@@ -173,7 +176,7 @@ test "a label outnumbers all whose answers were lost, and none of them vanishes"
   sizes: [Small; 3],
 ) {
   (first, second) = (revision(1, drawn[0]), revision(2, drawn[1]))
-  translator = Translator(3, [first, second])
+  translator = Translator(3, [first, second], Map.of([1, 2, 3], id => (id, tree_of(["c: p q r"]))))
   var ballots = List<Ballot>(), reach = Reach(), lost = 0
   for at, name in revisable {
     votes = Frozen.of(translator.translate(1, path_of(name), edit reach))
@@ -213,10 +216,15 @@ fn drawn_links(names: Str, drawn: [List<NewAnswer>]) -> Map<Text, List<Text>> {
 
 // The labels that a galaxy gets over the heads of three volunteers who gave the old answers `most`,
 // when two gave `few`. That leaves out any which the three support unambiguously.
-fn labels_of_the_few(could_mean: Map<Text, List<Text>>, most: Str, few: Str) -> List<Text> {
+fn labels_of_the_few(
+  old_tree: Tree,
+  could_mean: Map<Text, List<Text>>,
+  most: Str,
+  few: Str,
+) -> List<Text> {
   lines = could_mean.map((name, onward) => "{name}: {onward.join(" ")}")
   links = links_of(lines.map(line => line[..]))
-  translator = translator_of(links)
+  translator = translator_of(links, old_tree)
   var ballots = List<Ballot>(), reach = Reach()
   for words in [most, most, most, few, few] {
     votes = Frozen.of(translator.translate(1, path_of(words), edit reach))
@@ -236,7 +244,7 @@ test "no label is given over a larger group who passed it over, wherever it went
   paths = ["a.x b.x", "a.x b.y", "a.y b.x", "a.y b.y", "a.z"]
   for most in paths {
     for few in paths {
-      for label in labels_of_the_few(could_mean, most, few) {
+      for label in labels_of_the_few(two_questions(), could_mean, most, few) {
         for chosen in most.words() {
           was_offered = could_mean.any((name, onward) => name[0] == chosen[0] and onward.has(label))
           if was_offered { expect could_mean[chosen].has(label) }
@@ -289,7 +297,7 @@ test "no label is given over a larger group who turned away from it at a dropped
       apart = few[parting..].find_where(said => not could_mean[said].is_empty()) else continue
       way = few[parting + 1..parting + apart + 1]
       if way.any(said => most.any(other => other[0] == said[0])) { continue }
-      for label in labels_of_the_few(could_mean, most.join(" "), few.join(" ")) {
+      for label in labels_of_the_few(old_tree, could_mean, most.join(" "), few.join(" ")) {
         if could_mean[few[parting + apart]].has(label) {
           expect could_mean[most[parting]].has(label)
         }

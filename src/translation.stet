@@ -1,5 +1,5 @@
 // What answers under an old questionnaire mean under a later one, the target.
-import ./tree { Choice, Key, Path, Question }
+import ./tree { Choice, Key, Path, Question, Tree }
 
 // For answers of questionnaire `earlier`, all those of `later` that each could mean.
 pub data Correspondence { earlier: Int, later: Int, answers: Map<Choice, List<Choice>> }
@@ -11,6 +11,10 @@ pub data OldQuestion { questionnaire: Int, key: Key }
 
 fn Source.question(self) -> OldQuestion {
   OldQuestion { questionnaire: @questionnaire, key: @choice.question }
+}
+
+fn OldQuestion.source(self, answer: Key) -> Source {
+  Source { questionnaire: @questionnaire, choice: Choice { question: @key, answer } }
 }
 
 // All the target's answers that an answer could mean. It has none among them if the answer could
@@ -82,7 +86,8 @@ pub type Translator {
   pub readonly target: Int,
   links: Map<Source, Step>,
   linked_answers: Map<OldQuestion, List<Source>>,
-  offered: AnswerSets,  // All of the target's answers.
+  trees: Map<Int, Tree>,  // By questionnaire.
+  offered: AnswerSets,    // All of the target's answers.
   recorded: ProofOnly<List<Correspondence>>,
 }
   claim are_links_of(@links, @recorded, @recorded, @target)
@@ -121,11 +126,19 @@ fn by_question(links: Map<Source, Step>) -> Map<OldQuestion, List<Source>> {
   links.keys().group_by(from => from.question())
 }
 
-// `questions` are the target's. Only `translate` needs them.
+fn answers_of(tree: Tree) -> AnswerSets {
+  claim if tree.is_sound() {
+    every choice: Choice { lists(result, choice) == tree.offers(choice) }
+  }
+
+  Map.of(tree.questions, each => (each.key, Set.of(each.answers.map(answer => answer.key))))
+}
+
+// Only `translate` needs the trees, of the target and the questionnaires before it.
 pub fn Translator.new(
   target: Int,
   correspondences: [Correspondence],
-  questions: [Question] = [],
+  take trees: Map<Int, Tree> = Map(),
 ) -> Translator {
   claim result.target == target and is_permutation(result.recorded, correspondences)
 
@@ -172,7 +185,8 @@ pub fn Translator.new(
     target,
     links,
     linked_answers: by_question(links),
-    offered: Map.of(questions, each => (each.key, Set.of(each.answers.map(answer => answer.key)))),
+    offered: trees.get(target).map(tree => answers_of(tree)) else Map(),
+    trees,
     recorded: proof_only(recorded),
   }
 }
@@ -238,9 +252,7 @@ pub type AnswerSets = Map<Key, Set<Key>>
 
 spec fn Translator.is_reach_of(self, reached: AnswerSets, asked: OldQuestion) -> Bool {
   (every choice: Choice { lists(reached, choice) == @reaches(asked, choice) })
-    and every question, _ in reached {
-      any answer: Key { lists(reached, Choice { question, answer }) }
-    }
+    and has_no_empty_set(reached)
 }
 
 fn Translator.answers_reached(self, asked: OldQuestion) -> AnswerSets {
@@ -272,12 +284,170 @@ fn Translator.answers_reached(self, asked: OldQuestion) -> AnswerSets {
   reached
 }
 
-// Remembers `answers_reached` from one path to the next. Without it, each answer would
-// follow all of its rivals' chains again.
-pub type Reach = Map<OldQuestion, AnswerSets>
+spec fn Translator.is_dropped(self, from: Source) -> Bool {
+  every end: Choice { not @could_mean(from, end) }
+}
+
+// Whether a dropped answer to an old question led to the question `next`.
+spec fn Translator.drops_into(self, asked: OldQuestion, next: Key) -> Bool {
+  @trees.get(asked.questionnaire) is some(tree)
+    and tree.question(asked.key) is some(question)
+    and any answer in question.answers {
+      answer.next == some(next) and @is_dropped(asked.source(answer.key))
+    }
+}
+
+fn Translator.after_dropped(self, asked: OldQuestion) -> Set<Key> {
+  proved require @trees.has(asked.questionnaire)
+  claim every next: Key { result.has(next) == @drops_into(asked, next) }
+
+  question = @trees[asked.questionnaire].question(asked.key)
+    else panic("a path's questions are its questionnaire's")
+  var found = Set<Key>()
+  for at, answer in question.answers {
+    invariant every next: Key {
+      found.has(next) == any done in question.answers[..at] {
+        done.next == some(next) and @is_dropped(asked.source(done.key))
+      }
+    }
+
+    next = answer.next else continue
+    if @meaning([asked.source(answer.key)]).all(end => end is none) { found.add(next) }
+  }
+
+  found
+}
+
+pub data Reached { answers: AnswerSets, after_dropped: Set<Key> }
+
+// Remembers what each old question's answers reach, from one path to the next. Without it, each
+// answer would follow all of its rivals' chains again.
+pub type Reach = Map<OldQuestion, Reached>
 
 pub spec fn Translator.agrees_with(self, reach: Reach) -> Bool {
-  every asked, reached in reach { @is_reach_of(reached, asked) }
+  every asked, reached in reach {
+    @is_reach_of(reached.answers, asked)
+      and every next: Key { reached.after_dropped.has(next) == @drops_into(asked, next) }
+  }
+}
+
+fn Translator.remember(self, asked: OldQuestion, edit reach: Reach) {
+  proved require asked.questionnaire < @target and @trees.has(asked.questionnaire)
+  proved require @agrees_with(reach)
+  claim reach.has(asked) and @agrees_with(reach)
+
+  if reach.has(asked) { return }
+  reach[asked] = Reached { answers: @answers_reached(asked), after_dropped: @after_dropped(asked) }
+}
+
+// The old question that's at this position in its questionnaire.
+spec fn Translator.question_at(self, questionnaire: Int, at: Int) -> OldQuestion? {
+  tree = try @trees.get(questionnaire)
+  OldQuestion { questionnaire, key: (try tree.questions.get(at)).key }
+}
+
+// Whether the answers of the question at this position stand for a dropped rival of the path's
+// answer to `asked`. They do if the volunteer didn't answer it, and that rival led to it, or a
+// dropped answer did that itself stands for one.
+spec fn Translator.stands_in(self, at: Int, asked: OldQuestion, path: Path) -> Bool {
+  decreases at
+  claim if result {
+    any next: Key { @drops_into(asked, next) and not path.answers.has(next) }
+  }
+
+  question = @question_at(asked.questionnaire, at) else return false
+  not path.answers.has(question.key)
+    and (@drops_into(asked, question.key) or any earlier in 0..at {
+      @stands_in(earlier, asked, path)
+        and @question_at(asked.questionnaire, earlier) is some(before)
+        and @drops_into(before, question.key)
+    })
+}
+
+spec fn Translator.stand_in_reaches(
+  self,
+  at: Int,
+  asked: OldQuestion,
+  path: Path,
+  choice: Choice,
+) -> Bool {
+  @stands_in(at, asked, path)
+    and @question_at(asked.questionnaire, at) is some(question)
+    and @reaches(question, choice)
+}
+
+spec fn has_no_empty_set(sets: AnswerSets) -> Bool {
+  every question, _ in sets {
+    any answer: Key { lists(sets, Choice { question, answer }) }
+  }
+}
+
+fn add_all(edit sets: AnswerSets, more: AnswerSets) {
+  proved require has_no_empty_set(sets) and has_no_empty_set(more)
+  claim every choice: Choice {
+    lists(sets, choice) == (lists(old sets, choice) or lists(more, choice))
+  }
+
+  claim has_no_empty_set(sets)
+
+  for question, answers in more {
+    invariant every choice: Choice {
+      lists(sets, choice)
+        == (lists(old sets, choice) or (lists(more, choice) and not _rest.has(choice.question)))
+    }
+
+    invariant every key: Key {
+      sets.has(key) == ((old sets).has(key) or (more.has(key) and not _rest.has(key)))
+    }
+
+    sets.get_or_insert(question, Set()).add_all(answers)
+  }
+}
+
+// All that could be meant by the answers that stand for dropped rivals of the path's answer to
+// `asked`.
+fn Translator.stand_ins_reached(
+  self,
+  asked: OldQuestion,
+  path: Path,
+  edit reach: Reach,
+) -> AnswerSets {
+  proved require asked.questionnaire < @target and @trees.has(asked.questionnaire)
+  proved require reach.has(asked) and @agrees_with(reach)
+  claim every choice: Choice {
+    lists(result, choice) == any at: Int { @stand_in_reaches(at, asked, path, choice) }
+  }
+
+  claim has_no_empty_set(result) and @agrees_with(reach)
+
+  var reached = AnswerSets()
+  if reach[asked].after_dropped.all(next => path.answers.has(next)) { return reached }
+
+  // An answer only leads further down the list, so one pass finds them all.
+  var led_to = copy reach[asked].after_dropped
+  for at, question in @trees[asked.questionnaire].questions {
+    invariant has_no_empty_set(reached) and @agrees_with(reach)
+    invariant every next: Key {
+      led_to.has(next)
+        == (@drops_into(asked, next) or any earlier in 0..at {
+          @stands_in(earlier, asked, path)
+            and @question_at(asked.questionnaire, earlier) is some(before)
+            and @drops_into(before, next)
+        })
+    }
+
+    invariant every choice: Choice {
+      lists(reached, choice) == any done in 0..at { @stand_in_reaches(done, asked, path, choice) }
+    }
+
+    if not led_to.has(question.key) or path.answers.has(question.key) { continue }
+    skipped = OldQuestion { questionnaire: asked.questionnaire, key: question.key }
+    @remember(skipped, edit reach)
+    led_to.add_all(reach[skipped].after_dropped)
+    add_all(edit reached, reach[skipped].answers)
+  }
+
+  reached
 }
 
 spec fn can_only_be(meaning: Meaning, choice: Choice) -> Bool {
@@ -501,26 +671,31 @@ spec fn Translator.is_ruled_out(self, given: [Source], choice: Choice) -> Bool {
   }
 }
 
-spec fn Translator.is_dropped(self, from: Source) -> Bool {
-  every end: Choice { not @could_mean(from, end) }
-}
-
-// Whether `from` can mean no answer to the question of `choice`, while a rival could mean `choice`.
-spec fn Translator.turns_down(self, from: Source, choice: Choice) -> Bool {
-  @reaches(from.question(), choice) and every answer: Key {
-    not @could_mean(from, Choice { question: choice.question, answer })
-  }
+// Whether the path's answer `from` can mean no answer to the question of `choice`, while a rival
+// could mean `choice`.
+spec fn Translator.turns_down(self, path: Path, from: Source, choice: Choice) -> Bool {
+  (@reaches(from.question(), choice)
+      or any at: Int { @stand_in_reaches(at, from.question(), path, choice) })
+    and every answer: Key {
+      not @could_mean(from, Choice { question: choice.question, answer })
+    }
 }
 
 // Whether `choice` was turned down by one of the given answers that are of this kind.
-spec fn Translator.is_turned_down_by(self, kind: Fate, given: [Source], choice: Choice) -> Bool {
+spec fn Translator.is_turned_down_by(
+  self,
+  kind: Fate,
+  path: Path,
+  given: [Source],
+  choice: Choice,
+) -> Bool {
   any from in given {
-    @is_dropped(from) == (kind is :dropped) and @turns_down(from, choice)
+    @is_dropped(from) == (kind is :dropped) and @turns_down(path, from, choice)
   }
 }
 
-spec fn Translator.is_turned_down(self, given: [Source], choice: Choice) -> Bool {
-  any from in given { @turns_down(from, choice) }
+spec fn Translator.is_turned_down(self, path: Path, given: [Source], choice: Choice) -> Bool {
+  any from in given { @turns_down(path, from, choice) }
 }
 
 // An old answer is dropped if it can mean none of the target's.
@@ -604,12 +779,13 @@ fn Translator.turn_down_rivals(
   edit reach: Reach,
 ) {
   spec given = sources(questionnaire, path)
-  proved require questionnaire < @target
+  proved require questionnaire < @target and @trees.has(questionnaire)
   proved require @are_meanings_of(meanings, given) and @agrees_with(reach)
   claim every question: Key {
     votes.has(question)
-      == ((old votes).has(question)
-        or any answer: Key { @is_turned_down_by(kind, given, Choice { question, answer }) })
+      == ((old votes).has(question) or any answer: Key {
+        @is_turned_down_by(kind, path, given, Choice { question, answer })
+      })
   }
 
   claim every choice: Choice {
@@ -619,7 +795,7 @@ fn Translator.turn_down_rivals(
   claim every choice: Choice {
     is_still_open(votes, at_first, choice)
       == (is_still_open(old votes, at_first, choice)
-        and not @is_turned_down_by(kind, given, choice))
+        and not @is_turned_down_by(kind, path, given, choice))
   }
 
   claim @agrees_with(reach)
@@ -629,7 +805,7 @@ fn Translator.turn_down_rivals(
     invariant every question: Key {
       votes.has(question)
         == ((old votes).has(question) or any answer: Key {
-          @is_turned_down_by(kind, given[..at], Choice { question, answer })
+          @is_turned_down_by(kind, path, given[..at], Choice { question, answer })
         })
     }
 
@@ -640,22 +816,23 @@ fn Translator.turn_down_rivals(
     invariant every choice: Choice {
       is_still_open(votes, at_first, choice)
         == (is_still_open(old votes, at_first, choice)
-          and not @is_turned_down_by(kind, given[..at], choice))
+          and not @is_turned_down_by(kind, path, given[..at], choice))
     }
 
     is_dropped = meanings[at].all(end => end is none)
     prove given[at].questionnaire == questionnaire and given[at].choice.question == key
     prove is_dropped == @is_dropped(given[at])
     prove every choice: Choice {
-      @is_turned_down_by(kind, given[..at + 1], choice)
-        == (@is_turned_down_by(kind, given[..at], choice)
-          or (is_dropped == (kind is :dropped) and @turns_down(given[at], choice)))
+      @is_turned_down_by(kind, path, given[..at + 1], choice)
+        == (@is_turned_down_by(kind, path, given[..at], choice)
+          or (is_dropped == (kind is :dropped) and @turns_down(path, given[at], choice)))
     }
 
     if is_dropped != (kind is :dropped) { continue }
     asked = OldQuestion { questionnaire, key }
-    if not reach.has(asked) { reach[asked] = @answers_reached(asked) }
-    turn_down(edit votes, reach[asked], meanings[at], at_first)
+    @remember(asked, edit reach)
+    turn_down(edit votes, reach[asked].answers, meanings[at], at_first)
+    turn_down(edit votes, @stand_ins_reached(asked, path, edit reach), meanings[at], at_first)
   }
 }
 
@@ -674,7 +851,7 @@ pub spec fn Translator.casts(self, questionnaire: Int, path: Path, votes: Map<Ke
   // old answer could.
   has_right_questions = every question: Key {
     votes.has(question)
-      == ((any answer: Key { @is_turned_down(given, Choice { question, answer }) })
+      == ((any answer: Key { @is_turned_down(path, given, Choice { question, answer }) })
         or any answer: Key { @is_possible(given, Choice { question, answer }) })
   }
 
@@ -685,12 +862,12 @@ pub spec fn Translator.casts(self, questionnaire: Int, path: Path, votes: Map<Ke
     question = choice.question
     if votes.get(question) is some(:ambiguous(answers)) {
       answers.has(choice.answer)
-        == (not @is_turned_down(given, choice)
+        == (not @is_turned_down(path, given, choice)
           and if any answer: Key { @is_possible(given, Choice { question, answer }) } {
             @is_possible(given, choice) and not @is_ruled_out(given, choice)
           } else {
             lists(@offered, choice) and every answer: Key {
-              not @is_turned_down_by(:dropped, given, Choice { question, answer })
+              not @is_turned_down_by(:dropped, path, given, Choice { question, answer })
             }
           })
     }
@@ -706,7 +883,7 @@ pub fn Translator.translate(
   path: Path,
   edit reach: Reach,
 ) -> Map<Key, Vote> {
-  require questionnaire <= @target
+  require questionnaire <= @target and @trees.has(questionnaire) and @trees.has(@target)
   proved require @agrees_with(reach)
   claim @casts(questionnaire, path, result)
   claim @agrees_with(reach)

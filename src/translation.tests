@@ -6,11 +6,16 @@ fn linking(earlier: Int, later: Int, lines: [Str]) -> Correspondence {
 
 // Translates from questionnaire 1. An ambiguous vote is shown as "shape?disk|irregular", or as
 // "shape?" if it leaves no answer open.
-fn translated(words: Str, target: Int, correspondences: [Correspondence]) -> Text {
+fn translated(
+  words: Str,
+  target: Int,
+  correspondences: [Correspondence],
+  old_questions: [Str] = ["a: x y z", "b: x y z", "e: x y", "bar: weak strong"],
+) -> Text {
   offered = tree_of(["a: x y", "b: x y", "c: p q r s", "d: p q"])
+  trees = Map.of_pairs([(1, tree_of(old_questions)), (target, offered)])
   var reach = Reach()
-  votes =
-    Translator(target, correspondences, offered.questions).translate(1, path_of(words), edit reach)
+  votes = Translator(target, correspondences, trees).translate(1, path_of(words), edit reach)
   shown = votes.map((question, vote) => match vote {
     :supports(answer) => "{question}.{answer}"
     :ambiguous(answers) => "{question}?{answers.keys().sorted().join("|")}"
@@ -100,6 +105,27 @@ test "a dropped answer still counts against all of a question's answers, beside 
   expect translated(each("a.x b.x", "b.x a.x"), 2, links) == "c? d.p"
 }
 
+test "a dropped rival stands for the answers that it led to, and so on through dropped ones" {
+  asked = ["a: x y>b", "b: x>e y>f z", "e: x y", "f: x y"]
+  links = [linking(1, 2, ["b.x:", "b.y: c.p", "b.z:", "e.x: d.p", "e.y:", "f.x: a.x", "f.y: a.y"])]
+  expect translated("a.x", 2, links, asked) == "c? d?"
+  expect translated("a.y b.z", 2, links, asked) == "c? d?"
+  expect translated("a.y b.y f.x", 2, links, asked) == "a.x c.p d?q"
+}
+
+test "a rival stands for nothing if it carries over, or the volunteer answered what it led to" {
+  (asked, onward) = (["a: x y>b z>e", "b: x>e y", "e: x y"], ["e.x: c.p c.q", "e.y: c.q"])
+  expect translated("a.x", 2, [linking(1, 2, ["a.y: d.p", "a.z: d.q"] + onward)], asked) == "d?"
+  expect translated(each("a.z e.x", "a.y b.x e.x"), 2, [linking(1, 2, onward)], asked) == "c?p|q"
+}
+
+test "answers that stand for a dropped rival narrow an ambiguous vote but no other" {
+  asked = ["a: x>b y>b", "b: x y>e", "e: x y"]
+  links = [linking(1, 2, ["a.x: c.p c.q", "a.y: c.p", "e.x: c.p", "e.y:"])]
+  expect translated("a.x b.x", 2, links, asked) == "c?q"
+  expect translated("a.y b.x", 2, links, asked) == "c.p"
+}
+
 test "merged questions make one vote" {
   merged = [linking(1, 2, ["a.x: c.p", "a.y: c.p c.q", "b.x: c.p", "b.y: c.q"])]
   expect translated("a.x b.x", 2, merged) == "c.p"
@@ -146,7 +172,7 @@ fn model_ends(recorded: Map<(Int, Int, Int), List<Small>>, at: Int, answer: Int)
   none
 }
 
-test "translation agrees with following every chain" (links: List<Link>, a: Bool, b: Bool) {
+test "translation agrees with following every chain" (links: List<Link>, a: Bool, b: Bool?) {
   var recorded = Map<(Int, Int, Int), List<Small>>()
   for link in links {
     (earlier, later) = (min(link.one, link.other) + 1, max(link.one, link.other) + 1)
@@ -159,14 +185,24 @@ test "translation agrees with following every chain" (links: List<Link>, a: Bool
     linking(earlier, later, ["{names[answer]}: {onward.map(next => names[next]).join(" ")}"])
   })
 
-  given = [if a { 0 } else { 1 }, if b { 2 } else { 3 }]
+  // If the volunteer didn't answer b, only the rival of their answer to a led to it.
+  var given: List<Int> = [if a { 0 } else { 1 }]
+  if b is some(is_x) {
+    given.push(if is_x { 2 } else { 3 })
+  }
+
+  asked = if b is not none { "a: x>b y>b" } else if a { "a: x y>b" } else { "a: x>b y" }
   ends = given.map(answer => model_ends(recorded, 1, answer) else [""])
 
   // Each question has two answers, so an answer's rival is its neighbor in `names`.
-  rivals = given.map(answer => model_ends(recorded, 1, answer ^ 1) else [])
+  var rivals = given.map(answer => model_ends(recorded, 1, answer ^ 1) else [])
+  if b is none and rivals[0].all(end => end == "") {
+    rivals[0] = [2, 3].flat_map(answer => model_ends(recorded, 1, answer) else [])
+  }
+
   var expected = List<Text>()
   for question in ["a", "b"] {
-    against = [0, 1].filter(at => {
+    against = [0, 1][..given.size].filter(at => {
       not ends[at].any(end => end.starts_with(question))
         and rivals[at].any(end => end.starts_with(question))
     })
@@ -190,7 +226,7 @@ test "translation agrees with following every chain" (links: List<Link>, a: Bool
   }
 
   words = given.map(answer => names[answer]).join(" ")
-  expect translated(words, 4, correspondences) == expected.join(" ")
+  expect translated(words, 4, correspondences, [asked, "b: x y"]) == expected.join(" ")
 }
 
 // ## Every history of four questionnaires
