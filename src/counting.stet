@@ -76,7 +76,7 @@ pub fn Counter.new(
 
   target = questionnaires.applying_at(edit tx, as_of)
   recorded = correspondences.up_to(edit tx, target.id)
-  trees = questionnaires.trees_up_to(edit tx, target.id)
+  trees = questionnaires.trees_before(edit tx, target.id)
   translations = Translations { translator: Translator(target.id, recorded, trees) }
   Counter { target, translations, quorum, as_of, last_galaxy_id, read_up_to: (first_galaxy_id, 0) }
 }

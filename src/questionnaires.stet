@@ -37,8 +37,8 @@ pub fn applying_at(edit tx: Tx, moment: Moment?) -> Questionnaire {
   found else fail error.conflict("no questionnaire applies yet", code: "no_questionnaire")
 }
 
-pub fn trees_up_to(edit tx: Tx, last_id: Int) -> Map<Int, Tree> {
-  found = tx.all<Questionnaire>("select * from {access.questionnaires()} where id <= {last_id}")
+pub fn trees_before(edit tx: Tx, id: Int) -> Map<Int, Tree> {
+  found = tx.all<Questionnaire>("select * from {access.questionnaires()} where id < {id}")
   Map.of(found, each => (each.id, each.tree.value))
 }
 

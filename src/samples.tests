@@ -48,7 +48,8 @@ pub fn ballot_of(
   var votes = Map<Key, Vote>()
   for word in words.words() {
     if word.cut('?') is (question, some(answers)) {
-      votes[key(question)] = :ambiguous(Set.of(answers.split('|').map(answer => key(answer))))
+      votes[key(question)] =
+        :ambiguous(:only(Set.of(answers.split('|').map(answer => key(answer)))))
     } else {
       choice = choices_of(word)[0]
       votes[choice.question] = :supports(choice.answer)

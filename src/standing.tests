@@ -90,7 +90,7 @@ fn new_tree() -> Tree { tree_of(["c: p>d q r", "d: p q"]) }
 fn two_questions() -> Tree { tree_of(["a: x>b y>b z", "b: x y"]) }
 
 fn translator_of(links: Map<Choice, List<Choice>>, old_tree: Tree = two_questions()) -> Translator {
-  trees = Map.of_pairs([(1, old_tree), (2, new_tree())])
+  trees = Map.of_pairs([(1, old_tree)])
   Translator(2, [Correspondence { earlier: 1, later: 2, answers: links }], trees)
 }
 
@@ -176,7 +176,7 @@ test "a label outnumbers all whose answers were lost, and none of them vanishes"
   sizes: [Small; 3],
 ) {
   (first, second) = (revision(1, drawn[0]), revision(2, drawn[1]))
-  translator = Translator(3, [first, second], Map.of([1, 2, 3], id => (id, tree_of(["c: p q r"]))))
+  translator = Translator(3, [first, second], Map.of_pairs([(1, tree_of(["c: p q r"]))]))
   var ballots = List<Ballot>(), reach = Reach(), lost = 0
   for at, name in revisable {
     votes = Frozen.of(translator.translate(1, path_of(name), edit reach))

@@ -1,5 +1,5 @@
 // What answers under an old questionnaire mean under a later one, the target.
-import ./tree { Choice, Key, Path, Question, Tree }
+import ./tree { Choice, Key, Path, Tree }
 
 // For answers of questionnaire `earlier`, all those of `later` that each could mean.
 pub data Correspondence { earlier: Int, later: Int, answers: Map<Choice, List<Choice>> }
@@ -21,10 +21,19 @@ fn OldQuestion.source(self, answer: Key) -> Source {
 // also mean something that the target doesn't ask.
 pub type Meaning = Set<Choice?>
 
-// What a volunteer said about one of the target's questions. An ambiguous vote has the answers that
-// it leaves open, and supports none of them. It leaves none if the volunteer's answers disagree, or
-// if one was dropped and none could mean any of this question's.
-pub type Vote = supports(Key) | ambiguous(Set<Key>)
+// What a volunteer said about one of the target's questions. An ambiguous vote supports no answer.
+pub type Vote = supports(Key) | ambiguous(Open)
+
+// The answers that an ambiguous vote leaves open. It's `all_but` if the volunteer only turned some
+// down, and those are shared, since everyone who answered the same old question may have the same.
+pub type Open = only(Set<Key>) | all_but(Frozen<Set<Key>>)
+
+pub fn Open.has(self, answer: Key) -> Bool {
+  match self {
+    :only(answers) => answers.has(answer)
+    :all_but(answers) => not answers.has(answer)
+  }
+}
 
 spec fn Vote.is_for(self, answer: Key) -> Bool { self is :supports(chosen) and chosen == answer }
 
@@ -87,7 +96,6 @@ pub type Translator {
   links: Map<Source, Step>,
   linked_answers: Map<OldQuestion, List<Source>>,
   trees: Map<Int, Tree>,  // By questionnaire.
-  offered: AnswerSets,    // All of the target's answers.
   recorded: ProofOnly<List<Correspondence>>,
 }
   claim are_links_of(@links, @recorded, @recorded, @target)
@@ -126,15 +134,7 @@ fn by_question(links: Map<Source, Step>) -> Map<OldQuestion, List<Source>> {
   links.keys().group_by(from => from.question())
 }
 
-fn answers_of(tree: Tree) -> AnswerSets {
-  claim if tree.is_sound() {
-    every choice: Choice { lists(result, choice) == tree.offers(choice) }
-  }
-
-  Map.of(tree.questions, each => (each.key, Set.of(each.answers.map(answer => answer.key))))
-}
-
-// Only `translate` needs the trees, of the target and the questionnaires before it.
+// Only `translate` needs the trees, of the questionnaires before the target.
 pub fn Translator.new(
   target: Int,
   correspondences: [Correspondence],
@@ -185,7 +185,6 @@ pub fn Translator.new(
     target,
     links,
     linked_answers: by_question(links),
-    offered: trees.get(target).map(tree => answers_of(tree)) else Map(),
     trees,
     recorded: proof_only(recorded),
   }
@@ -248,11 +247,17 @@ spec fn Translator.reaches(self, asked: OldQuestion, choice: Choice) -> Bool {
 }
 
 // Some of the target's answers, by their question.
-pub type AnswerSets = Map<Key, Set<Key>>
+pub type AnswerSets = Map<Key, Frozen<Set<Key>>>
+
+spec fn includes(sets: AnswerSets, choice: Choice) -> Bool {
+  sets.get(choice.question) is some(answers) and answers.has(choice.answer)
+}
 
 spec fn Translator.is_reach_of(self, reached: AnswerSets, asked: OldQuestion) -> Bool {
-  (every choice: Choice { lists(reached, choice) == @reaches(asked, choice) })
-    and has_no_empty_set(reached)
+  (every choice: Choice { includes(reached, choice) == @reaches(asked, choice) })
+    and every question, _ in reached {
+      any answer: Key { includes(reached, Choice { question, answer }) }
+    }
 }
 
 fn Translator.answers_reached(self, asked: OldQuestion) -> AnswerSets {
@@ -267,7 +272,7 @@ fn Translator.answers_reached(self, asked: OldQuestion) -> AnswerSets {
   }
 
   ends = @meaning(answers)
-  var reached = AnswerSets()
+  var reached = Map<Key, Set<Key>>()
   for end in ends {
     invariant every choice: Choice {
       lists(reached, choice) == (ends.has(choice) and not _rest.has(choice))
@@ -281,7 +286,7 @@ fn Translator.answers_reached(self, asked: OldQuestion) -> AnswerSets {
     reached.get_or_insert(choice.question, Set()).add(choice.answer)
   }
 
-  reached
+  Map.of(reached.entry_list(), entry => (entry.key, Frozen.of(entry.value)))
 }
 
 spec fn Translator.is_dropped(self, from: Source) -> Bool {
@@ -334,7 +339,10 @@ pub spec fn Translator.agrees_with(self, reach: Reach) -> Bool {
 fn Translator.remember(self, asked: OldQuestion, edit reach: Reach) {
   proved require asked.questionnaire < @target and @trees.has(asked.questionnaire)
   proved require @agrees_with(reach)
-  claim reach.has(asked) and @agrees_with(reach)
+  claim @agrees_with(reach)
+  claim every other: OldQuestion {
+    reach.has(other) == (other == asked or (old reach).has(other))
+  }
 
   if reach.has(asked) { return }
   reach[asked] = Reached { answers: @answers_reached(asked), after_dropped: @after_dropped(asked) }
@@ -364,69 +372,31 @@ spec fn Translator.stands_in(self, at: Int, asked: OldQuestion, path: Path) -> B
     })
 }
 
-spec fn Translator.stand_in_reaches(
+// Whether the answers of `other` count as rivals of the path's answer to `asked`.
+spec fn Translator.has_rivals_in(self, other: OldQuestion, asked: OldQuestion, path: Path) -> Bool {
+  other == asked or any at: Int {
+    @stands_in(at, asked, path) and @question_at(asked.questionnaire, at) == some(other)
+  }
+}
+
+fn Translator.rival_questions(
   self,
-  at: Int,
-  asked: OldQuestion,
-  path: Path,
-  choice: Choice,
-) -> Bool {
-  @stands_in(at, asked, path)
-    and @question_at(asked.questionnaire, at) is some(question)
-    and @reaches(question, choice)
-}
-
-spec fn has_no_empty_set(sets: AnswerSets) -> Bool {
-  every question, _ in sets {
-    any answer: Key { lists(sets, Choice { question, answer }) }
-  }
-}
-
-fn add_all(edit sets: AnswerSets, more: AnswerSets) {
-  proved require has_no_empty_set(sets) and has_no_empty_set(more)
-  claim every choice: Choice {
-    lists(sets, choice) == (lists(old sets, choice) or lists(more, choice))
-  }
-
-  claim has_no_empty_set(sets)
-
-  for question, answers in more {
-    invariant every choice: Choice {
-      lists(sets, choice)
-        == (lists(old sets, choice) or (lists(more, choice) and not _rest.has(choice.question)))
-    }
-
-    invariant every key: Key {
-      sets.has(key) == ((old sets).has(key) or (more.has(key) and not _rest.has(key)))
-    }
-
-    sets.get_or_insert(question, Set()).add_all(answers)
-  }
-}
-
-// All that could be meant by the answers that stand for dropped rivals of the path's answer to
-// `asked`.
-fn Translator.stand_ins_reached(
-  self,
-  asked: OldQuestion,
+  take asked: OldQuestion,
   path: Path,
   edit reach: Reach,
-) -> AnswerSets {
+) -> List<OldQuestion> {
   proved require asked.questionnaire < @target and @trees.has(asked.questionnaire)
-  proved require reach.has(asked) and @agrees_with(reach)
-  claim every choice: Choice {
-    lists(result, choice) == any at: Int { @stand_in_reaches(at, asked, path, choice) }
-  }
+  proved require @agrees_with(reach)
+  claim every other: OldQuestion { result.has(other) == @has_rivals_in(other, old asked, path) }
+  claim @agrees_with(reach) and every other in result { reach.has(other) }
 
-  claim has_no_empty_set(result) and @agrees_with(reach)
-
-  var reached = AnswerSets()
-  if reach[asked].after_dropped.all(next => path.answers.has(next)) { return reached }
+  @remember(asked, edit reach)
+  if reach[asked].after_dropped.all(next => path.answers.has(next)) { return [asked] }
 
   // An answer only leads further down the list, so one pass finds them all.
-  var led_to = copy reach[asked].after_dropped
+  var found: List<OldQuestion> = [asked], led_to = copy reach[asked].after_dropped
   for at, question in @trees[asked.questionnaire].questions {
-    invariant has_no_empty_set(reached) and @agrees_with(reach)
+    invariant @agrees_with(reach) and every other in found { reach.has(other) }
     invariant every next: Key {
       led_to.has(next)
         == (@drops_into(asked, next) or any earlier in 0..at {
@@ -436,18 +406,21 @@ fn Translator.stand_ins_reached(
         })
     }
 
-    invariant every choice: Choice {
-      lists(reached, choice) == any done in 0..at { @stand_in_reaches(done, asked, path, choice) }
+    invariant every other: OldQuestion {
+      found.has(other)
+        == (other == asked or any done in 0..at {
+          @stands_in(done, asked, path) and @question_at(asked.questionnaire, done) == some(other)
+        })
     }
 
     if not led_to.has(question.key) or path.answers.has(question.key) { continue }
     skipped = OldQuestion { questionnaire: asked.questionnaire, key: question.key }
     @remember(skipped, edit reach)
     led_to.add_all(reach[skipped].after_dropped)
-    add_all(edit reached, reach[skipped].answers)
+    found.push(skipped)
   }
 
-  reached
+  found
 }
 
 spec fn can_only_be(meaning: Meaning, choice: Choice) -> Bool {
@@ -509,7 +482,7 @@ fn vote_on(question: Key, certain: [Choice], meanings: [Meaning], possible: Set<
   }
 
   claim if result is :ambiguous(answers) {
-    every answer: Key {
+    answers is :only(_) and every answer: Key {
       answers.has(answer)
         == (possible.has(answer) and is_left_open(meanings, Choice { question, answer }))
     }
@@ -520,10 +493,10 @@ fn vote_on(question: Key, certain: [Choice], meanings: [Meaning], possible: Set<
     return :supports(first.answer)
   }
 
-  :ambiguous(possible.filter(answer => {
+  :ambiguous(:only(possible.filter(answer => {
     choice = Choice { question, answer }
     not meanings.any(meaning => rules_out(meaning, choice))
-  }))
+  })))
 }
 
 // The votes that answers with these meanings cast, by the target's question.
@@ -551,6 +524,8 @@ fn votes_from(meanings: [Meaning]) -> Map<Key, Vote> {
         == (is_left_open(meanings, choice) and any meaning in meanings { meaning.has(choice) })
     }
   }
+
+  claim every _, vote in result { vote is not :ambiguous(:all_but(_)) }
 
   var certain = List<Choice>(), possible = Map<Key, Set<Key>>()
   for at, meaning in meanings {
@@ -601,6 +576,8 @@ fn votes_from(meanings: [Meaning]) -> Map<Key, Vote> {
         listed.has(choice.answer) == (lists(possible, choice) and is_left_open(meanings, choice))
       }
     }
+
+    invariant every _, vote in votes { vote is not :ambiguous(:all_but(_)) }
 
     votes[question] = vote_on(question, certain, meanings, answers)
   }
@@ -671,26 +648,18 @@ spec fn Translator.is_ruled_out(self, given: [Source], choice: Choice) -> Bool {
   }
 }
 
-// Whether the path's answer `from` can mean no answer to the question of `choice`, while a rival
-// could mean `choice`.
-spec fn Translator.turns_down(self, path: Path, from: Source, choice: Choice) -> Bool {
-  (@reaches(from.question(), choice)
-      or any at: Int { @stand_in_reaches(at, from.question(), path, choice) })
-    and every answer: Key {
-      not @could_mean(from, Choice { question: choice.question, answer })
-    }
+// Whether `from` can mean no answer to the question of `choice`, while an answer to the old
+// question `other` could mean `choice`.
+spec fn Translator.passes_over(self, from: Source, other: OldQuestion, choice: Choice) -> Bool {
+  @reaches(other, choice) and every answer: Key {
+    not @could_mean(from, Choice { question: choice.question, answer })
+  }
 }
 
-// Whether `choice` was turned down by one of the given answers that are of this kind.
-spec fn Translator.is_turned_down_by(
-  self,
-  kind: Fate,
-  path: Path,
-  given: [Source],
-  choice: Choice,
-) -> Bool {
-  any from in given {
-    @is_dropped(from) == (kind is :dropped) and @turns_down(path, from, choice)
+// The same, for any of the rivals of the path's answer `from`.
+spec fn Translator.turns_down(self, path: Path, from: Source, choice: Choice) -> Bool {
+  any other: OldQuestion {
+    @has_rivals_in(other, from.question(), path) and @passes_over(from, other, choice)
   }
 }
 
@@ -698,16 +667,49 @@ spec fn Translator.is_turned_down(self, path: Path, given: [Source], choice: Cho
   any from in given { @turns_down(path, from, choice) }
 }
 
-// An old answer is dropped if it can mean none of the target's.
-type Fate = dropped | carried_over
+// Whether one of the given answers was dropped, and turns down any of this question's.
+spec fn Translator.is_written_off(self, path: Path, given: [Source], question: Key) -> Bool {
+  any from in given {
+    @is_dropped(from) and any answer: Key { @turns_down(path, from, Choice { question, answer }) }
+  }
+}
 
 spec fn leaves_open(votes: Map<Key, Vote>, choice: Choice) -> Bool {
   votes.get(choice.question) is some(:ambiguous(answers)) and answers.has(choice.answer)
 }
 
-// The same, but for a question that has no vote it goes by `at_first`.
-spec fn is_still_open(votes: Map<Key, Vote>, at_first: AnswerSets, choice: Choice) -> Bool {
-  if votes.has(choice.question) { leaves_open(votes, choice) } else { lists(at_first, choice) }
+// Whether the votes so far say nothing of a question, other than by turning answers down.
+spec fn is_wide_open(votes: Map<Key, Vote>, question: Key) -> Bool {
+  votes.get(question) is none | some(:ambiguous(:all_but(_)))
+}
+
+spec fn is_still_open(votes: Map<Key, Vote>, choice: Choice) -> Bool {
+  not votes.has(choice.question) or leaves_open(votes, choice)
+}
+
+// Whether `after` is what's left of the votes `before`, once some answers are turned down and some
+// questions written off.
+spec fn is_narrowed(
+  before: Map<Key, Vote>,
+  after: Map<Key, Vote>,
+  is_turned_down: fn(Choice) -> Bool,
+  is_written_off: fn(Key) -> Bool,
+) -> Bool {
+  (every question: Key {
+    after.has(question)
+      == (before.has(question) or any answer: Key { is_turned_down(Choice { question, answer }) })
+  })
+    and (every question: Key {
+      is_wide_open(after, question)
+        == (is_wide_open(before, question) and not is_written_off(question))
+    })
+    and (every choice: Choice { is_supported(after, choice) == is_supported(before, choice) })
+    and every choice: Choice {
+      is_still_open(after, choice)
+        == (is_still_open(before, choice)
+          and not is_turned_down(choice)
+          and not (is_wide_open(before, choice.question) and is_written_off(choice.question)))
+    }
 }
 
 fn is_about(meaning: Meaning, question: Key) -> Bool {
@@ -716,62 +718,48 @@ fn is_about(meaning: Meaning, question: Key) -> Bool {
   meaning.any(end => end is some(choice) and choice.question == question)
 }
 
-// Rules the rivals out of the ambiguous votes, on each question that `meaning` isn't about. Any of
-// those that has no vote gets one, which leaves open the rest of its answers in `at_first`.
-fn turn_down(
-  edit votes: Map<Key, Vote>,
-  rivals: AnswerSets,
-  meaning: Meaning,
-  at_first: AnswerSets,
-) {
-  claim every question: Key {
-    votes.has(question)
-      == ((old votes).has(question) or (rivals.has(question) and not is_about(meaning, question)))
+fn Open.without(self, rivals: Set<Key>, is_dropped: Bool) -> Open {
+  match self {
+    :only(answers) => :only(answers.difference(rivals))
+    :all_but(_) if is_dropped => :only(Set())
+    :all_but(others) => :all_but(Frozen.of(others.union(rivals)))
+  }
+}
+
+// Rules the rivals of an answer out of each question that its own meaning isn't about.
+fn turn_down(edit votes: Map<Key, Vote>, rivals: AnswerSets, meaning: Meaning, is_dropped: Bool) {
+  proved require every question, _ in rivals {
+    any answer: Key { includes(rivals, Choice { question, answer }) }
   }
 
-  claim every choice: Choice {
-    is_supported(votes, choice) == is_supported(old votes, choice)
-  }
-
-  claim every choice: Choice {
-    is_still_open(votes, at_first, choice)
-      == (is_still_open(old votes, at_first, choice)
-        and (is_about(meaning, choice.question) or not lists(rivals, choice)))
-  }
+  claim is_narrowed(
+    old votes,
+    votes,
+    choice => includes(rivals, choice) and not is_about(meaning, choice.question),
+    key => is_dropped and rivals.has(key) and not is_about(meaning, key),
+  )
 
   for question, answers in rivals {
-    invariant every key: Key {
-      votes.has(key)
-        == ((old votes).has(key)
-          or (rivals.has(key) and not _rest.has(key) and not is_about(meaning, key)))
-    }
-
-    invariant every choice: Choice {
-      is_supported(votes, choice) == is_supported(old votes, choice)
-    }
-
-    invariant every choice: Choice {
-      is_still_open(votes, at_first, choice)
-        == (is_still_open(old votes, at_first, choice)
-          and (_rest.has(choice.question)
-            or is_about(meaning, choice.question)
-            or not lists(rivals, choice)))
-    }
+    invariant is_narrowed(
+      old votes,
+      votes,
+      choice => includes(rivals, choice)
+        and not is_about(meaning, choice.question)
+        and not _rest.has(choice.question),
+      key => is_dropped and rivals.has(key) and not is_about(meaning, key) and not _rest.has(key),
+    )
 
     if is_about(meaning, question) { continue }
     votes[question] = match votes.get(question) {
-      none => :ambiguous(at_first.get(question).map(all => all.difference(answers)) else Set())
-      some(:ambiguous(open)) => :ambiguous(open.difference(answers))
       some(:supports(_)) => continue
+      some(:ambiguous(open)) => :ambiguous(open.without(answers, is_dropped))
+      none => :ambiguous(if is_dropped { :only(Set()) } else { :all_but(answers) })
     }
   }
 }
 
-// Has each of the path's answers that's of this kind turn down its rivals.
 fn Translator.turn_down_rivals(
   self,
-  kind: Fate,
-  at_first: AnswerSets,
   questionnaire: Int,
   path: Path,
   meanings: [Meaning],
@@ -781,58 +769,41 @@ fn Translator.turn_down_rivals(
   spec given = sources(questionnaire, path)
   proved require questionnaire < @target and @trees.has(questionnaire)
   proved require @are_meanings_of(meanings, given) and @agrees_with(reach)
-  claim every question: Key {
-    votes.has(question)
-      == ((old votes).has(question) or any answer: Key {
-        @is_turned_down_by(kind, path, given, Choice { question, answer })
-      })
-  }
-
-  claim every choice: Choice {
-    is_supported(votes, choice) == is_supported(old votes, choice)
-  }
-
-  claim every choice: Choice {
-    is_still_open(votes, at_first, choice)
-      == (is_still_open(old votes, at_first, choice)
-        and not @is_turned_down_by(kind, path, given, choice))
-  }
+  claim is_narrowed(
+    old votes,
+    votes,
+    choice => @is_turned_down(path, given, choice),
+    question => @is_written_off(path, given, question),
+  )
 
   claim @agrees_with(reach)
 
   for at, key in path.answers.keys() {
     invariant @agrees_with(reach)
-    invariant every question: Key {
-      votes.has(question)
-        == ((old votes).has(question) or any answer: Key {
-          @is_turned_down_by(kind, path, given[..at], Choice { question, answer })
-        })
-    }
+    invariant is_narrowed(
+      old votes,
+      votes,
+      choice => @is_turned_down(path, given[..at], choice),
+      question => @is_written_off(path, given[..at], question),
+    )
 
-    invariant every choice: Choice {
-      is_supported(votes, choice) == is_supported(old votes, choice)
-    }
-
-    invariant every choice: Choice {
-      is_still_open(votes, at_first, choice)
-        == (is_still_open(old votes, at_first, choice)
-          and not @is_turned_down_by(kind, path, given[..at], choice))
-    }
-
+    prove given[at].question() == OldQuestion { questionnaire, key }
     is_dropped = meanings[at].all(end => end is none)
-    prove given[at].questionnaire == questionnaire and given[at].choice.question == key
     prove is_dropped == @is_dropped(given[at])
-    prove every choice: Choice {
-      @is_turned_down_by(kind, path, given[..at + 1], choice)
-        == (@is_turned_down_by(kind, path, given[..at], choice)
-          or (is_dropped == (kind is :dropped) and @turns_down(path, given[at], choice)))
-    }
+    spec before = votes
+    others = @rival_questions(OldQuestion { questionnaire, key }, path, edit reach)
+    for done, other in others {
+      invariant is_narrowed(
+        before,
+        votes,
+        choice => any each in others[..done] { @passes_over(given[at], each, choice) },
+        question => is_dropped and any each in others[..done] {
+          any answer: Key { @passes_over(given[at], each, Choice { question, answer }) }
+        },
+      )
 
-    if is_dropped != (kind is :dropped) { continue }
-    asked = OldQuestion { questionnaire, key }
-    @remember(asked, edit reach)
-    turn_down(edit votes, reach[asked].answers, meanings[at], at_first)
-    turn_down(edit votes, @stand_ins_reached(asked, path, edit reach), meanings[at], at_first)
+      turn_down(edit votes, reach[other].answers, meanings[at], is_dropped)
+    }
   }
 }
 
@@ -866,9 +837,7 @@ pub spec fn Translator.casts(self, questionnaire: Int, path: Path, votes: Map<Ke
           and if any answer: Key { @is_possible(given, Choice { question, answer }) } {
             @is_possible(given, choice) and not @is_ruled_out(given, choice)
           } else {
-            lists(@offered, choice) and every answer: Key {
-              not @is_turned_down_by(:dropped, path, given, Choice { question, answer })
-            }
+            not @is_written_off(path, given, question)
           })
     }
   }
@@ -883,7 +852,7 @@ pub fn Translator.translate(
   path: Path,
   edit reach: Reach,
 ) -> Map<Key, Vote> {
-  require questionnaire <= @target and @trees.has(questionnaire) and @trees.has(@target)
+  require questionnaire == @target or (questionnaire < @target and @trees.has(questionnaire))
   proved require @agrees_with(reach)
   claim @casts(questionnaire, path, result)
   claim @agrees_with(reach)
@@ -911,10 +880,8 @@ pub fn Translator.translate(
 
   if questionnaire == @target { return votes }
 
-  // Dropped answers go first, since a vote that one of them casts leaves nothing open.
   spec direct = votes
-  @turn_down_rivals(:dropped, Map(), questionnaire, path, meanings, edit votes, edit reach)
-  @turn_down_rivals(:carried_over, @offered, questionnaire, path, meanings, edit votes, edit reach)
+  @turn_down_rivals(questionnaire, path, meanings, edit votes, edit reach)
   prove every question: Key {
     if direct.get(question) is some(:supports(answer)) {
       is_supported(votes, Choice { question, answer })

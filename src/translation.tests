@@ -13,12 +13,17 @@ fn translated(
   old_questions: [Str] = ["a: x y z", "b: x y z", "e: x y", "bar: weak strong"],
 ) -> Text {
   offered = tree_of(["a: x y", "b: x y", "c: p q r s", "d: p q"])
-  trees = Map.of_pairs([(1, tree_of(old_questions)), (target, offered)])
+  trees = Map.of_pairs([(1, tree_of(old_questions))])
   var reach = Reach()
   votes = Translator(target, correspondences, trees).translate(1, path_of(words), edit reach)
   shown = votes.map((question, vote) => match vote {
     :supports(answer) => "{question}.{answer}"
-    :ambiguous(answers) => "{question}?{answers.keys().sorted().join("|")}"
+    :ambiguous(:only(answers)) => "{question}?{answers.keys().sorted().join("|")}"
+    :ambiguous(open) => {
+      answers =
+        (offered.question(question) else panic("it's offered")).answers.map(each => each.key)
+      "{question}?{answers.filter(answer => open.has(answer)).join("|")}"
+    }
   })
 
   shown.sorted().join(" ")

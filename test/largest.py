@@ -128,3 +128,27 @@ with running() as server:
     assert timed(ADMIN, "POST", "/imports/1/finish")["imported"] == 2000
     results = [call(ADMIN, "GET", f"/accounts/{id}/tests")["items"][0]["passed"] for id in [998, 1000]]
     assert results == [True, False]
+
+    # One of 2,300 answers is moved to a question that has 1,150, and the other votes each rule it out.
+    wide = add_questionnaire(many)
+    psql(f"""
+        insert into classification (volunteer_id, galaxy_id, questionnaire_id, weight, path)
+          select 3 + n, {galaxy}, {wide}, 500,
+            jsonb_build_object('answers', jsonb_build_object('q', 'a' || n))
+          from generate_series(0, 2299) n""")
+    halves = add_questionnaire({
+        "q": {f"a{n}": None if n else "r" for n in range(1150)}, "r": {f"a{n}": None for n in range(1150)}})
+    moved = {f"q.a{n}": [f"q.a{n // 2}" if n else "r.a0"] for n in range(2300)}
+    timed(ADMIN, "PUT", f"/correspondences/{wide}/{halves}", {"answers": moved})
+    live = timed(ADMIN, "GET", f"/galaxies/{galaxy}/standing")
+    assert live["standing"]["counts"]["r"]["ambiguous"]["votes"] == 2299
+
+    # Each of a path's 270 answers has a dropped rival, which stands for 270 more questions.
+    forked = {key: answers | {"b": "r0"} for key, answers in chain(270).items()}
+    forked |= {f"r{n}": {"a": f"r{n + 1}" if n < 269 else None, "b": None} for n in range(270)}
+    earlier = add_questionnaire(forked)
+    call(ann, "POST", "/classifications", all_a(galaxy, earlier, 270))
+    ends = {f"r{n}.{key}": [f"r{n}.b"] if key == "b" else [] for n in range(270) for key in "ab"}
+    timed(ADMIN, "PUT", f"/correspondences/{earlier}/{add_questionnaire(forked)}", {"answers": ends})
+    live = timed(ADMIN, "GET", f"/galaxies/{galaxy}/standing")
+    assert live["standing"]["counts"]["r269"]["ambiguous"]["votes"] == 1
