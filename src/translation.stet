@@ -141,6 +141,7 @@ pub fn Translator.new(
   take trees: Map<Int, Tree> = Map(),
 ) -> Translator {
   claim result.target == target and is_permutation(result.recorded, correspondences)
+  claim identical(result.trees, old trees)
 
   // This works back from the target, so an answer that has no link yet will never get one.
   recorded = correspondences.sorted_by(each => -each.earlier)
@@ -807,6 +808,30 @@ fn Translator.turn_down_rivals(
   }
 }
 
+proof fn a_current_answer_turns_nothing_down(
+  translator: Translator,
+  path: Path,
+  given: [Source],
+  choice: Choice,
+) {
+  require every from in given { from.questionnaire == translator.target }
+  claim not translator.is_turned_down(path, given, choice)
+
+  prove every from: Source {
+    if from.questionnaire == translator.target { translator.could_mean(from, from.choice) }
+  }
+
+  prove every from in given {
+    every next: Key { not translator.drops_into(from.question(), next) }
+  }
+
+  prove every from in given {
+    every other: OldQuestion {
+      if translator.has_rivals_in(other, from.question(), path) { other == from.question() }
+    }
+  }
+}
+
 // Whether `votes` are those that the path casts.
 pub spec fn Translator.casts(self, questionnaire: Int, path: Path, votes: Map<Key, Vote>) -> Bool {
   given = sources(questionnaire, path)
@@ -878,7 +903,13 @@ pub fn Translator.translate(
       or votes.get(choice.question) is some(:supports(_))
   }
 
-  if questionnaire == @target { return votes }
+  if questionnaire == @target {
+    prove every choice: Choice { not @is_turned_down(path, given, choice) } by {
+      a_current_answer_turns_nothing_down(self, path, given, choice)
+    }
+
+    return votes
+  }
 
   spec direct = votes
   @turn_down_rivals(questionnaire, path, meanings, edit votes, edit reach)
@@ -939,6 +970,19 @@ pub proof fn an_answer_that_was_passed_over_is_opposed(
   require sources(chosen.questionnaire, path).has(chosen) and rival.question() == chosen.question()
   require translator.could_mean(rival, choice) and not translator.could_mean(chosen, choice)
   claim votes.has(choice.question) and not leaves_open(votes, choice)
+
+  spec given = sources(chosen.questionnaire, path)
+  if any answer: Key {
+    translator.could_mean(chosen, Choice { question: choice.question, answer })
+  } {
+    prove translator.is_ruled_out(given, choice)
+    prove any answer: Key {
+      translator.is_possible(given, Choice { question: choice.question, answer })
+    }
+  } else {
+    prove translator.passes_over(chosen, chosen.question(), choice)
+    prove translator.is_turned_down(path, given, choice)
+  }
 }
 
 // No correspondence can change or drop a vote that was cast under the target itself.
