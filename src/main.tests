@@ -1407,7 +1407,13 @@ fn hold(lock: sql.Statement, time: Duration) {
   with db.Pool = db.new_pool(), db.Db = test_db.of_scene() {
     db.transaction_no_retry(tx => {
       _ = tx.execute_and_count(lock)
-      wait(time)
+
+      // A transaction that's idle for 3 s is ended.
+      for _ in 0..time.seconds() {
+        wait(1s)
+        _ = tx.one<Int>("select 1")
+      }
+
       tx.rollback()
     })
   }
@@ -1546,6 +1552,20 @@ test "withdrawing a questionnaire that an import hasn't got to yet keeps it open
       () => { expect admin().delete("/questionnaires/2").status() == 204 },
     )
     expect turnout() == [0, 0, 0, 0] and admin().get("/imports/{id}").json_at("imported") == "null"
+  })
+}
+
+test "withdrawing a questionnaire that an import is casting under is refused, however long it takes" {
+  with_archive(_ => {
+    id = import_of_t_and_b()
+    while_locked(
+      "select import_id from import_row for update",
+      () => { expect outcome(finish(id)) == (2, 0) },
+      () => {
+        expect admin().delete("/questionnaires/{each(1, 2)}").status() == 409
+      },
+      time: 45s,
+    )
   })
 }
 
@@ -1945,7 +1965,7 @@ test "a merge waits for an import that's finishing, and comes after it" {
         merge(old_id, new_id)
         expect listed(people.new).size == 4
       },
-      time: 2m,
+      time: 45s,
     )
     expect support(standing_of(galaxy_b), "shape", "smooth") == "1 500"
   })

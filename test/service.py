@@ -12,16 +12,24 @@ ADMIN = "the-admin-token-for-scripts"
 PORT = int(os.environ["PORT"])
 
 
-def call(token, method, path, body=None, port=PORT, or_refused=None):
-    """Returns the reply's JSON, and fails unless it's a success or has the code `or_refused`."""
+def send(token, method, path, body=None, port=PORT):
     headers = {"authorization": f"Bearer {token}", "content-type": "application/json"}
     data = None if body is None else json.dumps(body, separators=(",", ":"))
     with contextlib.closing(http.client.HTTPConnection("127.0.0.1", port, timeout=900)) as server:
         server.request(method, path, data, headers if token else {})
         reply = server.getresponse()
-        text = reply.read()
-    is_expected = reply.status < 300 or (or_refused and json.loads(text).get("code") == or_refused)
-    assert is_expected, (method, path, reply.status, text)
+        return reply.status, reply.read()
+
+
+def status_of(token, method, path, body=None):
+    return send(token, method, path, body)[0]
+
+
+def call(token, method, path, body=None, port=PORT, or_refused=None):
+    """Returns the reply's JSON, and fails unless it's a success or has the code `or_refused`."""
+    status, text = send(token, method, path, body, port)
+    is_expected = status < 300 or (or_refused and json.loads(text).get("code") == or_refused)
+    assert is_expected, (method, path, status, text)
     return json.loads(text) if text else None
 
 
@@ -64,6 +72,23 @@ def skip_without_psql():
 def psql(statements):
     command = ["psql", os.environ["DATABASE_URL"], "-qAt", "-v", "ON_ERROR_STOP=1", "-c", statements]
     return subprocess.run(command, check=True, stdout=subprocess.PIPE, text=True).stdout.strip()
+
+
+@contextlib.contextmanager
+def holding(statement):
+    """Keeps the locks that the statement takes, until psql's input is closed."""
+    command = ["psql", os.environ["DATABASE_URL"], "-qAt", "-v", "ON_ERROR_STOP=1"]
+    with subprocess.Popen(command, stdin=subprocess.PIPE, stdout=subprocess.PIPE, text=True) as holder:
+        print(f"begin; {statement}; select 'held';", file=holder.stdin, flush=True)
+        assert "held\n" in holder.stdout
+        yield
+
+
+def wait_until(is_so):
+    deadline = time.monotonic() + 60
+    while not is_so():
+        assert time.monotonic() < deadline, "it didn't happen within a minute"
+        time.sleep(0.02)
 
 
 @contextlib.contextmanager
