@@ -12,3 +12,6 @@ limits src/main.stet
   only src/accuracy may use src/access.tests_of
   only src/casting may use src/access.classifications_to_import, src/access.tests_to_import
   nobody may use db.unchecked
+
+  // A change that waited for a lock inside its transaction would stop the volunteers from voting.
+  nobody may use verbs.Verbs.change, verbs.Verbs.change_after, verbs.Verbs.change_then

@@ -1,0 +1,71 @@
+#!/usr/bin/env python3
+"""Has scientists wait on every route that they write by, with more requests than there are connections, while
+a volunteer votes. Each vote has to be accepted, and Postgres has to let go of its read locks. It can't while
+any serializable transaction stays open, and after a few thousand votes it would refuse the rest."""
+import time
+from concurrent.futures import ThreadPoolExecutor
+
+from service import (
+    ADMIN, add_questionnaire, add_volunteer, call, holding, psql, running, skip_without_psql, status_of,
+    wait_until)
+
+COPIES = 4
+VOTES = 200
+
+# This stops every write but a vote.
+LOCK = """lock account, galaxy, questionnaire, correspondence, known_answer, catalog, vote_import
+    in share mode"""
+
+skip_without_psql()
+
+
+def writes(number):
+    """Each request, with the status that it gets in the end."""
+    questions = [{"key": "a", "text": "?", "answers": [{"key": key, "text": "!"} for key in "xy"]}]
+    return [
+        ("POST", "/accounts", {"name": "ann", "role": "volunteer"}, 201),
+        ("POST", "/accounts/3/token", None, 201),
+        ("POST", "/accounts/4/merge", {"into": 3}, 200),
+        ("POST", "/galaxies", {"name": f"new {number}", "image_url": "https://sky.example"}, 201),
+        ("POST", "/questionnaires", {"applies_from": "2005-01-01T00:00:00Z", "questions": questions}, 409),
+        ("DELETE", "/questionnaires/1", None, 409),
+        ("PUT", "/correspondences/1/2", {"answers": {}}, 204),
+        ("PUT", "/known-answers/1/1", {"answers": {"a": "x"}}, 204),
+        ("DELETE", "/known-answers/2/1", None, 404),
+        ("POST", "/catalogs", {"name": f"DR{number}"}, 201),
+        ("POST", "/imports", {"name": f"GZ{number}"}, 201),
+        ("POST", "/imports/1/rows", {"rows": []}, 200),
+        ("POST", "/imports/2/finish", None, 200),
+        ("DELETE", f"/imports/{3 + number}", None, 204),
+    ]
+
+
+def votes_with_locks():
+    return int(psql("""select count(distinct virtualtransaction) from pg_locks
+        where mode = 'SIReadLock' and relation = 'accuracy_test_by_date'::regclass
+          and database = (select oid from pg_database where datname = current_database())"""))
+
+
+requests = [request for number in range(COPIES) for request in writes(number)]
+with running(), ThreadPoolExecutor(len(requests) + 1) as pool:
+    for year in [2010, 2020]:
+        add_questionnaire({"a": dict.fromkeys("xy")}, f"{year}-01-01T00:00:00Z")
+    voter, _, _ = (add_volunteer(name) for name in ["voter", "new", "old"])
+    for number in range(2 + COPIES):
+        call(ADMIN, "POST", "/imports", {"name": f"open {number}"})
+    psql(f"insert into galaxy (name, image_url) select n, '' from generate_series(1, {VOTES}) n")
+
+    def vote():
+        for galaxy in range(1, 1 + VOTES):
+            body = {"galaxy_id": galaxy, "questionnaire_id": 2, "answers": {"a": "x"}}
+            call(voter, "POST", "/classifications", body)
+
+    with holding(LOCK):
+        waiting = [pool.submit(status_of, ADMIN, *request[:3]) for request in requests]
+        time.sleep(2)
+        pool.submit(vote).result(timeout=20)
+        wait_until(lambda: votes_with_locks() == 0)
+        assert not any(each.done() for each in waiting)
+
+    for request, reply in zip(requests, waiting):
+        assert reply.result() == request[3], (request, reply.result())
