@@ -39,6 +39,7 @@
 13. After a merge, every classification that I made under either account is still in my list, with its
     date, and no stored vote's weight changes.
 14. A merge happens whole or not at all, and changes nobody else's votes, tests or weight.
+15. My vote is never refused because a scientist's request is waiting.
 
 ## Other rules
 - A volunteer classifies a galaxy once under each questionnaire, and can't take it back.
@@ -102,8 +103,8 @@
   asked for again.
 - A live vote or a questionnaire that's accepted while an import is finishing counts as coming before it.
   But if the import has already written the same vote or test, the live vote waits for it, for up to five
-  minutes, and comes after it. Withdrawing a questionnaire that it has cast votes under waits too, and is
-  refused.
+  minutes, and comes after it. Discarding the import, or withdrawing a questionnaire that it has cast votes
+  under, waits too, for up to an hour, and gets 409.
 - A volunteer's own classifications are listed in the order that they were stored, whatever their dates.
 - What any of a volunteer's merged accounts has classified, or been tested on, is theirs: it isn't offered
   or accepted again, doesn't test them again, and makes an import's row a repeat.

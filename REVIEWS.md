@@ -55,19 +55,6 @@ happens when new galaxies are added to a project whose older ones are settled.
 - It also happens with no catalog. Add 5,000 galaxies, send them all again (409 each), and add 1,000 more. The first
   50 of those, out of 6,000, were 1,325 of 3,000 offers.
 
-**4. Trying to discard an import that's finishing stops everyone from voting until it ends.**
-- *Input.* Questionnaires 1 and 2 apply from 2010 and 2020. An import has 450,000 rows from 2011, for 30 volunteers and
-  15,000 galaxies. Eight other volunteers keep asking for the next galaxy and voting. Ask to finish the import, and 2 s
-  later send one `DELETE /imports/1`, as a scientist would who saw that it was the wrong archive.
-- *Right answer.* The discard is refused, and voting goes on. README.md says that volunteers vote while an import
-  finishes, and these votes have nothing to do with its rows. Without the `DELETE`, all of 23,347 votes were accepted.
-- *What it did.* The discard got its 409 after 32 s. Meanwhile 13,073 votes got 503 "it can't be done now", and 7,699
-  were accepted. Once about 5,000 to 7,000 votes have been cast during the wait, nearly all the rest are refused. With
-  1.5 million rows, 72,232 of 77,722 were refused in 133 s. At 20 votes a second, none was refused in 154 s, but an
-  import may take an hour. The log has Postgres's code 53200.
-- `DELETE /questionnaires/1` does the same, while an import is casting votes under it. It got 503 after 30 s, and
-  12,570 of 17,457 votes were refused in that time.
-
 **5. A much-classified galaxy's standing gets 500.** This one is small, since catalogs still have the galaxy.
 - *Input.* A questionnaire has 11 questions in a row, of four answers each. Three revisions follow it, with each answer
   linked to itself. Import 60,000 volunteers' votes on one test galaxy under the first, choosing each question's first

@@ -5,14 +5,14 @@ import server/auth
 import server/db { Tx }
 import server/http { Created }
 import server/row
-import server/verbs { Verbs }
 import ./access { Role, Scientist }
+import ./changes
 
 pub fn add_routes(edit router: http.Router<Text>) {
-  router.change("POST /accounts", add_account)
+  changes.add(edit router, "POST /accounts", add_account)
 
   // A token is never stored, so a retry can't be sent the same one. It gets a new one.
-  router.change("POST /accounts/:id/token", replace_token, key: :ignored)
+  changes.add(edit router, "POST /accounts/:id/token", replace_token, key: :ignored)
 }
 
 type Name = Text where 1 <= it.char_count() <= 100

@@ -1,16 +1,15 @@
 // A classification is one volunteer's path through a questionnaire, for one galaxy. Each of its
 // answers is a vote.
-import backoff
 import error
 import json { Json }
 import sql { Row }
 import server/db { Page, Tx }
 import server/http { Created, SignedIn }
 import server/owned
-import server/repeats
 import server/verbs { Verbs }
 import ./access
 import ./accuracy
+import ./changes
 import ./galaxies
 import ./questionnaires
 import ./tree { Key, Path }
@@ -18,44 +17,16 @@ import ./volunteers { Volunteer }
 import ./weights
 
 pub fn add_routes(edit router: http.Router<Text>) {
+  // A vote waits for an import that's finishing, if that has written the same vote or test.
   router.with(
     http.Options { time_limit: 5m },
-    group => group.writes(classify_route, classify_patiently),
+    group => changes.add(edit group, "POST /classifications", classify),
   )
   router.query("GET /classifications", list_own)
 }
 
 data NewClassification is Json { galaxy_id: Int, questionnaire_id: Int, answers: Map<Key, Key> }
 data Added is Json, Row { id: Int, cast_at: Moment }
-
-data Inputs { new: NewClassification }
-
-const classify_route =
-  http.plan<http.Writes, Text, SignedIn<Text>>("POST /classifications", [], http.taken_by<Inputs>)
-
-const lock_not_available: Str = "55P03"
-
-// This does what `router.change` would, but tries again if it meets a lock. An import that's
-// finishing may have written the same vote or test. Waiting for that inside the transaction could
-// use up the connections that other volunteers need, or deadlock with the import and have it start
-// over.
-fn classify_patiently(call: http.Call<SignedIn<Text>>) -> http.Response {
-  key = repeats.key_sent(call)
-  backoff.retry(
-    () => verbs.change_once<http.Router<Text>, SignedIn<Text>, Inputs, Created<Added>, error.Error>(
-      call,
-      key,
-      :optional,
-      (caller, tx) => {
-        tx.execute("select set_config('lock_timeout', '100ms', true)")
-        classify(caller, edit tx, call.inputs<Inputs>().new)
-      },
-    ),
-    should_retry: e => e.code == lock_not_available,
-    max_attempts: Int.max_value(),
-    max_delay: 2s,
-  )
-}
 
 fn classify(caller: SignedIn<Text>, edit tx: Tx, new: NewClassification) -> Created<Added> {
   volunteer = volunteers.signed_in(caller, edit tx)

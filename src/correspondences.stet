@@ -6,12 +6,13 @@ import server/db { Tx }
 import server/http { Anyone }
 import server/verbs { Verbs }
 import ./access { Scientist }
+import ./changes
 import ./questionnaires
 import ./translation { Correspondence, Translator }
 import ./tree { Choice, Question, Tree }
 
 pub fn add_routes(edit router: http.Router<Text>) {
-  router.change("PUT /correspondences/:earlier_id/:later_id", record)
+  changes.add(edit router, "PUT /correspondences/:earlier_id/:later_id", record)
   router.query("GET /correspondences/:earlier_id/:later_id", show)
 }
 

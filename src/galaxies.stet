@@ -7,9 +7,10 @@ import server/http { Created, SignedIn }
 import server/owned
 import server/verbs { Verbs }
 import ./access { Scientist }
+import ./changes
 
 pub fn add_routes(edit router: http.Router<Text>) {
-  router.change("POST /galaxies", add_galaxy)
+  changes.add(edit router, "POST /galaxies", add_galaxy)
   router.read("GET /galaxies", list_galaxies)
   router.query("GET /galaxies/:id", show_galaxy)
 }

@@ -12,16 +12,17 @@ import server/verbs { Verbs }
 import ./access { Imports, Scientist }
 import ./casting
 import ./catalogs
+import ./changes
 import ./import_rows { NewRow }
 
 pub fn add_routes(edit router: http.Router<Text>) {
-  router.change("POST /imports", open_import)
+  changes.add(edit router, "POST /imports", open_import)
   router.read("GET /imports", list_imports)
   router.query("GET /imports/:id", show_import)
   router.with(http.Options { time_limit: 1h, cpu: 2s }, group => {
     group.write("POST /imports/:id/rows", add_rows)
     group.write("POST /imports/:id/finish", finish)
-    group.change("DELETE /imports/:id", discard)
+    changes.add(edit group, "DELETE /imports/:id", discard)
   })
 }
 

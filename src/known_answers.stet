@@ -7,13 +7,14 @@ import server/http
 import server/owned
 import server/verbs { Verbs }
 import ./access { Scientist }
+import ./changes
 import ./galaxies
 import ./questionnaires
 import ./tree { Path }
 
 pub fn add_routes(edit router: http.Router<Text>) {
-  router.change("PUT /known-answers/:galaxy_id/:questionnaire_id", record)
-  router.change("DELETE /known-answers/:galaxy_id/:questionnaire_id", remove)
+  changes.add(edit router, "PUT /known-answers/:galaxy_id/:questionnaire_id", record)
+  changes.add(edit router, "DELETE /known-answers/:galaxy_id/:questionnaire_id", remove)
   router.read("GET /known-answers", list)
 }
 

@@ -8,6 +8,7 @@ import system
 import server/config
 import server/db { Db, Tx }
 import server/http
+import server/kept_replies
 import ./access { Role }
 import ./accounts
 import ./accuracy
@@ -41,6 +42,7 @@ fn add_routes(edit router: http.Router<Text>) {
   catalogs.add_routes(edit router)
   assignments.add_routes(edit router)
   imports.add_routes(edit router)
+  kept_replies.delete_when_expired(edit router)
   router.health("/healthz", () => true)
 }
 

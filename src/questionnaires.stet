@@ -9,14 +9,20 @@ import server/owned
 import server/row
 import server/verbs { Verbs }
 import ./access { Scientist }
+import ./changes
 import ./tree { Flaw, Misstep, Question, Tree }
 
 pub fn add_routes(edit router: http.Router<Text>) {
-  router.change("POST /questionnaires", add_questionnaire)
+  changes.add(edit router, "POST /questionnaires", add_questionnaire)
   router.read("GET /questionnaires", list_periods)
   router.query("GET /questionnaires/current", show_current)
   router.query("GET /questionnaires/:id", show_questionnaire)
-  router.change("DELETE /questionnaires/:id", withdraw)
+
+  // This waits for any import or catalog that has written under the questionnaire.
+  router.with(
+    http.Options { time_limit: 1h },
+    group => changes.add(edit group, "DELETE /questionnaires/:id", withdraw),
+  )
 }
 
 pub data Questionnaire is Row { id: Int, applies_from: Moment, tree: json.AsText<Tree> }
