@@ -1072,6 +1072,18 @@ test "an import is opened under a name of its own, shown and discarded" {
   })
 }
 
+test "a discard that's sent again under its key gets the same reply" {
+  with_server(() => {
+    (keyed, first, second) =
+      (admin().with_header("idempotency-key", "k"), open_import(), open_import("GZ2"))
+    for _ in 0..2 { expect keyed.delete("/imports/{first}").status() == 204 }
+    reused = keyed.delete("/imports/{second}")
+    expect reused.status() == 409 and reused.text_at("code") == "key_reused"
+    expect keyed.post("/imports", `{"name":"GZ3"}`).text_at("code") == "key_reused"
+    expect admin().get("/imports").int_at("items.size") == 1
+  })
+}
+
 fn year(number: Int) -> Text { "{number}-01-01T00:00:00Z" }
 
 // The ids in `with_archive`'s project.

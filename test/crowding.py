@@ -1,7 +1,8 @@
 #!/usr/bin/env python3
 """Has scientists wait on every route that they write by, with more requests than there are connections, while
 a volunteer votes. Each vote has to be accepted, and Postgres has to let go of its read locks. It can't while
-any serializable transaction stays open, and after a few thousand votes it would refuse the rest."""
+any serializable transaction stays open, and after a few thousand votes it would refuse the rest. So it then
+does the same during a discard that's slow, as one of ten million rows is."""
 import time
 from concurrent.futures import ThreadPoolExecutor
 
@@ -51,21 +52,36 @@ with running(), ThreadPoolExecutor(len(requests) + 1) as pool:
     for year in [2010, 2020]:
         add_questionnaire({"a": dict.fromkeys("xy")}, f"{year}-01-01T00:00:00Z")
     voter, _, _ = (add_volunteer(name) for name in ["voter", "new", "old"])
-    for number in range(2 + COPIES):
+    for number in range(3 + COPIES):
         call(ADMIN, "POST", "/imports", {"name": f"open {number}"})
-    psql(f"insert into galaxy (name, image_url) select n, '' from generate_series(1, {VOTES}) n")
+    psql(f"insert into galaxy (name, image_url) select n, '' from generate_series(1, {2 * VOTES}) n")
 
-    def vote():
-        for galaxy in range(1, 1 + VOTES):
+    def vote(first):
+        for galaxy in range(first, first + VOTES):
             body = {"galaxy_id": galaxy, "questionnaire_id": 2, "answers": {"a": "x"}}
             call(voter, "POST", "/classifications", body)
 
     with holding(LOCK):
         waiting = [pool.submit(status_of, ADMIN, *request[:3]) for request in requests]
         time.sleep(2)
-        pool.submit(vote).result(timeout=20)
+        pool.submit(vote, 1).result(timeout=20)
         wait_until(lambda: votes_with_locks() == 0)
         assert not any(each.done() for each in waiting)
 
     for request, reply in zip(requests, waiting):
         assert reply.result() == request[3], (request, reply.result())
+
+    psql("""
+        create function dawdle() returns trigger language plpgsql as $$ begin
+          while not pg_try_advisory_xact_lock(1) loop perform pg_sleep(0.05); end loop;
+          return null;
+        end $$;
+        create trigger dawdle after delete on import_row execute function dawdle()""")
+    with holding("select pg_advisory_xact_lock(1)"):
+        discarding = pool.submit(status_of, ADMIN, "DELETE", f"/imports/{3 + COPIES}")
+        wait_until(lambda: psql("""select count(*) from pg_stat_activity
+            where datname = current_database() and wait_event = 'PgSleep'""") == "1")
+        vote(1 + VOTES)
+        wait_until(lambda: votes_with_locks() == 0)
+
+    assert discarding.result() == 204
