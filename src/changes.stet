@@ -11,6 +11,7 @@ import server/marks
 import server/repeats
 import server/row_ids
 import server/verbs { Caller, Outcome }
+import ./access { Scientist }
 
 const lock_not_available: Str = "55P03"
 
@@ -45,6 +46,31 @@ pub inline fn add<W: Caller<Text>, A: record of Input, O: row_ids.Searchable + O
       max_attempts: Int.max_value(),
       max_delay: 2s,
     )
+  })
+}
+
+// For a handler that may work for many seconds, which would do as much harm as waiting. It isn't
+// serializable, so it has to lock what it relies on. The reply is 204.
+pub inline fn add_bulk<A: record of Input>(
+  edit router: http.Router<Text>,
+  route: Route<Scientist, A>,
+  handler: pure fn(Scientist, edit Tx, ..A) fails error.Error allowing marks.InTx,
+) {
+  from handler
+
+  router.writes(route.planned, call => {
+    key = repeats.key_sent(call)
+    once = db.bulk_transaction(tx => tx.once(key, same => {
+      handler(call.verified(), edit same, ..call.inputs<A>())
+      true
+    }))
+
+    match once {
+      :first(_) | :repeat(_) => http.empty(204)
+      :running => fail repeats.still_running()
+      :different =>
+        fail error.conflict("this key was already used for a different request", code: "key_reused")
+    }
   })
 }
 

@@ -22,7 +22,7 @@ pub fn add_routes(edit router: http.Router<Text>) {
   router.with(http.Options { time_limit: 1h, cpu: 2s }, group => {
     group.write("POST /imports/:id/rows", add_rows)
     group.write("POST /imports/:id/finish", finish)
-    changes.add(edit group, "DELETE /imports/:id", discard)
+    changes.add_bulk(edit group, "DELETE /imports/:id", discard)
   })
 }
 
