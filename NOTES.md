@@ -87,6 +87,7 @@
   its import was discarded.
 - `/next-galaxy` leaves out what the latest catalog under the current questionnaire settled, so after
   a revision it offers every galaxy until one is published. It offers no test once nothing else is left.
+  Otherwise each galaxy that it could offer has about the same chance, however many votes it has had.
 - A galaxy that a volunteer has classified, under any questionnaire, is never picked to test them. If
   it comes up as ordinary work and hasn't tested them yet, it's still graded.
 - Scientists may classify too, and are weighed in the same way.

@@ -43,18 +43,6 @@ I ran the built program on Postgres 15, with its default limits on locks, and lo
 didn't. I found three more bugs.
 
 ### Bugs
-**3. `/next-galaxy` sends nearly every volunteer to the same 50 galaxies, and most that need votes get none.** It
-happens when new galaxies are added to a project whose older ones are settled.
-- *Input.* Add 20,000 galaxies, and import five agreeing votes for each. Add 1,000 more, and publish a catalog, which
-  lists those 1,000 as needing votes. Then 1,000 new volunteers each ask for `/next-galaxy` ten times, and say smooth
-  to whatever they're offered. Publish again.
-- *Right answer.* The 1,000 galaxies need the same five votes each, so 10,000 votes should settle nearly all of
-  them. Without the 20,000 settled galaxies, the same steps settle 961, and each galaxy gets 1 to 20 votes.
-- *What it did.* It settled 59. The first 50 new galaxies got 8,785 of the votes, and one got 201, while 602 got none.
-  Nothing warns the scientists that the volunteers' work is being wasted.
-- It also happens with no catalog. Add 5,000 galaxies, send them all again (409 each), and add 1,000 more. The first
-  50 of those, out of 6,000, were 1,325 of 3,000 offers.
-
 **5. A much-classified galaxy's standing gets 500.** This one is small, since catalogs still have the galaxy.
 - *Input.* A questionnaire has 11 questions in a row, of four answers each. Three revisions follow it, with each answer
   linked to itself. Import 60,000 volunteers' votes on one test galaxy under the first, choosing each question's first

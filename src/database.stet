@@ -240,5 +240,17 @@ pub Migrations is db.Schema {
       "(select token_hash is null from account where account.id = account_merge.old_id)",
       message: "That account has been merged into another.",
     ),
+    // These have the galaxies in a shuffled order, which /next-galaxy draws from.
+    db.step(
+      "index_galaxies_shuffled",
+      "create index concurrently if not exists shuffled_galaxy on galaxy (hashtext(id::text), id)",
+    ),
+    db.step(
+      "index_unsettled_shuffled",
+      """
+        create index concurrently if not exists shuffled_unsettled_entry
+        on catalog_entry (catalog_id, hashtext(galaxy_id::text)) where not is_settled
+        """,
+    ),
   ]
 }

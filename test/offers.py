@@ -1,12 +1,13 @@
 #!/usr/bin/env python3
 """Checks that votes through /next-galaxy settle the galaxies that need them, when most are settled already.
-BEFORE of the 1,000 new ones are added before the 20,000 settled ones."""
+There are NEW of those and as many volunteers, and BEFORE of them are added before the 20,000 settled ones."""
 import os
 from collections import Counter
 from concurrent.futures import ThreadPoolExecutor
 
 from service import ADMIN, add_questionnaire, add_volunteer, call, psql, running, skip_without_psql
 
+NEW = int(os.environ.get("NEW", 400))
 BEFORE = int(os.environ.get("BEFORE", 0))
 SETTLED = range(BEFORE + 1, BEFORE + 20_001)
 
@@ -26,15 +27,15 @@ with running(), ThreadPoolExecutor(4) as pool:
     add_questionnaire({"shape": dict.fromkeys(["smooth", "featured"])})
     psql(f"""
         insert into account (name, role) select n, 'volunteer' from generate_series(2, 6) n;
-        insert into galaxy (name, image_url) select n, '' from generate_series(1, 21000) n;
+        insert into galaxy (name, image_url) select n, '' from generate_series(1, {20_000 + NEW}) n;
         insert into classification (volunteer_id, galaxy_id, questionnaire_id, weight, path)
           select v, g, 1, 500, '{{"answers": {{"shape": "smooth"}}}}'
           from generate_series(2, 6) v, generate_series({SETTLED[0]}, {SETTLED[-1]}) g;
         analyze account, galaxy, classification""")
-    assert call(ADMIN, "POST", "/catalogs", {"name": "DR1"})["needing_votes"] == 1000
+    assert call(ADMIN, "POST", "/catalogs", {"name": "DR1"})["needing_votes"] == NEW
 
-    votes = Counter(galaxy for voted in pool.map(vote_ten_times, range(1000)) for galaxy in voted)
-    settled = 1000 - call(ADMIN, "POST", "/catalogs", {"name": "DR2"})["needing_votes"]
+    votes = Counter(galaxy for voted in pool.map(vote_ten_times, range(NEW)) for galaxy in voted)
+    settled = NEW - call(ADMIN, "POST", "/catalogs", {"name": "DR2"})["needing_votes"]
     print(f"{settled} were settled, and one had {max(votes.values())} votes")
-    assert settled >= 900 and max(votes.values()) <= 40
+    assert settled >= 0.9 * NEW and max(votes.values()) <= 40
     assert not any(galaxy in SETTLED for galaxy in votes)

@@ -68,9 +68,9 @@ def publish(name):
         return call(ADMIN, "POST", "/catalogs", {"name": name, "quorum": 1})["id"]
 
 
-def add_galaxies(prefix):
+def add_galaxies(prefix, number=GALAXIES):
     psql(f"""insert into galaxy (name, image_url)
-        select '{prefix}' || n, 'https://sky.example' from generate_series(1, {GALAXIES}) n""")
+        select '{prefix}' || n, 'https://sky.example' from generate_series(1, {number}) n""")
 
 
 def settle(condition):
@@ -94,5 +94,7 @@ settle("id % 200 <> 0")
 check("nearly all settled", publish("DR2"))
 settle("true")
 check("all settled", latest := publish("DR3"))
+add_galaxies("UGC ", 300)
+check("a few added", latest)
 add_galaxies("IC ")
 check("more added", latest)
