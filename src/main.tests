@@ -3,6 +3,7 @@ import json
 import keys { FakeKeys }
 import sql
 import tasks
+import time
 import server/access_test { Customer }
 import server/db { Schema }
 import server/request_search
@@ -1490,6 +1491,35 @@ test "a catalog doesn't have the part of an import that it hadn't yet got to" {
       expect anonymous().get("/catalogs/1/galaxies/{galaxy}").int_at("standing.volunteers") == 20
       expect standing_of(galaxy).int_at("standing.volunteers") == 21
     }
+  })
+}
+
+fn moment_at(reply: Reply, field: Str) -> Moment {
+  time.parse(reply.text_at(field)) else panic("it's a moment")
+}
+
+test "a catalog that waits for an import is dated after the wait" {
+  with_archive(vic => {
+    id = import_of_t_and_b()
+    _ = tasks.map_index(4, i => {
+      wait(1s * i)
+      match i {
+        0 => hold(lock_on_b(), 10s)
+        1 => { expect outcome(finish(id)) == (2, 0) }
+        2 => { expect publish("DR1").status() == 201 }
+        else => {
+          expect classify(vic, galaxy_a, add_questionnaire(["a: x y"]), "a.x").status() == 201
+        }
+      }
+    })
+
+    catalog = anonymous().get("/catalogs/1")
+    expect catalog.int_at("questionnaire_id") == 3
+    expect anonymous().get("/catalogs/1/galaxies/{galaxy_a}").text_at("standing.labels.a") == "x"
+    published_at = moment_at(catalog, "published_at")
+    expect published_at >= moment_at(anonymous().get("/questionnaires/3"), "applies_from")
+    expect published_at >= moment_at(vic.get("/classifications"), "items.2.cast_at")
+    expect published_at >= moment_at(admin().get("/imports/{id}"), "finished_at") + 8s
   })
 }
 
