@@ -1523,6 +1523,52 @@ test "a catalog that waits for an import is dated after the wait" {
   })
 }
 
+type Event = vote | revise | backdate | publish | set_clock_back
+
+// The catalogs whose questionnaire didn't apply at their date, or that count a vote from after it.
+fn misdated_catalogs() -> Int {
+  test_db.rows("""
+    select id from catalog
+    where (questionnaire_id <> (select max(id) from questionnaire where applies_from <= published_at)
+      or (select count(*) from classification where cast_at <= published_at)
+        < (select sum((standing::jsonb->>'volunteers')::int) from catalog_entry where catalog_id = catalog.id))
+    """).size
+}
+
+// The events are a second apart. Meanwhile a catalog waits for an import, or is held while it's
+// being written, or isn't held up.
+test "whatever happens around a catalog, it fits its date" (
+  events: [Event; 4],
+  is_importing: Bool,
+  is_held: Bool,
+) {
+  set_time_limit(120s)
+  with_archive(_ => {
+    id = import_of_t_and_b()
+    _ = tasks.map_index(7, i => {
+      wait(1s * i)
+      if i == 0 {
+        if is_held { hold(lock_on_b(), 6s) }
+      } else if i == 1 {
+        if is_importing { _ = finish(id) }
+      } else {
+        match if i == 2 { :publish } else { events[i - 3] } {
+          :vote => {
+            current = anonymous().get("/questionnaires/current").int_at("id")
+            _ = classify(add_account("v{i}"), galaxy_a, current, "shape.smooth")
+          }
+          :revise => _ = post_questionnaire(first_questions)
+          :backdate => _ = post_questionnaire(first_questions, year(2020 + i))
+          :publish => { expect publish("DR{i}").status() == 201 }
+          :set_clock_back => move_clock(-10s)
+        }
+      }
+    })
+
+    expect misdated_catalogs() == 0
+  })
+}
+
 test "an import that's finished during another is weighed by its tests" {
   with_archive(_ => {
     (first, second) = (import_of_t_and_b(), import_of([old_vote("smooth", galaxy_a, 2012)], "GZ2"))
