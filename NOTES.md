@@ -40,6 +40,7 @@
     date, and no stored vote's weight changes.
 14. A merge happens whole or not at all, and changes nobody else's votes, tests or weight.
 15. My vote is never refused because a scientist's request is waiting.
+16. A catalog's questionnaire applied at its date, and it counts no vote cast after that.
 
 ## Other rules
 - A volunteer classifies a galaxy once under each questionnaire, and can't take it back.
@@ -51,7 +52,11 @@
 - Volunteers may skip galaxies and choose their own. Tests measure care, and needn't withstand a
   determined cheat.
 - Answers to a questionnaire that has just been replaced are refused with 409, and not translated.
-- A questionnaire may start in the past, but only after the previous one's start and the latest vote.
+- A questionnaire may start in the past, but only after the previous one's start, the latest vote and, by
+  rule 16, the latest catalog's date (409 `catalog_since`).
+- A catalog's `published_at` is the moment that it counts up to, after any wait. If the clock has been set
+  back, that's the latest vote's. A catalog starts over if a questionnaire that's added meanwhile starts
+  before that moment, and gets 409 if that happens four times.
 - An answer's `next` has to be further down the list. Every question has to be reachable, and have
   two answers or more.
 - Withdrawing a questionnaire also removes its correspondences and known answers.

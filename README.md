@@ -74,6 +74,8 @@ api $ADMIN_TOKEN POST /imports/1/finish   # "rows": 3, "imported": 2, "repeats":
   classified that galaxy under that questionnaire, in an earlier row or in any stored vote. Each other
   row is weighed by the last 20 tests before it, and then graded as if its questionnaire were current.
   If the reply is lost, ask again. If a row no longer fits the questionnaires, it gets 409.
+- **Catalogs.** Record an archive's questionnaires before you publish a catalog, since a questionnaire can't
+  start before a catalog's date.
 - **Time.** A million rows with one answer each **finish in about 65 s** on four cores, with a development
   build. Meanwhile four volunteers cast 78,000 votes, and the slowest took 0.3 s. Sending the rows took
   another minute. `ROWS=1000000` has test/archive.py repeat that. If every row is a test, it's 86 s.
@@ -124,7 +126,7 @@ and so it won't start again on that database.
 | `POST /imports`, `POST /imports/:id/rows`, `POST /imports/:id/finish` | scientist | Opens an import; adds a batch of rows; casts them all at once |
 | `GET /imports`, `/imports/:id`, `DELETE /imports/:id` | scientist | Shows imports; discards an open one |
 | `GET /galaxies/:id/standing?quorum=5` | scientist | Combines a galaxy's votes so far |
-| `POST /catalogs` | scientist | Publishes every galaxy's standing under the current questionnaire |
+| `POST /catalogs` | scientist | Publishes every galaxy's standing, as of `published_at` |
 | `GET /catalogs`, `/catalogs/:id`, and its `/galaxies`, `/galaxies/:galaxy_id` and `/needs-votes` | anyone | Shows what was published |
 
 A list takes `limit`, and `after` from the last page's `next`. A body may have up to 64 KiB.

@@ -1,16 +1,7 @@
 # Reviews
 
 ## 2027-01-07, after merges were added (c81b66c)
-I ran the built program on Postgres, and found two bugs.
-
-### Bugs
-**2. A catalog that waits for an import is dated before its own questionnaire and votes.** This one is small.
-- *Input.* Ask to finish an import of 200,000 rows under questionnaire 1, which takes 10 s. After 1 s, ask for a
-  catalog with a quorum of 1. After 3 s more, add questionnaire 2 without `applies_from`, and cast one vote under it.
-- *Right answer.* A dated catalog fits its date: its questionnaire applied then, and it counts no later vote.
-- *What it did.* The catalog was written at 08:33:57, with `published_at` 08:33:47. It's under questionnaire 2,
-  which applies from 08:33:50, and labels a galaxy by the vote that was cast at 08:33:50. Without that vote, it's
-  under questionnaire 1. The wait may last an hour, and a catalog can't be corrected.
+I ran the built program on Postgres. The bugs that I found have been fixed.
 
 ### For the owner to decide
 README.md or NOTES.md allows each of these. I saw them all, and they could hurt someone.
@@ -40,7 +31,7 @@ README.md or NOTES.md allows each of these. I saw them all, and they could hurt 
 
 ## 2027-01-07, a second look at the same code (4909163)
 I ran the built program on Postgres 15, with its default limits on locks, and looked where the review above
-didn't. I found three more bugs.
+didn't. One of the bugs that I found is still there.
 
 ### Bugs
 **5. A much-classified galaxy's standing gets 500.** This one is small, since catalogs still have the galaxy.

@@ -1,4 +1,5 @@
 // Publishing copies every galaxy's standing into a catalog, which is never worked out again.
+import backoff
 import error
 import json { Json }
 import sql { Row }
@@ -10,6 +11,7 @@ import server/verbs { Verbs }
 import ./access { Scientist }
 import ./casting
 import ./counting { Counter }
+import ./database
 import ./galaxies { Galaxy }
 import ./standing { Quorum, Standing }
 
@@ -50,7 +52,11 @@ data NewCatalog is Json { name: Name, quorum: Quorum = standing.usual_quorum }
 // It needn't be: votes never change, and it reads the questionnaire and correspondences just once.
 // The name is unique, so a retry can't publish twice.
 fn publish(scientist: Scientist, new: NewCatalog) -> Created<Catalog> {
-  Created(db.bulk_transaction(tx => write_catalog(scientist, edit tx, new)))
+  // It starts over if a questionnaire that's added meanwhile starts before its date.
+  Created(backoff.retry(
+    () => db.bulk_transaction(tx => write_catalog(scientist, edit tx, new)),
+    should_retry: e => e.public_message() == "{database.catalog_misdated}",
+  ))
 }
 
 const galaxies_per_write = 200
@@ -63,8 +69,8 @@ fn write_catalog(scientist: Scientist, edit tx: Tx, new: NewCatalog) -> Catalog 
   var counter = Counter(scientist, edit tx, new.quorum, 0, last_id)
   catalogs = access.catalogs_to_edit(scientist)
   catalog_id = tx.execute_one<Int>("""
-    insert into {catalogs} (name, questionnaire_id, quorum)
-    values ({new.name}, {counter.target.id}, {new.quorum})
+    insert into {catalogs} (name, published_at, questionnaire_id, quorum)
+    values ({new.name}, {counter.as_of}, {counter.target.id}, {new.quorum})
     on conflict (name) do nothing returning id
     """)
     else fail error.conflict("another catalog has that name", code: "name_taken")

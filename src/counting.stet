@@ -53,7 +53,7 @@ pub type Counter {
   pub readonly target: Questionnaire,
   translations: Translations,
   quorum: Quorum,
-  as_of: Moment,
+  pub readonly as_of: Moment,  // It counts no later vote, and `target` applied then.
   last_galaxy_id: Int,
   read_up_to: (Int, Int),  // A galaxy's id and a classification's.
   has_read_all: Bool = false,
@@ -67,10 +67,11 @@ pub fn Counter.new(
   first_galaxy_id: Int,
   last_galaxy_id: Int,
 ) -> Counter {
-  // If the clock has been set back, `now()` alone would leave out votes that were accepted.
+  // `now()` would be from before any wait. If the clock has been set back, it alone would leave out
+  // votes that were accepted.
   as_of = row.required(
     tx.one<Moment>(
-      "select greatest(now(), max(cast_at)) from {access.all_classifications(scientist)}"
+      "select greatest(clock_timestamp(), max(cast_at)) from {access.all_classifications(scientist)}"
     )
   )
 

@@ -3,6 +3,8 @@ import server/db
 import server/db_rules
 import server/idempotency_sql
 
+pub const catalog_misdated: Literal = "A catalog's questionnaire has to apply at its date."
+
 pub type Migrations {}
 
 // At startup the server runs any of these that it hasn't run before. To change a table, add a step
@@ -251,6 +253,32 @@ pub Migrations is db.Schema {
         create index concurrently if not exists shuffled_unsettled_entry
         on catalog_entry (catalog_id, hashtext(galaxy_id::text)) where not is_settled
         """,
+    ),
+    // A catalog is dated after any wait, so `begun_at` now says which transaction may write it. It's
+    // null for those that were published before, which may not fit their dates.
+    db.step(
+      "add_catalog_begun_at",
+      """
+        alter table catalog add column begun_at timestamptz;
+        alter table catalog alter begun_at set default now()
+        """,
+    ),
+    db_rules.on_update("catalog_is_final_2", "catalog", "old.begun_at = now()"),
+    db_rules.on_insert(
+      "entry_comes_with_its_catalog_2",
+      "catalog_entry",
+      "(select begun_at from catalog where id = new.catalog_id) = now()",
+    ),
+    db_rules.drop("catalog_is_final"),
+    db_rules.drop("entry_comes_with_its_catalog"),
+    db_rules.always(
+      "catalog_fits_its_date",
+      "catalog",
+      """
+        begun_at is null or questionnaire_id = (
+          select max(id) from questionnaire where applies_from <= catalog.published_at)
+        """,
+      message: catalog_misdated,
     ),
   ]
 }

@@ -562,14 +562,32 @@ test "the database itself refuses to change a catalog or a questionnaire" {
   with_history(() => {
     with db.Pool = db.new_pool(), db.Db = test_db.of_scene() {
       expect refusal_of("update galaxy set name = name") == "accepted"
-      expect refusal_of("update catalog set published_at = now()") == "catalog_is_final"
+      expect refusal_of("update catalog set published_at = now()") == "catalog_is_final_2"
       expect refusal_of("delete from catalog where id = 1") == "catalog_is_kept"
       expect refusal_of("update catalog_entry set is_settled = false") == "entry_is_final"
       expect refusal_of("delete from catalog_entry") == "entry_is_kept"
       expect refusal_of("truncate catalog_entry") == truncation_refused
       expect refusal_of("insert into catalog_entry values (2, 2, 'M87', false, '')")
-        == "entry_comes_with_its_catalog"
+        == "entry_comes_with_its_catalog_2"
       expect refusal_of("update questionnaire set applies_from = now()") == "questionnaire_is_final"
+    }
+  })
+}
+
+test "a catalog that an older build published stays as it is, though it doesn't fit its date" {
+  steps = database.Migrations.steps[..37]
+  old_rows: Sql = """
+    insert into galaxy (name, image_url) values ('a', '');
+    insert into questionnaire (applies_from, tree) values ('2021-01-01Z', 'null');
+    insert into catalog (name, published_at, questionnaire_id, quorum) values ('DR1', '2020-01-01Z', 1, 5)
+    """
+  test_db.run(main, steps, inserts: [old_rows], () => {
+    expect add_questionnaire(first_questions) == 2
+    expect anonymous().get("/catalogs/1").text_at("published_at") == "2020-01-01T00:00:00.000Z"
+    with db.Pool = db.new_pool(), db.Db = test_db.of_scene() {
+      expect refusal_of("update catalog set quorum = 1") == "catalog_is_final_2"
+      expect refusal_of("insert into catalog_entry values (1, 1, 'a', false, '')")
+        == "entry_comes_with_its_catalog_2"
     }
   })
 }
@@ -1520,6 +1538,41 @@ test "a catalog that waits for an import is dated after the wait" {
     expect published_at >= moment_at(anonymous().get("/questionnaires/3"), "applies_from")
     expect published_at >= moment_at(vic.get("/classifications"), "items.2.cast_at")
     expect published_at >= moment_at(admin().get("/imports/{id}"), "finished_at") + 8s
+  })
+}
+
+test "a questionnaire can't start before a catalog's date" {
+  with_archive(_ => {
+    dated = publish("DR1").text_at("published_at")
+    wait(1s)
+    for start in [year(2020), dated] {
+      expect post_questionnaire(first_questions, start).text_at("code") == "catalog_since"
+    }
+
+    expect post_questionnaire(first_questions).status() == 201
+  })
+}
+
+test "a backdated questionnaire that overtakes a catalog comes before it" {
+  with_archive(_ => {
+    while_locked(
+      lock_on_b(),
+      () => { expect publish("DR1").int_at("questionnaire_id") == 3 },
+      () => {
+        expect post_questionnaire(first_questions, year(2020)).status() == 201
+      },
+    )
+    expect anonymous().get("/catalogs").int_at("items.size") == 1
+  })
+}
+
+test "a catalog and a questionnaire that are sent at once are both accepted, and agree" {
+  with_archive(_ => {
+    statuses = simulate(only: [], () => tasks.map_index(2, i => {
+      if i == 0 { publish("DR1").status() } else { post_questionnaire(first_questions).status() }
+    }))
+
+    expect statuses == [201, 201] and misdated_catalogs() == 0
   })
 }
 

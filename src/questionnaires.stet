@@ -73,6 +73,13 @@ fn add_questionnaire(scientist: Scientist, edit tx: Tx, new: NewQuestionnaire) -
     fail error.conflict("votes have been cast since then", code: "votes_since")
   }
 
+  // A catalog can't change, and its questionnaire has to apply at its date.
+  last_published_at =
+    row.required(tx.one<Moment?>("select max(published_at) from {access.catalogs()}"))
+  if last_published_at is some(published_at) and published_at >= added.applies_from {
+    fail error.conflict("a catalog has been published since then", code: "catalog_since")
+  }
+
   Created(added)
 }
 
