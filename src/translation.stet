@@ -780,7 +780,6 @@ fn Translator.turn_down_rivals(
   claim @agrees_with(reach)
 
   for at, key in path.answers.keys() {
-    invariant @agrees_with(reach)
     invariant is_narrowed(
       old votes,
       votes,
@@ -817,18 +816,8 @@ proof fn a_current_answer_turns_nothing_down(
   require every from in given { from.questionnaire == translator.target }
   claim not translator.is_turned_down(path, given, choice)
 
-  prove every from: Source {
-    if from.questionnaire == translator.target { translator.could_mean(from, from.choice) }
-  }
-
   prove every from in given {
     every next: Key { not translator.drops_into(from.question(), next) }
-  }
-
-  prove every from in given {
-    every other: OldQuestion {
-      if translator.has_rivals_in(other, from.question(), path) { other == from.question() }
-    }
   }
 }
 
@@ -976,12 +965,8 @@ pub proof fn an_answer_that_was_passed_over_is_opposed(
     translator.could_mean(chosen, Choice { question: choice.question, answer })
   } {
     prove translator.is_ruled_out(given, choice)
-    prove any answer: Key {
-      translator.is_possible(given, Choice { question: choice.question, answer })
-    }
   } else {
     prove translator.passes_over(chosen, chosen.question(), choice)
-    prove translator.is_turned_down(path, given, choice)
   }
 }
 
