@@ -166,12 +166,13 @@ be copied, and each answer's total weight, which can give away a volunteer's own
 Each rule below is proved for every input, of the one step that carries it out, if that step returns.
 Reading the right rows from the database, passing one step's result to the next and storing it are only
 tested.
-- **Translation.** An old answer follows the correspondence that reaches furthest and isn't a dead end, and
-  so on to the current questionnaire. A new answer is supported exactly when one of a volunteer's old answers
-  can mean only it, and none can mean only its rivals. A question gets a vote just when one of their old
-  answers could mean one of its own, or a dropped answer's old rival could. An ambiguous vote leaves open just
-  the answers that it could mean, less any that its old answers rule out or a dropped answer's old rivals
-  could mean. A vote under the current questionnaire is taken as it is.
+- **Translation.** An old answer follows the correspondence that reaches furthest and isn't a dead end, and so
+  on to the current questionnaire. A new answer is supported exactly when one of a volunteer's old answers can
+  mean only it, and none can mean only its rivals. A question gets a vote just when one of their old answers
+  could mean one of its own, or an old rival could, counting those that a dropped rival stands for. An
+  ambiguous vote leaves open just what the rules above say. So whoever passed over an answer to an old
+  question has a vote wherever that answer goes, which doesn't leave it open unless their own could mean the
+  same. A vote under the current questionnaire is taken as it is.
 - **Stored votes.** A classification keeps its volunteer, date and weight when it's translated, and is read under
   the questionnaire that was answered. Finding the volunteer that a merged account belongs to is only tested.
 - **Counts.** A volunteer counts at most once for each question, by their classification under the latest
@@ -182,8 +183,8 @@ tested.
   votes on that question. Labels follow the branches to their end, or else to the question that needs votes.
   That question has too few votes or no clear leader, as its reason says. A galaxy with fewer volunteers than
   the quorum has no labels, and needs votes. It isn't proved that a label agrees with most of a galaxy's
-  volunteers. If a revision moves their answer to another question, or drops their whole question, they may
-  have no vote on the one that's labeled, and a few others can decide it (see REVIEWS.md).
+  volunteers. If a revision puts a question before the one at which their path ended, they may have no vote on
+  it, and a few others can decide it (see the first open question in NOTES.md).
 - **Weights.** A path is graded as above, and a weight is the formula above. Passing a new test never lowers a
   weight, and failing one never raises it. Of two volunteers with as many recent tests, the one with more
   passes weighs more. Only someone who passed most of their last 20 outweighs a newcomer. Which tests count
@@ -204,11 +205,12 @@ tested.
 It's also proved that every route which writes is for staff, apart from `POST /classifications`. That
 staff means scientists, and that signing in gives a caller the right role, are only tested.
 
-Checked by the database on every write: a published catalog can't be changed, added to or deleted; a
-vote or a graded test can't be edited or deleted; a questionnaire can't be edited; an account
-classifies a galaxy once under each questionnaire, and is tested on it once; questionnaires start in
-order; a finished import's `imported` and `repeats` add up to its `rows`; a merge can't be deleted, and its
-kept account is never one that was merged away; and neither the admin nor a merged account has a stored token.
+Checked by the database on every write: a published catalog can't be changed, added to or deleted; a vote or a
+graded test can't be edited or deleted; a questionnaire can't be edited; an account classifies a galaxy once
+under each questionnaire, and is tested on it once; questionnaires start in order; a new catalog's
+questionnaire applies at its date, and goes on doing so; a finished import's `imported` and `repeats` add up
+to its `rows`; a merge can't be deleted, and its kept account is never one that was merged away; and neither
+the admin nor a merged account has a stored token.
 
 Only tested:
 - All the SQL and the routes. That includes which rows are read, handing each galaxy its own ballots,
@@ -224,19 +226,26 @@ Only tested:
   or get tested again on what another of their accounts did. test/archive.py compares those with a plain
   model's. That it's made whole or not at all, through crashes and lost replies, and when it races a
   catalog, an import, a vote, a new token or another merge.
-- That no label is given over a larger group of equal weights, who gave the same old answers and ruled
-  it out, turned it down for a dropped answer, or whose only answer was dropped. And that a vote isn't
-  lost while a chain of correspondences could carry it, unless one says that it has no counterpart.
+- That no label is given over a larger group of equal weights, who gave the same old answers and ruled it out,
+  passed it over for an answer that was moved or dropped, turned away from it at a dropped answer, or whose
+  only answer was dropped. And that a vote isn't lost while a chain of correspondences could carry it, unless
+  one says that it has no counterpart.
+- That offers are spread about evenly, whatever lies between the galaxies that need votes (test/spread.py
+  and test/offers.py).
+- That votes go on while scientists' requests wait, or a large import is discarded (test/crowding.py and
+  test/deleting.py). package.stet forbids the library's routes that would wait inside their transaction.
+- That a catalog is dated after any wait, and counts no vote from after its date.
 - That a volunteer is sent the same bytes whatever a galaxy's known answers are, and whether or not they
   passed. Those tests leave out how long a reply takes, and catalogs that are published after the
   volunteer was tested, whose totals can give a weight away. Nor do they hide which galaxies are tests
   from someone who keeps asking for the next one.
 - That volunteers' and public requests don't read more rows as the project grows (test/work.py). But
-  `/next-galaxy` does step over the wanted galaxies that its caller has classified, looking in each of
-  their accounts. A merged volunteer's vote reads all their tests. And the list of someone with over 16
-  accounts may read all their classifications for each page.
+  `/next-galaxy` does step over the wanted galaxies that its caller has classified, looking in each of their
+  accounts. If over 400 galaxies have been added since the latest catalog, it also skips older ones in an
+  index, which at worst doubled its time in a project of a million. A merged volunteer's vote reads all their
+  tests. And the list of someone with over 16 accounts may read all their classifications for each page.
 
 test/survey.py compares a catalog from two running copies with a plain model's. With `GALAXIES=100000`,
 test/largest.py published 4 million classifications in 59 s on four cores, with a development build,
 while volunteers went on voting. An earlier measurement was 37 s and under 30 MB. A million galaxies
-with a vote each were published in 35 s and 17 MB, and `/next-galaxy` then took 10 ms or less.
+with a vote each were published in 35 s and 17 MB, and `/next-galaxy` then took about 10 ms or less.

@@ -10,8 +10,8 @@ README.md or NOTES.md allows each of these. I saw them all, and they could hurt 
   and New weighs 916. It goes the other way too. New failed ten, and then passed twenty that Old had passed in
   2011, weighing 954. After the merge New weighs 500, though Old never failed a test.
 - **A new first question lets a wrong answer escape its test.** After a revision moved `shape.star` to a new first
-  question, `kind`, a volunteer called five
-  galaxies stars whose known answer was `shape.smooth` under questionnaire 1. None was graded.
+  question, `kind`, a volunteer called five galaxies stars whose known answer was `shape.smooth` under questionnaire
+  1. None was graded.
 - **Test galaxies are easy to spot.** In 2,000 calls of `/next-galaxy` over 200 galaxies, the five tests came up 43
   to 56 times each, and no other over 17. A catalog also shows anyone their labels, and a lone voter's weight.
 - **`/next-galaxy` slows with each merged account.** For someone who had classified 29,990 of 30,000 galaxies, it took
