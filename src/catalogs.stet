@@ -53,10 +53,12 @@ data NewCatalog is Json { name: Name, quorum: Quorum = standing.usual_quorum }
 // The name is unique, so a retry can't publish twice.
 fn publish(scientist: Scientist, new: NewCatalog) -> Created<Catalog> {
   // It starts over if a questionnaire that's added meanwhile starts before its date.
-  Created(backoff.retry(
-    () => db.bulk_transaction(tx => write_catalog(scientist, edit tx, new)),
-    should_retry: e => e.public_message() == "{database.catalog_misdated}",
-  ))
+  Created(
+    backoff.retry(
+      () => db.bulk_transaction(tx => write_catalog(scientist, edit tx, new)),
+      should_retry: e => e.public_message() == "{database.catalog_misdated}",
+    )
+  )
 }
 
 const galaxies_per_write = 200

@@ -254,8 +254,8 @@ pub Migrations is db.Schema {
         on catalog_entry (catalog_id, hashtext(galaxy_id::text)) where not is_settled
         """,
     ),
-    // A catalog is dated after any wait, so `begun_at` now says which transaction may write it. It's
-    // null for those that were published before, which may not fit their dates.
+    // A catalog is dated after any wait, so `begun_at` now says which transaction may write it.
+    // It's null for those that were published before, which may not fit their dates.
     db.step(
       "add_catalog_begun_at",
       """
