@@ -1,19 +1,5 @@
 # Notes
 
-## Open questions
-- Should a rival that carries over also stand for the answers that it led to? Rule 8 suggests so, but the
-  owner's rule for rivals covers only dropped ones, and that's what the program does. It matters if a
-  revision asks a later question first. Say that 30 said "star", and five said "galaxy" and then "smooth".
-  The revision keeps every answer, but asks `shape` first, and `kind` only after "featured". The 30 have no
-  vote on `shape`, so the five label it smooth. The wider rule would mend that, but in every revision it
-  would also give each volunteer an ambiguous vote on the branches that they didn't take.
-- Which vote should count when two merged accounts classified a galaxy under the same questionnaire?
-  Rule 2 allows only one. For now it's the first by date, since one account would have been refused
-  the second.
-- Should a merged volunteer's tests list a galaxy that tested both accounts twice? The ticket has them
-  take in the old account's, but by rule 3 a repeat can't raise a weight. For now only the first by date
-  is listed and weighed, whether or not it passed. The other stays stored.
-
 ## What must always hold
 1. An old answer that could mean several new answers supports none of them. A dropped answer, which
    can mean no answer of the current questionnaire, adds to no answer's count either.
@@ -28,8 +14,8 @@
 7. Only scientists change the project, and volunteers are never shown the known answers.
 8. A galaxy is never labeled only because the answer that most of its volunteers chose instead was
    moved or dropped, alone or with its question. The exceptions are where their other answers cast an
-   unambiguous vote there, or no other answer to their questionnaire carries over. (But see the first
-   open question.)
+   unambiguous vote there, where no other answer to their questionnaire carries over, and where a revision
+   asks a later question first, so that they have no vote on it.
 9. Splitting a known answer into several answers to one question never lets me off for contradicting
    it, and never fails me for choosing one of its parts.
 10. An import gives the same counts, weights and tests however I order, batch or resend its rows.
@@ -67,6 +53,7 @@
   is vaguer than another.
 - An answer is dropped whether its chains end in `[]` or just stop short. So is each answer of a question
   that no correspondence lists.
+- Only a rival that was dropped stands for the question that it led to. One that carries over doesn't.
 - Ruling answers out never supports the rest. If 30 said "featured, no arms", and now "featured" could mean
   spiral or ring, "arms" means spiral and "no arms" is dropped, they count against spiral. They don't support
   ring, though it's all that they leave open.

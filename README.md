@@ -184,7 +184,7 @@ tested.
   That question has too few votes or no clear leader, as its reason says. A galaxy with fewer volunteers than
   the quorum has no labels, and needs votes. It isn't proved that a label agrees with most of a galaxy's
   volunteers. If a revision puts a question before the one at which their path ended, they may have no vote on
-  it, and a few others can decide it (see the first open question in NOTES.md).
+  it, and a few others can decide it (see rule 8 in NOTES.md).
 - **Weights.** A path is graded as above, and a weight is the formula above. Passing a new test never lowers a
   weight, and failing one never raises it. Of two volunteers with as many recent tests, the one with more
   passes weighs more. Only someone who passed most of their last 20 outweighs a newcomer. Which tests count
