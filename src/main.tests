@@ -1,6 +1,4 @@
 // These tests run the real server beside an empty database, on a simulated network and clock.
-import json
-import keys { FakeKeys }
 import sql
 import tasks
 import time
@@ -8,37 +6,31 @@ import server/access_test { Customer }
 import server/db { Schema }
 import server/request_search
 import server/scenarios {
-  Reply, TestClient, anonymous, as_user, becomes_true, kill, move_clock, start, wait,
+  Reply, TestClient, anonymous, becomes_true, kill, move_clock, start, wait,
 }
 import server/test_db
 import server/two_worlds
-import ./samples { links_of, path_of, tree_of }
-import ./tree { Key }
+import ./samples { path_of }
+import ./scenes/helpers/archives {
+  OldVote, finish, galaxy_a, galaxy_b, galaxy_t, galaxy_u, import_of, import_of_t_and_b, lock_on_b,
+  old_vote, open_import, outcome, post_import, send_rows, turnout, vic_id, wen_id, with_archive,
+}
+import ./scenes/helpers/postgres {
+  hold, next_weight, stored_weights, weights_by_galaxy, while_locked,
+}
+import ./scenes/helpers/project {
+  add_account, add_galaxy, add_known, add_questionnaire, add_votes, admin, ambiguous_votes,
+  classify, contents, first_questions, first_to_second, kept, latest_test, live_standing, merge,
+  offers, post_galaxy, post_merge, post_questionnaire, publish, put_both_known, put_known,
+  put_links, questions_with_arms, questions_with_kind, revise, second_questions, server_keys,
+  standing_of, support, tests_of, with_server, with_token, year,
+}
 
 with scenarios
 
-const admin_token: Str = "the admin's token for tests"
-
-// The test database accepts any client, so its password is empty.
-with Keys, KeyChecks =
-  FakeKeys.with_keys([("DATABASE_URL", "".bytes), ("ADMIN_TOKEN", admin_token.bytes)])
-
-fn with_server(scene: fn()) { test_db.run(main, database.Migrations.steps, scene) }
-
-fn with_token(name: Str, token: Str) -> TestClient {
-  as_user(name).with_header("authorization", "Bearer {token}")
-}
-
-fn admin() -> TestClient { with_token("admin", admin_token) }
+with Keys, KeyChecks = server_keys()
 
 // ## Accounts
-
-// The admin is account 1, so the first that a test adds is account 2.
-fn add_account(name: Str, role: Str = "volunteer") -> TestClient {
-  body = json.object().text("name", name).text("role", role).finish()
-  id = admin().post("/accounts", body).int_at("id")
-  with_token(name, admin().post("/accounts/{id}/token", "").text_at("token"))
-}
 
 test "only scientists hand out tokens, and a new token ends the last one" {
   with_server(() => {
@@ -70,12 +62,6 @@ test "no account ever has two tokens that work" {
 
 // ## Galaxies
 
-fn post_galaxy(name: Str, image_url: Str = "https://sky.example/a.png") -> Reply {
-  admin().post("/galaxies", json.object().text("name", name).text("image_url", image_url).finish())
-}
-
-fn add_galaxy(name: Str) -> Int { post_galaxy(name).int_at("id") }
-
 test "scientists add galaxies, and volunteers look at them" {
   with_server(() => {
     (ann, id) = (add_account("ann"), add_galaxy("M51"))
@@ -89,23 +75,6 @@ test "scientists add galaxies, and volunteers look at them" {
 }
 
 // ## Questionnaires
-// A scene's clock starts just after 09:00 on 2027-03-01.
-
-// The second splits "featured" in two, and asks about a disk's bar.
-const first_questions: List<Text> = ["shape: smooth featured star"]
-const second_questions: List<Text> = ["shape: smooth disk>bar irregular", "bar: yes no"]
-
-fn post_questionnaire(lines: [Text], applies_from: Str? = none) -> Reply {
-  var body = json.object().put("questions", tree_of(lines.map(line => line[..])).questions)
-  if applies_from is some(start) { body = body.text("applies_from", start) }
-  admin().post("/questionnaires", body.finish())
-}
-
-// It applies at once.
-fn add_questionnaire(lines: [Text]) -> Int {
-  wait(1s)
-  post_questionnaire(lines).int_at("id")
-}
 
 test "a questionnaire applies from its start until the next one's" {
   with_server(() => {
@@ -155,12 +124,6 @@ test "a start in the wrong year is mended by withdrawing it" {
 }
 
 // ## Classifications
-
-// `words` are as in "shape.disk bar.yes".
-fn classify(volunteer: TestClient, galaxy: Int, questionnaire: Int, words: Str) -> Reply {
-  body = json.object().int("galaxy_id", galaxy).int("questionnaire_id", questionnaire)
-  volunteer.post("/classifications", body.put("answers", path_of(words).answers).finish())
-}
 
 test "a classification is a whole path through the current questionnaire" {
   with_server(() => {
@@ -222,17 +185,6 @@ test "of a vote and a backdated questionnaire that are sent at once, one is refu
 
 // ## Correspondences
 
-const first_to_second: List<Text> = [
-  "shape.smooth: shape.smooth",
-  "shape.featured: shape.disk shape.irregular",
-  "shape.star:",
-]
-
-fn put_links(earlier: Int, later: Int, lines: [Text]) -> Reply {
-  body = json.object().put("answers", links_of(lines.map(line => line[..])))
-  admin().put("/correspondences/{earlier}/{later}", body.finish())
-}
-
 test "a correspondence is recorded, replaced, and withdrawn with its questionnaire" {
   with_server(() => {
     (first, second) = (add_questionnaire(first_questions), add_questionnaire(second_questions))
@@ -261,10 +213,6 @@ test "a correspondence leads forward, names real answers, and covers whole quest
 
 // ## Known answers
 
-fn put_known(galaxy: Int, questionnaire: Int, words: Str) -> Reply {
-  admin().put("/known-answers/{galaxy}/{questionnaire}", json.encode(path_of(words)))
-}
-
 test "known answers follow the branches, may stop early, and are only for scientists" {
   with_server(() => {
     (galaxy, second) = (add_galaxy("M51"), add_questionnaire(second_questions))
@@ -280,17 +228,6 @@ test "known answers follow the branches, may stop early, and are only for scient
 }
 
 // ## Weights
-
-fn add_known(name: Str, questionnaire: Int, words: Str) -> Int {
-  galaxy = add_galaxy(name)
-  expect put_known(galaxy, questionnaire, words).status() == 204
-  galaxy
-}
-
-fn stored_weights() -> Text {
-  rows = test_db.rows("select weight from classification order by id")
-  rows.map(row => row[0] else "null").join(" ")
-}
 
 test "each vote keeps the weight that earlier tests had earned" {
   with_server(() => {
@@ -383,12 +320,6 @@ test "tests that are taken at once each build on the one before" {
 
 // ## Standings
 
-// An answer's votes and weight, as in "2 1166". `standing` is where the reply has the standing.
-fn support(reply: Reply, question: Str, answer: Str, standing: Str = "standing") -> Text {
-  at = "{standing}.counts.{question}.answers.{answer}"
-  "{reply.int_at("{at}.votes")} {reply.int_at("{at}.weight")}"
-}
-
 test "old votes are translated, and a fresh vote replaces its volunteer's old one" {
   with_server(() => {
     (ann, bo, cy) = (add_account("ann"), add_account("bo"), add_account("cy"))
@@ -450,15 +381,6 @@ test "an old vote isn't lost by linking it to a revision that led nowhere" {
 }
 
 // ## Catalogs
-
-fn publish(name: Str, quorum: Int = 1) -> Reply {
-  admin().post("/catalogs", json.object().text("name", name).int("quorum", quorum).finish())
-}
-
-// All that anyone can read of a catalog.
-fn contents(catalog: Int) -> List<Text> {
-  ["", "/galaxies", "/needs-votes"].map(part => anonymous().get("/catalogs/{catalog}{part}").body)
-}
 
 test "a catalog labels the galaxies that it can, and lists the rest as needing votes" {
   with_server(() => {
@@ -659,22 +581,6 @@ test "a volunteer who votes again during publication is counted once" {
 // ## Dropped answers
 // Each project has one galaxy.
 
-fn add_votes(newcomers: Int, questionnaire: Int, words: Str) {
-  for i in 0..newcomers {
-    expect classify(add_account("v{i}"), 1, questionnaire, words).status() == 201
-  }
-}
-
-// Adds a questionnaire, and links the one before to it.
-fn revise(questions: [Text], links: [Text]) -> Int {
-  later = add_questionnaire(questions)
-  expect put_links(later - 1, later, links).status() == 204
-  later
-}
-
-// Links each of these answers to itself.
-fn kept(words: Str) -> List<Text> { words.words().map(word => "{word}: {word}") }
-
 test "a galaxy isn't labeled smooth when most said star, and star was dropped" {
   with_server(() => {
     (galaxy, first) = (add_galaxy("M51"), add_questionnaire(first_questions))
@@ -714,8 +620,6 @@ test "fresh votes outweigh an answer that was dropped two revisions after it was
     expect ahead.json_at("standing.counts.shape.ambiguous") == `{"votes":5,"weight":2500}`
   })
 }
-
-const questions_with_arms: List<Text> = ["shape: smooth featured>arms", "arms: yes no"]
 
 test "a question that was dropped whole holds up nothing" {
   with_server(() => {
@@ -781,14 +685,6 @@ test "a galaxy isn't labeled a spiral when most said no arms, and that answer wa
 
 // ## Moved answers
 // Each project has one galaxy.
-
-const questions_with_kind: List<Text> = ["kind: galaxy>shape star", "shape: smooth featured"]
-
-fn live_standing() -> Reply { admin().get("/galaxies/1/standing") }
-
-fn ambiguous_votes(reply: Reply, question: Str) -> Int {
-  reply.int_at("standing.counts.{question}.ambiguous.votes")
-}
 
 fn move_star_up(smooth: Int, stars: Int) -> Int {
   (_, first) = (add_galaxy("M51"), add_questionnaire(first_questions))
@@ -894,14 +790,6 @@ test "a question that was dropped whole holds up nothing if all its answers led 
 // ## Known answers after a revision
 // Each project has one galaxy.
 
-// The result of an account's latest test, and its weight after that.
-fn latest_test(account: Int) -> Text {
-  tests = admin().get("/accounts/{account}/tests")
-  if tests.int_at("items.size") == 0 { return "not graded" }
-  verdict = if tests.json_at("items.0.passed") == "true" { "passed" } else { "failed" }
-  "{verdict} {tests.int_at("items.0.weight_after")}"
-}
-
 // Each answer is given by a newcomer, and they're the project's first volunteers.
 fn grades(questionnaire: Int, shapes: Str) -> List<Text> {
   for shape in shapes.words() { add_votes(1, questionnaire, "shape.{shape}") }
@@ -976,11 +864,6 @@ test "a galaxy's latest known answers grade, and an earlier pass stands" {
 }
 
 // ## Assignments
-
-// The galaxy that's offered in each try.
-fn offers(volunteer: TestClient, tries: Size = 150) -> List<Int> {
-  List.filled_by(tries, _ => volunteer.get("/next-galaxy").int_at("galaxy.id"))
-}
 
 test "a volunteer is offered the galaxies that need votes, and now and then a test" {
   with_server(() => {
@@ -1067,12 +950,6 @@ test "a galaxy that couldn't be graded isn't offered as a test again either" {
 
 // ## Imports
 
-fn post_import(name: Str) -> Reply {
-  admin().post("/imports", json.object().text("name", name).finish())
-}
-
-fn open_import(name: Str = "GZ1") -> Int { post_import(name).int_at("id") }
-
 test "an import is opened under a name of its own, shown and discarded" {
   with_server(() => {
     opened = post_import("GZ1")
@@ -1101,60 +978,6 @@ test "a discard that's sent again under its key gets the same reply" {
     expect keyed.post("/imports", `{"name":"GZ3"}`).text_at("code") == "key_reused"
     expect admin().get("/imports").int_at("items.size") == 1
   })
-}
-
-fn year(number: Int) -> Text { "{number}-01-01T00:00:00Z" }
-
-// The ids in `with_archive`'s project.
-const galaxy_a = 1
-const galaxy_t = 2
-const galaxy_b = 3
-const galaxy_u = 4
-const vic_id = 2
-const wen_id = 3
-
-// Questionnaire 1 applies from 2010, and 2 from 2015. T and U are known to be smooth. The scene is
-// given Vic.
-fn with_archive(scene: fn(TestClient)) {
-  with_server(() => {
-    _ = post_questionnaire(["shape: smooth featured"], year(2010))
-    _ = post_questionnaire(["shape: smooth disk irregular"], year(2015))
-    expect put_links(1, 2, first_to_second[..2]).status() == 204
-    _ = (add_galaxy("A"), add_known("T", 1, "shape.smooth"))
-    _ = (add_galaxy("B"), add_known("U", 1, "shape.smooth"))
-    (vic, _) = (add_account("vic"), add_account("wen"))
-    scene(vic)
-  })
-}
-
-data OldVote is json.Json {
-  volunteer_id: Int,
-  galaxy_id: Int,
-  questionnaire_id: Int,
-  cast_at: Text,
-  answers: Map<Key, Key>,
-}
-
-// It names the questionnaire of its date.
-fn old_vote(shape: Str, galaxy_id: Int, cast_in: Int, volunteer_id: Int = vic_id) -> OldVote {
-  OldVote {
-    volunteer_id,
-    galaxy_id,
-    questionnaire_id: if cast_in < 2015 { 1 } else { 2 },
-    cast_at: year(cast_in),
-    answers: path_of("shape.{shape}").answers,
-  }
-}
-
-fn send_rows(id: Int, rows: List<OldVote>) -> Reply {
-  admin().post("/imports/{id}/rows", json.object().put("rows", rows).finish())
-}
-
-fn standing_of(galaxy: Int) -> Reply { admin().get("/galaxies/{galaxy}/standing?quorum=1") }
-
-// How many volunteers A, T, B and U have.
-fn turnout() -> List<Int> {
-  List.filled_by(4, i => standing_of(i + 1).int_at("standing.volunteers"))
 }
 
 test "a bad row refuses its whole batch, and a discarded import leaves no vote" {
@@ -1236,35 +1059,7 @@ test "batches that are sent at once add each row once, and can't disagree" {
 
 // ## Finishing an import
 
-fn finish(id: Int) -> Reply { admin().post("/imports/{id}/finish", "") }
-
-fn import_of(rows: List<OldVote>, name: Str = "GZ1") -> Int {
-  send_rows(open_import(name), rows).int_at("id")
-}
-
-// How many rows were imported, and how many were repeats.
-fn outcome(finished: Reply) -> (Int, Int) {
-  (finished.int_at("imported"), finished.int_at("repeats"))
-}
-
 fn vics_tests() -> List<Text> { tests_of(vic_id) }
-
-// An account's tests, newest first, as in "T passed 2011 666".
-fn tests_of(account: Int) -> List<Text> {
-  tests = admin().get("/accounts/{account}/tests")
-  List.filled_by(Size(tests.int_at("items.size")), i => {
-    galaxy = ["A", "T", "B", "U"][tests.int_at("items.{i}.galaxy_id") - 1]
-    verdict = if tests.json_at("items.{i}.passed") == "true" { "passed" } else { "failed" }
-    taken_at = tests.text_at("items.{i}.taken_at")
-    "{galaxy} {verdict} {taken_at[..4]} {tests.int_at("items.{i}.weight_after")}"
-  })
-}
-
-// The weights of the votes on A, T, B and U.
-fn weights_by_galaxy() -> Text {
-  rows = test_db.rows("select weight from classification order by galaxy_id, cast_at")
-  rows.map(row => row[0] else "null").join(" ")
-}
 
 test "an import counts once it's finished, and is then final" {
   with_archive(vic => {
@@ -1416,53 +1211,12 @@ test "an import stays open while a row no longer fits the questionnaires" {
 
 // ## Imports, races and failures
 
-// Runs `first`, and a little later `second`. Meanwhile, whatever needs the rows that `lock` takes
-// has to wait, for `time` in all.
-fn while_locked(
-  lock: sql.Statement,
-  first: concurrent fn(),
-  second: concurrent fn(),
-  time: Duration = 1s,
-) {
-  _ = tasks.map_index(3, i => {
-    wait(200ms * i)
-    match i {
-      0 => hold(lock, time)
-      1 => first()
-      else => second()
-    }
-  })
-}
-
-fn hold(lock: sql.Statement, time: Duration) {
-  with db.Pool = db.new_pool(), db.Db = test_db.of_scene() {
-    db.transaction_no_retry(tx => {
-      _ = tx.execute_and_count(lock)
-
-      // A transaction that's idle for 3 s is ended.
-      for _ in 0..time.seconds() {
-        wait(1s)
-        _ = tx.one<Int>("select 1")
-      }
-
-      tx.rollback()
-    })
-  }
-}
-
-// This holds up any write that refers to B.
-fn lock_on_b() -> sql.Statement { "select id from galaxy where id = {galaxy_b} for update" }
-
 // This holds an import at Vic's row for B under 1, when it has read the next but not written them.
 fn lock_on_vics_first_vote() -> sql.Statement {
   """
     insert into classification (volunteer_id, galaxy_id, questionnaire_id, weight, path)
     values ({vic_id}, {galaxy_b}, 1, 500, 'null')
     """
-}
-
-fn import_of_t_and_b() -> Int {
-  import_of([old_vote("smooth", galaxy_t, 2011), old_vote("smooth", galaxy_b, 2020)])
 }
 
 test "an import is cast whole or not at all, whatever fails" {
@@ -1793,15 +1547,6 @@ fn with_returner(scene: fn(People)) {
   })
 }
 
-fn post_merge(id: Int, into: Int) -> Reply {
-  admin().post("/accounts/{id}/merge", json.object().int("into", into).finish())
-}
-
-fn merge(id: Int, into: Int) {
-  reply = post_merge(id, into)
-  expect reply.status() == 200 and reply.body == "\{\"id\":{id},\"merged_into\":{into}}"
-}
-
 test "a merge ends the old account's token for good, and leaves the kept one's" {
   with_returner(people => {
     merge(old_id, new_id)
@@ -1947,13 +1692,6 @@ test "a catalog doesn't have the part of a merge that it hadn't yet got to" {
       expect standing_of(galaxy).int_at("standing.volunteers") == 19
     }
   })
-}
-
-// Casts a vote under questionnaire 1, and returns its weight.
-fn next_weight(volunteer: TestClient, galaxy: Int) -> Text {
-  id = classify(volunteer, galaxy, 1, "shape.smooth").int_at("id")
-  rows = test_db.rows("select id, weight from classification")
-  (rows.first_where(row => row[0] == some("{id}")) else panic("it was stored"))[1] else "null"
 }
 
 test "a merged volunteer's tests take in the old account's by date, and weigh their next vote" {
@@ -2199,11 +1937,6 @@ test "the database itself refuses to undo a merge, or to leave an account behind
 // ## Secrets
 // Each scene is played twice with different known answers, and Ann has to be sent the same bytes.
 // None publishes a catalog after she has been tested, since that shows weights (see NOTES.md).
-
-fn put_both_known(one: Int, other: Int, questionnaire: Int, words: Str) -> Reply {
-  expect put_known(one, questionnaire, words).status() == 204
-  put_known(other, questionnaire, words)
-}
 
 test "a volunteer can't tell what the known answers are, or whether they passed" {
   set_time_limit(5m)
