@@ -14,16 +14,15 @@ import ./samples { path_of }
 import ./scenes/helpers/archives {
   OldVote, finish, galaxy_a, galaxy_b, galaxy_t, galaxy_u, import_of, import_of_t_and_b, lock_on_b,
   old_vote, open_import, outcome, post_import, send_rows, turnout, vic_id, wen_id, with_archive,
+  with_old_project,
 }
-import ./scenes/helpers/postgres {
-  hold, next_weight, stored_weights, weights_by_galaxy, while_locked,
-}
+import ./scenes/helpers/postgres { add_two_reads_of_votes, hold, stored_weights, while_locked }
 import ./scenes/helpers/project {
   add_account, add_galaxy, add_known, add_questionnaire, add_votes, admin, ambiguous_votes,
-  classify, contents, first_questions, first_to_second, kept, latest_test, live_standing, merge,
-  offers, post_galaxy, post_merge, post_questionnaire, publish, put_both_known, put_known,
-  put_links, questions_with_arms, questions_with_kind, revise, second_questions, server_keys,
-  standing_of, support, tests_of, with_server, with_token, year,
+  classify, contents, first_questions, first_to_second, galaxy_name, merge, offers, post_galaxy,
+  post_merge, post_questionnaire, publish, put_both_known, put_known, put_links,
+  questions_with_arms, questions_with_kind, revise, second_questions, server_keys, standing_of,
+  support, tests_of, unchanged, with_server, with_token, year,
 }
 
 with scenarios
@@ -274,8 +273,11 @@ test "a test's weight takes in the earlier ones, whichever page they're on" {
   })
 }
 
+// The migrations of the build that listed tests by id, and stored a weight with each.
+const steps_before_dated_tests = 24
+
 test "tests that an older build stored are listed by date, and then by galaxy" {
-  steps = database.Migrations.steps[..24]
+  steps = database.Migrations.steps[..steps_before_dated_tests]
   old_rows: Sql = """
     insert into galaxy (name, image_url) values ('a', ''), ('b', ''), ('c', '');
     insert into accuracy_test (volunteer_id, galaxy_id, taken_at, passed, weight_after) values
@@ -361,7 +363,7 @@ test "the same keys are translated apart under each questionnaire" {
     second = add_questionnaire(["a: x y"])
     _ = put_links(first, second, ["a.x: a.y", "a.y: a.x"])
     _ = classify(add_account("bo"), galaxy, second, "a.x")
-    reply = admin().get("/galaxies/{galaxy}/standing")
+    reply = standing_of(galaxy)
     expect support(reply, "a", "x") == "1 500" and support(reply, "a", "y") == "1 500"
   })
 }
@@ -376,7 +378,7 @@ test "an old vote isn't lost by linking it to a revision that led nowhere" {
       expect put_links(earlier, later, ["a.x: a.x", "a.y: a.y"]).status() == 204
     }
 
-    expect support(admin().get("/galaxies/{galaxy}/standing"), "a", "x") == "1 500"
+    expect support(standing_of(galaxy), "a", "x") == "1 500"
   })
 }
 
@@ -496,8 +498,11 @@ test "the database itself refuses to change a catalog or a questionnaire" {
   })
 }
 
+// The migrations of the build that dated a catalog by when it was asked for.
+const steps_before_fitting_dates = 37
+
 test "a catalog that an older build published stays as it is, though it doesn't fit its date" {
-  steps = database.Migrations.steps[..37]
+  steps = database.Migrations.steps[..steps_before_fitting_dates]
   old_rows: Sql = """
     insert into galaxy (name, image_url) values ('a', '');
     insert into questionnaire (applies_from, tree) values ('2021-01-01Z', 'null');
@@ -586,9 +591,12 @@ test "a galaxy isn't labeled smooth when most said star, and star was dropped" {
     (galaxy, first) = (add_galaxy("M51"), add_questionnaire(first_questions))
     add_votes(30, first, "shape.star")
     add_votes(5, first, "shape.smooth")
-    _ = revise(["shape: smooth featured"], kept("shape.smooth shape.featured") + ["shape.star:"])
+    _ = revise(
+      ["shape: smooth featured"],
+      unchanged("shape.smooth shape.featured") + ["shape.star:"],
+    )
 
-    live = admin().get("/galaxies/{galaxy}/standing")
+    live = standing_of(galaxy)
     expect live.json_at("standing.labels") == `{}`
     expect live.json_at("standing.needs_votes") == `{"question":"shape","reason":"no_clear_leader"}`
     expect live.int_at("standing.volunteers") == 35
@@ -606,15 +614,15 @@ test "fresh votes outweigh an answer that was dropped two revisions after it was
     (galaxy, first) = (add_galaxy("M51"), add_questionnaire(first_questions))
     add_votes(5, first, "shape.star")
     add_votes(5, first, "shape.smooth")
-    _ = revise(first_questions, kept("shape.smooth shape.featured shape.star"))
+    _ = revise(first_questions, unchanged("shape.smooth shape.featured shape.star"))
     third =
-      revise(["shape: smooth featured"], kept("shape.smooth shape.featured") + ["shape.star:"])
-    tied = admin().get("/galaxies/{galaxy}/standing")
+      revise(["shape: smooth featured"], unchanged("shape.smooth shape.featured") + ["shape.star:"])
+    tied = standing_of(galaxy)
     expect tied.json_at("standing.labels") == `{}`
     expect tied.text_at("standing.needs_votes.reason") == "no_clear_leader"
 
     add_votes(1, third, "shape.smooth")
-    ahead = admin().get("/galaxies/{galaxy}/standing")
+    ahead = standing_of(galaxy)
     expect ahead.json_at("standing.labels") == `{"shape":"smooth"}`
     expect support(ahead, "shape", "smooth") == "6 3000"
     expect ahead.json_at("standing.counts.shape.ambiguous") == `{"votes":5,"weight":2500}`
@@ -625,10 +633,10 @@ test "a question that was dropped whole holds up nothing" {
   with_server(() => {
     (galaxy, first) = (add_galaxy("M51"), add_questionnaire(questions_with_arms))
     add_votes(5, first, "shape.featured arms.yes")
-    links = kept("shape.smooth shape.featured") + ["arms.yes:", "arms.no:"]
+    links = unchanged("shape.smooth shape.featured") + ["arms.yes:", "arms.no:"]
     _ = revise(["shape: smooth featured"], links)
 
-    live = admin().get("/galaxies/{galaxy}/standing")
+    live = standing_of(galaxy)
     expect live.json_at("standing.labels") == `{"shape":"featured"}`
     expect support(live, "shape", "featured") == "5 2500"
     expect live.int_at("standing.counts.shape.ambiguous.votes") == 0
@@ -649,7 +657,7 @@ test "a dropped answer leaves alone the vote that its volunteer's other answers 
       ],
     )
 
-    live = admin().get("/galaxies/{galaxy}/standing")
+    live = standing_of(galaxy)
     expect live.json_at("standing.labels") == `{"shape":"spiral"}`
     expect support(live, "shape", "spiral") == "5 2500"
     expect live.int_at("standing.counts.shape.ambiguous.votes") == 0
@@ -690,7 +698,7 @@ fn move_star_up(smooth: Int, stars: Int) -> Int {
   (_, first) = (add_galaxy("M51"), add_questionnaire(first_questions))
   add_votes(smooth, first, "shape.smooth")
   add_votes(stars, first, "shape.star")
-  revise(questions_with_kind, kept("shape.smooth shape.featured") + ["shape.star: kind.star"])
+  revise(questions_with_kind, unchanged("shape.smooth shape.featured") + ["shape.star: kind.star"])
 }
 
 test "a galaxy isn't published as a star when most said smooth, and star was moved up" {
@@ -706,16 +714,16 @@ test "a galaxy isn't published as a star when most said smooth, and star was mov
     expect add_account("ann").get("/next-galaxy").int_at("galaxy.id") == 1
 
     add_votes(5, second, "kind.galaxy shape.smooth")
-    expect live_standing().text_at("standing.needs_votes.question") == "kind"
+    expect standing_of(1).text_at("standing.needs_votes.question") == "kind"
     add_votes(1, second, "kind.galaxy shape.smooth")
-    expect live_standing().json_at("standing.labels") == `{"kind":"galaxy","shape":"smooth"}`
+    expect standing_of(1).json_at("standing.labels") == `{"kind":"galaxy","shape":"smooth"}`
   })
 }
 
 test "an answer that was moved up is still the label if most chose it" {
   with_server(() => {
     _ = move_star_up(smooth: 4, stars: 30)
-    expect live_standing().json_at("standing.labels") == `{"kind":"star"}`
+    expect standing_of(1).json_at("standing.labels") == `{"kind":"star"}`
   })
 }
 
@@ -725,14 +733,14 @@ fn move_merger_down(mergers: Int) {
   add_votes(5, first, "shape.smooth")
   _ = revise(
     ["shape: smooth featured>odd", "odd: merger none"],
-    kept("shape.smooth shape.featured") + ["shape.merger: odd.merger"],
+    unchanged("shape.smooth shape.featured") + ["shape.merger: odd.merger"],
   )
 }
 
 test "a galaxy isn't labeled smooth when most said merger, and merger was moved down" {
   with_server(() => {
     move_merger_down(30)
-    live = live_standing()
+    live = standing_of(1)
     expect live.json_at("standing.labels") == `{}`
     expect live.json_at("standing.needs_votes") == `{"question":"shape","reason":"no_clear_leader"}`
     expect support(live, "shape", "smooth") == "5 2500" and ambiguous_votes(live, "shape") == 30
@@ -743,7 +751,7 @@ test "a galaxy isn't labeled smooth when most said merger, and merger was moved 
 test "an answer that was moved down holds up nothing if few chose it" {
   with_server(() => {
     move_merger_down(4)
-    expect live_standing().json_at("standing.labels") == `{"shape":"smooth"}`
+    expect standing_of(1).json_at("standing.labels") == `{"shape":"smooth"}`
   })
 }
 
@@ -754,13 +762,13 @@ fn drop_kind(stars: Int, kind_links: List<Text> = []) {
   (_, first) = (add_galaxy("M51"), add_questionnaire(questions_with_kind))
   add_votes(stars, first, "kind.star")
   add_votes(5, first, "kind.galaxy shape.smooth")
-  _ = revise(["shape: smooth featured"], kept("shape.smooth shape.featured") + kind_links)
+  _ = revise(["shape: smooth featured"], unchanged("shape.smooth shape.featured") + kind_links)
 }
 
 test "a star isn't labeled smooth when its question was dropped whole" {
   with_server(() => {
     drop_kind(30, if each(false, true) { ["kind.galaxy:", "kind.star:"] } else { [] })
-    live = live_standing()
+    live = standing_of(1)
     expect live.json_at("standing.labels") == `{}`
     expect live.json_at("standing.needs_votes") == `{"question":"shape","reason":"no_clear_leader"}`
     expect support(live, "shape", "smooth") == "5 2500" and ambiguous_votes(live, "shape") == 30
@@ -770,7 +778,7 @@ test "a star isn't labeled smooth when its question was dropped whole" {
 test "an answer whose question was dropped whole holds up nothing if few chose it" {
   with_server(() => {
     drop_kind(4)
-    expect live_standing().json_at("standing.labels") == `{"shape":"smooth"}`
+    expect standing_of(1).json_at("standing.labels") == `{"shape":"smooth"}`
   })
 }
 
@@ -780,8 +788,8 @@ test "a question that was dropped whole holds up nothing if all its answers led 
     first = add_questionnaire(["size: big>shape small>shape", "shape: smooth featured"])
     add_votes(30, first, "size.big shape.featured")
     add_votes(5, first, "size.small shape.featured")
-    _ = revise(["shape: smooth featured"], kept("shape.smooth shape.featured"))
-    live = live_standing()
+    _ = revise(["shape: smooth featured"], unchanged("shape.smooth shape.featured"))
+    live = standing_of(1)
     expect live.json_at("standing.labels") == `{"shape":"featured"}`
     expect support(live, "shape", "featured") == "35 17500" and ambiguous_votes(live, "shape") == 0
   })
@@ -793,7 +801,7 @@ test "a question that was dropped whole holds up nothing if all its answers led 
 // Each answer is given by a newcomer, and they're the project's first volunteers.
 fn grades(questionnaire: Int, shapes: Str) -> List<Text> {
   for shape in shapes.words() { add_votes(1, questionnaire, "shape.{shape}") }
-  List.filled_by(shapes.words().count(), i => latest_test(2 + i))
+  List.filled_by(shapes.words().count(), i => tests_of(2 + i).first() else "not graded")
 }
 
 fn split_known_answer() -> Int {
@@ -807,14 +815,15 @@ fn split_known_answer() -> Int {
 test "a split known answer fails whoever contradicts it, and passes each of its parts" {
   with_server(() => {
     expect grades(split_known_answer(), "smooth disk irregular")
-      == ["failed 333", "passed 666", "passed 666"]
+      == ["M51 failed 2027 333", "M51 passed 2027 666", "M51 passed 2027 666"]
   })
 }
 
 test "a split known answer tests nobody once one of its parts is dropped" {
   with_server(() => {
     _ = split_known_answer()
-    third = revise(["shape: smooth disk"], kept("shape.smooth shape.disk") + ["shape.irregular:"])
+    third =
+      revise(["shape: smooth disk"], unchanged("shape.smooth shape.disk") + ["shape.irregular:"])
     expect grades(third, "smooth disk") == ["not graded", "not graded"]
   })
 }
@@ -835,8 +844,12 @@ fn merge_known_answers(featured_means: Str) -> Int {
 test "a path has to be right by each split known answer" {
   with_server(() => {
     second = merge_known_answers("shape.spiral shape.ring shape.lens")
-    expect grades(second, "smooth spiral ring lens")
-      == ["failed 333", "failed 333", "passed 666", "passed 666"]
+    expect grades(second, "smooth spiral ring lens") == [
+      "M51 failed 2027 333",
+      "M51 failed 2027 333",
+      "M51 passed 2027 666",
+      "M51 passed 2027 666",
+    ]
   })
 }
 
@@ -851,15 +864,15 @@ test "a galaxy's latest known answers grade, and an earlier pass stands" {
   with_server(() => {
     questions: List<Text> = ["shape: smooth featured"]
     galaxy = add_known("M51", add_questionnaire(questions), "shape.smooth")
-    _ = revise(questions, kept("shape.smooth shape.featured"))
-    third = revise(questions, kept("shape.smooth shape.featured"))
+    _ = revise(questions, unchanged("shape.smooth shape.featured"))
+    third = revise(questions, unchanged("shape.smooth shape.featured"))
     add_votes(1, third, "shape.smooth")
-    expect latest_test(2) == "passed 666"
+    expect tests_of(2) == ["M51 passed 2027 666"]
 
     expect put_known(galaxy, third, "shape.featured").status() == 204
     add_votes(1, third, "shape.smooth")
-    expect latest_test(3) == "failed 333"
-    expect latest_test(2) == "passed 666"
+    expect tests_of(3) == ["M51 failed 2027 333"]
+    expect tests_of(2) == ["M51 passed 2027 666"]
   })
 }
 
@@ -1059,8 +1072,6 @@ test "batches that are sent at once add each row once, and can't disagree" {
 
 // ## Finishing an import
 
-fn vics_tests() -> List<Text> { tests_of(vic_id) }
-
 test "an import counts once it's finished, and is then final" {
   with_archive(vic => {
     catalog = publish("DR1").int_at("id")
@@ -1074,7 +1085,7 @@ test "an import counts once it's finished, and is then final" {
     finished = finish(id)
     expect finished.status() == 200 and outcome(finished) == (2, 0)
     expect finished.text_at("finished_at").starts_with("2027-03-01")
-    (a, b) = (standing_of(galaxy_a), standing_of(galaxy_b))
+    (a, b) = (standing_of(galaxy_a, quorum: 1), standing_of(galaxy_b, quorum: 1))
     expect a.text_at("standing.labels.shape") == "smooth"
       and support(a, "shape", "smooth") == "1 500"
     expect b.json_at("standing.counts.shape.ambiguous") == `{"votes":1,"weight":500}`
@@ -1115,8 +1126,8 @@ test "rows are weighed in order of time, however they arrive" {
 
     expect send_rows(id, [first]).int_at("rows") == 4
     expect outcome(finish(id)) == (4, 0)
-    expect weights_by_galaxy() == "500 500 666 666"
-    expect vics_tests() == ["U failed 2013 500", "T passed 2011 666"]
+    expect stored_weights(:by_galaxy) == "500 500 666 666"
+    expect tests_of(vic_id) == ["U failed 2013 500", "T passed 2011 666"]
   })
 }
 
@@ -1128,7 +1139,7 @@ fn import_at_one_moment() {
 test "rows of one moment go in order of galaxy" {
   with_archive(_ => {
     import_at_one_moment()
-    expect weights_by_galaxy() == "500 500 666"
+    expect stored_weights(:by_galaxy) == "500 500 666"
   })
 }
 
@@ -1136,7 +1147,7 @@ test "a row isn't graded by answers that are only known under a later questionna
   with_archive(_ => {
     _ = (admin().delete("/known-answers/{galaxy_t}/1"), put_known(galaxy_t, 2, "shape.smooth"))
     import_at_one_moment()
-    expect weights_by_galaxy() == "500 500 500" and vics_tests().is_empty()
+    expect stored_weights(:by_galaxy) == "500 500 500" and tests_of(vic_id).is_empty()
   })
 }
 
@@ -1144,7 +1155,7 @@ test "a row is graded by the latest answers that are known up to its own questio
   with_archive(_ => {
     _ = put_both_known(galaxy_t, galaxy_u, 2, "shape.disk")
     _ = finish(import_of([old_vote("smooth", galaxy_t, 2011), old_vote("smooth", galaxy_u, 2016)]))
-    expect vics_tests() == ["U failed 2016 500", "T passed 2011 666"]
+    expect tests_of(vic_id) == ["U failed 2016 500", "T passed 2011 666"]
   })
 }
 
@@ -1157,8 +1168,8 @@ test "a repeat is neither cast nor graded" {
     ]
     for (name, expected) in [("GZ1", (2, 1)), ("again", (0, 3))] {
       expect outcome(finish(import_of(rows, name))) == expected
-      expect vics_tests() == ["T failed 2011 333"]
-      t = standing_of(galaxy_t)
+      expect tests_of(vic_id) == ["T failed 2011 333"]
+      t = standing_of(galaxy_t, quorum: 1)
       expect t.int_at("standing.volunteers") == 1 and support(t, "shape", "smooth") == "1 333"
       expect t.text_at("standing.labels.shape") == "smooth"
     }
@@ -1181,7 +1192,7 @@ test "stored votes and tests stand, and imported tests take their place among th
     expect turnout() == [1, 1, 0, 1] and support(standing_of(galaxy_a), "shape", "disk") == "1 666"
     expect standing_of(galaxy_u).json_at("standing.counts.shape.ambiguous")
       == `{"votes":1,"weight":500}`
-    expect vics_tests() == ["T passed 2027 500", "U failed 2011 333"]
+    expect tests_of(vic_id) == ["T passed 2027 500", "U failed 2011 333"]
     _ = classify(vic, galaxy_b, 2, "shape.disk")
     expect support(standing_of(galaxy_b), "shape", "disk") == "1 500"
   })
@@ -1211,6 +1222,10 @@ test "an import stays open while a row no longer fits the questionnaires" {
 
 // ## Imports, races and failures
 
+// An import deletes its rows once it has cast them all. So this holds it when it has written every
+// vote and test, and has checked the questionnaires for the last time.
+fn lock_before_the_commit() -> sql.Statement { "select import_id from import_row for update" }
+
 // This holds an import at Vic's row for B under 1, when it has read the next but not written them.
 fn lock_on_vics_first_vote() -> sql.Statement {
   """
@@ -1232,27 +1247,13 @@ test "an import is cast whole or not at all, whatever fails" {
     expect stored[0][0] is some("0 2 0 0" | "1 0 2 1")
 
     expect becomes_true(1m, () => finish(id).end is :status(200))
-    expect outcome(finish(id)) == (2, 0) and weights_by_galaxy() == "500 666"
+    expect outcome(finish(id)) == (2, 0) and stored_weights(:by_galaxy) == "500 666"
   })
 }
 
 test "a catalog doesn't have the part of an import that it hadn't yet got to" {
   with_archive(_ => {
-    // That's more votes than a catalog reads at once, and it writes B's entry between the reads.
-    with db.Pool = db.new_pool(), db.Db = test_db.of_scene() {
-      _ = db.execute(
-        "insert into account (name, role) select n, 'volunteer' from generate_series(4, 23) n"
-      )
-      _ = db.execute(
-        "insert into galaxy (name, image_url) select n, '' from generate_series(5, 300) n"
-      )
-      _ = db.execute("""
-        insert into classification (volunteer_id, galaxy_id, questionnaire_id, weight, path)
-        select v, g, 2, 500, (select path from known_answer limit 1)
-        from generate_series(4, 23) v, generate_series(1, 300) g
-        """)
-    }
-
+    add_two_reads_of_votes(first_volunteer: 4, first_galaxy: galaxy_a, questionnaire: 2)
     id = import_of([old_vote("smooth", galaxy_a, 2011), old_vote("smooth", 300, 2011)])
     while_locked(
       lock_on_b(),
@@ -1388,7 +1389,7 @@ test "an import that's finished during another is weighed by its tests" {
       },
     )
 
-    expect weights_by_galaxy() == "666 500 666"
+    expect stored_weights(:by_galaxy) == "666 500 666"
   })
 }
 
@@ -1421,7 +1422,7 @@ test "a backdated questionnaire that overtakes an import keeps it open" {
         expect post_questionnaire(first_questions, year(2018)).status() == 201
       },
     )
-    expect turnout() == [0, 0, 0, 0] and vics_tests().is_empty()
+    expect turnout() == [0, 0, 0, 0] and tests_of(vic_id).is_empty()
   })
 }
 
@@ -1429,7 +1430,7 @@ test "a backdated questionnaire that comes just before an import's commit is ref
   with_archive(_ => {
     id = import_of_t_and_b()
     while_locked(
-      "select import_id from import_row for update",
+      lock_before_the_commit(),
       () => { expect finish(id).status() == 200 },
       () => {
         expect post_questionnaire(first_questions, year(2018)).status() == 409
@@ -1454,7 +1455,7 @@ test "withdrawing a questionnaire that an import is casting under is refused, ho
   with_archive(_ => {
     id = import_of_t_and_b()
     while_locked(
-      "select import_id from import_row for update",
+      lock_before_the_commit(),
       () => { expect outcome(finish(id)) == (2, 0) },
       () => {
         expect admin().delete("/questionnaires/{each(1, 2)}").status() == 409
@@ -1468,7 +1469,7 @@ test "a volunteer's token can be replaced while their votes are being imported" 
   with_archive(vic => {
     id = import_of_t_and_b()
     while_locked(
-      "select import_id from import_row for update",
+      lock_before_the_commit(),
       () => { expect outcome(finish(id)) == (2, 0) },
       () => {
         expect admin().post("/accounts/{vic_id}/token", "").status() == 201
@@ -1496,7 +1497,7 @@ test "a live vote that overtakes an import comes before it" {
         expect classify(vic, galaxy_t, 2, "shape.disk").status() == 201
       },
     )
-    expect vics_tests() == ["T failed 2027 333"]
+    expect tests_of(vic_id) == ["T failed 2027 333"]
     expect support(standing_of(galaxy_a), "shape", "smooth") == "1 500"
   })
 }
@@ -1506,21 +1507,21 @@ test "a live vote waits for an import that has written the same vote or test, an
     cast_in = each(2012, 2016)
     id = import_of([old_vote("smooth", galaxy_t, cast_in)])
     while_locked(
-      "select import_id from import_row for update",
+      lock_before_the_commit(),
       () => { expect outcome(finish(id)) == (1, 0) },
       () => {
         reply = classify(vic.with_header("idempotency-key", "k"), galaxy_t, 2, "shape.smooth")
         expect reply.status() == if cast_in == 2012 { 201 } else { 409 }
       },
     )
-    expect vics_tests() == ["T passed {cast_in} 666"]
-    expect weights_by_galaxy() == if cast_in == 2012 { "500 666" } else { "500" }
+    expect tests_of(vic_id) == ["T passed {cast_in} 666"]
+    expect stored_weights(:by_galaxy) == if cast_in == 2012 { "500 666" } else { "500" }
   })
 }
 
 // ## Merges
 
-// The ids in `with_returner`'s project, which has A, T, B and U as `with_archive`'s does.
+// The ids that `with_returner` adds.
 const galaxy_c = 5
 const old_id = 2
 const new_id = 3
@@ -1528,13 +1529,11 @@ const third_id = 4
 
 data People { old_self: TestClient, new: TestClient, third: TestClient }
 
-// Questionnaire 1 applies from 2010. T and U are known to be smooth. An import has given Old smooth
-// on T in 2011, and on A in 2012.
+// The old project, with a fifth galaxy, C. An import has given Old smooth on T in 2011, and on A in
+// 2012.
 fn with_returner(scene: fn(People)) {
-  with_server(() => {
-    _ = post_questionnaire(["shape: smooth featured"], year(2010))
-    _ = (add_galaxy("A"), add_known("T", 1, "shape.smooth"))
-    _ = (add_galaxy("B"), add_known("U", 1, "shape.smooth"), add_galaxy("C"))
+  with_old_project(() => {
+    _ = add_galaxy("C")
     people = People {
       old_self: add_account("Old"),
       new: add_account("New"),
@@ -1567,7 +1566,7 @@ fn listed(volunteer: TestClient) -> List<Text> {
   loop {
     page = volunteer.get("/classifications?limit=2&after={after}")
     for i in 0..page.int_at("items.size") {
-      galaxy = ["A", "T", "B", "U", "C"][page.int_at("items.{i}.galaxy_id") - 1]
+      galaxy = galaxy_name(page.int_at("items.{i}.galaxy_id"))
       found.push("{galaxy} {page.text_at("items.{i}.cast_at")[..4]}")
     }
 
@@ -1581,7 +1580,7 @@ test "the kept account lists both accounts' classifications, which keep their we
     _ = classify(people.new, galaxy_b, 1, "shape.featured")
     merge(old_id, new_id)
     expect listed(people.new) == ["T 2011", "A 2012", "B 2027"] and listed(people.third).is_empty()
-    (a, b) = (standing_of(galaxy_a), standing_of(galaxy_b))
+    (a, b) = (standing_of(galaxy_a, quorum: 1), standing_of(galaxy_b, quorum: 1))
     expect a.text_at("standing.labels.shape") == "smooth"
       and support(a, "shape", "smooth") == "1 666"
     expect b.text_at("standing.labels.shape") == "featured"
@@ -1657,7 +1656,7 @@ test "a merged volunteer counts once, by their first vote, though an earlier cat
 
 test "a merged volunteer's vote under a later questionnaire replaces the other account's" {
   with_returner(people => {
-    second = revise(["shape: smooth featured"], kept("shape.smooth shape.featured"))
+    second = revise(["shape: smooth featured"], unchanged("shape.smooth shape.featured"))
     _ = classify(people.new, galaxy_a, second, "shape.featured")
     merge(old_id, new_id)
     a = standing_of(galaxy_a)
@@ -1667,21 +1666,7 @@ test "a merged volunteer's vote under a later questionnaire replaces the other a
 
 test "a catalog doesn't have the part of a merge that it hadn't yet got to" {
   with_returner(_ => {
-    // That's more votes than a catalog reads at once, and it writes B's entry between the reads.
-    with db.Pool = db.new_pool(), db.Db = test_db.of_scene() {
-      _ = db.execute(
-        "insert into account (name, role) select n, 'volunteer' from generate_series(5, 21) n"
-      )
-      _ = db.execute(
-        "insert into galaxy (name, image_url) select n, '' from generate_series(6, 300) n"
-      )
-      _ = db.execute("""
-        insert into classification (volunteer_id, galaxy_id, questionnaire_id, weight, path)
-        select v, g, 1, 500, (select path from known_answer limit 1)
-        from generate_series(2, 21) v, generate_series(3, 300) g
-        """)
-    }
-
+    add_two_reads_of_votes(first_volunteer: old_id, first_galaxy: galaxy_b, questionnaire: 1)
     while_locked(
       lock_on_b(),
       () => { expect publish("DR1").status() == 201 },
@@ -1702,8 +1687,11 @@ test "a merged volunteer's tests take in the old account's by date, and weigh th
     expect admin().get("/accounts/{old_id}/tests").body
       == admin().get("/accounts/{new_id}/tests").body
     expect support(standing_of(galaxy_u), "shape", "smooth") == "1 500"
-    expect next_weight(people.new, galaxy_c) == "750"
-    expect next_weight(people.third, galaxy_b) == "500" and tests_of(third_id).is_empty()
+    _ = classify(people.new, galaxy_c, 1, "shape.smooth")
+    expect support(standing_of(galaxy_c), "shape", "smooth") == "1 750"
+    _ = classify(people.third, galaxy_b, 1, "shape.smooth")
+    expect support(standing_of(galaxy_b), "shape", "smooth") == "1 500"
+    expect tests_of(third_id).is_empty()
 
     newest = admin().get("/accounts/{old_id}/tests?limit=1")
     older = admin().get("/accounts/{old_id}/tests?after={newest.text_at("next")}")
@@ -1716,7 +1704,8 @@ test "a kept account that's merged into a third brings along all that it took in
     merge(old_id, new_id)
     merge(new_id, third_id)
     expect listed(people.third) == ["T 2011", "A 2012"]
-    expect next_weight(people.third, galaxy_b) == "666"
+    _ = classify(people.third, galaxy_b, 1, "shape.smooth")
+    expect support(standing_of(galaxy_b), "shape", "smooth") == "1 666"
     for id in [old_id, new_id, third_id] { expect tests_of(id) == ["T passed 2011 666"] }
   })
 }
@@ -1729,7 +1718,8 @@ test "a galaxy that tested both merged accounts counts once, by the first test" 
     (id, into, volunteer) = each((old_id, new_id, people.new), (new_id, old_id, people.old_self))
     merge(id, into)
     expect tests_of(into) == ["U failed 2013 500", "T passed 2011 666"]
-    expect next_weight(volunteer, galaxy_c) == "500"
+    _ = classify(volunteer, galaxy_c, 1, "shape.smooth")
+    expect support(standing_of(galaxy_c), "shape", "smooth") == "1 500"
   })
 }
 
@@ -1776,7 +1766,7 @@ test "an import's rows for a merged account are the kept one's, even if it was a
 test "merged accounts' rows are repeated, graded and weighed as one volunteer's" {
   with_returner(people => {
     second = post_questionnaire(["shape: smooth featured"], year(2015)).int_at("id")
-    _ = put_links(1, second, kept("shape.smooth shape.featured"))
+    _ = put_links(1, second, unchanged("shape.smooth shape.featured"))
     _ = classify(people.new, galaxy_t, second, "shape.smooth")
     rows: List<OldVote> = [
       old_vote("featured", galaxy_a, 2010, new_id),  // Old has a stored vote on it.

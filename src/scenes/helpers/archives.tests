@@ -9,7 +9,7 @@ import ./project {
   standing_of, with_server, year,
 }
 
-// The ids in `with_archive`'s project.
+// The ids in these projects.
 pub const galaxy_a = 1
 pub const galaxy_t = 2
 pub const galaxy_b = 3
@@ -17,15 +17,23 @@ pub const galaxy_u = 4
 pub const vic_id = 2
 pub const wen_id = 3
 
-// Questionnaire 1 applies from 2010, and 2 from 2015. T and U are known to be smooth. The scene is
-// given Vic.
-pub fn with_archive(scene: fn(TestClient)) {
+// Questionnaire 1 applies from 2010. The galaxies are A, T, B and U, and T and U are known to be
+// smooth.
+pub fn with_old_project(scene: fn()) {
   with_server(() => {
     _ = post_questionnaire(["shape: smooth featured"], year(2010))
-    _ = post_questionnaire(["shape: smooth disk irregular"], year(2015))
-    expect put_links(1, 2, first_to_second[..2]).status() == 204
     _ = (add_galaxy("A"), add_known("T", 1, "shape.smooth"))
     _ = (add_galaxy("B"), add_known("U", 1, "shape.smooth"))
+    scene()
+  })
+}
+
+// The same, where questionnaire 2 applies from 2015, and the volunteers are Vic and Wen. The scene
+// is given Vic.
+pub fn with_archive(scene: fn(TestClient)) {
+  with_old_project(() => {
+    _ = post_questionnaire(["shape: smooth disk irregular"], year(2015))
+    expect put_links(1, 2, first_to_second[..2]).status() == 204
     (vic, _) = (add_account("vic"), add_account("wen"))
     scene(vic)
   })

@@ -50,6 +50,8 @@ pub fn post_galaxy(name: Str, image_url: Str = "https://sky.example/a.png") -> R
 
 pub fn add_galaxy(name: Str) -> Int { post_galaxy(name).int_at("id") }
 
+pub fn galaxy_name(id: Int) -> Text { admin().get("/galaxies/{id}").text_at("name") }
+
 // ## Questionnaires
 
 // The second splits "featured" in two, and asks about a disk's bar.
@@ -81,7 +83,7 @@ pub const first_to_second: List<Text> = [
 ]
 
 // Links each of these answers to itself.
-pub fn kept(words: Str) -> List<Text> { words.words().map(word => "{word}: {word}") }
+pub fn unchanged(words: Str) -> List<Text> { words.words().map(word => "{word}: {word}") }
 
 pub fn put_links(earlier: Int, later: Int, lines: [Text]) -> Reply {
   body = json.object().put("answers", links_of(lines.map(line => line[..])))
@@ -133,30 +135,24 @@ pub fn add_votes(newcomers: Int, questionnaire: Int, words: Str) {
 
 // ## Tests
 
-// An account's tests, newest first, as in "T passed 2011 666".
+// An account's tests, newest first, as in "T passed 2011 666". The last number is its weight after.
 pub fn tests_of(account: Int) -> List<Text> {
   tests = admin().get("/accounts/{account}/tests")
   List.filled_by(Size(tests.int_at("items.size")), i => {
-    galaxy = ["A", "T", "B", "U"][tests.int_at("items.{i}.galaxy_id") - 1]
+    galaxy = galaxy_name(tests.int_at("items.{i}.galaxy_id"))
     verdict = if tests.json_at("items.{i}.passed") == "true" { "passed" } else { "failed" }
     taken_at = tests.text_at("items.{i}.taken_at")
     "{galaxy} {verdict} {taken_at[..4]} {tests.int_at("items.{i}.weight_after")}"
   })
 }
 
-// The result of an account's latest test, and its weight after that.
-pub fn latest_test(account: Int) -> Text {
-  tests = admin().get("/accounts/{account}/tests")
-  if tests.int_at("items.size") == 0 { return "not graded" }
-  verdict = if tests.json_at("items.0.passed") == "true" { "passed" } else { "failed" }
-  "{verdict} {tests.int_at("items.0.weight_after")}"
-}
-
 // ## Standings and catalogs
 
-pub fn standing_of(galaxy: Int) -> Reply { admin().get("/galaxies/{galaxy}/standing?quorum=1") }
-
-pub fn live_standing() -> Reply { admin().get("/galaxies/1/standing") }
+// With no quorum, it's the server's usual one.
+pub fn standing_of(galaxy: Int, quorum: Int? = none) -> Reply {
+  query = if quorum is some(votes) { "?quorum={votes}" } else { "" }
+  admin().get("/galaxies/{galaxy}/standing{query}")
+}
 
 // An answer's votes and weight, as in "2 1166". `standing` is where the reply has the standing.
 pub fn support(reply: Reply, question: Str, answer: Str, standing: Str = "standing") -> Text {
