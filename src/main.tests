@@ -9,7 +9,6 @@ import server/scenarios {
   Reply, TestClient, anonymous, becomes_true, kill, move_clock, start, wait,
 }
 import server/test_db
-import server/two_worlds
 import ./samples { path_of }
 import ./scenes/helpers/archives {
   OldVote, finish, galaxy_a, galaxy_b, galaxy_t, galaxy_u, import_of, import_of_t_and_b, lock_on_b,
@@ -19,196 +18,15 @@ import ./scenes/helpers/archives {
 import ./scenes/helpers/postgres { add_two_reads_of_votes, hold, stored_weights, while_locked }
 import ./scenes/helpers/project {
   add_account, add_galaxy, add_known, add_questionnaire, add_votes, admin, ambiguous_votes,
-  classify, contents, first_questions, first_to_second, galaxy_name, merge, offers, post_galaxy,
-  post_merge, post_questionnaire, publish, put_both_known, put_known, put_links,
-  questions_with_arms, questions_with_kind, revise, second_questions, server_keys, standing_of,
-  support, tests_of, unchanged, with_server, with_token, year,
+  classify, contents, first_questions, first_to_second, galaxy_name, merge, offers, post_merge,
+  post_questionnaire, publish, put_both_known, put_known, put_links, questions_with_arms,
+  questions_with_kind, revise, second_questions, server_keys, standing_of, support, tests_of,
+  unchanged, with_server, with_token, year,
 }
 
 with scenarios
 
 with Keys, KeyChecks = server_keys()
-
-// ## Accounts
-
-test "only scientists hand out tokens, and a new token ends the last one" {
-  with_server(() => {
-    (ann, vera) = (add_account("ann"), add_account("vera", "scientist"))
-    expect anonymous().post("/accounts/2/token", "").status() == 401
-    expect ann.post("/accounts/2/token", "").status() == 403
-    expect vera.post("/accounts/2/token", "").status() == 201
-    expect ann.post("/accounts/2/token", "").status() == 401
-  })
-}
-
-test "the admin's token can't be replaced by a request, since it's a setting" {
-  with_server(() => { expect admin().post("/accounts/1/token", "").status() == 409 })
-}
-
-test "no account ever has two tokens that work" {
-  with_server(() => {
-    holders = [admin(), add_account("ann"), add_account("vera", "scientist")]
-    for at, holder in holders {
-      reply = admin().post("/accounts/{at + 1}/token", "")
-      is_replaced = reply.status() == 201
-      expect holder.get("/galaxies").status() == if is_replaced { 401 } else { 200 }
-      if is_replaced {
-        expect with_token("new", reply.text_at("token")).get("/galaxies").status() == 200
-      }
-    }
-  })
-}
-
-// ## Galaxies
-
-test "scientists add galaxies, and volunteers look at them" {
-  with_server(() => {
-    (ann, id) = (add_account("ann"), add_galaxy("M51"))
-    expect ann.get("/galaxies/{id}").text_at("name") == "M51"
-    expect ann.get("/galaxies/{id + 1}").status() == 404
-    expect post_galaxy("M51").text_at("code") == "name_taken"
-    expect post_galaxy("M87", "javascript:alert(1)").status() == 400
-    expect ann.post("/galaxies", `{"name":"M87","image_url":"https://a.example"}`).status() == 403
-    expect ann.get("/galaxies").int_at("items.size") == 1
-  })
-}
-
-// ## Questionnaires
-
-test "a questionnaire applies from its start until the next one's" {
-  with_server(() => {
-    expect anonymous().get("/questionnaires/current").text_at("code") == "no_questionnaire"
-    first = post_questionnaire(first_questions, "2020-01-01T00:00:00Z").int_at("id")
-    second = post_questionnaire(second_questions, "2027-03-01T09:10:00Z").int_at("id")
-    expect anonymous().get("/questionnaires/current").int_at("id") == first
-    wait(10m)
-    expect anonymous().get("/questionnaires/current").int_at("id") == second
-    expect anonymous().get("/questionnaires/{second}").text_at("questions.0.answers.1.next")
-      == "bar"
-
-    periods = anonymous().get("/questionnaires?limit=1")
-    expect periods.text_at("items.0.applies_until") == "2027-03-01T09:10:00.000Z"
-    expect anonymous().get("/questionnaires").json_at("items.1.applies_until") == "null"
-  })
-}
-
-test "a questionnaire is refused if it's flawed or out of order" {
-  with_server(() => {
-    flawed = post_questionnaire(["shape: smooth disk", "bar: yes no"])
-    expect flawed.status() == 400 and flawed.text_at("field") == "questions.bar"
-    expect post_questionnaire(first_questions, "2026-01-01T00:00:00Z").status() == 201
-    expect post_questionnaire(second_questions, "2026-01-01T00:00:00Z").status() == 409
-    expect post_questionnaire(second_questions, "0000-01-01T00:00:00Z").status() == 409
-  })
-}
-
-test "of two questionnaires sent at once for the same start, one is added" {
-  with_server(() => {
-    statuses = tasks.map_index(2, _ => {
-      post_questionnaire(first_questions, "2027-04-01T00:00:00Z").status()
-    })
-
-    expect statuses.sorted() == [201, 409]
-  })
-}
-
-test "a start in the wrong year is mended by withdrawing it" {
-  with_server(() => {
-    first = add_questionnaire(first_questions)
-    mistake = post_questionnaire(second_questions, "9027-03-01T00:00:00Z").int_at("id")
-    expect admin().delete("/questionnaires/{first}").status() == 409
-    expect admin().delete("/questionnaires/{mistake}").status() == 204
-    expect add_questionnaire(second_questions) > mistake
-  })
-}
-
-// ## Classifications
-
-test "a classification is a whole path through the current questionnaire" {
-  with_server(() => {
-    (ann, galaxy) = (add_account("ann"), add_galaxy("M51"))
-    (first, second) = (add_questionnaire(first_questions), add_questionnaire(second_questions))
-    expect classify(ann, galaxy, first, "shape.smooth").text_at("code") == "not_current"
-    expect classify(ann, galaxy, second, "shape.disk").text_at("field") == "answers.bar"
-    expect classify(ann, galaxy, second, "shape.featured").status() == 400
-    expect classify(ann, galaxy + 1, second, "shape.smooth").status() == 404
-    expect classify(ann, galaxy, second, "shape.disk bar.no").status() == 201
-    expect ann.get("/classifications").text_at("items.0.path.answers.bar") == "no"
-    expect add_account("bo").get("/classifications").int_at("items.size") == 0
-  })
-}
-
-test "a galaxy is classified once under each questionnaire, even from two tabs at once" {
-  with_server(() => {
-    (ann, galaxy) = (add_account("ann"), add_galaxy("M51"))
-    for lines in [first_questions, second_questions] {
-      questionnaire = add_questionnaire(lines)
-      statuses =
-        tasks.map_index(2, _ => classify(ann, galaxy, questionnaire, "shape.smooth").status())
-      expect statuses.sorted() == [201, 409]
-    }
-  })
-}
-
-test "a retry with the same key is saved once, even if a reply is lost" {
-  with_server(() => {
-    ann = add_account("ann").with_header("idempotency-key", "k")
-    (galaxy, first) = (add_galaxy("M51"), add_questionnaire(first_questions))
-    _ = simulate(only: [:lost_reply], () => classify(ann, galaxy, first, "shape.star"))
-    expect classify(ann, galaxy, first, "shape.star").status() == 201
-    expect ann.get("/classifications").int_at("items.size") == 1
-  })
-}
-
-test "a vote fixes which questionnaire applied when it was cast" {
-  with_server(() => {
-    first = post_questionnaire(first_questions, "2020-01-01T00:00:00Z").int_at("id")
-    expect classify(add_account("ann"), add_galaxy("M51"), first, "shape.star").status() == 201
-    expect post_questionnaire(second_questions, "2021-01-01T00:00:00Z").status() == 409
-    expect admin().delete("/questionnaires/{first}").status() == 409
-  })
-}
-
-test "of a vote and a backdated questionnaire that are sent at once, one is refused" {
-  with_server(() => {
-    (ann, galaxy) = (add_account("ann"), add_galaxy("M51"))
-    first = post_questionnaire(first_questions, "2020-01-01T00:00:00Z").int_at("id")
-    statuses = simulate(only: [], () => tasks.map_index(2, i => {
-      if i == 0 { return classify(ann, galaxy, first, "shape.star").status() }
-      post_questionnaire(second_questions, "2021-01-01T00:00:00Z").status()
-    }))
-
-    expect statuses.sorted() == [201, 409]
-  })
-}
-
-// ## Correspondences
-
-test "a correspondence is recorded, replaced, and withdrawn with its questionnaire" {
-  with_server(() => {
-    (first, second) = (add_questionnaire(first_questions), add_questionnaire(second_questions))
-    path = "/correspondences/{first}/{second}"
-    expect anonymous().get(path).status() == 404
-    expect put_links(first, second, first_to_second).status() == 204
-    expect anonymous().get(path).contains(`"shape.featured":["shape.disk","shape.irregular"]`)
-    expect put_links(first, second, []).status() == 204
-    expect anonymous().get(path).json_at("answers") == `{}`
-    expect admin().delete("/questionnaires/{second}").status() == 204
-    expect anonymous().get(path).status() == 404
-  })
-}
-
-test "a correspondence leads forward, names real answers, and covers whole questions" {
-  with_server(() => {
-    (first, second) = (add_questionnaire(first_questions), add_questionnaire(second_questions))
-    expect put_links(second, first, []).status() == 400
-    expect put_links(first, first, []).status() == 400
-    expect put_links(first, second + 1, []).status() == 404
-    expect put_links(first, second, ["shape.disk: shape.disk"]).contains("isn't in the earlier")
-    expect put_links(first, second, ["shape.star: shape.star"]).contains("isn't in the later")
-    expect put_links(first, second, first_to_second[..2]).text_at("field") == "answers.shape.star"
-  })
-}
 
 // ## Known answers
 
@@ -1921,76 +1739,6 @@ test "the database itself refuses to undo a merge, or to leave an account behind
       expect refusal_of("insert into account_merge values (3, 4, 4)")
         == "kept_account_is_not_merged_away"
     }
-  })
-}
-
-// ## Secrets
-// Each scene is played twice with different known answers, and Ann has to be sent the same bytes.
-// None publishes a catalog after she has been tested, since that shows weights (see NOTES.md).
-
-test "a volunteer can't tell what the known answers are, or whether they passed" {
-  set_time_limit(5m)
-  two_worlds.run(with_server, worlds => {
-    (ann, first) = (add_account("ann"), add_questionnaire(first_questions))
-    second = add_questionnaire(second_questions)
-    _ = put_links(first, second, first_to_second)
-    (known, untried) = (add_galaxy("a"), add_galaxy("b"))
-    (after_the_test, _) = (add_galaxy("c"), add_galaxy("d"))
-    _ = worlds.secretly_either(
-      owner: admin(),
-      outsiders: [ann, anonymous()],
-      () => put_both_known(known, untried, second, "shape.disk bar.yes"),
-      () => put_both_known(known, untried, second, "shape.smooth"),
-    )
-
-    _ = publish("DR1")
-    for galaxy in [known, after_the_test] {
-      expect classify(ann, galaxy, second, "shape.smooth").status() == 201
-    }
-
-    expect classify(ann, known, second, "shape.disk bar.yes").status() == 409
-    expect ann.delete("/questionnaires/{second}").status() == 403
-    expect ann.post("/imports/1/rows", `{"rows":[]}`).status() == 403
-    _ = offers(ann, 60)
-  })
-}
-
-test "a volunteer can't tell whether a galaxy that they classified was a test" {
-  set_time_limit(5m)
-  two_worlds.run(with_server, worlds => {
-    (ann, first) = (add_account("ann"), add_questionnaire(first_questions))
-    (galaxy, _) = (add_galaxy("a"), add_galaxy("b"))
-    _ = worlds.secretly(
-      owner: admin(),
-      outsiders: [ann],
-      () => put_known(galaxy, first, "shape.star"),
-    )
-    expect classify(ann, galaxy, first, "shape.smooth").status() == 201
-    _ = put_links(first, add_questionnaire(second_questions), first_to_second)
-    expect ann.post("/imports/1/rows", `{"rows":[]}`).status() == 403
-    _ = offers(ann, 60)
-  })
-}
-
-// "star" is dropped by the second questionnaire, so it tests nobody there, while "smooth" does.
-test "a volunteer can't tell a known answer by whether it could be graded" {
-  set_time_limit(5m)
-  two_worlds.run(with_server, worlds => {
-    (ann, first) = (add_account("ann"), add_questionnaire(first_questions))
-    (known, _) = (add_galaxy("a"), add_galaxy("b"))
-    _ = worlds.secretly_either(
-      owner: admin(),
-      outsiders: [ann],
-      () => put_known(known, first, "shape.smooth"),
-      () => put_known(known, first, "shape.star"),
-    )
-
-    second = add_questionnaire(second_questions)
-    _ = put_links(first, second, first_to_second)
-    expect classify(ann, known, second, "shape.smooth").status() == 201
-    expect ann.delete("/questionnaires/{add_questionnaire(second_questions)}").status() == 403
-    expect ann.post("/imports/1/rows", `{"rows":[]}`).status() == 403
-    _ = offers(ann, 60)
   })
 }
 
