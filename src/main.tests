@@ -1,21 +1,17 @@
 // These tests run the real server beside an empty database, on a simulated network and clock.
 import sql
 import tasks
-import time
 import server/access_test { Customer }
-import server/db { Schema }
 import server/request_search
-import server/scenarios {
-  Reply, TestClient, anonymous, becomes_true, kill, move_clock, start, wait,
-}
+import server/scenarios { TestClient, anonymous, becomes_true, kill, move_clock, start, wait }
 import server/test_db
 import ./samples { path_of }
 import ./scenes/helpers/archives {
-  OldVote, finish, galaxy_a, galaxy_b, galaxy_t, galaxy_u, import_of, import_of_t_and_b, lock_on_b,
-  old_vote, open_import, outcome, post_import, send_rows, turnout, vic_id, wen_id, with_archive,
-  with_old_project,
+  OldVote, finish, galaxy_a, galaxy_b, galaxy_c, galaxy_t, galaxy_u, import_of, import_of_t_and_b,
+  lock_on_b, new_id, old_id, old_vote, open_import, outcome, post_import, send_rows, third_id,
+  turnout, vic_id, wen_id, with_archive, with_returner,
 }
-import ./scenes/helpers/postgres { add_two_reads_of_votes, hold, stored_weights, while_locked }
+import ./scenes/helpers/postgres { add_two_reads_of_votes, stored_weights, while_locked }
 import ./scenes/helpers/project {
   add_account, add_galaxy, add_known, add_questionnaire, admin, classify, contents, first_questions,
   first_to_second, galaxy_name, merge, offers, post_merge, post_questionnaire, publish,
@@ -26,207 +22,6 @@ import ./scenes/helpers/project {
 with scenarios
 
 with Keys, KeyChecks = server_keys()
-
-// ## Catalogs
-
-test "a catalog labels the galaxies that it can, and lists the rest as needing votes" {
-  with_server(() => {
-    expect publish("too soon").text_at("code") == "no_questionnaire"
-    (ann, first) = (add_account("ann"), add_questionnaire(first_questions))
-    (unseen, smooth, featured) = (add_galaxy("M31"), add_galaxy("M87"), add_galaxy("M51"))
-    _ = classify(ann, featured, first, "shape.featured")
-    _ = classify(ann, smooth, first, "shape.smooth")
-    _ = put_links(first, add_questionnaire(second_questions), first_to_second)
-
-    published = publish("DR1")
-    expect published.int_at("galaxies") == 3 and published.int_at("needing_votes") == 2
-    expect published.text_at("published_at").starts_with("2027-03-01T09:00")
-    path = "/catalogs/{published.int_at("id")}"
-    expect anonymous().get("{path}/galaxies/{smooth}").text_at("standing.labels.shape") == "smooth"
-    needing = anonymous().get("{path}/needs-votes")
-    expect [0, 1].map(i => needing.int_at("items.{i}.galaxy_id")) == [unseen, featured]
-
-    expect publish("DR1").text_at("code") == "name_taken"
-    expect publish("DR2", quorum: 0).status() == 400
-    expect ann.post("/catalogs", `{"name":"mine"}`).status() == 403
-    expect anonymous().get("/catalogs/99/galaxies").status() == 404
-  })
-}
-
-test "a galaxy isn't labeled a spiral when most said that it has features, but isn't one" {
-  with_server(() => {
-    galaxy = add_galaxy("M51")
-    first = add_questionnaire(["shape: smooth featured>kind", "kind: spiral other"])
-    for i, kind in ["spiral", "other", "other"] {
-      _ = classify(add_account("v{i}"), galaxy, first, "shape.featured kind.{kind}")
-    }
-
-    _ = put_links(first, add_questionnaire(["form: smooth spiral ring lens"]), [
-      "shape.smooth: form.smooth",
-      "shape.featured: form.spiral form.ring form.lens",
-      "kind.spiral: form.spiral",
-      "kind.other: form.ring form.lens",
-    ])
-
-    entry = anonymous().get("/catalogs/{publish("DR1").int_at("id")}/galaxies/{galaxy}")
-    expect entry.json_at("standing.labels") == `{}`
-    expect entry.text_at("standing.needs_votes.reason") == "no_clear_leader"
-  })
-}
-
-test "a catalog stays the same through later votes, weights, revisions and corrections" {
-  with_server(() => {
-    (ann, bo, galaxy) = (add_account("ann"), add_account("bo"), add_galaxy("M51"))
-    first = add_questionnaire(first_questions)
-    for volunteer in [ann, bo] { _ = classify(volunteer, galaxy, first, "shape.smooth") }
-    second = add_questionnaire(second_questions)
-    _ = put_links(first, second, first_to_second)
-    catalog = publish("DR1").int_at("id")
-    before = contents(catalog)
-    expect admin().delete("/questionnaires/{second}").status() == 409
-
-    wait(1s)
-    _ = classify(ann, add_known("M87", second, "shape.smooth"), second, "shape.smooth")
-    _ = classify(ann, galaxy, second, "shape.irregular")
-    _ = put_links(first, second, [])
-    later = anonymous().get("/catalogs/{publish("DR2").int_at("id")}/galaxies/{galaxy}")
-    expect support(later, "shape", "irregular") == "1 666"
-      and support(later, "shape", "smooth") == "0 0"
-
-    _ = add_questionnaire(["a: x y"])
-    kill()
-    start([])
-    expect contents(catalog) == before
-    expect support(anonymous().get("/catalogs/{catalog}/galaxies/{galaxy}"), "shape", "smooth")
-      == "2 1000"
-  })
-}
-
-// Names the rule that refuses a statement, or else gives Postgres's code for the error, so that a
-// misspelled statement doesn't pass for one that was refused.
-fn refusal_of(statement: sql.Statement) -> Text {
-  _ = db.execute(statement) catch e {
-    return "{e.detail()}".strip_prefix("it broke the rule ") else e.code
-  }
-
-  "accepted"
-}
-
-const truncation_refused: Str = "55000"
-const repeated_key: Str = "23505"
-
-// Catalog 1 is empty, and catalog 2 has galaxy 1, which has tested account 2.
-fn with_history(scene: fn()) {
-  with_server(() => {
-    first = add_questionnaire(["a: x y"])
-    _ = publish("empty")
-    _ = classify(add_account("ann"), add_known("M51", first, "a.x"), first, "a.y")
-    (_, _) = (publish("DR1"), add_galaxy("M87"))
-    wait(1s)
-    scene()
-  })
-}
-
-test "the database itself refuses to change a catalog or a questionnaire" {
-  with_history(() => {
-    with db.Pool = db.new_pool(), db.Db = test_db.of_scene() {
-      expect refusal_of("update galaxy set name = name") == "accepted"
-      expect refusal_of("update catalog set published_at = now()") == "catalog_is_final_2"
-      expect refusal_of("delete from catalog where id = 1") == "catalog_is_kept"
-      expect refusal_of("update catalog_entry set is_settled = false") == "entry_is_final"
-      expect refusal_of("delete from catalog_entry") == "entry_is_kept"
-      expect refusal_of("truncate catalog_entry") == truncation_refused
-      expect refusal_of("insert into catalog_entry values (2, 2, 'M87', false, '')")
-        == "entry_comes_with_its_catalog_2"
-      expect refusal_of("update questionnaire set applies_from = now()") == "questionnaire_is_final"
-    }
-  })
-}
-
-// The migrations of the build that dated a catalog by when it was asked for.
-const steps_before_fitting_dates = 37
-
-test "a catalog that an older build published stays as it is, though it doesn't fit its date" {
-  steps = database.Migrations.steps[..steps_before_fitting_dates]
-  old_rows: Sql = """
-    insert into galaxy (name, image_url) values ('a', '');
-    insert into questionnaire (applies_from, tree) values ('2021-01-01Z', 'null');
-    insert into catalog (name, published_at, questionnaire_id, quorum) values ('DR1', '2020-01-01Z', 1, 5)
-    """
-  test_db.run(main, steps, inserts: [old_rows], () => {
-    expect add_questionnaire(first_questions) == 2
-    expect anonymous().get("/catalogs/1").text_at("published_at") == "2020-01-01T00:00:00.000Z"
-    with db.Pool = db.new_pool(), db.Db = test_db.of_scene() {
-      expect refusal_of("update catalog set quorum = 1") == "catalog_is_final_2"
-      expect refusal_of("insert into catalog_entry values (1, 1, 'a', false, '')")
-        == "entry_comes_with_its_catalog_2"
-    }
-  })
-}
-
-test "the database itself refuses to edit, delete or repeat a vote or a graded test" {
-  with_history(() => {
-    with db.Pool = db.new_pool(), db.Db = test_db.of_scene() {
-      expect refusal_of("update classification set weight = 999") == "classification_is_final"
-      expect refusal_of("delete from classification") == "classification_is_kept"
-      expect refusal_of("truncate classification") == truncation_refused
-      expect refusal_of("""
-        insert into classification (volunteer_id, galaxy_id, questionnaire_id, path, weight)
-        select volunteer_id, galaxy_id, questionnaire_id, path, 999 from classification
-        """)
-        == repeated_key
-
-      expect refusal_of("update accuracy_test set passed = true") == "test_is_final"
-      expect refusal_of("delete from accuracy_test") == "test_is_kept"
-      expect refusal_of("truncate accuracy_test") == truncation_refused
-      expect refusal_of("""
-        insert into accuracy_test (volunteer_id, galaxy_id, passed, weight_after)
-        values (2, 1, true, 999)
-        """)
-        == repeated_key
-    }
-  })
-}
-
-test "a catalog is published whole or not at all, whatever fails" {
-  set_time_limit(120s)
-  with_server(() => {
-    _ = classify(add_account("ann"), add_galaxy("M51"), add_questionnaire(["a: x y"]), "a.x")
-    _ = simulate(() => publish("DR1"))
-    expect becomes_true(1m, () => publish("DR1").end is :status(409))
-    catalogs = anonymous().get("/catalogs")
-    expect catalogs.int_at("items.size") == 1 and catalogs.int_at("items.0.galaxies") == 1
-    entries = anonymous().get("/catalogs/{catalogs.int_at("items.0.id")}/galaxies")
-    expect support(entries, "a", "x", "items.0.standing") == "1 500"
-  })
-}
-
-test "a catalog has every vote so far, even if the clock has been set back" {
-  with_server(() => {
-    _ = post_questionnaire(first_questions, "2020-01-01T00:00:00Z")
-    _ = classify(add_account("ann"), add_galaxy("M51"), add_questionnaire(["a: x y"]), "a.x")
-    move_clock(-1h)
-    entry = anonymous().get("/catalogs/{publish("DR1").int_at("id")}/galaxies/1")
-    expect support(entry, "a", "x") == "1 500"
-  })
-}
-
-test "a volunteer who votes again during publication is counted once" {
-  with_server(() => {
-    (ann, galaxy, first) = (add_account("ann"), add_galaxy("M51"), add_questionnaire(["a: x y"]))
-    _ = classify(ann, galaxy, first, "a.x")
-    second = add_questionnaire(["a: x y"])
-    _ = put_links(first, second, ["a.x: a.x", "a.y: a.y"])
-    replies = tasks.map_index(3, i => {
-      if i == 0 { classify(ann, galaxy, second, "a.x") } else { publish("DR{i}") }
-    })
-
-    expect replies.all(reply => reply.status() == 201)
-    for catalog in 1..=2 {
-      expect support(anonymous().get("/catalogs/{catalog}/galaxies/{galaxy}"), "a", "x") == "1 500"
-    }
-  })
-}
 
 // ## Imports
 
@@ -534,116 +329,6 @@ test "a catalog doesn't have the part of an import that it hadn't yet got to" {
   })
 }
 
-fn moment_at(reply: Reply, field: Str) -> Moment {
-  time.parse(reply.text_at(field)) else panic("it's a moment")
-}
-
-test "a catalog that waits for an import is dated after the wait" {
-  with_archive(vic => {
-    id = import_of_t_and_b()
-    _ = tasks.map_index(4, i => {
-      wait(1s * i)
-      match i {
-        0 => hold(lock_on_b(), 10s)
-        1 => { expect outcome(finish(id)) == (2, 0) }
-        2 => { expect publish("DR1").status() == 201 }
-        else => {
-          expect classify(vic, galaxy_a, add_questionnaire(["a: x y"]), "a.x").status() == 201
-        }
-      }
-    })
-
-    catalog = anonymous().get("/catalogs/1")
-    expect catalog.int_at("questionnaire_id") == 3
-    expect anonymous().get("/catalogs/1/galaxies/{galaxy_a}").text_at("standing.labels.a") == "x"
-    published_at = moment_at(catalog, "published_at")
-    expect published_at >= moment_at(anonymous().get("/questionnaires/3"), "applies_from")
-    expect published_at >= moment_at(vic.get("/classifications"), "items.2.cast_at")
-    expect published_at >= moment_at(admin().get("/imports/{id}"), "finished_at") + 8s
-  })
-}
-
-test "a questionnaire can't start before a catalog's date" {
-  with_archive(_ => {
-    dated = publish("DR1").text_at("published_at")
-    wait(1s)
-    for start in [year(2020), dated] {
-      expect post_questionnaire(first_questions, start).text_at("code") == "catalog_since"
-    }
-
-    expect post_questionnaire(first_questions).status() == 201
-  })
-}
-
-test "a backdated questionnaire that overtakes a catalog comes before it" {
-  with_archive(_ => {
-    while_locked(
-      lock_on_b(),
-      () => { expect publish("DR1").int_at("questionnaire_id") == 3 },
-      () => {
-        expect post_questionnaire(first_questions, year(2020)).status() == 201
-      },
-    )
-    expect anonymous().get("/catalogs").int_at("items.size") == 1
-  })
-}
-
-test "a catalog and a questionnaire that are sent at once are both accepted, and agree" {
-  with_archive(_ => {
-    statuses = simulate(only: [], () => tasks.map_index(2, i => {
-      if i == 0 { publish("DR1").status() } else { post_questionnaire(first_questions).status() }
-    }))
-
-    expect statuses == [201, 201] and misdated_catalogs() == 0
-  })
-}
-
-type Event = vote | revise | backdate | publish | set_clock_back
-
-// The catalogs whose questionnaire didn't apply at their date, or that count a vote from after it.
-fn misdated_catalogs() -> Int {
-  test_db.rows("""
-    select id from catalog
-    where (questionnaire_id <> (select max(id) from questionnaire where applies_from <= published_at)
-      or (select count(*) from classification where cast_at <= published_at)
-        < (select sum((standing::jsonb->>'volunteers')::int) from catalog_entry where catalog_id = catalog.id))
-    """).size
-}
-
-// The events are a second apart. Meanwhile a catalog waits for an import, or is held while it's
-// being written, or isn't held up.
-test "whatever happens around a catalog, it fits its date" (
-  events: [Event; 4],
-  is_importing: Bool,
-  is_held: Bool,
-) {
-  set_time_limit(120s)
-  with_archive(_ => {
-    id = import_of_t_and_b()
-    _ = tasks.map_index(7, i => {
-      wait(1s * i)
-      if i == 0 {
-        if is_held { hold(lock_on_b(), 6s) }
-      } else if i == 1 {
-        if is_importing { _ = finish(id) }
-      } else {
-        match if i == 2 { :publish } else { events[i - 3] } {
-          :vote => {
-            current = anonymous().get("/questionnaires/current").int_at("id")
-            _ = classify(add_account("v{i}"), galaxy_a, current, "shape.smooth")
-          }
-          :revise => _ = post_questionnaire(first_questions)
-          :backdate => _ = post_questionnaire(first_questions, year(2020 + i))
-          :publish => { expect publish("DR{i}").status() == 201 }
-          :set_clock_back => move_clock(-10s)
-        }
-      }
-    })
-
-    expect misdated_catalogs() == 0
-  })
-}
-
 test "an import that's finished during another is weighed by its tests" {
   with_archive(_ => {
     (first, second) = (import_of_t_and_b(), import_of([old_vote("smooth", galaxy_a, 2012)], "GZ2"))
@@ -787,31 +472,6 @@ test "a live vote waits for an import that has written the same vote or test, an
 }
 
 // ## Merges
-
-// The ids that `with_returner` adds.
-const galaxy_c = 5
-const old_id = 2
-const new_id = 3
-const third_id = 4
-
-data People { old_self: TestClient, new: TestClient, third: TestClient }
-
-// The old project, with a fifth galaxy, C. An import has given Old smooth on T in 2011, and on A in
-// 2012.
-fn with_returner(scene: fn(People)) {
-  with_old_project(() => {
-    _ = add_galaxy("C")
-    people = People {
-      old_self: add_account("Old"),
-      new: add_account("New"),
-      third: add_account("Third"),
-    }
-
-    rows = [old_vote("smooth", galaxy_t, 2011, old_id), old_vote("smooth", galaxy_a, 2012, old_id)]
-    expect outcome(finish(import_of(rows, "archive"))) == (2, 0)
-    scene(people)
-  })
-}
 
 test "a merge ends the old account's token for good, and leaves the kept one's" {
   with_returner(people => {
@@ -1175,19 +835,6 @@ test "a merge is made whole or not at all, whatever fails" {
       """)
     expect stored[0][0] is some("2 2>3" | "1 2>4 3>4")
     expect becomes_true(1m, () => post_merge(new_id, third_id).end is :status(200))
-  })
-}
-
-test "the database itself refuses to undo a merge, or to leave an account behind in one" {
-  with_returner(_ => {
-    merge(old_id, new_id)
-    with db.Pool = db.new_pool(), db.Db = test_db.of_scene() {
-      expect refusal_of("delete from account_merge") == "merge_is_kept"
-      expect refusal_of("update account_merge set into_id = 4") == "merge_is_final"
-      expect refusal_of("update account set token_hash = null where id = 3") == "accepted"
-      expect refusal_of("insert into account_merge values (3, 4, 4)")
-        == "kept_account_is_not_merged_away"
-    }
   })
 }
 

@@ -92,3 +92,30 @@ pub fn outcome(finished: Reply) -> (Int, Int) {
 
 // This holds up any write that refers to B.
 pub fn lock_on_b() -> sql.Statement { "select id from galaxy where id = {galaxy_b} for update" }
+
+// ## A volunteer who has come back
+
+// The ids that `with_returner` adds.
+pub const galaxy_c = 5
+pub const old_id = 2
+pub const new_id = 3
+pub const third_id = 4
+
+pub data People { old_self: TestClient, new: TestClient, third: TestClient }
+
+// The old project, with a fifth galaxy, C. An import has given Old smooth on T in 2011, and on A in
+// 2012.
+pub fn with_returner(scene: fn(People)) {
+  with_old_project(() => {
+    _ = add_galaxy("C")
+    people = People {
+      old_self: add_account("Old"),
+      new: add_account("New"),
+      third: add_account("Third"),
+    }
+
+    rows = [old_vote("smooth", galaxy_t, 2011, old_id), old_vote("smooth", galaxy_a, 2012, old_id)]
+    expect outcome(finish(import_of(rows, "archive"))) == (2, 0)
+    scene(people)
+  })
+}
