@@ -7,11 +7,14 @@ import server/scenarios
 import server/test_db
 import ../database
 import ../main
+import ../samples { path_of }
+import ./helpers/archives { OldVote, finish, import_of, old_vote, outcome }
 import ./helpers/postgres { stored_weights }
 import ./helpers/project {
   add_account, add_galaxy, add_known, add_questionnaire, add_votes, admin, classify,
-  first_questions, first_to_second, put_known, put_links, questions_with_arms, revise,
-  second_questions, server_keys, tests_of, unchanged, with_server,
+  first_questions, first_to_second, post_account, post_questionnaire, put_known, put_links,
+  questions_with_arms, questions_with_kind, revise, second_questions, server_keys, tests_of,
+  unchanged, with_server, year,
 }
 
 with scenarios
@@ -28,6 +31,18 @@ test "known answers follow the branches, may stop early, and are only for scient
     expect admin().get("/known-answers").text_at("items.0.path.answers.shape") == "disk"
     expect add_account("ann").get("/known-answers").status() == 403
     expect admin().delete("/known-answers/{galaxy}/{second}").status() == 204
+    expect admin().get("/known-answers").int_at("items.size") == 0
+  })
+}
+
+test "answers that are known under a future questionnaire test nobody, and are withdrawn with it" {
+  with_server(() => {
+    first = add_questionnaire(["shape: smooth featured"])
+    future = post_questionnaire(["shape: smooth featured"], year(2100)).int_at("id")
+    galaxy = add_known("M51", future, "shape.smooth")
+    expect classify(add_account("ann"), galaxy, first, "shape.featured").status() == 201
+    expect tests_of(2).is_empty()
+    expect admin().delete("/questionnaires/{future}").status() == 204
     expect admin().get("/known-answers").int_at("items.size") == 0
   })
 }
@@ -204,5 +219,29 @@ test "a galaxy's latest known answers grade, and an earlier pass stands" {
     add_votes(1, third, "shape.smooth")
     expect tests_of(3) == ["M51 failed 2027 333"]
     expect tests_of(2) == ["M51 passed 2027 666"]
+  })
+}
+
+test "a path that ends at a new first question isn't tested, whether it's live or imported" {
+  with_server(() => {
+    first = post_questionnaire(first_questions, year(2010)).int_at("id")
+    galaxy = add_known("M51", first, "shape.smooth")
+    second = post_questionnaire(questions_with_kind, year(2015)).int_at("id")
+    links = unchanged("shape.smooth shape.featured") + ["shape.star: kind.star"]
+    expect put_links(first, second, links).status() == 204
+
+    paths = ["kind.star", "kind.galaxy shape.featured", "kind.galaxy shape.smooth"]
+    for words in paths { add_votes(1, second, words) }
+    expect [2, 3, 4].map(id => tests_of(id))
+      == [[], ["M51 failed 2027 333"], ["M51 passed 2027 666"]]
+
+    rows = paths.map(words => OldVote {
+      ..old_vote("smooth", galaxy, 2016, post_account("archived").int_at("id")),
+      answers: path_of(words).answers,
+    })
+
+    expect outcome(finish(import_of(rows))) == (3, 0)
+    expect [5, 6, 7].map(id => tests_of(id))
+      == [[], ["M51 failed 2016 333"], ["M51 passed 2016 666"]]
   })
 }

@@ -7,9 +7,9 @@ import server/test_db
 import ./helpers/archives { finish, galaxy_a, import_of_t_and_b, lock_on_b, outcome, with_archive }
 import ./helpers/postgres { hold, while_locked }
 import ./helpers/project {
-  add_account, add_galaxy, add_known, add_questionnaire, admin, classify, contents, first_questions,
-  first_to_second, post_questionnaire, publish, put_links, second_questions, server_keys, support,
-  with_server, year,
+  add_account, add_galaxy, add_known, add_questionnaire, add_votes, admin, ambiguous_votes,
+  classify, contents, first_questions, first_to_second, post_questionnaire, publish, put_links,
+  second_questions, server_keys, support, unchanged, with_server, year,
 }
 
 with scenarios
@@ -86,6 +86,31 @@ test "a catalog stays the same through later votes, weights, revisions and corre
     expect contents(catalog) == before
     expect support(anonymous().get("/catalogs/{catalog}/galaxies/{galaxy}"), "shape", "smooth")
       == "2 1000"
+  })
+}
+
+test "a forgotten correspondence leaves old votes out of a catalog, and only a new one has them" {
+  with_server(() => {
+    (galaxy, first) = (add_galaxy("M51"), add_questionnaire(["shape: smooth featured"]))
+    add_votes(30, first, "shape.featured")
+    second = add_questionnaire(["shape: smooth featured"])
+    add_votes(5, second, "shape.smooth")
+    before = contents(publish("DR1", quorum: 5).int_at("id"))
+    unlinked = anonymous().get("/catalogs/1/galaxies/{galaxy}")
+    expect unlinked.json_at("standing.labels") == `{"shape":"smooth"}`
+    expect unlinked.int_at("standing.volunteers") == 35
+    expect support(unlinked, "shape", "smooth") == "5 2500"
+    expect support(unlinked, "shape", "featured") == "0 0"
+    expect ambiguous_votes(unlinked, "shape") == 0
+
+    expect put_links(first, second, unchanged("shape.smooth shape.featured")).status() == 204
+    _ = publish("DR2", quorum: 5)
+    linked = anonymous().get("/catalogs/2/galaxies/{galaxy}")
+    expect linked.json_at("standing.labels") == `{"shape":"featured"}`
+    expect support(linked, "shape", "featured") == "30 15000"
+    expect support(linked, "shape", "smooth") == "5 2500"
+    expect contents(1) == before
+    expect [0, 1].map(i => anonymous().get("/catalogs").int_at("items.{i}.id")) == [2, 1]
   })
 }
 

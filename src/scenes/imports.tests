@@ -9,8 +9,9 @@ import ./helpers/archives {
 }
 import ./helpers/postgres { stored_weights }
 import ./helpers/project {
-  admin, classify, contents, first_questions, offers, post_questionnaire, publish, put_both_known,
-  put_known, second_questions, server_keys, standing_of, support, tests_of, with_server, year,
+  add_account, add_galaxy, add_known, admin, classify, contents, first_questions, offers,
+  post_questionnaire, publish, put_both_known, put_known, put_links, second_questions, server_keys,
+  standing_of, support, tests_of, unchanged, with_server, year,
 }
 
 with scenarios
@@ -249,6 +250,27 @@ test "stored votes and tests stand, and imported tests take their place among th
     expect tests_of(vic_id) == ["T passed 2027 500", "U failed 2011 333"]
     _ = classify(vic, galaxy_b, 2, "shape.disk")
     expect support(standing_of(galaxy_b), "shape", "disk") == "1 500"
+  })
+}
+
+test "the order in which two archives are finished decides which of their tests count" {
+  with_server(() => {
+    for start in [2010, 2015] {
+      _ = post_questionnaire(["shape: smooth featured"], year(start))
+    }
+
+    expect put_links(1, 2, unchanged("shape.smooth shape.featured")).status() == 204
+    (a, b, _) = (add_galaxy("A"), add_galaxy("B"), add_account("vic"))
+    known = List.filled_by(10, i => add_known("known {i}", 1, "shape.smooth"))
+    failures = known.map(galaxy => old_vote("featured", galaxy, 2011))
+    passes = known.map(galaxy => old_vote("smooth", galaxy, 2016))
+    older = import_of(failures + [old_vote("smooth", a, 2012)], "older")
+    newer = import_of(passes + [old_vote("smooth", b, 2017)], "newer")
+
+    (order, weights) = each(([older, newer], [83, 83]), ([newer, older], [500, 916]))
+    for id in order { expect outcome(finish(id)) == (11, 0) }
+    expect support(standing_of(a), "shape", "smooth") == "1 {weights[0]}"
+    expect support(standing_of(b), "shape", "smooth") == "1 {weights[1]}"
   })
 }
 

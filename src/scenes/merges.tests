@@ -5,7 +5,8 @@ import server/scenarios { TestClient, anonymous, becomes_true, kill, move_clock,
 import server/test_db
 import ./helpers/archives {
   OldVote, finish, galaxy_a, galaxy_b, galaxy_c, galaxy_t, galaxy_u, import_of, lock_on_b, new_id,
-  old_id, old_vote, open_import, outcome, send_rows, third_id, turnout, with_returner,
+  old_id, old_vote, open_import, outcome, send_rows, third_id, turnout, with_old_project,
+  with_returner,
 }
 import ./helpers/postgres { add_two_reads_of_votes, stored_weights, while_locked }
 import ./helpers/project {
@@ -212,6 +213,27 @@ test "a galaxy that tested both merged accounts counts once, by the first test" 
     expect tests_of(into) == ["U failed 2013 500", "T passed 2011 666"]
     _ = classify(volunteer, galaxy_c, 1, "shape.smooth")
     expect support(standing_of(galaxy_c), "shape", "smooth") == "1 500"
+  })
+}
+
+test "of merged accounts' votes and tests at one moment, the first that was stored counts" {
+  with_old_project(() => {
+    (ann, bo) = (add_account("ann"), add_account("bo"))
+    (ann_id, bo_id) = (2, 3)
+    _ = finish(import_of([old_vote("smooth", galaxy_t, 2011, ann_id)], "first"))
+    _ = finish(import_of([old_vote("featured", galaxy_t, 2011, bo_id)], "second"))
+    (id, into, volunteer) = each((ann_id, bo_id, bo), (bo_id, ann_id, ann))
+    merge(id, into)
+    expect tests_of(into) == ["T passed 2011 666"]
+    t = standing_of(galaxy_t)
+    expect t.int_at("standing.volunteers") == 1
+    expect support(t, "shape", "smooth") == "1 500" and support(t, "shape", "featured") == "0 0"
+
+    _ = finish(import_of([old_vote("smooth", galaxy_a, 2012, id)], "third"))
+    _ = classify(volunteer, galaxy_b, 1, "shape.smooth")
+    for galaxy in [galaxy_a, galaxy_b] {
+      expect support(standing_of(galaxy), "shape", "smooth") == "1 666"
+    }
   })
 }
 

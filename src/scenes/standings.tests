@@ -244,6 +244,26 @@ test "an answer that was moved down holds up nothing if few chose it" {
   })
 }
 
+test "a later question that's now asked first is decided by the few who answered it" {
+  with_server(() => {
+    (galaxy, first) = (add_galaxy("M51"), add_questionnaire(questions_with_kind))
+    add_votes(30, first, "kind.star")
+    add_votes(5, first, "kind.galaxy shape.smooth")
+    _ = revise(
+      ["shape: smooth featured>kind", "kind: galaxy star"],
+      unchanged("kind.galaxy kind.star shape.smooth shape.featured"),
+    )
+
+    live = standing_of(galaxy)
+    expect live.json_at("standing.labels") == `{"shape":"smooth"}`
+    expect live.json_at("standing.needs_votes") == "null"
+    expect support(live, "shape", "smooth") == "5 2500"
+    expect support(live, "kind", "galaxy") == "5 2500"
+    expect support(live, "kind", "star") == "30 15000"
+    expect ambiguous_votes(live, "shape") == 0 and ambiguous_votes(live, "kind") == 0
+  })
+}
+
 // ## Dropped questions
 // Each project has one galaxy.
 

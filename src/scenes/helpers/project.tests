@@ -26,10 +26,13 @@ pub fn with_token(name: Str, token: Str) -> TestClient {
 
 pub fn admin() -> TestClient { with_token("admin", admin_token) }
 
+pub fn post_account(name: Str, role: Str = "volunteer") -> Reply {
+  admin().post("/accounts", json.object().text("name", name).text("role", role).finish())
+}
+
 // The admin is account 1, so the first that a test adds is account 2.
 pub fn add_account(name: Str, role: Str = "volunteer") -> TestClient {
-  body = json.object().text("name", name).text("role", role).finish()
-  id = admin().post("/accounts", body).int_at("id")
+  id = post_account(name, role).int_at("id")
   with_token(name, admin().post("/accounts/{id}/token", "").text_at("token"))
 }
 
