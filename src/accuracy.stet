@@ -69,8 +69,8 @@ pub fn test_if_known(
     return
   }
 
-  translator = correspondences.translator(edit tx, questionnaire_id, oldest: known.questionnaire_id)
-  passed = weights.grade(translator, known.questionnaire_id, known.path.value, path) else return
+  chains = correspondences.chains_to(edit tx, questionnaire_id, oldest: known.questionnaire_id)
+  passed = weights.grade(chains, known.questionnaire_id, known.path.value, path) else return
   tx.execute("""
     insert into {access.own_tests(caller)} (galaxy_id, passed) values ({galaxy_id}, {passed})
     on conflict (volunteer_id, galaxy_id) do nothing

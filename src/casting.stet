@@ -8,10 +8,10 @@ import tasks
 import server/db { Tx }
 import ./access { ImportRows, Scientist }
 import ./accuracy
+import ./chains { Chains }
 import ./correspondences
 import ./questionnaires
 import ./replay { History, Pending, Test }
-import ./translation { Translator }
 import ./tree { Path }
 import ./volunteers { Volunteer, Volunteers }
 import ./weights { Weight }
@@ -230,8 +230,8 @@ data Known is Row { galaxy_id: Int, questionnaire_id: Int, path: Text }
 // This reads the known answers and correspondences once, so all the rows are graded by the same
 // ones.
 type Grader {
-  known: Map<Int, List<Known>>,       // By galaxy, with the latest first.
-  translators: Map<Int, Translator>,  // By target.
+  known: Map<Int, List<Known>>,  // By galaxy, with the latest first.
+  chains: Map<Int, Chains>,      // By target.
 }
 
 fn Grader.new(scientist: Scientist, edit tx: Tx, questionnaire_ids: [Int]) -> Grader {
@@ -240,7 +240,7 @@ fn Grader.new(scientist: Scientist, edit tx: Tx, questionnaire_ids: [Int]) -> Gr
   recorded = correspondences.up_to(edit tx, Int.max_value())
   Grader {
     known: known.group_by(each => each.galaxy_id),
-    translators: Map.of(questionnaire_ids, id => (id, Translator(id, recorded))),
+    chains: Map.of(questionnaire_ids, id => (id, Chains(id, recorded))),
   }
 }
 
@@ -248,8 +248,8 @@ fn Grader.new(scientist: Scientist, edit tx: Tx, questionnaire_ids: [Int]) -> Gr
 fn Grader.grade(self, row: Pending) -> Bool? {
   all_known = try @known.get(row.galaxy_id)
   known = try all_known.first_where(each => each.questionnaire_id <= row.questionnaire_id)
-  translator = @translators[row.questionnaire_id]
-  weights.grade(translator, known.questionnaire_id, read_path(known.path), read_path(row.path))
+  chains = @chains[row.questionnaire_id]
+  weights.grade(chains, known.questionnaire_id, read_path(known.path), read_path(row.path))
 }
 
 fn read_path(stored: Str) -> Path {

@@ -6,9 +6,9 @@ import server/db { Tx }
 import server/http { Anyone }
 import server/verbs { Verbs }
 import ./access { Scientist }
+import ./chains { Chains, Correspondence }
 import ./changes
 import ./questionnaires
-import ./translation { Correspondence, Translator }
 import ./tree { Choice, Question, Tree }
 
 pub fn add_routes(edit router: http.Router<Text>) {
@@ -22,9 +22,9 @@ pub Links is Json { is_saved = true }
 
 pub data Recorded is Row { earlier_id: Int, later_id: Int, links: json.AsText<Links> }
 
-// Returns a translator for answers that were given under the questionnaire `oldest` or a later one.
-pub fn translator(edit tx: Tx, target: Int, oldest: Int = 0) -> Translator {
-  Translator(target, up_to(edit tx, target, oldest))
+// Returns the chains for answers that were given under the questionnaire `oldest` or a later one.
+pub fn chains_to(edit tx: Tx, target: Int, oldest: Int = 0) -> Chains {
+  Chains(target, up_to(edit tx, target, oldest))
 }
 
 pub fn up_to(edit tx: Tx, target: Int, oldest: Int = 0) -> List<Correspondence> {

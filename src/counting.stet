@@ -76,9 +76,9 @@ pub fn Counter.new(
   )
 
   target = questionnaires.applying_at(edit tx, as_of)
-  recorded = correspondences.up_to(edit tx, target.id)
+  chains = correspondences.chains_to(edit tx, target.id)
   trees = questionnaires.trees_before(edit tx, target.id)
-  translations = Translations { translator: Translator(target.id, recorded, trees) }
+  translations = Translations { translator: Translator(chains, trees) }
   Counter { target, translations, quorum, as_of, last_galaxy_id, read_up_to: (first_galaxy_id, 0) }
 }
 
@@ -136,7 +136,7 @@ spec fn are_votes_of(
   path: Text,
 ) -> Bool {
   json.try_decode<Path>(path) is some(answers)
-    and questionnaire <= translator.target
+    and questionnaire <= translator.chains.target
     and translator.casts(questionnaire, answers, votes)
 }
 

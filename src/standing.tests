@@ -1,5 +1,6 @@
+import ./chains { Chains, Correspondence }
 import ./samples { ballot_of, choices_of, key, links_of, path_of, tree_of }
-import ./translation { Correspondence, Reach, Translator }
+import ./translation { Reach, Translator }
 import ./tree { Choice, Path }
 import ./weights { Weight }
 
@@ -91,7 +92,7 @@ fn two_questions() -> Tree { tree_of(["a: x>b y>b z", "b: x y"]) }
 
 fn translator_of(links: Map<Choice, List<Choice>>, old_tree: Tree = two_questions()) -> Translator {
   trees = Map.of_pairs([(1, old_tree)])
-  Translator(2, [Correspondence { earlier: 1, later: 2, answers: links }], trees)
+  Translator(Chains(2, [Correspondence { earlier: 1, later: 2, answers: links }]), trees)
 }
 
 type NewAnswer = Int where 0 <= it <= 3
@@ -176,7 +177,7 @@ test "a label outnumbers all whose answers were lost, and none of them vanishes"
   sizes: [Small; 3],
 ) {
   (first, second) = (revision(1, drawn[0]), revision(2, drawn[1]))
-  translator = Translator(3, [first, second], Map.of_pairs([(1, tree_of(["c: p q r"]))]))
+  translator = Translator(Chains(3, [first, second]), Map.of_pairs([(1, tree_of(["c: p q r"]))]))
   var ballots = List<Ballot>(), reach = Reach(), lost = 0
   for at, name in revisable {
     votes = Frozen.of(translator.translate(1, path_of(name), edit reach))

@@ -1,25 +1,16 @@
 // What answers under an old questionnaire mean under a later one, the target.
+import ./chains { Chains, Meaning, Source, Step, sources }
 import ./tree { Choice, Key, Path, Tree }
-
-// For answers of questionnaire `earlier`, all those of `later` that each could mean.
-pub data Correspondence { earlier: Int, later: Int, answers: Map<Choice, List<Choice>> }
-
-// An answer of one questionnaire.
-pub data Source { questionnaire: Int, choice: Choice }
 
 pub data OldQuestion { questionnaire: Int, key: Key }
 
-fn Source.question(self) -> OldQuestion {
-  OldQuestion { questionnaire: @questionnaire, key: @choice.question }
+fn question_of(from: Source) -> OldQuestion {
+  OldQuestion { questionnaire: from.questionnaire, key: from.choice.question }
 }
 
 fn OldQuestion.source(self, answer: Key) -> Source {
   Source { questionnaire: @questionnaire, choice: Choice { question: @key, answer } }
 }
-
-// All the target's answers that an answer could mean. It has none among them if the answer could
-// also mean something that the target doesn't ask.
-pub type Meaning = Set<Choice?>
 
 // What a volunteer said about one of the target's questions. An ambiguous vote supports no answer.
 pub type Vote = supports(Key) | ambiguous(Open)
@@ -37,93 +28,18 @@ pub fn Open.has(self, answer: Key) -> Bool {
 
 spec fn Vote.is_for(self, answer: Key) -> Bool { self is :supports(chosen) and chosen == answer }
 
-// Whether this says what `from` means, and doesn't overshoot the target.
-spec fn Correspondence.carries(self, from: Source, target: Int) -> Bool {
-  @earlier == from.questionnaire and @earlier < @later <= target and @answers.has(from.choice)
-}
-
-// Whether it carries `from`, and isn't a dead end: some chain through it gets to the target, or to
-// a link which says that there's no counterpart.
-spec fn Correspondence.leads_on(
-  self,
-  recorded: [Correspondence],
-  target: Int,
-  from: Source,
-) -> Bool {
-  decreases target - from.questionnaire
-
-  if not @carries(from, target) { return false }
-  onward = @answers[from.choice]
-  @later == target or onward.is_empty() or any choice in onward {
-    any next in recorded {
-      next.leads_on(recorded, target, Source { questionnaire: @later, choice })
-    }
-  }
-}
-
-// If several correspondences lead on from an answer, it follows the one that gets nearest to the
-// target. So a distinction that one revision dropped can be carried past it.
-spec fn followed(
-  candidates: [Correspondence],
-  recorded: [Correspondence],
-  target: Int,
-  from: Source,
-) -> Correspondence? {
-  claim match result {
-    some(chosen) => chosen.carries(from, target)
-      and chosen.leads_on(recorded, target, from)
-      and (any each in candidates { identical(each, chosen) })
-      and every other in candidates {
-        not other.leads_on(recorded, target, from) or other.later <= chosen.later
-      }
-    none => every other in candidates { not other.leads_on(recorded, target, from) }
-  }
-
-  last = candidates.last() else return none
-  best = followed(candidates[..candidates.size - 1], recorded, target, from)
-  if last.leads_on(recorded, target, from) and (best?.later else last.later) <= last.later {
-    last
-  } else {
-    best
-  }
-}
-
-// The answers of questionnaire `later` that an old one could mean.
-data Step { later: Int, onward: List<Choice> }
-
 pub type Translator {
-  pub readonly target: Int,
-  links: Map<Source, Step>,
+  pub readonly chains: Chains,
   linked_answers: Map<OldQuestion, List<Source>>,
   trees: Map<Int, Tree>,  // By questionnaire.
-  recorded: ProofOnly<List<Correspondence>>,
 }
-  claim are_links_of(@links, @recorded, @recorded, @target)
-  claim is_index_of(@linked_answers, @links)
-
-spec fn are_links_of(
-  links: Map<Source, Step>,
-  candidates: [Correspondence],
-  recorded: [Correspondence],
-  target: Int,
-) -> Bool {
-  every from: Source {
-    is_link_of(links.get(from), followed(candidates, recorded, target, from), from.choice)
-  }
-}
-
-spec fn is_link_of(link: Step?, source: Correspondence?, choice: Choice) -> Bool {
-  each = source else return link is none
-  link is some(found)
-    and found.later == each.later
-    and each.answers.get(choice) == some(found.onward)
-}
+  claim is_index_of(@linked_answers, @chains.links)
 
 spec fn is_index_of(index: Map<OldQuestion, List<Source>>, links: Map<Source, Step>) -> Bool {
   every asked: OldQuestion {
     every from: Source {
       (index.get(asked) is some(answers) and answers.has(from))
-        == (links.has(from) and from.question() == asked)
+        == (links.has(from) and question_of(from) == asked)
     }
   }
 }
@@ -131,120 +47,22 @@ spec fn is_index_of(index: Map<OldQuestion, List<Source>>, links: Map<Source, St
 fn by_question(links: Map<Source, Step>) -> Map<OldQuestion, List<Source>> {
   claim is_index_of(result, links)
 
-  links.keys().group_by(from => from.question())
+  links.keys().group_by(from => question_of(from))
 }
 
-// Only `translate` needs the trees, of the questionnaires before the target.
-pub fn Translator.new(
-  target: Int,
-  correspondences: [Correspondence],
-  take trees: Map<Int, Tree> = Map(),
-) -> Translator {
-  claim result.target == target and is_permutation(result.recorded, correspondences)
-  claim identical(result.trees, old trees)
+// `trees` has the questionnaires before the target.
+pub fn Translator.new(take chains: Chains, take trees: Map<Int, Tree>) -> Translator {
+  claim identical(result.chains, old chains) and identical(result.trees, old trees)
 
-  // This works back from the target, so an answer that has no link yet will never get one.
-  recorded = correspondences.sorted_by(each => -each.earlier)
-  var links = Map<Source, Step>()
-  for at, each in recorded {
-    invariant are_links_of(links, recorded[..at], recorded, target)
-
-    if not each.earlier < each.later <= target { continue }
-    for choice, onward in each.answers {
-      invariant every from: Source {
-        is_link_of(
-          links.get(from),
-          followed(
-            recorded[..if _rest.has(from.choice) { at } else { at + 1 }],
-            recorded,
-            target,
-            from,
-          ),
-          from.choice,
-        )
-      }
-
-      from = Source { questionnaire: each.earlier, choice }
-      prove every i in at..recorded.size { recorded[i].earlier < each.later }
-      prove every next: Choice {
-        links.has(Source { questionnaire: each.later, choice: next }) == any other in recorded {
-          other.leads_on(recorded, target, Source { questionnaire: each.later, choice: next })
-        }
-      }
-
-      is_dead_end = each.later < target
-        and not onward.is_empty()
-        and not onward.any(next => links.has(Source { questionnaire: each.later, choice: next }))
-      prove is_dead_end == not each.leads_on(recorded, target, from)
-      if is_dead_end { continue }
-      if links.get(from) is some(link) and link.later > each.later { continue }
-      links[from] = Step { later: each.later, onward }
-    }
-  }
-
-  Translator {
-    target,
-    links,
-    linked_answers: by_question(links),
-    trees,
-    recorded: proof_only(recorded),
-  }
-}
-
-// Whether some chain of the recorded correspondences takes `from` to `end`.
-pub spec fn Translator.could_mean(self, from: Source, end: Choice?) -> Bool {
-  decreases @target - from.questionnaire
-
-  if from.questionnaire >= @target { return end == some(from.choice) }
-  chosen = followed(@recorded, @recorded, @target, from) else return end is none
-  onward = chosen.answers[from.choice]
-  if onward.is_empty() { return end is none }
-  any choice in onward {
-    @could_mean(Source { questionnaire: chosen.later, choice }, end)
-  }
-}
-
-// All that any of these answers could mean. This follows the chains side by side, since there can
-// be exponentially many.
-fn Translator.meaning(self, answers: [Source]) -> Meaning {
-  claim every end: Choice? {
-    result.has(end) == any from in answers { @could_mean(from, end) }
-  }
-
-  var ends = Meaning(), pending = Set.of(answers)
-  while not pending.is_empty() {
-    invariant every end: Choice? {
-      (any from in answers { @could_mean(from, end) })
-        == (ends.has(end) or any source in pending { @could_mean(source, end) })
-    }
-
-    var reached = Set<Source>()
-    for source in pending {
-      invariant every end: Choice? {
-        (any from in answers { @could_mean(from, end) })
-          == (ends.has(end)
-            or (any next in reached { @could_mean(next, end) })
-            or any left in pending { _rest.has(left) and @could_mean(left, end) })
-      }
-
-      if source.questionnaire >= @target {
-        ends.add(source.choice)
-      } else if @links.get(source) is some(link) and not link.onward.is_empty() {
-        reached.extend(link.onward.map(choice => Source { questionnaire: link.later, choice }))
-      } else {
-        ends.add(none)
-      }
-    }
-
-    pending = reached
-  }
-
-  ends
+  linked_answers = by_question(chains.links)
+  Translator { chains, linked_answers, trees }
 }
 
 // Whether some answer to an old question could mean `choice`.
 spec fn Translator.reaches(self, asked: OldQuestion, choice: Choice) -> Bool {
-  any from: Source { from.question() == asked and @could_mean(from, choice) }
+  any from: Source {
+    question_of(from) == asked and @chains.could_mean(from, choice)
+  }
 }
 
 // Some of the target's answers, by their question.
@@ -262,17 +80,17 @@ spec fn Translator.is_reach_of(self, reached: AnswerSets, asked: OldQuestion) ->
 }
 
 fn Translator.answers_reached(self, asked: OldQuestion) -> AnswerSets {
-  proved require asked.questionnaire < @target
+  proved require asked.questionnaire < @chains.target
   claim @is_reach_of(result, asked)
 
   answers = @linked_answers.get(asked) else []
   prove every from: Source {
     every choice: Choice {
-      if from.question() == asked and @could_mean(from, choice) { answers.has(from) }
+      if question_of(from) == asked and @chains.could_mean(from, choice) { answers.has(from) }
     }
   }
 
-  ends = @meaning(answers)
+  ends = @chains.meaning(answers)
   var reached = Map<Key, Set<Key>>()
   for end in ends {
     invariant every choice: Choice {
@@ -291,7 +109,7 @@ fn Translator.answers_reached(self, asked: OldQuestion) -> AnswerSets {
 }
 
 spec fn Translator.is_dropped(self, from: Source) -> Bool {
-  every end: Choice { not @could_mean(from, end) }
+  every end: Choice { not @chains.could_mean(from, end) }
 }
 
 // Whether a dropped answer to an old question led to the question `next`.
@@ -318,7 +136,7 @@ fn Translator.after_dropped(self, asked: OldQuestion) -> Set<Key> {
     }
 
     next = answer.next else continue
-    if @meaning([asked.source(answer.key)]).all(end => end is none) { found.add(next) }
+    if @chains.meaning([asked.source(answer.key)]).all(end => end is none) { found.add(next) }
   }
 
   found
@@ -338,7 +156,7 @@ pub spec fn Translator.agrees_with(self, reach: Reach) -> Bool {
 }
 
 fn Translator.remember(self, asked: OldQuestion, edit reach: Reach) {
-  proved require asked.questionnaire < @target and @trees.has(asked.questionnaire)
+  proved require asked.questionnaire < @chains.target and @trees.has(asked.questionnaire)
   proved require @agrees_with(reach)
   claim @agrees_with(reach)
   claim every other: OldQuestion {
@@ -386,7 +204,7 @@ fn Translator.rival_questions(
   path: Path,
   edit reach: Reach,
 ) -> List<OldQuestion> {
-  proved require asked.questionnaire < @target and @trees.has(asked.questionnaire)
+  proved require asked.questionnaire < @chains.target and @trees.has(asked.questionnaire)
   proved require @agrees_with(reach)
   claim every other: OldQuestion { result.has(other) == @has_rivals_in(other, old asked, path) }
   claim @agrees_with(reach) and every other in result { reach.has(other) }
@@ -598,37 +416,15 @@ spec fn is_supported(votes: Map<Key, Vote>, choice: Choice) -> Bool {
   votes.get(choice.question) is some(vote) and vote.is_for(choice.answer)
 }
 
-pub spec fn sources(questionnaire: Int, path: Path) -> [Source] {
-  path.answers.entry_list().map(entry => Source {
-    questionnaire,
-    choice: Choice { question: entry.key, answer: entry.value },
-  })
-}
-
-spec fn Translator.are_meanings_of(self, meanings: [Meaning], given: [Source]) -> Bool {
-  meanings.size == given.size and every i in 0..given.size {
-    every end: Choice? { meanings[i].has(end) == @could_mean(given[i], end) }
-  }
-}
-
-// What each of the path's answers could mean, in the path's order.
-pub fn Translator.meanings(self, questionnaire: Int, path: Path) -> List<Meaning> {
-  claim @are_meanings_of(result, sources(questionnaire, path))
-
-  path.answers.map((question, answer) => {
-    @meaning([Source { questionnaire, choice: Choice { question, answer } }])
-  })
-}
-
 // Whether one of the given answers could mean `choice`.
 spec fn Translator.is_possible(self, given: [Source], choice: Choice) -> Bool {
-  any from in given { @could_mean(from, choice) }
+  any from in given { @chains.could_mean(from, choice) }
 }
 
 // Whether one of the given answers can mean `choice` and nothing else.
 spec fn Translator.is_implied(self, given: [Source], choice: Choice) -> Bool {
   any from in given {
-    every end: Choice? { @could_mean(from, end) == (end == some(choice)) }
+    every end: Choice? { @chains.could_mean(from, end) == (end == some(choice)) }
   }
 }
 
@@ -636,7 +432,7 @@ spec fn Translator.is_implied(self, given: [Source], choice: Choice) -> Bool {
 spec fn Translator.is_contradicted(self, given: [Source], choice: Choice) -> Bool {
   any from in given {
     every end: Choice? {
-      if @could_mean(from, end) { is_rival(end, choice) }
+      if @chains.could_mean(from, end) { is_rival(end, choice) }
     }
   }
 }
@@ -644,8 +440,8 @@ spec fn Translator.is_contradicted(self, given: [Source], choice: Choice) -> Boo
 // Whether one of the given answers could mean a rival of `choice`, and can't mean `choice` itself.
 spec fn Translator.is_ruled_out(self, given: [Source], choice: Choice) -> Bool {
   any from in given {
-    not @could_mean(from, choice)
-      and any end: Choice? { @could_mean(from, end) and is_rival(end, choice) }
+    not @chains.could_mean(from, choice)
+      and any end: Choice? { @chains.could_mean(from, end) and is_rival(end, choice) }
   }
 }
 
@@ -653,14 +449,14 @@ spec fn Translator.is_ruled_out(self, given: [Source], choice: Choice) -> Bool {
 // question `other` could mean `choice`.
 spec fn Translator.passes_over(self, from: Source, other: OldQuestion, choice: Choice) -> Bool {
   @reaches(other, choice) and every answer: Key {
-    not @could_mean(from, Choice { question: choice.question, answer })
+    not @chains.could_mean(from, Choice { question: choice.question, answer })
   }
 }
 
 // The same, for any of the rivals of the path's answer `from`.
 spec fn Translator.turns_down(self, path: Path, from: Source, choice: Choice) -> Bool {
   any other: OldQuestion {
-    @has_rivals_in(other, from.question(), path) and @passes_over(from, other, choice)
+    @has_rivals_in(other, question_of(from), path) and @passes_over(from, other, choice)
   }
 }
 
@@ -768,8 +564,8 @@ fn Translator.turn_down_rivals(
   edit reach: Reach,
 ) {
   spec given = sources(questionnaire, path)
-  proved require questionnaire < @target and @trees.has(questionnaire)
-  proved require @are_meanings_of(meanings, given) and @agrees_with(reach)
+  proved require questionnaire < @chains.target and @trees.has(questionnaire)
+  proved require @chains.are_meanings_of(meanings, given) and @agrees_with(reach)
   claim is_narrowed(
     old votes,
     votes,
@@ -787,7 +583,7 @@ fn Translator.turn_down_rivals(
       question => @is_written_off(path, given[..at], question),
     )
 
-    prove given[at].question() == OldQuestion { questionnaire, key }
+    prove question_of(given[at]) == OldQuestion { questionnaire, key }
     is_dropped = meanings[at].all(end => end is none)
     prove is_dropped == @is_dropped(given[at])
     spec before = votes
@@ -813,11 +609,11 @@ proof fn a_current_answer_turns_nothing_down(
   given: [Source],
   choice: Choice,
 ) {
-  require every from in given { from.questionnaire == translator.target }
+  require every from in given { from.questionnaire == translator.chains.target }
   claim not translator.is_turned_down(path, given, choice)
 
   prove every from in given {
-    every next: Key { not translator.drops_into(from.question(), next) }
+    every next: Key { not translator.drops_into(question_of(from), next) }
   }
 }
 
@@ -866,13 +662,14 @@ pub fn Translator.translate(
   path: Path,
   edit reach: Reach,
 ) -> Map<Key, Vote> {
-  require questionnaire == @target or (questionnaire < @target and @trees.has(questionnaire))
+  require questionnaire == @chains.target
+    or (questionnaire < @chains.target and @trees.has(questionnaire))
   proved require @agrees_with(reach)
   claim @casts(questionnaire, path, result)
   claim @agrees_with(reach)
 
   spec given = sources(questionnaire, path)
-  meanings = @meanings(questionnaire, path)
+  meanings = @chains.meanings(questionnaire, path)
   prove every choice: Choice {
     is_left_open(meanings, choice) == not @is_ruled_out(given, choice)
   }
@@ -892,7 +689,7 @@ pub fn Translator.translate(
       or votes.get(choice.question) is some(:supports(_))
   }
 
-  if questionnaire == @target {
+  if questionnaire == @chains.target {
     prove every choice: Choice { not @is_turned_down(path, given, choice) } by {
       a_current_answer_turns_nothing_down(self, path, given, choice)
     }
@@ -927,12 +724,12 @@ pub proof fn a_split_answer_supports_nothing(
   }
 
   require one != other
-  require any each in translator.recorded {
-    each.later == translator.target and each.carries(old_answer, translator.target)
+  require any each in translator.chains.recorded {
+    each.later == translator.chains.target and each.carries(old_answer, translator.chains.target)
   }
 
-  require every each in translator.recorded {
-    if each.later == translator.target
+  require every each in translator.chains.recorded {
+    if each.later == translator.chains.target
         and each.answers.get(old_answer.choice) is some(onward)
         and each.earlier == old_answer.questionnaire {
       onward.has(one) and onward.has(other)
@@ -941,8 +738,8 @@ pub proof fn a_split_answer_supports_nothing(
 
   claim every choice: Choice { not is_supported(votes, choice) }
 
-  prove translator.could_mean(old_answer, one)
-  prove translator.could_mean(old_answer, other)
+  prove translator.chains.could_mean(old_answer, one)
+  prove translator.chains.could_mean(old_answer, other)
 }
 
 // Whoever passed over an answer has a vote wherever a revision puts it, and that vote doesn't leave
@@ -956,17 +753,19 @@ pub proof fn an_answer_that_was_passed_over_is_opposed(
   choice: Choice,
 ) {
   require translator.casts(chosen.questionnaire, path, votes)
-  require sources(chosen.questionnaire, path).has(chosen) and rival.question() == chosen.question()
-  require translator.could_mean(rival, choice) and not translator.could_mean(chosen, choice)
+  require sources(chosen.questionnaire, path).has(chosen)
+    and question_of(rival) == question_of(chosen)
+  require translator.chains.could_mean(rival, choice)
+    and not translator.chains.could_mean(chosen, choice)
   claim votes.has(choice.question) and not leaves_open(votes, choice)
 
   spec given = sources(chosen.questionnaire, path)
   if any answer: Key {
-    translator.could_mean(chosen, Choice { question: choice.question, answer })
+    translator.chains.could_mean(chosen, Choice { question: choice.question, answer })
   } {
     prove translator.is_ruled_out(given, choice)
   } else {
-    prove translator.passes_over(chosen, chosen.question(), choice)
+    prove translator.passes_over(chosen, question_of(chosen), choice)
   }
 }
 
@@ -976,19 +775,22 @@ pub proof fn a_current_vote_is_taken_as_it_is(
   path: Path,
   votes: Map<Key, Vote>,
 ) {
-  require translator.casts(translator.target, path, votes)
+  require translator.casts(translator.chains.target, path, votes)
   claim every choice: Choice {
     is_supported(votes, choice) == (path.answers.get(choice.question) == some(choice.answer))
   }
 
-  spec given = sources(translator.target, path)
+  spec given = sources(translator.chains.target, path)
   prove every from in given {
     every end: Choice? {
-      translator.could_mean(from, end) == (end == some(from.choice))
+      translator.chains.could_mean(from, end) == (end == some(from.choice))
     }
   }
 
   prove every question, answer in path.answers {
-    given.has(Source { questionnaire: translator.target, choice: Choice { question, answer } })
+    given.has(Source {
+      questionnaire: translator.chains.target,
+      choice: Choice { question, answer },
+    })
   }
 }

@@ -1,3 +1,4 @@
+import ./chains { Correspondence }
 import ./samples { key, links_of, path_of, tree_of }
 
 fn linking(earlier: Int, later: Int, lines: [Str]) -> Correspondence {
@@ -15,7 +16,8 @@ fn translated(
   offered = tree_of(["a: x y", "b: x y", "c: p q r s", "d: p q"])
   trees = Map.of_pairs([(1, tree_of(old_questions))])
   var reach = Reach()
-  votes = Translator(target, correspondences, trees).translate(1, path_of(words), edit reach)
+  votes =
+    Translator(Chains(target, correspondences), trees).translate(1, path_of(words), edit reach)
   shown = votes.map((question, vote) => match vote {
     :supports(answer) => "{question}.{answer}"
     :ambiguous(:only(answers)) => "{question}?{answers.keys().sorted().join("|")}"

@@ -1,5 +1,5 @@
 // How tests on galaxies with known answers become a volunteer's weight.
-import ./translation { Meaning, Source, Translator }
+import ./chains { Chains, Meaning, Source, sources }
 import ./tree { Choice, Key, Path }
 
 // In thousandths.
@@ -9,21 +9,21 @@ pub type Weight = Int where 0 < it < 1000
 pub const tests_remembered = 20
 
 // Whether all that a known answer could mean are answers to `question`.
-spec fn is_about(translator: Translator, known: Source, question: Key) -> Bool {
-  (any end: Choice? { translator.could_mean(known, end) }) and every end: Choice? {
-    if translator.could_mean(known, end) { end?.question == some(question) }
+spec fn is_about(chains: Chains, known: Source, question: Key) -> Bool {
+  (any end: Choice? { chains.could_mean(known, end) }) and every end: Choice? {
+    if chains.could_mean(known, end) { end?.question == some(question) }
   }
 }
 
 // Whether some known answer is about this question, and each one that is could mean `choice`.
-spec fn is_right(translator: Translator, known: [Source], choice: Choice) -> Bool {
-  (any each in known { is_about(translator, each, choice.question) }) and every each in known {
-    if is_about(translator, each, choice.question) { translator.could_mean(each, choice) }
+spec fn is_right(chains: Chains, known: [Source], choice: Choice) -> Bool {
+  (any each in known { is_about(chains, each, choice.question) }) and every each in known {
+    if is_about(chains, each, choice.question) { chains.could_mean(each, choice) }
   }
 }
 
-spec fn has_right_answer(translator: Translator, known: [Source], question: Key) -> Bool {
-  any answer: Key { is_right(translator, known, Choice { question, answer }) }
+spec fn has_right_answer(chains: Chains, known: [Source], question: Key) -> Bool {
+  any answer: Key { is_right(chains, known, Choice { question, answer }) }
 }
 
 spec fn is_within(meaning: Meaning, question: Key) -> Bool {
@@ -41,10 +41,10 @@ fn only_question(meaning: Meaning) -> Key? {
 }
 
 // For each question that a known answer is about, what all of those that are about it could mean.
-fn right_answers(translator: Translator, known_under: Int, known: Path) -> Map<Key, Meaning> {
-  spec given = translation.sources(known_under, known)
+fn right_answers(chains: Chains, known_under: Int, known: Path) -> Map<Key, Meaning> {
+  spec given = sources(known_under, known)
   claim every choice: Choice {
-    is_right(translator, given, choice)
+    is_right(chains, given, choice)
       == (result.get(choice.question) is some(ends) and ends.has(choice))
   }
 
@@ -52,10 +52,10 @@ fn right_answers(translator: Translator, known_under: Int, known: Path) -> Map<K
     every end in ends { end?.question == some(question) }
   }
 
-  meanings = translator.meanings(known_under, known)
+  meanings = chains.meanings(known_under, known)
   prove every i in 0..given.size {
     every question: Key {
-      is_within(meanings[i], question) == is_about(translator, given[i], question)
+      is_within(meanings[i], question) == is_about(chains, given[i], question)
     }
   }
 
@@ -80,37 +80,37 @@ fn right_answers(translator: Translator, known_under: Int, known: Path) -> Map<K
   right
 }
 
-// Whether a path under the translator's target passes, by the answers that are known under the
+// Whether a path under the chains' target passes, by the answers that are known under the
 // questionnaire `known_under`. It's none, and no test, if none of its questions has a right answer.
-pub fn grade(translator: Translator, known_under: Int, known: Path, path: Path) -> Bool? {
-  require known_under <= translator.target
-  spec given = translation.sources(known_under, known)
+pub fn grade(chains: Chains, known_under: Int, known: Path, path: Path) -> Bool? {
+  require known_under <= chains.target
+  spec given = sources(known_under, known)
   claim (result is none)
-    == every question, _ in path.answers { not has_right_answer(translator, given, question) }
+    == every question, _ in path.answers { not has_right_answer(chains, given, question) }
 
   claim (result == some(false)) == any question, answer in path.answers {
-    has_right_answer(translator, given, question)
-      and not is_right(translator, given, Choice { question, answer })
+    has_right_answer(chains, given, question)
+      and not is_right(chains, given, Choice { question, answer })
   }
 
-  right = right_answers(translator, known_under, known)
+  right = right_answers(chains, known_under, known)
   var is_tested = false
   for question, answer in path.answers {
     invariant is_tested == any done, _ in path.answers {
-      not _rest.has(done) and has_right_answer(translator, given, done)
+      not _rest.has(done) and has_right_answer(chains, given, done)
     }
 
     invariant every done, said in path.answers {
       _rest.has(done)
-        or not has_right_answer(translator, given, done)
-        or is_right(translator, given, Choice { question: done, answer: said })
+        or not has_right_answer(chains, given, done)
+        or is_right(chains, given, Choice { question: done, answer: said })
     }
 
     choices = right.get(question) else continue
     if choices.is_empty() { continue }
     prove choices.keys()[0] is some(one)
-      and is_right(translator, given, Choice { question, answer: one.answer })
-    prove has_right_answer(translator, given, question)
+      and is_right(chains, given, Choice { question, answer: one.answer })
+    prove has_right_answer(chains, given, question)
     if not choices.has(Choice { question, answer }) { return false }
     is_tested = true
   }

@@ -1,5 +1,5 @@
 import ./samples { links_of, path_of }
-import ./translation { Correspondence }
+import ./chains { Correspondence }
 
 expect weight_after([true]) == 666
 expect weight_after([false]) == 333
@@ -14,8 +14,8 @@ test "a failure is forgotten after twenty more tests" {
 
 // The known answers are under questionnaire 1, and the path is under 2.
 fn graded(known: Str, links: [Str], words: Str) -> Bool? {
-  translator = Translator(2, [Correspondence { earlier: 1, later: 2, answers: links_of(links) }])
-  grade(translator, 1, path_of(known), path_of(words))
+  chains = Chains(2, [Correspondence { earlier: 1, later: 2, answers: links_of(links) }])
+  grade(chains, 1, path_of(known), path_of(words))
 }
 
 test "a path is graded on the known answers that it meets" {
@@ -57,13 +57,13 @@ test "however a known answer is split, and split again, its parts pass and all e
   parts = each(some_answers)
   onward = Map.of(parts.words().list(), part => (Text(part), each(some_answers)))
   lines = onward.map((part, next) => "{part}: {next}")
-  translator = Translator(3, [
+  chains = Chains(3, [
     Correspondence { earlier: 1, later: 2, answers: links_of(["a.x: {parts}"]) },
     Correspondence { earlier: 2, later: 3, answers: links_of(lines.map(line => line[..])) },
   ])
 
   for said in ["c.p", "c.q", "c.r", "c.s"] {
     is_part = onward.any((_, next) => next.words().has(said))
-    expect grade(translator, 1, path_of("a.x"), path_of(said)) == is_part
+    expect grade(chains, 1, path_of("a.x"), path_of(said)) == is_part
   }
 }
