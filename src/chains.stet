@@ -1,6 +1,6 @@
 // Follows the chains of correspondences from an old questionnaire's answers to those of a later
 // one, the target, to say what each could mean there.
-import ./tree { Choice, Path }
+import ./tree { Choice, Key, Path }
 
 // For answers of questionnaire `earlier`, all those of `later` that each could mean.
 pub data Correspondence { earlier: Int, later: Int, answers: Map<Choice, List<Choice>> }
@@ -208,4 +208,16 @@ pub fn Chains.meanings(self, questionnaire: Int, path: Path) -> List<Meaning> {
   path.answers.map((question, answer) => {
     @meaning([Source { questionnaire, choice: Choice { question, answer } }])
   })
+}
+
+// Some of the target's answers, by their question.
+pub type AnswerSets = Map<Key, Frozen<Set<Key>>>
+
+pub spec fn includes(sets: AnswerSets, choice: Choice) -> Bool {
+  sets.get(choice.question) is some(answers) and answers.has(choice.answer)
+}
+
+// The same, for sets that are still being built.
+pub spec fn lists(sets: Map<Key, Set<Key>>, choice: Choice) -> Bool {
+  sets.get(choice.question) is some(answers) and answers.has(choice.answer)
 }

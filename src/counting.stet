@@ -9,9 +9,10 @@ import ./access { Scientist }
 import ./correspondences
 import ./galaxies
 import ./questionnaires { Questionnaire }
+import ./rivals { Revisions }
 import ./standing { Quorum, Standing }
 import ./tally { Ballot }
-import ./translation { Reach, Translator, Vote }
+import ./translation { Translator, Vote }
 import ./tree { Key, Path }
 import ./weights { Weight }
 
@@ -45,7 +46,7 @@ data Stored is Row {
 }
 
 const rows_per_read = 5000
-const max_votes_kept = 200_000
+const max_votes_remembered = 200_000
 
 // Walks through the classifications of a range of galaxies, in order of the galaxies' ids. It holds
 // one galaxy's ballots at a time, so a whole project's needn't fit in memory.
@@ -122,43 +123,41 @@ fn Counter.read_more(edit self, scientist: Scientist, edit tx: Tx) {
 // Remembers each path's votes, by its questionnaire and its JSON.
 type Translations {
   translator: Translator,
-  known: Map<(Int, Text), Frozen<Map<Key, Vote>>> = Map(),
-  votes_kept: Int = 0,  // About how many `known` holds.
-  reach: Reach = Map(),
+  remembered: Map<(Int, Text), Frozen<Map<Key, Vote>>> = Map(),
+  votes_remembered: Int = 0,  // About how many `remembered` holds.
 }
-  claim @translator.agrees_with(@reach)
-  claim every key, votes in @known { are_votes_of(votes, @translator, key.0, key.1) }
+  claim every key, votes in @remembered { are_votes_of(votes, @translator.revisions, key.0, key.1) }
 
 spec fn are_votes_of(
   votes: Map<Key, Vote>,
-  translator: Translator,
+  revisions: Revisions,
   questionnaire: Int,
   path: Text,
 ) -> Bool {
   json.try_decode<Path>(path) is some(answers)
-    and questionnaire <= translator.chains.target
-    and translator.casts(questionnaire, answers, votes)
+    and questionnaire <= revisions.chains.target
+    and translation.casts(revisions, questionnaire, answers, votes)
 }
 
 fn Translations.ballot(edit self, take stored: Stored) -> Ballot {
   // A vote keeps its weight, and is read under the questionnaire that was answered.
   claim result.volunteer == stored.volunteer_id and result.weight == stored.weight
   claim result.questionnaire == stored.questionnaire_id and result.cast_at == stored.cast_at
-  claim are_votes_of(result.votes, old @translator, stored.questionnaire_id, stored.path)
-  claim identical(@translator, old @translator)
+  claim are_votes_of(result.votes, old @translator.revisions, stored.questionnaire_id, stored.path)
+  claim identical(@translator.revisions, old @translator.revisions)
 
   Stored { volunteer_id, questionnaire_id, cast_at, weight, path, .. } = take stored
-  if @votes_kept > max_votes_kept {
-    @known.clear()
-    @votes_kept = 0
+  if @votes_remembered > max_votes_remembered {
+    @remembered.clear()
+    @votes_remembered = 0
   }
 
   key = (questionnaire_id, path)
-  if not @known.has(key) {
+  if not @remembered.has(key) {
     answers = json.try_decode<Path>(key.1) else panic("a stored path was checked when it was cast")
-    votes = @translator.translate(questionnaire_id, answers, edit @reach)
-    @votes_kept += max(votes.size, answers.answers.size)
-    @known[key] = Frozen.of(votes)
+    votes = @translator.translate(questionnaire_id, answers)
+    @votes_remembered += max(votes.size, answers.answers.size)
+    @remembered[key] = Frozen.of(votes)
   }
 
   Ballot {
@@ -166,6 +165,6 @@ fn Translations.ballot(edit self, take stored: Stored) -> Ballot {
     questionnaire: questionnaire_id,
     cast_at,
     weight,
-    votes: @known[key],
+    votes: @remembered[key],
   }
 }

@@ -1,6 +1,6 @@
 import ./chains { Chains, Correspondence }
 import ./samples { ballot_of, choices_of, key, links_of, path_of, tree_of }
-import ./translation { Reach, Translator }
+import ./translation { Translator }
 import ./tree { Choice, Path }
 import ./weights { Weight }
 
@@ -110,11 +110,11 @@ test "no label is given over a larger group who ruled it out" (
 
   lines = could_mean.map((name, onward) => "{name}: {onward.join(" ")}")
   links = links_of(lines.map(line => line[..]))
-  translator = translator_of(links)
+  var translator = translator_of(links)
   groups = ["a.x b.x", "a.x b.y", "a.y b.x", "a.y b.y"]
-  var ballots = List<Ballot>(), reach = Reach()
+  var ballots = List<Ballot>()
   for at, words in groups {
-    votes = Frozen.of(translator.translate(1, path_of(words), edit reach))
+    votes = Frozen.of(translator.translate(1, path_of(words)))
     for _ in 0..sizes[at] {
       ballots.push(Ballot {
         volunteer: ballots.size,
@@ -141,9 +141,8 @@ test "no label is given over a larger group who turned it down for a dropped ans
   vague = each("c.p c.q", "c.p c.q c.r", "c.q c.r", "c.p d.p", "d.p", "")
   rival = each("c.p", "c.q", "c.p c.q", "c.p d.p")
   links = links_of(["a.x: {vague}", "b.x:", "b.y: {rival}"])
-  translator = translator_of(links)
-  var reach = Reach()
-  votes = Frozen.of(translator.translate(1, path_of("a.x b.x"), edit reach))
+  var translator = translator_of(links)
+  votes = Frozen.of(translator.translate(1, path_of("a.x b.x")))
   most = List.filled_by(2, volunteer => Ballot {
     volunteer,
     questionnaire: 1,
@@ -177,10 +176,11 @@ test "a label outnumbers all whose answers were lost, and none of them vanishes"
   sizes: [Small; 3],
 ) {
   (first, second) = (revision(1, drawn[0]), revision(2, drawn[1]))
-  translator = Translator(Chains(3, [first, second]), Map.of_pairs([(1, tree_of(["c: p q r"]))]))
-  var ballots = List<Ballot>(), reach = Reach(), lost = 0
+  var translator =
+    Translator(Chains(3, [first, second]), Map.of_pairs([(1, tree_of(["c: p q r"]))]))
+  var ballots = List<Ballot>(), lost = 0
   for at, name in revisable {
-    votes = Frozen.of(translator.translate(1, path_of(name), edit reach))
+    votes = Frozen.of(translator.translate(1, path_of(name)))
     for _ in 0..sizes[at] {
       ballots.push(Ballot {
         volunteer: ballots.size,
@@ -225,10 +225,10 @@ fn labels_of_the_few(
 ) -> List<Text> {
   lines = could_mean.map((name, onward) => "{name}: {onward.join(" ")}")
   links = links_of(lines.map(line => line[..]))
-  translator = translator_of(links, old_tree)
-  var ballots = List<Ballot>(), reach = Reach()
+  var translator = translator_of(links, old_tree)
+  var ballots = List<Ballot>()
   for words in [most, most, most, few, few] {
-    votes = Frozen.of(translator.translate(1, path_of(words), edit reach))
+    votes = Frozen.of(translator.translate(1, path_of(words)))
     ballots.push(Ballot { ..ballot_of(ballots.size, ""), votes })
   }
 

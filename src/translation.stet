@@ -1,16 +1,7 @@
 // What answers under an old questionnaire mean under a later one, the target.
-import ./chains { Chains, Meaning, Source, Step, sources }
+import ./chains { AnswerSets, Chains, Meaning, Source, includes, lists, sources }
+import ./rivals { Memory, OldQuestion, Revisions, question_of }
 import ./tree { Choice, Key, Path, Tree }
-
-pub data OldQuestion { questionnaire: Int, key: Key }
-
-fn question_of(from: Source) -> OldQuestion {
-  OldQuestion { questionnaire: from.questionnaire, key: from.choice.question }
-}
-
-fn OldQuestion.source(self, answer: Key) -> Source {
-  Source { questionnaire: @questionnaire, choice: Choice { question: @key, answer } }
-}
 
 // What a volunteer said about one of the target's questions. An ambiguous vote supports no answer.
 pub type Vote = supports(Key) | ambiguous(Open)
@@ -27,220 +18,6 @@ pub fn Open.has(self, answer: Key) -> Bool {
 }
 
 spec fn Vote.is_for(self, answer: Key) -> Bool { self is :supports(chosen) and chosen == answer }
-
-pub type Translator {
-  pub readonly chains: Chains,
-  linked_answers: Map<OldQuestion, List<Source>>,
-  trees: Map<Int, Tree>,  // By questionnaire.
-}
-  claim is_index_of(@linked_answers, @chains.links)
-
-spec fn is_index_of(index: Map<OldQuestion, List<Source>>, links: Map<Source, Step>) -> Bool {
-  every asked: OldQuestion {
-    every from: Source {
-      (index.get(asked) is some(answers) and answers.has(from))
-        == (links.has(from) and question_of(from) == asked)
-    }
-  }
-}
-
-fn by_question(links: Map<Source, Step>) -> Map<OldQuestion, List<Source>> {
-  claim is_index_of(result, links)
-
-  links.keys().group_by(from => question_of(from))
-}
-
-// `trees` has the questionnaires before the target.
-pub fn Translator.new(take chains: Chains, take trees: Map<Int, Tree>) -> Translator {
-  claim identical(result.chains, old chains) and identical(result.trees, old trees)
-
-  linked_answers = by_question(chains.links)
-  Translator { chains, linked_answers, trees }
-}
-
-// Whether some answer to an old question could mean `choice`.
-spec fn Translator.reaches(self, asked: OldQuestion, choice: Choice) -> Bool {
-  any from: Source {
-    question_of(from) == asked and @chains.could_mean(from, choice)
-  }
-}
-
-// Some of the target's answers, by their question.
-pub type AnswerSets = Map<Key, Frozen<Set<Key>>>
-
-spec fn includes(sets: AnswerSets, choice: Choice) -> Bool {
-  sets.get(choice.question) is some(answers) and answers.has(choice.answer)
-}
-
-spec fn Translator.is_reach_of(self, reached: AnswerSets, asked: OldQuestion) -> Bool {
-  (every choice: Choice { includes(reached, choice) == @reaches(asked, choice) })
-    and every question, _ in reached {
-      any answer: Key { includes(reached, Choice { question, answer }) }
-    }
-}
-
-fn Translator.answers_reached(self, asked: OldQuestion) -> AnswerSets {
-  proved require asked.questionnaire < @chains.target
-  claim @is_reach_of(result, asked)
-
-  answers = @linked_answers.get(asked) else []
-  prove every from: Source {
-    every choice: Choice {
-      if question_of(from) == asked and @chains.could_mean(from, choice) { answers.has(from) }
-    }
-  }
-
-  ends = @chains.meaning(answers)
-  var reached = Map<Key, Set<Key>>()
-  for end in ends {
-    invariant every choice: Choice {
-      lists(reached, choice) == (ends.has(choice) and not _rest.has(choice))
-    }
-
-    invariant every question, _ in reached {
-      any answer: Key { lists(reached, Choice { question, answer }) }
-    }
-
-    choice = end else continue
-    reached.get_or_insert(choice.question, Set()).add(choice.answer)
-  }
-
-  Map.of(reached.entry_list(), entry => (entry.key, Frozen.of(entry.value)))
-}
-
-spec fn Translator.is_dropped(self, from: Source) -> Bool {
-  every end: Choice { not @chains.could_mean(from, end) }
-}
-
-// Whether a dropped answer to an old question led to the question `next`.
-spec fn Translator.drops_into(self, asked: OldQuestion, next: Key) -> Bool {
-  @trees.get(asked.questionnaire) is some(tree)
-    and tree.question(asked.key) is some(question)
-    and any answer in question.answers {
-      answer.next == some(next) and @is_dropped(asked.source(answer.key))
-    }
-}
-
-fn Translator.after_dropped(self, asked: OldQuestion) -> Set<Key> {
-  proved require @trees.has(asked.questionnaire)
-  claim every next: Key { result.has(next) == @drops_into(asked, next) }
-
-  question = @trees[asked.questionnaire].question(asked.key)
-    else panic("a path's questions are its questionnaire's")
-  var found = Set<Key>()
-  for at, answer in question.answers {
-    invariant every next: Key {
-      found.has(next) == any done in question.answers[..at] {
-        done.next == some(next) and @is_dropped(asked.source(done.key))
-      }
-    }
-
-    next = answer.next else continue
-    if @chains.meaning([asked.source(answer.key)]).all(end => end is none) { found.add(next) }
-  }
-
-  found
-}
-
-pub data Reached { answers: AnswerSets, after_dropped: Set<Key> }
-
-// Remembers what each old question's answers reach, from one path to the next. Without it, each
-// answer would follow all of its rivals' chains again.
-pub type Reach = Map<OldQuestion, Reached>
-
-pub spec fn Translator.agrees_with(self, reach: Reach) -> Bool {
-  every asked, reached in reach {
-    @is_reach_of(reached.answers, asked)
-      and every next: Key { reached.after_dropped.has(next) == @drops_into(asked, next) }
-  }
-}
-
-fn Translator.remember(self, asked: OldQuestion, edit reach: Reach) {
-  proved require asked.questionnaire < @chains.target and @trees.has(asked.questionnaire)
-  proved require @agrees_with(reach)
-  claim @agrees_with(reach)
-  claim every other: OldQuestion {
-    reach.has(other) == (other == asked or (old reach).has(other))
-  }
-
-  if reach.has(asked) { return }
-  reach[asked] = Reached { answers: @answers_reached(asked), after_dropped: @after_dropped(asked) }
-}
-
-// The old question that's at this position in its questionnaire.
-spec fn Translator.question_at(self, questionnaire: Int, at: Int) -> OldQuestion? {
-  tree = try @trees.get(questionnaire)
-  OldQuestion { questionnaire, key: (try tree.questions.get(at)).key }
-}
-
-// Whether the answers of the question at this position stand for a dropped rival of the path's
-// answer to `asked`. They do if the volunteer didn't answer it, and that rival led to it, or a
-// dropped answer did that itself stands for one.
-spec fn Translator.stands_in(self, at: Int, asked: OldQuestion, path: Path) -> Bool {
-  decreases at
-  claim if result {
-    any next: Key { @drops_into(asked, next) and not path.answers.has(next) }
-  }
-
-  question = @question_at(asked.questionnaire, at) else return false
-  not path.answers.has(question.key)
-    and (@drops_into(asked, question.key) or any earlier in 0..at {
-      @stands_in(earlier, asked, path)
-        and @question_at(asked.questionnaire, earlier) is some(before)
-        and @drops_into(before, question.key)
-    })
-}
-
-// Whether the answers of `other` count as rivals of the path's answer to `asked`.
-spec fn Translator.has_rivals_in(self, other: OldQuestion, asked: OldQuestion, path: Path) -> Bool {
-  other == asked or any at: Int {
-    @stands_in(at, asked, path) and @question_at(asked.questionnaire, at) == some(other)
-  }
-}
-
-fn Translator.rival_questions(
-  self,
-  take asked: OldQuestion,
-  path: Path,
-  edit reach: Reach,
-) -> List<OldQuestion> {
-  proved require asked.questionnaire < @chains.target and @trees.has(asked.questionnaire)
-  proved require @agrees_with(reach)
-  claim every other: OldQuestion { result.has(other) == @has_rivals_in(other, old asked, path) }
-  claim @agrees_with(reach) and every other in result { reach.has(other) }
-
-  @remember(asked, edit reach)
-  if reach[asked].after_dropped.all(next => path.answers.has(next)) { return [asked] }
-
-  // An answer only leads further down the list, so one pass finds them all.
-  var found: List<OldQuestion> = [asked], led_to = copy reach[asked].after_dropped
-  for at, question in @trees[asked.questionnaire].questions {
-    invariant @agrees_with(reach) and every other in found { reach.has(other) }
-    invariant every next: Key {
-      led_to.has(next)
-        == (@drops_into(asked, next) or any earlier in 0..at {
-          @stands_in(earlier, asked, path)
-            and @question_at(asked.questionnaire, earlier) is some(before)
-            and @drops_into(before, next)
-        })
-    }
-
-    invariant every other: OldQuestion {
-      found.has(other)
-        == (other == asked or any done in 0..at {
-          @stands_in(done, asked, path) and @question_at(asked.questionnaire, done) == some(other)
-        })
-    }
-
-    if not led_to.has(question.key) or path.answers.has(question.key) { continue }
-    skipped = OldQuestion { questionnaire: asked.questionnaire, key: question.key }
-    @remember(skipped, edit reach)
-    led_to.add_all(reach[skipped].after_dropped)
-    found.push(skipped)
-  }
-
-  found
-}
 
 spec fn can_only_be(meaning: Meaning, choice: Choice) -> Bool {
   every end: Choice? { meaning.has(end) == (end == some(choice)) }
@@ -408,66 +185,70 @@ fn votes_from(meanings: [Meaning]) -> Map<Key, Vote> {
   votes
 }
 
-spec fn lists(possible: Map<Key, Set<Key>>, choice: Choice) -> Bool {
-  possible.get(choice.question) is some(answers) and answers.has(choice.answer)
-}
-
 spec fn is_supported(votes: Map<Key, Vote>, choice: Choice) -> Bool {
   votes.get(choice.question) is some(vote) and vote.is_for(choice.answer)
 }
 
 // Whether one of the given answers could mean `choice`.
-spec fn Translator.is_possible(self, given: [Source], choice: Choice) -> Bool {
-  any from in given { @chains.could_mean(from, choice) }
+spec fn is_possible(chains: Chains, given: [Source], choice: Choice) -> Bool {
+  any from in given { chains.could_mean(from, choice) }
 }
 
 // Whether one of the given answers can mean `choice` and nothing else.
-spec fn Translator.is_implied(self, given: [Source], choice: Choice) -> Bool {
+spec fn is_implied(chains: Chains, given: [Source], choice: Choice) -> Bool {
   any from in given {
-    every end: Choice? { @chains.could_mean(from, end) == (end == some(choice)) }
+    every end: Choice? { chains.could_mean(from, end) == (end == some(choice)) }
   }
 }
 
 // Whether one of the given answers can mean nothing but rivals of `choice`.
-spec fn Translator.is_contradicted(self, given: [Source], choice: Choice) -> Bool {
+spec fn is_contradicted(chains: Chains, given: [Source], choice: Choice) -> Bool {
   any from in given {
     every end: Choice? {
-      if @chains.could_mean(from, end) { is_rival(end, choice) }
+      if chains.could_mean(from, end) { is_rival(end, choice) }
     }
   }
 }
 
 // Whether one of the given answers could mean a rival of `choice`, and can't mean `choice` itself.
-spec fn Translator.is_ruled_out(self, given: [Source], choice: Choice) -> Bool {
+spec fn is_ruled_out(chains: Chains, given: [Source], choice: Choice) -> Bool {
   any from in given {
-    not @chains.could_mean(from, choice)
-      and any end: Choice? { @chains.could_mean(from, end) and is_rival(end, choice) }
+    not chains.could_mean(from, choice)
+      and any end: Choice? { chains.could_mean(from, end) and is_rival(end, choice) }
   }
 }
 
 // Whether `from` can mean no answer to the question of `choice`, while an answer to the old
 // question `other` could mean `choice`.
-spec fn Translator.passes_over(self, from: Source, other: OldQuestion, choice: Choice) -> Bool {
-  @reaches(other, choice) and every answer: Key {
-    not @chains.could_mean(from, Choice { question: choice.question, answer })
+spec fn passes_over(
+  revisions: Revisions,
+  from: Source,
+  other: OldQuestion,
+  choice: Choice,
+) -> Bool {
+  revisions.reaches(other, choice) and every answer: Key {
+    not revisions.chains.could_mean(from, Choice { question: choice.question, answer })
   }
 }
 
 // The same, for any of the rivals of the path's answer `from`.
-spec fn Translator.turns_down(self, path: Path, from: Source, choice: Choice) -> Bool {
+spec fn turns_down(revisions: Revisions, path: Path, from: Source, choice: Choice) -> Bool {
   any other: OldQuestion {
-    @has_rivals_in(other, question_of(from), path) and @passes_over(from, other, choice)
+    revisions.has_rivals_in(other, question_of(from), path)
+      and passes_over(revisions, from, other, choice)
   }
 }
 
-spec fn Translator.is_turned_down(self, path: Path, given: [Source], choice: Choice) -> Bool {
-  any from in given { @turns_down(path, from, choice) }
+spec fn is_turned_down(revisions: Revisions, path: Path, given: [Source], choice: Choice) -> Bool {
+  any from in given { turns_down(revisions, path, from, choice) }
 }
 
 // Whether one of the given answers was dropped, and turns down any of this question's.
-spec fn Translator.is_written_off(self, path: Path, given: [Source], question: Key) -> Bool {
+spec fn is_written_off(revisions: Revisions, path: Path, given: [Source], question: Key) -> Bool {
   any from in given {
-    @is_dropped(from) and any answer: Key { @turns_down(path, from, Choice { question, answer }) }
+    revisions.is_dropped(from) and any answer: Key {
+      turns_down(revisions, path, from, Choice { question, answer })
+    }
   }
 }
 
@@ -555,85 +336,97 @@ fn turn_down(edit votes: Map<Key, Vote>, rivals: AnswerSets, meaning: Meaning, i
   }
 }
 
-fn Translator.turn_down_rivals(
-  self,
+fn turn_down_rivals(
+  revisions: Revisions,
   questionnaire: Int,
   path: Path,
   meanings: [Meaning],
   edit votes: Map<Key, Vote>,
-  edit reach: Reach,
+  edit memory: Memory,
 ) {
   spec given = sources(questionnaire, path)
-  proved require questionnaire < @chains.target and @trees.has(questionnaire)
-  proved require @chains.are_meanings_of(meanings, given) and @agrees_with(reach)
+  proved require questionnaire < revisions.chains.target and revisions.trees.has(questionnaire)
+  proved require revisions.chains.are_meanings_of(meanings, given) and revisions.agrees_with(memory)
   claim is_narrowed(
     old votes,
     votes,
-    choice => @is_turned_down(path, given, choice),
-    question => @is_written_off(path, given, question),
+    choice => is_turned_down(revisions, path, given, choice),
+    question => is_written_off(revisions, path, given, question),
   )
 
-  claim @agrees_with(reach)
+  claim revisions.agrees_with(memory)
 
   for at, key in path.answers.keys() {
     invariant is_narrowed(
       old votes,
       votes,
-      choice => @is_turned_down(path, given[..at], choice),
-      question => @is_written_off(path, given[..at], question),
+      choice => is_turned_down(revisions, path, given[..at], choice),
+      question => is_written_off(revisions, path, given[..at], question),
     )
 
     prove question_of(given[at]) == OldQuestion { questionnaire, key }
     is_dropped = meanings[at].all(end => end is none)
-    prove is_dropped == @is_dropped(given[at])
+    prove is_dropped == revisions.is_dropped(given[at])
     spec before = votes
-    others = @rival_questions(OldQuestion { questionnaire, key }, path, edit reach)
+    others = revisions.rival_questions(OldQuestion { questionnaire, key }, path, edit memory)
     for done, other in others {
       invariant is_narrowed(
         before,
         votes,
-        choice => any each in others[..done] { @passes_over(given[at], each, choice) },
+        choice => any each in others[..done] { passes_over(revisions, given[at], each, choice) },
         question => is_dropped and any each in others[..done] {
-          any answer: Key { @passes_over(given[at], each, Choice { question, answer }) }
+          any answer: Key {
+            passes_over(revisions, given[at], each, Choice { question, answer })
+          }
         },
       )
 
-      turn_down(edit votes, reach[other].answers, meanings[at], is_dropped)
+      turn_down(edit votes, memory[other].answers, meanings[at], is_dropped)
     }
   }
 }
 
 proof fn a_current_answer_turns_nothing_down(
-  translator: Translator,
+  revisions: Revisions,
   path: Path,
   given: [Source],
   choice: Choice,
 ) {
-  require every from in given { from.questionnaire == translator.chains.target }
-  claim not translator.is_turned_down(path, given, choice)
+  require every from in given { from.questionnaire == revisions.chains.target }
+  claim not is_turned_down(revisions, path, given, choice)
 
   prove every from in given {
-    every next: Key { not translator.drops_into(question_of(from), next) }
+    every next: Key { not revisions.drops_into(question_of(from), next) }
   }
 }
 
 // Whether `votes` are those that the path casts.
-pub spec fn Translator.casts(self, questionnaire: Int, path: Path, votes: Map<Key, Vote>) -> Bool {
+pub spec fn casts(
+  revisions: Revisions,
+  questionnaire: Int,
+  path: Path,
+  votes: Map<Key, Vote>,
+) -> Bool {
   given = sources(questionnaire, path)
 
   // An answer is supported just when an old one can only mean it, and none can only mean its
   // rivals.
   has_right_support = every choice: Choice {
     is_supported(votes, choice)
-      == (@is_implied(given, choice) and not @is_contradicted(given, choice))
+      == (is_implied(revisions.chains, given, choice)
+        and not is_contradicted(revisions.chains, given, choice))
   }
 
   // A question gets a vote just when an old answer could mean one of its own, or a rival of an
   // old answer could.
   has_right_questions = every question: Key {
     votes.has(question)
-      == ((any answer: Key { @is_turned_down(path, given, Choice { question, answer }) })
-        or any answer: Key { @is_possible(given, Choice { question, answer }) })
+      == ((any answer: Key {
+        is_turned_down(revisions, path, given, Choice { question, answer })
+      })
+        or any answer: Key {
+          is_possible(revisions.chains, given, Choice { question, answer })
+        })
   }
 
   // An ambiguous vote lists what it could mean, but nothing that the volunteer also ruled out or
@@ -643,11 +436,14 @@ pub spec fn Translator.casts(self, questionnaire: Int, path: Path, votes: Map<Ke
     question = choice.question
     if votes.get(question) is some(:ambiguous(answers)) {
       answers.has(choice.answer)
-        == (not @is_turned_down(path, given, choice)
-          and if any answer: Key { @is_possible(given, Choice { question, answer }) } {
-            @is_possible(given, choice) and not @is_ruled_out(given, choice)
+        == (not is_turned_down(revisions, path, given, choice)
+          and if any answer: Key {
+            is_possible(revisions.chains, given, Choice { question, answer })
+          } {
+            is_possible(revisions.chains, given, choice)
+              and not is_ruled_out(revisions.chains, given, choice)
           } else {
-            not @is_written_off(path, given, question)
+            not is_written_off(revisions, path, given, question)
           })
     }
   }
@@ -655,50 +451,60 @@ pub spec fn Translator.casts(self, questionnaire: Int, path: Path, votes: Map<Ke
   has_right_support and has_right_questions and has_right_doubts
 }
 
+pub type Translator { pub readonly revisions: Revisions, memory: Memory = Map() }
+  claim @revisions.agrees_with(@memory)
+
+// `trees` has the questionnaires before the target.
+pub fn Translator.new(take chains: Chains, take trees: Map<Int, Tree>) -> Translator {
+  claim identical(result.revisions.chains, old chains)
+  claim identical(result.revisions.trees, old trees)
+
+  Translator { revisions: Revisions(chains, trees) }
+}
+
 // The votes that one classification's answers cast, by the target's question.
-pub fn Translator.translate(
-  self,
-  questionnaire: Int,
-  path: Path,
-  edit reach: Reach,
-) -> Map<Key, Vote> {
-  require questionnaire == @chains.target
-    or (questionnaire < @chains.target and @trees.has(questionnaire))
-  proved require @agrees_with(reach)
-  claim @casts(questionnaire, path, result)
-  claim @agrees_with(reach)
+pub fn Translator.translate(edit self, questionnaire: Int, path: Path) -> Map<Key, Vote> {
+  require questionnaire == @revisions.chains.target
+    or (questionnaire < @revisions.chains.target and @revisions.trees.has(questionnaire))
+  claim casts(@revisions, questionnaire, path, result)
+  claim identical(@revisions, old @revisions)
 
   spec given = sources(questionnaire, path)
-  meanings = @chains.meanings(questionnaire, path)
+  meanings = @revisions.chains.meanings(questionnaire, path)
   prove every choice: Choice {
-    is_left_open(meanings, choice) == not @is_ruled_out(given, choice)
+    is_left_open(meanings, choice) == not is_ruled_out(@revisions.chains, given, choice)
   }
 
   var votes = votes_from(meanings)
   prove every choice: Choice {
     is_supported(votes, choice)
-      == (@is_implied(given, choice) and not @is_contradicted(given, choice))
+      == (is_implied(@revisions.chains, given, choice)
+        and not is_contradicted(@revisions.chains, given, choice))
   }
 
   prove every question: Key {
-    votes.has(question) == any answer: Key { @is_possible(given, Choice { question, answer }) }
+    votes.has(question) == any answer: Key {
+      is_possible(@revisions.chains, given, Choice { question, answer })
+    }
   }
 
   prove every choice: Choice {
-    leaves_open(votes, choice) == (@is_possible(given, choice) and not @is_ruled_out(given, choice))
+    leaves_open(votes, choice)
+        == (is_possible(@revisions.chains, given, choice)
+          and not is_ruled_out(@revisions.chains, given, choice))
       or votes.get(choice.question) is some(:supports(_))
   }
 
-  if questionnaire == @chains.target {
-    prove every choice: Choice { not @is_turned_down(path, given, choice) } by {
-      a_current_answer_turns_nothing_down(self, path, given, choice)
+  if questionnaire == @revisions.chains.target {
+    prove every choice: Choice { not is_turned_down(@revisions, path, given, choice) } by {
+      a_current_answer_turns_nothing_down(@revisions, path, given, choice)
     }
 
     return votes
   }
 
   spec direct = votes
-  @turn_down_rivals(questionnaire, path, meanings, edit votes, edit reach)
+  turn_down_rivals(@revisions, questionnaire, path, meanings, edit votes, edit @memory)
   prove every question: Key {
     if direct.get(question) is some(:supports(answer)) {
       is_supported(votes, Choice { question, answer })
@@ -711,25 +517,25 @@ pub fn Translator.translate(
 // The spec's rule in its own words, and not through `could_mean`: if a scientist has recorded that
 // an old answer could mean two of the target's, it supports nothing, whatever else is recorded.
 pub proof fn a_split_answer_supports_nothing(
-  translator: Translator,
+  revisions: Revisions,
   old_answer: Source,
   path: Path,
   votes: Map<Key, Vote>,
   one: Choice,
   other: Choice,
 ) {
-  require translator.casts(old_answer.questionnaire, path, votes)
+  require casts(revisions, old_answer.questionnaire, path, votes)
   require every question, answer in path.answers {
     Choice { question, answer } == old_answer.choice
   }
 
   require one != other
-  require any each in translator.chains.recorded {
-    each.later == translator.chains.target and each.carries(old_answer, translator.chains.target)
+  require any each in revisions.chains.recorded {
+    each.later == revisions.chains.target and each.carries(old_answer, revisions.chains.target)
   }
 
-  require every each in translator.chains.recorded {
-    if each.later == translator.chains.target
+  require every each in revisions.chains.recorded {
+    if each.later == revisions.chains.target
         and each.answers.get(old_answer.choice) is some(onward)
         and each.earlier == old_answer.questionnaire {
       onward.has(one) and onward.has(other)
@@ -738,58 +544,58 @@ pub proof fn a_split_answer_supports_nothing(
 
   claim every choice: Choice { not is_supported(votes, choice) }
 
-  prove translator.chains.could_mean(old_answer, one)
-  prove translator.chains.could_mean(old_answer, other)
+  prove revisions.chains.could_mean(old_answer, one)
+  prove revisions.chains.could_mean(old_answer, other)
 }
 
 // Whoever passed over an answer has a vote wherever a revision puts it, and that vote doesn't leave
 // it open, unless what they chose could mean the same.
 pub proof fn an_answer_that_was_passed_over_is_opposed(
-  translator: Translator,
+  revisions: Revisions,
   path: Path,
   votes: Map<Key, Vote>,
   chosen: Source,
   rival: Source,
   choice: Choice,
 ) {
-  require translator.casts(chosen.questionnaire, path, votes)
+  require casts(revisions, chosen.questionnaire, path, votes)
   require sources(chosen.questionnaire, path).has(chosen)
     and question_of(rival) == question_of(chosen)
-  require translator.chains.could_mean(rival, choice)
-    and not translator.chains.could_mean(chosen, choice)
+  require revisions.chains.could_mean(rival, choice)
+    and not revisions.chains.could_mean(chosen, choice)
   claim votes.has(choice.question) and not leaves_open(votes, choice)
 
   spec given = sources(chosen.questionnaire, path)
   if any answer: Key {
-    translator.chains.could_mean(chosen, Choice { question: choice.question, answer })
+    revisions.chains.could_mean(chosen, Choice { question: choice.question, answer })
   } {
-    prove translator.is_ruled_out(given, choice)
+    prove is_ruled_out(revisions.chains, given, choice)
   } else {
-    prove translator.passes_over(chosen, question_of(chosen), choice)
+    prove passes_over(revisions, chosen, question_of(chosen), choice)
   }
 }
 
 // No correspondence can change or drop a vote that was cast under the target itself.
 pub proof fn a_current_vote_is_taken_as_it_is(
-  translator: Translator,
+  revisions: Revisions,
   path: Path,
   votes: Map<Key, Vote>,
 ) {
-  require translator.casts(translator.chains.target, path, votes)
+  require casts(revisions, revisions.chains.target, path, votes)
   claim every choice: Choice {
     is_supported(votes, choice) == (path.answers.get(choice.question) == some(choice.answer))
   }
 
-  spec given = sources(translator.chains.target, path)
+  spec given = sources(revisions.chains.target, path)
   prove every from in given {
     every end: Choice? {
-      translator.chains.could_mean(from, end) == (end == some(from.choice))
+      revisions.chains.could_mean(from, end) == (end == some(from.choice))
     }
   }
 
   prove every question, answer in path.answers {
     given.has(Source {
-      questionnaire: translator.chains.target,
+      questionnaire: revisions.chains.target,
       choice: Choice { question, answer },
     })
   }

@@ -15,9 +15,8 @@ fn translated(
 ) -> Text {
   offered = tree_of(["a: x y", "b: x y", "c: p q r s", "d: p q"])
   trees = Map.of_pairs([(1, tree_of(old_questions))])
-  var reach = Reach()
-  votes =
-    Translator(Chains(target, correspondences), trees).translate(1, path_of(words), edit reach)
+  var translator = Translator(Chains(target, correspondences), trees)
+  votes = translator.translate(1, path_of(words))
   shown = votes.map((question, vote) => match vote {
     :supports(answer) => "{question}.{answer}"
     :ambiguous(:only(answers)) => "{question}?{answers.keys().sorted().join("|")}"
