@@ -12,8 +12,9 @@ import ./questionnaires { Questionnaire }
 import ./rivals { Revisions }
 import ./standing { Quorum, Standing }
 import ./tally { Ballot }
-import ./translation { Translator, Vote }
+import ./translation { Translator }
 import ./tree { Key, Path }
+import ./votes { Vote }
 import ./weights { Weight }
 
 // Only scientists see the votes so far, so that volunteers don't follow the crowd.

@@ -1,8 +1,8 @@
 // Short ways to write questions and paths in tests.
 import ./tally { Ballot }
-import ./translation { Vote }
-import ./weights { Weight }
 import ./tree { Answer, Choice, Key, Path, Question, Tree }
+import ./votes { Vote }
+import ./weights { Weight }
 
 pub fn key(text: Str) -> Key { Key.of(text) else panic("not a key") }
 

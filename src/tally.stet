@@ -1,7 +1,7 @@
 // Counts the translated votes about one galaxy.
 import json { Json }
-import ./translation { Vote }
 import ./tree { Key, Question }
+import ./votes { Vote }
 import ./weights { Weight }
 
 // One classification, which was made under `questionnaire`, with its votes by the target's
