@@ -24,7 +24,7 @@ pub Standing is Json {
   writes_null = true
 }
 
-// The weight of the ambiguous votes that can't mean `answer`. They support no rival, but a label
+// The weight of the ambiguous votes that can't mean `answer`. They support no other, but a label
 // that ignored them could come from the few voters whose answer happened to translate.
 spec fn doubt_about(ballots: [Ballot], question: Key, answer: Key) -> Int {
   ballots.sum(ballot => {
@@ -36,12 +36,12 @@ spec fn doubt_about(ballots: [Ballot], question: Key, answer: Key) -> Int {
   })
 }
 
-// Whether `answer` would still be ahead of any rival that got all the doubtful votes.
+// Whether `answer` would still be ahead of any other that got all the doubtful votes.
 spec fn is_clear_leader(ballots: [Ballot], question: Question, answer: Key) -> Bool {
-  every rival in question.answers {
-    rival.key == answer
+  every other in question.answers {
+    other.key == answer
       or weight_for(ballots, question.key, answer)
-        > weight_for(ballots, question.key, rival.key) + doubt_about(ballots, question.key, answer)
+        > weight_for(ballots, question.key, other.key) + doubt_about(ballots, question.key, answer)
   }
 }
 

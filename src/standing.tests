@@ -137,7 +137,7 @@ test "no label is given over a larger group who ruled it out" (
   }
 }
 
-test "no label is given over a larger group who turned it down for a dropped answer" {
+test "no label is given over a larger group who chose a dropped answer instead" {
   vague = each("c.p c.q", "c.p c.q c.r", "c.q c.r", "c.p d.p", "d.p", "")
   rival = each("c.p", "c.q", "c.p c.q", "c.p d.p")
   links = links_of(["a.x: {vague}", "b.x:", "b.y: {rival}"])
@@ -238,7 +238,7 @@ fn labels_of_the_few(
     .map((question, answer) => "{question}.{answer}")
 }
 
-test "no label is given over a larger group who passed it over, wherever it went" (
+test "no label is given over a larger group who chose its rival, wherever it went" (
   drawn: [List<NewAnswer>; 5],
 ) {
   could_mean = drawn_links("a.x a.y a.z b.x b.y", drawn)

@@ -5,8 +5,11 @@ import ./chains { Chains, Meaning, Source, sources }
 import ./rivals { Memory, OldQuestion, Revisions, question_of }
 import ./tree { Choice, Key, Path, Tree }
 import ./votes {
-  Vote, is_left_open, is_narrowed, is_rival, is_supported, leaves_open, turn_down, votes_from,
+  Vote, is_narrowed, is_other_answer, is_ruled_out_by_any, is_supported, leaves_open, rule_out,
+  votes_from,
 }
+
+// ## What a path's answers could mean
 
 // Whether one of the given answers could mean `choice`.
 spec fn is_possible(chains: Chains, given: [Source], choice: Choice) -> Bool {
@@ -20,26 +23,33 @@ spec fn is_implied(chains: Chains, given: [Source], choice: Choice) -> Bool {
   }
 }
 
-// Whether one of the given answers can mean nothing but rivals of `choice`.
+// Whether one of the given answers can mean nothing but other answers to the question of `choice`.
 spec fn is_contradicted(chains: Chains, given: [Source], choice: Choice) -> Bool {
   any from in given {
     every end: Choice? {
-      if chains.could_mean(from, end) { is_rival(end, choice) }
+      if chains.could_mean(from, end) { is_other_answer(end, choice) }
     }
   }
 }
 
-// Whether one of the given answers could mean a rival of `choice`, and can't mean `choice` itself.
-spec fn is_ruled_out(chains: Chains, given: [Source], choice: Choice) -> Bool {
+// ## Ruling out
+// An old answer rules out one of the target's in three ways: directly, by what it could mean
+// itself; by a rival, which could have meant it; or along with its whole question, if the old
+// answer was dropped.
+
+// Whether one of the given answers can't mean `choice`, but could mean another answer to its
+// question.
+spec fn is_ruled_out_directly(chains: Chains, given: [Source], choice: Choice) -> Bool {
   any from in given {
-    not chains.could_mean(from, choice)
-      and any end: Choice? { chains.could_mean(from, end) and is_rival(end, choice) }
+    not chains.could_mean(from, choice) and any end: Choice? {
+      chains.could_mean(from, end) and is_other_answer(end, choice)
+    }
   }
 }
 
 // Whether `from` can mean no answer to the question of `choice`, while an answer to the old
 // question `other` could mean `choice`.
-spec fn passes_over(
+spec fn rules_out_by_rivals_in(
   revisions: Revisions,
   from: Source,
   other: OldQuestion,
@@ -51,27 +61,37 @@ spec fn passes_over(
 }
 
 // The same, for any of the rivals of the path's answer `from`.
-spec fn turns_down(revisions: Revisions, path: Path, from: Source, choice: Choice) -> Bool {
+spec fn rules_out_by_rival(revisions: Revisions, path: Path, from: Source, choice: Choice) -> Bool {
   any other: OldQuestion {
     revisions.has_rivals_in(other, question_of(from), path)
-      and passes_over(revisions, from, other, choice)
+      and rules_out_by_rivals_in(revisions, from, other, choice)
   }
 }
 
-spec fn is_turned_down(revisions: Revisions, path: Path, given: [Source], choice: Choice) -> Bool {
-  any from in given { turns_down(revisions, path, from, choice) }
+spec fn is_ruled_out_by_rival(
+  revisions: Revisions,
+  path: Path,
+  given: [Source],
+  choice: Choice,
+) -> Bool {
+  any from in given { rules_out_by_rival(revisions, path, from, choice) }
 }
 
-// Whether one of the given answers was dropped, and turns down any of this question's.
-spec fn is_written_off(revisions: Revisions, path: Path, given: [Source], question: Key) -> Bool {
+// Whether one of the given answers was dropped, and rules out any of this question's by a rival.
+spec fn is_ruled_out_whole(
+  revisions: Revisions,
+  path: Path,
+  given: [Source],
+  question: Key,
+) -> Bool {
   any from in given {
     revisions.is_dropped(from) and any answer: Key {
-      turns_down(revisions, path, from, Choice { question, answer })
+      rules_out_by_rival(revisions, path, from, Choice { question, answer })
     }
   }
 }
 
-fn turn_down_rivals(
+fn rule_out_by_rivals(
   revisions: Revisions,
   questionnaire: Int,
   path: Path,
@@ -85,8 +105,8 @@ fn turn_down_rivals(
   claim is_narrowed(
     old votes,
     votes,
-    choice => is_turned_down(revisions, path, given, choice),
-    question => is_written_off(revisions, path, given, question),
+    choice => is_ruled_out_by_rival(revisions, path, given, choice),
+    question => is_ruled_out_whole(revisions, path, given, question),
   )
 
   claim revisions.agrees_with(memory)
@@ -95,8 +115,8 @@ fn turn_down_rivals(
     invariant is_narrowed(
       old votes,
       votes,
-      choice => is_turned_down(revisions, path, given[..at], choice),
-      question => is_written_off(revisions, path, given[..at], question),
+      choice => is_ruled_out_by_rival(revisions, path, given[..at], choice),
+      question => is_ruled_out_whole(revisions, path, given[..at], question),
     )
 
     prove question_of(given[at]) == OldQuestion { questionnaire, key }
@@ -108,32 +128,36 @@ fn turn_down_rivals(
       invariant is_narrowed(
         before,
         votes,
-        choice => any each in others[..done] { passes_over(revisions, given[at], each, choice) },
+        choice => any each in others[..done] {
+          rules_out_by_rivals_in(revisions, given[at], each, choice)
+        },
         question => is_dropped and any each in others[..done] {
           any answer: Key {
-            passes_over(revisions, given[at], each, Choice { question, answer })
+            rules_out_by_rivals_in(revisions, given[at], each, Choice { question, answer })
           }
         },
       )
 
-      turn_down(edit votes, memory[other].answers, meanings[at], is_dropped)
+      rule_out(edit votes, memory[other].answers, meanings[at], is_dropped)
     }
   }
 }
 
-proof fn a_current_answer_turns_nothing_down(
+proof fn a_current_answer_rules_nothing_out_by_a_rival(
   revisions: Revisions,
   path: Path,
   given: [Source],
   choice: Choice,
 ) {
   require every from in given { from.questionnaire == revisions.chains.target }
-  claim not is_turned_down(revisions, path, given, choice)
+  claim not is_ruled_out_by_rival(revisions, path, given, choice)
 
   prove every from in given {
     every next: Key { not revisions.drops_into(question_of(from), next) }
   }
 }
+
+// ## Translating
 
 // Whether `votes` are those that the path casts.
 pub spec fn casts(
@@ -145,8 +169,8 @@ pub spec fn casts(
   chains = revisions.chains
   given = sources(questionnaire, path)
 
-  // An answer is supported just when an old one can only mean it, and none can only mean its
-  // rivals.
+  // An answer is supported just when an old one can only mean it, and none can only mean other
+  // answers to its question.
   has_right_support = every choice: Choice {
     is_supported(votes, choice)
       == (is_implied(chains, given, choice) and not is_contradicted(chains, given, choice))
@@ -157,22 +181,21 @@ pub spec fn casts(
   has_right_questions = every question: Key {
     votes.has(question)
       == ((any answer: Key {
-        is_turned_down(revisions, path, given, Choice { question, answer })
+        is_ruled_out_by_rival(revisions, path, given, Choice { question, answer })
       }) or any answer: Key { is_possible(chains, given, Choice { question, answer }) })
   }
 
-  // An ambiguous vote lists what it could mean, but nothing that the volunteer also ruled out or
-  // turned down. If it could mean none of the question's answers, it lists all that weren't turned
-  // down, unless a dropped answer turned down any.
+  // An ambiguous vote lists what it could mean, but nothing that the volunteer also ruled out.
+  // If it could mean none of the question's answers, it lists all that weren't ruled out.
   has_right_doubts = every choice: Choice {
     question = choice.question
     if votes.get(question) is some(:ambiguous(answers)) {
       answers.has(choice.answer)
-        == (not is_turned_down(revisions, path, given, choice)
+        == (not is_ruled_out_by_rival(revisions, path, given, choice)
           and if any answer: Key { is_possible(chains, given, Choice { question, answer }) } {
-            is_possible(chains, given, choice) and not is_ruled_out(chains, given, choice)
+            is_possible(chains, given, choice) and not is_ruled_out_directly(chains, given, choice)
           } else {
-            not is_written_off(revisions, path, given, question)
+            not is_ruled_out_whole(revisions, path, given, question)
           })
     }
   }
@@ -180,6 +203,7 @@ pub spec fn casts(
   has_right_support and has_right_questions and has_right_doubts
 }
 
+// It remembers what it has found out about rivals, so use one for many paths.
 pub type Translator { pub readonly revisions: Revisions, memory: Memory = Map() }
   claim @revisions.agrees_with(@memory)
 
@@ -202,7 +226,13 @@ pub fn Translator.translate(edit self, questionnaire: Int, path: Path) -> Map<Ke
   spec given = sources(questionnaire, path)
   meanings = @revisions.chains.meanings(questionnaire, path)
   prove every choice: Choice {
-    is_left_open(meanings, choice) == not is_ruled_out(chains, given, choice)
+    is_ruled_out_by_any(meanings, choice) == is_ruled_out_directly(chains, given, choice)
+  }
+
+  prove every choice: Choice {
+    is_contradicted(chains, given, choice) == any meaning in meanings {
+      every end in meaning { is_other_answer(end, choice) }
+    }
   }
 
   var votes = votes_from(meanings)
@@ -218,20 +248,20 @@ pub fn Translator.translate(edit self, questionnaire: Int, path: Path) -> Map<Ke
 
   prove every choice: Choice {
     leaves_open(votes, choice)
-        == (is_possible(chains, given, choice) and not is_ruled_out(chains, given, choice))
+        == (is_possible(chains, given, choice) and not is_ruled_out_directly(chains, given, choice))
       or votes.get(choice.question) is some(:supports(_))
   }
 
   if questionnaire == @revisions.chains.target {
-    prove every choice: Choice { not is_turned_down(@revisions, path, given, choice) } by {
-      a_current_answer_turns_nothing_down(@revisions, path, given, choice)
+    prove every choice: Choice { not is_ruled_out_by_rival(@revisions, path, given, choice) } by {
+      a_current_answer_rules_nothing_out_by_a_rival(@revisions, path, given, choice)
     }
 
     return votes
   }
 
   spec direct = votes
-  turn_down_rivals(@revisions, questionnaire, path, meanings, edit votes, edit @memory)
+  rule_out_by_rivals(@revisions, questionnaire, path, meanings, edit votes, edit @memory)
   prove every question: Key {
     if direct.get(question) is some(:supports(answer)) {
       is_supported(votes, Choice { question, answer })
@@ -240,6 +270,8 @@ pub fn Translator.translate(edit self, questionnaire: Int, path: Path) -> Map<Ke
 
   votes
 }
+
+// ## What follows from the rule
 
 // The spec's rule in its own words, and not through `could_mean`: if a scientist has recorded that
 // an old answer could mean two of the target's, it supports nothing, whatever else is recorded.
@@ -277,9 +309,9 @@ pub proof fn a_split_answer_supports_nothing(
   prove chains.could_mean(old_answer, other)
 }
 
-// Whoever passed over an answer has a vote wherever a revision puts it, and that vote doesn't leave
-// it open, unless what they chose could mean the same.
-pub proof fn an_answer_that_was_passed_over_is_opposed(
+// A volunteer has a vote wherever a revision puts a rival of their answer, and that vote doesn't
+// leave it open, unless what they chose could mean the same.
+pub proof fn a_rival_is_opposed_wherever_it_goes(
   revisions: Revisions,
   path: Path,
   votes: Map<Key, Vote>,
@@ -300,9 +332,9 @@ pub proof fn an_answer_that_was_passed_over_is_opposed(
   if any answer: Key {
     chains.could_mean(chosen, Choice { question: choice.question, answer })
   } {
-    prove is_ruled_out(chains, given, choice)
+    prove is_ruled_out_directly(chains, given, choice)
   } else {
-    prove passes_over(revisions, chosen, question_of(chosen), choice)
+    prove rules_out_by_rivals_in(revisions, chosen, question_of(chosen), choice)
   }
 }
 

@@ -62,7 +62,7 @@ test "a direct correspondence carries a distinction past a revision that lacked 
   expect translated("bar.weak", 2, [direct, steps[0], steps[1]]) == "bar.yes"
 }
 
-test "a dead end is passed over, but an answer that has no counterpart stays left out" {
+test "a dead end is skipped, but an answer that has no counterpart stays left out" {
   steps = [linking(1, 2, ["a.x: a.x"]), linking(2, 4, ["a.x: a.x"])]
   expect translated("a.x", 4, [steps[0], steps[1], linking(1, 3, ["a.x: a.y"])]) == "a.x"
   expect translated("a.x", 4, [steps[0], steps[1], linking(1, 3, ["a.x:"])]) == ""
@@ -139,7 +139,7 @@ test "merged questions make one vote" {
   expect translated("a.x b.y", 2, merged) == "c?"
 }
 
-test "an old answer isn't a vote if another could only mean its rivals" {
+test "an old answer isn't a vote if another could only mean other answers to its question" {
   merged = [linking(1, 2, ["a.x: c.p", "b.x: c.q c.r", "b.y: c.p c.q", "b.z: c.q d.q"])]
   expect translated("a.x b.x", 2, merged) == "c? d?p"
   expect translated("a.x b.y", 2, merged) == "c.p d?p"
@@ -213,20 +213,19 @@ test "translation agrees with following every chain" (links: List<Link>, a: Bool
         and rivals[at].any(end => end.starts_with(question))
     })
 
-    turned_down = against.flat_map(at => rivals[at])
+    ruled_out = against.flat_map(at => rivals[at])
     possible = names.filter(name => name.starts_with(question) and ends.any(all => all.has(name)))
     certain = possible.filter(name => ends.any(all => all.all(end => end == name)))
     if certain.size == 1 {
       expected.push(certain[0])
     } else if not possible.is_empty() {
       about_it = ends.filter(all => all.any(end => end.starts_with(question)))
-      open =
-        possible.filter(name => about_it.all(all => all.has(name)) and not turned_down.has(name))
+      open = possible.filter(name => about_it.all(all => all.has(name)) and not ruled_out.has(name))
       expected.push("{question}?{open.map(name => name[2..]).join("|")}")
     } else if against.any(at => ends[at].all(end => end == "")) {
       expected.push("{question}?")
     } else if not against.is_empty() {
-      open = names.filter(name => name.starts_with(question) and not turned_down.has(name))
+      open = names.filter(name => name.starts_with(question) and not ruled_out.has(name))
       expected.push("{question}?{open.map(name => name[2..]).join("|")}")
     }
   }

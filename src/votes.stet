@@ -1,12 +1,13 @@
-// Turns what a volunteer's answers could mean into their votes on the target's questions.
+// Turns what a volunteer's answers could mean into their votes on the target's questions. An
+// ambiguous vote leaves each of its question's answers open, or else rules it out.
 import ./chains { AnswerSets, Meaning, includes, lists }
 import ./tree { Choice, Key }
 
 // What a volunteer said about one of the target's questions. An ambiguous vote supports no answer.
 pub type Vote = supports(Key) | ambiguous(Open)
 
-// The answers that an ambiguous vote leaves open. It's `all_but` if the volunteer only turned some
-// down, and those are shared, since everyone who answered the same old question may have the same.
+// The answers that an ambiguous vote leaves open. It's `all_but` if the vote only rules some out.
+// Those are shared, since everyone who answered the same old question may have the same.
 pub type Open = only(Set<Key>) | all_but(Frozen<Set<Key>>)
 
 pub fn Open.has(self, answer: Key) -> Bool {
@@ -34,34 +35,36 @@ fn only_choice(meaning: Meaning) -> Choice? {
   if ends.all(end => end == first) { first } else { none }
 }
 
-pub spec fn is_rival(end: Choice?, choice: Choice) -> Bool {
+// Whether `end` is another answer to the question of `choice`.
+pub spec fn is_other_answer(end: Choice?, choice: Choice) -> Bool {
   end is some(other) and other.question == choice.question and other.answer != choice.answer
 }
 
 // Whether all that an answer could mean are other answers to the question of `choice`.
 fn contradicts(meaning: Meaning, choice: Choice) -> Bool {
-  claim result == every end in meaning { is_rival(end, choice) }
+  claim result == every end in meaning { is_other_answer(end, choice) }
 
   meaning.all(end => end is some(other) and other.question == choice.question and other != choice)
 }
 
-spec fn is_unrivaled(certain: [Choice], meanings: [Meaning], choice: Choice) -> Bool {
+// Whether an answer can only mean `choice`, and none contradicts it.
+spec fn is_agreed_on(certain: [Choice], meanings: [Meaning], choice: Choice) -> Bool {
   certain.has(choice) and every meaning in meanings {
-    any end in meaning { not is_rival(end, choice) }
+    any end in meaning { not is_other_answer(end, choice) }
   }
 }
 
-// Whether an answer could mean a rival of `choice`, and can't mean `choice` itself.
+// Whether an answer can't mean `choice`, but could mean another answer to its question.
 fn rules_out(meaning: Meaning, choice: Choice) -> Bool {
-  claim result == (not meaning.has(choice) and any end in meaning { is_rival(end, choice) })
+  claim result == (not meaning.has(choice) and any end in meaning { is_other_answer(end, choice) })
 
   not meaning.has(choice)
     and meaning.any(end => end is some(other) and other.question == choice.question)
 }
 
-pub spec fn is_left_open(meanings: [Meaning], choice: Choice) -> Bool {
-  every meaning in meanings {
-    meaning.has(choice) or every end in meaning { not is_rival(end, choice) }
+pub spec fn is_ruled_out_by_any(meanings: [Meaning], choice: Choice) -> Bool {
+  any meaning in meanings {
+    not meaning.has(choice) and any end in meaning { is_other_answer(end, choice) }
   }
 }
 
@@ -73,13 +76,13 @@ fn vote_on(question: Key, certain: [Choice], meanings: [Meaning], possible: Set<
   }
 
   claim every answer: Key {
-    result.is_for(answer) == is_unrivaled(certain, meanings, Choice { question, answer })
+    result.is_for(answer) == is_agreed_on(certain, meanings, Choice { question, answer })
   }
 
   claim if result is :ambiguous(answers) {
     answers is :only(_) and every answer: Key {
       answers.has(answer)
-        == (possible.has(answer) and is_left_open(meanings, Choice { question, answer }))
+        == (possible.has(answer) and not is_ruled_out_by_any(meanings, Choice { question, answer }))
     }
   }
 
@@ -99,7 +102,7 @@ pub fn votes_from(meanings: [Meaning]) -> Map<Key, Vote> {
   claim every choice: Choice {
     is_supported(result, choice)
       == ((any meaning in meanings { can_only_be(meaning, choice) }) and every meaning in meanings {
-        any end in meaning { not is_rival(end, choice) }
+        any end in meaning { not is_other_answer(end, choice) }
       })
   }
 
@@ -116,7 +119,8 @@ pub fn votes_from(meanings: [Meaning]) -> Map<Key, Vote> {
   claim every choice: Choice {
     if result.get(choice.question) is some(:ambiguous(answers)) {
       answers.has(choice.answer)
-        == (is_left_open(meanings, choice) and any meaning in meanings { meaning.has(choice) })
+        == (not is_ruled_out_by_any(meanings, choice)
+          and any meaning in meanings { meaning.has(choice) })
     }
   }
 
@@ -162,13 +166,14 @@ pub fn votes_from(meanings: [Meaning]) -> Map<Key, Vote> {
 
     invariant every done, vote in votes {
       every answer: Key {
-        vote.is_for(answer) == is_unrivaled(certain, meanings, Choice { question: done, answer })
+        vote.is_for(answer) == is_agreed_on(certain, meanings, Choice { question: done, answer })
       }
     }
 
     invariant every choice: Choice {
       if votes.get(choice.question) is some(:ambiguous(listed)) {
-        listed.has(choice.answer) == (lists(possible, choice) and is_left_open(meanings, choice))
+        listed.has(choice.answer)
+          == (lists(possible, choice) and not is_ruled_out_by_any(meanings, choice))
       }
     }
 
@@ -178,7 +183,7 @@ pub fn votes_from(meanings: [Meaning]) -> Map<Key, Vote> {
   }
 
   prove every choice: Choice {
-    is_supported(votes, choice) == is_unrivaled(certain, meanings, choice)
+    is_supported(votes, choice) == is_agreed_on(certain, meanings, choice)
   }
 
   votes
@@ -192,83 +197,89 @@ pub spec fn leaves_open(votes: Map<Key, Vote>, choice: Choice) -> Bool {
   votes.get(choice.question) is some(:ambiguous(answers)) and answers.has(choice.answer)
 }
 
-// Whether the votes so far say nothing of a question, other than by turning answers down.
-spec fn is_wide_open(votes: Map<Key, Vote>, question: Key) -> Bool {
-  votes.get(question) is none | some(:ambiguous(:all_but(_)))
+// Whether the vote on a question lists all that it could be for, even if that's nothing.
+spec fn lists_its_answers(votes: Map<Key, Vote>, question: Key) -> Bool {
+  votes.get(question) is some(:supports(_) | :ambiguous(:only(_)))
 }
 
-spec fn is_still_open(votes: Map<Key, Vote>, choice: Choice) -> Bool {
-  not votes.has(choice.question) or leaves_open(votes, choice)
+// Whether a vote is for `choice` or against it, by supporting some answer or ruling this one out.
+spec fn takes_a_side(votes: Map<Key, Vote>, choice: Choice) -> Bool {
+  votes.has(choice.question) and not leaves_open(votes, choice)
 }
 
-// Whether `after` is what's left of the votes `before`, once some answers are turned down and some
-// questions written off.
+// Whether `after` is what's left of the votes `before`, once some answers are ruled out, and some
+// whole questions. Ruling out a whole question doesn't touch a vote that lists its answers.
 pub spec fn is_narrowed(
   before: Map<Key, Vote>,
   after: Map<Key, Vote>,
-  is_turned_down: fn(Choice) -> Bool,
-  is_written_off: fn(Key) -> Bool,
+  is_ruled_out: fn(Choice) -> Bool,
+  is_ruled_out_whole: fn(Key) -> Bool,
 ) -> Bool {
   (every question: Key {
     after.has(question)
-      == (before.has(question) or any answer: Key { is_turned_down(Choice { question, answer }) })
+      == (before.has(question) or any answer: Key { is_ruled_out(Choice { question, answer }) })
   })
     and (every question: Key {
-      is_wide_open(after, question)
-        == (is_wide_open(before, question) and not is_written_off(question))
+      lists_its_answers(after, question)
+        == (lists_its_answers(before, question) or is_ruled_out_whole(question))
     })
     and (every choice: Choice { is_supported(after, choice) == is_supported(before, choice) })
     and every choice: Choice {
-      is_still_open(after, choice)
-        == (is_still_open(before, choice)
-          and not is_turned_down(choice)
-          and not (is_wide_open(before, choice.question) and is_written_off(choice.question)))
+      takes_a_side(after, choice)
+        == (takes_a_side(before, choice)
+          or is_ruled_out(choice)
+          or (is_ruled_out_whole(choice.question)
+            and not lists_its_answers(before, choice.question)))
     }
 }
 
-fn is_about(meaning: Meaning, question: Key) -> Bool {
+// Whether an answer could mean any of this question's.
+fn is_partly_about(meaning: Meaning, question: Key) -> Bool {
   claim result == any answer: Key { meaning.has(Choice { question, answer }) }
 
   meaning.any(end => end is some(choice) and choice.question == question)
 }
 
-fn Open.without(self, rivals: Set<Key>, is_dropped: Bool) -> Open {
+fn Open.without(self, ruled_out: Set<Key>, is_dropped: Bool) -> Open {
   match self {
-    :only(answers) => :only(answers.difference(rivals))
+    :only(answers) => :only(answers.difference(ruled_out))
     :all_but(_) if is_dropped => :only(Set())
-    :all_but(others) => :all_but(Frozen.of(others.union(rivals)))
+    :all_but(others) => :all_but(Frozen.of(others.union(ruled_out)))
   }
 }
 
-// Rules the rivals of an answer out of each question that its own meaning isn't about.
-pub fn turn_down(
+// Rules out what an answer's rivals could mean, on each question that its own meaning isn't about.
+pub fn rule_out(
   edit votes: Map<Key, Vote>,
-  rivals: AnswerSets,
+  rivals_mean: AnswerSets,
   meaning: Meaning,
   is_dropped: Bool,
 ) {
-  proved require every question, _ in rivals {
-    any answer: Key { includes(rivals, Choice { question, answer }) }
+  proved require every question, _ in rivals_mean {
+    any answer: Key { includes(rivals_mean, Choice { question, answer }) }
   }
 
   claim is_narrowed(
     old votes,
     votes,
-    choice => includes(rivals, choice) and not is_about(meaning, choice.question),
-    key => is_dropped and rivals.has(key) and not is_about(meaning, key),
+    choice => includes(rivals_mean, choice) and not is_partly_about(meaning, choice.question),
+    key => is_dropped and rivals_mean.has(key) and not is_partly_about(meaning, key),
   )
 
-  for question, answers in rivals {
+  for question, answers in rivals_mean {
     invariant is_narrowed(
       old votes,
       votes,
-      choice => includes(rivals, choice)
-        and not is_about(meaning, choice.question)
+      choice => includes(rivals_mean, choice)
+        and not is_partly_about(meaning, choice.question)
         and not _rest.has(choice.question),
-      key => is_dropped and rivals.has(key) and not is_about(meaning, key) and not _rest.has(key),
+      key => is_dropped
+        and rivals_mean.has(key)
+        and not is_partly_about(meaning, key)
+        and not _rest.has(key),
     )
 
-    if is_about(meaning, question) { continue }
+    if is_partly_about(meaning, question) { continue }
     votes[question] = match votes.get(question) {
       some(:supports(_)) => continue
       some(:ambiguous(open)) => :ambiguous(open.without(answers, is_dropped))

@@ -9,7 +9,7 @@ pub type Weight = Int where 0 < it < 1000
 pub const tests_remembered = 20
 
 // Whether all that a known answer could mean are answers to `question`.
-spec fn is_about(chains: Chains, known: Source, question: Key) -> Bool {
+spec fn is_wholly_about(chains: Chains, known: Source, question: Key) -> Bool {
   (any end: Choice? { chains.could_mean(known, end) }) and every end: Choice? {
     if chains.could_mean(known, end) { end?.question == some(question) }
   }
@@ -17,8 +17,8 @@ spec fn is_about(chains: Chains, known: Source, question: Key) -> Bool {
 
 // Whether some known answer is about this question, and each one that is could mean `choice`.
 spec fn is_right(chains: Chains, known: [Source], choice: Choice) -> Bool {
-  (any each in known { is_about(chains, each, choice.question) }) and every each in known {
-    if is_about(chains, each, choice.question) { chains.could_mean(each, choice) }
+  (any each in known { is_wholly_about(chains, each, choice.question) }) and every each in known {
+    if is_wholly_about(chains, each, choice.question) { chains.could_mean(each, choice) }
   }
 }
 
@@ -55,7 +55,7 @@ fn right_answers(chains: Chains, known_under: Int, known: Path) -> Map<Key, Mean
   meanings = chains.meanings(known_under, known)
   prove every i in 0..given.size {
     every question: Key {
-      is_within(meanings[i], question) == is_about(chains, given[i], question)
+      is_within(meanings[i], question) == is_wholly_about(chains, given[i], question)
     }
   }
 
