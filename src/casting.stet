@@ -10,29 +10,19 @@ import ./access { ImportRows, Scientist }
 import ./accuracy
 import ./chains { Chains }
 import ./correspondences
+import ./locks
 import ./questionnaires
 import ./replay { History, Pending, Test }
 import ./tree { Path }
 import ./volunteers { Volunteer, Volunteers }
 import ./weights { Weight }
 
-// Waits for any import that's being cast, or any merge, and keeps others from starting until the
-// commit.
-pub fn hold_off(edit tx: Tx) {
-  tx.execute("select pg_advisory_xact_lock_shared(hashtext(current_schema() || '.vote_import'))")
-}
-
-// Like `hold_off`, but it also waits for that function's callers, and has them wait.
-pub fn take_turn(edit tx: Tx) {
-  tx.execute("select pg_advisory_xact_lock(hashtext(current_schema() || '.vote_import'))")
-}
-
 const rows_per_run = 2000
 
 // Returns how many rows were cast, and the rest are repeats. The caller has locked the import.
 pub fn cast_all(scientist: Scientist, edit tx: Tx, import_id: Int) -> Int {
   // It has to see other imports' tests, and the same merges from start to end.
-  take_turn(edit tx)
+  locks.exclude_imports_merges_and_catalogs(edit tx)
 
   spans = tx.all<Span>("""
     select questionnaire_id, min(cast_at) as earliest, max(cast_at) as latest

@@ -9,10 +9,10 @@ import server/owned
 import server/row
 import server/verbs { Verbs }
 import ./access { Scientist }
-import ./casting
 import ./counting { Counter }
 import ./database
 import ./galaxies { Galaxy }
+import ./locks
 import ./standing { Quorum, Standing }
 
 pub fn add_routes(edit router: http.Router<Text>) {
@@ -65,7 +65,7 @@ const galaxies_per_write = 200
 
 fn write_catalog(scientist: Scientist, edit tx: Tx, new: NewCatalog) -> Catalog {
   // An import or a merge that was committed between two of the reads would be counted in part.
-  casting.hold_off(edit tx)
+  locks.exclude_imports_and_merges(edit tx)
 
   last_id = row.required(tx.one<Int>("select coalesce(max(id), 0) from {access.galaxies()}"))
   var counter = Counter(scientist, edit tx, new.quorum, 0, last_id)

@@ -7,7 +7,7 @@ import server/db { Tx }
 import server/http
 import server/verbs { Verbs }
 import ./access { Role, Scientist }
-import ./casting
+import ./locks
 
 pub fn add_routes(edit router: http.Router<Text>) {
   router.with(
@@ -19,12 +19,11 @@ pub fn add_routes(edit router: http.Router<Text>) {
 data NewMerge is Json { into: Int }
 data Merged is Json { id: Int, merged_into: Int }
 
-// Merges take turns with each other, and with imports and catalogs, which would otherwise see one
-// part of the way through. This isn't serializable, so that it sees what they did while it waited.
-// A repeat gets the same reply, so it needs no idempotency key.
+// This isn't serializable, so that it sees what others did while it waited for the lock. A repeat
+// gets the same reply, so it needs no idempotency key.
 fn merge(scientist: Scientist, id: Int, new: NewMerge) -> Merged {
   db.bulk_transaction(tx => {
-    casting.take_turn(edit tx)
+    locks.exclude_imports_merges_and_catalogs(edit tx)
     old_account = error.found(find_account(scientist, edit tx, id))
     kept = find_account(scientist, edit tx, new.into)
       else fail error.with_field(error.bad_request("isn't an account"), "into")
