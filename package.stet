@@ -7,7 +7,7 @@ limits src/main.stet
 
   // One file says which rows a statement can reach. Plain SQL can reach any (stet doc POSTGRES).
   only src/access may use server/tables
-  only src/accuracy, src/assignments may use src/access.known_answers_for_testing
+  only src/assignments, src/grading may use src/access.known_answers_for_testing
   only src/volunteers may use src/access.merges
   only src/accuracy may use src/access.tests_of
   only src/casting may use src/access.classifications_to_import, src/access.tests_to_import

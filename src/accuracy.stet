@@ -8,7 +8,7 @@ import server/http { SignedIn }
 import server/owned
 import server/verbs { Verbs }
 import ./access { Scientist }
-import ./correspondences
+import ./grading
 import ./tree { Path }
 import ./volunteers { Volunteer, Volunteers }
 import ./weights { Weight }
@@ -43,8 +43,6 @@ pub fn recent_results(volunteer: Volunteer, edit tx: Tx) -> List<Bool> {
   newest_first.reversed()
 }
 
-data Known is Row { questionnaire_id: Int, path: json.AsText<Path> }
-
 // Records a test if the galaxy has known answers, and hasn't tested this volunteer before.
 pub fn test_if_known(
   caller: SignedIn<Text>,
@@ -54,12 +52,7 @@ pub fn test_if_known(
   questionnaire_id: Int,
   path: Path,
 ) {
-  known = tx.one<Known>("""
-    select questionnaire_id, path from {access.known_answers_for_testing()}
-    where galaxy_id = {galaxy_id} and questionnaire_id <= {questionnaire_id}
-    order by questionnaire_id desc limit 1
-    """)
-    else return
+  passed = grading.grade_vote(edit tx, galaxy_id, questionnaire_id, path) else return
 
   // The unique key only covers one account.
   if volunteer.is_merged()
@@ -69,8 +62,6 @@ pub fn test_if_known(
     return
   }
 
-  chains = correspondences.chains_to(edit tx, questionnaire_id, oldest: known.questionnaire_id)
-  passed = weights.grade(chains, known.questionnaire_id, known.path.value, path) else return
   tx.execute("""
     insert into {access.own_tests(caller)} (galaxy_id, passed) values ({galaxy_id}, {passed})
     on conflict (volunteer_id, galaxy_id) do nothing

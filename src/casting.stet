@@ -8,12 +8,10 @@ import tasks
 import server/db { Tx }
 import ./access { ImportRows, Scientist }
 import ./accuracy
-import ./chains { Chains }
-import ./correspondences
+import ./grading { Grader }
 import ./locks
 import ./questionnaires
 import ./replay { History, Pending, Test }
-import ./tree { Path }
 import ./volunteers { Volunteer, Volunteers }
 import ./weights { Weight }
 
@@ -213,35 +211,4 @@ fn merged_tests_before(volunteer: Volunteer, edit tx: Tx, rows: [Pending]) -> Li
       where (taken_at, galaxy_id) >= ({first.cast_at}, {first.galaxy_id})
         and (taken_at, galaxy_id) < ({last.cast_at}, {last.galaxy_id})
     """)
-}
-
-data Known is Row { galaxy_id: Int, questionnaire_id: Int, path: Text }
-
-// This reads the known answers and correspondences once, so all the rows are graded by the same
-// ones.
-type Grader {
-  known: Map<Int, List<Known>>,  // By galaxy, with the latest first.
-  chains: Map<Int, Chains>,      // By target.
-}
-
-fn Grader.new(scientist: Scientist, edit tx: Tx, questionnaire_ids: [Int]) -> Grader {
-  known =
-    tx.all<Known>("select * from {access.known_answers(scientist)} order by questionnaire_id desc")
-  recorded = correspondences.up_to(edit tx, Int.max_value())
-  Grader {
-    known: known.group_by(each => each.galaxy_id),
-    chains: Map.of(questionnaire_ids, id => (id, Chains(id, recorded))),
-  }
-}
-
-// Grades a row as if its own questionnaire were current.
-fn Grader.grade(self, row: Pending) -> Bool? {
-  all_known = try @known.get(row.galaxy_id)
-  known = try all_known.first_where(each => each.questionnaire_id <= row.questionnaire_id)
-  chains = @chains[row.questionnaire_id]
-  weights.grade(chains, known.questionnaire_id, read_path(known.path), read_path(row.path))
-}
-
-fn read_path(stored: Str) -> Path {
-  json.try_decode<Path>(stored) else panic("a path was checked before it was stored")
 }
