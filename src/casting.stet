@@ -49,8 +49,14 @@ pub fn cast_all(scientist: Scientist, edit tx: Tx, import_id: Int) -> Int {
     loop {
       run = read_run(scientist, edit tx, rows, after)
       last = run.last() else break
-      imported += cast_run(scientist, edit tx, grader, run) catch Overtaken(_) { continue }
-      after = (last.volunteer_id, last.cast_at, last.galaxy_id)
+      match cast_run(scientist, edit tx, grader, run) {
+        :stored(votes) => {
+          imported += votes
+          after = (last.volunteer_id, last.cast_at, last.galaxy_id)
+        }
+        // `after` stays where it is, so the same run is read again, and now finds that vote.
+        :overtaken => {}
+      }
     }
   }
 
@@ -105,23 +111,23 @@ fn read_run(
   after: (Int, Moment, Int),
 ) -> List<Pending> {
   tx.all<Pending>("""
-    select kept.*, stored.*
+    select sent.*, stored.*
     from (select * from {rows}
         where (volunteer_id, cast_at, galaxy_id) > ({after.0}, {after.1}, {after.2})
-        order by volunteer_id, cast_at, galaxy_id limit {rows_per_run}) kept
+        order by volunteer_id, cast_at, galaxy_id limit {rows_per_run}) sent
       left join (select kept_id, array_agg(old_id) as old_ids from {access.all_merges(scientist)}
-        group by kept_id) merged on merged.kept_id = kept.volunteer_id,
+        group by kept_id) merged on merged.kept_id = sent.volunteer_id,
       lateral (select
-          coalesce(bool_or((select vote.questionnaire_id = kept.questionnaire_id
+          coalesce(bool_or((select vote.questionnaire_id = sent.questionnaire_id
             from {access.all_classifications(scientist)} vote
-            where vote.volunteer_id = account.id and vote.galaxy_id = kept.galaxy_id
-              and vote.questionnaire_id >= kept.questionnaire_id
+            where vote.volunteer_id = account.id and vote.galaxy_id = sent.galaxy_id
+              and vote.questionnaire_id >= sent.questionnaire_id
             order by vote.questionnaire_id limit 1)), false) as is_classified,
-          coalesce(bool_or((select test.galaxy_id = kept.galaxy_id from {access.all_tests(scientist)} test
-            where test.volunteer_id = account.id and test.galaxy_id >= kept.galaxy_id
+          coalesce(bool_or((select test.galaxy_id = sent.galaxy_id from {access.all_tests(scientist)} test
+            where test.volunteer_id = account.id and test.galaxy_id >= sent.galaxy_id
             order by test.galaxy_id limit 1)), false) as is_tested
-        from unnest(kept.volunteer_id || merged.old_ids) as account (id)) stored
-    order by kept.volunteer_id, kept.cast_at, kept.galaxy_id
+        from unnest(sent.volunteer_id || merged.old_ids) as account (id)) stored
+    order by sent.volunteer_id, sent.cast_at, sent.galaxy_id
     """)
 }
 
@@ -134,10 +140,11 @@ data Vote is Row {
   weight: Weight,
 }
 
-// A live vote has made one of a run's rows a repeat, or taken its test, since the run was read.
-data Overtaken {}
+// A run is overtaken if a live vote has made one of its rows a repeat, or taken its test, since it
+// was read. Then none of it is stored.
+type RunEnd = stored(votes: Int) | overtaken
 
-fn cast_run(scientist: Scientist, edit tx: Tx, grader: Grader, run: [Pending]) -> Int {
+fn cast_run(scientist: Scientist, edit tx: Tx, grader: Grader, run: [Pending]) -> RunEnd {
   rows = replay.without_repeats(run)
   tests = replay.tests_among(rows, row => {
     // Under large questionnaires, a run's grades take seconds, and this core has votes to serve.
@@ -155,8 +162,11 @@ fn cast_run(scientist: Scientist, edit tx: Tx, grader: Grader, run: [Pending]) -
     votes.append(weigh(own, History(merged_tests_before(volunteer, edit tx, own) + own_tests)))
   }
 
-  tx.savepoint(same => store(scientist, edit same, votes, tests))
-  votes.size
+  tx.savepoint(same => store(scientist, edit same, votes, tests)) catch AlreadyStored(_) {
+    return :overtaken
+  }
+
+  :stored(votes.size)
 }
 
 fn weigh(rows: [Pending], history: History) -> List<Vote> {
@@ -170,6 +180,8 @@ fn weigh(rows: [Pending], history: History) -> List<Vote> {
   })
 }
 
+data AlreadyStored {}
+
 fn store(scientist: Scientist, edit tx: Tx, votes: [Vote], tests: [Test]) {
   cast = tx.insert_all_new_and_count(
     access.classifications_to_import(scientist),
@@ -178,7 +190,7 @@ fn store(scientist: Scientist, edit tx: Tx, votes: [Vote], tests: [Test]) {
   )
   graded =
     tx.insert_all_new_and_count(access.tests_to_import(scientist), "volunteer_id, galaxy_id", tests)
-  if cast < votes.size or graded < tests.size { fail Overtaken {} }
+  if cast < votes.size or graded < tests.size { fail AlreadyStored {} }
 }
 
 // The stored tests that any of these rows' weights could rest on.

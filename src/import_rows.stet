@@ -1,4 +1,4 @@
-// Checks a batch of an import's rows, and keeps those that it doesn't have yet.
+// Checks a batch of an import's rows, and stages those that it doesn't have yet.
 import error
 import json { Json }
 import sql { Row }
@@ -17,7 +17,8 @@ pub data NewRow is Json {
   answers: Map<Key, Key>,
 }
 
-data Kept is Row {
+// A row as it's stored, until its import is finished.
+data Staged is Row {
   import_id: Int,
   volunteer_id: Int,
   cast_at: Moment,
@@ -26,7 +27,7 @@ data Kept is Row {
   path: json.AsText<Path>,
 }
 
-fn Kept.key(self) -> (Int, Moment, Int) { (@volunteer_id, @cast_at, @galaxy_id) }
+fn Staged.key(self) -> (Int, Moment, Int) { (@volunteer_id, @cast_at, @galaxy_id) }
 
 // Returns how many of the rows were new. If any is bad, it names the first and adds none. The
 // caller has locked the import.
@@ -36,10 +37,11 @@ pub fn add(scientist: Scientist, edit tx: Tx, import_id: Int, sent: [NewRow]) ->
   project = Project(scientist, edit tx, rows)
 
   // A key has several rows if they were sent for accounts that have been merged since.
-  var seen = kept_already(scientist, edit tx, import_id, rows, named).group_by(kept => kept.key())
-  var added = List<Kept>()
+  var seen =
+    already_staged(scientist, edit tx, import_id, rows, named).group_by(staged => staged.key())
+  var added = List<Staged>()
   for at, new in rows {
-    kept = Kept {
+    staged = Staged {
       import_id,
       volunteer_id: new.volunteer_id,
       cast_at: new.cast_at,
@@ -48,7 +50,7 @@ pub fn add(scientist: Scientist, edit tx: Tx, import_id: Int, sent: [NewRow]) ->
       path: json.AsText(Path { answers: new.answers }),
     }
 
-    if seen.get(kept.key()) is some(earlier) {
+    if seen.get(staged.key()) is some(earlier) {
       is_resent = earlier.any(other => {
         other.questionnaire_id == new.questionnaire_id and other.path.value.answers == new.answers
       })
@@ -64,9 +66,9 @@ pub fn add(scientist: Scientist, edit tx: Tx, import_id: Int, sent: [NewRow]) ->
       )
     }
 
-    project.check(kept) catch refusal { fail in_row(at, refusal) }
-    seen[kept.key()] = [kept]
-    added.push(kept)
+    project.check(staged) catch refusal { fail in_row(at, refusal) }
+    seen[staged.key()] = [staged]
+    added.push(staged)
   }
 
   tx.insert_all(access.import_rows(scientist), added)
@@ -74,27 +76,27 @@ pub fn add(scientist: Scientist, edit tx: Tx, import_id: Int, sent: [NewRow]) ->
 
 // This looks under each of a row's volunteer's accounts, and gives what it finds the kept one's id.
 // The `limit` has Postgres look each one up, whatever size it takes the table for.
-fn kept_already(
+fn already_staged(
   scientist: Scientist,
   edit tx: Tx,
   import_id: Int,
   rows: [NewRow],
   named: Volunteers,
-) -> List<Kept> {
+) -> List<Staged> {
   volunteer_ids = rows.map(new => new.volunteer_id)
   moments = rows.map(new => new.cast_at)
   galaxy_ids = rows.map(new => new.galaxy_id)
   account_ids = Set.of(volunteer_ids).keys().flat_map(id => named.of(id).account_ids)
   kept_ids = account_ids.map(id => named.kept_id(id))
-  tx.all<Kept>("""
+  tx.all<Staged>("""
     select found.import_id, sent.volunteer_id, found.cast_at, found.galaxy_id, found.questionnaire_id, found.path
     from unnest({volunteer_ids}::bigint[], {moments}::timestamptz[], {galaxy_ids}::bigint[])
         as sent (volunteer_id, cast_at, galaxy_id)
       join unnest({account_ids}::bigint[], {kept_ids}::bigint[]) as account (id, kept_id)
         on account.kept_id = sent.volunteer_id,
-      lateral (select kept.* from {access.import_rows(scientist)} kept
-        where kept.import_id = {import_id} and kept.volunteer_id = account.id
-          and kept.cast_at = sent.cast_at and kept.galaxy_id = sent.galaxy_id
+      lateral (select staged.* from {access.import_rows(scientist)} staged
+        where staged.import_id = {import_id} and staged.volunteer_id = account.id
+          and staged.cast_at = sent.cast_at and staged.galaxy_id = sent.galaxy_id
         limit 1) found
     """)
 }
@@ -116,36 +118,38 @@ fn Project.new(scientist: Scientist, edit tx: Tx, rows: [NewRow]) -> Project {
   }
 }
 
-fn Project.check(self, kept: Kept) {
+fn Project.check(self, staged: Staged) {
   claim if succeeds {
-    @accounts.has(kept.volunteer_id) and @galaxies.has(kept.galaxy_id) and kept.cast_at <= @now
+    @accounts.has(staged.volunteer_id)
+      and @galaxies.has(staged.galaxy_id)
+      and staged.cast_at <= @now
   }
 
   claim if succeeds {
-    @terms.get(kept.questionnaire_id) is some(term)
-      and term.applies_from <= kept.cast_at
-      and (if term.applies_until is some(until) { kept.cast_at < until } else { true })
+    @terms.get(staged.questionnaire_id) is some(term)
+      and term.applies_from <= staged.cast_at
+      and (if term.applies_until is some(until) { staged.cast_at < until } else { true })
       and (not term.tree.value.is_sound()
-        or term.tree.value.is_path_to(kept.path.value.answers, none))
+        or term.tree.value.is_path_to(staged.path.value.answers, none))
   }
 
-  if not @accounts.has(kept.volunteer_id) {
+  if not @accounts.has(staged.volunteer_id) {
     fail about("volunteer_id", error.bad_request("isn't an account"))
   }
 
-  if not @galaxies.has(kept.galaxy_id) {
+  if not @galaxies.has(staged.galaxy_id) {
     fail about("galaxy_id", error.bad_request("isn't a galaxy"))
   }
 
-  if kept.cast_at > @now { fail about("cast_at", error.bad_request("is in the future")) }
+  if staged.cast_at > @now { fail about("cast_at", error.bad_request("is in the future")) }
 
-  term = @terms.get(kept.questionnaire_id)
+  term = @terms.get(staged.questionnaire_id)
     else fail about("questionnaire_id", error.bad_request("isn't a questionnaire"))
-  if not term.covers(kept.cast_at) {
+  if not term.covers(staged.cast_at) {
     fail about("questionnaire_id", error.bad_request("didn't apply at that moment"))
   }
 
-  term.tree.value.follow_to_end(kept.path.value) catch misstep {
+  term.tree.value.follow_to_end(staged.path.value) catch misstep {
     fail questionnaires.misstep_error(misstep)
   }
 }
