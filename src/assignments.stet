@@ -7,6 +7,7 @@ import server/row
 import server/verbs { Verbs }
 import ./access
 import ./galaxies { Galaxy }
+import ./past_work { Asked }
 import ./questionnaires
 import ./volunteers { Volunteer }
 
@@ -33,42 +34,70 @@ fn next_galaxy(caller: SignedIn<Text>, edit tx: Tx) -> Assignment {
 
 const candidates_drawn = 50
 
-// A galaxy's place is the hash of its id, which Postgres gives as an `integer`.
-data Placed is Row { id: Int, place: Int }
+data Listed is Row { galaxy_id: Int }
+data Placed is Row { galaxy_id: Int, place: Int }
+
+// A galaxy's place is the hash of its id, which Postgres gives as an `integer`. This expression has
+// to match the indexes `shuffled_galaxy` and `shuffled_unsettled_entry` in database.stet, or every
+// offer would read and sort all the galaxies.
+fn in_order_of_place(listed: sql.Rows<Listed>) -> sql.Rows<Placed> {
+  "select galaxy_id, hashtext(galaxy_id::text) as place from {listed} listed order by place"
+}
 
 const first_place = -(1 << 31)
 const places = 1 << 32
 
-// The wanted galaxies are those that the volunteer hasn't classified, and that the latest catalog
-// under this questionnaire didn't settle. They're either on its list of those that need votes, or
-// were added since.
+data Candidate is Row { asked: Asked, place: Int }
+
+// The wanted galaxies are the unsettled ones that the volunteer hasn't classified.
 //
-// To spread the votes without sorting them all, this draws from a run of them that begins at a
-// random place, and goes round to the first ones if it's short. Their places are scattered however
-// their ids lie, so each is in about as many runs as any other.
+// To spread the votes without sorting them all, this draws from a run of the wanted galaxies that
+// begins at a random place, and goes round to the first ones if it's short. Their places are
+// scattered however their ids lie, so each is in about as many runs as any other.
 fn pick_wanted(volunteer: Volunteer, edit tx: Tx, questionnaire_id: Int) -> Galaxy? {
   // Postgres might otherwise read every wanted galaxy, and then sort them. A statement that has to
-  // sort now looks costly, and would be compiled.
-  _ = tx.one<Text>(
-    "select set_config('enable_sort', 'off', true) || set_config('jit', 'off', true)"
-  )
+  // sort now looks costly, and would be compiled. And since one plan suits every offer, it needn't
+  // make a new one each time.
+  _ = tx.one<Text>("""
+    select set_config('enable_sort', 'off', true) || set_config('jit', 'off', true)
+      || set_config('plan_cache_mode', 'force_generic_plan', true)
+    """)
 
+  candidates: sql.Rows<Candidate> = """
+    select galaxy_id, place, {volunteer.account_ids}::bigint[] as account_ids,
+      {questionnaire_id}::bigint as questionnaire_id
+    from {unsettled(edit tx, questionnaire_id)} unsettled
+    """
+  found = past_work.with_is_classified(candidates, access.classifications_to_look_up(volunteer))
+  start = first_place + Random.below(places)
+  var run = List<Int>()
+  for (from, until) in [(start, first_place + places), (first_place, start)] {
+    if run.size == candidates_drawn { break }
+    run.extend(tx.all<Int>("""
+      select galaxy_id from {found} found
+      where place >= {from}::bigint and place < {until}::bigint and not is_classified
+      order by place limit {candidates_drawn - run.size}
+      """))
+  }
+
+  if run.is_empty() { none } else { galaxies.find(edit tx, run[Random.below(run.size)]) }
+}
+
+// The galaxies that the latest catalog under this questionnaire didn't settle. They're either on
+// its list of those that need votes, or were added since. Each part is in order of place, so
+// Postgres merges them, and only reads as far as it has to.
+fn unsettled(edit tx: Tx, questionnaire_id: Int) -> sql.Rows<Placed> {
   catalog_id = row.required(
     tx.one<Int?>(
       "select max(id) from {access.catalogs()} where questionnaire_id = {questionnaire_id}"
     )
   )
 
+  needing = in_order_of_place(
+    "select galaxy_id from {access.entries()} where catalog_id = {catalog_id} and not is_settled"
+  )
   added = added_since(edit tx, catalog_id)
-  start = first_place + Random.below(places)
-  var run = List<Int>()
-  for within in [(start, first_place + places), (first_place, start)] {
-    if run.size == candidates_drawn { break }
-    found = wanted_within(volunteer, edit tx, questionnaire_id, catalog_id, added, within)
-    run.extend(found.first_items(candidates_drawn - run.size))
-  }
-
-  if run.is_empty() { none } else { galaxies.find(edit tx, run[Random.below(run.size)]) }
+  "select * from {needing} needing union all select * from {added} added"
 }
 
 const max_added_to_sort = 400
@@ -87,63 +116,28 @@ fn added_since(edit tx: Tx, catalog_id: Int?) -> sql.Rows<Placed> {
     order by id limit {max_added_to_sort + 1}
     """)
   if ids.size > max_added_to_sort {
-    return "select id, hashtext(id::text) as place from {access.galaxies()} where id > {last_listed}"
+    return in_order_of_place(
+      "select id as galaxy_id from {access.galaxies()} where id > {last_listed}"
+    )
   }
 
   // The `offset` has them sorted before each is looked up among the volunteer's classifications.
-  "select id, hashtext(id::text) as place from unnest({ids}::bigint[]) as id order by place offset 0"
-}
-
-// The first few wanted galaxies whose places are from `within.0` up to `within.1`.
-//
-// This has to be quick even when Postgres's statistics are out of date, as they are just after a
-// catalog is published. test/work.py checks that. With `not exists` it plans a quadratic join, with
-// `is null` it doesn't expect the limit to end a scan early, and without the inner `order by` it
-// may go through all of the volunteer's classifications for each galaxy.
-fn wanted_within(
-  volunteer: Volunteer,
-  edit tx: Tx,
-  questionnaire_id: Int,
-  catalog_id: Int?,
-  added: sql.Rows<Placed>,
-  within: (Int, Int),
-) -> List<Int> {
-  own = access.classifications_to_look_up(volunteer)
-  tx.all<Placed>("""
-    (select entry.galaxy_id as id, hashtext(entry.galaxy_id::text) as place from {access.entries()} entry
-      where entry.catalog_id = {catalog_id} and not entry.is_settled
-        and hashtext(entry.galaxy_id::text) >= {within.0}::bigint and hashtext(entry.galaxy_id::text) < {within.1}::bigint
-        and coalesce((select bool_and((select own.questionnaire_id > {questionnaire_id} from {own} own
-            where own.volunteer_id = account.id and own.galaxy_id = entry.galaxy_id
-              and own.questionnaire_id >= {questionnaire_id}
-            order by own.questionnaire_id limit 1))
-          from unnest({volunteer.account_ids}::bigint[]) as account (id)), true)
-      order by place limit {candidates_drawn})
-    union all (select added.id, added.place from {added} added
-      where added.place >= {within.0}::bigint and added.place < {within.1}::bigint
-        and coalesce((select bool_and((select own.questionnaire_id > {questionnaire_id} from {own} own
-            where own.volunteer_id = account.id and own.galaxy_id = added.id
-              and own.questionnaire_id >= {questionnaire_id}
-            order by own.questionnaire_id limit 1))
-          from unnest({volunteer.account_ids}::bigint[]) as account (id)), true)
-      order by added.place limit {candidates_drawn})
-    order by place limit {candidates_drawn}
-    """)
-    .map(found => found.id)
+  few = in_order_of_place("select galaxy_id from unnest({ids}::bigint[]) as galaxy_id")
+  "select * from {few} added order by place offset 0"
 }
 
 // This goes by what the volunteer has classified, and not by their tests. Whether a classification
 // could be graded depends on the known answers, so offering it again would give them away.
 fn pick_test(volunteer: Volunteer, edit tx: Tx, questionnaire_id: Int) -> Galaxy? {
+  known: sql.Rows<Asked> = """
+    select galaxy_id, {volunteer.account_ids}::bigint[] as account_ids, null::bigint as questionnaire_id
+    from {access.known_answers_for_testing()} where questionnaire_id <= {questionnaire_id}
+    group by galaxy_id
+    """
+  found = past_work.with_is_classified(known, access.classifications_to_look_up(volunteer))
   tx.one<Galaxy>("""
     select * from {access.galaxies()}
-    where id in (
-        select known.galaxy_id from {access.known_answers_for_testing()} known
-        where known.questionnaire_id <= {questionnaire_id})
-      and (select max((select own.galaxy_id from {access.classifications_to_look_up(volunteer)} own
-          where own.volunteer_id = account.id and own.galaxy_id = galaxy.id
-          order by own.questionnaire_id limit 1))
-        from unnest({volunteer.account_ids}::bigint[]) as account (id)) is null
-    order by random() limit 1
+    where id = (select found.galaxy_id from {found} found where not found.is_classified
+      order by random() limit 1)
     """)
 }

@@ -10,6 +10,7 @@ import ./access { ImportRows, Scientist }
 import ./accuracy
 import ./grading { Grader }
 import ./locks
+import ./past_work { Asked }
 import ./questionnaires
 import ./replay { History, Pending, Test }
 import ./volunteers { Volunteer, Volunteers }
@@ -103,6 +104,9 @@ fn move_to_kept_accounts(scientist: Scientist, edit tx: Tx, import_id: Int) {
     """)
 }
 
+// One of an import's rows, with all of its volunteer's accounts.
+data RunRow is Row { asked: Asked, volunteer_id: Int, cast_at: Moment, path: Text }
+
 // `after` is a volunteer's id, a moment and a galaxy's id.
 fn read_run(
   scientist: Scientist,
@@ -110,25 +114,17 @@ fn read_run(
   rows: sql.Rows<ImportRows>,
   after: (Int, Moment, Int),
 ) -> List<Pending> {
-  tx.all<Pending>("""
-    select sent.*, stored.*
+  run: sql.Rows<RunRow> = """
+    select sent.*, sent.volunteer_id || merged.old_ids as account_ids
     from (select * from {rows}
         where (volunteer_id, cast_at, galaxy_id) > ({after.0}, {after.1}, {after.2})
         order by volunteer_id, cast_at, galaxy_id limit {rows_per_run}) sent
       left join (select kept_id, array_agg(old_id) as old_ids from {access.all_merges(scientist)}
-        group by kept_id) merged on merged.kept_id = sent.volunteer_id,
-      lateral (select
-          coalesce(bool_or((select vote.questionnaire_id = sent.questionnaire_id
-            from {access.all_classifications(scientist)} vote
-            where vote.volunteer_id = account.id and vote.galaxy_id = sent.galaxy_id
-              and vote.questionnaire_id >= sent.questionnaire_id
-            order by vote.questionnaire_id limit 1)), false) as is_classified,
-          coalesce(bool_or((select test.galaxy_id = sent.galaxy_id from {access.all_tests(scientist)} test
-            where test.volunteer_id = account.id and test.galaxy_id >= sent.galaxy_id
-            order by test.galaxy_id limit 1)), false) as is_tested
-        from unnest(sent.volunteer_id || merged.old_ids) as account (id)) stored
-    order by sent.volunteer_id, sent.cast_at, sent.galaxy_id
-    """)
+        group by kept_id) merged on merged.kept_id = sent.volunteer_id
+    """
+  classified = past_work.with_is_classified(run, access.all_classifications(scientist))
+  found = past_work.with_is_tested(classified, access.all_tests(scientist))
+  tx.all<Pending>("select * from {found} pending order by volunteer_id, cast_at, galaxy_id")
 }
 
 data Vote is Row {

@@ -11,9 +11,10 @@ import ./access
 import ./accuracy
 import ./changes
 import ./galaxies
+import ./past_work
 import ./questionnaires
 import ./tree { Key, Path }
-import ./volunteers { Volunteer }
+import ./volunteers
 import ./weights
 
 pub fn add_routes(edit router: http.Router<Text>) {
@@ -43,8 +44,7 @@ fn classify(caller: SignedIn<Text>, edit tx: Tx, new: NewClassification) -> Crea
     fail questionnaires.misstep_error(misstep)
   }
 
-  // The unique key only covers one account.
-  if volunteer.is_merged() and has_classified(volunteer, edit tx, galaxy.id, questionnaire.id) {
+  if past_work.would_repeat_vote(volunteer, edit tx, galaxy.id, questionnaire.id) {
     fail already_classified()
   }
 
@@ -63,23 +63,6 @@ fn classify(caller: SignedIn<Text>, edit tx: Tx, new: NewClassification) -> Crea
 
 fn already_classified() -> error.Error {
   error.conflict("you've classified it already", code: "already_classified")
-}
-
-// The `order by` has Postgres use the unique key, whatever its statistics say.
-fn has_classified(
-  volunteer: Volunteer,
-  edit tx: Tx,
-  galaxy_id: Int,
-  questionnaire_id: Int,
-) -> Bool {
-  tx.all<Int>("""
-    select found.questionnaire_id from unnest({volunteer.account_ids}::bigint[]) as account (id),
-      lateral (select own.questionnaire_id from {access.classifications_to_look_up(volunteer)} own
-        where own.volunteer_id = account.id and own.galaxy_id = {galaxy_id}
-          and own.questionnaire_id >= {questionnaire_id}
-        order by own.questionnaire_id limit 1) found
-    """)
-    .has(questionnaire_id)
 }
 
 data Classification is Json, Row {
