@@ -9,7 +9,7 @@ limits src/main.stet
   only src/access may use server/tables
   only src/assignments, src/grading may use src/access.known_answers_for_testing
   only src/volunteers may use src/access.merges
-  only src/accuracy may use src/access.tests_of
+  only src/past_work may use src/access.tests_of, src/access.tests_of_kept_account
   only src/casting may use src/access.classifications_to_import, src/access.tests_to_import
   nobody may use db.unchecked
 

@@ -175,14 +175,13 @@ pub fn own_tests(volunteer: SignedIn<Text>) -> sql.Writable<Tests> {
   Tests.writable(volunteer.owner())
 }
 
-// Those of all the volunteer's accounts. Only a single account's can be read in order by an index.
+// Those of all the volunteer's accounts.
 pub fn tests_of(volunteer: Volunteer) -> sql.Rows<Tests> {
-  rows = Tests.whole().shared().read_only()
-  if volunteer.is_merged() {
-    return rows.where("volunteer_id = any({volunteer.account_ids})")
-  }
+  Tests.whole().shared().read_only().where("volunteer_id = any({volunteer.account_ids})")
+}
 
-  rows.where("volunteer_id = {volunteer.id}")
+pub fn tests_of_kept_account(volunteer: Volunteer) -> sql.Rows<Tests> {
+  Tests.whole().shared().read_only().where("volunteer_id = {volunteer.id}")
 }
 
 pub fn all_tests(scientist: Scientist) -> sql.Rows<Tests> {

@@ -7,13 +7,11 @@ import sql { Row }
 import tasks
 import server/db { Tx }
 import ./access { ImportRows, Scientist }
-import ./accuracy
 import ./grading { Grader }
 import ./locks
 import ./past_work { Asked }
 import ./questionnaires
 import ./replay { History, Pending, Test }
-import ./volunteers { Volunteer, Volunteers }
 import ./weights { Weight }
 
 const rows_per_run = 2000
@@ -148,16 +146,9 @@ fn cast_run(scientist: Scientist, edit tx: Tx, grader: Grader, run: [Pending]) -
     grader.grade(row)
   })
 
-  named = Volunteers(edit tx, rows.map(row => row.volunteer_id))
-  unmerged = rows.filter(row => not named.is_merged(row.volunteer_id))
-  var votes = weigh(unmerged, History(stored_tests_before(scientist, edit tx, unmerged) + tests))
-  for own in rows.chunks_by(row => row.volunteer_id) {
-    volunteer = named.of(own[0].volunteer_id)
-    if not volunteer.is_merged() { continue }
-    own_tests = tests.filter(test => test.volunteer_id == volunteer.id)
-    votes.append(weigh(own, History(merged_tests_before(volunteer, edit tx, own) + own_tests)))
-  }
-
+  groups = past_work.with_tests_before(scientist, edit tx, rows)
+  history = History(groups.flat_map(group => group.tests) + tests)
+  votes = groups.flat_map(group => weigh(group.rows, history))
   tx.savepoint(same => store(scientist, edit same, votes, tests)) catch AlreadyStored(_) {
     return :overtaken
   }
@@ -187,36 +178,4 @@ fn store(scientist: Scientist, edit tx: Tx, votes: [Vote], tests: [Test]) {
   graded =
     tx.insert_all_new_and_count(access.tests_to_import(scientist), "volunteer_id, galaxy_id", tests)
   if cast < votes.size or graded < tests.size { fail AlreadyStored {} }
-}
-
-// The stored tests that any of these rows' weights could rest on.
-fn stored_tests_before(scientist: Scientist, edit tx: Tx, rows: [Pending]) -> List<Test> {
-  volunteer_ids = rows.map(row => row.volunteer_id)
-  moments = rows.map(row => row.cast_at)
-  galaxy_ids = rows.map(row => row.galaxy_id)
-  tx.all<Test>("""
-    select distinct recent.*
-    from unnest({volunteer_ids}::bigint[], {moments}::timestamptz[], {galaxy_ids}::bigint[])
-        as vote (volunteer_id, cast_at, galaxy_id),
-      lateral (select test.volunteer_id, test.galaxy_id, test.taken_at, test.passed
-        from {access.all_tests(scientist)} test
-        where test.volunteer_id = vote.volunteer_id
-          and (test.taken_at, test.galaxy_id) < (vote.cast_at, vote.galaxy_id)
-        order by test.taken_at desc, test.galaxy_id desc limit {weights.tests_remembered}) recent
-    """)
-}
-
-// The same for one merged volunteer's rows, which are in order. Their tests that count have no
-// index, so this reads them for all the rows at once.
-fn merged_tests_before(volunteer: Volunteer, edit tx: Tx, rows: [Pending]) -> List<Test> {
-  (first, last) = (rows[0], rows[rows.size - 1])
-  tx.all<Test>("""
-    with counted as (select {volunteer.id}::bigint as volunteer_id, galaxy_id, taken_at, passed
-      from {accuracy.counted_tests(volunteer)} test)
-    (select * from counted where (taken_at, galaxy_id) < ({first.cast_at}, {first.galaxy_id})
-      order by taken_at desc, galaxy_id desc limit {weights.tests_remembered})
-    union all select * from counted
-      where (taken_at, galaxy_id) >= ({first.cast_at}, {first.galaxy_id})
-        and (taken_at, galaxy_id) < ({last.cast_at}, {last.galaxy_id})
-    """)
 }

@@ -49,7 +49,7 @@ fn classify(caller: SignedIn<Text>, edit tx: Tx, new: NewClassification) -> Crea
   }
 
   // It's weighed before it's graded, so a test never changes the weight of its own votes.
-  weight = weights.weight_after(accuracy.recent_results(volunteer, edit tx))
+  weight = weights.weight_after(past_work.recent_results(volunteer, edit tx))
   added = tx.execute_one<Added>("""
     insert into {access.own_classifications(caller)} (galaxy_id, questionnaire_id, path, weight)
     values ({galaxy.id}, {questionnaire.id}, {json.AsText(path)}, {weight})

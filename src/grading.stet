@@ -11,7 +11,8 @@ import ./tree { Path }
 import ./weights
 
 // `path` is left as JSON, since only the one that grades needs its answers.
-data KnownPath is Row { galaxy_id: Int, questionnaire_id: Int, path: Text }
+pub type KnownPath { galaxy_id: Int, questionnaire_id: Int, path: Text }
+KnownPath is Row
 
 // Of one galaxy's known paths, which are in order, the latest that isn't after the vote's
 // questionnaire grades it.
@@ -27,15 +28,18 @@ fn read_path(stored: Str) -> Path {
   json.try_decode<Path>(stored) else panic("a path was checked before it was stored")
 }
 
-// This reads only what the one vote needs.
-pub fn grade_vote(edit tx: Tx, galaxy_id: Int, questionnaire_id: Int, path: Path) -> Bool? {
-  all_known = tx.all<KnownPath>("""
+// The one that would grade a live vote.
+pub fn known_path(edit tx: Tx, galaxy_id: Int, questionnaire_id: Int) -> KnownPath? {
+  known = tx.all<KnownPath>("""
     select * from {access.known_answers_for_testing()} where galaxy_id = {galaxy_id}
     order by questionnaire_id
     """)
-  known = try latest_up_to(all_known, questionnaire_id)
-  chains = correspondences.chains_to(edit tx, questionnaire_id, oldest: known.questionnaire_id)
-  known.grade(chains, path)
+  latest_up_to(known, questionnaire_id)
+}
+
+// This reads only the correspondences that the one vote needs.
+pub fn KnownPath.grade_vote(self, edit tx: Tx, questionnaire_id: Int, path: Path) -> Bool? {
+  @grade(correspondences.chains_to(edit tx, questionnaire_id, oldest: @questionnaire_id), path)
 }
 
 // This reads the known answers and correspondences once, so all of an import's rows are graded by

@@ -1,10 +1,13 @@
 // Reads what a volunteer has done so far, under any of their accounts. A merge leaves each vote and
-// test under the account that it was stored for.
+// test under the account that it was stored for, and where that makes a statement slower, this
+// module alone has a quicker way for a volunteer with one account.
 import sql { Row }
 import server/db { Tx }
 import server/row
-import ./access { Classifications, Tests }
-import ./volunteers { Volunteer }
+import ./access { Classifications, Scientist, Tests }
+import ./replay { Pending, Test }
+import ./volunteers { Volunteer, Volunteers }
+import ./weights
 
 // ## Whether they have classified a galaxy, or been tested on it
 
@@ -52,8 +55,10 @@ pub fn with_is_tested<Given: Row + sql.Named>(
     """
 }
 
-// A unique key stops one account from repeating a vote. So this only has to look if there are
-// several, which spares most votes a statement.
+// ## Whether a live vote is a repeat
+// The unique keys stop one account from repeating a vote or a test. So these only have to look if
+// there are several, which spares most votes a statement.
+
 pub fn would_repeat_vote(
   volunteer: Volunteer,
   edit tx: Tx,
@@ -62,10 +67,99 @@ pub fn would_repeat_vote(
 ) -> Bool {
   if not volunteer.is_merged() { return false }
 
+  // The inner `select` hides how many accounts there are, so that Postgres plans this just once.
   asked: sql.Rows<Asked> = """
-    select {volunteer.account_ids}::bigint[] as account_ids, {galaxy_id}::bigint as galaxy_id,
+    select (select {volunteer.account_ids}::bigint[]) as account_ids, {galaxy_id}::bigint as galaxy_id,
       {questionnaire_id}::bigint as questionnaire_id
     """
   found = with_is_classified(asked, access.classifications_to_look_up(volunteer))
   row.required(tx.one<Bool>("select is_classified from {found} found"))
+}
+
+pub fn would_repeat_test(volunteer: Volunteer, edit tx: Tx, galaxy_id: Int) -> Bool {
+  if not volunteer.is_merged() { return false }
+
+  tests = counted_tests(volunteer)
+  tx.one<Int>("select id from {tests} test where galaxy_id = {galaxy_id}") is not none
+}
+
+// ## The tests that count
+// A galaxy tests a volunteer once. So if it tested several of their accounts before those were
+// merged, only the first counts, and a repeat can't raise their weight.
+//
+// There are two ways to read them. All of a single account's tests count, and an index has them by
+// date, so the latest few before any moment are quick to find. No index has those that count for a
+// merged volunteer, so a statement reads them all.
+
+pub data CountedTest is Row { id: Int, galaxy_id: Int, taken_at: Moment, passed: Bool }
+
+pub fn counted_tests(volunteer: Volunteer) -> sql.Rows<CountedTest> {
+  if not volunteer.is_merged() {
+    return "select id, galaxy_id, taken_at, passed from {access.tests_of_kept_account(volunteer)}"
+  }
+
+  """
+    select distinct on (galaxy_id) id, galaxy_id, taken_at, passed from {access.tests_of(volunteer)}
+    order by galaxy_id, taken_at, id
+    """
+}
+
+// The results of the volunteer's latest tests, from the oldest on.
+pub fn recent_results(volunteer: Volunteer, edit tx: Tx) -> List<Bool> {
+  newest_first = tx.all<Bool>("""
+    select passed from {counted_tests(volunteer)} test
+    order by taken_at desc, galaxy_id desc limit {weights.tests_remembered}
+    """)
+  newest_first.reversed()
+}
+
+// Some of an import's rows, and the stored tests that their weights could rest on.
+pub data Group { rows: List<Pending>, tests: List<Test> }
+
+// Each group takes one statement. The first has the rows of all the volunteers with a single
+// account, and then each merged volunteer has their own.
+pub fn with_tests_before(scientist: Scientist, edit tx: Tx, rows: [Pending]) -> List<Group> {
+  named = Volunteers(edit tx, rows.map(row => row.volunteer_id))
+  unmerged = rows.filter(row => not named.is_merged(row.volunteer_id))
+  var groups: List<Group> = [
+    Group { tests: unmerged_tests_before(scientist, edit tx, unmerged), rows: unmerged },
+  ]
+
+  for own in rows.chunks_by(row => row.volunteer_id) {
+    volunteer = named.of(own[0].volunteer_id)
+    if not volunteer.is_merged() { continue }
+    groups.push(Group { tests: merged_tests_before(volunteer, edit tx, own), rows: own })
+  }
+
+  groups
+}
+
+fn unmerged_tests_before(scientist: Scientist, edit tx: Tx, rows: [Pending]) -> List<Test> {
+  volunteer_ids = rows.map(row => row.volunteer_id)
+  moments = rows.map(row => row.cast_at)
+  galaxy_ids = rows.map(row => row.galaxy_id)
+  tx.all<Test>("""
+    select distinct recent.*
+    from unnest({volunteer_ids}::bigint[], {moments}::timestamptz[], {galaxy_ids}::bigint[])
+        as vote (volunteer_id, cast_at, galaxy_id),
+      lateral (select test.volunteer_id, test.galaxy_id, test.taken_at, test.passed
+        from {access.all_tests(scientist)} test
+        where test.volunteer_id = vote.volunteer_id
+          and (test.taken_at, test.galaxy_id) < (vote.cast_at, vote.galaxy_id)
+        order by test.taken_at desc, test.galaxy_id desc limit {weights.tests_remembered}) recent
+    """)
+}
+
+// The rows are in order.
+fn merged_tests_before(volunteer: Volunteer, edit tx: Tx, rows: [Pending]) -> List<Test> {
+  (first, last) = (rows[0], rows[rows.size - 1])
+  tx.all<Test>("""
+    with counted as (select {volunteer.id}::bigint as volunteer_id, galaxy_id, taken_at, passed
+      from {counted_tests(volunteer)} test)
+    (select * from counted where (taken_at, galaxy_id) < ({first.cast_at}, {first.galaxy_id})
+      order by taken_at desc, galaxy_id desc limit {weights.tests_remembered})
+    union all select * from counted
+      where (taken_at, galaxy_id) >= ({first.cast_at}, {first.galaxy_id})
+        and (taken_at, galaxy_id) < ({last.cast_at}, {last.galaxy_id})
+    """)
 }
