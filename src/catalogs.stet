@@ -13,6 +13,7 @@ import ./counting { Counter }
 import ./database
 import ./galaxies { Galaxy }
 import ./locks
+import ./names { Name }
 import ./standing { Quorum, Standing }
 
 pub fn add_routes(edit router: http.Router<Text>) {
@@ -45,7 +46,6 @@ pub data Entry is Json, Row {
   standing: json.AsText<Standing>,
 }
 
-pub type Name = Text where 1 <= it.char_count() <= 100
 data NewCatalog is Json { name: Name, quorum: Quorum = standing.usual_quorum }
 
 // This isn't serializable, because a long reader of every vote would keep losing to the volunteers.

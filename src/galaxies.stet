@@ -8,6 +8,7 @@ import server/owned
 import server/verbs { Verbs }
 import ./access { Scientist }
 import ./changes
+import ./names { Name }
 
 pub fn add_routes(edit router: http.Router<Text>) {
   changes.add(edit router, "POST /galaxies", add_galaxy)
@@ -18,8 +19,6 @@ pub fn add_routes(edit router: http.Router<Text>) {
 pub data Galaxy is Json, Row { id: Int, name: Text, image_url: Text }
 
 pub fn find(edit tx: Tx, id: Int) -> Galaxy { error.found(tx.find<Galaxy>(access.galaxies(), id)) }
-
-type Name = Text where 1 <= it.char_count() <= 100
 
 // Volunteers' browsers open this, so it can't be a script or a local file.
 type ImageUrl = Text

@@ -11,9 +11,9 @@ import server/row_ids { Id }
 import server/verbs { Verbs }
 import ./access { Imports, Scientist }
 import ./casting
-import ./catalogs
 import ./changes
 import ./import_rows { NewRow }
+import ./names { Name }
 
 pub fn add_routes(edit router: http.Router<Text>) {
   changes.add(edit router, "POST /imports", open_import)
@@ -38,7 +38,7 @@ data Import is Row {
 
 Import is Json { writes_null = true }
 
-data NewImport is Json { name: catalogs.Name }
+data NewImport is Json { name: Name }
 
 fn open_import(scientist: Scientist, edit tx: Tx, new: NewImport) -> Created<Import> {
   opened = tx.execute_one<Import>("""

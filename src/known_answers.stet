@@ -44,8 +44,8 @@ fn remove(scientist: Scientist, edit tx: Tx, galaxy_id: Int, questionnaire_id: I
     """)
 }
 
-data Known is Json, Row { galaxy_id: Int, questionnaire_id: Int, path: json.AsText<Path> }
+data Listed is Json, Row { galaxy_id: Int, questionnaire_id: Int, path: json.AsText<Path> }
 
-fn list(scientist: Scientist, paging: owned.Wanted<500>) -> Page<Known> {
-  db.page<Known>(access.known_answers(scientist), "galaxy_id, questionnaire_id", paging.page())
+fn list(scientist: Scientist, paging: owned.Wanted<500>) -> Page<Listed> {
+  db.page<Listed>(access.known_answers(scientist), "galaxy_id, questionnaire_id", paging.page())
 }
