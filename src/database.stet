@@ -135,7 +135,7 @@ pub Migrations is db.Schema {
         create index unsettled_entry on catalog_entry (catalog_id, galaxy_id) where not is_settled
         """,
     ),
-    // `now()` is when a transaction began, so only the one that publishes a catalog can write it.
+    // This rule and `entry_comes_with_its_catalog` are dropped below, for two that end in `_2`.
     db_rules.on_update("catalog_is_final", "catalog", "old.published_at = now()"),
     db_rules.on_delete("catalog_is_kept", "catalog", "false"),
     db_rules.on_insert(
@@ -165,7 +165,6 @@ pub Migrations is db.Schema {
         """,
     ),
     db.step("unindex_tests_by_id", "drop index concurrently if exists accuracy_test_by_volunteer"),
-    // Nothing reads or writes this column now, so a later release can drop it.
     db.step("retire_weight_after", "alter table accuracy_test alter weight_after drop not null"),
     db.step(
       "create_vote_import",
@@ -254,8 +253,8 @@ pub Migrations is db.Schema {
         on catalog_entry (catalog_id, hashtext(galaxy_id::text)) where not is_settled
         """,
     ),
-    // A catalog is dated after any wait, so `begun_at` now says which transaction may write it.
-    // It's null for those that were published before, which may not fit their dates.
+    // `now()` is when a transaction began, so only the one that publishes a catalog can write it.
+    // `begun_at` is null for those that were published before, which may not fit their dates.
     db.step(
       "add_catalog_begun_at",
       """
@@ -280,5 +279,7 @@ pub Migrations is db.Schema {
         """,
       message: catalog_misdated,
     ),
+    // No build that can start on this database uses the column, since weights are worked out.
+    db.step("drop_weight_after", "alter table accuracy_test drop weight_after").ignorable(),
   ]
 }

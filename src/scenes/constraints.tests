@@ -93,11 +93,9 @@ test "the database itself refuses to edit, delete or repeat a vote or a graded t
       expect refusal_of("update accuracy_test set passed = true") == "test_is_final"
       expect refusal_of("delete from accuracy_test") == "test_is_kept"
       expect refusal_of("truncate accuracy_test") == truncation_refused
-      expect refusal_of("""
-        insert into accuracy_test (volunteer_id, galaxy_id, passed, weight_after)
-        values (2, 1, true, 999)
-        """)
-        == repeated_key
+      expect refusal_of(
+        "insert into accuracy_test (volunteer_id, galaxy_id, passed) values (2, 1, true)"
+      ) == repeated_key
     }
   })
 }
