@@ -95,6 +95,19 @@ fn translator_of(links: Map<Choice, List<Choice>>, old_tree: Tree = two_question
   Translator(Chains(2, [Correspondence { earlier: 1, later: 2, answers: links }]), trees)
 }
 
+// Adds a ballot for each of some more newcomers, who all gave these answers under questionnaire 1.
+fn add_ballots(
+  edit ballots: List<Ballot>,
+  edit translator: Translator,
+  newcomers: Int,
+  words: Str,
+) {
+  votes = Frozen.of(translator.translate(1, path_of(words)))
+  for _ in 0..newcomers {
+    ballots.push(Ballot { ..ballot_of(ballots.size, ""), votes })
+  }
+}
+
 type NewAnswer = Int where 0 <= it <= 3
 data OldAnswer { means: NewAnswer, or_else: List<NewAnswer> }
 
@@ -113,18 +126,7 @@ test "no label is given over a larger group who ruled it out" (
   var translator = translator_of(links)
   groups = ["a.x b.x", "a.x b.y", "a.y b.x", "a.y b.y"]
   var ballots = List<Ballot>()
-  for at, words in groups {
-    votes = Frozen.of(translator.translate(1, path_of(words)))
-    for _ in 0..sizes[at] {
-      ballots.push(Ballot {
-        volunteer: ballots.size,
-        questionnaire: 1,
-        cast_at: Moment.epoch(),
-        weight: 500,
-        votes,
-      })
-    }
-  }
+  for at, words in groups { add_ballots(edit ballots, edit translator, sizes[at], words) }
 
   standing = of(new_tree(), ballots, 1)
   label = standing.labels.get("c") else return
@@ -142,15 +144,8 @@ test "no label is given over a larger group who chose a dropped answer instead" 
   rival = each("c.p", "c.q", "c.p c.q", "c.p d.p")
   links = links_of(["a.x: {vague}", "b.x:", "b.y: {rival}"])
   var translator = translator_of(links)
-  votes = Frozen.of(translator.translate(1, path_of("a.x b.x")))
-  most = List.filled_by(2, volunteer => Ballot {
-    volunteer,
-    questionnaire: 1,
-    cast_at: Moment.epoch(),
-    weight: 500,
-    votes,
-  })
-
+  var most = List<Ballot>()
+  add_ballots(edit most, edit translator, 2, "a.x b.x")
   for fresh in rival.words() {
     expect of(new_tree(), most + [ballot_of(2, fresh)], 1).labels.is_empty()
   }
@@ -180,17 +175,7 @@ test "a label outnumbers all whose answers were lost, and none of them vanishes"
     Translator(Chains(3, [first, second]), Map.of_pairs([(1, tree_of(["c: p q r"]))]))
   var ballots = List<Ballot>(), lost = 0
   for at, name in revisable {
-    votes = Frozen.of(translator.translate(1, path_of(name)))
-    for _ in 0..sizes[at] {
-      ballots.push(Ballot {
-        volunteer: ballots.size,
-        questionnaire: 1,
-        cast_at: Moment.epoch(),
-        weight: 500,
-        votes,
-      })
-    }
-
+    add_ballots(edit ballots, edit translator, sizes[at], name)
     onward = first.answers.get(choices_of(name)[0]) else []
     if onward.all(next => (second.answers.get(next) else []).is_empty()) { lost += sizes[at] }
   }
@@ -227,10 +212,8 @@ fn labels_of_the_few(
   links = links_of(lines.map(line => line[..]))
   var translator = translator_of(links, old_tree)
   var ballots = List<Ballot>()
-  for words in [most, most, most, few, few] {
-    votes = Frozen.of(translator.translate(1, path_of(words)))
-    ballots.push(Ballot { ..ballot_of(ballots.size, ""), votes })
-  }
+  add_ballots(edit ballots, edit translator, 3, most)
+  add_ballots(edit ballots, edit translator, 2, few)
 
   standing = of(new_tree(), ballots, 1)
   standing.labels
