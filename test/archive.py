@@ -10,7 +10,9 @@ from collections import defaultdict
 from concurrent.futures import ThreadPoolExecutor
 from datetime import datetime, timezone
 
-from service import ADMIN, PORT, add_questionnaire, call, items, psql, running, skip_without_psql
+from service import (
+    ADMIN, PORT, add_questionnaire, call, insert_galaxies, insert_volunteers, items, psql, running,
+    skip_without_psql, vote)
 
 ROWS = int(os.environ.get("ROWS", 20_000))
 VOLUNTEERS = range(2, 2 + int(os.environ.get("VOLUNTEERS", ROWS // 100)))
@@ -130,10 +132,9 @@ def replay(archive, votes, tests):
     return repeats
 
 
-def vote(token, galaxy):
+def timed_vote(token, galaxy):
     began = time.monotonic()
-    body = {"galaxy_id": galaxy, "questionnaire_id": 2, "answers": {"shape": "smooth"}}
-    call(token, "POST", "/classifications", body, PORT + galaxy % 2, or_refused="already_classified")
+    vote(token, galaxy, 2, {"shape": "smooth"}, PORT + galaxy % 2, or_refused="already_classified")
     return time.monotonic() - began
 
 
@@ -142,7 +143,7 @@ def vote_meanwhile(token):
     for galaxy in random.sample(GALAXIES, len(GALAXIES)):
         if finishing.done():
             break
-        waits.append(vote(token, galaxy))
+        waits.append(timed_vote(token, galaxy))
     return waits
 
 
@@ -152,9 +153,8 @@ with running(PORT), running(PORT + 1), ThreadPoolExecutor(5) as pool:
         add_questionnaire({"shape": dict.fromkeys(shapes)}, date(STARTS[questionnaire]))
     call(ADMIN, "PUT", "/correspondences/1/2", {"answers": {
         "shape.smooth": ["shape.smooth"], "shape.featured": ["shape.disk", "shape.irregular"]}})
-    psql(f"""
-        insert into account (name, role) select n, 'volunteer' from generate_series(1, {len(VOLUNTEERS)}) n;
-        insert into galaxy (name, image_url) select n, '' from generate_series(1, {len(GALAXIES)}) n""")
+    insert_volunteers(len(VOLUNTEERS))
+    insert_galaxies(len(GALAXIES))
     for galaxy in TEST_GALAXIES:
         call(ADMIN, "PUT", f"/known-answers/{galaxy}/1", {"answers": {"shape": known_shape(galaxy)}})
 
@@ -168,7 +168,7 @@ with running(PORT), running(PORT + 1), ThreadPoolExecutor(5) as pool:
     voters = [call(ADMIN, "POST", f"/accounts/{id}/token")["token"] for id in VOLUNTEERS[1:5]]
     for token in voters:
         for galaxy in TEST_GALAXIES[:10]:
-            vote(token, galaxy)
+            timed_vote(token, galaxy)
     finishing = pool.submit(finish, path)
     waits = sum(pool.map(vote_meanwhile, voters), [])
     print(f"{len(waits)} votes meanwhile, and the slowest took {max(waits, default=0):.2f} s")
@@ -188,7 +188,7 @@ with running(PORT), running(PORT + 1), ThreadPoolExecutor(5) as pool:
         listed = [(test["galaxy_id"], test["weight_after"]) for test in items(ADMIN, f"/accounts/{asked}/tests")]
         assert listed[::-1] == [(own[at][1], weight_after(own[:at + 1])) for at in range(len(own))]
 
-    in_list = [(vote["galaxy_id"], vote["questionnaire_id"]) for vote in items(voters[0], "/classifications")]
+    in_list = [(each["galaxy_id"], each["questionnaire_id"]) for each in items(voters[0], "/classifications")]
     assert sorted(in_list) == sorted(key[1:] for key in votes if key[0] in accounts[VOLUNTEERS[1]])
 
     # Each volunteer counts by their first vote under the latest questionnaire that they answered.

@@ -7,8 +7,8 @@ import time
 from concurrent.futures import ThreadPoolExecutor
 
 from service import (
-    ADMIN, add_questionnaire, add_volunteer, call, holding, psql, running, skip_without_psql, status_of,
-    wait_until)
+    ADMIN, add_questionnaire, add_volunteer, call, holding, insert_galaxies, psql, running, sessions,
+    skip_without_psql, status_of, vote, wait_until)
 
 COPIES = 4
 VOTES = 200
@@ -54,17 +54,16 @@ with running(), ThreadPoolExecutor(len(requests) + 1) as pool:
     voter, _, _ = (add_volunteer(name) for name in ["voter", "new", "old"])
     for number in range(3 + COPIES):
         call(ADMIN, "POST", "/imports", {"name": f"open {number}"})
-    psql(f"insert into galaxy (name, image_url) select n, '' from generate_series(1, {2 * VOTES}) n")
+    galaxies = insert_galaxies(2 * VOTES)
 
-    def vote(first):
-        for galaxy in range(first, first + VOTES):
-            body = {"galaxy_id": galaxy, "questionnaire_id": 2, "answers": {"a": "x"}}
-            call(voter, "POST", "/classifications", body)
+    def vote_on(some):
+        for galaxy in some:
+            vote(voter, galaxy, 2, {"a": "x"})
 
     with holding(LOCK):
         waiting = [pool.submit(status_of, ADMIN, *request[:3]) for request in requests]
         time.sleep(2)
-        pool.submit(vote, 1).result(timeout=20)
+        pool.submit(vote_on, galaxies[:VOTES]).result(timeout=20)
         wait_until(lambda: votes_with_locks() == 0)
         assert not any(each.done() for each in waiting)
 
@@ -79,9 +78,8 @@ with running(), ThreadPoolExecutor(len(requests) + 1) as pool:
         create trigger dawdle after delete on import_row execute function dawdle()""")
     with holding("select pg_advisory_xact_lock(1)"):
         discarding = pool.submit(status_of, ADMIN, "DELETE", f"/imports/{3 + COPIES}")
-        wait_until(lambda: psql("""select count(*) from pg_stat_activity
-            where datname = current_database() and wait_event = 'PgSleep'""") == "1")
-        vote(1 + VOTES)
+        wait_until(lambda: sessions("wait_event = 'PgSleep'") == 1)
+        vote_on(galaxies[VOTES:])
         wait_until(lambda: votes_with_locks() == 0)
 
     assert discarding.result() == 204

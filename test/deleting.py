@@ -7,8 +7,8 @@ import time
 from concurrent.futures import ThreadPoolExecutor
 
 from service import (
-    ADMIN, add_questionnaire, add_volunteer, call, holding, psql, running, skip_without_psql, status_of,
-    wait_until)
+    ADMIN, add_questionnaire, add_volunteer, call, classification, holding, insert_galaxies,
+    insert_volunteers, psql, running, skip_without_psql, status_of, wait_until)
 
 ARCHIVED = int(os.environ.get("ARCHIVED", 1))
 GALAXIES = 15_000
@@ -21,7 +21,7 @@ statuses = []
 def keep_voting(token):
     while not finishing.done():
         offered = call(token, "GET", "/next-galaxy")["galaxy"]
-        body = {"galaxy_id": offered["id"], "questionnaire_id": 2, "answers": {"a": "x"}}
+        body = classification(offered["id"], 2, {"a": "x"})
         statuses.append(status_of(token, "POST", "/classifications", body))
 
 
@@ -29,9 +29,9 @@ with running(), ThreadPoolExecutor(11) as pool:
     for year in [2010, 2020]:
         add_questionnaire({"a": dict.fromkeys("xy")}, f"{year}-01-01T00:00:00Z")
     call(ADMIN, "POST", "/imports", {"name": "GZ1"})
+    insert_volunteers(ARCHIVED)
+    insert_galaxies(GALAXIES)
     psql(f"""
-        insert into account (name, role) select n, 'volunteer' from generate_series(1, {ARCHIVED}) n;
-        insert into galaxy (name, image_url) select n, '' from generate_series(1, {GALAXIES}) n;
         insert into import_row (import_id, volunteer_id, cast_at, galaxy_id, questionnaire_id, path)
           select 1, 1 + v, '2011-01-01Z', g, 1, '{{"answers": {{"a": "x"}}}}'
           from generate_series(1, {ARCHIVED}) v, generate_series(1, {GALAXIES}) g;

@@ -5,7 +5,9 @@ import os
 from collections import Counter
 from concurrent.futures import ThreadPoolExecutor
 
-from service import ADMIN, add_questionnaire, add_volunteer, call, psql, running, skip_without_psql
+from service import (
+    ADMIN, add_questionnaire, add_volunteer, call, insert_galaxies, insert_volunteers, insert_votes, psql,
+    running, skip_without_psql, vote)
 
 NEW = int(os.environ.get("NEW", 400))
 BEFORE = int(os.environ.get("BEFORE", 0))
@@ -18,20 +20,17 @@ def vote_ten_times(number):
     token, voted = add_volunteer(f"volunteer {number}"), []
     for _ in range(10):
         voted.append(call(token, "GET", "/next-galaxy")["galaxy"]["id"])
-        body = {"galaxy_id": voted[-1], "questionnaire_id": 1, "answers": {"shape": "smooth"}}
-        call(token, "POST", "/classifications", body)
+        vote(token, voted[-1], 1, {"shape": "smooth"})
     return voted
 
 
 with running(), ThreadPoolExecutor(4) as pool:
     add_questionnaire({"shape": dict.fromkeys(["smooth", "featured"])})
-    psql(f"""
-        insert into account (name, role) select n, 'volunteer' from generate_series(2, 6) n;
-        insert into galaxy (name, image_url) select n, '' from generate_series(1, {20_000 + NEW}) n;
-        insert into classification (volunteer_id, galaxy_id, questionnaire_id, weight, path)
-          select v, g, 1, 500, '{{"answers": {{"shape": "smooth"}}}}'
-          from generate_series(2, 6) v, generate_series({SETTLED[0]}, {SETTLED[-1]}) g;
-        analyze account, galaxy, classification""")
+    insert_volunteers(5)
+    insert_galaxies(len(SETTLED) + NEW)
+    insert_votes(1, {"shape": "'smooth'"},
+                 f"select * from generate_series(2, 6) v, generate_series({SETTLED[0]}, {SETTLED[-1]}) g")
+    psql("analyze account, galaxy, classification")
     assert call(ADMIN, "POST", "/catalogs", {"name": "DR1"})["needing_votes"] == NEW
 
     votes = Counter(galaxy for voted in pool.map(vote_ten_times, range(NEW)) for galaxy in voted)

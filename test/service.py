@@ -62,6 +62,14 @@ def add_questionnaire(tree, applies_from=None):
     return call(ADMIN, "POST", "/questionnaires", body)["id"]
 
 
+def classification(galaxy, questionnaire, answers):
+    return {"galaxy_id": galaxy, "questionnaire_id": questionnaire, "answers": answers}
+
+
+def vote(token, galaxy, questionnaire, answers, port=PORT, or_refused=None):
+    return call(token, "POST", "/classifications", classification(galaxy, questionnaire, answers), port, or_refused)
+
+
 def skip_without_psql():
     if not shutil.which("psql"):
         with open(os.environ["SKIP_FILE"], "w") as reason:
@@ -74,6 +82,30 @@ def psql(statements):
     return subprocess.run(command, check=True, stdout=subprocess.PIPE, text=True).stdout.strip()
 
 
+def insert_volunteers(number):
+    psql(f"insert into account (name, role) select n, 'volunteer' from generate_series(1, {number}) n")
+
+
+def insert_galaxies(number):
+    """Returns their ids."""
+    return [int(id) for id in psql(f"""insert into galaxy (name, image_url)
+        select gen_random_uuid(), 'https://sky.example' from generate_series(1, {number}) returning id""").split()]
+
+
+def insert_votes(questionnaire, answers, pairs):
+    """Adds a newcomer's vote for each row of the query `pairs` that lacks one. Its columns are a `volunteer`
+    and a `galaxy`, and `answers` has an SQL expression for each question's answer."""
+    path = ", ".join(f"'{question}', {answer}" for question, answer in answers.items())
+    psql(f"""insert into classification (volunteer_id, galaxy_id, questionnaire_id, weight, path)
+        select volunteer, galaxy, {questionnaire}, 500, jsonb_build_object('answers', jsonb_build_object({path}))
+        from ({pairs}) pairs (volunteer, galaxy) on conflict do nothing""")
+
+
+def sessions(condition):
+    """Counts this database's sessions that meet a condition on pg_stat_activity."""
+    return int(psql(f"select count(*) from pg_stat_activity where datname = current_database() and {condition}"))
+
+
 @contextlib.contextmanager
 def holding(statement):
     """Keeps the locks that the statement takes, until psql's input is closed."""
@@ -84,11 +116,11 @@ def holding(statement):
         yield
 
 
-def wait_until(is_so):
+def wait_until(is_so, pause=0.02):
     deadline = time.monotonic() + 60
     while not is_so():
         assert time.monotonic() < deadline, "it didn't happen within a minute"
-        time.sleep(0.02)
+        time.sleep(pause)
 
 
 @contextlib.contextmanager

@@ -5,7 +5,9 @@ import random
 from collections import Counter
 from concurrent.futures import ThreadPoolExecutor
 
-from service import ADMIN, add_questionnaire, add_volunteer, call, psql, running, skip_without_psql
+from service import (
+    ADMIN, add_questionnaire, add_volunteer, call, insert_galaxies, insert_votes, psql, running,
+    skip_without_psql)
 
 OFFERS = 2000
 ADMIN_ID, ANN_ID = 1, 2
@@ -16,8 +18,7 @@ dice = random.Random(1)
 
 def add_galaxies(number, after_gap):
     psql(f"select setval('galaxy_id_seq', nextval('galaxy_id_seq') + {after_gap})")
-    return [int(id) for id in psql(f"""insert into galaxy (name, image_url)
-        select gen_random_uuid(), '' from generate_series(1, {number}) returning id""").split()]
+    return insert_galaxies(number)
 
 
 def add_runs(sizes):
@@ -32,10 +33,8 @@ def draw_runs(ids):
     return {id for run, step in zip(runs, steps) for at, id in enumerate(run, 1) if at % step}
 
 
-def vote(account, galaxies):
-    psql(f"""insert into classification (volunteer_id, galaxy_id, questionnaire_id, weight, path)
-        select {account}, id, {questionnaire}, 500, '{{"answers": {{"a": "x"}}}}'
-        from unnest('{{{",".join(map(str, galaxies))}}}'::bigint[]) id""")
+def add_votes(account, galaxies):
+    insert_votes(questionnaire, {"a": "'x'"}, f"select {account}, unnest(array{list(galaxies)}::bigint[])")
 
 
 def check(wanted):
@@ -61,7 +60,7 @@ with running(), ThreadPoolExecutor(4) as pool:
         questionnaire = add_questionnaire({"a": dict.fromkeys("xy")})
         galaxies += add_runs([400, 10])
         settled = draw_runs(galaxies)
-        vote(ADMIN_ID, settled)
+        add_votes(ADMIN_ID, settled)
         call(ADMIN, "POST", "/catalogs", {"name": f"DR{questionnaire}", "quorum": 1})
         galaxies += add_runs(sizes)
         needing = [id for id in galaxies if id not in settled]
@@ -69,5 +68,5 @@ with running(), ThreadPoolExecutor(4) as pool:
 
         start = dice.randrange(len(needing) // 2)
         classified = needing[start:start + len(needing) // 2]
-        vote(ANN_ID, classified)
+        add_votes(ANN_ID, classified)
         check([id for id in needing if id not in classified])

@@ -5,7 +5,7 @@ import random
 from concurrent.futures import ThreadPoolExecutor
 from itertools import cycle
 
-from service import ADMIN, PORT, add_galaxy, add_questionnaire, add_volunteer, call, items, running
+from service import ADMIN, PORT, add_galaxy, add_questionnaire, add_volunteer, call, items, running, vote
 
 TREES = [
     {"shape": {"smooth": None, "featured": "bar", "star": None},
@@ -32,8 +32,7 @@ class Volunteer:
             offered = TREES[questionnaire - 1][due]
             answers[due] = self.dice.choice(list(offered))
             due = offered[answers[due]]
-        body = {"galaxy_id": galaxy, "questionnaire_id": questionnaire, "answers": answers}
-        call(self.token, "POST", "/classifications", body, self.port)
+        vote(self.token, galaxy, questionnaire, answers, self.port)
 
         recent = list(self.tests.values())[-20:]
         self.latest[galaxy] = (answers, 1000 * (sum(recent) + 1) // (len(recent) + 2))

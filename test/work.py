@@ -1,9 +1,9 @@
 #!/usr/bin/env python3
 """Counts the rows that Postgres reads for volunteers and the public, which mustn't grow with the
 project. Otherwise a few callers could keep every connection busy, and nobody could vote."""
-import time
-
-from service import ADMIN, add_questionnaire, add_volunteer, call, psql, running, skip_without_psql
+from service import (
+    ADMIN, add_questionnaire, add_volunteer, call, insert_galaxies, insert_votes, psql, running, sessions,
+    skip_without_psql, vote, wait_until)
 
 GALAXIES = 20_000
 VISITS = 40
@@ -15,11 +15,7 @@ skip_without_psql()
 
 def rows_read():
     """A connection's counts are only sure to be there once it has closed."""
-    deadline = time.monotonic() + 60
-    while psql("""select count(*) from pg_stat_activity where datname = current_database()
-            and backend_type = 'client backend' and pid <> pg_backend_pid()""") != "0":
-        assert time.monotonic() < deadline, "the server's connections didn't close"
-        time.sleep(0.02)
+    wait_until(lambda: sessions("backend_type = 'client backend' and pid <> pg_backend_pid()") == 0)
     return int(psql("""select (select sum(seq_tup_read) from pg_stat_user_tables)
         + (select sum(idx_tup_read) from pg_stat_user_indexes)"""))
 
@@ -28,8 +24,7 @@ def visit(token, catalog):
     """Calls each route that isn't only for scientists, and that reads a table which can be large."""
     offer = call(token, "GET", "/next-galaxy")
     if offer["galaxy"]:
-        call(token, "POST", "/classifications", {
-            "galaxy_id": offer["galaxy"]["id"], "questionnaire_id": 1, "answers": {"a": "x"}})
+        vote(token, offer["galaxy"]["id"], 1, {"a": "x"})
     paths = ["/galaxies?limit=10", f"/galaxies/{GALAXIES}", "/classifications?limit=10"]
     if catalog:
         parts = ["/galaxies?limit=10", f"/galaxies/{GALAXIES}", "/needs-votes?limit=10"]
@@ -68,22 +63,15 @@ def publish(name):
         return call(ADMIN, "POST", "/catalogs", {"name": name, "quorum": 1})["id"]
 
 
-def add_galaxies(prefix, number=GALAXIES):
-    psql(f"""insert into galaxy (name, image_url)
-        select '{prefix}' || n, 'https://sky.example' from generate_series(1, {number}) n""")
-
-
 def settle(condition):
-    psql(f"""insert into classification (volunteer_id, galaxy_id, questionnaire_id, weight, path)
-        select 1, id, 1, 500, '{{"answers": {{"a": "x"}}}}' from galaxy where {condition}
-        on conflict do nothing""")
+    insert_votes(1, {"a": "'x'"}, f"select 1, id from galaxy where {condition}")
 
 
 with running():
     add_questionnaire({"a": {"x": None, "y": None}})
     for table in LARGE_TABLES:
         psql(f"alter table {table} set (autovacuum_enabled = false)")
-    add_galaxies("NGC ")
+    insert_galaxies(GALAXIES)
     settle("id % 4 = 1")
     for galaxy in range(1, GALAXIES, GALAXIES // 20):
         call(ADMIN, "PUT", f"/known-answers/{galaxy}/1", {"answers": {"a": "x"}})
@@ -94,7 +82,7 @@ settle("id % 200 <> 0")
 check("nearly all settled", publish("DR2"))
 settle("true")
 check("all settled", latest := publish("DR3"))
-add_galaxies("UGC ", 300)
+insert_galaxies(300)
 check("a few added", latest)
-add_galaxies("IC ")
+insert_galaxies(GALAXIES)
 check("more added", latest)
