@@ -11,8 +11,8 @@ from concurrent.futures import ThreadPoolExecutor
 from datetime import datetime, timezone
 
 from service import (
-    ADMIN, PORT, add_questionnaire, call, insert_galaxies, insert_volunteers, items, psql, running,
-    skip_without_psql, vote)
+    ADMIN, PORT, add_questionnaire, call, import_row, insert_galaxies, insert_volunteers, items, psql,
+    running, skip_without_psql, vote)
 
 ROWS = int(os.environ.get("ROWS", 20_000))
 VOLUNTEERS = range(2, 2 + int(os.environ.get("VOLUNTEERS", ROWS // 100)))
@@ -51,8 +51,7 @@ def make_archive(size):
 
 def upload(name, archive):
     rows = [
-        {"volunteer_id": volunteer, "galaxy_id": galaxy, "questionnaire_id": questionnaire,
-         "cast_at": date(moment), "answers": {"shape": shape}}
+        import_row(volunteer, galaxy, questionnaire, date(moment), {"shape": shape})
         for (moment, galaxy, volunteer), (questionnaire, shape) in archive.items()]
     rows += dice.sample(rows, len(rows) // 20)
     dice.shuffle(rows)

@@ -66,6 +66,10 @@ def classification(galaxy, questionnaire, answers):
     return {"galaxy_id": galaxy, "questionnaire_id": questionnaire, "answers": answers}
 
 
+def import_row(volunteer, galaxy, questionnaire, moment, answers):
+    return classification(galaxy, questionnaire, answers) | {"volunteer_id": volunteer, "cast_at": moment}
+
+
 def vote(token, galaxy, questionnaire, answers, port=PORT, or_refused=None):
     return call(token, "POST", "/classifications", classification(galaxy, questionnaire, answers), port, or_refused)
 

@@ -7,8 +7,8 @@ import time
 from concurrent.futures import ThreadPoolExecutor
 
 from service import (
-    ADMIN, add_galaxy, add_questionnaire, add_volunteer, call, holding, running, sessions, skip_without_psql,
-    vote, wait_until)
+    ADMIN, add_galaxy, add_questionnaire, add_volunteer, call, holding, import_row, running, sessions,
+    skip_without_psql, vote, wait_until)
 
 WAITERS = 24
 ANSWERS = {"a": "x"}
@@ -28,8 +28,7 @@ with running(), ThreadPoolExecutor(WAITERS + 2) as pool:
     tokens = [add_volunteer(f"volunteer {number}") for number in range(WAITERS)]
     call(ADMIN, "POST", "/imports", {"name": "GZ1"})
     call(ADMIN, "POST", "/imports/1/rows", {"rows": [
-        {"volunteer_id": 2 + number, "galaxy_id": known, "questionnaire_id": 1,
-         "cast_at": "2011-01-01T00:00:00Z", "answers": ANSWERS} for number in range(WAITERS)]})
+        import_row(2 + number, known, 1, "2011-01-01T00:00:00Z", ANSWERS) for number in range(WAITERS)]})
 
     with holding("select id from last_import for update"):
         finishing = pool.submit(call, ADMIN, "POST", "/imports/1/finish")
