@@ -328,6 +328,7 @@ pub proof fn a_rival_is_opposed_wherever_it_goes(
 
   claim votes.has(choice.question) and not leaves_open(votes, choice)
 
+  // It's ruled out directly if their answer is about the same question, and otherwise by the rival.
   spec given = sources(chosen.questionnaire, path)
   if any answer: Key {
     chains.could_mean(chosen, Choice { question: choice.question, answer })
